@@ -1,0 +1,18 @@
+# Notes
+
+## Open questions about the spec
+- **Does a count count files or ranges?** The spec says both "how many files share each run" and
+  "the number of file ranges that point to it". They differ when a file shares blocks with itself.
+  We count ranges, since otherwise a write to one of those ranges would change the other.
+- **Does rounding outward move blocks that have a single owner?** We say no, because the spec has
+  those overwritten in place. Rounding only copies blocks that are shared.
+
+## Rules that must always hold
+1. Writing to one clone never changes another. A file reads as if every clone were a full copy.
+2. Every run's count equals the number of file ranges that point to it, so no block is lost or
+   handed out twice.
+3. Neighboring runs with equal counts are merged.
+4. A block with a single owner is overwritten in place.
+5. A write to shared data gets private blocks, rounded outward.
+6. Cloning takes no blocks, and its time depends on the number of runs, not the number of bytes.
+7. A call that's refused changes nothing.
