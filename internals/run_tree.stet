@@ -1,0 +1,253 @@
+// A B+ tree that gives a number to every block from 0 up to some size, and stores each run of
+// blocks with the same number once. Neighboring runs always have different numbers.
+//
+// Only the start of a run is stored, since it ends where the next one starts. So merging two runs
+// is just leaving out the second one's start, even if they're in different leaves.
+
+// The blocks from `start` up to but not including `end`, which all have this value.
+pub data Run { start: Int, end: Int, value: Int }
+
+// The most entries that a node may have. Every node but the root has at least a quarter as many.
+pub type Fanout = Int where 8 <= it <= 1024
+
+type Entry { start: Int, value: Int }
+
+// `start` is that of the first run below the node.
+type Child { start: Int, node: Node }
+type Node = leaf(List<Entry>) | branch(List<Child>)
+
+pub type RunTree { root: Node, size: Int, fanout: Fanout }
+
+pub fn RunTree.new(size: Int, value: Int, fanout: Fanout = 64) -> RunTree {
+  require size > 0
+
+  RunTree { root: :leaf([Entry { start: 0, value }]), size, fanout }
+}
+
+// Returns the whole run that a block is in.
+pub fn RunTree.run_at(self, block: Int) -> Run {
+  require 0 <= block < @size
+
+  @root.run_at(block, @size)
+}
+
+fn Node.run_at(self, block: Int, limit: Int) -> Run {
+  match self {
+    :leaf(entries) => {
+      at = entries.partition_point(entry => entry.start <= block) - 1
+      Run { start: entries[at].start, end: entry_end(entries, at, limit), value: entries[at].value }
+    }
+    :branch(children) => {
+      at = children.partition_point(child => child.start <= block) - 1
+      children[at].node.run_at(block, child_end(children, at, limit))
+    }
+  }
+}
+
+// Visits the runs from `start` to `end` in order. The first and last are cut to fit that range.
+pub fn RunTree.each_run(self, start: Int, end: Int, visit: fn(Run)) {
+  require 0 <= start, end <= @size
+
+  if start < end { @root.each_run(start, end, visit) }
+}
+
+// The range has to be inside the node's own.
+fn Node.each_run(self, start: Int, end: Int, visit: fn(Run)) {
+  var from = start
+  match self {
+    :leaf(entries) => {
+      for at in entries.partition_point(entry => entry.start <= start) - 1..entries.size {
+        to = min(entry_end(entries, at, end), end)
+        visit(Run { start: from, end: to, value: entries[at].value })
+        if to == end { return }
+        from = to
+      }
+    }
+    :branch(children) => {
+      for at in children.partition_point(child => child.start <= start) - 1..children.size {
+        to = min(child_end(children, at, end), end)
+        children[at].node.each_run(from, to, visit)
+        if to == end { return }
+        from = to
+      }
+    }
+  }
+}
+
+fn entry_end(entries: [Entry], at: Int, limit: Int) -> Int { entries.get(at + 1)?.start else limit }
+
+fn child_end(children: [Child], at: Int, limit: Int) -> Int {
+  children.get(at + 1)?.start else limit
+}
+
+// Applies a batch of changes in one pass over the nodes that they touch. The changes have to be in
+// order, and can't be empty or overlap.
+//
+// `combine` is called in order for each part of a run that a change covers. It's given that part
+// and the change's value, and returns the part's new value.
+pub fn RunTree.update(edit self, changes: [Run], combine: fn(Run, Int) -> Int) {
+  if changes.is_empty() { return }
+
+  var previous = Previous { end: -1, value: 0 }
+  @root.update(changes, @size, @fanout, edit previous, combine)
+
+  while @root.size() > @fanout {
+    var children: List<Child> = [Child { start: 0, node: replace(edit @root, :leaf([])) }]
+    rebalance(edit children, @fanout)
+    @root = :branch(children)
+  }
+
+  while edit @root is :branch(children) and children.size == 1 {
+    only = children.remove(0)
+    @root = take only.node
+  }
+}
+
+// Where the leaf that was last rewritten ends, and the value that it ends with.
+type Previous { end: Int, value: Int }
+
+// Updates a node that ends at `limit`. It may be left with any number of entries, for its parent to
+// rebalance.
+//
+// A change also goes to a child that it only borders on. So wherever two leaves might come to meet
+// with equal values, both are rewritten, and `previous` lets the second drop its first entry.
+fn Node.update(
+  edit self,
+  changes: [Run],
+  limit: Int,
+  fanout: Fanout,
+  edit previous: Previous,
+  combine: fn(Run, Int) -> Int,
+) {
+  match edit self {
+    :leaf(entries) => entries = updated_leaf(entries, changes, limit, edit previous, combine)
+    :branch(children) => {
+      var rest = changes, at = 0, is_balanced = true
+      while at < children.size and not rest.is_empty() {
+        first = rest[0].start
+        at += children[at + 1..].partition_point(child => child.start < first)
+        end = child_end(children, at, limit)
+        touching = rest[..rest.partition_point(change => change.start <= end)]
+
+        edit child = children[at]
+        child.node.update(touching, end, fanout, edit previous, combine)
+        if child.node.size() > 0 { child.start = child.node.start() }
+        if not fanout / 4 <= child.node.size() <= fanout { is_balanced = false }
+
+        rest = rest[touching.partition_point(change => change.end < end)..]
+        at += 1
+      }
+
+      if not is_balanced { rebalance(edit children, fanout) }
+    }
+  }
+}
+
+fn updated_leaf(
+  entries: [Entry],
+  changes: [Run],
+  limit: Int,
+  edit previous: Previous,
+  combine: fn(Run, Int) -> Int,
+) -> List<Entry> {
+  var updated = List<Entry>()
+  updated.reserve_exact(entries.size + 2 * changes.size)
+
+  var from = entries[0].start, at = 0
+  var last: Int? = if previous.end == from { previous.value } else { none }
+  var next = if changes[0].end == from { 1 } else { 0 }
+  while from < limit {
+    run_end = entry_end(entries, at, limit)
+    var to = run_end, value = entries[at].value
+    if changes.get(next) is some(change) {
+      if change.start > from {
+        to = min(to, change.start)
+      } else {
+        to = min(to, change.end)
+        value = combine(Run { start: from, end: to, value }, change.value)
+        if to == change.end { next += 1 }
+      }
+    }
+
+    if last != value { updated.push(Entry { start: from, value }) }
+    last = value
+    if to == run_end { at += 1 }
+    from = to
+  }
+
+  previous = Previous { end: limit, value: last else panic("a leaf covers at least one block") }
+  updated
+}
+
+// Splits the children that are too large, and joins those that are too small to a neighbor. An only
+// child may stay too small. Its parent is then too small as well, and joining that comes back here.
+fn rebalance(edit children: List<Child>, fanout: Fanout) {
+  children.retain(child => child.node.size() > 0)
+
+  var at = 0
+  while at < children.size {
+    size = children[at].node.size()
+    if size > fanout {
+      siblings = children[at].node.split(fanout)
+      children.replace_range(at + 1, at + 1, siblings)
+    } else if size < fanout / 4 and children.size > 1 {
+      at = min(at, children.size - 2)
+      right = children.remove(at + 1)
+      children[at].node.join(take right.node, fanout)
+    } else {
+      at += 1
+    }
+  }
+}
+
+// Cuts a node into even parts that fit. It keeps the first, and returns the rest.
+fn Node.split(edit self, fanout: Fanout) -> List<Child> {
+  size = @size()
+  parts = size.ceil_div(fanout)
+  var siblings = List<Child>()
+  for part in reverse 1..parts {
+    at = size * part / parts
+    node: Node = match edit self {
+      :leaf(entries) => :leaf(entries.split_off(at))
+      :branch(children) => :branch(children.split_off(at))
+    }
+
+    siblings.push(Child { start: node.start(), node })
+  }
+
+  match edit self {
+    :leaf(entries) => entries.shrink_to_fit()
+    :branch(children) => children.shrink_to_fit()
+  }
+
+  siblings.reverse()
+  siblings
+}
+
+fn Node.join(edit self, take right: Node, fanout: Fanout) {
+  match take right {
+    :leaf(more) => {
+      :leaf(entries) = edit self else panic("siblings have the same height")
+      entries.append(more)
+    }
+    :branch(more) => {
+      :branch(children) = edit self else panic("siblings have the same height")
+      children.append(more)
+      rebalance(edit children, fanout)
+    }
+  }
+}
+
+fn Node.size(self) -> Size {
+  match self {
+    :leaf(entries) => entries.size
+    :branch(children) => children.size
+  }
+}
+
+fn Node.start(self) -> Int {
+  match self {
+    :leaf(entries) => entries[0].start
+    :branch(children) => children[0].start
+  }
+}

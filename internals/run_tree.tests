@@ -1,0 +1,119 @@
+import random
+
+fn RunTree.runs(self, start: Int, end: Int) -> List<Run> {
+  var runs = List<Run>()
+  @each_run(start, end, run => runs.push(run))
+  runs
+}
+
+// Checks that every node has a legal size and the right start, and returns the node's height.
+fn checked_height(node: Node, fanout: Fanout) -> Int {
+  expect node.size() <= fanout
+  :branch(children) = node else return 1
+  expect children.size >= 2
+  expect children.all(
+    child => child.start == child.node.start() and child.node.size() >= fanout / 4
+  )
+
+  heights = children.map(child => checked_height(child.node, fanout))
+  expect heights.all(height => height == heights[0])
+  heights[0] + 1
+}
+
+// The plain version has a value for each block. These are its longest possible runs.
+fn plain_runs(values: [Int], start: Int, end: Int) -> List<Run> {
+  var runs = List<Run>()
+  for block in start..end {
+    if block > start and values[block] == values[block - 1] {
+      runs[runs.size - 1].end += 1
+    } else {
+      runs.push(Run { start: block, end: block + 1, value: values[block] })
+    }
+  }
+
+  runs
+}
+
+fn stripes(size: Int) -> List<Run> {
+  List.filled_by(size, block => Run { start: block, end: block + 1, value: block % 2 })
+}
+
+test "a change splits a run, and undoing it merges the parts" {
+  var tree = RunTree.new(10, 1)
+  tree.update([Run { start: 3, end: 5, value: 1 }], (run, added) => run.value + added)
+  expect tree.runs(2, 10) == [
+    Run { start: 2, end: 3, value: 1 },
+    Run { start: 3, end: 5, value: 2 },
+    Run { start: 5, end: 10, value: 1 },
+  ]
+
+  tree.update([Run { start: 3, end: 5, value: -1 }], (run, added) => run.value + added)
+  expect tree.run_at(4) == Run { start: 0, end: 10, value: 1 }
+}
+
+test "one batch can grow the tree by several levels, and another can remove them" {
+  var tree = RunTree.new(5000, 0, fanout: 8)
+  tree.update(stripes(5000), (_, value) => value)
+  expect checked_height(tree.root, 8) == 5
+  expect tree.runs(0, 5000) == stripes(5000)
+
+  tree.update([Run { start: 1, end: 4999, value: 0 }], (_, value) => value)
+  expect checked_height(tree.root, 8) == 1
+  expect tree.runs(0, 5000)
+    == [Run { start: 0, end: 4999, value: 0 }, Run { start: 4999, end: 5000, value: 1 }]
+}
+
+test "runs merge across every boundary between nodes" {
+  var striped = RunTree.new(200, 0, fanout: 8)
+  striped.update(stripes(200), (_, value) => value)
+  for block in 1..199 {
+    var tree = copy striped
+    tree.update([Run { start: block, end: block + 1, value: 0 }], (run, _) => 1 - run.value)
+    expect tree.run_at(block) == Run { start: block - 1, end: block + 2, value: 1 - block % 2 }
+  }
+}
+
+// A batch is a few long changes or many short ones, which may border on each other.
+fn random_changes(edit rng: random.Rng, size: Int) -> List<Run> {
+  longest = [1, 3, 40, size][rng.below(4)]
+  most = [1, 4, size][rng.below(3)]
+  var changes = List<Run>(), start = rng.below(size)
+  while start < size and changes.size < most {
+    end = min(start + 1 + rng.below(longest), size)
+    changes.push(Run { start, end, value: rng.below(3) })
+    start = end + rng.below(longest)
+  }
+
+  changes
+}
+
+test "the tree agrees with a value for each block, and stays balanced" (seed: u64) {
+  size = 600
+  var rng = random.new(seed), tree = RunTree.new(size, 0, fanout: 8), values = List.filled(size, 0)
+  for _ in 0..30 {
+    changes = random_changes(edit rng, size)
+    weight = rng.below(2)  // A change either replaces the old value or adds to it.
+    var seen = List<(Int, Int)>(), expected = List<(Int, Int)>()
+    tree.update(changes, (run, value) => {
+      for block in run.start..run.end { seen.push((block, run.value)) }
+      (weight * run.value + value) % 3
+    })
+
+    for change in changes {
+      for block in change.start..change.end {
+        expected.push((block, values[block]))
+        values[block] = (weight * values[block] + change.value) % 3
+      }
+    }
+
+    expect seen == expected
+    runs = plain_runs(values, 0, size)
+    expect tree.runs(0, size) == runs
+    _ = checked_height(tree.root, 8)
+
+    start = rng.below(size)
+    end = start + rng.below(size - start + 1)
+    expect tree.runs(start, end) == plain_runs(values, start, end)
+    expect tree.run_at(start) == runs.first_where(run => start < run.end)
+  }
+}
