@@ -1,0 +1,95 @@
+import random
+
+fn Space.runs(self) -> List<Run> {
+  var runs = List<Run>()
+  @each_run(0, @block_count, run => runs.push(run))
+  runs
+}
+
+fn Space.release(edit self, start: Int, end: Int) { @adjust([Run { start, end, value: -1 }]) }
+
+// Its free runs are 2..4, 6..11 and 14..17.
+fn space_with_gaps() -> Space {
+  var space = Space.new(20)
+  _ = space.allocate(20, none)
+  space.release(2, 4)
+  space.release(6, 11)
+  space.release(14, 17)
+  space
+}
+
+fn first_allocation(wanted: Int, goal: Int?) -> (Int, Int) {
+  var space = space_with_gaps()
+  run = space.allocate(wanted, goal)
+  (run.start, run.end)
+}
+
+test "blocks come from the shortest free run that's long enough, or else the longest" {
+  expect first_allocation(2, none) == (2, 4)
+  expect first_allocation(3, none) == (14, 17)
+  expect first_allocation(4, none) == (6, 10)
+  expect first_allocation(9, none) == (6, 11)
+}
+
+test "a goal is met if it starts a free run that's long enough" {
+  expect first_allocation(2, 6) == (6, 8)
+  expect first_allocation(3, 2) == (14, 17)
+  expect first_allocation(2, each(0, 7, 20)) == (2, 4)
+}
+
+test "freed blocks join the free runs around them" {
+  var space = space_with_gaps()
+  space.adjust([Run { start: 11, end: 14, value: -1 }, Run { start: 4, end: 6, value: -1 }])
+  expect space.free_runs.keys() == [(15, 2)] and space.free_blocks == 15
+}
+
+test "overlapping changes are summed, and those that cancel out are dropped" {
+  changes = [
+    Run { start: 4, end: 9, value: 1 },
+    Run { start: 0, end: 4, value: 1 },
+    Run { start: 6, end: 8, value: 1 },
+    Run { start: 8, end: 9, value: -1 },
+  ]
+
+  expect net_changes(changes)
+    == [Run { start: 0, end: 6, value: 1 }, Run { start: 6, end: 8, value: 2 }]
+}
+
+test "the counts and the free runs agree with a list of references" (seed: u64) {
+  size = 300
+  var rng = random.new(seed), space = Space.new(size), held = List<Run>()
+  for _ in 0..60 {
+    for _ in 0..rng.below(4) {
+      if space.free_blocks == 0 { break }
+      run = space.allocate(1 + rng.below(min(space.free_blocks, 9)), rng.below(size + 1))
+      expect held.all(other => other.end <= run.start or run.end <= other.start)
+      held.push(run)
+    }
+
+    var changes = List<Run>()
+    for _ in 0..rng.below(5) {
+      if held.is_empty() { break }
+      at = rng.below(held.size)
+      if rng.chance(0.6) {
+        changes.push(Run { ..held.swap_remove(at), value: -1 })
+      } else {
+        part = Run { ..held[at], start: held[at].start + rng.below(held[at].end - held[at].start) }
+        changes.push(part)
+        held.push(part)
+      }
+    }
+
+    space.adjust(changes)
+
+    var counts = List.filled(size, 0)
+    for run in held {
+      for block in run.start..run.end { counts[block] += 1 }
+    }
+
+    runs = space.runs()
+    expect runs.flat_map(run => List.filled(run.end - run.start, run.value)) == counts
+    expect space.free_blocks == counts.count(count => count == 0)
+    free = runs.filter(run => run.value == 0).map(run => (run.end - run.start, run.start))
+    expect space.free_runs.keys() == free.sorted()
+  }
+}
