@@ -1,0 +1,131 @@
+// One file's size and blocks, and how its bytes are read and written.
+
+import ./file_map { Extent, FileMap }
+import ./run_tree { Run }
+import ./space { Space }
+
+// What all of a volume's files have in common.
+pub data Storage {
+  block_size: Int,
+  space: Space,
+
+  // The simulated device. It only reaches as far as the highest block that has been allocated.
+  bytes: List<u8> = [],
+}
+
+// A file has no blocks past its size, and the rest of its last block is zeros. So it can grow
+// without writing anything.
+pub type File { map: FileMap, pub readonly size: Size = 0 }
+
+pub data NoSpace {}
+
+// A range of a file's blocks.
+data Span { start: Int, end: Int }
+
+pub fn File.new(storage: Storage) -> File {
+  File { map: FileMap.new(Size.largest().ceil_div(storage.block_size)) }
+}
+
+// Gives up all of the file's references.
+pub fn File.delete(take self, edit storage: Storage) {
+  var changes = List<Run>()
+  @map.each_extent(0, @map.block_count, extent => add_change(edit changes, extent, -1))
+  storage.space.adjust(changes)
+}
+
+// Notes that the blocks of an extent, if it has any, gain or lose a reference.
+fn add_change(edit changes: List<Run>, extent: Extent, value: Int) {
+  start = extent.location else return
+  changes.push(Run { start, end: start + extent.end - extent.start, value })
+}
+
+// Visits the parts of a range of bytes that are in each extent. `visit` gets a part's start and end
+// in the file, and its address on the device, or none in a hole.
+fn File.each_part(self, block_size: Int, start: Int, end: Int, visit: fn(Int, Int, Int?)) {
+  if start >= end { return }
+
+  @map.each_extent(start / block_size, end.ceil_div(block_size), extent => {
+    from = max(start, extent.start * block_size)
+    address = extent.location.map(location => (location - extent.start) * block_size + from)
+    visit(from, min(end, extent.end * block_size), address)
+  })
+}
+
+// Fills the buffer with the bytes at an offset.
+pub fn File.read(self, storage: Storage, offset: Size, edit buffer: [u8]) {
+  @each_part(storage.block_size, offset, offset + buffer.size, (start, end, address) => {
+    edit part = buffer[start - offset..end - offset]
+    if address is some(at) {
+      part.copy_from(storage.bytes[at..at + part.size])
+    } else {
+      part.fill(0)
+    }
+  })
+}
+
+pub fn File.write(edit self, edit storage: Storage, offset: Size, bytes: [u8]) fails NoSpace {
+  if bytes.is_empty() { return }
+
+  @prepare_write(edit storage, offset, offset + bytes.size)
+  @each_part(storage.block_size, offset, offset + bytes.size, (start, end, address) => {
+    at = address else panic("the holes have just been filled")
+    storage.bytes[at..at + end - start].copy_from(bytes[start - offset..end - offset])
+  })
+
+  @size = max(@size, offset + bytes.size)
+}
+
+// Gives the file blocks of its own for the bytes from `start` to `end`. The caller has to overwrite
+// all of those bytes, since a new block is only filled in around them.
+fn File.prepare_write(edit self, edit storage: Storage, start: Int, end: Int) fails NoSpace {
+  block_size = storage.block_size
+  var spans = List<Span>()
+  @map.each_extent(start / block_size, end.ceil_div(block_size), extent => {
+    if extent.location is none { spans.push(Span { start: extent.start, end: extent.end }) }
+  })
+
+  if spans.is_empty() { return }
+  if total_blocks(spans) > storage.space.free_blocks { fail NoSpace {} }
+
+  extents = @allocate(edit storage, spans)
+  for extent in extents {
+    (from, to) = (extent.start * block_size, extent.end * block_size)
+    @copy_to(edit storage, extent, from, min(to, start))
+    @copy_to(edit storage, extent, max(from, end), to)
+  }
+
+  @map.replace(extents, _ => {})
+}
+
+fn total_blocks(spans: [Span]) -> Int { spans.sum(span => span.end - span.start) }
+
+// Finds new blocks for each span, right after the file's previous block if they fit there.
+fn File.allocate(self, edit storage: Storage, spans: [Span]) -> List<Extent> {
+  var extents = List<Extent>()
+  for span in spans {
+    previous = if span.start > 0 { @map.location_of(span.start - 1) } else { none }
+    var start = span.start
+    while start < span.end {
+      run = storage.space.allocate(span.end - start, goal: previous.map(block => block + 1))
+      storage.bytes.grow_to(run.end * storage.block_size, 0)
+      end = start + run.end - run.start
+      extents.push(Extent { start, end, location: run.start })
+      start = end
+    }
+  }
+
+  extents
+}
+
+// Copies the file's bytes from `start` to `end` into the new extent that's about to hold them.
+fn File.copy_to(self, edit storage: Storage, extent: Extent, start: Int, end: Int) {
+  location = extent.location else panic("a new extent isn't a hole")
+  shift = (location - extent.start) * storage.block_size
+  @each_part(storage.block_size, start, end, (from, to, address) => {
+    if address is some(at) {
+      storage.bytes.copy_items(at, from + shift, to - from)
+    } else {
+      storage.bytes[from + shift..to + shift].fill(0)
+    }
+  })
+}
