@@ -48,6 +48,12 @@ pub fn Volume.used_blocks(self) -> Int { @storage.space.block_count - @free_bloc
 // Makes an empty file.
 pub fn Volume.create(edit self) -> FileId { @add(File.new(@storage)) }
 
+// Makes a new file with the same contents. It takes no blocks, so it works even on a full volume.
+pub fn Volume.clone(edit self, id: FileId) -> FileId fails Refusal {
+  original = @files.get(id) else fail :no_such_file
+  @add(original.clone(edit @storage.space))
+}
+
 fn Volume.add(edit self, take file: File) -> FileId {
   id = FileId { number: @next_number }
   @next_number += 1
@@ -58,7 +64,7 @@ fn Volume.add(edit self, take file: File) -> FileId {
 // Deletes a file, and frees the blocks that nothing else points to.
 pub fn Volume.delete(edit self, id: FileId) fails Refusal {
   file = @files.swap_remove(id) else fail :no_such_file
-  file.delete(edit @storage)
+  file.delete(edit @storage.space)
 }
 
 pub fn Volume.size(self, id: FileId) -> Size fails Refusal {
@@ -86,6 +92,8 @@ fn bytes_available(size: Size, offset: Size, wanted: Size) -> Size {
 
 // Writes bytes at an offset, and grows the file if they end past it. Any gap before them reads as
 // zeros, and whole blocks of it take no space.
+//
+// A block with a single owner is overwritten in place, and a shared one is replaced by a new block.
 pub fn Volume.write(edit self, id: FileId, offset: Size, bytes: [u8]) fails Refusal {
   edit file = @files.get(id) else fail :no_such_file
   if offset + bytes.size > Size.largest() { fail :file_too_large }

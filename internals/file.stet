@@ -26,17 +26,39 @@ pub fn File.new(storage: Storage) -> File {
   File { map: FileMap.new(Size.largest().ceil_div(storage.block_size)) }
 }
 
-// Gives up all of the file's references.
-pub fn File.delete(take self, edit storage: Storage) {
+// Returns a file that points to the same blocks.
+pub fn File.clone(self, edit space: Space) -> File {
+  @adjust_counts(edit space, 1)
+  self
+}
+
+pub fn File.delete(take self, edit space: Space) { @adjust_counts(edit space, -1) }
+
+fn File.adjust_counts(self, edit space: Space, value: Int) {
   var changes = List<Run>()
-  @map.each_extent(0, @map.block_count, extent => add_change(edit changes, extent, -1))
-  storage.space.adjust(changes)
+  @map.each_extent(0, @map.block_count, extent => add_change(edit changes, extent, value))
+  space.adjust(changes)
 }
 
 // Notes that the blocks of an extent, if it has any, gain or lose a reference.
 fn add_change(edit changes: List<Run>, extent: Extent, value: Int) {
   start = extent.location else return
   changes.push(Run { start, end: start + extent.end - extent.start, value })
+}
+
+// Visits the extents from block `start` to `end`, cut wherever the count of their blocks changes,
+// along with that count. A hole's is 0.
+fn File.each_counted(self, space: Space, start: Int, end: Int, visit: fn(Extent, Int)) {
+  @map.each_extent(start, end, extent => {
+    location = extent.location else return visit(extent, 0)
+    shift = location - extent.start
+    space.each_run(location, extent.end + shift, run => {
+      visit(
+        Extent { start: run.start - shift, end: run.end - shift, location: run.start },
+        run.value,
+      )
+    })
+  })
 }
 
 // Visits the parts of a range of bytes that are in each extent. `visit` gets a part's start and end
@@ -68,7 +90,7 @@ pub fn File.write(edit self, edit storage: Storage, offset: Size, bytes: [u8]) f
 
   @prepare_write(edit storage, offset, offset + bytes.size)
   @each_part(storage.block_size, offset, offset + bytes.size, (start, end, address) => {
-    at = address else panic("the holes have just been filled")
+    at = address else panic("every block that is written has just been made private")
     storage.bytes[at..at + end - start].copy_from(bytes[start - offset..end - offset])
   })
 
@@ -80,8 +102,8 @@ pub fn File.write(edit self, edit storage: Storage, offset: Size, bytes: [u8]) f
 fn File.prepare_write(edit self, edit storage: Storage, start: Int, end: Int) fails NoSpace {
   block_size = storage.block_size
   var spans = List<Span>()
-  @map.each_extent(start / block_size, end.ceil_div(block_size), extent => {
-    if extent.location is none { spans.push(Span { start: extent.start, end: extent.end }) }
+  @each_counted(storage.space, start / block_size, end.ceil_div(block_size), (extent, count) => {
+    if count != 1 { add_span(edit spans, extent.start, extent.end) }
   })
 
   if spans.is_empty() { return }
@@ -94,7 +116,18 @@ fn File.prepare_write(edit self, edit storage: Storage, start: Int, end: Int) fa
     @copy_to(edit storage, extent, max(from, end), to)
   }
 
-  @map.replace(extents, _ => {})
+  var changes = List<Run>()
+  @map.replace(extents, replaced => add_change(edit changes, replaced, -1))
+  storage.space.adjust(changes)
+}
+
+// Adds a span to the end of a list, and joins it to the last one if they meet.
+fn add_span(edit spans: List<Span>, start: Int, end: Int) {
+  if edit spans.last() is some(last) and last.end == start {
+    last.end = end
+  } else {
+    spans.push(Span { start, end })
+  }
 }
 
 fn total_blocks(spans: [Span]) -> Int { spans.sum(span => span.end - span.start) }
