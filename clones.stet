@@ -28,6 +28,16 @@ Refusal is Shown {
   }
 }
 
+// A run of the volume's blocks, and the number of file ranges that point to each of them.
+pub data SharedRun { first_block: Int, block_count: Int, owners: Int }
+
+// A range of a file's bytes.
+pub data Range { offset: Int, length: Int }
+
+// A range of a file that's stored in a row from `first_block`, in blocks that all have this many
+// owners.
+pub data Extent { offset: Int, length: Int, first_block: Int, owners: Int }
+
 pub type Volume { storage: Storage, files: Map<FileId, File>, next_number: Int }
 
 // Makes an empty volume. It takes memory for its blocks only as they come into use.
@@ -99,4 +109,48 @@ pub fn Volume.write(edit self, id: FileId, offset: Size, bytes: [u8]) fails Refu
   if offset + bytes.size > Size.largest() { fail :file_too_large }
 
   file.write(edit @storage, offset, bytes) catch NoSpace(_) { fail :full }
+}
+
+// Lists the runs that have more than one owner, in order. Two that meet never have equal counts.
+pub fn Volume.shared_runs(self) -> List<SharedRun> {
+  var runs = List<SharedRun>()
+  @storage.space.each_run(0, @storage.space.block_count, run => if run.value > 1 {
+    runs.push(SharedRun {
+      first_block: run.start,
+      block_count: run.end - run.start,
+      owners: run.value,
+    })
+  })
+
+  runs
+}
+
+// Lists the ranges of a file that are in shared blocks, in order. No two of them meet.
+pub fn Volume.shared_ranges(self, id: FileId) -> List<Range> fails Refusal {
+  var ranges = List<Range>()
+  for extent in @extents(id) {
+    if extent.owners == 1 { continue }
+    if edit ranges.last() is some(last) and last.offset + last.length == extent.offset {
+      last.length += extent.length
+    } else {
+      ranges.push(Range { offset: extent.offset, length: extent.length })
+    }
+  }
+
+  ranges
+}
+
+// Lists where a file's bytes are stored, in order. Holes are left out.
+pub fn Volume.extents(self, id: FileId) -> List<Extent> fails Refusal {
+  file = @files.get(id) else fail :no_such_file
+  block_size = @storage.block_size
+  var extents = List<Extent>()
+  file.each_counted(@storage.space, 0, file.size.ceil_div(block_size), (extent, owners) => {
+    first_block = extent.location else return
+    offset = extent.start * block_size
+    length = min(extent.end * block_size, file.size) - offset
+    extents.push(Extent { offset, length, first_block, owners })
+  })
+
+  extents
 }

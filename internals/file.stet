@@ -48,7 +48,7 @@ fn add_change(edit changes: List<Run>, extent: Extent, value: Int) {
 
 // Visits the extents from block `start` to `end`, cut wherever the count of their blocks changes,
 // along with that count. A hole's is 0.
-fn File.each_counted(self, space: Space, start: Int, end: Int, visit: fn(Extent, Int)) {
+pub fn File.each_counted(self, space: Space, start: Int, end: Int, visit: fn(Extent, Int)) {
   @map.each_extent(start, end, extent => {
     location = extent.location else return visit(extent, 0)
     shift = location - extent.start
