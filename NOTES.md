@@ -16,3 +16,10 @@
 5. A write to shared data gets private blocks, rounded outward.
 6. Cloning takes no blocks, and its time depends on the number of runs, not the number of bytes.
 7. A call that's refused changes nothing.
+
+## Other rules
+- If the volume has room for a write but not for its rounding, the write goes ahead with no rounding.
+- A write needs a free block for each hole or shared block that it covers, as they were before the
+  write. It can't use a block that it frees itself.
+- New blocks go right after the file's previous block if they all fit there, or else in the shortest
+  free run that holds them, or else in the longest free runs.

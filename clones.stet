@@ -41,11 +41,18 @@ pub data Extent { offset: Int, length: Int, first_block: Int, owners: Int }
 pub type Volume { storage: Storage, files: Map<FileId, File>, next_number: Int }
 
 // Makes an empty volume. It takes memory for its blocks only as they come into use.
-pub fn Volume.new(block_count: Positive, block_size: Positive = 4096) -> Volume fails Refusal {
+//
+// Each file is divided into units of `copy_blocks` blocks, and a write to a shared block copies all
+// the shared blocks of its unit. Larger units mean fewer runs, and smaller ones keep more shared.
+pub fn Volume.new(
+  block_count: Positive,
+  block_size: Positive = 4096,
+  copy_blocks: Positive = 32,
+) -> Volume fails Refusal {
   // The device is one list of bytes.
   if block_count > Size.max_items() / block_size { fail :volume_too_large }
 
-  storage = Storage { block_size, space: Space.new(block_count) }
+  storage = Storage { block_size, copy_blocks, space: Space.new(block_count) }
   Volume { storage, files: Map(), next_number: 0 }
 }
 
@@ -104,6 +111,7 @@ fn bytes_available(size: Size, offset: Size, wanted: Size) -> Size {
 // zeros, and whole blocks of it take no space.
 //
 // A block with a single owner is overwritten in place, and a shared one is replaced by a new block.
+// So are the other shared blocks of its unit, unless the volume has no room for them.
 pub fn Volume.write(edit self, id: FileId, offset: Size, bytes: [u8]) fails Refusal {
   edit file = @files.get(id) else fail :no_such_file
   if offset + bytes.size > Size.largest() { fail :file_too_large }

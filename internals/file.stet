@@ -7,6 +7,7 @@ import ./space { Space }
 // What all of a volume's files have in common.
 pub data Storage {
   block_size: Int,
+  copy_blocks: Int,
   space: Space,
 
   // The simulated device. It only reaches as far as the highest block that has been allocated.
@@ -101,11 +102,8 @@ pub fn File.write(edit self, edit storage: Storage, offset: Size, bytes: [u8]) f
 // all of those bytes, since a new block is only filled in around them.
 fn File.prepare_write(edit self, edit storage: Storage, start: Int, end: Int) fails NoSpace {
   block_size = storage.block_size
-  var spans = List<Span>()
-  @each_counted(storage.space, start / block_size, end.ceil_div(block_size), (extent, count) => {
-    if count != 1 { add_span(edit spans, extent.start, extent.end) }
-  })
-
+  spans =
+    @spans_to_replace(storage, Span { start: start / block_size, end: end.ceil_div(block_size) })
   if spans.is_empty() { return }
   if total_blocks(spans) > storage.space.free_blocks { fail NoSpace {} }
 
@@ -119,6 +117,41 @@ fn File.prepare_write(edit self, edit storage: Storage, start: Int, end: Int) fa
   var changes = List<Run>()
   @map.replace(extents, replaced => add_change(edit changes, replaced, -1))
   storage.space.adjust(changes)
+}
+
+// Returns the blocks that a write replaces with new ones. Those are the holes and shared blocks
+// that it covers, and if there's room, the other shared blocks of each unit where it covers one.
+fn File.spans_to_replace(self, storage: Storage, written: Span) -> List<Span> {
+  var needed = List<Span>(), shared: Span? = none
+  @each_counted(storage.space, written.start, written.end, (extent, count) => {
+    if count != 1 { add_span(edit needed, extent.start, extent.end) }
+    if count > 1 {
+      shared = Span { start: shared?.start else extent.start, end: extent.end }
+    }
+  })
+
+  units = round_outward(shared else return needed, storage.copy_blocks)
+  var rounded = List<Span>()
+  @add_shared(edit rounded, storage.space, units.start, written.start)
+  for span in needed { add_span(edit rounded, span.start, span.end) }
+  @add_shared(edit rounded, storage.space, written.end, min(units.end, @map.block_count))
+
+  if total_blocks(rounded) <= storage.space.free_blocks { rounded } else { needed }
+}
+
+// Returns the fewest whole units that cover a span.
+fn round_outward(span: Span, unit: Int) -> Span {
+  require 0 <= span.start, 0 <= span.end, unit > 0
+  claim result.start % unit == 0 and result.end % unit == 0
+  claim 0 <= span.start - result.start < unit and 0 <= result.end - span.end < unit
+
+  Span { start: span.start / unit * unit, end: span.end.round_up(unit) }
+}
+
+fn File.add_shared(self, edit spans: List<Span>, space: Space, start: Int, end: Int) {
+  @each_counted(space, start, end, (extent, count) => {
+    if count > 1 { add_span(edit spans, extent.start, extent.end) }
+  })
 }
 
 // Adds a span to the end of a list, and joins it to the last one if they meet.

@@ -2,7 +2,7 @@ import ../clones { Extent, Range, SharedRun, Volume }
 import ./helpers { file_with }
 
 test "a write splits a shared run, and deleting the writer merges it again" {
-  var volume = Volume.new(9, block_size: 2)
+  var volume = Volume.new(9, block_size: 2, copy_blocks: 1)
   original = file_with(edit volume, "aabbccdde")
   expect volume.shared_runs().is_empty() and volume.shared_ranges(original).is_empty()
 
