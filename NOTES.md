@@ -23,3 +23,6 @@
   write. It can't use a block that it frees itself.
 - New blocks go right after the file's previous block if they all fit there, or else in the shortest
   free run that holds them, or else in the longest free runs.
+- Writing no bytes, or cloning a range of none, never grows a file. A length of 0 doesn't mean "to
+  the end", as it does on Linux.
+- Cloning a hole makes a hole in the target, and gives up the blocks that were there.

@@ -15,13 +15,15 @@ pub type FileId { number: Int }
 
 pub FileId is Equal
 
-pub type Refusal = no_such_file | full | file_too_large | volume_too_large
+pub type Refusal = no_such_file | full | unaligned | past_end | file_too_large | volume_too_large
 
 Refusal is Shown {
   fn text(self) -> Text {
     match self {
       :no_such_file => "the file isn't on this volume"
       :full => "the volume doesn't have enough free blocks"
+      :unaligned => "a cloned range has to be made of whole blocks, unless it ends both files"
+      :past_end => "the range goes past the end of its file"
       :file_too_large => "a file can't be larger than 2^56 bytes"
       :volume_too_large => "a volume can't be larger than 2^48 bytes"
     }
@@ -69,6 +71,56 @@ pub fn Volume.create(edit self) -> FileId { @add(File.new(@storage)) }
 pub fn Volume.clone(edit self, id: FileId) -> FileId fails Refusal {
   original = @files.get(id) else fail :no_such_file
   @add(original.clone(edit @storage.space))
+}
+
+// Makes `length` bytes of the target share the source's blocks, in place of what they held, and
+// grows the target if they end past it. The two may be the same file, and the ranges may overlap.
+// It takes no blocks.
+//
+// Both offsets have to be multiples of the block size. So does the length, unless the range ends
+// where the source does, and at or past the end of the target.
+pub fn Volume.clone_range(
+  edit self,
+  source: FileId,
+  source_offset: Size,
+  target: FileId,
+  target_offset: Size,
+  length: Size,
+) fails Refusal {
+  from = Position { offset: source_offset, file_size: @size(source) }
+  to = Position { offset: target_offset, file_size: @size(target) }
+  if range_refusal(from, to, length, @storage.block_size) is some(refusal) { fail refusal }
+  if length == 0 { return }
+
+  original = @files.get(source) else panic("the source has a size")
+  extents = original.moved_extents(@storage.block_size, source_offset, length, target_offset)
+  edit file = @files.get(target) else panic("the target has a size")
+  file.share(edit @storage.space, extents, target_offset + length)
+}
+
+data Position { offset: Size, file_size: Size }
+
+fn range_refusal(from: Position, to: Position, length: Size, block_size: Positive) -> Refusal? {
+  spec is_aligned = from.offset % block_size == 0 and to.offset % block_size == 0
+  spec fits = from.offset + length <= from.file_size and to.offset + length <= 1 << 56
+  spec ends_both = from.offset + length == from.file_size and to.offset + length >= to.file_size
+
+  claim (result is none) == (is_aligned and fits and (length % block_size == 0 or ends_both))
+
+  // Sharing whole blocks never gives away a byte after the range, or overwrites one.
+  claim if result is none {
+    every extra in length..length.round_up(block_size) {
+      from.offset + extra >= from.file_size and to.offset + extra >= to.file_size
+    }
+  }
+
+  if from.offset % block_size != 0 or to.offset % block_size != 0 { return :unaligned }
+  if length > from.file_size - from.offset { return :past_end }
+  if length > Size.largest() - to.offset { return :file_too_large }
+  if length % block_size == 0 { return none }
+
+  has_bytes_after = from.file_size - from.offset > length or to.file_size - to.offset > length
+  if has_bytes_after { :unaligned } else { none }
 }
 
 fn Volume.add(edit self, take file: File) -> FileId {

@@ -41,6 +41,34 @@ fn File.adjust_counts(self, edit space: Space, value: Int) {
   space.adjust(changes)
 }
 
+// Returns the extents that hold a range of bytes, moved to where a clone at `target_offset` would
+// have them. Both offsets have to be at the start of a block.
+pub fn File.moved_extents(
+  self,
+  block_size: Int,
+  offset: Size,
+  length: Size,
+  target_offset: Size,
+) -> List<Extent> {
+  shift = (target_offset - offset) / block_size
+  var extents = List<Extent>()
+  @map.each_extent(offset / block_size, (offset + length).ceil_div(block_size), extent => {
+    extents.push(Extent { ..extent, start: extent.start + shift, end: extent.end + shift })
+  })
+
+  extents
+}
+
+// Points the file at blocks that are already in use, and grows it to at least `end` bytes.
+pub fn File.share(edit self, edit space: Space, extents: [Extent], end: Size) {
+  // The gains and losses are counted together, so a block that has both is never freed.
+  var changes = List<Run>()
+  for extent in extents { add_change(edit changes, extent, 1) }
+  @map.replace(extents, replaced => add_change(edit changes, replaced, -1))
+  space.adjust(changes)
+  @size = max(@size, end)
+}
+
 // Notes that the blocks of an extent, if it has any, gain or lose a reference.
 fn add_change(edit changes: List<Run>, extent: Extent, value: Int) {
   start = extent.location else return
