@@ -171,6 +171,15 @@ pub fn Volume.write(edit self, id: FileId, offset: Size, bytes: [u8]) fails Refu
   file.write(edit @storage, offset, bytes) catch NoSpace(_) { fail :full }
 }
 
+// Cuts a file short, or extends it with zeros that take no space.
+//
+// A cut inside a block counts as a write to that block. So if the block is still shared and the
+// volume is still full once the rest is cut off, it fails.
+pub fn Volume.resize(edit self, id: FileId, size: Size) fails Refusal {
+  edit file = @files.get(id) else fail :no_such_file
+  file.resize(edit @storage, size) catch NoSpace(_) { fail :full }
+}
+
 // Lists the runs that have more than one owner, in order. Two that meet never have equal counts.
 pub fn Volume.shared_runs(self) -> List<SharedRun> {
   var runs = List<SharedRun>()

@@ -126,6 +126,35 @@ pub fn File.write(edit self, edit storage: Storage, offset: Size, bytes: [u8]) f
   @size = max(@size, offset + bytes.size)
 }
 
+pub fn File.resize(edit self, edit storage: Storage, size: Size) fails NoSpace {
+  if size < @size {
+    // The blocks past the new end go first, since zeroing the last one may need one of them.
+    dropped = @drop_blocks(edit storage.space, size.ceil_div(storage.block_size))
+    @zero_rest_of_block(edit storage, size) catch no_space {
+      // No block is free, so all the dropped ones are still in use, and can be shared again.
+      @share(edit storage.space, dropped, @size)
+      fail no_space
+    }
+  }
+
+  @size = size
+}
+
+// Gives up the blocks from `start` on, and returns the extents that were there.
+fn File.drop_blocks(edit self, edit space: Space, start: Int) -> List<Extent> {
+  var dropped = List<Extent>()
+  @map.each_extent(start, @map.block_count, extent => dropped.push(extent))
+  @share(edit space, dropped.map(extent => Extent { ..extent, location: none }), @size)
+  dropped
+}
+
+fn File.zero_rest_of_block(edit self, edit storage: Storage, offset: Size) fails NoSpace {
+  end = min(offset.round_up(storage.block_size), @size)
+  if end > offset and @map.location_of(offset / storage.block_size) is not none {
+    @write(edit storage, offset, List.filled(end - offset, u8(0)))
+  }
+}
+
 // Gives the file blocks of its own for the bytes from `start` to `end`. The caller has to overwrite
 // all of those bytes, since a new block is only filled in around them.
 fn File.prepare_write(edit self, edit storage: Storage, start: Int, end: Int) fails NoSpace {
