@@ -18,7 +18,7 @@ type Node = leaf(List<Entry>) | branch(List<Child>)
 
 pub type RunTree { root: Node, size: Int, fanout: Fanout }
 
-pub fn RunTree.new(size: Int, value: Int, fanout: Fanout = 64) -> RunTree {
+pub fn RunTree.new(size: Int, value: Int, fanout: Fanout = 32) -> RunTree {
   require size > 0
 
   RunTree { root: :leaf([Entry { start: 0, value }]), size, fanout }
@@ -34,11 +34,11 @@ pub fn RunTree.run_at(self, block: Int) -> Run {
 fn Node.run_at(self, block: Int, limit: Int) -> Run {
   match self {
     :leaf(entries) => {
-      at = entries.partition_point(entry => entry.start <= block) - 1
+      at = entry_of(entries, block)
       Run { start: entries[at].start, end: entry_end(entries, at, limit), value: entries[at].value }
     }
     :branch(children) => {
-      at = children.partition_point(child => child.start <= block) - 1
+      at = child_of(children, block)
       children[at].node.run_at(block, child_end(children, at, limit))
     }
   }
@@ -56,7 +56,7 @@ fn Node.each_run(self, start: Int, end: Int, visit: fn(Run)) {
   var from = start
   match self {
     :leaf(entries) => {
-      for at in entries.partition_point(entry => entry.start <= start) - 1..entries.size {
+      for at in entry_of(entries, start)..entries.size {
         to = min(entry_end(entries, at, end), end)
         visit(Run { start: from, end: to, value: entries[at].value })
         if to == end { return }
@@ -64,7 +64,7 @@ fn Node.each_run(self, start: Int, end: Int, visit: fn(Run)) {
       }
     }
     :branch(children) => {
-      for at in children.partition_point(child => child.start <= start) - 1..children.size {
+      for at in child_of(children, start)..children.size {
         to = min(child_end(children, at, end), end)
         children[at].node.each_run(from, to, visit)
         if to == end { return }
@@ -72,6 +72,15 @@ fn Node.each_run(self, start: Int, end: Int, visit: fn(Run)) {
       }
     }
   }
+}
+
+// Counting is faster than a binary search in nodes this small, since its cache misses overlap.
+fn entry_of(entries: [Entry], block: Int) -> Int {
+  entries.count(entry => entry.start <= block) - 1
+}
+
+fn child_of(children: [Child], block: Int) -> Int {
+  children.count(child => child.start <= block) - 1
 }
 
 fn entry_end(entries: [Entry], at: Int, limit: Int) -> Int { entries.get(at + 1)?.start else limit }
@@ -125,11 +134,13 @@ fn Node.update(
       var rest = changes, at = 0, is_balanced = true
       while at < children.size and not rest.is_empty() {
         first = rest[0].start
-        at += children[at + 1..].partition_point(child => child.start < first)
+        at += children[at + 1..].count(child => child.start < first)
         end = child_end(children, at, limit)
         touching = rest[..rest.partition_point(change => change.start <= end)]
 
         edit child = children[at]
+
+        // allow(may-not-terminate): each call is one level down a balanced tree.
         child.node.update(touching, end, fanout, edit previous, combine)
         if child.node.size() > 0 { child.start = child.node.start() }
         if not fanout / 4 <= child.node.size() <= fanout { is_balanced = false }
@@ -193,6 +204,8 @@ fn rebalance(edit children: List<Child>, fanout: Fanout) {
     } else if size < fanout / 4 and children.size > 1 {
       at = min(at, children.size - 2)
       right = children.remove(at + 1)
+
+      // allow(may-not-terminate): joining only rebalances the level below this one.
       children[at].node.join(take right.node, fanout)
     } else {
       at += 1
