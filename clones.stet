@@ -41,6 +41,7 @@ pub data Range { offset: Int, length: Int }
 pub data Extent { offset: Int, length: Int, first_block: Int, owners: Int }
 
 pub type Volume { storage: Storage, files: Map<FileId, File>, next_number: Int }
+  claim every id, _ in @files { id.number < @next_number }
 
 // Makes an empty volume. It takes memory for its blocks only as they come into use.
 //
@@ -69,6 +70,14 @@ pub fn Volume.create(edit self) -> FileId { @add(File.new(@storage)) }
 
 // Makes a new file with the same contents. It takes no blocks, so it works even on a full volume.
 pub fn Volume.clone(edit self, id: FileId) -> FileId fails Refusal {
+  claim fails == not (old @files).has(id)
+  claim if succeeds {
+    not (old @files).has(result) and identical(@files.get(result), (old @files).get(id))
+  }
+
+  claim if fails { identical(self, old self) }
+  claim identical(@storage.bytes, old @storage.bytes)
+
   original = @files.get(id) else fail :no_such_file
   @add(original.clone(edit @storage.space))
 }
@@ -87,6 +96,12 @@ pub fn Volume.clone_range(
   target_offset: Size,
   length: Size,
 ) fails Refusal {
+  claim if fails { identical(self, old self) }
+  claim identical(@storage.bytes, old @storage.bytes)
+  claim if succeeds and length > 0 {
+    @files[target].size == max((old @files)[target].size, target_offset + length)
+  }
+
   from = Position { offset: source_offset, file_size: @size(source) }
   to = Position { offset: target_offset, file_size: @size(target) }
   if range_refusal(from, to, length, @storage.block_size) is some(refusal) { fail refusal }
@@ -132,6 +147,9 @@ fn Volume.add(edit self, take file: File) -> FileId {
 
 // Deletes a file, and frees the blocks that nothing else points to.
 pub fn Volume.delete(edit self, id: FileId) fails Refusal {
+  claim fails == not (old @files).has(id)
+  claim if fails { identical(self, old self) } else { not @files.has(id) }
+
   file = @files.swap_remove(id) else fail :no_such_file
   file.delete(edit @storage.space)
 }
@@ -165,6 +183,15 @@ fn bytes_available(size: Size, offset: Size, wanted: Size) -> Size {
 // A block with a single owner is overwritten in place, and a shared one is replaced by a new block.
 // So are the other shared blocks of its unit, unless the volume has no room for them.
 pub fn Volume.write(edit self, id: FileId, offset: Size, bytes: [u8]) fails Refusal {
+  claim if fails { identical(self, old self) }
+  claim every other: FileId {
+    other == id or identical(@files.get(other), (old @files).get(other))
+  }
+
+  claim if succeeds and not bytes.is_empty() {
+    @files[id].size == max((old @files)[id].size, offset + bytes.size)
+  }
+
   edit file = @files.get(id) else fail :no_such_file
   if offset + bytes.size > Size.largest() { fail :file_too_large }
 
