@@ -1,0 +1,60 @@
+// Clones files so large that the wrong kind of cost, for each block or for each pair of runs, would
+// take minutes. The right kind takes a small fraction of the time that's allowed.
+
+import ../clones { Refusal, SharedRun, Volume }
+
+fn check(holds: Bool, rule: Str) {
+  if not holds { panic("it isn't true that {rule}") }
+}
+
+fn check_quick(rule: Str, work: fn() fails Refusal) {
+  start = Clock.monotonic()
+  work()
+  check(Clock.monotonic() - start < 10s, rule)
+}
+
+fn one_long_run() {
+  blocks = 1 << 26
+  var volume = Volume.new(blocks, block_size: 1)
+  original = volume.create()
+  volume.write(original, 0, List.filled(blocks, u8(7)))
+
+  check_quick("a clone's time doesn't depend on its blocks", () => {
+    for _ in 0..50_000 { _ = volume.clone(original) }
+  })
+
+  expected = SharedRun { first_block: 0, block_count: blocks, owners: 50_001 }
+  check(volume.shared_runs() == [expected], "the clones are counted in one run")
+}
+
+// Every extent of one file points to the same blocks, which another has cut into many runs.
+fn many_extents_over_many_runs() {
+  runs = 200_000
+  var volume = Volume.new(runs, block_size: 1)
+  (original, striped, repeated) = (volume.create(), volume.create(), volume.create())
+  volume.write(original, 0, List.filled_by(runs, at => u8(at % 251)))
+  for at in 0..runs { volume.clone_range(original, 0, repeated, at * runs, runs) }
+  for at in 0..runs by 2 { volume.clone_range(original, at, striped, at, 1) }
+
+  var clone = repeated
+  check_quick("a clone visits each run once", () => { clone = volume.clone(repeated) })
+
+  shared = volume.shared_runs()
+  check(shared.size == runs, "each block is a run")
+  check(shared.all(run => run.owners == 2 * runs + 2 - run.first_block % 2), "every range counts")
+  check(
+    volume.read(clone, (runs - 1) * runs, runs) == volume.read(original, 0, runs),
+    "the clone ends with the original's bytes",
+  )
+
+  check_quick("a delete visits each run once", () => {
+    for file in [original, repeated, striped, clone] { volume.delete(file) }
+  })
+
+  check(volume.used_blocks() == 0, "every block is freed")
+}
+
+fn main() {
+  one_long_run()
+  many_extents_over_many_runs()
+}
