@@ -47,13 +47,15 @@ test "a write that doesn't fit changes nothing" {
 }
 
 test "a deleted file's id never names another file" {
-  var volume = Volume.new(2)
+  var volume = Volume.new(2), buffer = [u8(0); 1]
   deleted = file_with(edit volume, "old")
   volume.delete(deleted)
   expect file_with(edit volume, "new") != deleted
   expect volume.size(deleted) fails :no_such_file
   expect volume.read(deleted, 0, 1) fails :no_such_file
   expect volume.write(deleted, 0, "x") fails :no_such_file
+  expect volume.read_into(deleted, 0, edit buffer) fails :no_such_file
+  expect volume.resize(deleted, 0) fails :no_such_file
   expect volume.delete(deleted) fails :no_such_file
 }
 
