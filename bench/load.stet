@@ -142,23 +142,31 @@ fn Job.tree(edit self) {
   }
 }
 
+pub type JobName = database | machines | tree
+
+// Runs a job on a new volume, and sums up its answers.
+pub fn run(name: JobName) -> Text {
+  var job = Job.new()
+  match name {
+    :database => job.database()
+    :machines => job.machines()
+    :tree => job.tree()
+  }
+
+  job.list_runs()
+  "{job.volume.used_blocks()} blocks in use, digest {job.digest}"
+}
+
 fn main() -> u8 {
-  for name in Env.args() {
-    start = Clock.monotonic()
-    var job = Job.new()
-    match name.text() {
-      "database" => job.database()
-      "machines" => job.machines()
-      "tree" => job.tree()
-      else => {
-        Log.line("the jobs are database, machines and tree")
-        return 2
-      }
+  for word in Env.args() {
+    name = JobName.from_name(word.text()) else {
+      Log.line("the jobs are database, machines and tree")
+      return 2
     }
 
-    job.list_runs()
-    Console.print("{name}: {job.volume.used_blocks()} blocks in use, digest {job.digest}")
-    Log.line("{name} took {Clock.monotonic() - start}")
+    start = Clock.monotonic()
+    Console.print("{name.name}: {run(name)}")
+    Log.line("it took {Clock.monotonic() - start}")
   }
 
   0

@@ -1,9 +1,8 @@
 import random
-import ../clones { FileId, Range, Refusal, SharedRun, Volume }
+import ../clones { Extent, FileId, Range, Refusal, SharedRun, Volume }
 import ./model { Model, PlainFile, RangeStep, Step, after, owners }
 
-// `places` has the block where each of the model's labels was first seen.
-data Pair { volume: Volume, ids: List<FileId> = [], model: Model, places: Map<Int, Int> = Map() }
+data Pair { volume: Volume, ids: List<FileId> = [], model: Model }
 
 fn Pair.new(block_count: Int, block_size: Int, copy_blocks: Int) -> Pair {
   Pair {
@@ -36,33 +35,34 @@ fn Pair.apply(edit self, step: Step) {
   @compare()
 }
 
-fn Pair.compare(edit self) {
+fn Pair.compare(self) {
   counts = owners(@model)
-  var pointers = List.filled(@model.block_count, 0)
-  for at, file in copy @model.files {
+  for at, file in @model.files {
     id = @ids[at]
     expect @volume.read(id, 0, file.bytes.size + 1) == file.bytes
     expect @volume.shared_ranges(id) == plain_shared_ranges(file, counts, @model.block_size)
-
-    var labels_seen = 0
-    for extent in @volume.extents(id) {
-      for step in 0..extent.length.ceil_div(@model.block_size) {
-        label = file.labels[extent.offset / @model.block_size + step] else panic("it's a hole")
-        block = extent.first_block + step
-
-        // A block only moves when the model gives it a new label.
-        expect @places.get_or_insert(label, block) == block
-        expect extent.owners == counts[label]
-        pointers[block] += 1
-        labels_seen += 1
-      }
-    }
-
-    expect labels_seen == file.labels.count(label => label is not none)
+    expect @volume.extents(id) == plain_extents(file, counts, @model.block_size)
   }
 
+  pointers = List.filled_by(@model.block_count, block => counts.get(block) else 0)
   expect @volume.shared_runs() == plain_shared_runs(pointers)
-  expect @volume.used_blocks() == counts.size and pointers.count(count => count > 0) == counts.size
+  expect @volume.used_blocks() == counts.size
+}
+
+fn plain_extents(file: PlainFile, counts: Map<Int, Int>, block_size: Int) -> List<Extent> {
+  var extents = List<Extent>()
+  for at, label in file.labels {
+    block = label else continue
+    length = min(block_size, file.bytes.size - at * block_size)
+    if at > 0 and file.labels[at - 1] == block - 1 and counts[block - 1] == counts[block] {
+      extents[extents.size - 1].length += length
+    } else {
+      offset = at * block_size
+      extents.push(Extent { offset, length, first_block: block, owners: counts[block] })
+    }
+  }
+
+  extents
 }
 
 fn plain_shared_runs(pointers: [Int]) -> List<SharedRun> {
@@ -148,5 +148,14 @@ test "so does one with more runs than a node of a tree can hold" {
 
   for _ in 0..150 {
     pair.apply(random_step(edit rng, pair.model, reach: 600, longest: 20))
+  }
+}
+
+test "so does one with blocks of a realistic size" (seed: u64) {
+  var rng = random.new(seed)
+  block_size = [512, 3000, 4096, 4096, 8192][rng.below(5)]
+  var pair = Pair.new(1 + rng.below(40), block_size, copy_blocks: 1 + rng.below(8))
+  for _ in 0..40 {
+    pair.apply(random_step(edit rng, pair.model, reach: 8, longest: 3))
   }
 }

@@ -1,17 +1,12 @@
 // The plain version of a volume. Every file has a full copy of its bytes, and a label for each of
-// its blocks. A block is shared if its label appears twice, which is found out by counting.
+// its blocks, which is that block's number on the volume. A block is shared if its label appears
+// twice, and free if it doesn't appear, which is found out by counting.
 
 import ../clones { Refusal }
 
 pub data PlainFile { bytes: List<u8> = [], labels: List<Int?> = [] }
 
-pub data Model {
-  block_count: Int,
-  block_size: Int,
-  copy_blocks: Int,
-  files: List<PlainFile> = [],
-  next_label: Int = 0,
-}
+pub data Model { block_count: Int, block_size: Int, copy_blocks: Int, files: List<PlainFile> = [] }
 
 // A file is named by its position in the list.
 pub type Step =
@@ -58,13 +53,13 @@ fn grow(edit model: Model, file: Int, size: Int) {
 fn write(edit model: Model, file: Int, offset: Int, bytes: [u8]) fails Refusal {
   if bytes.is_empty() { return }
   grow(edit model, file, offset + bytes.size)
-  var written = Set<Int>()
-  for at, byte in bytes {
-    model.files[file].bytes[offset + at] = byte
-    _ = written.add((offset + at) / model.block_size)
+  var written = List<Int>()
+  model.files[file].bytes[offset..offset + bytes.size].copy_from(bytes)
+  for block in offset / model.block_size..=(offset + bytes.size - 1) / model.block_size {
+    written.push(block)
   }
 
-  give_private_blocks(edit model, file, written.keys())
+  give_private_blocks(edit model, file, written)
 }
 
 fn give_private_blocks(edit model: Model, file: Int, written: [Int]) fails Refusal {
@@ -80,10 +75,38 @@ fn give_private_blocks(edit model: Model, file: Int, written: [Int]) fails Refus
 
   free = model.block_count - counts.size
   if needed.size > free { fail :full }
-  for block in if rounded.size <= free { rounded.keys() } else { needed } {
-    model.files[file].labels[block] = model.next_label
-    model.next_label += 1
+
+  replaced = if rounded.size <= free { rounded } else { Set.of(needed) }
+  var is_free = List.filled_by(model.block_count, block => not counts.has(block))
+  edit labels = model.files[file].labels
+  for first in replaced.keys().sorted() {
+    if replaced.has(first - 1) { continue }
+
+    goal = if first > 0 { labels[first - 1].map(label => label + 1) } else { none }
+    var block = first, end = first
+    while replaced.has(end) { end += 1 }
+    while block < end {
+      (length, start) = chosen_run(is_free, end - block, goal)
+      for label in start..start + min(length, end - block) {
+        labels[block] = label
+        is_free[label] = false
+        block += 1
+      }
+    }
   }
+}
+
+// Returns the length and start of the free run that a row of new blocks is taken from.
+fn chosen_run(is_free: [Bool], wanted: Int, goal: Int?) -> (Int, Int) {
+  var runs = List<(Int, Int)>(), start = 0
+  for same in is_free.chunks_by(flag => flag) {
+    if same[0] { runs.push((same.size, start)) }
+    start += same.size
+  }
+
+  fitting = runs.filter(run => run.0 >= wanted)
+  if fitting.first_where(run => run.1 == goal) is some(run) { return run }
+  fitting.min() else runs.max() else panic("a block is free")
 }
 
 fn resize(edit model: Model, file: Int, size: Int) fails Refusal {
@@ -106,9 +129,10 @@ fn clone_range(edit model: Model, range: RangeStep) fails Refusal {
   ends_both = from + length == original.bytes.size and to + length >= model.files[target].bytes.size
   if length % block_size != 0 and not ends_both { fail :unaligned }
 
-  for at in 0..length {
-    grow(edit model, target, to + at + 1)
-    model.files[target].bytes[to + at] = original.bytes[from + at]
+  if length == 0 { return }
+  grow(edit model, target, to + length)
+  model.files[target].bytes[to..to + length].copy_from(original.bytes[from..from + length])
+  for at in 0..length by block_size {
     model.files[target].labels[(to + at) / block_size] = original.labels[(from + at) / block_size]
   }
 }
