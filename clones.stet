@@ -5,8 +5,9 @@
 
 pub module
 
-import ./internals/file { File, NoSpace, Storage }
+import ./internals/file { File, NoSpace }
 import ./internals/space { Space }
+import ./internals/storage { Storage }
 
 pub type Positive = Int where 1 <= it <= 1 << 56
 
@@ -41,7 +42,7 @@ pub data Range { offset: Int, length: Int }
 pub data Extent { offset: Int, length: Int, first_block: Int, owners: Int }
 
 pub type Volume { storage: Storage, files: Map<FileId, File>, next_number: Int }
-  claim every id, _ in @files { id.number < @next_number }
+  tested claim every id, _ in @files { id.number < @next_number }
 
 // Makes an empty volume. It takes memory for its blocks only as they come into use.
 //
@@ -52,7 +53,7 @@ pub fn Volume.new(
   block_size: Positive = 4096,
   copy_blocks: Positive = 32,
 ) -> Volume fails Refusal {
-  // The device is one list of bytes.
+  // The device's bytes have to fit in one list.
   if block_count > Size.max_items() / block_size { fail :volume_too_large }
 
   storage = Storage { block_size, copy_blocks, space: Space.new(block_count) }
@@ -70,13 +71,13 @@ pub fn Volume.create(edit self) -> FileId { @add(File.new(@storage)) }
 
 // Makes a new file with the same contents. It takes no blocks, so it works even on a full volume.
 pub fn Volume.clone(edit self, id: FileId) -> FileId fails Refusal {
-  claim fails == not (old @files).has(id)
-  claim if succeeds {
+  tested claim fails == not (old @files).has(id)
+  tested claim if succeeds {
     not (old @files).has(result) and identical(@files.get(result), (old @files).get(id))
   }
 
-  claim if fails { identical(self, old self) }
-  claim identical(@storage.bytes, old @storage.bytes)
+  tested claim if fails { identical(self, old self) }
+  tested claim identical(@storage.device, old @storage.device)
 
   original = @files.get(id) else fail :no_such_file
   @add(original.clone(edit @storage.space))
@@ -96,9 +97,12 @@ pub fn Volume.clone_range(
   target_offset: Size,
   length: Size,
 ) fails Refusal {
-  claim if fails { identical(self, old self) }
-  claim identical(@storage.bytes, old @storage.bytes)
-  claim if succeeds and length > 0 {
+  tested claim if fails { identical(self, old self) }
+
+  // The device only changes by discarding the blocks that the target was the last to point to.
+  tested claim @free_blocks() > (old self).free_blocks()
+    or identical(@storage.device, old @storage.device)
+  tested claim if succeeds and length > 0 {
     @files[target].size == max((old @files)[target].size, target_offset + length)
   }
 
@@ -110,7 +114,7 @@ pub fn Volume.clone_range(
   original = @files.get(source) else panic("the source has a size")
   extents = original.moved_extents(@storage.block_size, source_offset, length, target_offset)
   edit file = @files.get(target) else panic("the target has a size")
-  file.share(edit @storage.space, extents, target_offset + length)
+  file.share(edit @storage, extents, target_offset + length)
 }
 
 data Position { offset: Size, file_size: Size }
@@ -147,11 +151,11 @@ fn Volume.add(edit self, take file: File) -> FileId {
 
 // Deletes a file, and frees the blocks that nothing else points to.
 pub fn Volume.delete(edit self, id: FileId) fails Refusal {
-  claim fails == not (old @files).has(id)
-  claim if fails { identical(self, old self) } else { not @files.has(id) }
+  tested claim fails == not (old @files).has(id)
+  tested claim if fails { identical(self, old self) } else { not @files.has(id) }
 
   file = @files.swap_remove(id) else fail :no_such_file
-  file.delete(edit @storage.space)
+  file.delete(edit @storage)
 }
 
 pub fn Volume.size(self, id: FileId) -> Size fails Refusal {
@@ -160,17 +164,31 @@ pub fn Volume.size(self, id: FileId) -> Size fails Refusal {
 
 // Returns `length` bytes from an offset, or fewer if the file ends first.
 pub fn Volume.read(self, id: FileId, offset: Size, length: Size) -> List<u8> fails Refusal {
-  var bytes = List.filled(bytes_available(@size(id), offset, length), u8(0))
-  _ = @read_into(id, offset, edit bytes)
+  file = @files.get(id) else fail :no_such_file
+  available = bytes_available(file.size, offset, length)
+  var bytes = List<u8>()
+  bytes.reserve_exact(available)
+  file.read(@storage, offset, offset + available, (stored, zeros) => {
+    bytes.extend(stored)
+    bytes.grow_by(zeros, 0)
+  })
+
   bytes
 }
 
 // Reads into the start of a buffer until it's full or the file ends. Returns the number of bytes.
 pub fn Volume.read_into(self, id: FileId, offset: Size, edit buffer: [u8]) -> Size fails Refusal {
   file = @files.get(id) else fail :no_such_file
-  length = bytes_available(file.size, offset, buffer.size)
-  file.read(@storage, offset, edit buffer[..length])
-  length
+  end = offset + bytes_available(file.size, offset, buffer.size)
+  var filled: Size = 0
+  file.read(@storage, offset, end, (stored, zeros) => {
+    buffer[filled..filled + stored.size].copy_from(stored)
+    filled += stored.size
+    if zeros > 0 { buffer[filled..filled + zeros].fill(0) }
+    filled += zeros
+  })
+
+  filled
 }
 
 fn bytes_available(size: Size, offset: Size, wanted: Size) -> Size {
@@ -183,12 +201,12 @@ fn bytes_available(size: Size, offset: Size, wanted: Size) -> Size {
 // A block with a single owner is overwritten in place, and a shared one is replaced by a new block.
 // So are the other shared blocks of its unit, unless the volume has no room for them.
 pub fn Volume.write(edit self, id: FileId, offset: Size, bytes: [u8]) fails Refusal {
-  claim if fails { identical(self, old self) }
-  claim every other: FileId {
+  tested claim if fails { identical(self, old self) }
+  tested claim every other: FileId {
     other == id or identical(@files.get(other), (old @files).get(other))
   }
 
-  claim if succeeds and not bytes.is_empty() {
+  tested claim if succeeds and not bytes.is_empty() {
     @files[id].size == max((old @files)[id].size, offset + bytes.size)
   }
 

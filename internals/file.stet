@@ -3,16 +3,7 @@
 import ./file_map { Extent, FileMap }
 import ./run_tree { Run }
 import ./space { Space }
-
-// What all of a volume's files have in common.
-pub data Storage {
-  block_size: Int,
-  copy_blocks: Int,
-  space: Space,
-
-  // The simulated device. It only reaches as far as the highest block that has been allocated.
-  bytes: List<u8> = [],
-}
+import ./storage { Storage }
 
 // A file has no blocks past its size, and the rest of its last block is zeros. So it can grow
 // without writing anything.
@@ -29,16 +20,16 @@ pub fn File.new(storage: Storage) -> File {
 
 // Returns a file that points to the same blocks.
 pub fn File.clone(self, edit space: Space) -> File {
-  @adjust_counts(edit space, 1)
+  space.adjust(@changes(1))
   self
 }
 
-pub fn File.delete(take self, edit space: Space) { @adjust_counts(edit space, -1) }
+pub fn File.delete(take self, edit storage: Storage) { storage.adjust(@changes(-1)) }
 
-fn File.adjust_counts(self, edit space: Space, value: Int) {
+fn File.changes(self, value: Int) -> List<Run> {
   var changes = List<Run>()
   @map.each_extent(0, @map.block_count, extent => add_change(edit changes, extent, value))
-  space.adjust(changes)
+  changes
 }
 
 // Returns the extents that hold a range of bytes, moved to where a clone at `target_offset` would
@@ -60,12 +51,12 @@ pub fn File.moved_extents(
 }
 
 // Points the file at blocks that are already in use, and grows it to at least `end` bytes.
-pub fn File.share(edit self, edit space: Space, extents: [Extent], end: Size) {
+pub fn File.share(edit self, edit storage: Storage, extents: [Extent], end: Size) {
   // The gains and losses are counted together, so a block that has both is never freed.
   var changes = List<Run>()
   for extent in extents { add_change(edit changes, extent, 1) }
   @map.replace(extents, replaced => add_change(edit changes, replaced, -1))
-  space.adjust(changes)
+  storage.adjust(changes)
   @size = max(@size, end)
 }
 
@@ -102,15 +93,12 @@ fn File.each_part(self, block_size: Int, start: Int, end: Int, visit: fn(Int, In
   })
 }
 
-// Fills the buffer with the bytes at an offset.
-pub fn File.read(self, storage: Storage, offset: Size, edit buffer: [u8]) {
-  @each_part(storage.block_size, offset, offset + buffer.size, (start, end, address) => {
-    edit part = buffer[start - offset..end - offset]
-    if address is some(at) {
-      part.copy_from(storage.bytes[at..at + part.size])
-    } else {
-      part.fill(0)
-    }
+// Visits the bytes from `start` to `end` in order. Each call of `visit` gets some of them, and the
+// number of zeros that come next.
+pub fn File.read(self, storage: Storage, start: Size, end: Size, visit: fn([u8], Int)) {
+  @each_part(storage.block_size, start, end, (from, to, address) => {
+    at = address else return visit([], to - from)
+    storage.device.read(at, at + to - from, visit)
   })
 }
 
@@ -120,7 +108,7 @@ pub fn File.write(edit self, edit storage: Storage, offset: Size, bytes: [u8]) f
   @prepare_write(edit storage, offset, offset + bytes.size)
   @each_part(storage.block_size, offset, offset + bytes.size, (start, end, address) => {
     at = address else panic("every block that is written has just been made private")
-    storage.bytes[at..at + end - start].copy_from(bytes[start - offset..end - offset])
+    storage.device.write(at, bytes[start - offset..end - offset])
   })
 
   @size = max(@size, offset + bytes.size)
@@ -129,10 +117,10 @@ pub fn File.write(edit self, edit storage: Storage, offset: Size, bytes: [u8]) f
 pub fn File.resize(edit self, edit storage: Storage, size: Size) fails NoSpace {
   if size < @size {
     // The blocks past the new end go first, since zeroing the last one may need one of them.
-    dropped = @drop_blocks(edit storage.space, size.ceil_div(storage.block_size))
+    dropped = @drop_blocks(edit storage, size.ceil_div(storage.block_size))
     @zero_rest_of_block(edit storage, size) catch no_space {
       // No block is free, so all the dropped ones are still in use, and can be shared again.
-      @share(edit storage.space, dropped, @size)
+      @share(edit storage, dropped, @size)
       fail no_space
     }
   }
@@ -141,18 +129,22 @@ pub fn File.resize(edit self, edit storage: Storage, size: Size) fails NoSpace {
 }
 
 // Gives up the blocks from `start` on, and returns the extents that were there.
-fn File.drop_blocks(edit self, edit space: Space, start: Int) -> List<Extent> {
+fn File.drop_blocks(edit self, edit storage: Storage, start: Int) -> List<Extent> {
   var dropped = List<Extent>()
   @map.each_extent(start, @map.block_count, extent => dropped.push(extent))
-  @share(edit space, dropped.map(extent => Extent { ..extent, location: none }), @size)
+  @share(edit storage, dropped.map(extent => Extent { ..extent, location: none }), @size)
   dropped
 }
 
 fn File.zero_rest_of_block(edit self, edit storage: Storage, offset: Size) fails NoSpace {
-  end = min(offset.round_up(storage.block_size), @size)
-  if end > offset and @map.location_of(offset / storage.block_size) is not none {
-    @write(edit storage, offset, List.filled(end - offset, u8(0)))
-  }
+  end = offset.round_up(storage.block_size)
+  if end == offset or @map.location_of(offset / storage.block_size) is none { return }
+
+  @prepare_write(edit storage, offset, end)
+  @each_part(storage.block_size, offset, end, (_, _, address) => {
+    at = address else panic("the block has just been made private")
+    storage.device.clear(at, at + end - offset)
+  })
 }
 
 // Gives the file blocks of its own for the bytes from `start` to `end`. The caller has to overwrite
@@ -173,7 +165,7 @@ fn File.prepare_write(edit self, edit storage: Storage, start: Int, end: Int) fa
 
   var changes = List<Run>()
   @map.replace(extents, replaced => add_change(edit changes, replaced, -1))
-  storage.space.adjust(changes)
+  storage.adjust(changes)
 }
 
 // Returns the blocks that a write replaces with new ones. Those are the holes and shared blocks
@@ -230,7 +222,7 @@ fn File.allocate(self, edit storage: Storage, spans: [Span]) -> List<Extent> {
     var start = span.start
     while start < span.end {
       run = storage.space.allocate(span.end - start, goal: previous.map(block => block + 1))
-      storage.bytes.grow_to(run.end * storage.block_size, 0)
+      storage.device.grow_to(run.end * storage.block_size)
       end = start + run.end - run.start
       extents.push(Extent { start, end, location: run.start })
       start = end
@@ -246,9 +238,9 @@ fn File.copy_to(self, edit storage: Storage, extent: Extent, start: Int, end: In
   shift = (location - extent.start) * storage.block_size
   @each_part(storage.block_size, start, end, (from, to, address) => {
     if address is some(at) {
-      storage.bytes.copy_items(at, from + shift, to - from)
+      storage.device.copy_bytes(at, from + shift, to - from)
     } else {
-      storage.bytes[from + shift..to + shift].fill(0)
+      storage.device.clear(from + shift, to + shift)
     }
   })
 }

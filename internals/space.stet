@@ -55,8 +55,8 @@ fn Space.choose_free_run(self, wanted: Int, goal: Int?) -> (Int, Int) {
 }
 
 // Adds each change's value to the count of its blocks, which have to be in use. The changes may
-// overlap, and be in any order. Blocks that are left with no references become free.
-pub fn Space.adjust(edit self, changes: [Run]) {
+// overlap, and be in any order. Returns the blocks that are left with no references, and are free.
+pub fn Space.adjust(edit self, changes: [Run]) -> ignorable List<Run> {
   var freed = List<Run>()
   @counts.update(net_changes(changes), (run, added) => {
     count = run.value + added
@@ -66,6 +66,7 @@ pub fn Space.adjust(edit self, changes: [Run]) {
   })
 
   @list_freed(freed)
+  freed
 }
 
 // Sums the changes into ones that are in order and don't overlap. That way a run is visited once,

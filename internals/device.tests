@@ -1,0 +1,79 @@
+import random
+import ./frames { in_use, page_size }
+
+fn Device.contents(self, start: Int, end: Int) -> List<u8> {
+  var bytes = List<u8>()
+  @read(start, end, (stored, zeros) => {
+    bytes.extend(stored)
+    bytes.grow_by(zeros, 0)
+  })
+
+  bytes
+}
+
+// Checks that each frame's count of users is the number of pages that point to it.
+fn Device.check_users(self) {
+  var users = Map<Int, Int>()
+  for page in @pages {
+    if page.length() > 0 { users.increment(page.frame()) }
+  }
+
+  expect in_use(@frames) == users
+}
+
+test "a copied page takes no memory until one of the two is written" {
+  var device = Device.new()
+  device.grow_to(2 * page_size)
+  device.write(0, "a".repeat(page_size))
+  device.copy_bytes(0, page_size, page_size)
+  expect in_use(device.frames).size == 1
+
+  device.write(1, "b")
+  expect in_use(device.frames).size == 2
+  expect device.contents(0, 3) == "aba".bytes
+  expect device.contents(page_size, page_size + 3) == "aaa".bytes
+
+  device.discard(0, 2 * page_size)
+  expect in_use(device.frames).is_empty()
+}
+
+// Half of these are at the edge of a page, and some of the rest are next to one.
+fn random_address(edit rng: random.Rng, pages: Int) -> Int {
+  within = [0, 0, 0, 1, page_size - 1, rng.below(page_size)][rng.below(6)]
+  rng.below(pages) * page_size + within
+}
+
+test "the device agrees with a list of bytes" (seed: u64) {
+  size = 8 * page_size
+  var rng = random.new(seed), device = Device.new(), plain = List.filled(size, u8(0))
+  noise = rng.bytes(size)
+  device.grow_to(size)
+  for _ in 0..60 {
+    start = random_address(edit rng, 5)
+    length = random_address(edit rng, 3)
+    end = start + length
+    other = random_address(edit rng, 5)
+    match rng.below(8) {
+      0..=2 => {
+        device.write(start, noise[other..other + length])
+        plain[start..end].copy_from(noise[other..other + length])
+      }
+      3..=5 => if (other - start).abs() >= length {
+        device.copy_bytes(other, start, length)
+        plain.copy_items(other, start, length)
+      }
+      6 => {
+        device.clear(start, end)
+        plain[start..end].fill(0)
+      }
+      else => {
+        device.discard(start, end)
+        plain[start..end].copy_from(device.contents(start, end))
+      }
+    }
+
+    expect device.contents(0, size) == plain
+    expect device.contents(other, other + length) == plain[other..other + length]
+    device.check_users()
+  }
+}

@@ -1,0 +1,7 @@
+// Returns each frame that's in use, with its number of users.
+pub fn in_use(frames: Frames) -> Map<Frame, Int> {
+  var counts = Map<Frame, Int>()
+  for frame, users in frames.users { counts[frame] = users }
+  for frame in frames.unused { _ = counts.swap_remove(frame) }
+  counts
+}
