@@ -1,0 +1,153 @@
+// An ordered tree that holds a count for each run of a volume's blocks. Neighboring runs always
+// have different counts, and the last run has a count of 0 and never ends.
+//
+// It's a radix tree. Each leaf has the runs that start in 64 blocks, so a block's leaf is found by
+// a division, and its run by counting bits. The levels above only say which leaves have any runs.
+
+import ./bit_tree { BitTree, bit, bits_through, last_bit }
+import ./run_tree { Run }
+
+const leaf_blocks = 64
+
+// `starts` has a bit for each block that starts a run. The first count is that of the block before
+// the leaf, and those of its own runs follow. If it has no runs, its counts are out of date.
+type Leaf { starts: u64 = 0, counts: List<Int> = [] }
+
+pub type CountTree { leaves: List<Leaf>, occupied: BitTree }
+
+pub fn CountTree.new() -> CountTree { CountTree { leaves: [], occupied: BitTree.new() } }
+
+// Returns the index in `counts` of a block's run.
+inline fn Leaf.slot_of(self, block: Size) -> Int { (@starts & bits_through(block)).count_ones() }
+
+pub inline fn CountTree.count_at(self, block: Size) -> Int {
+  if @leaves.get(block / leaf_blocks) is some(leaf) and leaf.starts != 0 {
+    return leaf.counts[leaf.slot_of(block)]
+  }
+
+  leaf = @leaves[@occupied.at_most(block / leaf_blocks) else return 0]
+  leaf.counts[leaf.starts.count_ones()]
+}
+
+// Returns the first block of a block's run.
+pub fn CountTree.start_of(self, block: Size) -> Size {
+  var index = block / leaf_blocks
+  var earlier = (@leaves.get(index)?.starts else 0) & bits_through(block)
+  if earlier == 0 {
+    if index == 0 { return 0 }
+    index = @occupied.at_most(index - 1) else return 0
+    earlier = @leaves[index].starts
+  }
+
+  index * leaf_blocks + last_bit(earlier)
+}
+
+// Returns the end of a block's run, or `limit` if that comes first.
+pub inline fn CountTree.end_of(self, block: Size, limit: Size) -> Size {
+  var index = block / leaf_blocks
+  var later = (@leaves.get(index)?.starts else 0) & ~bits_through(block)
+  if later == 0 {
+    if limit <= (index + 1) * leaf_blocks { return limit }
+    index = @occupied.after(index) else return limit
+    later = @leaves[index].starts
+  }
+
+  min(index * leaf_blocks + later.trailing_zeros(), limit)
+}
+
+// Visits the runs from `start` to `end` in order. The first and last are cut to fit that range.
+pub inline fn CountTree.each_run(self, start: Size, end: Size, visit: fn(Run)) {
+  var from = start
+  while from < end {
+    to = @end_of(from, end)
+    visit(Run { start: from, end: to, value: @count_at(from) })
+    from = to
+  }
+}
+
+// Adds an amount to the counts from `start` to `end`. Returns true if any of them was 0 or less,
+// either before or after.
+pub inline fn CountTree.add(edit self, start: Size, end: Size, amount: Int) -> Bool {
+  require start < end
+
+  (first, last) = (start / leaf_blocks, end / leaf_blocks)
+  if not @has_runs(first) { @occupy(first) }
+  if not @has_runs(last) { @occupy(last) }
+
+  var signs = 0
+  if first == last {
+    edit leaf = @leaves[first]
+    from = leaf.split(start)
+    to = leaf.split(end)
+    signs = leaf.add(from, to, amount)
+    leaf.merge(end, to)
+    leaf.merge(start, from)
+  } else {
+    edit head = @leaves[first]
+    from = head.split(start)
+    signs = head.add(from, head.starts.count_ones() + 1, amount)
+    head.merge(start, from)
+    if first + 1 < last { signs |= @add_between(first, last, amount) }
+
+    edit tail = @leaves[last]
+    to = tail.split(end)
+    signs |= tail.add(0, to, amount)
+    tail.merge(end, to)
+    if tail.starts == 0 { @occupied.remove(last) }
+  }
+
+  if @leaves[first].starts == 0 { @occupied.remove(first) }
+  signs < 0
+}
+
+fn CountTree.add_between(edit self, first: Size, last: Size, amount: Int) -> Int {
+  var signs = 0, index = first
+  while @occupied.after(index) is some(next) and next < last {
+    edit leaf = @leaves[next]
+    signs |= leaf.add(0, leaf.starts.count_ones() + 1, amount)
+    index = next
+  }
+
+  signs
+}
+
+inline fn CountTree.has_runs(self, index: Size) -> Bool { (@leaves.get(index)?.starts else 0) != 0 }
+
+// Gets a leaf with no runs ready to have some.
+fn CountTree.occupy(edit self, index: Size) {
+  count = @count_at(index * leaf_blocks)
+  @leaves.grow_to(index + 1, Leaf {})
+  @leaves[index].counts.grow_to(1, 0)
+  @leaves[index].counts[0] = count
+  @occupied.add(index)
+}
+
+// Makes a block start a run, and returns that run's slot.
+inline fn Leaf.split(edit self, block: Size) -> Int {
+  if @starts & bit(block) == 0 {
+    slot = @slot_of(block)
+    @counts.insert(slot, @counts[slot])
+    @starts |= bit(block)
+  }
+
+  @slot_of(block)
+}
+
+// Joins the run that starts at a block to the one before, if their counts are equal.
+inline fn Leaf.merge(edit self, block: Size, slot: Int) {
+  if @counts[slot] == @counts[slot - 1] {
+    @counts.remove(slot)
+    @starts &= ~bit(block)
+  }
+}
+
+// Returns a negative number if any of the counts is 0 or less, before or after.
+inline fn Leaf.add(edit self, from: Int, to: Int, amount: Int) -> Int {
+  var signs = 0
+  for edit count in @counts[from..to] {
+    signs |= count + min(amount, 0) - 1
+    count += amount
+  }
+
+  signs
+}

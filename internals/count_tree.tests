@@ -1,0 +1,69 @@
+import random
+
+fn CountTree.runs(self, start: Int, end: Int) -> List<Run> {
+  var runs = List<Run>()
+  @each_run(start, end, run => runs.push(run))
+  runs
+}
+
+// The plain version has a count for each block. These are its longest possible runs.
+fn plain_runs(counts: [Int], start: Int, end: Int) -> List<Run> {
+  var runs = List<Run>(), from = start
+  for same in counts[start..end].chunks_by(count => count) {
+    runs.push(Run { start: from, end: from + same.size, value: same[0] })
+    from += same.size
+  }
+
+  runs
+}
+
+test "runs merge across leaves, however far apart they start" {
+  var tree = CountTree.new()
+  middle = each(1, 63, 64, 65, 4096, 300_000)
+  _ = tree.add(middle, 1_000_000, 1)
+  _ = tree.add(0, middle, 1)
+  expect tree.runs(0, 1 << 48) == [
+    Run { start: 0, end: 1_000_000, value: 1 },
+    Run { start: 1_000_000, end: 1 << 48, value: 0 },
+  ]
+
+  expect tree.add(0, 1_000_000, -1)
+  expect tree.occupied.at_most(1 << 48) is none
+}
+
+test "the tree agrees with a count for each block" (seed: u64) {
+  size = 640
+  var rng = random.new(seed), tree = CountTree.new(), counts = List.filled(size, 0)
+  var held = List<Run>()
+  step = [1, 1, 16, 64][rng.below(4)]
+  for _ in 0..150 {
+    var start = rng.below(size / step) * step
+    var end = min(start + step * (1 + rng.below([2, 10, size / step][rng.below(3)])), size)
+    var amount = 1 + rng.below(2)
+    if rng.chance(0.4) and not held.is_empty() {
+      undone = held.swap_remove(rng.below(held.size))
+      (start, end, amount) = (undone.start, undone.end, -undone.value)
+    } else {
+      held.push(Run { start, end, value: amount })
+    }
+
+    meets_zero = counts[start..end].any(count => count == 0 or count + amount == 0)
+    for edit count in counts[start..end] { count += amount }
+    expect tree.add(start, end, amount) == meets_zero
+
+    runs = plain_runs(counts, 0, size)
+    expect tree.runs(0, size) == runs
+
+    block = rng.below(size)
+    limit = rng.between(block, size)
+    expect tree.runs(block, limit) == plain_runs(counts, block, limit)
+    expect tree.start_of(block) == runs.first_where(run => block < run.end)?.start
+  }
+}
+
+test "a leaf can have a run for each of its blocks" {
+  var tree = CountTree.new()
+  for block in 0..192 { _ = tree.add(block, block + 1, 1 + block % 2) }
+  _ = tree.add(1, 191, 2)
+  expect tree.runs(1, 191).map(run => run.value) == List.filled_by(190, at => 4 - at % 2)
+}
