@@ -80,7 +80,7 @@ pub fn Volume.clone(edit self, id: FileId) -> FileId fails Refusal {
   tested claim identical(@storage.device, old @storage.device)
 
   original = @files.get(id) else fail :no_such_file
-  @add(original.clone(edit @storage.space))
+  @add(original.clone(edit @storage))
 }
 
 // Makes `length` bytes of the target share the source's blocks, in place of what they held, and

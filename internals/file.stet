@@ -1,9 +1,8 @@
 // One file's size and blocks, and how its bytes are read and written.
 
 import ./file_map { Extent, FileMap }
-import ./run_tree { Run }
 import ./space { Space }
-import ./storage { Storage }
+import ./storage { Batch, Storage }
 
 // A file has no blocks past its size, and the rest of its last block is zeros. So it can grow
 // without writing anything.
@@ -19,17 +18,17 @@ pub fn File.new(storage: Storage) -> File {
 }
 
 // Returns a file that points to the same blocks.
-pub fn File.clone(self, edit space: Space) -> File {
-  space.adjust(@changes(1))
+pub fn File.clone(self, edit storage: Storage) -> File {
+  @adjust_counts(edit storage, 1)
   self
 }
 
-pub fn File.delete(take self, edit storage: Storage) { storage.adjust(@changes(-1)) }
+pub fn File.delete(take self, edit storage: Storage) { @adjust_counts(edit storage, -1) }
 
-fn File.changes(self, value: Int) -> List<Run> {
-  var changes = List<Run>()
-  @map.each_extent(0, @map.block_count, extent => add_change(edit changes, extent, value))
-  changes
+simd fn File.adjust_counts(self, edit storage: Storage, amount: Int) {
+  var batch = Batch.new(amount)
+  @map.each_extent(0, @map.block_count, extent => add_extent(edit batch, edit storage, extent))
+  batch.finish(edit storage)
 }
 
 // Returns the extents that hold a range of bytes, moved to where a clone at `target_offset` would
@@ -52,18 +51,24 @@ pub fn File.moved_extents(
 
 // Points the file at blocks that are already in use, and grows it to at least `end` bytes.
 pub fn File.share(edit self, edit storage: Storage, extents: [Extent], end: Size) {
-  // The gains and losses are counted together, so a block that has both is never freed.
-  var changes = List<Run>()
-  for extent in extents { add_change(edit changes, extent, 1) }
-  @map.replace(extents, replaced => add_change(edit changes, replaced, -1))
-  storage.adjust(changes)
+  // The gains come first, so a block that has a loss as well is never freed.
+  var gains = Batch.new(1)
+  for extent in extents { add_extent(edit gains, edit storage, extent) }
+  gains.finish(edit storage)
+  @replace(edit storage, extents)
   @size = max(@size, end)
 }
 
-// Notes that the blocks of an extent, if it has any, gain or lose a reference.
-fn add_change(edit changes: List<Run>, extent: Extent, value: Int) {
+// Points the file at blocks that have been counted, and gives up those that it had there.
+fn File.replace(edit self, edit storage: Storage, extents: [Extent]) {
+  var losses = Batch.new(-1)
+  @map.replace(extents, replaced => add_extent(edit losses, edit storage, replaced))
+  losses.finish(edit storage)
+}
+
+inline fn add_extent(edit batch: Batch, edit storage: Storage, extent: Extent) {
   start = extent.location else return
-  changes.push(Run { start, end: start + extent.end - extent.start, value })
+  batch.add(edit storage, start, start + extent.end - extent.start)
 }
 
 // Visits the extents from block `start` to `end`, cut wherever the count of their blocks changes,
@@ -163,9 +168,7 @@ fn File.prepare_write(edit self, edit storage: Storage, start: Int, end: Int) fa
     @copy_to(edit storage, extent, max(from, end), to)
   }
 
-  var changes = List<Run>()
-  @map.replace(extents, replaced => add_change(edit changes, replaced, -1))
-  storage.adjust(changes)
+  @replace(edit storage, extents)
 }
 
 // Returns the blocks that a write replaces with new ones. Those are the holes and shared blocks

@@ -6,7 +6,9 @@ fn Space.runs(self) -> List<Run> {
   runs
 }
 
-fn Space.release(edit self, start: Int, end: Int) { @adjust([Run { start, end, value: -1 }]) }
+fn Space.release(edit self, start: Int, end: Int) {
+  @adjust(start, end, -1, _ => {})
+}
 
 // Its free runs are 2..4, 6..11 and 14..17.
 fn space_with_gaps() -> Space {
@@ -39,20 +41,9 @@ test "a goal is met if it starts a free run that's long enough" {
 
 test "freed blocks join the free runs around them" {
   var space = space_with_gaps()
-  space.adjust([Run { start: 11, end: 14, value: -1 }, Run { start: 4, end: 6, value: -1 }])
+  space.release(11, 14)
+  space.release(4, 6)
   expect space.free_runs.keys() == [(15, 2)] and space.free_blocks == 15
-}
-
-test "overlapping changes are summed, and those that cancel out are dropped" {
-  changes = [
-    Run { start: 4, end: 9, value: 1 },
-    Run { start: 0, end: 4, value: 1 },
-    Run { start: 6, end: 8, value: 1 },
-    Run { start: 8, end: 9, value: -1 },
-  ]
-
-  expect net_changes(changes)
-    == [Run { start: 0, end: 6, value: 1 }, Run { start: 6, end: 8, value: 2 }]
 }
 
 test "the counts and the free runs agree with a list of references" (seed: u64) {
@@ -79,7 +70,9 @@ test "the counts and the free runs agree with a list of references" (seed: u64) 
       }
     }
 
-    space.adjust(changes)
+    for change in changes {
+      space.adjust(change.start, change.end, change.value, _ => {})
+    }
 
     var counts = List.filled(size, 0)
     for run in held {

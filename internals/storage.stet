@@ -13,9 +13,60 @@ pub data Storage {
   device: Device = Device.new(),
 }
 
-// Changes counts as `Space.adjust` does, and has the device discard the blocks that become free.
-pub fn Storage.adjust(edit self, changes: [Run]) {
-  for run in @space.adjust(changes) {
-    @device.discard(run.start * @block_size, run.end * @block_size)
+// Adds an amount to the counts of blocks that are in use, and discards those that become free.
+pub inline fn Storage.adjust(edit self, start: Size, end: Size, amount: Int) {
+  @space.adjust(start, end, amount, freed => {
+    @device.discard(freed.start * @block_size, freed.end * @block_size)
+  })
+}
+
+// Adds the same amount to the counts of many ranges, which may overlap and be in any order.
+//
+// A short range covers only a few runs, so it's counted at once. The long ones are summed first, or
+// else a file with many ranges over the same many runs would take time for each pair of them.
+pub type Batch { amount: Int, long: List<Run> }
+
+const longest_short_range = 128
+
+pub fn Batch.new(amount: Int) -> Batch { Batch { amount, long: [] } }
+
+pub inline fn Batch.add(edit self, edit storage: Storage, start: Size, end: Size) {
+  if end - start <= longest_short_range {
+    storage.adjust(start, end, @amount)
+  } else {
+    @long.push(Run { start, end, value: @amount })
   }
+}
+
+pub fn Batch.finish(take self, edit storage: Storage) {
+  changes = if @long.size > 1 { net_changes(@long) } else { take @long }
+  for change in changes { storage.adjust(change.start, change.end, change.value) }
+}
+
+// Sums the changes into ones that are in order and don't overlap.
+fn net_changes(changes: [Run]) -> List<Run> {
+  var edges = List<(Int, Int)>()
+  edges.reserve(2 * changes.size)
+  for change in changes {
+    edges.push((change.start, change.value))
+    edges.push((change.end, -change.value))
+  }
+
+  edges.sort_by_int(((block, _)) => block)
+
+  var net = List<Run>(), start = 0, value = 0
+  for (block, step) in edges {
+    if block > start and value != 0 {
+      if edit net.last() is some(last) and last.end == start and last.value == value {
+        last.end = block
+      } else {
+        net.push(Run { start, end: block, value })
+      }
+    }
+
+    start = block
+    value += step
+  }
+
+  net
 }
