@@ -6,15 +6,14 @@
 pub module
 
 import ./internals/file { File, NoSpace }
+import ./internals/file_table { FileTable }
 import ./internals/space { Space }
 import ./internals/storage { Storage }
 
 pub type Positive = Int where 1 <= it <= 1 << 56
 
 // Names a file on the volume that made it. A volume never uses an id twice.
-pub type FileId { number: Int }
-
-pub FileId is Equal
+pub type FileId = file_table.FileId
 
 pub type Refusal = no_such_file | full | unaligned | past_end | file_too_large | volume_too_large
 
@@ -41,8 +40,7 @@ pub data Range { offset: Int, length: Int }
 // owners.
 pub data Extent { offset: Int, length: Int, first_block: Int, owners: Int }
 
-pub type Volume { storage: Storage, files: Map<FileId, File>, next_number: Int }
-  tested claim every id, _ in @files { id.number < @next_number }
+pub type Volume { storage: Storage, files: FileTable }
 
 // Makes an empty volume. It takes memory for its blocks only as they come into use.
 //
@@ -57,7 +55,7 @@ pub fn Volume.new(
   if block_count > Size.max_items() / block_size { fail :volume_too_large }
 
   storage = Storage { block_size, copy_blocks, space: Space.new(block_count) }
-  Volume { storage, files: Map(), next_number: 0 }
+  Volume { storage, files: FileTable.new() }
 }
 
 pub fn Volume.block_size(self) -> Int { @storage.block_size }
@@ -67,7 +65,7 @@ pub fn Volume.free_blocks(self) -> Int { @storage.space.free_blocks }
 pub fn Volume.used_blocks(self) -> Int { @storage.space.block_count - @free_blocks() }
 
 // Makes an empty file.
-pub fn Volume.create(edit self) -> FileId { @add(File.new(@storage)) }
+pub fn Volume.create(edit self) -> FileId { @files.add(File.new(@storage)) }
 
 // Makes a new file with the same contents. It takes no blocks, so it works even on a full volume.
 pub fn Volume.clone(edit self, id: FileId) -> FileId fails Refusal {
@@ -80,7 +78,7 @@ pub fn Volume.clone(edit self, id: FileId) -> FileId fails Refusal {
   tested claim identical(@storage.device, old @storage.device)
 
   original = @files.get(id) else fail :no_such_file
-  @add(original.clone(edit @storage))
+  @files.add(original.clone(edit @storage))
 }
 
 // Makes `length` bytes of the target share the source's blocks, in place of what they held, and
@@ -103,7 +101,8 @@ pub fn Volume.clone_range(
   tested claim @free_blocks() > (old self).free_blocks()
     or identical(@storage.device, old @storage.device)
   tested claim if succeeds and length > 0 {
-    @files[target].size == max((old @files)[target].size, target_offset + length)
+    @files.get(target)?.size
+      == (old @files).get(target).map(file => max(file.size, target_offset + length))
   }
 
   from = Position { offset: source_offset, file_size: @size(source) }
@@ -142,19 +141,12 @@ fn range_refusal(from: Position, to: Position, length: Size, block_size: Positiv
   if has_bytes_after { :unaligned } else { none }
 }
 
-fn Volume.add(edit self, take file: File) -> FileId {
-  id = FileId { number: @next_number }
-  @next_number += 1
-  @files[id] = file
-  id
-}
-
 // Deletes a file, and frees the blocks that nothing else points to.
 pub fn Volume.delete(edit self, id: FileId) fails Refusal {
   tested claim fails == not (old @files).has(id)
   tested claim if fails { identical(self, old self) } else { not @files.has(id) }
 
-  file = @files.swap_remove(id) else fail :no_such_file
+  file = @files.remove(id) else fail :no_such_file
   file.delete(edit @storage)
 }
 
@@ -207,7 +199,7 @@ pub fn Volume.write(edit self, id: FileId, offset: Size, bytes: [u8]) fails Refu
   }
 
   tested claim if succeeds and not bytes.is_empty() {
-    @files[id].size == max((old @files)[id].size, offset + bytes.size)
+    @files.get(id)?.size == (old @files).get(id).map(file => max(file.size, offset + bytes.size))
   }
 
   edit file = @files.get(id) else fail :no_such_file
