@@ -65,7 +65,7 @@ pub fn Volume.free_blocks(self) -> Int { @storage.space.free_blocks }
 pub fn Volume.used_blocks(self) -> Int { @storage.space.block_count - @free_blocks() }
 
 // Makes an empty file.
-pub fn Volume.create(edit self) -> FileId { @files.add(File.new(@storage)) }
+pub fn Volume.create(edit self) -> FileId { @files.add(File.new()) }
 
 // Makes a new file with the same contents. It takes no blocks, so it works even on a full volume.
 pub fn Volume.clone(edit self, id: FileId) -> FileId fails Refusal {

@@ -1,6 +1,6 @@
 // One file's size and blocks, and how its bytes are read and written.
 
-import ./file_map { Extent, FileMap }
+import ./file_map { Extent, FileMap, block_limit }
 import ./space { Space }
 import ./storage { Batch, Storage }
 
@@ -13,9 +13,7 @@ pub data NoSpace {}
 // A range of a file's blocks.
 data Span { start: Int, end: Int }
 
-pub fn File.new(storage: Storage) -> File {
-  File { map: FileMap.new(Size.largest().ceil_div(storage.block_size)) }
-}
+pub fn File.new() -> File { File { map: FileMap.new() } }
 
 // Returns a file that points to the same blocks.
 pub fn File.clone(self, edit storage: Storage) -> File {
@@ -27,7 +25,7 @@ pub fn File.delete(take self, edit storage: Storage) { @adjust_counts(edit stora
 
 simd fn File.adjust_counts(self, edit storage: Storage, amount: Int) {
   var batch = Batch.new(amount)
-  @map.each_extent(0, @map.block_count, extent => add_extent(edit batch, edit storage, extent))
+  @map.each_extent(0, block_limit, extent => add_extent(edit batch, edit storage, extent))
   batch.finish(edit storage)
 }
 
@@ -136,7 +134,7 @@ pub fn File.resize(edit self, edit storage: Storage, size: Size) fails NoSpace {
 // Gives up the blocks from `start` on, and returns the extents that were there.
 fn File.drop_blocks(edit self, edit storage: Storage, start: Int) -> List<Extent> {
   var dropped = List<Extent>()
-  @map.each_extent(start, @map.block_count, extent => dropped.push(extent))
+  @map.each_extent(start, block_limit, extent => dropped.push(extent))
   @share(edit storage, dropped.map(extent => Extent { ..extent, location: none }), @size)
   dropped
 }
@@ -186,7 +184,7 @@ fn File.spans_to_replace(self, storage: Storage, written: Span) -> List<Span> {
   var rounded = List<Span>()
   @add_shared(edit rounded, storage.space, units.start, written.start)
   for span in needed { add_span(edit rounded, span.start, span.end) }
-  @add_shared(edit rounded, storage.space, written.end, min(units.end, @map.block_count))
+  @add_shared(edit rounded, storage.space, written.end, min(units.end, block_limit))
 
   if total_blocks(rounded) <= storage.space.free_blocks { rounded } else { needed }
 }

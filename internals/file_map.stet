@@ -6,36 +6,85 @@ import ./run_tree { Run, RunTree }
 // they're a hole, which reads as zeros.
 pub data Extent { start: Int, end: Int, location: Int? }
 
-// The tree has each block's location minus its position in the file. That's the same all along an
-// extent, so extents that continue each other are merged like any other runs.
-pub type FileMap { shifts: RunTree, pub readonly block_count: Int }
+// No file has this many blocks, or more.
+pub const block_limit = 1 << 56
+
+// Most files are one extent, so they're just a number of blocks in a row and the location of the
+// first. The rest of such a file is a hole.
+//
+// Any other has a tree, with each block's location minus its position in the file. That's the same
+// all along an extent, so extents that continue each other are merged like any other runs.
+pub type FileMap = row(u32, Int) | tree(Box<RunTree>)
 
 // No real shift is this far from 0.
 const hole = Int.min_value()
 
-pub fn FileMap.new(block_count: Int) -> FileMap {
-  require block_count > 0
-
-  FileMap { shifts: RunTree.new(block_count, hole), block_count }
-}
+pub fn FileMap.new() -> FileMap { :row(0, 0) }
 
 pub fn FileMap.location_of(self, block: Int) -> Int? {
-  shift = @shifts.run_at(block).value
-  if shift == hole { none } else { block + shift }
+  match self {
+    :row(length, location) => if block < length { location + block } else { none }
+    :tree(shifts) => {
+      shift = shifts.run_at(block).value
+      if shift == hole { none } else { block + shift }
+    }
+  }
 }
 
 // Visits the extents from `start` to `end` in order, including holes.
-pub fn FileMap.each_extent(self, start: Int, end: Int, visit: fn(Extent)) {
-  @shifts.each_run(start, end, run => visit(extent_of(run)))
+pub inline fn FileMap.each_extent(self, start: Int, end: Int, visit: fn(Extent)) {
+  match self {
+    :row(length, location) => {
+      middle = Int(length).clamp(start, max(start, end))
+      if start < middle {
+        visit(Extent { start, end: middle, location: location + start })
+      }
+
+      if middle < end { visit(Extent { start: middle, end, location: none }) }
+    }
+    :tree(shifts) => shifts.each_run(start, end, run => visit(extent_of(run)))
+  }
 }
 
 // Puts these extents in place of what was there, and visits what they replace. They have to be in
 // order, and can't be empty or overlap.
 pub fn FileMap.replace(edit self, extents: [Extent], visit_old: fn(Extent)) {
-  @shifts.update(extents.map(run_of), (old_run, shift) => {
+  if self is :row(length, location) {
+    if row_after(length, location, extents) is some(row) {
+      for extent in extents { @each_extent(extent.start, extent.end, visit_old) }
+      self = row
+      return
+    }
+
+    var shifts = RunTree.new(block_limit, hole)
+    if length > 0 {
+      shifts.update([Run { start: 0, end: length, value: location }], (_, to) => to)
+    }
+
+    self = :tree(Box.of(shifts))
+  }
+
+  :tree(shifts) = edit self else panic("a row has just become a tree")
+  shifts.update(extents.map(run_of), (old_run, shift) => {
     visit_old(extent_of(old_run))
     shift
   })
+}
+
+// Returns the row that's left if the extents only cut one short, extend it or replace all of it.
+fn row_after(length: u32, location: Int, extents: [Extent]) -> FileMap? {
+  var end = Int(length), first = location
+  for extent in extents {
+    if extent.end < end { return none }
+    if extent.location is some(at) {
+      if extent.start > 0 and (extent.start > end or at != first + extent.start) { return none }
+      (first, end) = (at - extent.start, extent.end)
+    } else {
+      end = min(end, extent.start)
+    }
+  }
+
+  :row(try u32.of(end), first)
 }
 
 fn extent_of(run: Run) -> Extent {

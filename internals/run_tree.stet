@@ -3,6 +3,8 @@
 //
 // Only the start of a run is stored, since it ends where the next one starts. So merging two runs
 // is just leaving out the second one's start, even if they're in different leaves.
+//
+// A copy of a tree shares its nodes, until a change to one of the two reaches them.
 
 // The blocks from `start` up to but not including `end`, which all have this value.
 pub data Run { start: Int, end: Int, value: Int }
@@ -13,15 +15,15 @@ pub type Fanout = Int where 8 <= it <= 1024
 type Entry { start: Int, value: Int }
 
 // `start` is that of the first run below the node.
-type Child { start: Int, node: Node }
+type Child { start: Int, node: Frozen<Node> }
 type Node = leaf(List<Entry>) | branch(List<Child>)
 
-pub type RunTree { root: Node, size: Int, fanout: Fanout }
+pub type RunTree { root: Frozen<Node>, size: Int, fanout: Fanout }
 
 pub fn RunTree.new(size: Int, value: Int, fanout: Fanout = 32) -> RunTree {
   require size > 0
 
-  RunTree { root: :leaf([Entry { start: 0, value }]), size, fanout }
+  RunTree { root: Frozen.of(Node.leaf([Entry { start: 0, value }])), size, fanout }
 }
 
 // Returns the whole run that a block is in.
@@ -98,18 +100,16 @@ pub fn RunTree.update(edit self, changes: [Run], combine: fn(Run, Int) -> Int) {
   if changes.is_empty() { return }
 
   var previous = Previous { end: -1, value: 0 }
-  @root.update(changes, @size, @fanout, edit previous, combine)
+  (size, fanout) = (@size, @fanout)
+  @root.edit_value(root => root.update(changes, size, fanout, edit previous, combine))
 
-  while @root.size() > @fanout {
-    var children: List<Child> = [Child { start: 0, node: replace(edit @root, :leaf([])) }]
-    rebalance(edit children, @fanout)
-    @root = :branch(children)
+  while @root.size() > fanout {
+    var children: List<Child> = [Child { start: 0, node: @root }]
+    rebalance(edit children, fanout)
+    @root = Frozen.of(Node.branch(children))
   }
 
-  while edit @root is :branch(children) and children.size == 1 {
-    only = children.remove(0)
-    @root = take only.node
-  }
+  while @root is :branch([only]) { @root = copy only.node }
 }
 
 // Where the leaf that was last rewritten ends, and the value that it ends with.
@@ -141,7 +141,7 @@ fn Node.update(
         edit child = children[at]
 
         // allow(may-not-terminate): each call is one level down a balanced tree.
-        child.node.update(touching, end, fanout, edit previous, combine)
+        child.node.edit_value(node => node.update(touching, end, fanout, edit previous, combine))
         if child.node.size() > 0 { child.start = child.node.start() }
         if not fanout / 4 <= child.node.size() <= fanout { is_balanced = false }
 
@@ -199,14 +199,14 @@ fn rebalance(edit children: List<Child>, fanout: Fanout) {
   while at < children.size {
     size = children[at].node.size()
     if size > fanout {
-      siblings = children[at].node.split(fanout)
+      siblings = children[at].node.edit_value(node => node.split(fanout))
       children.replace_range(at + 1, at + 1, siblings)
     } else if size < fanout / 4 and children.size > 1 {
       at = min(at, children.size - 2)
       right = children.remove(at + 1)
 
       // allow(may-not-terminate): joining only rebalances the level below this one.
-      children[at].node.join(take right.node, fanout)
+      children[at].node.edit_value(node => node.join(right.node.into_owned(), fanout))
     } else {
       at += 1
     }
@@ -225,7 +225,7 @@ fn Node.split(edit self, fanout: Fanout) -> List<Child> {
       :branch(children) => :branch(children.split_off(at))
     }
 
-    siblings.push(Child { start: node.start(), node })
+    siblings.push(Child { start: node.start(), node: Frozen.of(node) })
   }
 
   match edit self {

@@ -117,3 +117,14 @@ test "the tree agrees with a value for each block, and stays balanced" (seed: u6
     expect tree.run_at(start) == runs.first_where(run => start < run.end)
   }
 }
+
+test "a change to a tree leaves its copies alone" (seed: u64) {
+  var rng = random.new(seed), tree = RunTree.new(600, 0, fanout: 8)
+  var copies = List<(RunTree, List<Run>)>()
+  for _ in 0..10 {
+    copies.push((tree, tree.runs(0, 600)))
+    tree.update(random_changes(edit rng, 600), (_, value) => value)
+  }
+
+  for (earlier, runs) in copies { expect earlier.runs(0, 600) == runs }
+}

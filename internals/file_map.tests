@@ -1,0 +1,30 @@
+fn FileMap.extents(self) -> List<Extent> {
+  var extents = List<Extent>()
+  @each_extent(0, block_limit, extent => if extent.location is not none { extents.push(extent) })
+  extents
+}
+
+fn map_of(extents: [Extent]) -> FileMap {
+  var map = FileMap.new()
+  for extent in extents {
+    map.replace([extent], _ => {})
+  }
+
+  map
+}
+
+test "a file that's extended, cut short and replaced needs no tree" {
+  map = map_of([
+    Extent { start: 0, end: 2, location: 7 },
+    Extent { start: 2, end: 5, location: 9 },
+    Extent { start: 3, end: block_limit, location: none },
+    Extent { start: 0, end: 3, location: 20 },
+  ])
+
+  expect map is :row(3, 20)
+}
+
+test "an extent that's too long for a row gets a tree" {
+  long = Extent { start: 0, end: 1 << 32, location: 7 }
+  expect map_of([long]).extents() == [long]
+}
