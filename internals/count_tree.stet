@@ -151,3 +151,85 @@ inline fn Leaf.add(edit self, from: Int, to: Int, amount: Int) -> Int {
 
   signs
 }
+
+// A count for each of some runs, laid out like the tree's leaves, so that it can be added to the
+// tree in one pass with no searching. Each leaf's counts follow those of the one before, whose last
+// is its first.
+pub type Footprint { leaves: List<FootprintLeaf>, counts: List<Int> }
+
+type FootprintLeaf { index: Size, starts: u64 }
+
+// The runs have to be in order, and can't be empty or overlap.
+pub fn Footprint.of(runs: [Run]) -> Footprint {
+  var footprint = Footprint { leaves: [], counts: [0] }
+  for at, run in runs {
+    footprint.start_run(run.start, run.value)
+    if runs.get(at + 1)?.start != run.end { footprint.start_run(run.end, 0) }
+  }
+
+  footprint
+}
+
+fn Footprint.start_run(edit self, block: Size, count: Int) {
+  index = block / leaf_blocks
+  if @leaves.last()?.index != index { @leaves.push(FootprintLeaf { index, starts: 0 }) }
+  @leaves[@leaves.size - 1].starts |= bit(block)
+  @counts.push(count)
+}
+
+pub type Sign = Int where -1 <= it <= 1
+
+// Adds or subtracts a footprint. Returns true if any count that it changes was 0 or less, either
+// before or after.
+pub simd fn CountTree.add_footprint(edit self, footprint: Footprint, sign: Sign) -> Bool {
+  // This comes first, since a leaf that had no runs takes its count from the leaves before it.
+  for part in footprint.leaves {
+    if not @has_runs(part.index) { @occupy(part.index) }
+  }
+
+  var signs = 0, first = 0, previous = 0
+  for part in footprint.leaves {
+    amounts = footprint.counts[first..first + part.starts.count_ones() + 1]
+    if previous + 1 < part.index and amounts[0] != 0 {
+      signs |= @add_between(previous, part.index, sign * amounts[0])
+    }
+
+    if @leaves.get(part.index + 8) is some(later) { later.counts.prefetch(0) }
+    edit leaf = @leaves[part.index]
+    signs |= leaf.add_runs(part.starts, amounts, sign)
+    if leaf.starts == 0 { @occupied.remove(part.index) }
+    first += amounts.size - 1
+    previous = part.index
+  }
+
+  signs < 0
+}
+
+// Adds the counts of a footprint's leaf. Its result is like that of `add`.
+inline fn Leaf.add_runs(edit self, starts: u64, amounts: [Int], sign: Sign) -> Int {
+  each_bit(starts & ~@starts, block => { _ = @split(block) })
+
+  var signs = 0, at = 0, before = 0, equal: u64 = 0, start: u64 = 0, rest = @starts
+  for edit count in @counts {
+    amount = sign * amounts[at]
+    signs |= (min(count, count + amount) - 1) & -Int(amount != 0)
+    count += amount
+    equal |= if count == before { start } else { 0 }
+    before = count
+
+    start = rest & ~(rest -% 1)
+    rest ^= start
+    at += Int(starts & start != 0)
+  }
+
+  each_bit(equal, block => @merge(block, @slot_of(block)))
+  signs
+}
+
+inline fn each_bit(word: u64, visit: fn(Size)) {
+  var rest = word
+  while rest != 0 {
+    visit(rest.trailing_zeros())
+    rest &= rest - 1
+  }
+}

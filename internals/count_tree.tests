@@ -67,3 +67,42 @@ test "a leaf can have a run for each of its blocks" {
   _ = tree.add(1, 191, 2)
   expect tree.runs(1, 191).map(run => run.value) == List.filled_by(190, at => 4 - at % 2)
 }
+
+fn random_runs(edit rng: random.Rng, size: Int) -> List<Run> {
+  longest = [1, 3, 40, 300][rng.below(4)]
+  var runs = List<Run>(), start = rng.below(longest)
+  while start < size {
+    end = min(start + 1 + rng.below(longest), size)
+    runs.push(Run { start, end, value: 1 + rng.below(2) })
+    start = end + rng.below(2) * rng.below(longest)
+  }
+
+  runs
+}
+
+test "adding a footprint is the same as adding to each of its blocks" (seed: u64) {
+  size = 640
+  var rng = random.new(seed), tree = CountTree.new(), counts = List.filled(size, 0)
+  var held = List<List<Run>>()
+  for _ in 0..20 {
+    sign = if rng.chance(0.4) and not held.is_empty() { -1 } else { 1 }
+    runs = if sign < 0 {
+      held.swap_remove(rng.below(held.size))
+    } else {
+      random_runs(edit rng, size)
+    }
+
+    if sign > 0 { held.push(runs) }
+
+    var meets_zero = false
+    for run in runs {
+      for edit count in counts[run.start..run.end] {
+        if count == 0 or count + sign * run.value == 0 { meets_zero = true }
+        count += sign * run.value
+      }
+    }
+
+    expect tree.add_footprint(Footprint.of(runs), sign) == meets_zero
+    expect tree.runs(0, size) == plain_runs(counts, 0, size)
+  }
+}

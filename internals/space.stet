@@ -1,7 +1,7 @@
 // Keeps track of how many references each of a volume's blocks has, and hands out the free ones.
 
 import sorted { SortedSet }
-import ./count_tree { CountTree }
+import ./count_tree { CountTree, Footprint }
 import ./run_tree { Run }
 
 pub type Space {
@@ -60,6 +60,22 @@ pub inline fn Space.adjust(edit self, start: Size, end: Size, amount: Int, on_fr
     if amount > 0 { panic("a free block is never shared") }
     @list_freed(start, end, on_free)
   }
+}
+
+// Adds a footprint's references, to blocks that are in use.
+pub fn Space.share(edit self, footprint: Footprint) {
+  if @counts.add_footprint(footprint, 1) { panic("a free block is never shared") }
+}
+
+// Drops a footprint's references, apart from those that were dropped already. If any of its blocks
+// would be free afterward, it changes nothing and returns false.
+pub fn Space.release_if_shared(edit self, footprint: Footprint, dropped: [Run]) -> Bool {
+  for run in dropped { _ = @counts.add(run.start, run.end, run.value) }
+  if not @counts.add_footprint(footprint, -1) { return true }
+
+  _ = @counts.add_footprint(footprint, 1)
+  for run in dropped { _ = @counts.add(run.start, run.end, -run.value) }
+  false
 }
 
 // Lists the free runs in a range whose blocks were all in use until now.

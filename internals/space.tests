@@ -86,3 +86,21 @@ test "the counts and the free runs agree with a list of references" (seed: u64) 
     expect space.free_runs.keys() == free.sorted()
   }
 }
+
+test "a footprint is only released in one pass if that leaves none of its blocks free" {
+  var space = Space.new(10)
+  _ = space.allocate(6, none)
+  footprint = Footprint.of([Run { start: 0, end: 6, value: 1 }])
+  before = space.runs()
+  space.share(footprint)
+  space.release(2, 4)
+  dropped = [Run { start: 2, end: 4, value: 1 }]
+
+  var without_original = copy space
+  without_original.release(0, 6)
+  left = without_original.runs()
+  expect not without_original.release_if_shared(footprint, dropped)
+  expect without_original.runs() == left
+
+  expect space.release_if_shared(footprint, dropped) and space.runs() == before
+}
