@@ -71,14 +71,17 @@ pub fn Volume.create(edit self) -> FileId { @files.add(File.new()) }
 pub fn Volume.clone(edit self, id: FileId) -> FileId fails Refusal {
   tested claim fails == not (old @files).has(id)
   tested claim if succeeds {
-    not (old @files).has(result) and identical(@files.get(result), (old @files).get(id))
+    not (old @files).has(result)
+      and @files.get(result) is some(clone)
+      and (old @files).get(id) is some(original)
+      and clone.matches(original)
   }
 
   tested claim if fails { identical(self, old self) }
   tested claim identical(@storage.device, old @storage.device)
 
-  original = @files.get(id) else fail :no_such_file
-  @files.add(original.clone(edit @storage))
+  edit file = @files.get(id) else fail :no_such_file
+  @files.add(file.clone(edit @storage))
 }
 
 // Makes `length` bytes of the target share the source's blocks, in place of what they held, and

@@ -5,7 +5,7 @@
 // a division, and its run by counting bits. The levels above only say which leaves have any runs.
 
 import ./bit_tree { BitTree, bit, bits_through, last_bit }
-import ./run_tree { Run }
+import ./runs { Run }
 
 const leaf_blocks = 64
 

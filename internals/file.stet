@@ -1,6 +1,8 @@
 // One file's size and blocks, and how its bytes are read and written.
 
 import ./file_map { Extent, FileMap, block_limit }
+import ./history { History, blocks_in }
+import ./runs { net_changes }
 import ./space { Space }
 import ./storage { Batch, Storage }
 
@@ -15,15 +17,42 @@ data Span { start: Int, end: Int }
 
 pub fn File.new() -> File { File { map: FileMap.new() } }
 
+// Says if two files have the same size and blocks.
+pub fn File.matches(self, other: File) -> Bool { @size == other.size and @map.matches(other.map) }
+
 // Returns a file that points to the same blocks.
-pub fn File.clone(self, edit storage: Storage) -> File {
+pub fn File.clone(edit self, edit storage: Storage) -> File {
+  if edit @map is :tree(tree) {
+    tree.history.note_clone(tree.shifts)
+    if tree.history.baseline is some(baseline) and tree.history.changed.is_empty() {
+      storage.space.share(baseline.footprint)
+      return self
+    }
+  }
+
   @adjust_counts(edit storage, 1)
   self
 }
 
-pub fn File.delete(take self, edit storage: Storage) { @adjust_counts(edit storage, -1) }
+pub fn File.delete(take self, edit storage: Storage) {
+  if @map is :tree(tree) and @release_by_baseline(edit storage, tree.history) { return }
+  @adjust_counts(edit storage, -1)
+}
 
-simd fn File.adjust_counts(self, edit storage: Storage, amount: Int) {
+// Gives up all of the file's blocks, or returns false if its baseline is no help with that.
+fn File.release_by_baseline(self, edit storage: Storage, history: History) -> Bool {
+  baseline = history.baseline else return false
+  changed = net_changes(history.changed)
+  dropped = net_changes(blocks_in(baseline.map, changed))
+  if not storage.space.release_if_shared(baseline.footprint, dropped) { return false }
+
+  var losses = Batch.new(-1)
+  for run in blocks_in(@map, changed) { losses.add(edit storage, run.start, run.end) }
+  losses.finish(edit storage)
+  true
+}
+
+fn File.adjust_counts(self, edit storage: Storage, amount: Int) {
   var batch = Batch.new(amount)
   @map.each_extent(0, block_limit, extent => add_extent(edit batch, edit storage, extent))
   batch.finish(edit storage)
@@ -65,8 +94,8 @@ fn File.replace(edit self, edit storage: Storage, extents: [Extent]) {
 }
 
 inline fn add_extent(edit batch: Batch, edit storage: Storage, extent: Extent) {
-  start = extent.location else return
-  batch.add(edit storage, start, start + extent.end - extent.start)
+  blocks = extent.blocks() else return
+  batch.add(edit storage, blocks.start, blocks.end)
 }
 
 // Visits the extents from block `start` to `end`, cut wherever the count of their blocks changes,

@@ -1,6 +1,8 @@
 // Says where on the volume each of a file's blocks is.
 
-import ./run_tree { Run, RunTree }
+import ./history { History }
+import ./run_tree { RunTree }
+import ./runs { Run }
 
 // A range of a file's blocks. They're stored in a row from the volume's block `location`, or else
 // they're a hole, which reads as zeros.
@@ -14,7 +16,9 @@ pub const block_limit = 1 << 56
 //
 // Any other has a tree, with each block's location minus its position in the file. That's the same
 // all along an extent, so extents that continue each other are merged like any other runs.
-pub type FileMap = row(u32, Int) | tree(Box<RunTree>)
+pub type FileMap = row(u32, Int) | tree(Box<Scattered>)
+
+pub data Scattered { shifts: RunTree, history: History = History.new() }
 
 // No real shift is this far from 0.
 const hole = Int.min_value()
@@ -24,8 +28,8 @@ pub fn FileMap.new() -> FileMap { :row(0, 0) }
 pub fn FileMap.location_of(self, block: Int) -> Int? {
   match self {
     :row(length, location) => if block < length { location + block } else { none }
-    :tree(shifts) => {
-      shift = shifts.run_at(block).value
+    :tree(tree) => {
+      shift = tree.shifts.run_at(block).value
       if shift == hole { none } else { block + shift }
     }
   }
@@ -42,7 +46,16 @@ pub inline fn FileMap.each_extent(self, start: Int, end: Int, visit: fn(Extent))
 
       if middle < end { visit(Extent { start: middle, end, location: none }) }
     }
-    :tree(shifts) => shifts.each_run(start, end, run => visit(extent_of(run)))
+    :tree(tree) => tree.shifts.each_run(start, end, run => visit(extent_of(run)))
+  }
+}
+
+// Says if two maps have their blocks in the same places, whatever their histories.
+pub fn FileMap.matches(self, other: FileMap) -> Bool {
+  match (self, other) {
+    (:tree(left), :tree(right)) => left.shifts == right.shifts
+    (:row(a, b), :row(c, d)) => a == c and b == d
+    else => false
   }
 }
 
@@ -61,11 +74,12 @@ pub fn FileMap.replace(edit self, extents: [Extent], visit_old: fn(Extent)) {
       shifts.update([Run { start: 0, end: length, value: location }], (_, to) => to)
     }
 
-    self = :tree(Box.of(shifts))
+    self = :tree(Box.of(Scattered { shifts }))
   }
 
-  :tree(shifts) = edit self else panic("a row has just become a tree")
-  shifts.update(extents.map(run_of), (old_run, shift) => {
+  :tree(tree) = edit self else panic("a row has just become a tree")
+  for extent in extents { tree.history.note_change(extent.start, extent.end) }
+  tree.shifts.update(extents.map(run_of), (old_run, shift) => {
     visit_old(extent_of(old_run))
     shift
   })
@@ -85,6 +99,12 @@ fn row_after(length: u32, location: Int, extents: [Extent]) -> FileMap? {
   }
 
   :row(try u32.of(end), first)
+}
+
+// Returns the volume's blocks that an extent points to, with a value of 1.
+pub inline fn Extent.blocks(self) -> Run? {
+  start = try @location
+  Run { start, end: start + @end - @start, value: 1 }
 }
 
 fn extent_of(run: Run) -> Extent {

@@ -6,8 +6,7 @@
 //
 // A copy of a tree shares its nodes, until a change to one of the two reaches them.
 
-// The blocks from `start` up to but not including `end`, which all have this value.
-pub data Run { start: Int, end: Int, value: Int }
+import ./runs { Run }
 
 // The most entries that a node may have. Every node but the root has at least a quarter as many.
 pub type Fanout = Int where 8 <= it <= 1024
@@ -25,6 +24,8 @@ pub fn RunTree.new(size: Int, value: Int, fanout: Fanout = 32) -> RunTree {
 
   RunTree { root: Frozen.of(Node.leaf([Entry { start: 0, value }])), size, fanout }
 }
+
+pub fn RunTree.is_one_leaf(self) -> Bool { @root is :leaf(_) }
 
 // Returns the whole run that a block is in.
 pub fn RunTree.run_at(self, block: Int) -> Run {

@@ -2,7 +2,7 @@
 
 import sorted { SortedSet }
 import ./count_tree { CountTree, Footprint }
-import ./run_tree { Run }
+import ./runs { Run }
 
 pub type Space {
   counts: CountTree,

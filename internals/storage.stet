@@ -1,7 +1,7 @@
 // What all of a volume's files have in common.
 
 import ./device { Device }
-import ./run_tree { Run }
+import ./runs { Run, net_changes }
 import ./space { Space }
 
 pub data Storage {
@@ -41,32 +41,4 @@ pub inline fn Batch.add(edit self, edit storage: Storage, start: Size, end: Size
 pub fn Batch.finish(take self, edit storage: Storage) {
   changes = if @long.size > 1 { net_changes(@long) } else { take @long }
   for change in changes { storage.adjust(change.start, change.end, change.value) }
-}
-
-// Sums the changes into ones that are in order and don't overlap.
-fn net_changes(changes: [Run]) -> List<Run> {
-  var edges = List<(Int, Int)>()
-  edges.reserve(2 * changes.size)
-  for change in changes {
-    edges.push((change.start, change.value))
-    edges.push((change.end, -change.value))
-  }
-
-  edges.sort_by_int(((block, _)) => block)
-
-  var net = List<Run>(), start = 0, value = 0
-  for (block, step) in edges {
-    if block > start and value != 0 {
-      if edit net.last() is some(last) and last.end == start and last.value == value {
-        last.end = block
-      } else {
-        net.push(Run { start, end: block, value })
-      }
-    }
-
-    start = block
-    value += step
-  }
-
-  net
 }

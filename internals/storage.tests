@@ -1,17 +1,5 @@
 import random
 
-test "overlapping changes are summed, and those that cancel out are dropped" {
-  changes = [
-    Run { start: 4, end: 9, value: 1 },
-    Run { start: 0, end: 4, value: 1 },
-    Run { start: 6, end: 8, value: 1 },
-    Run { start: 8, end: 9, value: -1 },
-  ]
-
-  expect net_changes(changes)
-    == [Run { start: 0, end: 6, value: 1 }, Run { start: 6, end: 8, value: 2 }]
-}
-
 test "a batch counts short and long ranges that overlap" (seed: u64) {
   size = 600
   var rng = random.new(seed), counts = List.filled(size, 1), ranges = List<(Int, Int)>()

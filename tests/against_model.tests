@@ -159,3 +159,30 @@ test "so does one with blocks of a realistic size" (seed: u64) {
     pair.apply(random_step(edit rng, pair.model, reach: 8, longest: 3))
   }
 }
+
+// Only a file with many extents that's cloned twice in a row gets a baseline.
+test "so do many clones of one scattered file, whatever becomes of it" (seed: u64) {
+  var rng = random.new(seed), pair = Pair.new(700, block_size: 1, copy_blocks: 1 + rng.below(4))
+  pair.apply(:create)
+  pair.apply(:create)
+  pair.apply(:write(0, 0, rng.bytes(300)))
+  for to in 0..200 by 4 {
+    length = if to == 196 { rng.between(1, 200) } else { rng.between(2, 4) }
+    pair.apply(:clone_range(RangeStep { source: 0, from: rng.below(100), target: 1, to, length }))
+  }
+
+  for _ in 0..2 { pair.apply(:clone(1)) }
+  for _ in 0..50 {
+    if pair.ids.is_empty() { return }
+
+    file = rng.below(pair.ids.size)
+    match rng.below(6) {
+      0 => for _ in 0..2 { pair.apply(:clone(file)) }
+      1..=2 if pair.ids.size > 3 => pair.apply(:delete(file))
+      else => pair.apply(random_step(edit rng, pair.model, reach: 250, longest: 6))
+    }
+  }
+
+  while not pair.ids.is_empty() { pair.apply(:delete(rng.below(pair.ids.size))) }
+  expect pair.volume.used_blocks() == 0
+}
