@@ -159,31 +159,17 @@ pub fn Volume.size(self, id: FileId) -> Size fails Refusal {
 
 // Returns `length` bytes from an offset, or fewer if the file ends first.
 pub fn Volume.read(self, id: FileId, offset: Size, length: Size) -> List<u8> fails Refusal {
-  file = @files.get(id) else fail :no_such_file
-  available = bytes_available(file.size, offset, length)
-  var bytes = List<u8>()
-  bytes.reserve_exact(available)
-  file.read(@storage, offset, offset + available, (stored, zeros) => {
-    bytes.extend(stored)
-    bytes.grow_by(zeros, 0)
-  })
-
+  var bytes = List.filled(bytes_available(@size(id), offset, length), u8(0))
+  _ = @read_into(id, offset, edit bytes)
   bytes
 }
 
 // Reads into the start of a buffer until it's full or the file ends. Returns the number of bytes.
 pub fn Volume.read_into(self, id: FileId, offset: Size, edit buffer: [u8]) -> Size fails Refusal {
   file = @files.get(id) else fail :no_such_file
-  end = offset + bytes_available(file.size, offset, buffer.size)
-  var filled: Size = 0
-  file.read(@storage, offset, end, (stored, zeros) => {
-    buffer[filled..filled + stored.size].copy_from(stored)
-    filled += stored.size
-    if zeros > 0 { buffer[filled..filled + zeros].fill(0) }
-    filled += zeros
-  })
-
-  filled
+  length = bytes_available(file.size, offset, buffer.size)
+  file.read(@storage, offset, edit buffer[..length])
+  length
 }
 
 fn bytes_available(size: Size, offset: Size, wanted: Size) -> Size {

@@ -4,7 +4,8 @@
 // the same frame, and the two are separated when either is written. So the blocks that a write
 // copies for the sake of rounding cost almost no time or memory.
 
-import ./frames { Frame, Frames, page_size }
+import ./frames { Frame, Frames }
+import ./transfer { Transfer, page_size }
 
 // A page's frame, and how many of its bytes are there. The rest are zeros, so a page of length 0
 // has no frame. The two share a number, to keep the table of pages small enough for the cache.
@@ -36,28 +37,57 @@ inline fn each_page(start: Size, end: Size, visit: fn(Int, Int, Int)) {
   }
 }
 
-// Visits the bytes from `start` to `end` in order. Each call of `visit` gets some of them, and the
-// number of zeros that come next.
-pub inline fn Device.read(self, start: Size, end: Size, visit: fn([u8], Int)) {
+// Reads the bytes from `start` to `end` into a buffer, at an offset. Some of them are left to the
+// transfer, so they may not be there until `finish_read`.
+pub inline fn Device.read(
+  self,
+  start: Size,
+  end: Size,
+  edit transfer: Transfer,
+  edit buffer: [u8],
+  offset: Size,
+) {
   each_page(start, end, (index, from, to) => {
     page = @pages[index]
-    stored = min(to, page.length())
-    if stored > from {
-      visit(@frames.bytes(page.frame())[from..stored], to - stored)
+    at = offset + (index * page_size + from - start)
+    if to - from == page_size and page.length() == page_size {
+      @frames.read_whole(page.frame(), edit transfer, edit buffer, at)
     } else {
-      visit([], to - from)
+      @read_part(page, from, edit buffer[at..at + to - from])
     }
   })
 }
 
-pub fn Device.write(edit self, start: Size, bytes: [u8]) {
-  each_page(start, start + bytes.size, (index, from, to) => {
-    done = index * page_size + from - start
-    @write_page(index, from, bytes[done..done + to - from])
-  })
+pub inline fn Device.finish_read(self, edit transfer: Transfer, edit buffer: [u8]) {
+  @frames.finish_read(edit transfer, edit buffer)
 }
 
-fn Device.write_page(edit self, index: Int, from: Int, bytes: [u8]) {
+fn Device.read_part(self, page: Page, from: Int, edit buffer: [u8]) {
+  stored = (page.length() - from).clamp(0, buffer.size)
+  if stored > 0 {
+    buffer[..stored].copy_from(@frames.bytes(page.frame())[from..from + stored])
+  }
+
+  if stored < buffer.size { buffer[stored..].fill(0) }
+}
+
+pub fn Device.write(edit self, start: Size, bytes: [u8]) {
+  var transfer = Transfer.new()
+  each_page(start, start + bytes.size, (index, from, to) => {
+    at = index * page_size + from - start
+    if to - from == page_size {
+      page = @pages[index]
+      replaced: Frame? = if page.length() > 0 { page.frame() } else { none }
+      @pages[index] = Page.new(@frames.write_whole(replaced, edit transfer, bytes, at), page_size)
+    } else {
+      @write_part(index, from, bytes[at..at + to - from])
+    }
+  })
+
+  @frames.finish_write(edit transfer, bytes)
+}
+
+fn Device.write_part(edit self, index: Int, from: Int, bytes: [u8]) {
   page = @pages[index]
   length = max(page.length(), from + bytes.size)
   frame = if page.length() == 0 {
@@ -89,14 +119,13 @@ fn Device.share_page(edit self, source: Page, index: Int, length: Int) {
 }
 
 fn Device.copy_part(edit self, start: Size, index: Int, from: Int, to: Int) {
-  var bytes = List<u8>()
-  bytes.reserve_exact(to - from)
-  @read(start, start + to - from, (stored, zeros) => {
-    bytes.extend(stored)
-    bytes.grow_by(zeros, 0)
+  var bytes = List.filled(to - from, u8(0))
+  each_page(start, start + bytes.size, (source, first, last) => {
+    at = source * page_size + first - start
+    @read_part(@pages[source], first, edit bytes[at..at + last - first])
   })
 
-  @write_page(index, from, bytes)
+  @write_part(index, from, bytes)
 }
 
 // Sets the bytes from `start` to `end` to zero.
@@ -105,7 +134,7 @@ pub fn Device.clear(edit self, start: Size, end: Size) {
     if to >= @pages[index].length() {
       @shorten(index, from)
     } else {
-      @write_page(index, from, zero_page[from..to])
+      @write_part(index, from, zero_page[from..to])
     }
   })
 }

@@ -1,13 +1,10 @@
 import random
-import ./frames { in_use, page_size }
+import ./frames { in_use }
 
 fn Device.contents(self, start: Int, end: Int) -> List<u8> {
-  var bytes = List<u8>()
-  @read(start, end, (stored, zeros) => {
-    bytes.extend(stored)
-    bytes.grow_by(zeros, 0)
-  })
-
+  var bytes = List.filled(end - start, u8('?')), transfer = Transfer.new()
+  @read(start, end, edit transfer, edit bytes, 0)
+  @finish_read(edit transfer, edit bytes)
   bytes
 }
 
@@ -75,5 +72,17 @@ test "the device agrees with a list of bytes" (seed: u64) {
     expect device.contents(0, size) == plain
     expect device.contents(other, other + length) == plain[other..other + length]
     device.check_users()
+  }
+}
+
+test "a read or a write can have more pages than one transfer" {
+  size = 40 * page_size
+  start = each(0, 100)
+  var rng = random.new(1), device = Device.new()
+  device.grow_to(start + size)
+  for _ in 0..2 {
+    bytes = rng.bytes(size)
+    device.write(start, bytes)
+    expect device.contents(start, start + size) == bytes
   }
 }

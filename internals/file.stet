@@ -5,6 +5,7 @@ import ./history { History, blocks_in }
 import ./runs { net_changes }
 import ./space { Space }
 import ./storage { Batch, Storage }
+import ./transfer { Transfer }
 
 // A file has no blocks past its size, and the rest of its last block is zeros. So it can grow
 // without writing anything.
@@ -125,13 +126,15 @@ fn File.each_part(self, block_size: Int, start: Int, end: Int, visit: fn(Int, In
   })
 }
 
-// Visits the bytes from `start` to `end` in order. Each call of `visit` gets some of them, and the
-// number of zeros that come next.
-pub fn File.read(self, storage: Storage, start: Size, end: Size, visit: fn([u8], Int)) {
-  @each_part(storage.block_size, start, end, (from, to, address) => {
-    at = address else return visit([], to - from)
-    storage.device.read(at, at + to - from, visit)
+// Fills the buffer with the bytes at an offset.
+pub fn File.read(self, storage: Storage, offset: Size, edit buffer: [u8]) {
+  var transfer = Transfer.new()
+  @each_part(storage.block_size, offset, offset + buffer.size, (start, end, address) => {
+    at = address else return buffer[start - offset..end - offset].fill(0)
+    storage.device.read(at, at + end - start, edit transfer, edit buffer, start - offset)
   })
+
+  storage.device.finish_read(edit transfer, edit buffer)
 }
 
 pub fn File.write(edit self, edit storage: Storage, offset: Size, bytes: [u8]) fails NoSpace {

@@ -1,6 +1,6 @@
 // The memory that holds the device's bytes, in frames that several pages can share.
 
-pub const page_size = 4096
+import ./transfer { Transfer, page_size }
 
 pub type Frame = Int
 
@@ -19,6 +19,49 @@ pub inline fn Frames.share(edit self, frame: Frame) { @users[frame] += 1 }
 pub inline fn Frames.release(edit self, frame: Frame) {
   @users[frame] -= 1
   if @users[frame] == 0 { @unused.push(frame) }
+}
+
+// Has a transfer copy a whole frame to an offset in a buffer, at the latest when it's finished.
+pub inline fn Frames.read_whole(
+  self,
+  frame: Frame,
+  edit transfer: Transfer,
+  edit buffer: [u8],
+  offset: Size,
+) {
+  if transfer.is_full() { transfer.read(@pool, edit buffer) }
+  transfer.add(frame * page_size, offset)
+}
+
+pub inline fn Frames.finish_read(self, edit transfer: Transfer, edit buffer: [u8]) {
+  transfer.read(@pool, edit buffer)
+}
+
+// Returns a frame with one user, in place of any that it had. A transfer fills it from an offset in
+// some bytes, at the latest when it's finished.
+pub inline fn Frames.write_whole(
+  edit self,
+  replaced: Frame?,
+  edit transfer: Transfer,
+  bytes: [u8],
+  offset: Size,
+) -> Frame {
+  // If that was its last user, the same frame comes straight back.
+  if replaced is some(frame) { @release(frame) }
+  if @unused.is_empty() {
+    @pool.extend(bytes[offset..offset + page_size])
+    @users.push(1)
+    return @users.size - 1
+  }
+
+  frame = @allocate()
+  if transfer.is_full() { transfer.write(edit @pool, bytes) }
+  transfer.add(frame * page_size, offset)
+  frame
+}
+
+pub inline fn Frames.finish_write(edit self, edit transfer: Transfer, bytes: [u8]) {
+  transfer.write(edit @pool, bytes)
 }
 
 // Returns a frame with one user, which has zeros up to `at` and then these bytes.
