@@ -5,7 +5,7 @@ import ./history { History, blocks_in }
 import ./runs { net_changes }
 import ./space { Space }
 import ./storage { Batch, Storage }
-import ./transfer { Transfer }
+import ./transfer { Transfer, page_size }
 
 // A file has no blocks past its size, and the rest of its last block is zeros. So it can grow
 // without writing anything.
@@ -183,7 +183,7 @@ fn File.zero_rest_of_block(edit self, edit storage: Storage, offset: Size) fails
 }
 
 // Gives the file blocks of its own for the bytes from `start` to `end`. The caller has to overwrite
-// all of those bytes, since a new block is only filled in around them.
+// all of those bytes, since a new block may only be filled in around them.
 fn File.prepare_write(edit self, edit storage: Storage, start: Int, end: Int) fails NoSpace {
   block_size = storage.block_size
   spans =
@@ -191,11 +191,18 @@ fn File.prepare_write(edit self, edit storage: Storage, start: Int, end: Int) fa
   if spans.is_empty() { return }
   if total_blocks(spans) > storage.space.free_blocks { fail NoSpace {} }
 
+  // The device copies a whole page more cheaply than part of one, so only whole ones are left out.
+  step = min(block_size, page_size)
+  (skip_from, skip_to) = (start.round_up(step), end / step * step)
   extents = @allocate(edit storage, spans)
   for extent in extents {
     (from, to) = (extent.start * block_size, extent.end * block_size)
-    @copy_to(edit storage, extent, from, min(to, start))
-    @copy_to(edit storage, extent, max(from, end), to)
+    if skip_from < skip_to {
+      @copy_to(edit storage, extent, from, min(to, skip_from))
+      @copy_to(edit storage, extent, max(from, skip_to), to)
+    } else {
+      @copy_to(edit storage, extent, from, to)
+    }
   }
 
   @replace(edit storage, extents)

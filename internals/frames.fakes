@@ -2,6 +2,7 @@
 pub fn in_use(frames: Frames) -> Map<Frame, Int> {
   var counts = Map<Frame, Int>()
   for frame, users in frames.users { counts[frame] = users }
-  for frame in frames.unused { _ = counts.swap_remove(frame) }
+  for index, short in frames.short { counts[~index] = short.users }
+  for frame in frames.unused + frames.unused_short { _ = counts.swap_remove(frame) }
   counts
 }

@@ -2,23 +2,49 @@
 
 import ./transfer { Transfer, page_size }
 
+// A full frame has room for a page, and is numbered from 0 up. A short one only has room for the
+// bytes that it was made with, such as the end of a small file, and is numbered from -1 down.
 pub type Frame = Int
 
-// The frames are in one list, so that finding one's bytes doesn't cost a cache miss of its own.
-pub type Frames { pool: List<u8>, users: List<Int>, unused: List<Frame> }
+// A short frame for more than this would save next to nothing.
+const longest_short = page_size - page_size / 8
 
-pub fn Frames.new() -> Frames { Frames { pool: [], users: [], unused: [] } }
+type ShortFrame { bytes: List<u8>, users: Int }
+
+pub type Frames {
+  // The full frames are in one list, so that finding one's bytes doesn't cost a cache miss.
+  pool: List<u8> = [],
+  users: List<Int> = [],
+  unused: List<Frame> = [],
+  short: List<ShortFrame> = [],
+  unused_short: List<Frame> = [],
+}
+
+pub fn Frames.new() -> Frames { Frames {} }
 
 // Only a page knows how many of these bytes are its own. The rest may be anything.
 pub inline fn Frames.bytes(self, frame: Frame) -> [u8] {
-  @pool[frame * page_size..(frame + 1) * page_size]
+  if frame < 0 { @short[~frame].bytes } else { @pool[frame * page_size..(frame + 1) * page_size] }
 }
 
-pub inline fn Frames.share(edit self, frame: Frame) { @users[frame] += 1 }
+pub inline fn Frames.share(edit self, frame: Frame) {
+  if frame < 0 { @short[~frame].users += 1 } else { @users[frame] += 1 }
+}
 
 pub inline fn Frames.release(edit self, frame: Frame) {
+  if frame < 0 { return @release_short(frame) }
+
   @users[frame] -= 1
   if @users[frame] == 0 { @unused.push(frame) }
+}
+
+fn Frames.release_short(edit self, frame: Frame) {
+  edit short = @short[~frame]
+  short.users -= 1
+  if short.users == 0 {
+    short.bytes = []
+    @unused_short.push(frame)
+  }
 }
 
 // Has a transfer copy a whole frame to an offset in a buffer, at the latest when it's finished.
@@ -66,26 +92,60 @@ pub inline fn Frames.finish_write(edit self, edit transfer: Transfer, bytes: [u8
 
 // Returns a frame with one user, which has zeros up to `at` and then these bytes.
 pub fn Frames.add(edit self, at: Int, bytes: [u8]) -> Frame {
+  if at + bytes.size <= longest_short { return @add_short(overwritten([], at, bytes)) }
+
   frame = @allocate()
   @store(frame, 0, at, bytes)
   frame
 }
 
 // Writes to a frame for one of its users, whose bytes are the first `length` and then zeros.
-// Returns the frame that the user has afterward, which is a new one if the old one was shared.
+// Returns the frame that the user has afterward, which is a new one if the old one was shared or is
+// too short. A page that grows is likely to grow again, so that gets a full one.
 pub fn Frames.overwrite(edit self, frame: Frame, length: Int, at: Int, bytes: [u8]) -> Frame {
-  var target = frame
-  if @users[frame] > 1 {
-    target = @allocate()
-    @copy_range(frame, target, 0, min(at, length))
-    @copy_range(frame, target, at + bytes.size, length)
-    @release(frame)
+  end = at + bytes.size
+  is_shared = (if frame < 0 { @short[~frame].users } else { @users[frame] }) > 1
+  if not is_shared and end <= @bytes(frame).size {
+    @store(frame, length, at, bytes)
+    return frame
   }
 
-  @store(target, length, at, bytes)
+  var target = frame
+  if is_shared and max(length, end) <= longest_short {
+    target = @add_short(overwritten(@bytes(frame)[..length], at, bytes))
+  } else {
+    target = @allocate()
+    @copy_range(frame, target, 0, min(at, length))
+    @copy_range(frame, target, end, length)
+    @store(target, length, at, bytes)
+  }
+
+  @release(frame)
   target
 }
 
+// Returns a copy of some bytes with others written over them, after zeros if there's a gap.
+fn overwritten(before: [u8], at: Int, bytes: [u8]) -> List<u8> {
+  var after = List<u8>()
+  after.reserve_exact(max(before.size, at + bytes.size))
+  after.extend(before.first_items(at))
+  after.grow_to(at, 0)
+  after.extend(bytes)
+  if after.size < before.size { after.extend(before[after.size..]) }
+  after
+}
+
+fn Frames.add_short(edit self, take bytes: List<u8>) -> Frame {
+  if @unused_short.pop() is some(frame) {
+    @short[~frame] = ShortFrame { bytes, users: 1 }
+    return frame
+  }
+
+  @short.push(ShortFrame { bytes, users: 1 })
+  -@short.size
+}
+
+// Returns a full frame with one user.
 fn Frames.allocate(edit self) -> Frame {
   if @unused.pop() is some(frame) {
     @users[frame] = 1
@@ -97,15 +157,26 @@ fn Frames.allocate(edit self) -> Frame {
   @users.size - 1
 }
 
+// The target has to be a full frame.
 fn Frames.copy_range(edit self, source: Frame, target: Frame, from: Int, to: Int) {
-  if from < to {
-    @pool.copy_items(source * page_size + from, target * page_size + from, to - from)
+  if from >= to { return }
+
+  start = target * page_size + from
+  if source < 0 {
+    @pool[start..start + to - from].copy_from(@short[~source].bytes[from..to])
+  } else {
+    @pool.copy_items(source * page_size + from, start, to - from)
   }
 }
 
 // Writes bytes at `at`, and zeros in any gap between `length` and there.
 fn Frames.store(edit self, frame: Frame, length: Int, at: Int, bytes: [u8]) {
-  edit target = @pool[frame * page_size..(frame + 1) * page_size]
+  edit target = if frame < 0 {
+    @short[~frame].bytes[..]
+  } else {
+    @pool[frame * page_size..(frame + 1) * page_size]
+  }
+
   if length < at { target[length..at].fill(0) }
   target[at..at + bytes.size].copy_from(bytes)
 }
