@@ -86,3 +86,18 @@ test "a read or a write can have more pages than one transfer" {
     expect device.contents(start, start + size) == bytes
   }
 }
+
+test "any number of pages can share a frame" {
+  pages = each(254, 255, 256, 257, 600)
+  var device = Device.new()
+  device.grow_to(pages * page_size)
+  device.write(0, "a".repeat(page_size))
+  for index in 1..pages { device.copy_bytes(0, index * page_size, page_size) }
+  expect in_use(device.frames).values() == [pages]
+
+  for start in 0..pages * page_size by page_size {
+    expect device.contents(start, start + 2) == "aa".bytes
+    device.write(start, "b".repeat(page_size))
+    device.check_users()
+  }
+}

@@ -14,7 +14,10 @@ type ShortFrame { bytes: List<u8>, users: Int }
 pub type Frames {
   // The full frames are in one list, so that finding one's bytes doesn't cost a cache miss.
   pool: List<u8> = [],
-  users: List<Int> = [],
+
+  // These are bytes, so that they stay in the cache. Any users that don't fit are in `more_users`.
+  users: List<u8> = [],
+  more_users: Map<Frame, Int> = Map<Frame, Int>(),
   unused: List<Frame> = [],
   short: List<ShortFrame> = [],
   unused_short: List<Frame> = [],
@@ -28,14 +31,26 @@ pub inline fn Frames.bytes(self, frame: Frame) -> [u8] {
 }
 
 pub inline fn Frames.share(edit self, frame: Frame) {
-  if frame < 0 { @short[~frame].users += 1 } else { @users[frame] += 1 }
+  if frame < 0 {
+    @short[~frame].users += 1
+  } else if @users[frame] < u8.max_value() {
+    @users[frame] += 1
+  } else {
+    @more_users.increment(frame)
+  }
 }
 
 pub inline fn Frames.release(edit self, frame: Frame) {
   if frame < 0 { return @release_short(frame) }
+  if @users[frame] == u8.max_value() and @more_users.has(frame) { return @release_more(frame) }
 
   @users[frame] -= 1
   if @users[frame] == 0 { @unused.push(frame) }
+}
+
+fn Frames.release_more(edit self, frame: Frame) {
+  users = @more_users.swap_remove(frame) else panic("the frame has more users")
+  if users > 1 { @more_users[frame] = users - 1 }
 }
 
 fn Frames.release_short(edit self, frame: Frame) {
@@ -104,7 +119,7 @@ pub fn Frames.add(edit self, at: Int, bytes: [u8]) -> Frame {
 // too short. A page that grows is likely to grow again, so that gets a full one.
 pub fn Frames.overwrite(edit self, frame: Frame, length: Int, at: Int, bytes: [u8]) -> Frame {
   end = at + bytes.size
-  is_shared = (if frame < 0 { @short[~frame].users } else { @users[frame] }) > 1
+  is_shared = if frame < 0 { @short[~frame].users > 1 } else { @users[frame] > 1 }
   if not is_shared and end <= @bytes(frame).size {
     @store(frame, length, at, bytes)
     return frame
