@@ -222,15 +222,18 @@ pub fn Volume.shared_runs(self) -> List<SharedRun> {
 
 // Lists the ranges of a file that are in shared blocks, in order. No two of them meet.
 pub fn Volume.shared_ranges(self, id: FileId) -> List<Range> fails Refusal {
+  file = @files.get(id) else fail :no_such_file
+  block_size = @storage.block_size
   var ranges = List<Range>()
-  for extent in @extents(id) {
-    if extent.owners == 1 { continue }
-    if edit ranges.last() is some(last) and last.offset + last.length == extent.offset {
-      last.length += extent.length
+  file.each_shared(@storage.space, (start, end) => {
+    offset = start * block_size
+    length = min(end * block_size, file.size) - offset
+    if edit ranges.last() is some(last) and last.offset + last.length == offset {
+      last.length += length
     } else {
-      ranges.push(Range { offset: extent.offset, length: extent.length })
+      ranges.push(Range { offset, length })
     }
-  }
+  })
 
   ranges
 }

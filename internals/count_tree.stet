@@ -65,6 +65,14 @@ pub inline fn CountTree.each_run(self, start: Size, end: Size, visit: fn(Run)) {
   }
 }
 
+// Hints that the counts of some runs are being visited in order, and that this one is next. A leaf
+// is fetched well before its counts, since it says where they are.
+pub inline fn CountTree.prefetch_after(self, runs: [Run], at: Size) {
+  if runs.get(at + 16) is some(far) { @leaves.prefetch(far.start / leaf_blocks) }
+  near = runs.get(at + 8) else return
+  if @leaves.get(near.start / leaf_blocks) is some(leaf) { leaf.counts.prefetch(0) }
+}
+
 // Adds an amount to the counts from `start` to `end`. Returns true if any of them was 0 or less,
 // either before or after.
 pub inline fn CountTree.add(edit self, start: Size, end: Size, amount: Int) -> Bool {

@@ -47,16 +47,27 @@ fn File.release_by_baseline(self, edit storage: Storage, history: History) -> Bo
   dropped = net_changes(blocks_in(baseline.map, changed))
   if not storage.space.release_if_shared(baseline.footprint, dropped) { return false }
 
-  var losses = Batch.new(-1)
-  for run in blocks_in(@map, changed) { losses.add(edit storage, run.start, run.end) }
-  losses.finish(edit storage)
+  storage.adjust_all(blocks_in(@map, changed), -1)
   true
 }
 
-fn File.adjust_counts(self, edit storage: Storage, amount: Int) {
-  var batch = Batch.new(amount)
-  @map.each_extent(0, block_limit, extent => add_extent(edit batch, edit storage, extent))
-  batch.finish(edit storage)
+inline fn File.adjust_counts(self, edit storage: Storage, amount: Int) {
+  match @map {
+    :row(length, start) => if length > 0 { storage.adjust(start, start + length, amount) }
+    :tree(_) => storage.adjust_all(@map.stored_runs(), amount)
+  }
+}
+
+// Visits the ranges of the file's blocks that are shared, in order. They may meet.
+pub inline fn File.each_shared(self, space: Space, visit: fn(Int, Int)) {
+  stored = @map.stored_runs()
+  for at, blocks in stored {
+    space.prefetch_after(stored, at)
+    shift = blocks.value - blocks.start
+    space.each_run(blocks.start, blocks.end, run => if run.value > 1 {
+      visit(run.start + shift, run.end + shift)
+    })
+  }
 }
 
 // Returns the extents that hold a range of bytes, moved to where a clone at `target_offset` would

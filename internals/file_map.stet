@@ -50,6 +50,20 @@ pub inline fn FileMap.each_extent(self, start: Int, end: Int, visit: fn(Extent))
   }
 }
 
+// Returns the volume's blocks that each extent points to, in the file's order. A run's value is
+// where it starts in the file.
+pub fn FileMap.stored_runs(self) -> List<Run> {
+  var runs = List<Run>()
+  match self {
+    :row(length, start) => if length > 0 { runs.push(Run { start, end: start + length, value: 0 }) }
+    :tree(tree) => tree.shifts.scan(run => if run.value != hole {
+      runs.push(Run { start: run.start + run.value, end: run.end + run.value, value: run.start })
+    })
+  }
+
+  runs
+}
+
 // Says if two maps have their blocks in the same places, whatever their histories.
 pub fn FileMap.matches(self, other: FileMap) -> Bool {
   match (self, other) {

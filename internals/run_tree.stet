@@ -77,6 +77,28 @@ fn Node.each_run(self, start: Int, end: Int, visit: fn(Run)) {
   }
 }
 
+// Visits every run in order. It's faster than `each_run`, since it fetches the leaves ahead.
+pub inline fn RunTree.scan(self, visit: fn(Run)) { @root.scan(@size, visit) }
+
+fn Node.scan(self, limit: Int, visit: fn(Run)) {
+  match self {
+    :leaf(entries) => for at, entry in entries {
+      visit(Run { start: entry.start, end: entry_end(entries, at, limit), value: entry.value })
+    }
+    :branch(children) => {
+      for child in children {
+        if child.node is :leaf(entries) {
+          for at in 0..entries.size by entries_per_line { entries.prefetch(at) }
+        }
+      }
+
+      for at, child in children { child.node.scan(child_end(children, at, limit), visit) }
+    }
+  }
+}
+
+const entries_per_line = 4
+
 // Counting is faster than a binary search in nodes this small, since its cache misses overlap.
 fn entry_of(entries: [Entry], block: Int) -> Int {
   entries.count(entry => entry.start <= block) - 1

@@ -111,6 +111,10 @@ test "the tree agrees with a value for each block, and stays balanced" (seed: u6
     expect tree.runs(0, size) == runs
     _ = checked_height(tree.root, 8)
 
+    var scanned = List<Run>()
+    tree.scan(run => scanned.push(run))
+    expect scanned == runs
+
     start = rng.below(size)
     end = start + rng.below(size - start + 1)
     expect tree.runs(start, end) == plain_runs(values, start, end)

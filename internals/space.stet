@@ -29,6 +29,8 @@ pub inline fn Space.each_run(self, start: Int, end: Int, visit: fn(Run)) {
   @counts.each_run(start, end, visit)
 }
 
+pub inline fn Space.prefetch_after(self, runs: [Run], at: Size) { @counts.prefetch_after(runs, at) }
+
 // Gives one reference each to up to `wanted` free blocks in a row, and returns them. It only
 // returns fewer if no free run is long enough. `goal` is where the caller would like them to start.
 pub fn Space.allocate(edit self, wanted: Int, goal: Int?) -> Run {

@@ -42,3 +42,14 @@ pub fn Batch.finish(take self, edit storage: Storage) {
   changes = if @long.size > 1 { net_changes(@long) } else { take @long }
   for change in changes { storage.adjust(change.start, change.end, change.value) }
 }
+
+// Adds the same amount to the counts of all these runs' blocks, as a batch.
+pub fn Storage.adjust_all(edit self, runs: [Run], amount: Int) {
+  var batch = Batch.new(amount)
+  for at, run in runs {
+    @space.prefetch_after(runs, at)
+    batch.add(edit self, run.start, run.end)
+  }
+
+  batch.finish(edit self)
+}
