@@ -101,12 +101,14 @@ fn Device.write_part(edit self, index: Int, from: Int, bytes: [u8]) {
 
 // Copies `length` bytes from one address to another. The two ranges can't overlap.
 pub fn Device.copy_bytes(edit self, source: Size, target: Size, length: Size) {
+  var scratch = List<u8>()
   each_page(target, target + length, (index, from, to) => {
     start = source + (index * page_size + from - target)
     if start % page_size == 0 and from == 0 and (to == page_size or @pages[index].length() <= to) {
       @share_page(@pages[start / page_size], index, to)
     } else {
-      @copy_part(start, index, from, to)
+      scratch.grow_to(min(length, page_size), 0)
+      @copy_part(start, index, from, edit scratch[..to - from])
     }
   })
 }
@@ -118,8 +120,8 @@ fn Device.share_page(edit self, source: Page, index: Int, length: Int) {
   @pages[index] = Page.new(source.frame(), min(source.length(), length))
 }
 
-fn Device.copy_part(edit self, start: Size, index: Int, from: Int, to: Int) {
-  var bytes = List.filled(to - from, u8(0))
+// Copies from an address into part of a page, by way of a buffer as long as that part.
+fn Device.copy_part(edit self, start: Size, index: Int, from: Int, edit bytes: [u8]) {
   each_page(start, start + bytes.size, (source, first, last) => {
     at = source * page_size + first - start
     @read_part(@pages[source], first, edit bytes[at..at + last - first])
