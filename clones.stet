@@ -51,7 +51,7 @@ pub fn Volume.new(
   block_size: Positive = 4096,
   copy_blocks: Positive = 32,
 ) -> Volume fails Refusal {
-  // The device's bytes have to fit in one list.
+  // The device keeps its frames in one list.
   if block_count > Size.max_items() / block_size { fail :volume_too_large }
 
   storage = Storage { block_size, copy_blocks, space: Space.new(block_count) }
@@ -69,15 +69,15 @@ pub fn Volume.create(edit self) -> FileId { @files.add(File.new()) }
 
 // Makes a new file with the same contents. It takes no blocks, so it works even on a full volume.
 pub fn Volume.clone(edit self, id: FileId) -> FileId fails Refusal {
-  tested claim fails == not (old @files).has(id)
-  tested claim if succeeds {
-    not (old @files).has(result)
-      and @files.get(result) is some(clone)
+  claim fails == not (old @files).has(id)
+  tested claim if succeeds { not (old @files).has(result) }
+  claim if succeeds {
+    @files.get(result) is some(clone)
       and (old @files).get(id) is some(original)
       and clone.matches(original)
   }
 
-  tested claim if fails { identical(self, old self) }
+  claim if fails { identical(self, old self) }
   tested claim identical(@storage.device, old @storage.device)
 
   edit file = @files.get(id) else fail :no_such_file
@@ -98,12 +98,12 @@ pub fn Volume.clone_range(
   target_offset: Size,
   length: Size,
 ) fails Refusal {
-  tested claim if fails { identical(self, old self) }
+  claim if fails { identical(self, old self) }
 
   // The device only changes by discarding the blocks that the target was the last to point to.
   tested claim @free_blocks() > (old self).free_blocks()
     or identical(@storage.device, old @storage.device)
-  tested claim if succeeds and length > 0 {
+  claim if succeeds and length > 0 {
     @files.get(target)?.size
       == (old @files).get(target).map(file => max(file.size, target_offset + length))
   }
@@ -146,8 +146,8 @@ fn range_refusal(from: Position, to: Position, length: Size, block_size: Positiv
 
 // Deletes a file, and frees the blocks that nothing else points to.
 pub fn Volume.delete(edit self, id: FileId) fails Refusal {
-  tested claim fails == not (old @files).has(id)
-  tested claim if fails { identical(self, old self) } else { not @files.has(id) }
+  claim fails == not (old @files).has(id)
+  claim if fails { identical(self, old self) } else { not @files.has(id) }
 
   file = @files.remove(id) else fail :no_such_file
   file.delete(edit @storage)
@@ -182,12 +182,12 @@ fn bytes_available(size: Size, offset: Size, wanted: Size) -> Size {
 // A block with a single owner is overwritten in place, and a shared one is replaced by a new block.
 // So are the other shared blocks of its unit, unless the volume has no room for them.
 pub fn Volume.write(edit self, id: FileId, offset: Size, bytes: [u8]) fails Refusal {
-  tested claim if fails { identical(self, old self) }
-  tested claim every other: FileId {
+  claim if fails { identical(self, old self) }
+  claim every other: FileId {
     other == id or identical(@files.get(other), (old @files).get(other))
   }
 
-  tested claim if succeeds and not bytes.is_empty() {
+  claim if succeeds and not bytes.is_empty() {
     @files.get(id)?.size == (old @files).get(id).map(file => max(file.size, offset + bytes.size))
   }
 
