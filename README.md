@@ -1,6 +1,6 @@
 # clones
 Instant file clones on a simulated volume. Cloning a file or an aligned range shares its blocks, and
-the copies are only separated where someone writes. A B+ tree counts the owners of each run of
+the copies are only separated where someone writes. An ordered tree counts the owners of each run of
 blocks, so you can list what's still shared.
 
 Add the package with `stet add DIR my/clones`, where DIR is this folder.
@@ -56,23 +56,38 @@ nothing.
   made it, since on another it may name an unrelated file.
 
 ## Speed
-A clone sorts its file's extents, and then updates their counts in one pass over the part of the
-tree that they touch. So it takes time for each extent and each run that they cover, plus the tree's
-logarithmic depth, and none for each byte. These times are from bench/main.stet, on one core.
+A clone takes time for each of its file's extents and each run that they cover, and none for each
+byte. The counts are exact after every call.
+
+- **Counts** are in a radix tree, where a block's run is found by counting bits.
+- **A file** of one extent has no tree. Any other has a B+ tree, whose nodes its clones share. If
+  it's cloned again and again, it also keeps its references sorted, to count them in one pass.
+- **The simulated device** lets a copied page of 4 KiB share memory. So the blocks that a write copies
+  for rounding count as used on the volume, but take almost no time or memory until they're written.
+  That doesn't help if the old and new blocks sit differently in their pages, as they mostly do when
+  the block size is 1,000.
+
+These times are on one core of a shared machine, where they vary by a third. The three jobs are in
+bench/load.stet, and the rest is in bench/main.stet.
+
+| Job | Time | Memory |
+|-|-|-|
+| A 1 GiB database takes 250,000 writes and 1,000,000 reads, and is cloned 500 times | 3.9 s | 1.14 GB |
+| 1,000 machines each make 1,200 requests to a clone of a scattered 1 GiB image | 9.1 s | 1.16 GB |
+| A tree of 50,000 small files is cloned 100 times, and each copy is changed a little | 1.4 s | 0.63 GB |
 
 | Work | Time |
 |-|-|
-| Clone a 1 GiB file that's in one run, and delete the clone | 0.14 µs |
-| Clone a file of 10,000, 100,000 or 1,000,000 scattered runs | 0.9 ms, 12 ms or 117 ms |
+| Clone a 1 GiB file that's in one run, and delete the clone | 0.07 µs |
+| Clone a file of 10,000, 100,000 or 1,000,000 scattered runs | 0.6 ms, 7 ms or 80 ms |
 | Clone one block, among 10,000 or 1,000,000 runs | 0.4 µs or 0.8 µs |
-| Overwrite a random 4 KiB block of a 1 GiB file in place | 0.9 µs |
+| Overwrite a random 4 KiB block of a 1 GiB file in place | 1.4 µs |
 
 ## What's proved, and what's tested
 These are proved, for calls that return:
 - A `clone`, `clone_range`, `write` or `delete` that's refused leaves the whole volume as it was.
-- `clone` is refused only if the file doesn't exist. It returns an id that wasn't in use, for a file
-  with the original's size and blocks.
-- Neither kind of cloning changes a stored byte.
+- `clone` is refused only if the file doesn't exist, and its new file has the original's size and
+  blocks. That the new id wasn't in use is only tested.
 - The check that `clone_range` makes accepts exactly the ranges that are aligned, inside the source
   and within the size limit. In those, the rest of a partial last block is past the end of both files.
 - A write leaves every other file's size and list of blocks alone. That it also leaves the bytes in
@@ -81,8 +96,10 @@ These are proved, for calls that return:
 
 The rest is only tested, and that includes the main rules: writing to one clone never changes
 another, every count equals the number of ranges that point to its run, equal neighbors are merged,
-and a block with a single owner stays in place. The tests make random calls on both a volume and a
-plain version that copies everything, and compare all the bytes, blocks and counts after each. The
-tree and the allocator have plain versions too, and test/scale.stet checks the cost of cloning.
+a block with a single owner stays in place, and cloning changes no bytes in a block that stays in
+use. The tests make random calls on both a volume and a plain version that copies everything, and
+compare all the bytes, block numbers and counts after each. The trees, the allocator and the device
+have plain versions too. test/scale.stet checks the cost of cloning, and test/load.stet checks that
+the three jobs get the answers that they did before the package was tuned.
 
 At run time, the package panics rather than let a count go below zero or a free block be shared.
