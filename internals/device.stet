@@ -72,6 +72,8 @@ fn Device.read_part(self, page: Page, from: Int, edit buffer: [u8]) {
 }
 
 pub fn Device.write(edit self, start: Size, bytes: [u8]) {
+  require start + bytes.size <= @pages.size * page_size
+
   var transfer = Transfer.new()
   each_page(start, start + bytes.size, (index, from, to) => {
     at = index * page_size + from - start

@@ -107,6 +107,8 @@ pub inline fn Frames.finish_write(edit self, edit transfer: Transfer, bytes: [u8
 
 // Returns a frame with one user, which has zeros up to `at` and then these bytes.
 pub fn Frames.add(edit self, at: Int, bytes: [u8]) -> Frame {
+  require at + bytes.size <= page_size
+
   if at + bytes.size <= longest_short { return @add_short(overwritten([], at, bytes)) }
 
   frame = @allocate()
@@ -118,6 +120,8 @@ pub fn Frames.add(edit self, at: Int, bytes: [u8]) -> Frame {
 // Returns the frame that the user has afterward, which is a new one if the old one was shared or is
 // too short. A page that grows is likely to grow again, so that gets a full one.
 pub fn Frames.overwrite(edit self, frame: Frame, length: Int, at: Int, bytes: [u8]) -> Frame {
+  require at + bytes.size <= page_size
+
   end = at + bytes.size
   is_shared = if frame < 0 { @short[~frame].users > 1 } else { @users[frame] > 1 }
   if not is_shared and end <= @bytes(frame).size {
