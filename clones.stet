@@ -41,6 +41,14 @@ pub data Range { offset: Int, length: Int }
 pub data Extent { offset: Int, length: Int, first_block: Int, owners: Int }
 
 pub type Volume { storage: Storage, files: FileTable }
+  // A deleted file's id never names a file again, whatever is called later.
+  claim every method {
+    every deleted: FileId {
+      if (old @files).has_expired(deleted) {
+        @files.has_expired(deleted) and not @files.has(deleted)
+      }
+    }
+  }
 
 // Makes an empty volume. It takes memory for its blocks only as they come into use.
 //
@@ -65,12 +73,16 @@ pub fn Volume.free_blocks(self) -> Int { @storage.space.free_blocks }
 pub fn Volume.used_blocks(self) -> Int { @storage.space.block_count - @free_blocks() }
 
 // Makes an empty file.
-pub fn Volume.create(edit self) -> FileId { @files.add(File.new()) }
+pub fn Volume.create(edit self) -> FileId {
+  claim not (old @files).has(result) and @files.get(result)?.size == 0
+
+  @files.add(File.new())
+}
 
 // Makes a new file with the same contents. It takes no blocks, so it works even on a full volume.
 pub fn Volume.clone(edit self, id: FileId) -> FileId fails Refusal {
   claim fails == not (old @files).has(id)
-  tested claim if succeeds { not (old @files).has(result) }
+  claim if succeeds { not (old @files).has(result) }
   claim if succeeds {
     @files.get(result) is some(clone)
       and (old @files).get(id) is some(original)
@@ -147,7 +159,11 @@ fn range_refusal(from: Position, to: Position, length: Size, block_size: Positiv
 // Deletes a file, and frees the blocks that nothing else points to.
 pub fn Volume.delete(edit self, id: FileId) fails Refusal {
   claim fails == not (old @files).has(id)
-  claim if fails { identical(self, old self) } else { not @files.has(id) }
+  claim if fails {
+    identical(self, old self)
+  } else {
+    @files.has_expired(id) and not @files.has(id)
+  }
 
   file = @files.remove(id) else fail :no_such_file
   file.delete(edit @storage)

@@ -13,7 +13,12 @@ const slot_bits = 40
 // A slot that has had this many files isn't used again, so that no id ever is.
 const generations = 1 << (64 - slot_bits)
 
-fn FileId.new(slot: Int, generation: Int) -> FileId {
+type Generation = Int where 0 <= it <= generations
+
+fn FileId.new(slot: Size, generation: Generation) -> FileId {
+  require generation < generations
+  claim result.slot() == slot and result.generation() == generation
+
   if slot >= 1 << slot_bits { panic("memory runs out before slots do") }
   FileId { bits: (u64(generation) << slot_bits) | u64(slot) }
 }
@@ -21,9 +26,28 @@ fn FileId.new(slot: Int, generation: Int) -> FileId {
 fn FileId.slot(self) -> Int { Int(@bits % (1 << slot_bits)) }
 fn FileId.generation(self) -> Int { Int(@bits >> slot_bits) }
 
-type Slot { generation: Int, file: File? }
+type Slot { generation: Generation, file: File? }
 
-pub type FileTable { slots: List<Slot>, vacant: List<Int> }
+pub type FileTable { slots: List<Slot>, vacant: List<Size> }
+  // The vacant list has only slots that are empty and not retired, and has none of them twice.
+  claim every index in @vacant {
+    index < @slots.size and @slots[index].file is none and @slots[index].generation < generations
+  }
+  claim every j in 0..@vacant.size {
+    every i in 0..j { @vacant[i] != @vacant[j] }
+  }
+
+// Says if an id's slot has moved on to a later generation, so that the id names nothing.
+pub spec fn FileTable.has_expired(self, id: FileId) -> Bool {
+  id.slot() < @slots.size and id.generation() < @slots[id.slot()].generation
+}
+
+// Says if every id that had expired in an earlier table still has.
+pub spec fn FileTable.remembers(self, earlier: FileTable) -> Bool {
+  every id: FileId {
+    if earlier.has_expired(id) { @has_expired(id) }
+  }
+}
 
 pub fn FileTable.new() -> FileTable { FileTable { slots: [], vacant: [] } }
 
@@ -38,6 +62,14 @@ pub inline fn FileTable.get(self, id: FileId) -> edit File? {
 }
 
 pub inline fn FileTable.add(edit self, take file: File) -> FileId {
+  claim not (old self).has(result) and not (old self).has_expired(result)
+  claim identical(@get(result), some(old file))
+  claim every other: FileId {
+    other == result or identical(@get(other), (old self).get(other))
+  }
+
+  claim @remembers(old self)
+
   if @vacant.pop() is some(index) {
     @slots[index].file = file
     return FileId.new(index, @slots[index].generation)
@@ -48,6 +80,11 @@ pub inline fn FileTable.add(edit self, take file: File) -> FileId {
 }
 
 pub inline fn FileTable.remove(edit self, id: FileId) -> File? {
+  claim identical(result, (old self).get(id))
+  claim if result is none { identical(self, old self) } else { @has_expired(id) }
+  claim every other: FileId { other == id or identical(@get(other), (old self).get(other)) }
+  claim @remembers(old self)
+
   if not @has(id) { return none }
 
   edit slot = @slots[id.slot()]
