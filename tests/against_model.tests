@@ -1,8 +1,8 @@
 import random
 import ../clones { Extent, FileId, Range, Refusal, SharedRun, Volume }
-import ./model { Model, PlainFile, RangeStep, Step, after, owners }
+import ./model { Model, PlainFile, RangeStep, Step, after, largest_file, owners, plain_read }
 
-data Pair { volume: Volume, ids: List<FileId> = [], model: Model }
+data Pair { volume: Volume, ids: List<FileId> = [], deleted: List<FileId> = [], model: Model }
 
 fn Pair.new(block_count: Int, block_size: Int, copy_blocks: Int) -> Pair {
   Pair {
@@ -12,13 +12,17 @@ fn Pair.new(block_count: Int, block_size: Int, copy_blocks: Int) -> Pair {
 }
 
 fn Pair.apply_to_volume(edit self, step: Step) fails Refusal {
+  ids = @ids + @deleted
   match step {
     :create => @ids.push(@volume.create())
-    :clone(file) => @ids.push(@volume.clone(@ids[file]))
-    :delete(file) => @volume.delete(@ids.remove(file))
-    :write(file, offset, bytes) => @volume.write(@ids[file], offset, bytes)
-    :resize(file, size) => @volume.resize(@ids[file], size)
-    :clone_range(r) => @volume.clone_range(@ids[r.source], r.from, @ids[r.target], r.to, r.length)
+    :clone(file) => @ids.push(@volume.clone(ids[file]))
+    :delete(file) => {
+      @volume.delete(ids[file])
+      @deleted.push(@ids.remove(file))
+    }
+    :write(file, offset, bytes) => @volume.write(ids[file], offset, bytes)
+    :resize(file, size) => @volume.resize(ids[file], size)
+    :clone_range(r) => @volume.clone_range(ids[r.source], r.from, ids[r.target], r.to, r.length)
   }
 }
 
@@ -39,9 +43,21 @@ fn Pair.compare(self) {
   counts = owners(@model)
   for at, file in @model.files {
     id = @ids[at]
-    expect @volume.read(id, 0, file.bytes.size + 1) == file.bytes
-    expect @volume.shared_ranges(id) == plain_shared_ranges(file, counts, @model.block_size)
-    expect @volume.extents(id) == plain_extents(file, counts, @model.block_size)
+    expect @volume.size(id) == file.size
+    for (start, end) in ranges_to_read(file, @model.block_size) {
+      expect @volume.read(id, start, end - start) == plain_read(file, @model.block_size, start, end)
+    }
+
+    extents = plain_extents(file, counts, @model.block_size)
+    expect @volume.extents(id) == extents
+    expect @volume.shared_ranges(id) == plain_shared_ranges(extents)
+  }
+
+  for id in @deleted {
+    expect @volume.size(id) fails :no_such_file
+    expect @volume.read(id, 0, 1) fails :no_such_file
+    expect @volume.extents(id) fails :no_such_file
+    expect @volume.shared_ranges(id) fails :no_such_file
   }
 
   pointers = List.filled_by(@model.block_count, block => counts.get(block) else 0)
@@ -49,16 +65,32 @@ fn Pair.compare(self) {
   expect @volume.used_blocks() == counts.size
 }
 
+// These cover all of a file and a little more, apart from the middle of any hole of over a
+// megabyte.
+fn ranges_to_read(file: PlainFile, block_size: Int) -> List<(Int, Int)> {
+  var ranges = List<(Int, Int)>(), start = 0, end = block_size
+  for offset in file.blocks.keys().sorted().map(at => at * block_size) + [file.size] {
+    if offset - end > 1 << 20 {
+      ranges.push((start, end))
+      start = offset - block_size - 1
+    }
+
+    end = offset + 2 * block_size + 1
+  }
+
+  ranges + [(start, end)]
+}
+
 fn plain_extents(file: PlainFile, counts: Map<Int, Int>, block_size: Int) -> List<Extent> {
   var extents = List<Extent>()
-  for at, label in file.labels {
-    block = label else continue
-    length = min(block_size, file.bytes.size - at * block_size)
-    if at > 0 and file.labels[at - 1] == block - 1 and counts[block - 1] == counts[block] {
+  for at in file.blocks.keys().sorted() {
+    label = file.blocks[at].label
+    offset = at * block_size
+    length = min(block_size, file.size - offset)
+    if file.blocks.get(at - 1)?.label == label - 1 and counts[label - 1] == counts[label] {
       extents[extents.size - 1].length += length
     } else {
-      offset = at * block_size
-      extents.push(Extent { offset, length, first_block: block, owners: counts[block] })
+      extents.push(Extent { offset, length, first_block: label, owners: counts[label] })
     }
   }
 
@@ -78,47 +110,59 @@ fn plain_shared_runs(pointers: [Int]) -> List<SharedRun> {
   runs
 }
 
-fn plain_shared_ranges(file: PlainFile, counts: Map<Int, Int>, block_size: Int) -> List<Range> {
-  is_shared = file.labels.map(label => label is some(block) and counts[block] > 1)
-  var ranges = List<Range>(), offset = 0
-  for same in is_shared.chunks_by(flag => flag) {
-    length = min(same.size * block_size, file.bytes.size - offset)
-    if same[0] { ranges.push(Range { offset, length }) }
-    offset += length
+fn plain_shared_ranges(extents: [Extent]) -> List<Range> {
+  var ranges = List<Range>()
+  for extent in extents.filter(extent => extent.owners > 1) {
+    if ranges.last().map(last => last.offset + last.length) == extent.offset {
+      ranges[ranges.size - 1].length += extent.length
+    } else {
+      ranges.push(Range { offset: extent.offset, length: extent.length })
+    }
   }
 
   ranges
 }
 
-// Offsets are in a file's first `reach` blocks, and ranges cover up to `longest`.
-fn random_step(edit rng: random.Rng, model: Model, reach: Int, longest: Int) -> Step {
-  if model.files.is_empty() { return :create }
+// One in twenty has been deleted, if any has.
+fn Pair.random_file(self, edit rng: random.Rng) -> Int {
+  if not @deleted.is_empty() and rng.chance(0.05) { return @ids.size + rng.below(@deleted.size) }
+  rng.below(@ids.size)
+}
 
-  block_size = model.block_size
-  file = rng.below(model.files.size)
-  offset = rng.below(reach * block_size)
+// Offsets are in the `reach` blocks after one of the origins. A range covers up to `longest`, or
+// else the rest of its file.
+fn Pair.random_step(
+  self,
+  edit rng: random.Rng,
+  reach: Int,
+  longest: Int,
+  origins: [Int] = [0],
+) -> Step {
+  if @ids.is_empty() { return :create }
+
+  block_size = @model.block_size
+  file = @random_file(edit rng)
+  origin = origins[rng.below(origins.size)] * block_size
+  offset = min(origin + rng.below(reach * block_size), largest_file)
   match rng.below(20) {
-    0 => if model.files.size < 4 { :create } else { :delete(file) }
-    1..=2 => if model.files.size < 4 { :clone(file) } else { :delete(file) }
+    0 => if @ids.size < 4 { :create } else { :delete(file) }
+    1..=2 => if @ids.size < 4 { :clone(file) } else { :delete(file) }
     3..=4 => :resize(file, offset)
     5..=11 => :write(file, offset, rng.bytes(rng.below(longest * block_size + 1)))
     else => {
-      size = model.files[file].bytes.size
-      from = rng.below(size / block_size + 1) * block_size + Int(rng.chance(0.05))
-      to = rng.below(reach) * block_size + Int(rng.chance(0.05))
+      size = @model.files.get(file)?.size else 0
+      first = origins[rng.below(origins.size)]
+      most = if origins.size > 1 { reach } else { largest_file }
+      block = first + rng.below((size / block_size - first).clamp(0, most) + 1)
+      from = min(block * block_size + Int(rng.chance(0.05)), largest_file)
+      to = min(offset / block_size * block_size + Int(rng.chance(0.05)), largest_file)
       length = if rng.chance(0.3) {
         max(size - from, 0)
       } else {
         rng.below(longest + 1) * block_size
       }
 
-      :clone_range(RangeStep {
-        source: file,
-        from,
-        target: rng.below(model.files.size),
-        to,
-        length,
-      })
+      :clone_range(RangeStep { source: file, from, target: @random_file(edit rng), to, length })
     }
   }
 }
@@ -128,7 +172,7 @@ test "a small volume that's often full agrees with the plain version" (seed: u64
   var pair =
     Pair.new(1 + rng.below(30), block_size: 1 + rng.below(4), copy_blocks: 1 + rng.below(5))
   for _ in 0..150 {
-    pair.apply(random_step(edit rng, pair.model, reach: 12, longest: 5))
+    pair.apply(pair.random_step(edit rng, reach: 12, longest: 5))
   }
 
   while not pair.ids.is_empty() { pair.apply(:delete(0)) }
@@ -147,7 +191,7 @@ test "so does one with more runs than a node of a tree can hold" {
   expect pair.volume.shared_runs().size == 151 and pair.volume.extents(pair.ids[1]).size == 300
 
   for _ in 0..150 {
-    pair.apply(random_step(edit rng, pair.model, reach: 600, longest: 20))
+    pair.apply(pair.random_step(edit rng, reach: 600, longest: 20))
   }
 }
 
@@ -155,9 +199,21 @@ test "so does one with blocks of a realistic size" (seed: u64) {
   var rng = random.new(seed)
   block_size = [512, 3000, 4096, 4096, 8192][rng.below(5)]
   var pair = Pair.new(1 + rng.below(40), block_size, copy_blocks: 1 + rng.below(8))
-  for _ in 0..40 {
-    pair.apply(random_step(edit rng, pair.model, reach: 8, longest: 3))
+  for _ in 0..40 { pair.apply(pair.random_step(edit rng, reach: 8, longest: 3)) }
+}
+
+// The origins are just below the largest row, the largest volume and the largest file.
+test "so does one whose files are written far from their starts" (seed: u64) {
+  var rng = random.new(seed)
+  block_size = [1, 1, 3, 512, 4096][rng.below(5)]
+  var pair = Pair.new(10 + rng.below(90), block_size, copy_blocks: [1, 3, 4, 1 << 40][rng.below(4)])
+  origins = [0, (1 << 32) - 4, (1 << 48) / block_size - 4, largest_file / block_size - 6]
+  for _ in 0..100 {
+    pair.apply(pair.random_step(edit rng, reach: 8, longest: 4, origins: origins))
   }
+
+  while not pair.ids.is_empty() { pair.apply(:delete(0)) }
+  expect pair.volume.used_blocks() == 0
 }
 
 // Only a file with many extents that's cloned twice in a row gets a baseline.
@@ -179,7 +235,7 @@ test "so do many clones of one scattered file, whatever becomes of it" (seed: u6
     match rng.below(6) {
       0 => for _ in 0..2 { pair.apply(:clone(file)) }
       1..=2 if pair.ids.size > 3 => pair.apply(:delete(file))
-      else => pair.apply(random_step(edit rng, pair.model, reach: 250, longest: 6))
+      else => pair.apply(pair.random_step(edit rng, reach: 250, longest: 6))
     }
   }
 

@@ -1,14 +1,19 @@
-// The plain version of a volume. Every file has a full copy of its bytes, and a label for each of
-// its blocks, which is that block's number on the volume. A block is shared if its label appears
-// twice, and free if it doesn't appear, which is found out by counting.
+// The plain version of a volume. Every file has a full copy of each of its blocks, with a label,
+// which is that block's number on the volume. A block is shared if its label appears twice, and
+// free if it doesn't appear, which is found out by counting.
 
 import ../clones { Refusal }
 
-pub data PlainFile { bytes: List<u8> = [], labels: List<Int?> = [] }
+pub const largest_file = 1 << 56
+
+pub data PlainBlock { label: Int, bytes: List<u8> }
+
+// The keys are the blocks' positions in the file. Holes are left out, so a file can be any size.
+pub data PlainFile { size: Int = 0, blocks: Map<Int, PlainBlock> = Map() }
 
 pub data Model { block_count: Int, block_size: Int, copy_blocks: Int, files: List<PlainFile> = [] }
 
-// A file is named by its position in the list.
+// A file is named by its position in the list. One that's past the end has been deleted.
 pub type Step =
   | create
   | clone(Int)
@@ -23,9 +28,7 @@ pub data RangeStep { source: Int, from: Int, target: Int, to: Int, length: Int }
 pub fn owners(model: Model) -> Map<Int, Int> {
   var counts = Map<Int, Int>()
   for file in model.files {
-    for label in file.labels {
-      if label is some(block) { counts.increment(block) }
-    }
+    for _, block in file.blocks { counts.increment(block.label) }
   }
 
   counts
@@ -33,6 +36,8 @@ pub fn owners(model: Model) -> Map<Int, Int> {
 
 // Returns the model after a step, or fails if the step should be refused.
 pub fn after(take model: Model, step: Step) -> Model fails Refusal {
+  if files_named(step).any(file => file >= model.files.size) { fail :no_such_file }
+
   match step {
     :create => model.files.push(PlainFile {})
     :clone(file) => model.files.push(model.files[file])
@@ -45,52 +50,79 @@ pub fn after(take model: Model, step: Step) -> Model fails Refusal {
   model
 }
 
-fn grow(edit model: Model, file: Int, size: Int) {
-  model.files[file].bytes.grow_to(size, 0)
-  model.files[file].labels.grow_to(size.ceil_div(model.block_size), none)
+fn files_named(step: Step) -> List<Int> {
+  match step {
+    :create => []
+    :clone(file) | :delete(file) | :write(file, _, _) | :resize(file, _) => [file]
+    :clone_range(range) => [range.source, range.target]
+  }
+}
+
+// Returns a file's bytes from `start` to `end`, or fewer if it ends first.
+pub fn plain_read(file: PlainFile, block_size: Int, start: Int, end: Int) -> List<u8> {
+  var bytes = List<u8>()
+  for at in start / block_size..end.ceil_div(block_size) {
+    if file.blocks.get(at) is some(block) {
+      bytes.extend(block.bytes)
+    } else {
+      bytes.grow_by(block_size, 0)
+    }
+  }
+
+  first = start % block_size
+  copy bytes[first..first + max(min(end, file.size) - start, 0)]
 }
 
 fn write(edit model: Model, file: Int, offset: Int, bytes: [u8]) fails Refusal {
+  end = offset + bytes.size
+  if end > largest_file { fail :file_too_large }
   if bytes.is_empty() { return }
-  grow(edit model, file, offset + bytes.size)
+
+  block_size = model.block_size
   var written = List<Int>()
-  model.files[file].bytes[offset..offset + bytes.size].copy_from(bytes)
-  for block in offset / model.block_size..=(offset + bytes.size - 1) / model.block_size {
-    written.push(block)
+  for at in offset / block_size..=(end - 1) / block_size { written.push(at) }
+  give_private_blocks(edit model, file, written)
+  for at in written {
+    first = at * block_size
+    (from, to) = (max(offset, first), min(end, first + block_size))
+    edit block = model.files[file].blocks[at]
+    block.bytes[from - first..to - first].copy_from(bytes[from - offset..to - offset])
   }
 
-  give_private_blocks(edit model, file, written)
+  model.files[file].size = max(model.files[file].size, end)
 }
 
 fn give_private_blocks(edit model: Model, file: Int, written: [Int]) fails Refusal {
   counts = owners(model)
-  file_counts = model.files[file].labels.map(label => if label is some(l) { counts[l] } else { 0 })
-  needed = written.filter(block => file_counts[block] != 1)
-  units = Set.of(written.filter(block => file_counts[block] > 1).map(b => b / model.copy_blocks))
+  var file_counts = Map<Int, Int>()
+  for at, block in model.files[file].blocks { file_counts[at] = counts[block.label] }
+  needed = written.filter(at => file_counts.get(at) != 1)
+  units = Set.of(needed.filter(at => file_counts.has(at)).map(at => at / model.copy_blocks))
 
   var rounded = Set.of(needed)
-  for block, count in file_counts {
-    if count > 1 and units.has(block / model.copy_blocks) { _ = rounded.add(block) }
+  for at, count in file_counts {
+    if count > 1 and units.has(at / model.copy_blocks) { _ = rounded.add(at) }
   }
 
   free = model.block_count - counts.size
   if needed.size > free { fail :full }
 
   replaced = if rounded.size <= free { rounded } else { Set.of(needed) }
-  var is_free = List.filled_by(model.block_count, block => not counts.has(block))
-  edit labels = model.files[file].labels
+  var is_free = List.filled_by(model.block_count, label => not counts.has(label))
+  zeros = PlainBlock { label: 0, bytes: List.filled(model.block_size, 0) }
+  edit blocks = model.files[file].blocks
   for first in replaced.keys().sorted() {
     if replaced.has(first - 1) { continue }
 
-    goal = if first > 0 { labels[first - 1].map(label => label + 1) } else { none }
-    var block = first, end = first
+    goal = blocks.get(first - 1).map(block => block.label + 1)
+    var at = first, end = first
     while replaced.has(end) { end += 1 }
-    while block < end {
-      (length, start) = chosen_run(is_free, end - block, goal)
-      for label in start..start + min(length, end - block) {
-        labels[block] = label
+    while at < end {
+      (length, start) = chosen_run(is_free, end - at, goal)
+      for label in start..start + min(length, end - at) {
+        blocks.get_or_insert(at, zeros).label = label
         is_free[label] = false
-        block += 1
+        at += 1
       }
     }
   }
@@ -110,13 +142,15 @@ fn chosen_run(is_free: [Bool], wanted: Int, goal: Int?) -> (Int, Int) {
 }
 
 fn resize(edit model: Model, file: Int, size: Int) fails Refusal {
-  if size >= model.files[file].bytes.size { return grow(edit model, file, size) }
+  block_size = model.block_size
+  is_cut = size < model.files[file].size
+  model.files[file].size = size
+  model.files[file].blocks.retain((at, _) => at * block_size < size)
 
-  model.files[file].bytes.truncate(size)
-  model.files[file].labels.truncate(size.ceil_div(model.block_size))
-  last = size / model.block_size
-  if size % model.block_size != 0 and model.files[file].labels[last] is not none {
+  last = size / block_size
+  if is_cut and model.files[file].blocks.has(last) {
     give_private_blocks(edit model, file, [last])
+    model.files[file].blocks[last].bytes[size % block_size..].fill(0)
   }
 }
 
@@ -125,14 +159,18 @@ fn clone_range(edit model: Model, range: RangeStep) fails Refusal {
   block_size = model.block_size
   original = copy model.files[source]
   if from % block_size != 0 or to % block_size != 0 { fail :unaligned }
-  if from + length > original.bytes.size { fail :past_end }
-  ends_both = from + length == original.bytes.size and to + length >= model.files[target].bytes.size
+  if from + length > original.size { fail :past_end }
+  if to + length > largest_file { fail :file_too_large }
+  ends_both = from + length == original.size and to + length >= model.files[target].size
   if length % block_size != 0 and not ends_both { fail :unaligned }
 
   if length == 0 { return }
-  grow(edit model, target, to + length)
-  model.files[target].bytes[to..to + length].copy_from(original.bytes[from..from + length])
-  for at in 0..length by block_size {
-    model.files[target].labels[(to + at) / block_size] = original.labels[(from + at) / block_size]
+  edit file = model.files[target]
+  file.size = max(file.size, to + length)
+  file.blocks.retain((at, _) => not to <= at * block_size < to + length)
+  for at, block in original.blocks {
+    if from <= at * block_size < from + length {
+      file.blocks[at + (to - from) / block_size] = block
+    }
   }
 }
