@@ -1,5 +1,6 @@
 // Clones files so large that the wrong kind of cost, for each block or for each pair of runs, would
-// take minutes. The right kind takes a small fraction of the time that's allowed.
+// take minutes. The right kind takes a small fraction of the time that's allowed. cost.stet
+// looks for smaller slowdowns.
 
 import ../clones { Refusal, SharedRun, Volume }
 
@@ -47,8 +48,18 @@ fn many_extents_over_many_runs() {
     "the clone ends with the original's bytes",
   )
 
+  ranged = volume.create()
+  check_quick("a cloned range visits each run once", () => {
+    for _ in 0..2 { volume.clone_range(repeated, 0, ranged, 0, runs * runs) }
+  })
+
+  check(
+    volume.shared_runs().all(run => run.owners == 3 * runs + 2 - run.first_block % 2),
+    "a range that's cloned over itself counts once",
+  )
+
   check_quick("a delete visits each run once", () => {
-    for file in [original, repeated, striped, clone] { volume.delete(file) }
+    for file in [original, repeated, striped, clone, ranged] { volume.delete(file) }
   })
 
   check(volume.used_blocks() == 0, "every block is freed")
