@@ -218,6 +218,16 @@ pub fn Volume.write(edit self, id: FileId, offset: Size, bytes: [u8]) fails Refu
 // A cut inside a block counts as a write to that block. So if the block is still shared and the
 // volume is still full once the rest is cut off, it fails.
 pub fn Volume.resize(edit self, id: FileId, size: Size) fails Refusal {
+  claim if fails { identical(self, old self) } else { @files.get(id)?.size == size }
+  claim if (old @files).get(id) is some(file)
+      and (size >= file.size or (old self).free_blocks() > 0) {
+    succeeds
+  }
+
+  claim every other: FileId {
+    other == id or identical(@files.get(other), (old @files).get(other))
+  }
+
   edit file = @files.get(id) else fail :no_such_file
   file.resize(edit @storage, size) catch NoSpace(_) { fail :full }
 }

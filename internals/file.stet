@@ -2,7 +2,7 @@
 
 import ./file_map { Extent, FileMap, block_limit }
 import ./history { History, blocks_in }
-import ./runs { net_changes }
+import ./runs { Run, net_changes }
 import ./space { Space }
 import ./storage { Batch, Storage }
 import ./transfer { Transfer, page_size }
@@ -151,7 +151,10 @@ pub fn File.read(self, storage: Storage, offset: Size, edit buffer: [u8]) {
 pub fn File.write(edit self, edit storage: Storage, offset: Size, bytes: [u8]) fails NoSpace {
   if bytes.is_empty() { return }
 
-  @prepare_write(edit storage, offset, offset + bytes.size)
+  spans = @spans_to_replace(storage, offset, offset + bytes.size)
+  if total_blocks(spans) > storage.space.free_blocks { fail NoSpace {} }
+
+  @prepare_write(edit storage, spans, offset, offset + bytes.size)
   @each_part(storage.block_size, offset, offset + bytes.size, (start, end, address) => {
     at = address else panic("every block that is written has just been made private")
     storage.device.write(at, bytes[start - offset..end - offset])
@@ -161,46 +164,66 @@ pub fn File.write(edit self, edit storage: Storage, offset: Size, bytes: [u8]) f
 }
 
 pub fn File.resize(edit self, edit storage: Storage, size: Size) fails NoSpace {
+  claim if fails {
+    identical(self, old self) and identical(storage, old storage)
+  }
+
+  claim if fails { size < @size and storage.space.free_blocks == 0 } else { @size == size }
+
   if size < @size {
+    if not @has_room_to_cut(storage, size) { fail NoSpace {} }
+
     // The blocks past the new end go first, since zeroing the last one may need one of them.
-    dropped = @drop_blocks(edit storage, size.ceil_div(storage.block_size))
-    @zero_rest_of_block(edit storage, size) catch no_space {
-      // No block is free, so all the dropped ones are still in use, and can be shared again.
-      @share(edit storage, dropped, @size)
-      fail no_space
-    }
+    @drop_blocks(edit storage, size.ceil_div(storage.block_size))
+    @zero_rest_of_block(edit storage, size)
   }
 
   @size = size
 }
 
-// Gives up the blocks from `start` on, and returns the extents that were there.
-fn File.drop_blocks(edit self, edit storage: Storage, start: Int) -> List<Extent> {
-  var dropped = List<Extent>()
-  @map.each_extent(start, block_limit, extent => dropped.push(extent))
-  @share(edit storage, dropped.map(extent => Extent { ..extent, location: none }), @size)
-  dropped
+// A cut inside a block needs that block to itself, or else a free one, once the rest are dropped.
+fn File.has_room_to_cut(self, storage: Storage, size: Size) -> Bool {
+  if storage.space.free_blocks != 0 or size % storage.block_size == 0 { return true }
+
+  last = size / storage.block_size
+  location = @map.location_of(last) else return true
+  var owners = storage.space.count_at(location), frees_a_block = false
+  for dropped in net_changes(blocks_in(@map, [
+    Run { start: last + 1, end: block_limit, value: 1 },
+  ])) {
+    if dropped.start <= location < dropped.end { owners -= dropped.value }
+    storage.space.each_run(dropped.start, dropped.end, run => if run.value == dropped.value {
+      frees_a_block = true
+    })
+  }
+
+  owners == 1 or frees_a_block
 }
 
-fn File.zero_rest_of_block(edit self, edit storage: Storage, offset: Size) fails NoSpace {
+// Gives up the blocks from `start` on.
+fn File.drop_blocks(edit self, edit storage: Storage, start: Int) {
+  if start < block_limit {
+    @replace(edit storage, [Extent { start, end: block_limit, location: none }])
+  }
+}
+
+fn File.zero_rest_of_block(edit self, edit storage: Storage, offset: Size) {
   end = offset.round_up(storage.block_size)
   if end == offset or @map.location_of(offset / storage.block_size) is none { return }
 
-  @prepare_write(edit storage, offset, end)
+  @prepare_write(edit storage, @spans_to_replace(storage, offset, end), offset, end)
   @each_part(storage.block_size, offset, end, (_, _, address) => {
     at = address else panic("the block has just been made private")
     storage.device.clear(at, at + end - offset)
   })
 }
 
-// Gives the file blocks of its own for the bytes from `start` to `end`. The caller has to overwrite
-// all of those bytes, since a new block may only be filled in around them.
-fn File.prepare_write(edit self, edit storage: Storage, start: Int, end: Int) fails NoSpace {
-  block_size = storage.block_size
-  spans =
-    @spans_to_replace(storage, Span { start: start / block_size, end: end.ceil_div(block_size) })
+// Gives the file new blocks for these spans, before the bytes from `start` to `end` are written.
+// The caller has to overwrite all of those, since a new block may only be filled in around them.
+fn File.prepare_write(edit self, edit storage: Storage, spans: [Span], start: Int, end: Int) {
   if spans.is_empty() { return }
-  if total_blocks(spans) > storage.space.free_blocks { fail NoSpace {} }
+
+  block_size = storage.block_size
 
   // The device copies a whole page more cheaply than part of one, so only whole ones are left out.
   step = min(block_size, page_size)
@@ -221,7 +244,8 @@ fn File.prepare_write(edit self, edit storage: Storage, start: Int, end: Int) fa
 
 // Returns the blocks that a write replaces with new ones. Those are the holes and shared blocks
 // that it covers, and if there's room, the other shared blocks of each unit where it covers one.
-fn File.spans_to_replace(self, storage: Storage, written: Span) -> List<Span> {
+fn File.spans_to_replace(self, storage: Storage, start: Int, end: Int) -> List<Span> {
+  written = Span { start: start / storage.block_size, end: end.ceil_div(storage.block_size) }
   var needed = List<Span>(), shared: Span? = none
   @each_counted(storage.space, written.start, written.end, (extent, count) => {
     if count != 1 { add_span(edit needed, extent.start, extent.end) }

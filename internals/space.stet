@@ -24,6 +24,8 @@ pub fn Space.new(block_count: Int) -> Space {
   }
 }
 
+pub inline fn Space.count_at(self, block: Size) -> Int { @counts.count_at(block) }
+
 // Visits the runs from `start` to `end`, whose values are their counts.
 pub inline fn Space.each_run(self, start: Int, end: Int, visit: fn(Run)) {
   @counts.each_run(start, end, visit)

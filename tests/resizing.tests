@@ -39,3 +39,24 @@ test "if it frees none, it's refused and changes nothing" {
   volume.resize(clone, 4)
   expect text_of(volume, clone) == "abcd"
 }
+
+test "it needs no block if the other owners of the one that it's in are cut off" {
+  var volume = Volume.new(1, block_size: 4)
+  file = file_with(edit volume, "abcd")
+  for offset in [4, 8] { volume.clone_range(file, 0, file, offset, length: 4) }
+  expect volume.resize(file, 6) fails :full
+
+  volume.resize(file, 2)
+  volume.resize(file, 5)
+  expect text_of(volume, file) == "ab..."
+}
+
+test "it can use a block that was only shared among the ranges that are cut off" {
+  var volume = Volume.new(2, block_size: 4)
+  original = file_with(edit volume, "abcd")
+  clone = volume.clone(original)
+  volume.write(clone, 4, "efgh")
+  volume.clone_range(clone, 4, clone, 8, length: 4)
+  volume.resize(clone, 2)
+  expect text_of(volume, clone) == "ab" and text_of(volume, original) == "abcd"
+}
