@@ -4,7 +4,8 @@
 // It's a radix tree. Each leaf has the runs that start in 64 blocks, so a block's leaf is found by
 // a division, and its run by counting bits. The levels above only say which leaves have any runs.
 
-import ./bit_tree { BitTree, bit, bits_through, last_bit }
+import ./bit_tree { BitTree }
+import ./bits { bit, bits_through, last_bit }
 import ./runs { Run }
 
 const leaf_blocks = 64
