@@ -1,30 +1,135 @@
 // The blocks from `start` up to but not including `end`, which all have this value.
-pub data Run { start: Int, end: Int, value: Int }
+pub data Run { start: Size, end: Size, value: Int } where start < end
+
+pub spec fn Run.has(self, block: Int) -> Bool { @start <= block < @end }
+
+// Says if some runs are in order, and none overlaps another.
+pub spec fn are_ordered(runs: [Run]) -> Bool {
+  every j in 0..runs.size {
+    every i in 0..j { runs[i].end <= runs[j].start }
+  }
+}
+
+pub spec fn covers(runs: [Run], block: Int) -> Bool {
+  any run in runs { run.has(block) }
+}
+
+// The sum of the values of the runs that a block is in.
+pub spec fn total_at(runs: [Run], block: Int) -> Int {
+  runs.sum(run => if run.has(block) { run.value } else { 0 })
+}
+
+// In runs that don't overlap, a block's total is the value of its own run.
+pub proof fn totals_of_ordered(runs: [Run], block: Int) {
+  require are_ordered(runs)
+  claim every run in runs {
+    if run.has(block) { total_at(runs, block) == run.value }
+  }
+
+  claim covers(runs, block) or total_at(runs, block) == 0
+
+  if runs.size > 0 { totals_of_ordered(runs[..runs.size - 1], block) }
+}
+
+// Runs whose values are all positive never cancel out.
+pub proof fn totals_of_positive(runs: [Run], block: Int) {
+  require every run in runs { run.value > 0 }
+  claim total_at(runs, block) >= 0 and (total_at(runs, block) > 0) == covers(runs, block)
+
+  if runs.size > 0 { totals_of_positive(runs[..runs.size - 1], block) }
+}
+
+// A step up or down, which applies from a block on.
+type Edge { block: Size, step: Int }
+
+spec fn level_at(edges: [Edge], block: Int) -> Int {
+  edges.sum(edge => if edge.block <= block { edge.step } else { 0 })
+}
 
 // Sums the changes into ones that are in order and don't overlap.
 pub fn net_changes(changes: [Run]) -> List<Run> {
-  var edges = List<(Int, Int)>()
-  edges.reserve(2 * changes.size)
-  for change in changes {
-    edges.push((change.start, change.value))
-    edges.push((change.end, -change.value))
-  }
+  claim are_ordered(result) and every run in result { run.value != 0 }
+  claim every block: Size { total_at(result, block) == total_at(changes, block) }
 
-  edges.sort_by_int(((block, _)) => block)
-
-  var net = List<Run>(), start = 0, value = 0
-  for (block, step) in edges {
-    if block > start and value != 0 {
-      if edit net.last() is some(last) and last.end == start and last.value == value {
-        last.end = block
-      } else {
-        net.push(Run { start, end: block, value })
-      }
+  edges = sorted_edges(changes)
+  var net = List<Run>(), start: Size = 0, value = 0
+  for at, edge in edges {
+    invariant are_ordered(net) and every run in net { run.value != 0 and run.end <= start }
+    invariant value == edges[..at].sum(passed => passed.step)
+    invariant start == if at == 0 { 0 } else { edges[at - 1].block }
+    invariant every block: Size {
+      total_at(net, block) == if block < start { level_at(edges, block) } else { 0 }
     }
 
-    start = block
-    value += step
+    prove every block in start..edge.block { level_at(edges, block) == value } by {
+      level_between(edges, at, block)
+    }
+
+    if edge.block > start and value != 0 {
+      add_run(edit net, Run { start, end: edge.block, value })
+    }
+
+    start = edge.block
+    value += edge.step
+  }
+
+  prove every block: Size {
+    if block >= start { level_at(edges, block) == 0 }
+  } by {
+    level_between(edges, edges.size, block)
   }
 
   net
+}
+
+proof fn level_between(edges: [Edge], at: Int, block: Int) {
+  require 0 <= at <= edges.size, every i, edge in edges { (edge.block <= block) == (i < at) }
+  claim level_at(edges, block) == edges[..at].sum(passed => passed.step)
+
+  prove edges == edges[..at] + edges[at..]
+  prove level_at(edges[at..], block) == 0
+  prove level_at(edges[..at], block) == edges[..at].sum(passed => passed.step)
+}
+
+inline fn sorted_edges(changes: [Run]) -> List<Edge> {
+  claim every j in 0..result.size {
+    every i in 0..j { result[i].block <= result[j].block }
+  }
+
+  claim result.sum(edge => edge.step) == 0
+  claim every block: Size { level_at(result, block) == total_at(changes, block) }
+
+  var edges = List<Edge>()
+  edges.reserve(2 * changes.size)
+  for at, change in changes {
+    invariant edges.sum(edge => edge.step) == 0
+    invariant every block: Size { level_at(edges, block) == total_at(changes[..at], block) }
+
+    edges.push(Edge { block: change.start, step: change.value })
+    edges.push(Edge { block: change.end, step: -change.value })
+  }
+
+  edges.sort_by_int(edge => edge.block)
+  edges
+}
+
+// Adds a run to the end of a list, and joins it to the last one if that continues into it.
+pub inline fn add_run(edit runs: List<Run>, added: Run) {
+  proved require are_ordered(runs)
+  proved require every run in runs { run.end <= added.start }
+  claim are_ordered(runs) and every run in runs { run.end <= added.end }
+  claim every run in runs {
+    run.value == added.value or any was in old runs { was.value == run.value }
+  }
+
+  claim every block: Size {
+    total_at(runs, block)
+      == total_at(old runs, block) + if added.has(block) { added.value } else { 0 }
+  }
+
+  if edit runs.last() is some(last) and last.end == added.start and last.value == added.value {
+    last.end = added.end
+  } else {
+    runs.push(added)
+  }
 }

@@ -82,7 +82,7 @@ test "the counts and the free runs agree with a list of references" (seed: u64) 
     runs = space.runs()
     expect runs.flat_map(run => List.filled(run.end - run.start, run.value)) == counts
     expect space.free_blocks == counts.count(count => count == 0)
-    free = runs.filter(run => run.value == 0).map(run => (run.end - run.start, run.start))
+    free = runs.filter(run => run.value == 0).map(run => (run.end - run.start, Int(run.start)))
     expect space.free_runs.keys() == free.sorted()
   }
 }
