@@ -40,3 +40,63 @@ pub proof fn ends(word: u64) {
     if has_bit(word, k) { word != 0 and word.trailing_zeros() <= k <= last_bit(word) }
   }
 }
+
+// The number of a word's bits that are set, up to and including bit `k`.
+pub spec fn rank(word: u64, k: Int) -> Int {
+  claim 0 <= result <= max(k + 1, 0)
+
+  if k < 0 { 0 } else { rank(word, k - 1) + Int(has_bit(word, k)) }
+}
+
+// Ranks never fall, and can be found by counting bits.
+pub proof fn ranks(word: u64) {
+  claim every k in 0..64 { rank(word, k) == (word & bits_through(k)).count_ones() }
+  claim every k in 0..64 { rank(word, k) == rank(word, k - 1) + Int(has_bit(word, k)) }
+  claim every k in -1..64 {
+    every j in -1..k { rank(word, j) + Int(has_bit(word, k)) <= rank(word, k) }
+  }
+
+  claim every k in -1..64 { rank(word, k) <= word.count_ones() }
+  claim rank(word, 63) == word.count_ones() and (word.count_ones() == 0) == (word == 0)
+
+  prove every k in 0..64 { rank(word, k) == (word & bits_through(k)).count_ones() } by {
+    rank_by_counting(word, k)
+  }
+
+  prove every k in -1..64 {
+    every j in -1..k { rank(word, j) + Int(has_bit(word, k)) <= rank(word, k) }
+  } by {
+    rank_rises(word, j, k - 1)
+  }
+
+  prove word & bits_through(63) == word
+}
+
+proof fn rank_by_counting(word: u64, k: Size) {
+  require k < 64
+  decreases k
+  claim rank(word, k) == (word & bits_through(k)).count_ones()
+
+  if k > 0 {
+    rank_by_counting(word, k - 1)
+    prove (word & bits_through(k)).count_ones()
+      == (word & bits_through(k - 1)).count_ones() + Int(has_bit(word, k)) by bits
+  } else {
+    prove (word & bits_through(0)).count_ones() == Int(has_bit(word, 0)) by bits
+  }
+}
+
+proof fn rank_rises(word: u64, j: Int, k: Int) {
+  require j <= k
+  decreases k - j
+  claim rank(word, j) <= rank(word, k)
+
+  if j < k { rank_rises(word, j, k - 1) }
+}
+
+// Setting one more bit raises the ranks from there on.
+pub proof fn ranks_with(fewer: u64, more: u64, added: Int) {
+  require 0 <= added < 64 and not has_bit(fewer, added)
+  require every k in 0..64 { has_bit(more, k) == (has_bit(fewer, k) or k == added) }
+  claim every k in -1..64 { rank(more, k) == rank(fewer, k) + Int(k >= added) }
+}

@@ -6,28 +6,20 @@
 
 import ./bit_tree { BitTree }
 import ./bits { bit, bits_through, last_bit }
+import ./leaf { Leaf, Sign, leaf_blocks }
 import ./runs { Run }
-
-const leaf_blocks = 64
-
-// `starts` has a bit for each block that starts a run. The first count is that of the block before
-// the leaf, and those of its own runs follow. If it has no runs, its counts are out of date.
-type Leaf { starts: u64 = 0, counts: List<Int> = [] }
 
 pub type CountTree { leaves: List<Leaf>, occupied: BitTree }
 
 pub fn CountTree.new() -> CountTree { CountTree { leaves: [], occupied: BitTree.new() } }
 
-// Returns the index in `counts` of a block's run.
-inline fn Leaf.slot_of(self, block: Size) -> Int { (@starts & bits_through(block)).count_ones() }
-
 pub inline fn CountTree.count_at(self, block: Size) -> Int {
   if @leaves.get(block / leaf_blocks) is some(leaf) and leaf.starts != 0 {
-    return leaf.counts[leaf.slot_of(block)]
+    return leaf.count_at(block % leaf_blocks)
   }
 
   leaf = @leaves[@occupied.at_most(block / leaf_blocks) else return 0]
-  leaf.counts[leaf.starts.count_ones()]
+  leaf.last_count()
 }
 
 // Returns the first block of a block's run.
@@ -71,7 +63,7 @@ pub inline fn CountTree.each_run(self, start: Size, end: Size, visit: fn(Run)) {
 pub inline fn CountTree.prefetch_after(self, runs: [Run], at: Size) {
   if runs.get(at + 16) is some(far) { @leaves.prefetch(far.start / leaf_blocks) }
   near = runs.get(at + 8) else return
-  if @leaves.get(near.start / leaf_blocks) is some(leaf) { leaf.counts.prefetch(0) }
+  if @leaves.get(near.start / leaf_blocks) is some(leaf) { leaf.prefetch() }
 }
 
 // Adds an amount to the counts from `start` to `end`. Returns true if any of them was 0 or less,
@@ -85,23 +77,13 @@ pub inline fn CountTree.add(edit self, start: Size, end: Size, amount: Int) -> B
 
   var signs = 0
   if first == last {
-    edit leaf = @leaves[first]
-    from = leaf.split(start)
-    to = leaf.split(end)
-    signs = leaf.add(from, to, amount)
-    leaf.merge(end, to)
-    leaf.merge(start, from)
+    signs = @leaves[first].add_within(start % leaf_blocks, end % leaf_blocks, amount)
   } else {
-    edit head = @leaves[first]
-    from = head.split(start)
-    signs = head.add(from, head.starts.count_ones() + 1, amount)
-    head.merge(start, from)
+    signs = @leaves[first].add_from(start % leaf_blocks, amount)
     if first + 1 < last { signs |= @add_between(first, last, amount) }
 
     edit tail = @leaves[last]
-    to = tail.split(end)
-    signs |= tail.add(0, to, amount)
-    tail.merge(end, to)
+    signs |= tail.add_before(end % leaf_blocks, amount)
     if tail.starts == 0 { @occupied.remove(last) }
   }
 
@@ -113,7 +95,7 @@ fn CountTree.add_between(edit self, first: Size, last: Size, amount: Int) -> Int
   var signs = 0, index = first
   while @occupied.after(index) is some(next) and next < last {
     edit leaf = @leaves[next]
-    signs |= leaf.add(0, leaf.starts.count_ones() + 1, amount)
+    signs |= leaf.add_to_all(amount)
     index = next
   }
 
@@ -125,40 +107,9 @@ inline fn CountTree.has_runs(self, index: Size) -> Bool { (@leaves.get(index)?.s
 // Gets a leaf with no runs ready to have some.
 fn CountTree.occupy(edit self, index: Size) {
   count = @count_at(index * leaf_blocks)
-  @leaves.grow_to(index + 1, Leaf {})
-  @leaves[index].counts.grow_to(1, 0)
-  @leaves[index].counts[0] = count
+  @leaves.grow_to(index + 1, Leaf.new())
+  @leaves[index].fill(count)
   @occupied.add(index)
-}
-
-// Makes a block start a run, and returns that run's slot.
-inline fn Leaf.split(edit self, block: Size) -> Int {
-  if @starts & bit(block) == 0 {
-    slot = @slot_of(block)
-    @counts.insert(slot, @counts[slot])
-    @starts |= bit(block)
-  }
-
-  @slot_of(block)
-}
-
-// Joins the run that starts at a block to the one before, if their counts are equal.
-inline fn Leaf.merge(edit self, block: Size, slot: Int) {
-  if @counts[slot] == @counts[slot - 1] {
-    @counts.remove(slot)
-    @starts &= ~bit(block)
-  }
-}
-
-// Returns a negative number if any of the counts is 0 or less, before or after.
-inline fn Leaf.add(edit self, from: Int, to: Int, amount: Int) -> Int {
-  var signs = 0
-  for edit count in @counts[from..to] {
-    signs |= count + min(amount, 0) - 1
-    count += amount
-  }
-
-  signs
 }
 
 // A count for each of some runs, laid out like the tree's leaves, so that it can be added to the
@@ -186,8 +137,6 @@ fn Footprint.start_run(edit self, block: Size, count: Int) {
   @counts.push(count)
 }
 
-pub type Sign = Int where -1 <= it <= 1
-
 // Adds or subtracts a footprint. Returns true if any count that it changes was 0 or less, either
 // before or after.
 pub simd fn CountTree.add_footprint(edit self, footprint: Footprint, sign: Sign) -> Bool {
@@ -203,7 +152,7 @@ pub simd fn CountTree.add_footprint(edit self, footprint: Footprint, sign: Sign)
       signs |= @add_between(previous, part.index, sign * amounts[0])
     }
 
-    if @leaves.get(part.index + 8) is some(later) { later.counts.prefetch(0) }
+    if @leaves.get(part.index + 8) is some(later) { later.prefetch() }
     edit leaf = @leaves[part.index]
     signs |= leaf.add_runs(part.starts, amounts, sign)
     if leaf.starts == 0 { @occupied.remove(part.index) }
@@ -212,33 +161,4 @@ pub simd fn CountTree.add_footprint(edit self, footprint: Footprint, sign: Sign)
   }
 
   signs < 0
-}
-
-// Adds the counts of a footprint's leaf. Its result is like that of `add`.
-inline fn Leaf.add_runs(edit self, starts: u64, amounts: [Int], sign: Sign) -> Int {
-  each_bit(starts & ~@starts, block => { _ = @split(block) })
-
-  var signs = 0, at = 0, before = 0, equal: u64 = 0, start: u64 = 0, rest = @starts
-  for edit count in @counts {
-    amount = sign * amounts[at]
-    signs |= (min(count, count + amount) - 1) & -Int(amount != 0)
-    count += amount
-    equal |= if count == before { start } else { 0 }
-    before = count
-
-    start = rest & ~(rest -% 1)
-    rest ^= start
-    at += Int(starts & start != 0)
-  }
-
-  each_bit(equal, block => @merge(block, @slot_of(block)))
-  signs
-}
-
-inline fn each_bit(word: u64, visit: fn(Size)) {
-  var rest = word
-  while rest != 0 {
-    visit(rest.trailing_zeros())
-    rest &= rest - 1
-  }
 }
