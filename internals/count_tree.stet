@@ -5,7 +5,8 @@
 // a division, and its run by counting bits. The levels above only say which leaves have any runs.
 
 import ./bit_tree { BitTree }
-import ./bits { bit, bits_through, last_bit }
+import ./bits { bits_through, last_bit }
+import ./footprint { Footprint }
 import ./leaf { Leaf, Sign, leaf_blocks }
 import ./runs { Run }
 
@@ -112,42 +113,17 @@ fn CountTree.occupy(edit self, index: Size) {
   @occupied.add(index)
 }
 
-// A count for each of some runs, laid out like the tree's leaves, so that it can be added to the
-// tree in one pass with no searching. Each leaf's counts follow those of the one before, whose last
-// is its first.
-pub type Footprint { leaves: List<FootprintLeaf>, counts: List<Int> }
-
-type FootprintLeaf { index: Size, starts: u64 }
-
-// The runs have to be in order, and can't be empty or overlap.
-pub fn Footprint.of(runs: [Run]) -> Footprint {
-  var footprint = Footprint { leaves: [], counts: [0] }
-  for at, run in runs {
-    footprint.start_run(run.start, run.value)
-    if runs.get(at + 1)?.start != run.end { footprint.start_run(run.end, 0) }
-  }
-
-  footprint
-}
-
-fn Footprint.start_run(edit self, block: Size, count: Int) {
-  index = block / leaf_blocks
-  if @leaves.last()?.index != index { @leaves.push(FootprintLeaf { index, starts: 0 }) }
-  @leaves[@leaves.size - 1].starts |= bit(block)
-  @counts.push(count)
-}
-
 // Adds or subtracts a footprint. Returns true if any count that it changes was 0 or less, either
 // before or after.
 pub simd fn CountTree.add_footprint(edit self, footprint: Footprint, sign: Sign) -> Bool {
   // This comes first, since a leaf that had no runs takes its count from the leaves before it.
-  for part in footprint.leaves {
+  for part in footprint.parts {
     if not @has_runs(part.index) { @occupy(part.index) }
   }
 
-  var signs = 0, first = 0, previous = 0
-  for part in footprint.leaves {
-    amounts = footprint.counts[first..first + part.starts.count_ones() + 1]
+  var signs = 0, previous = 0
+  for part in footprint.parts {
+    amounts = footprint.counts[part.first..part.first + part.starts.count_ones() + 1]
     if previous + 1 < part.index and amounts[0] != 0 {
       signs |= @add_between(previous, part.index, sign * amounts[0])
     }
@@ -156,7 +132,6 @@ pub simd fn CountTree.add_footprint(edit self, footprint: Footprint, sign: Sign)
     edit leaf = @leaves[part.index]
     signs |= leaf.add_runs(part.starts, amounts, sign)
     if leaf.starts == 0 { @occupied.remove(part.index) }
-    first += amounts.size - 1
     previous = part.index
   }
 

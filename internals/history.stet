@@ -4,7 +4,7 @@
 // A file that's cloned twice with no change between gets a baseline, which its clones inherit. Each
 // then notes which of its blocks differ from the baseline's.
 
-import ./count_tree { Footprint }
+import ./footprint { Footprint }
 import ./file_map { FileMap, Scattered, block_limit }
 import ./run_tree { RunTree }
 import ./runs { Run, net_changes }

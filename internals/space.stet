@@ -1,7 +1,8 @@
 // Keeps track of how many references each of a volume's blocks has, and hands out the free ones.
 
 import sorted { SortedSet }
-import ./count_tree { CountTree, Footprint }
+import ./count_tree { CountTree }
+import ./footprint { Footprint }
 import ./runs { Run }
 
 pub type Space {
