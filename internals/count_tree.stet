@@ -4,33 +4,106 @@
 // It's a radix tree. Each leaf has the runs that start in 64 blocks, so a block's leaf is found by
 // a division, and its run by counting bits. The levels above only say which leaves have any runs.
 
+part proofs/count_tree
+
 import ./bit_tree { BitTree }
-import ./bits { bits_through, last_bit }
-import ./footprint { Footprint }
-import ./leaf { Leaf, Sign, leaf_blocks }
-import ./runs { Run }
+import ./bits { bits_through, ends, last_bit, masks }
+import ./footprint { Footprint, Part, block_bound, last_slot, totals_before, totals_within }
+import ./leaf { Leaf, Sign, either_negative, leaf_blocks }
+import ./runs { Run, total_at }
 
-pub type CountTree { leaves: List<Leaf>, occupied: BitTree }
+// The tally is everything that has been added to the tree, which the leaves are proved to show.
+pub type CountTree { leaves: List<Leaf>, occupied: BitTree, tally: ProofOnly<Tally> }
 
-pub fn CountTree.new() -> CountTree { CountTree { leaves: [], occupied: BitTree.new() } }
+spec data Term { runs: List<Run>, sign: Int }
+spec data Tally { terms: List<Term> }
+
+spec fn Tally.at(self, block: Int) -> Int {
+  opaque
+  @terms.sum(term => term.sign * total_at(term.runs, block))
+}
+
+spec fn Tally.plus(self, runs: [Run], sign: Int) -> Tally {
+  opaque
+
+  claim every block: Int {
+    result.at(block) == @at(block) + sign * total_at(runs, block)
+  }
+
+  Tally { terms: @terms + [Term { runs, sign }] }
+}
+
+// A block's count.
+pub spec fn CountTree.at(self, block: Int) -> Int { @tally.at(block) }
+
+// Says if the leaves show the tally, with a run starting exactly where the count changes.
+pub spec fn CountTree.is_valid(self) -> Bool {
+  @shows_tally() and every index: Size {
+    if @occupied.has(index) { @starts_in(index) != 0 }
+  }
+}
+
+pub fn CountTree.new() -> CountTree {
+  claim result.is_valid() and every block: Int { result.at(block) == 0 }
+
+  CountTree { leaves: [], occupied: BitTree.new(), tally: proof_only(Tally { terms: [] }) }
+}
+
+inline fn CountTree.starts_in(self, index: Size) -> u64 { @leaves.get(index)?.starts else 0 }
 
 pub inline fn CountTree.count_at(self, block: Size) -> Int {
-  if @leaves.get(block / leaf_blocks) is some(leaf) and leaf.starts != 0 {
+  proved require @shows_tally()
+  claim result == @at(block)
+
+  index = block / leaf_blocks
+  proof leaf_shows(self, index, block)
+  if @leaves.get(index) is some(leaf) and leaf.starts != 0 {
     return leaf.count_at(block % leaf_blocks)
   }
 
-  leaf = @leaves[@occupied.at_most(block / leaf_blocks) else return 0]
-  leaf.last_count()
+  earlier = @occupied.at_most(index) else {
+    proof flat_over(self, 0, block)
+    return 0
+  }
+
+  proof if earlier < index { flat_over(self, earlier + 1, block) }
+  proof leaf_shows(self, earlier, earlier * 64 + 63)
+  @leaves[earlier].last_count()
 }
 
 // Returns the first block of a block's run.
 pub fn CountTree.start_of(self, block: Size) -> Size {
+  proved require @is_valid()
+  claim result <= block and every other in result..block { @at(other) == @at(block) }
+  claim result == 0 or @at(result - 1) != @at(block)
+
+  start = @last_start(block)
+  proof {
+    same_until_start(self, start, block + 1)
+    starts_at_change(self, start)
+  }
+
+  start
+}
+
+inline fn CountTree.last_start(self, block: Size) -> Size {
+  proved require @is_valid()
+  claim result <= block and (result == 0 or @is_start(result))
+  claim every other in result + 1..block + 1 { not @is_start(other) }
+
   var index = block / leaf_blocks
-  var earlier = (@leaves.get(index)?.starts else 0) & bits_through(block)
+  var earlier = @starts_in(index) & bits_through(block)
+  proof {
+    masks(@starts_in(index), block)
+    ends(earlier)
+    starts_are_occupied(self)
+  }
+
   if earlier == 0 {
     if index == 0 { return 0 }
     index = @occupied.at_most(index - 1) else return 0
     earlier = @leaves[index].starts
+    proof ends(earlier)
   }
 
   index * leaf_blocks + last_bit(earlier)
@@ -38,12 +111,38 @@ pub fn CountTree.start_of(self, block: Size) -> Size {
 
 // Returns the end of a block's run, or `limit` if that comes first.
 pub inline fn CountTree.end_of(self, block: Size, limit: Size) -> Size {
+  proved require @is_valid()
+  claim result <= limit and (block < result or result == limit)
+  claim every other in block..result { @at(other) == @at(block) }
+  claim result == limit or @at(result) != @at(block)
+
+  end = @next_start(block, limit)
+  proof {
+    same_until_start(self, block, end)
+    starts_at_change(self, end)
+  }
+
+  end
+}
+
+inline fn CountTree.next_start(self, block: Size, limit: Size) -> Size {
+  proved require @is_valid()
+  claim result <= limit and (result == limit or (block < result and @is_start(result)))
+  claim every other in block + 1..result { not @is_start(other) }
+
   var index = block / leaf_blocks
-  var later = (@leaves.get(index)?.starts else 0) & ~bits_through(block)
+  var later = @starts_in(index) & ~bits_through(block)
+  proof {
+    masks(@starts_in(index), block)
+    ends(later)
+    starts_are_occupied(self)
+  }
+
   if later == 0 {
     if limit <= (index + 1) * leaf_blocks { return limit }
     index = @occupied.after(index) else return limit
     later = @leaves[index].starts
+    proof ends(later)
   }
 
   min(index * leaf_blocks + later.trailing_zeros(), limit)
@@ -51,6 +150,8 @@ pub inline fn CountTree.end_of(self, block: Size, limit: Size) -> Size {
 
 // Visits the runs from `start` to `end` in order. The first and last are cut to fit that range.
 pub inline fn CountTree.each_run(self, start: Size, end: Size, visit: fn(Run)) {
+  proved require @is_valid()
+
   var from = start
   while from < end {
     to = @end_of(from, end)
@@ -67,73 +168,253 @@ pub inline fn CountTree.prefetch_after(self, runs: [Run], at: Size) {
   if @leaves.get(near.start / leaf_blocks) is some(leaf) { leaf.prefetch() }
 }
 
-// Adds an amount to the counts from `start` to `end`. Returns true if any of them was 0 or less,
-// either before or after.
-pub inline fn CountTree.add(edit self, start: Size, end: Size, amount: Int) -> Bool {
-  require start < end
+// Says if these are an earlier tree's counts, with some runs added or subtracted. Unless
+// `met_zero`, each count that changed was positive and still is.
+pub spec fn CountTree.has_added(
+  self,
+  was: CountTree,
+  runs: [Run],
+  sign: Int,
+  met_zero: Bool,
+) -> Bool {
+  every block: Int {
+    amount = sign * total_at(runs, block)
+    @at(block) == was.at(block) + amount
+      and (met_zero
+        or amount == 0
+        or not 0 <= block < block_bound
+        or (was.at(block) > 0 and @at(block) > 0))
+  }
+}
 
+// Adds a run's value to its blocks' counts. Returns true if any of them was 0 or less, either
+// before or after.
+pub inline fn CountTree.add(edit self, run: Run) -> Bool {
+  proved require @is_valid()
+  claim @is_valid()
+  claim every block: Int {
+    @at(block) == (old self).at(block) + if run.has(block) { run.value } else { 0 }
+  }
+
+  claim result
+    or run.value == 0
+    or every block in run.start..run.end { (old self).at(block) > 0 and @at(block) > 0 }
+
+  Run { start, end, value: amount } = run
   (first, last) = (start / leaf_blocks, end / leaf_blocks)
-  if not @has_runs(first) { @occupy(first) }
-  if not @has_runs(last) { @occupy(last) }
+  @occupy(first)
+  @occupy(last)
+
+  spec ready = self
+  proof {
+    leaf_shows(ready, first, start)
+    leaf_shows(ready, last, end)
+  }
 
   var signs = 0
   if first == last {
     signs = @leaves[first].add_within(start % leaf_blocks, end % leaf_blocks, amount)
   } else {
     signs = @leaves[first].add_from(start % leaf_blocks, amount)
-    if first + 1 < last { signs |= @add_between(first, last, amount) }
+    if first + 1 < last {
+      signs = either_negative(signs, @add_between(first, last, amount))
+    }
 
-    edit tail = @leaves[last]
-    signs |= tail.add_before(end % leaf_blocks, amount)
-    if tail.starts == 0 { @occupied.remove(last) }
+    signs = either_negative(signs, @leaves[last].add_before(end % leaf_blocks, amount))
+    if @leaves[last].starts == 0 { @occupied.remove(last) }
   }
 
   if @leaves[first].starts == 0 { @occupied.remove(first) }
+  @tally = proof_only(@tally.plus([run], 1))
+
+  prove every block: Int {
+    total_at([run], block) == if run.has(block) { amount } else { 0 }
+  }
+
+  prove is_updated(ready, self, first, [run], 1, signs)
+  prove is_updated(ready, self, last, [run], 1, signs)
+  prove every index in first + 1..last { is_updated(ready, self, index, [run], 1, signs) }
+  prove every index: Size { is_updated(ready, self, index, [run], 1, signs) }
+  proof updating_each_leaf_adds(ready, self, [run], 1, signs)
   signs < 0
 }
 
+// Adds to all the counts of the leaves between two others.
 fn CountTree.add_between(edit self, first: Size, last: Size, amount: Int) -> Int {
-  var signs = 0, index = first
-  while @occupied.after(index) is some(next) and next < last {
-    edit leaf = @leaves[next]
-    signs |= leaf.add_to_all(amount)
-    index = next
+  proved require every index in first + 1..last {
+    if @occupied.has(index) { @is_merged(index) }
+  }
+
+  claim identical(@occupied, old @occupied) and identical(@tally, old @tally)
+  claim @leaves.size == old @leaves.size
+  claim every index in 0..@leaves.size {
+    if first < index < last and @occupied.has(index) {
+      is_raised((old @leaves)[index], @leaves[index], amount, result)
+    } else {
+      @leaves[index] == (old @leaves)[index]
+    }
+  }
+
+  var signs = 0, done = first
+  while @occupied.after(done) is some(next) and next < last {
+    invariant first <= done and (done == first or done < last) and @leaves.size == old @leaves.size
+    invariant every index in 0..@leaves.size {
+      if first < index <= done and @occupied.has(index) {
+        is_raised((old @leaves)[index], @leaves[index], amount, signs)
+      } else {
+        @leaves[index] == (old @leaves)[index]
+      }
+    }
+
+    decreases last - done
+
+    signs = either_negative(signs, @leaves[next].add_to_all(amount))
+    done = next
   }
 
   signs
 }
 
-inline fn CountTree.has_runs(self, index: Size) -> Bool { (@leaves.get(index)?.starts else 0) != 0 }
+// Gets a leaf ready to have runs, if it has none.
+inline fn CountTree.occupy(edit self, index: Size) {
+  proved require @shows_tally() and index <= 1 << 50
+  claim @has_occupied(old self, index)
 
-// Gets a leaf with no runs ready to have some.
-fn CountTree.occupy(edit self, index: Size) {
+  proof leaf_shows(self, index, index * 64)
+  if @starts_in(index) == 0 { @occupy_empty(index) }
+}
+
+fn CountTree.occupy_empty(edit self, index: Size) {
+  proved require @shows_tally() and @starts_in(index) == 0 and index <= 1 << 50
+  claim @has_occupied(old self, index)
+
   count = @count_at(index * leaf_blocks)
+  prove every block in index * 64 - 1..index * 64 + 64 { @at(block) == count } by {
+    leaf_shows(self, index, block)
+    leaf_shows(self, index, index * 64)
+  }
+
   @leaves.grow_to(index + 1, Leaf.new())
   @leaves[index].fill(count)
   @occupied.add(index)
+  prove @shows_leaf(index)
 }
 
 // Adds or subtracts a footprint. Returns true if any count that it changes was 0 or less, either
 // before or after.
 pub simd fn CountTree.add_footprint(edit self, footprint: Footprint, sign: Sign) -> Bool {
-  // This comes first, since a leaf that had no runs takes its count from the leaves before it.
-  for part in footprint.parts {
-    if not @has_runs(part.index) { @occupy(part.index) }
-  }
+  proved require @is_valid()
+  claim @is_valid() and @has_added(old self, footprint.runs, sign, result)
 
-  var signs = 0, previous = 0
-  for part in footprint.parts {
-    amounts = footprint.counts[part.first..part.first + part.starts.count_ones() + 1]
-    if previous + 1 < part.index and amounts[0] != 0 {
-      signs |= @add_between(previous, part.index, sign * amounts[0])
+  parts = footprint.parts
+
+  // This comes first, since a leaf that had no runs takes its count from the leaves before it.
+  for at, part in parts {
+    invariant @shows_tally() and identical(@tally, old @tally)
+    invariant every i in 0..at { @occupied.has(parts[i].index) }
+    invariant every index: Size {
+      if @occupied.has(index) and @starts_in(index) == 0 {
+        any i in 0..at { parts[i].index == index }
+      }
     }
 
-    if @leaves.get(part.index + 8) is some(later) { later.prefetch() }
-    edit leaf = @leaves[part.index]
-    signs |= leaf.add_runs(part.starts, amounts, sign)
-    if leaf.starts == 0 { @occupied.remove(part.index) }
-    previous = part.index
+    @occupy(part.index)
   }
 
+  spec ready = self
+  var signs = 0, previous: Size = 0
+  for at, part in parts {
+    spec done = if at == 0 { 0 } else { previous + 1 }
+
+    invariant previous == if at == 0 { 0 } else { parts[at - 1].index }
+    invariant identical(@tally, ready.tally) and @leaves.size == ready.leaves.size
+    invariant every index in 0..done { is_updated(ready, self, index, footprint.runs, sign, signs) }
+    invariant every index: Size {
+      if index >= done { is_untouched(ready, self, index) }
+    }
+
+    spec before = self
+    spec signs_before = signs
+    amounts = footprint.counts[part.first..part.first + part.starts.count_ones() + 1]
+    prove every block in done * 64 - 1..part.index * 64 {
+      total_at(footprint.runs, block) == amounts[0]
+    } by {
+      totals_before(footprint, at, block)
+    }
+
+    prove every index in done..part.index {
+      if ready.occupied.has(index) { ready.starts_in(index) != 0 }
+    }
+
+    prove every index in done..part.index + 1 { ready.shows_leaf(index) }
+    if previous + 1 < part.index and amounts[0] != 0 {
+      signs = either_negative(signs, @add_between(previous, part.index, sign * amounts[0]))
+    }
+
+    prove every index in done..part.index {
+      is_updated(ready, self, index, footprint.runs, sign, signs)
+    }
+
+    prove is_untouched(ready, self, part.index)
+    if @leaves.get(part.index + 8) is some(later) { later.prefetch() }
+    spec between = self
+    spec signs_between = signs
+    signs = either_negative(signs, @add_part(footprint, at, sign))
+    previous = part.index
+
+    prove every index in 0..done {
+      is_updated(ready, self, index, footprint.runs, sign, signs)
+    } by {
+      stays_updated(ready, before, self, index, footprint.runs, sign, signs_before, signs)
+    }
+
+    prove every index in done..part.index {
+      is_updated(ready, self, index, footprint.runs, sign, signs)
+    } by {
+      stays_updated(ready, between, self, index, footprint.runs, sign, signs_between, signs)
+    }
+
+    prove is_updated(ready, self, part.index, footprint.runs, sign, signs)
+  }
+
+  spec done = if parts.is_empty() { 0 } else { previous + 1 }
+  prove every block in done * 64 - 1..block_bound { total_at(footprint.runs, block) == 0 } by {
+    totals_before(footprint, parts.size, block)
+  }
+
+  @tally = proof_only(@tally.plus(footprint.runs, sign))
+  prove every index: Size {
+    if index >= done and ready.occupied.has(index) { ready.starts_in(index) != 0 }
+  }
+
+  prove every index: Size {
+    if index >= done { is_updated(ready, self, index, footprint.runs, sign, signs) }
+  }
+
+  proof updating_each_leaf_adds(ready, self, footprint.runs, sign, signs)
   signs < 0
+}
+
+inline fn CountTree.add_part(edit self, footprint: Footprint, at: Size, sign: Sign) -> Int {
+  require at < footprint.parts.size
+  proved require @occupied.has(footprint.parts[at].index) and @is_merged(footprint.parts[at].index)
+  claim identical(@tally, old @tally) and @leaves.size == old @leaves.size
+  claim is_updated(old self, self, footprint.parts[at].index, footprint.runs, sign, result)
+  claim every index: Size {
+    index == footprint.parts[at].index or is_untouched(old self, self, index)
+  }
+
+  part = footprint.parts[at]
+  amounts = footprint.counts[part.first..part.first + part.starts.count_ones() + 1]
+  prove every k in -1..64 {
+    total_at(footprint.runs, part.index * 64 + k) == (amounts.get(bits.rank(part.starts, k)) else 0)
+  } by {
+    totals_within(footprint, at, k)
+    bits.ranks(part.starts)
+  }
+
+  edit leaf = @leaves[part.index]
+  signs = leaf.add_runs(part.starts, amounts, sign)
+  if leaf.starts == 0 { @occupied.remove(part.index) }
+  signs
 }

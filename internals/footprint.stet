@@ -13,7 +13,7 @@ pub type Footprint {
   pub readonly counts: List<Int>,
   pub readonly runs: ProofOnly<List<Run>>,
 }
-  claim is_laid_out(@parts, @counts)
+  claim is_laid_out(@parts, @counts) and @counts[@counts.size - 1] == 0
   claim every block in -1..block_bound {
     count_in(@parts, @counts, block) == total_at(@runs, block)
   }

@@ -13,6 +13,7 @@ pub type Space {
   pub readonly block_count: Int,
   pub readonly free_blocks: Int,
 }
+  claim @counts.is_valid()
 
 pub fn Space.new(block_count: Int) -> Space {
   require block_count > 0
@@ -43,7 +44,7 @@ pub fn Space.allocate(edit self, wanted: Int, goal: Int?) -> Run {
   taken = Run { start, end: start + min(wanted, length), value: 1 }
   @unlist_free_run(start, start + length)
   @list_free_run(taken.end, start + length)
-  _ = @counts.add(taken.start, taken.end, 1)
+  _ = @counts.add(taken)
   taken
 }
 
@@ -61,7 +62,7 @@ fn Space.choose_free_run(self, wanted: Int, goal: Int?) -> (Int, Int) {
 // Adds an amount to the counts of blocks that are in use. Those that are left with no references
 // become free, and are passed to `on_free`.
 pub inline fn Space.adjust(edit self, start: Size, end: Size, amount: Int, on_free: fn(Run)) {
-  if @counts.add(start, end, amount) {
+  if @counts.add(Run { start, end, value: amount }) {
     if amount > 0 { panic("a free block is never shared") }
     @list_freed(start, end, on_free)
   }
@@ -75,11 +76,11 @@ pub fn Space.share(edit self, footprint: Footprint) {
 // Drops a footprint's references, apart from those that were dropped already. If any of its blocks
 // would be free afterward, it changes nothing and returns false.
 pub fn Space.release_if_shared(edit self, footprint: Footprint, dropped: [Run]) -> Bool {
-  for run in dropped { _ = @counts.add(run.start, run.end, run.value) }
+  for run in dropped { _ = @counts.add(run) }
   if not @counts.add_footprint(footprint, -1) { return true }
 
   _ = @counts.add_footprint(footprint, 1)
-  for run in dropped { _ = @counts.add(run.start, run.end, -run.value) }
+  for run in dropped { _ = @counts.add(Run { ..run, value: -run.value }) }
   false
 }
 
