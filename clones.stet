@@ -67,7 +67,7 @@ pub fn Volume.new(
 }
 
 pub fn Volume.block_size(self) -> Int { @storage.block_size }
-pub fn Volume.free_blocks(self) -> Int { @storage.space.free_blocks }
+pub fn Volume.free_blocks(self) -> Int { @storage.space.free_blocks() }
 
 // A shared block counts once.
 pub fn Volume.used_blocks(self) -> Int { @storage.space.block_count - @free_blocks() }

@@ -152,7 +152,7 @@ pub fn File.write(edit self, edit storage: Storage, offset: Size, bytes: [u8]) f
   if bytes.is_empty() { return }
 
   spans = @spans_to_replace(storage, offset, offset + bytes.size)
-  if total_blocks(spans) > storage.space.free_blocks { fail NoSpace {} }
+  if total_blocks(spans) > storage.space.free_blocks() { fail NoSpace {} }
 
   @prepare_write(edit storage, spans, offset, offset + bytes.size)
   @each_part(storage.block_size, offset, offset + bytes.size, (start, end, address) => {
@@ -168,7 +168,7 @@ pub fn File.resize(edit self, edit storage: Storage, size: Size) fails NoSpace {
     identical(self, old self) and identical(storage, old storage)
   }
 
-  claim if fails { size < @size and storage.space.free_blocks == 0 } else { @size == size }
+  claim if fails { size < @size and storage.space.free_blocks() == 0 } else { @size == size }
 
   if size < @size {
     if not @has_room_to_cut(storage, size) { fail NoSpace {} }
@@ -183,7 +183,7 @@ pub fn File.resize(edit self, edit storage: Storage, size: Size) fails NoSpace {
 
 // A cut inside a block needs that block to itself, or else a free one, once the rest are dropped.
 fn File.has_room_to_cut(self, storage: Storage, size: Size) -> Bool {
-  if storage.space.free_blocks != 0 or size % storage.block_size == 0 { return true }
+  if storage.space.free_blocks() != 0 or size % storage.block_size == 0 { return true }
 
   last = size / storage.block_size
   location = @map.location_of(last) else return true
@@ -260,7 +260,7 @@ fn File.spans_to_replace(self, storage: Storage, start: Int, end: Int) -> List<S
   for span in needed { add_span(edit rounded, span.start, span.end) }
   @add_shared(edit rounded, storage.space, written.end, min(units.end, block_limit))
 
-  if total_blocks(rounded) <= storage.space.free_blocks { rounded } else { needed }
+  if total_blocks(rounded) <= storage.space.free_blocks() { rounded } else { needed }
 }
 
 // Returns the fewest whole units that cover a span.
@@ -296,7 +296,7 @@ fn File.allocate(self, edit storage: Storage, spans: [Span]) -> List<Extent> {
     previous = if span.start > 0 { @map.location_of(span.start - 1) } else { none }
     var start = span.start
     while start < span.end {
-      run = storage.space.allocate(span.end - start, goal: previous.map(block => block + 1))
+      run = storage.space.allocate(span.end - start, goal: previous.map(block => Size(block + 1)))
       storage.device.grow_to(run.end * storage.block_size)
       end = start + run.end - run.start
       extents.push(Extent { start, end, location: run.start })

@@ -1,4 +1,5 @@
 import random
+import ./free_runs { listed }
 
 fn Space.runs(self) -> List<Run> {
   var runs = List<Run>()
@@ -6,9 +7,7 @@ fn Space.runs(self) -> List<Run> {
   runs
 }
 
-fn Space.release(edit self, start: Int, end: Int) {
-  @adjust(start, end, -1, _ => {})
-}
+fn Space.release(edit self, start: Int, end: Int) { _ = @adjust(Run { start, end, value: -1 }) }
 
 // Its free runs are 2..4, 6..11 and 14..17.
 fn space_with_gaps() -> Space {
@@ -20,7 +19,7 @@ fn space_with_gaps() -> Space {
   space
 }
 
-fn first_allocation(wanted: Int, goal: Int?) -> (Int, Int) {
+fn first_allocation(wanted: Size, goal: Size?) -> (Int, Int) {
   var space = space_with_gaps()
   run = space.allocate(wanted, goal)
   (run.start, run.end)
@@ -43,7 +42,7 @@ test "freed blocks join the free runs around them" {
   var space = space_with_gaps()
   space.release(11, 14)
   space.release(4, 6)
-  expect space.free_runs.keys() == [(15, 2)] and space.free_blocks == 15
+  expect listed(space.free_runs) == [(15, 2)] and space.free_blocks() == 15
 }
 
 test "the counts and the free runs agree with a list of references" (seed: u64) {
@@ -51,8 +50,8 @@ test "the counts and the free runs agree with a list of references" (seed: u64) 
   var rng = random.new(seed), space = Space.new(size), held = List<Run>()
   for _ in 0..60 {
     for _ in 0..rng.below(4) {
-      if space.free_blocks == 0 { break }
-      run = space.allocate(1 + rng.below(min(space.free_blocks, 9)), rng.below(size + 1))
+      if space.free_blocks() == 0 { break }
+      run = space.allocate(1 + rng.below(min(space.free_blocks(), 9)), rng.below(size + 1))
       expect held.all(other => other.end <= run.start or run.end <= other.start)
       held.push(run)
     }
@@ -70,9 +69,7 @@ test "the counts and the free runs agree with a list of references" (seed: u64) 
       }
     }
 
-    for change in changes {
-      space.adjust(change.start, change.end, change.value, _ => {})
-    }
+    for change in changes { _ = space.adjust(change) }
 
     var counts = List.filled(size, 0)
     for run in held {
@@ -81,9 +78,9 @@ test "the counts and the free runs agree with a list of references" (seed: u64) 
 
     runs = space.runs()
     expect runs.flat_map(run => List.filled(run.end - run.start, run.value)) == counts
-    expect space.free_blocks == counts.count(count => count == 0)
+    expect space.free_blocks() == counts.count(count => count == 0)
     free = runs.filter(run => run.value == 0).map(run => (run.end - run.start, Int(run.start)))
-    expect space.free_runs.keys() == free.sorted()
+    expect listed(space.free_runs) == free.sorted()
   }
 }
 

@@ -15,8 +15,11 @@ pub data Storage {
 
 // Adds an amount to the counts of blocks that are in use, and discards those that become free.
 pub inline fn Storage.adjust(edit self, start: Size, end: Size, amount: Int) {
-  @space.adjust(start, end, amount, freed => {
-    @device.discard(freed.start * @block_size, freed.end * @block_size)
+  require amount != 0
+
+  if not @space.adjust(Run { start, end, value: amount }) { return }
+  @space.each_run(start, end, run => if run.value == 0 {
+    @device.discard(run.start * @block_size, run.end * @block_size)
   })
 }
 

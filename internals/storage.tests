@@ -24,5 +24,5 @@ test "a batch counts short and long ranges that overlap" (seed: u64) {
   losses.add(edit storage, 0, size)
   for (start, end) in ranges { losses.add(edit storage, start, end) }
   losses.finish(edit storage)
-  expect storage.space.free_blocks == size
+  expect storage.space.free_blocks() == size
 }
