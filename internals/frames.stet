@@ -1,6 +1,6 @@
 // The memory that holds the device's bytes, in frames that several pages can share.
 
-import ./transfer { Transfer, page_size }
+import ./transfer { Move, Transfer, page_size }
 
 // A full frame has room for a page, and is numbered from 0 up. A short one only has room for the
 // bytes that it was made with, such as the end of a small file, and is numbered from -1 down.
@@ -71,7 +71,7 @@ pub inline fn Frames.read_whole(
   offset: Size,
 ) {
   if transfer.is_full() { transfer.read(@pool, edit buffer) }
-  transfer.add(frame * page_size, offset)
+  transfer.add(Move { page: frame, offset })
 }
 
 pub inline fn Frames.finish_read(self, edit transfer: Transfer, edit buffer: [u8]) {
@@ -97,7 +97,7 @@ pub inline fn Frames.write_whole(
 
   frame = @allocate()
   if transfer.is_full() { transfer.write(edit @pool, bytes) }
-  transfer.add(frame * page_size, offset)
+  transfer.add(Move { page: frame, offset })
   frame
 }
 
