@@ -78,6 +78,7 @@ pub fn Device.write(edit self, start: Size, bytes: [u8]) {
   each_page(start, start + bytes.size, (index, from, to) => {
     at = index * page_size + from - start
     if to - from == page_size {
+      if transfer.is_full() { @frames.finish_write(edit transfer, bytes) }
       page = @pages[index]
       replaced: Frame? = if page.length() > 0 { page.frame() } else { none }
       @pages[index] = Page.new(@frames.write_whole(replaced, edit transfer, bytes, at), page_size)

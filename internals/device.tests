@@ -10,7 +10,7 @@ fn Device.contents(self, start: Int, end: Int) -> List<u8> {
 
 // Checks that each frame's count of users is the number of pages that point to it.
 fn Device.check_users(self) {
-  var users = Map<Int, Int>()
+  var users = Map<Frame, Int>()
   for page in @pages {
     if page.length() > 0 { users.increment(page.frame()) }
   }
