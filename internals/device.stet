@@ -4,37 +4,102 @@
 // the same frame, and the two are separated when either is written. So the blocks that a write
 // copies for the sake of rounding cost almost no time or memory.
 
-import ./frames { Frame, Frames }
-import ./transfer { Transfer, page_size }
+must only panic explicitly
+
+part proofs/device
+
+import ./frames { Frame, Frames, Within, moves_decide_reads }
+import ./transfer { Move, Transfer, page_size, reaches_offset, reaches_page }
 
 // A page's frame, and how many of its bytes are there. The rest are zeros, so a page of length 0
 // has no frame. The two share a number, to keep the table of pages small enough for the cache.
-type Page { bits: Int }
+type Page { bits: Int } where -(1 << 61) <= bits < 1 << 61
+  claim @bits & length_mask <= page_size
 
 const length_bits = 13
+const length_mask = (1 << length_bits) - 1
 const blank = Page { bits: 0 }
 
-fn Page.new(frame: Frame, length: Int) -> Page { Page { bits: (frame << length_bits) + length } }
+fn Page.new(frame: Frame, length: Within) -> Page {
+  claim result.frame() == frame and result.length() == length
+
+  Page { bits: (frame << length_bits) + length }
+}
+
 fn Page.frame(self) -> Frame { @bits >> length_bits }
-fn Page.length(self) -> Int { @bits & ((1 << length_bits) - 1) }
+fn Page.length(self) -> Size { @bits & length_mask }
+
+fn Page.used_frame(self) -> Frame? {
+  if @length() > 0 { @frame() } else { none }
+}
+
+pub const largest_device = 1 << 48
 
 pub type Device { pages: List<Page>, frames: Frames }
+  claim are_counted(@pages, @frames) and @size() <= largest_device
+
+// Says if each frame's count of users is the number of pages that point to it, and it has room for
+// each of their bytes.
+spec fn are_counted(pages: [Page], frames: Frames) -> Bool {
+  (every frame: Frame {
+    frames.users_of(frame) == pages.count(page => page.used_frame() == frame)
+  }) and every page in pages { page.fits(frames) }
+}
+
+spec fn Page.fits(self, frames: Frames) -> Bool {
+  @length() == 0 or @length() <= frames.room(@frame())
+}
+
+spec fn Page.byte(self, frames: Frames, at: Int) -> u8 {
+  if at < @length() { frames.byte(@frame(), at) } else { 0 }
+}
+
+pub spec fn Device.size(self) -> Int { @pages.size * page_size }
+
+pub spec fn Device.byte(self, address: Int) -> u8 {
+  if 0 <= address < @size() {
+    @pages[address / page_size].byte(@frames, address % page_size)
+  } else {
+    0
+  }
+}
+
+// Says if only the bytes from `start` to `end` differ from an earlier device's.
+pub spec fn Device.differs_only_in(self, was: Device, start: Int, end: Int) -> Bool {
+  @size() == was.size() and every address: Int {
+    start <= address < end or @byte(address) == was.byte(address)
+  }
+}
 
 pub fn Device.new() -> Device { Device { pages: [], frames: Frames.new() } }
 
 // Adds zeros until the device has at least this many bytes.
-pub fn Device.grow_to(edit self, size: Size) { @pages.grow_to(size.ceil_div(page_size), blank) }
+pub fn Device.grow_to(edit self, size: Size) {
+  require size <= largest_device
+  claim @size() >= max(size, (old self).size())
+  claim every address: Int { @byte(address) == (old self).byte(address) }
 
-// Visits the pages that a range of bytes touches. `visit` gets each one's index, and where the
-// range starts and ends within it.
-inline fn each_page(start: Size, end: Size, visit: fn(Int, Int, Int)) {
-  var at = start
-  while at < end {
-    from = at % page_size
-    to = min(from + end - at, page_size)
-    visit(at / page_size, from, to)
-    at += to - from
+  @pages.grow_to(size.ceil_div(page_size), blank)
+  prove every frame: Frame {
+    @pages[old @pages.size..].count(page => page.used_frame() == frame) == 0
   }
+
+  prove @pages == old @pages + @pages[old @pages.size..]
+}
+
+// Returns the end of an address's page, or `limit` if that comes first.
+inline fn page_end(address: Size, limit: Size) -> Size {
+  min(address - address % page_size + page_size, limit)
+}
+
+// Says if a transfer only has moves to the first `length` bytes of a buffer.
+pub spec fn Device.is_reading(self, transfer: Transfer, length: Int) -> Bool {
+  @frames.can_make(transfer, length)
+}
+
+// The byte that a buffer will have once a transfer is finished.
+pub spec fn Device.once_read(self, transfer: Transfer, buffer: [u8], at: Int) -> u8 {
+  @frames.once_read(transfer.pending(), buffer, at)
 }
 
 // Reads the bytes from `start` to `end` into a buffer, at an offset. Some of them are left to the
@@ -47,22 +112,83 @@ pub inline fn Device.read(
   edit buffer: [u8],
   offset: Size,
 ) {
-  each_page(start, end, (index, from, to) => {
-    page = @pages[index]
-    at = offset + (index * page_size + from - start)
-    if to - from == page_size and page.length() == page_size {
-      @frames.read_whole(page.frame(), edit transfer, edit buffer, at)
-    } else {
-      @read_part(page, from, edit buffer[at..at + to - from])
+  proved require start <= end <= @size() and offset + end - start <= buffer.size
+  proved require @is_reading(transfer, offset)
+  claim @is_reading(transfer, offset + end - start) and buffer.size == old buffer.size
+  claim every at in 0..offset + end - start {
+    @once_read(transfer, buffer, at)
+      == if at < offset {
+        @once_read(old transfer, old buffer, at)
+      } else {
+        @byte(start + at - offset)
+      }
+  }
+
+  var from = start
+  while from < end {
+    invariant start <= from <= end and buffer.size == old buffer.size
+    invariant @is_reading(transfer, offset + from - start)
+    invariant every at in 0..offset + from - start {
+      @once_read(transfer, buffer, at)
+        == if at < offset {
+          @once_read(old transfer, old buffer, at)
+        } else {
+          @byte(start + at - offset)
+        }
     }
-  })
+
+    to = page_end(from, end)
+    page = @pages[from / page_size]
+    first = offset + from - start
+    if to - from == page_size and page.length() == page_size {
+      proof has_users(self, from / page_size)
+      @frames.read_whole(page.frame(), edit transfer, edit buffer, first)
+    } else {
+      spec before = buffer
+      @read_part(from, edit buffer[first..first + to - from])
+      proof reads_around(self, transfer, before, buffer, first)
+    }
+
+    from = to
+  }
+}
+
+// Sets part of a buffer to zeros, in the middle of a read.
+pub inline fn Device.read_zeros(
+  self,
+  transfer: Transfer,
+  edit buffer: [u8],
+  start: Size,
+  end: Size,
+) {
+  require start <= end <= buffer.size
+  proved require @is_reading(transfer, start)
+  claim @is_reading(transfer, end) and buffer.size == old buffer.size
+  claim every at in 0..end {
+    @once_read(transfer, buffer, at)
+      == if at < start { @once_read(transfer, old buffer, at) } else { 0 }
+  }
+
+  buffer[start..end].fill(0)
+  proof reads_around(self, transfer, old buffer, buffer, start)
 }
 
 pub inline fn Device.finish_read(self, edit transfer: Transfer, edit buffer: [u8]) {
+  proved require @is_reading(transfer, buffer.size)
+  claim buffer.size == old buffer.size
+  claim every at in 0..buffer.size { buffer[at] == @once_read(old transfer, old buffer, at) }
+
   @frames.finish_read(edit transfer, edit buffer)
 }
 
-fn Device.read_part(self, page: Page, from: Int, edit buffer: [u8]) {
+// Fills a buffer from one page.
+fn Device.read_part(self, start: Size, edit buffer: [u8]) {
+  proved require start < @size() and start % page_size + buffer.size <= page_size
+  claim buffer.size == old buffer.size
+    and every at in 0..buffer.size { buffer[at] == @byte(start + at) }
+
+  proof has_users(self, start / page_size)
+  (page, from) = (@pages[start / page_size], start % page_size)
   stored = (page.length() - from).clamp(0, buffer.size)
   if stored > 0 {
     buffer[..stored].copy_from(@frames.bytes(page.frame())[from..from + stored])
@@ -71,91 +197,234 @@ fn Device.read_part(self, page: Page, from: Int, edit buffer: [u8]) {
   if stored < buffer.size { buffer[stored..].fill(0) }
 }
 
+// Says if these are an earlier device's bytes, with others written over them at `start`.
+pub spec fn Device.has_written(self, was: Device, start: Int, bytes: [u8]) -> Bool {
+  @size() == was.size() and every address: Int {
+    @byte(address)
+      == if start <= address < start + bytes.size {
+        bytes[address - start]
+      } else {
+        was.byte(address)
+      }
+  }
+}
+
 pub fn Device.write(edit self, start: Size, bytes: [u8]) {
   require start + bytes.size <= @pages.size * page_size
+  claim @has_written(old self, start, bytes)
+
+  head = min(start.round_up(page_size) - start, bytes.size)
+  tail = bytes.size - (bytes.size - head) % page_size
+  if head > 0 { @write_part(start, bytes[..head]) }
+  if head < tail { @write_pages((start + head) / page_size, bytes[head..tail]) }
+  if tail < bytes.size { @write_part(start + tail, bytes[tail..]) }
+}
+
+inline fn Device.write_pages(edit self, first: Size, bytes: [u8]) {
+  proved require bytes.size % page_size == 0 and first + bytes.size / page_size <= @pages.size
+  claim @has_written(old self, first * page_size, bytes)
 
   var transfer = Transfer.new()
-  each_page(start, start + bytes.size, (index, from, to) => {
-    at = index * page_size + from - start
-    if to - from == page_size {
-      if transfer.is_full() { @frames.finish_write(edit transfer, bytes) }
-      page = @pages[index]
-      replaced: Frame? = if page.length() > 0 { page.frame() } else { none }
-      @pages[index] = Page.new(@frames.write_whole(replaced, edit transfer, bytes, at), page_size)
-    } else {
-      @write_part(index, from, bytes[at..at + to - from])
-    }
-  })
+  for done in 0..bytes.size / page_size {
+    invariant @is_writing(old self, transfer.pending(), first, done, bytes)
 
+    if transfer.is_full() {
+      @finish_write(edit transfer, bytes, proof_only(old self), first, done)
+    }
+
+    spec before = self
+    spec moves = transfer.pending()
+    @write_page(first + done, edit transfer, bytes, done * page_size)
+    proof wrote_one_more(old self, before, self, moves, transfer.pending(), first, done, bytes)
+  }
+
+  @finish_write(edit transfer, bytes, proof_only(old self), first, bytes.size / page_size)
+}
+
+inline fn Device.write_page(
+  edit self,
+  index: Size,
+  edit transfer: Transfer,
+  bytes: [u8],
+  offset: Size,
+) {
+  proved require index < @pages.size and not transfer.is_full() and offset + page_size <= bytes.size
+  claim @has_started_page(
+    old self,
+    index,
+    (old transfer).pending(),
+    transfer.pending(),
+    bytes,
+    offset,
+  )
+
+  proof has_users(self, index)
+  frame = @frames.write_whole(@pages[index].used_frame(), edit transfer, bytes, offset)
+  page = Page.new(frame, page_size)
+  proof replacing_page(@pages, old @frames, @frames, index, page)
+  @pages[index] = page
+}
+
+inline fn Device.finish_write(
+  edit self,
+  edit transfer: Transfer,
+  bytes: [u8],
+  _was: ProofOnly<Device>,
+  _first: Size,
+  _done: Size,
+) {
+  proved require @is_writing(_was, transfer.pending(), _first, _done, bytes)
+  claim @is_writing(_was, [], _first, _done, bytes)
+    and transfer.pending().is_empty()
+    and not transfer.is_full()
+
+  spec moves = transfer.pending()
+  proof moves_have_own_frames(self, _was, moves, _first, _done, bytes)
   @frames.finish_write(edit transfer, bytes)
 }
 
-fn Device.write_part(edit self, index: Int, from: Int, bytes: [u8]) {
+// Writes within one page.
+fn Device.write_part(edit self, start: Size, bytes: [u8]) {
+  require bytes.size > 0 and start % page_size + bytes.size <= page_size
+  proved require start < @size()
+  claim @has_written(old self, start, bytes)
+
+  (index, from) = (start / page_size, start % page_size)
+  proof has_users(self, index)
   page = @pages[index]
-  length = max(page.length(), from + bytes.size)
   frame = if page.length() == 0 {
     @frames.add(from, bytes)
   } else {
     @frames.overwrite(page.frame(), page.length(), from, bytes)
   }
 
-  @pages[index] = Page.new(frame, length)
+  written = Page.new(frame, max(page.length(), from + bytes.size))
+  proof replacing_page(@pages, old @frames, @frames, index, written)
+  @pages[index] = written
 }
 
-// Copies `length` bytes from one address to another. The two ranges can't overlap.
+// Copies `length` bytes from one address to another.
 pub fn Device.copy_bytes(edit self, source: Size, target: Size, length: Size) {
-  var scratch = List<u8>()
-  each_page(target, target + length, (index, from, to) => {
-    start = source + (index * page_size + from - target)
-    if start % page_size == 0 and from == 0 and (to == page_size or @pages[index].length() <= to) {
-      @share_page(@pages[start / page_size], index, to)
+  require max(source, target) + length <= @pages.size * page_size
+  proved require source + length <= target or target + length <= source
+  claim @differs_only_in(old self, target, target + length)
+  claim every address in target..target + length {
+    @byte(address) == (old self).byte(source + address - target)
+  }
+
+  var scratch = List<u8>(), from = target
+  while from < target + length {
+    invariant target <= from <= target + length and @differs_only_in(old self, target, from)
+    invariant every address in target..from {
+      @byte(address) == (old self).byte(source + address - target)
+    }
+
+    to = page_end(from, target + length)
+    start = source + from - target
+    is_aligned = start % page_size == 0 and from % page_size == 0
+    if is_aligned and @pages[from / page_size].length() <= to - from {
+      @share_page(start / page_size, from / page_size, to - from)
     } else {
       scratch.grow_to(min(length, page_size), 0)
-      @copy_part(start, index, from, edit scratch[..to - from])
+      @copy_part(start, from, edit scratch[..to - from])
     }
-  })
+
+    from = to
+  }
 }
 
-// Replaces a page with the first `length` bytes of another, and then zeros.
-fn Device.share_page(edit self, source: Page, index: Int, length: Int) {
-  if source.length() > 0 { @frames.share(source.frame()) }
-  @shorten(index, 0)
-  @pages[index] = Page.new(source.frame(), min(source.length(), length))
+// Replaces a page with the first `length` bytes of another, which cover all that it had.
+fn Device.share_page(edit self, source: Size, index: Size, length: Within) {
+  proved require source < @pages.size and index < @pages.size and source != index
+  proved require length > 0 and @pages[index].length() <= length
+  claim @differs_only_in(old self, index * page_size, index * page_size + length)
+  claim every address in index * page_size..index * page_size + length {
+    @byte(address) == (old self).byte(address + (source - index) * page_size)
+  }
+
+  proof {
+    has_users(self, source)
+    has_users(self, index)
+    have_own_users(self, source, index)
+  }
+
+  (original, replaced) = (@pages[source], @pages[index])
+  if original.length() > 0 { @frames.share(original.frame()) }
+  if replaced.length() > 0 { @frames.release(replaced.frame()) }
+  page = Page.new(original.frame(), min(original.length(), length))
+  proof replacing_page(@pages, old @frames, @frames, index, page)
+  @pages[index] = page
 }
 
 // Copies from an address into part of a page, by way of a buffer as long as that part.
-fn Device.copy_part(edit self, start: Size, index: Int, from: Int, edit bytes: [u8]) {
-  each_page(start, start + bytes.size, (source, first, last) => {
-    at = source * page_size + first - start
-    @read_part(@pages[source], first, edit bytes[at..at + last - first])
-  })
+fn Device.copy_part(edit self, source: Size, target: Size, edit bytes: [u8]) {
+  proved require bytes.size > 0 and target % page_size + bytes.size <= page_size
+  proved require max(source, target) + bytes.size <= @size()
+  claim @differs_only_in(old self, target, target + bytes.size) and bytes.size == old bytes.size
+  claim every address in target..target + bytes.size {
+    @byte(address) == (old self).byte(source + address - target)
+  }
 
-  @write_part(index, from, bytes)
+  head = min(page_size - source % page_size, bytes.size)
+  @read_part(source, edit bytes[..head])
+  if head < bytes.size { @read_part(source + head, edit bytes[head..]) }
+  prove every at in 0..bytes.size { bytes[at] == @byte(source + at) }
+  @write_part(target, bytes)
 }
 
 // Sets the bytes from `start` to `end` to zero.
 pub fn Device.clear(edit self, start: Size, end: Size) {
-  each_page(start, end, (index, from, to) => {
-    if to >= @pages[index].length() {
-      @shorten(index, from)
+  require end <= @pages.size * page_size
+  claim @differs_only_in(old self, start, end)
+    and every address in start..end { @byte(address) == 0 }
+
+  var from = start
+  while from < end {
+    invariant start <= from <= max(start, end) and @differs_only_in(old self, start, from)
+    invariant every address in start..from { @byte(address) == 0 }
+
+    to = page_end(from, end)
+    if from % page_size + to - from >= @pages[from / page_size].length() {
+      @shorten(from / page_size, from % page_size)
     } else {
-      @write_part(index, from, zero_page[from..to])
+      @write_part(from, zero_page[..to - from])
     }
-  })
+
+    from = to
+  }
 }
 
-const zero_page: List<u8> = List.filled(page_size, 0)
+const zero_page: [u8; page_size] = [0; page_size]
 
 // Gives up the memory of the whole pages in a range, whose bytes nobody is going to read.
 pub fn Device.discard(edit self, start: Size, end: Size) {
-  for index in start.ceil_div(page_size)..end / page_size { @shorten(index, 0) }
+  require end <= @pages.size * page_size
+  claim @differs_only_in(old self, start, end)
+
+  for index in start.ceil_div(page_size)..end / page_size {
+    invariant @differs_only_in(old self, start, end)
+
+    @shorten(index, 0)
+  }
 }
 
 // Sets all but the first `length` bytes of a page to zero.
-inline fn Device.shorten(edit self, index: Int, length: Int) {
+inline fn Device.shorten(edit self, index: Size, length: Within) {
+  proved require index < @pages.size
+  claim @differs_only_in(
+    old self,
+    index * page_size + length,
+    index * page_size + (old @pages)[index].length(),
+  )
+  claim every address in index * page_size + length..(index + 1) * page_size { @byte(address) == 0 }
+
   page = @pages[index]
   if length >= page.length() { return }
 
+  proof has_users(self, index)
+  shorter = Page.new(page.frame(), length)
   if length == 0 { @frames.release(page.frame()) }
-  @pages[index] = Page.new(page.frame(), length)
+
+  proof replacing_page(@pages, old @frames, @frames, index, shorter)
+  @pages[index] = shorter
 }
