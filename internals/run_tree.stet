@@ -6,15 +6,17 @@
 //
 // A copy of a tree shares its nodes, until a change to one of the two reaches them.
 
+part proofs/run_tree
+
 import ./runs { Run }
 
 // The most entries that a node may have. Every node but the root has at least a quarter as many.
 pub type Fanout = Int where 8 <= it <= 1024
 
-type Entry { start: Int, value: Int }
+type Entry { start: Size, value: Int }
 
 // `start` is that of the first run below the node.
-type Child { start: Int, node: Frozen<Node> }
+type Child { start: Size, node: Frozen<Node> }
 type Node = leaf(List<Entry>) | branch(List<Child>)
 
 pub type RunTree { root: Frozen<Node>, size: Int, fanout: Fanout }
@@ -216,39 +218,75 @@ fn updated_leaf(
 // Splits the children that are too large, and joins those that are too small to a neighbor. An only
 // child may stay too small. Its parent is then too small as well, and joining that comes back here.
 fn rebalance(edit children: List<Child>, fanout: Fanout) {
+  proved require every child in children { child.is_labeled() }
+  claim are_indexed(children) and entries_below(children) == entries_below(old children)
+
+  proof dropping_empty(children)
   children.retain(child => child.node.size() > 0)
 
-  var at = 0
+  var at: Size = 0
   while at < children.size {
+    invariant are_indexed(children) and entries_below(children) == entries_below(old children)
+
     size = children[at].node.size()
     if size > fanout {
-      siblings = children[at].node.edit_value(node => node.split(fanout))
-      children.replace_range(at + 1, at + 1, siblings)
+      split_child(edit children, at, fanout)
     } else if size < fanout / 4 and children.size > 1 {
       at = min(at, children.size - 2)
-      right = children.remove(at + 1)
-
-      // allow(may-not-terminate): joining only rebalances the level below this one.
-      children[at].node.edit_value(node => node.join(right.node.into_owned(), fanout))
+      join_children(edit children, at, fanout)
     } else {
       at += 1
     }
   }
 }
 
+inline fn split_child(edit children: List<Child>, at: Size, fanout: Fanout) {
+  require at < children.size
+  proved require are_indexed(children)
+  claim are_indexed(children) and entries_below(children) == entries_below(old children)
+
+  siblings = children[at].node.edit_value(node => node.split(fanout))
+  spec parts = [children[at]] + siblings
+  proof same_first(children[at].node, (old children)[at], entries_below(siblings))
+  children.replace_range(at + 1, at + 1, siblings)
+  prove children == (old children)[..at] + parts + (old children)[at + 1..]
+  proof replacing_children(old children, at, at + 1, parts)
+}
+
+// Joins a child to the one after it.
+fn join_children(edit children: List<Child>, at: Size, fanout: Fanout) {
+  require at + 1 < children.size
+  proved require are_indexed(children)
+  claim are_indexed(children) and entries_below(children) == entries_below(old children)
+
+  right = children.remove(at + 1)
+  spec added = right.node.entries()
+
+  // allow(may-not-terminate): joining only rebalances the level below this one.
+  children[at].node.edit_value(node => node.join(right.node.into_owned(), fanout))
+  proof same_first(children[at].node, (old children)[at], added)
+  prove children == (old children)[..at] + [children[at]] + (old children)[at + 2..]
+  prove (old children)[at..at + 2] == [(old children)[at]] + [(old children)[at + 1]]
+  proof replacing_children(old children, at, at + 2, [children[at]])
+}
+
 // Cuts a node into even parts that fit. It keeps the first, and returns the rest.
 fn Node.split(edit self, fanout: Fanout) -> List<Child> {
-  size = @size()
-  parts = size.ceil_div(fanout)
-  var siblings = List<Child>()
-  for part in reverse 1..parts {
-    at = size * part / parts
-    node: Node = match edit self {
-      :leaf(entries) => :leaf(entries.split_off(at))
-      :branch(children) => :branch(children.split_off(at))
-    }
+  proved require @is_indexed() and @size() > 0
+  claim @is_indexed() and @size() > 0 and are_indexed(result)
+  claim @entries() + entries_below(result) == (old self).entries()
 
+  var siblings = List<Child>()
+  for earlier_parts in reverse 1..@size().ceil_div(fanout) {
+    invariant @is_indexed() and @size() >= max(earlier_parts, 1) and are_indexed(siblings)
+    invariant @entries() + entries_below(siblings.reversed()) == (old self).entries()
+
+    length = @size() / (earlier_parts + 1)
+    prove 1 <= length <= @size() - earlier_parts by { fair_share(@size(), earlier_parts) }
+    node = @split_off(@size() - length)
+    spec later = siblings.reversed()
     siblings.push(Child { start: node.start(), node: Frozen.of(node) })
+    prove siblings.reversed() == [siblings[siblings.size - 1]] + later
   }
 
   match edit self {
@@ -260,17 +298,32 @@ fn Node.split(edit self, fanout: Fanout) -> List<Child> {
   siblings
 }
 
+inline fn Node.split_off(edit self, at: Size) -> Node {
+  proved require @is_indexed() and at <= @size()
+  claim @is_indexed()
+    and @size() == at
+    and result.is_indexed()
+    and result.size() == (old self).size() - at
+  claim @entries() + result.entries() == (old self).entries()
+
+  prove if self is :branch(all) { all == all[..at] + all[at..] }
+  match edit self {
+    :leaf(entries) => :leaf(entries.split_off(at))
+    :branch(children) => :branch(children.split_off(at))
+  }
+}
+
 fn Node.join(edit self, take right: Node, fanout: Fanout) {
-  match take right {
-    :leaf(more) => {
-      :leaf(entries) = edit self else panic("siblings have the same height")
-      entries.append(more)
-    }
-    :branch(more) => {
-      :branch(children) = edit self else panic("siblings have the same height")
+  proved require @is_indexed() and right.is_indexed()
+  claim @is_indexed() and @entries() == (old self).entries() + right.entries()
+
+  match (edit self, take right) {
+    (:leaf(entries), :leaf(more)) => entries.append(more)
+    (:branch(children), :branch(more)) => {
       children.append(more)
       rebalance(edit children, fanout)
     }
+    else => panic("siblings have the same height")
   }
 }
 
@@ -281,7 +334,9 @@ fn Node.size(self) -> Size {
   }
 }
 
-fn Node.start(self) -> Int {
+fn Node.start(self) -> Size {
+  require @size() > 0
+
   match self {
     :leaf(entries) => entries[0].start
     :branch(children) => children[0].start
