@@ -85,18 +85,16 @@ pub fn FileMap.replace(edit self, extents: [Extent], visit_old: fn(Extent)) {
 
     var shifts = RunTree.new(block_limit, hole)
     if length > 0 {
-      shifts.update([Run { start: 0, end: length, value: location }], (_, to) => to)
+      shifts.update([Run { start: 0, end: length, value: location }])
     }
 
     self = :tree(Box.of(Scattered { shifts }))
   }
 
+  for extent in extents { @each_extent(extent.start, extent.end, visit_old) }
   :tree(tree) = edit self else panic("a row has just become a tree")
   for extent in extents { tree.history.note_change(extent.start, extent.end) }
-  tree.shifts.update(extents.map(run_of), (old_run, shift) => {
-    visit_old(extent_of(old_run))
-    shift
-  })
+  tree.shifts.update(extents.map(run_of))
 }
 
 // Returns the row that's left if the extents only cut one short, extend it or replace all of it.

@@ -8,7 +8,7 @@
 
 part proofs/run_tree
 
-import ./runs { Run }
+import ./runs { Run, are_ordered, covers }
 
 // The most entries that a node may have. Every node but the root has at least a quarter as many.
 pub type Fanout = Int where 8 <= it <= 1024
@@ -19,10 +19,15 @@ type Entry { start: Size, value: Int }
 type Child { start: Size, node: Frozen<Node> }
 type Node = leaf(List<Entry>) | branch(List<Child>)
 
-pub type RunTree { root: Frozen<Node>, size: Int, fanout: Fanout }
+pub type RunTree { root: Frozen<Node>, pub readonly size: Size, fanout: Fanout }
+  claim @root.is_indexed() and fills(@root.entries(), 0, @size)
 
-pub fn RunTree.new(size: Int, value: Int, fanout: Fanout = 32) -> RunTree {
+// A block's number.
+pub spec fn RunTree.at(self, block: Int) -> Int { value_in(@root.entries(), block, 0) }
+
+pub fn RunTree.new(size: Size, value: Int, fanout: Fanout = 32) -> RunTree {
   require size > 0
+  claim result.size == size and every block in 0..size { result.at(block) == value }
 
   RunTree { root: Frozen.of(Node.leaf([Entry { start: 0, value }])), size, fanout }
 }
@@ -110,31 +115,50 @@ fn child_of(children: [Child], block: Int) -> Int {
   children.count(child => child.start <= block) - 1
 }
 
-fn entry_end(entries: [Entry], at: Int, limit: Int) -> Int { entries.get(at + 1)?.start else limit }
+fn entry_end(entries: [Entry], at: Size, limit: Size) -> Size {
+  entries.get(at + 1)?.start else limit
+}
 
-fn child_end(children: [Child], at: Int, limit: Int) -> Int {
+fn child_end(children: [Child], at: Size, limit: Size) -> Size {
   children.get(at + 1)?.start else limit
 }
 
-// Applies a batch of changes in one pass over the nodes that they touch. The changes have to be in
-// order, and can't be empty or overlap.
-//
-// `combine` is called in order for each part of a run that a change covers. It's given that part
-// and the change's value, and returns the part's new value.
-pub fn RunTree.update(edit self, changes: [Run], combine: fn(Run, Int) -> Int) {
+// Says if a block's number went from `was` to `now` because of some changes.
+pub spec fn is_changed(changes: [Run], block: Int, was: Int, now: Int) -> Bool {
+  (every change in changes {
+    if change.has(block) { now == change.value }
+  }) and (covers(changes, block) or now == was)
+}
+
+// Gives some runs of blocks new numbers, in one pass over the nodes that they touch.
+pub fn RunTree.update(edit self, changes: [Run]) {
+  proved require are_ordered(changes) and every change in changes { change.end <= @size }
+  claim @size == old @size
+  claim every block in 0..@size { is_changed(changes, block, (old self).at(block), @at(block)) }
+
   if changes.is_empty() { return }
 
   var previous = Previous { end: -1, value: 0 }
   (size, fanout) = (@size, @fanout)
-  @root.edit_value(root => root.update(changes, size, fanout, edit previous, combine))
+  proof first_entry(@root)
+  @root.edit_value(root => root.update(changes, size, fanout, edit previous))
 
+  spec entries = @root.entries()
   while @root.size() > fanout {
+    invariant @root.is_indexed() and @root.entries() == entries
+
+    proof first_entry(@root)
     var children: List<Child> = [Child { start: 0, node: @root }]
     rebalance(edit children, fanout)
     @root = Frozen.of(Node.branch(children))
   }
 
-  while @root is :branch([only]) { @root = copy only.node }
+  while @root is :branch([only]) {
+    invariant @root.is_indexed() and @root.entries() == entries
+    decreases @root.branches()
+
+    @root = copy only.node
+  }
 }
 
 // Where the leaf that was last rewritten ends, and the value that it ends with.
@@ -145,73 +169,222 @@ type Previous { end: Int, value: Int }
 //
 // A change also goes to a child that it only borders on. So wherever two leaves might come to meet
 // with equal values, both are rewritten, and `previous` lets the second drop its first entry.
-fn Node.update(
-  edit self,
+fn Node.update(edit self, changes: [Run], limit: Size, fanout: Fanout, edit previous: Previous) {
+  spec was = (old self).entries()
+
+  proved require @is_indexed() and @size() > 0 and fills(was, @start(), limit)
+  proved require all_touch(changes, @start(), limit)
+    and changes.size > 0
+    and previous.end <= @start()
+  claim @is_indexed()
+  claim is_update(@entries(), was, changes, (old self).start(), limit, old previous, previous)
+
+  match edit self {
+    :leaf(entries) => entries = updated_leaf(entries, changes, limit, edit previous)
+    :branch(children) => update_children(edit children, changes, limit, fanout, edit previous)
+  }
+}
+
+fn update_children(
+  edit children: List<Child>,
   changes: [Run],
-  limit: Int,
+  limit: Size,
   fanout: Fanout,
   edit previous: Previous,
-  combine: fn(Run, Int) -> Int,
 ) {
-  match edit self {
-    :leaf(entries) => entries = updated_leaf(entries, changes, limit, edit previous, combine)
-    :branch(children) => {
-      var rest = changes, at = 0, is_balanced = true
-      while at < children.size and not rest.is_empty() {
-        first = rest[0].start
-        at += children[at + 1..].count(child => child.start < first)
-        end = child_end(children, at, limit)
-        touching = rest[..rest.partition_point(change => change.start <= end)]
+  spec was = entries_below(old children)
+  spec start = (old children)[0].start
 
-        edit child = children[at]
+  proved require children.size > 0 and are_indexed(children) and fills(was, start, limit)
+  proved require all_touch(changes, start, limit) and previous.end <= start
+  claim are_indexed(children)
+  claim is_update(entries_below(children), was, changes, start, limit, old previous, previous)
 
-        // allow(may-not-terminate): each call is one level down a balanced tree.
-        child.node.edit_value(node => node.update(touching, end, fanout, edit previous, combine))
-        if child.node.size() > 0 { child.start = child.node.start() }
-        if not fanout / 4 <= child.node.size() <= fanout { is_balanced = false }
+  proof children_rise(children, limit)
+  var next: Size = 0, at: Size = 0, is_balanced = true
+  while at < children.size and next < changes.size {
+    spec done = start_at(old children, at, limit)
 
-        rest = rest[touching.partition_point(change => change.end < end)..]
-        at += 1
-      }
-
-      if not is_balanced { rebalance(edit children, fanout) }
+    invariant at <= children.size and children.size == old children.size and next <= changes.size
+    invariant every i in at..children.size { children[i] == (old children)[i] }
+    invariant every i in 0..at {
+      children[i].is_labeled() and (children[i].node.size() > 0 or not is_balanced)
     }
+
+    invariant every i, change in changes { (i < next) == (change.end < done) }
+    invariant is_update(
+      entries_below(children[..at]),
+      was,
+      changes,
+      start,
+      done,
+      old previous,
+      previous,
+    )
+
+    spec skipped = at
+    at = last_before(children, at, changes[next].start)
+    proof passing_over(old children, children, skipped, at, changes, limit, old previous, previous)
+
+    end = child_end(children, at, limit)
+    (touching, finished) = changes_until(changes, next, end)
+    spec before = children
+    spec earlier = previous
+    proof {
+      below_range(old children, at, at + 1, limit)
+      prove (old children)[at..at + 1] == [children[at]]
+    }
+
+    edit child = children[at]
+
+    // allow(may-not-terminate): each call is one level down a balanced tree.
+    child.node.edit_value(node => node.update(changes[next..touching], end, fanout, edit previous))
+    if child.node.size() > 0 { child.start = child.node.start() }
+    if not fanout / 4 <= child.node.size() <= fanout { is_balanced = false }
+
+    proof {
+      widening(
+        child.node.entries(),
+        before[at].node.entries(),
+        was,
+        changes,
+        next,
+        touching,
+        before[at].start,
+        end,
+        earlier,
+        previous,
+      )
+      joining(
+        entries_below(before[..at]),
+        child.node.entries(),
+        was,
+        changes,
+        start,
+        before[at].start,
+        end,
+        old previous,
+        earlier,
+        previous,
+      )
+    }
+
+    prove children[..at + 1] == before[..at] + [children[at]]
+    next = finished
+    at += 1
   }
+
+  proof passing_over(
+    old children,
+    children,
+    at,
+    children.size,
+    changes,
+    limit,
+    old previous,
+    previous,
+  )
+  if not is_balanced { rebalance(edit children, fanout) }
+}
+
+// Returns the last child after `at` that starts before a block, or else `at`.
+inline fn last_before(children: [Child], at: Size, block: Size) -> Size {
+  require at < children.size
+  proved require every j in at..children.size {
+    every i in at..j { children[i].start < children[j].start }
+  }
+
+  claim at <= result < children.size
+  claim every i in at + 1..children.size { (children[i].start < block) == (i <= result) }
+
+  proof count_of_prefix(children[at + 1..], child => child.start < block)
+  at + children[at + 1..].count(child => child.start < block)
+}
+
+// Returns how many changes start by a block, and how many end before it, if `next` already do.
+inline fn changes_until(changes: [Run], next: Size, block: Size) -> (Size, Size) {
+  require next <= changes.size
+  proved require are_ordered(changes) and every i in 0..next { changes[i].end < block }
+  claim next <= result.1 <= result.0 <= changes.size
+  claim every i, change in changes {
+    (i < result.0) == (change.start <= block) and (i < result.1) == (change.end < block)
+  }
+
+  touching = next + changes[next..].partition_point(change => change.start <= block)
+  prove every i, change in changes { (i < touching) == (change.start <= block) }
+  (touching, next + changes[next..touching].partition_point(change => change.end < block))
 }
 
 fn updated_leaf(
   entries: [Entry],
   changes: [Run],
-  limit: Int,
+  limit: Size,
   edit previous: Previous,
-  combine: fn(Run, Int) -> Int,
 ) -> List<Entry> {
+  require entries.size > 0 and changes.size > 0
+  proved require fills(entries, entries[0].start, limit)
+    and all_touch(changes, entries[0].start, limit)
+  claim is_update(result, entries, changes, entries[0].start, limit, old previous, previous)
+
   var updated = List<Entry>()
   updated.reserve_exact(entries.size + 2 * changes.size)
 
-  var from = entries[0].start, at = 0
-  var last: Int? = if previous.end == from { previous.value } else { none }
-  var next = if changes[0].end == from { 1 } else { 0 }
+  start = entries[0].start
+  var from = start, at: Size = 0, last = previous.value
+  var next: Size = if changes[0].end == from { 1 } else { 0 }
   while from < limit {
+    invariant start <= from <= limit and spans(updated, start, from) and next <= changes.size
+    invariant from == limit
+      or (at < entries.size and entries[at].start <= from < entry_end(entries, at, limit))
+    invariant every i, change in changes { (i < next) == (change.end <= from) }
+    invariant from == start
+      or previous.end == start
+      or (updated.size > 0 and updated[0].start == start)
+    invariant last == (updated.last()?.value else previous.value)
+    invariant every block in start..from {
+      is_changed(
+        changes,
+        block,
+        value_in(entries, block, 0),
+        value_in(updated, block, previous.value),
+      )
+    }
+
+    decreases limit - from
+
     run_end = entry_end(entries, at, limit)
     var to = run_end, value = entries[at].value
     if changes.get(next) is some(change) {
       if change.start > from {
         to = min(to, change.start)
       } else {
-        to = min(to, change.end)
-        value = combine(Run { start: from, end: to, value }, change.value)
+        (to, value) = (min(to, change.end), change.value)
         if to == change.end { next += 1 }
       }
     }
 
-    if last != value { updated.push(Entry { start: from, value }) }
+    prove every block in from..to {
+      is_changed(changes, block, value_in(entries, block, 0), value)
+    } by {
+      value_of_entry(entries, at, block, 0)
+    }
+
+    spec before = updated
+    if value != last or (from == start and previous.end != start) {
+      updated.push(Entry { start: from, value })
+    }
+
+    prove every block in start..to {
+      value_in(updated, block, previous.value)
+        == if block < from { value_in(before, block, previous.value) } else { value }
+    }
+
     last = value
     if to == run_end { at += 1 }
     from = to
   }
 
-  previous = Previous { end: limit, value: last else panic("a leaf covers at least one block") }
+  previous = Previous { end: limit, value: last }
   updated
 }
 

@@ -40,24 +40,24 @@ fn stripes(size: Int) -> List<Run> {
 
 test "a change splits a run, and undoing it merges the parts" {
   var tree = RunTree.new(10, 1)
-  tree.update([Run { start: 3, end: 5, value: 1 }], (run, added) => run.value + added)
+  tree.update([Run { start: 3, end: 5, value: 2 }])
   expect tree.runs(2, 10) == [
     Run { start: 2, end: 3, value: 1 },
     Run { start: 3, end: 5, value: 2 },
     Run { start: 5, end: 10, value: 1 },
   ]
 
-  tree.update([Run { start: 3, end: 5, value: -1 }], (run, added) => run.value + added)
+  tree.update([Run { start: 3, end: 5, value: 1 }])
   expect tree.run_at(4) == Run { start: 0, end: 10, value: 1 }
 }
 
 test "one batch can grow the tree by several levels, and another can remove them" {
   var tree = RunTree.new(5000, 0, fanout: 8)
-  tree.update(stripes(5000), (_, value) => value)
+  tree.update(stripes(5000))
   expect checked_height(tree.root, 8) == 5
   expect tree.runs(0, 5000) == stripes(5000)
 
-  tree.update([Run { start: 1, end: 4999, value: 0 }], (_, value) => value)
+  tree.update([Run { start: 1, end: 4999, value: 0 }])
   expect checked_height(tree.root, 8) == 1
   expect tree.runs(0, 5000)
     == [Run { start: 0, end: 4999, value: 0 }, Run { start: 4999, end: 5000, value: 1 }]
@@ -65,10 +65,10 @@ test "one batch can grow the tree by several levels, and another can remove them
 
 test "runs merge across every boundary between nodes" {
   var striped = RunTree.new(200, 0, fanout: 8)
-  striped.update(stripes(200), (_, value) => value)
+  striped.update(stripes(200))
   for block in 1..199 {
     var tree = copy striped
-    tree.update([Run { start: block, end: block + 1, value: 0 }], (run, _) => 1 - run.value)
+    tree.update([Run { start: block, end: block + 1, value: 1 - block % 2 }])
     expect tree.run_at(block) == Run { start: block - 1, end: block + 2, value: 1 - block % 2 }
   }
 }
@@ -92,21 +92,9 @@ test "the tree agrees with a value for each block, and stays balanced" (seed: u6
   var rng = random.new(seed), tree = RunTree.new(size, 0, fanout: 8), values = List.filled(size, 0)
   for _ in 0..30 {
     changes = random_changes(edit rng, size)
-    weight = rng.below(2)  // A change either replaces the old value or adds to it.
-    var seen = List<(Int, Int)>(), expected = List<(Int, Int)>()
-    tree.update(changes, (run, value) => {
-      for block in run.start..run.end { seen.push((block, run.value)) }
-      (weight * run.value + value) % 3
-    })
+    tree.update(changes)
+    for change in changes { values[change.start..change.end].fill(change.value) }
 
-    for change in changes {
-      for block in change.start..change.end {
-        expected.push((block, values[block]))
-        values[block] = (weight * values[block] + change.value) % 3
-      }
-    }
-
-    expect seen == expected
     runs = plain_runs(values, 0, size)
     expect tree.runs(0, size) == runs
     _ = checked_height(tree.root, 8)
@@ -127,7 +115,7 @@ test "a change to a tree leaves its copies alone" (seed: u64) {
   var copies = List<(RunTree, List<Run>)>()
   for _ in 0..10 {
     copies.push((tree, tree.runs(0, 600)))
-    tree.update(random_changes(edit rng, 600), (_, value) => value)
+    tree.update(random_changes(edit rng, 600))
   }
 
   for (earlier, runs) in copies { expect earlier.runs(0, 600) == runs }

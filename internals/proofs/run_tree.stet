@@ -77,3 +77,292 @@ proof fn fair_share(size: Int, others: Int) {
   require 0 <= others < size
   claim 1 <= size / (others + 1) <= size - others
 }
+
+spec fn Node.branches(self) -> Int {
+  claim result >= 0
+
+  if self is :branch([only]) { only.node.branches() + 1 } else { 0 }
+}
+
+// The value of the last entry that starts by a block, or else of whatever comes before them.
+spec fn value_in(entries: [Entry], block: Int, before: Int) -> Int {
+  last = entries.last() else return before
+  if last.start <= block {
+    last.value
+  } else {
+    value_in(entries[..entries.size - 1], block, before)
+  }
+}
+
+// Says if some entries are in order, and all start in a range.
+spec fn spans(entries: [Entry], start: Int, end: Int) -> Bool {
+  (every entry in entries { start <= entry.start < end }) and every j in 0..entries.size {
+    every i in 0..j { entries[i].start < entries[j].start }
+  }
+}
+
+spec fn fills(entries: [Entry], start: Int, end: Int) -> Bool {
+  spans(entries, start, end) and entries.size > 0 and entries[0].start == start
+}
+
+proof fn value_of_entry(entries: [Entry], at: Int, block: Int, before: Int) {
+  require 0 <= at < entries.size and entries[at].start <= block
+  require every i in at + 1..entries.size { block < entries[i].start }
+  claim value_in(entries, block, before) == entries[at].value
+
+  if at + 1 < entries.size {
+    value_of_entry(entries[..entries.size - 1], at, block, before)
+  }
+}
+
+proof fn value_of_join(left: [Entry], right: [Entry], block: Int, before: Int) {
+  claim value_in(left + right, block, before)
+    == value_in(right, block, value_in(left, block, before))
+
+  if right.size > 0 {
+    value_of_join(left, right[..right.size - 1], block, before)
+    prove (left + right)[..left.size + right.size - 1] == left + right[..right.size - 1]
+  }
+}
+
+// What comes before some entries only matters to the blocks before them.
+proof fn value_before(entries: [Entry], block: Int, before: Int, other: Int) {
+  claim if every entry in entries { block < entry.start } {
+    value_in(entries, block, before) == before
+  }
+
+  claim if entries.size > 0 and entries[0].start <= block {
+    value_in(entries, block, before) == value_in(entries, block, other)
+  }
+
+  if entries.size > 0 {
+    value_before(entries[..entries.size - 1], block, before, other)
+  }
+}
+
+spec fn start_at(children: [Child], at: Int, limit: Int) -> Int {
+  if 0 <= at < children.size { children[at].start } else { limit }
+}
+
+proof fn first_below(children: [Child]) {
+  require are_indexed(children) and children.size > 0
+  claim entries_below(children).size > 0 and entries_below(children)[0].start == children[0].start
+
+  first_entry(children[0].node)
+  prove children == [children[0]] + children[1..]
+}
+
+// Some children in a row have the entries and values of the blocks up to the next child.
+proof fn below_range(children: [Child], from: Int, to: Int, limit: Int) {
+  spec part = entries_below(children[from..to])
+  spec start = start_at(children, from, limit)
+  spec end = start_at(children, to, limit)
+
+  require 0 <= from < to <= children.size
+    and are_indexed(children)
+    and spans(entries_below(children), 0, limit)
+
+  claim fills(part, start, end) and start < end <= limit
+  claim every block in start..end {
+    value_in(part, block, 0) == value_in(entries_below(children), block, 0)
+  }
+
+  left = entries_below(children[..from])
+  right = entries_below(children[to..])
+  prove children == children[..from] + children[from..to] + children[to..]
+  prove entries_below(children) == left + part + right
+  first_below(children[from..to])
+  if to < children.size { first_below(children[to..]) }
+  middle_of(left, part, right, limit)
+}
+
+proof fn middle_of(left: [Entry], part: [Entry], right: [Entry], limit: Int) {
+  spec end = if right.size > 0 { Int(right[0].start) } else { limit }
+
+  require spans(left + part + right, 0, limit) and part.size > 0
+
+  claim fills(part, part[0].start, end) and end <= limit
+  claim every block in part[0].start..end {
+    value_in(part, block, 0) == value_in(left + part + right, block, 0)
+  }
+
+  all = left + part + right
+  prove every i in 0..part.size { part[i] == all[left.size + i] }
+  prove every i in 0..right.size { right[i] == all[left.size + part.size + i] }
+  prove every block in part[0].start..end {
+    value_in(part, block, 0) == value_in(all, block, 0)
+  } by {
+    value_of_join(left + part, right, block, 0)
+    value_of_join(left, part, block, 0)
+    value_before(right, block, value_in(left + part, block, 0), 0)
+    value_before(part, block, value_in(left, block, 0), 0)
+  }
+}
+
+proof fn children_rise(children: [Child], limit: Int) {
+  require are_indexed(children) and spans(entries_below(children), 0, limit)
+  claim every j in 0..children.size {
+    every i in 0..j { children[i].start < children[j].start }
+  }
+
+  claim every i in 0..children.size { children[i].start < limit }
+
+  prove every j in 0..children.size {
+    every i in 0..j { children[i].start < children[j].start }
+  } by {
+    below_range(children, i, j, limit)
+  }
+
+  prove every i in 0..children.size { children[i].start < limit } by {
+    below_range(children, i, children.size, limit)
+  }
+}
+
+proof fn count_of_prefix<T: Exact>(items: [T], passes: fn(T) -> Bool) {
+  require every j in 0..items.size {
+    every i in 0..j { passes(items[i]) or not passes(items[j]) }
+  }
+
+  claim every i in 0..items.size { passes(items[i]) == (i < items.count(passes)) }
+
+  if items.size > 0 { count_of_prefix(items[..items.size - 1], passes) }
+}
+
+spec fn all_touch(changes: [Run], start: Int, end: Int) -> Bool {
+  are_ordered(changes) and every change in changes { start <= change.end and change.start <= end }
+}
+
+// Says if the entries `now` are right for a range once it's changed. They can only leave its first
+// blocks to the run before them if that has just been rewritten.
+spec fn is_update(
+  now: [Entry],
+  was: [Entry],
+  changes: [Run],
+  start: Int,
+  end: Int,
+  before: Previous,
+  after: Previous,
+) -> Bool {
+  start <= end
+    and spans(now, start, end)
+    and (if start == end {
+      after == before
+    } else {
+      before.end == start or (now.size > 0 and now[0].start == start)
+    })
+    and after.end <= end
+    and (after.end < end or after.value == (now.last()?.value else before.value))
+    and every block in start..end {
+      is_changed(changes, block, value_in(was, block, 0), value_in(now, block, before.value))
+    }
+}
+
+proof fn joining(
+  left: [Entry],
+  right: [Entry],
+  was: [Entry],
+  changes: [Run],
+  start: Int,
+  middle: Int,
+  end: Int,
+  before: Previous,
+  between: Previous,
+  after: Previous,
+) {
+  require is_update(left, was, changes, start, middle, before, between)
+  require is_update(right, was, changes, middle, end, between, after)
+  claim is_update(left + right, was, changes, start, end, before, after)
+
+  prove every block in start..end {
+    value_in(left + right, block, before.value)
+      == if block < middle {
+        value_in(left, block, before.value)
+      } else {
+        value_in(right, block, between.value)
+      }
+  } by {
+    value_of_join(left, right, block, before.value)
+    value_before(right, block, value_in(left, block, before.value), between.value)
+  }
+}
+
+// A child's update is right for its parent too, whose other changes don't reach it.
+proof fn widening(
+  now: [Entry],
+  own: [Entry],
+  was: [Entry],
+  changes: [Run],
+  from: Int,
+  to: Int,
+  start: Int,
+  end: Int,
+  before: Previous,
+  after: Previous,
+) {
+  require 0 <= from <= to <= changes.size
+    and is_update(now, own, changes[from..to], start, end, before, after)
+  require every i, change in changes {
+    from <= i < to or change.end <= start or end <= change.start
+  }
+
+  require every block in start..end { value_in(own, block, 0) == value_in(was, block, 0) }
+  claim is_update(now, was, changes, start, end, before, after)
+
+  prove every i in from..to { changes[i] == changes[from..to][i - from] }
+  prove every block in start..end {
+    is_changed(changes, block, value_in(was, block, 0), value_in(now, block, before.value))
+  } by {
+    prove is_changed(
+      changes[from..to],
+      block,
+      value_in(own, block, 0),
+      value_in(now, block, before.value),
+    )
+  }
+}
+
+// Children that no change reaches are right as they are.
+proof fn passing_over(
+  was: [Child],
+  now: [Child],
+  from: Int,
+  to: Int,
+  changes: [Run],
+  limit: Int,
+  before: Previous,
+  after: Previous,
+) {
+  spec all = entries_below(was)
+  spec middle = start_at(was, from, limit)
+  spec end = start_at(was, to, limit)
+
+  require 0 <= from <= to <= was.size and now.size == was.size and was.size > 0
+  require are_indexed(was) and spans(all, 0, limit) and every i in from..to { now[i] == was[i] }
+  require from == to or every change in changes { change.end <= middle or end <= change.start }
+  require is_update(entries_below(now[..from]), all, changes, was[0].start, middle, before, after)
+
+  claim is_update(entries_below(now[..to]), all, changes, was[0].start, end, before, after)
+
+  if from == to { return }
+  part = entries_below(was[from..to])
+  below_range(was, from, to, limit)
+  prove every block in middle..end {
+    value_in(part, block, after.value) == value_in(all, block, 0)
+  } by {
+    value_before(part, block, after.value, 0)
+  }
+
+  joining(
+    entries_below(now[..from]),
+    part,
+    all,
+    changes,
+    was[0].start,
+    middle,
+    end,
+    before,
+    after,
+    after,
+  )
+  prove now[..to] == now[..from] + was[from..to]
+}
