@@ -101,7 +101,13 @@ pub fn File.share(edit self, edit storage: Storage, extents: [Extent], end: Size
 // Points the file at blocks that have been counted, and gives up those that it had there.
 fn File.replace(edit self, edit storage: Storage, extents: [Extent]) {
   var losses = Batch.new(-1)
-  @map.replace(extents, replaced => add_extent(edit losses, edit storage, replaced))
+  for extent in extents {
+    for replaced in @map.extents(extent.start, extent.end) {
+      add_extent(edit losses, edit storage, replaced)
+    }
+  }
+
+  @map.replace(extents)
   losses.finish(edit storage)
 }
 

@@ -1,64 +1,139 @@
 // Says where on the volume each of a file's blocks is.
 
 import ./history { History }
-import ./run_tree { RunTree }
-import ./runs { Run }
-
-// A range of a file's blocks. They're stored in a row from the volume's block `location`, or else
-// they're a hole, which reads as zeros.
-pub data Extent { start: Int, end: Int, location: Int? }
+import ./run_tree { RunTree, Window, is_changed }
+import ./runs { Run, are_ordered, covers }
 
 // No file has this many blocks, or more.
 pub const block_limit = 1 << 56
+
+// The number of one of the volume's blocks.
+pub type Location = Int where 0 <= it < location_limit
+
+pub const location_limit = 1 << 48
+
+// A range of a file's blocks. They're stored in a row from the volume's block `location`, or else
+// they're a hole, which reads as zeros.
+pub data Extent { start: Size, end: Size, location: Location? }
+  where start < end and (location is not some(first) or first + end - start <= location_limit)
 
 // Most files are one extent, so they're just a number of blocks in a row and the location of the
 // first. The rest of such a file is a hole.
 //
 // Any other has a tree, with each block's location minus its position in the file. That's the same
 // all along an extent, so extents that continue each other are merged like any other runs.
-pub type FileMap = row(u32, Int) | tree(Box<Scattered>)
+pub type FileMap = row(u32, Location) | tree(Box<Scattered>)
 
 pub data Scattered { shifts: RunTree, history: History = History.new() }
 
 // No real shift is this far from 0.
 const hole = Int.min_value()
 
-pub fn FileMap.new() -> FileMap { :row(0, 0) }
-
-pub fn FileMap.location_of(self, block: Int) -> Int? {
+// Where one of the file's blocks is on the volume, or -1 if it's in a hole.
+pub spec fn FileMap.at(self, block: Int) -> Int {
   match self {
-    :row(length, location) => if block < length { location + block } else { none }
-    :tree(tree) => {
-      shift = tree.shifts.run_at(block).value
-      if shift == hole { none } else { block + shift }
+    :row(length, location) => if block < length { location + block } else { -1 }
+    :tree(tree) => if tree.shifts.at(block) == hole { -1 } else { block + tree.shifts.at(block) }
+  }
+}
+
+pub spec fn Extent.at(self, block: Int) -> Int {
+  if @location is some(first) { first + block - @start } else { -1 }
+}
+
+pub spec fn FileMap.has(self, extent: Extent) -> Bool {
+  every block in extent.start..extent.end { @at(block) == extent.at(block) }
+}
+
+pub spec fn FileMap.is_valid(self) -> Bool {
+  match self {
+    :row(length, location) => location + length <= location_limit
+    :tree(tree) => tree.shifts.size == block_limit and every block in 0..block_limit {
+      tree.shifts.at(block) == hole or 0 <= block + tree.shifts.at(block) < location_limit
     }
   }
 }
 
-// Visits the extents from `start` to `end` in order, including holes.
-pub inline fn FileMap.each_extent(self, start: Int, end: Int, visit: fn(Extent)) {
-  match self {
-    :row(length, location) => {
-      middle = Int(length).clamp(start, max(start, end))
-      if start < middle {
-        visit(Extent { start, end: middle, location: location + start })
-      }
-
-      if middle < end { visit(Extent { start: middle, end, location: none }) }
-    }
-    :tree(tree) => tree.shifts.each_run(start, end, run => visit(extent_of(run)))
+pub spec fn are_in_order(extents: [Extent]) -> Bool {
+  every j in 0..extents.size {
+    every i in 0..j { extents[i].end <= extents[j].start }
   }
+}
+
+pub spec fn is_among(extents: [Extent], block: Int) -> Bool {
+  any extent in extents { extent.start <= block < extent.end }
+}
+
+pub fn FileMap.new() -> FileMap { :row(0, 0) }
+
+pub fn FileMap.location_of(self, block: Size) -> Location? {
+  require block < block_limit
+  proved require @is_valid()
+  claim (result else -1) == @at(block)
+
+  var extents = @extents(block, block + 1)
+  extents.next()?.location
+}
+
+// Goes through the extents from `from` to `end` in order, including holes. The first and last are
+// cut to fit that range.
+pub type Extents {
+  pub readonly map: read FileMap,
+  pub readonly from: Size,
+  pub readonly end: Size,
+  window: Window,
+}
+  claim @map.is_valid()
+    and (@from >= @end or @map is not :tree(tree) or @window.shows(tree.shifts, @from))
+
+pub inline fn FileMap.extents(self, start: Size, end: Size) -> Extents {
+  proved require @is_valid()
+  claim identical(result.map, self) and result.from == start and result.end == end
+
+  Extents { map: self, from: start, end, window: Window.empty() }
+}
+
+pub Extents is Iterator {
+  inline fn next(edit self) -> Extent? {
+    claim identical(@map, old @map) and @end == old @end and (result is none) == (old @from >= @end)
+    claim if result is some(extent) {
+      extent.start == old @from and extent.end == @from and @from <= @end and @map.has(extent)
+    } else {
+      @from == old @from
+    }
+
+    if @from >= @end { return none }
+
+    extent = match @map {
+      :row(length, location) => if @from < length {
+        Extent { start: @from, end: min(length, @end), location: location + @from }
+      } else {
+        Extent { start: @from, end: @end, location: none }
+      }
+      :tree(tree) => {
+        if @window.is_empty() { @window = tree.shifts.window_at(@from, @end) }
+        run = @window.pop(@from, proof_only(tree.shifts))
+        prove tree.shifts.at(run.end - 1) == run.value and tree.shifts.at(run.start) == run.value
+        location: Location? = if run.value == hole { none } else { run.start + run.value }
+        Extent { start: @from, end: min(run.end, @end), location }
+      }
+    }
+
+    @from = extent.end
+    extent
+  }
+}
+
+pub inline fn FileMap.each_extent(self, start: Size, end: Size, visit: fn(Extent)) {
+  for extent in @extents(start, end) { visit(extent) }
 }
 
 // Returns the volume's blocks that each extent points to, in the file's order. A run's value is
 // where it starts in the file.
 pub fn FileMap.stored_runs(self) -> List<Run> {
   var runs = List<Run>()
-  match self {
-    :row(length, start) => if length > 0 { runs.push(Run { start, end: start + length, value: 0 }) }
-    :tree(tree) => tree.shifts.scan(run => if run.value != hole {
-      runs.push(Run { start: run.start + run.value, end: run.end + run.value, value: run.start })
-    })
+  for extent in @extents(0, block_limit) {
+    if extent.blocks() is some(blocks) { runs.push(Run { ..blocks, value: extent.start }) }
   }
 
   runs
@@ -73,12 +148,18 @@ pub fn FileMap.matches(self, other: FileMap) -> Bool {
   }
 }
 
-// Puts these extents in place of what was there, and visits what they replace. They have to be in
-// order, and can't be empty or overlap.
-pub fn FileMap.replace(edit self, extents: [Extent], visit_old: fn(Extent)) {
+// Says if this is an earlier map with some extents in place of what was there.
+pub spec fn FileMap.has_replaced(self, was: FileMap, extents: [Extent]) -> Bool {
+  (every extent in extents { @has(extent) })
+    and every block in 0..block_limit { is_among(extents, block) or @at(block) == was.at(block) }
+}
+
+pub fn FileMap.replace(edit self, extents: [Extent]) {
+  proved require @is_valid() and are_in_order(extents)
+  claim @is_valid() and @has_replaced(old self, extents)
+
   if self is :row(length, location) {
     if row_after(length, location, extents) is some(row) {
-      for extent in extents { @each_extent(extent.start, extent.end, visit_old) }
       self = row
       return
     }
@@ -89,18 +170,46 @@ pub fn FileMap.replace(edit self, extents: [Extent], visit_old: fn(Extent)) {
     }
 
     self = :tree(Box.of(Scattered { shifts }))
+    prove @is_valid() and every block in 0..block_limit { @at(block) == (old self).at(block) }
   }
 
-  for extent in extents { @each_extent(extent.start, extent.end, visit_old) }
   :tree(tree) = edit self else panic("a row has just become a tree")
   for extent in extents { tree.history.note_change(extent.start, extent.end) }
-  tree.shifts.update(extents.map(run_of))
+  changes = extents.map(run_of)
+  spec before = tree.shifts
+  tree.shifts.update(changes)
+  prove every extent in extents {
+    every block in extent.start..extent.end { tree.shifts.at(block) == run_of(extent).value }
+  }
+
+  prove every block in 0..block_limit {
+    is_among(extents, block) or tree.shifts.at(block) == before.at(block)
+  }
 }
 
 // Returns the row that's left if the extents only cut one short, extend it or replace all of it.
-fn row_after(length: u32, location: Int, extents: [Extent]) -> FileMap? {
-  var end = Int(length), first = location
-  for extent in extents {
+fn row_after(length: u32, location: Location, extents: [Extent]) -> FileMap? {
+  spec was = FileMap.row(length, location)
+
+  proved require was.is_valid() and are_in_order(extents)
+  claim if result is some(row) {
+    row is :row(_, _) and row.is_valid() and row.has_replaced(was, extents)
+  }
+
+  var end: Size = length, first: Location = location
+  for done, extent in extents {
+    invariant first + end <= location_limit
+    invariant every i in 0..done {
+      every block in extents[i].start..extents[i].end {
+        extents[i].at(block) == if block < end { first + block } else { -1 }
+      }
+    }
+
+    invariant every block in 0..block_limit {
+      is_among(extents[..done], block)
+        or was.at(block) == if block < end { first + block } else { -1 }
+    }
+
     if extent.end < end { return none }
     if extent.location is some(at) {
       if extent.start > 0 and (extent.start > end or at != first + extent.start) { return none }
@@ -117,11 +226,6 @@ fn row_after(length: u32, location: Int, extents: [Extent]) -> FileMap? {
 pub inline fn Extent.blocks(self) -> Run? {
   start = try @location
   Run { start, end: start + @end - @start, value: 1 }
-}
-
-fn extent_of(run: Run) -> Extent {
-  location: Int? = if run.value == hole { none } else { run.start + run.value }
-  Extent { start: run.start, end: run.end, location }
 }
 
 fn run_of(extent: Extent) -> Run {

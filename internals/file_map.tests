@@ -1,14 +1,15 @@
-fn FileMap.extents(self) -> List<Extent> {
+fn FileMap.stored(self) -> List<Extent> {
   var extents = List<Extent>()
-  @each_extent(0, block_limit, extent => if extent.location is not none { extents.push(extent) })
+  for extent in @extents(0, block_limit) {
+    if extent.location is not none { extents.push(extent) }
+  }
+
   extents
 }
 
 fn map_of(extents: [Extent]) -> FileMap {
   var map = FileMap.new()
-  for extent in extents {
-    map.replace([extent], _ => {})
-  }
+  for extent in extents { map.replace([extent]) }
 
   map
 }
@@ -26,5 +27,5 @@ test "a file that's extended, cut short and replaced needs no tree" {
 
 test "an extent that's too long for a row gets a tree" {
   long = Extent { start: 0, end: 1 << 32, location: 7 }
-  expect map_of([long]).extents() == [long]
+  expect map_of([long]).stored() == [long]
 }

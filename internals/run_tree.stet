@@ -34,85 +34,89 @@ pub fn RunTree.new(size: Size, value: Int, fanout: Fanout = 32) -> RunTree {
 
 pub fn RunTree.is_one_leaf(self) -> Bool { @root is :leaf(_) }
 
-// Returns the whole run that a block is in.
-pub fn RunTree.run_at(self, block: Int) -> Run {
-  require 0 <= block < @size
+// The runs of one leaf that haven't been read yet, and where the last of them ends.
+pub type Window { entries: [Entry], limit: Size }
 
-  @root.run_at(block, @size)
+pub inline fn Window.empty() -> Window {
+  claim result.is_empty()
+
+  Window { entries: [], limit: 0 }
 }
 
-fn Node.run_at(self, block: Int, limit: Int) -> Run {
+pub inline fn Window.is_empty(self) -> Bool { @entries.is_empty() }
+
+// Says if a window is empty, or else has a tree's runs from the one that a block is in.
+pub spec fn Window.shows(self, tree: RunTree, block: Int) -> Bool {
+  @is_empty() or (@limit <= tree.size and @starts_at(block) and @agrees_with(tree.root.entries()))
+}
+
+// Returns a window that starts with a block's run. The caller means to read as far as `end`.
+pub inline fn RunTree.window_at(self, block: Size, end: Size) -> Window {
+  require block < @size
+  claim not result.is_empty() and result.shows(self, block)
+
+  @root.window_at(block, end, @size)
+}
+
+fn Node.window_at(self, block: Size, end: Size, limit: Size) -> Window {
+  proved require @is_indexed() and spans(@entries(), 0, limit)
+  proved require @entries().size > 0 and @entries()[0].start <= block < limit
+  claim result.limit <= limit and result.starts_at(block) and result.agrees_with(@entries())
+  claim result.entries[0].start >= @entries()[0].start
+
+  // Counting is faster than a binary search in nodes this small, since its cache misses overlap.
+  proof first_entry(self)
   match self {
     :leaf(entries) => {
-      at = entry_of(entries, block)
-      Run { start: entries[at].start, end: entry_end(entries, at, limit), value: entries[at].value }
-    }
-    :branch(children) => {
-      at = child_of(children, block)
-      children[at].node.run_at(block, child_end(children, at, limit))
-    }
-  }
-}
-
-// Visits the runs from `start` to `end` in order. The first and last are cut to fit that range.
-pub fn RunTree.each_run(self, start: Int, end: Int, visit: fn(Run)) {
-  require 0 <= start, end <= @size
-
-  if start < end { @root.each_run(start, end, visit) }
-}
-
-// The range has to be inside the node's own.
-fn Node.each_run(self, start: Int, end: Int, visit: fn(Run)) {
-  var from = start
-  match self {
-    :leaf(entries) => {
-      for at in entry_of(entries, start)..entries.size {
-        to = min(entry_end(entries, at, end), end)
-        visit(Run { start: from, end: to, value: entries[at].value })
-        if to == end { return }
-        from = to
-      }
-    }
-    :branch(children) => {
-      for at in child_of(children, start)..children.size {
-        to = min(child_end(children, at, end), end)
-        children[at].node.each_run(from, to, visit)
-        if to == end { return }
-        from = to
-      }
-    }
-  }
-}
-
-// Visits every run in order. It's faster than `each_run`, since it fetches the leaves ahead.
-pub inline fn RunTree.scan(self, visit: fn(Run)) { @root.scan(@size, visit) }
-
-fn Node.scan(self, limit: Int, visit: fn(Run)) {
-  match self {
-    :leaf(entries) => for at, entry in entries {
-      visit(Run { start: entry.start, end: entry_end(entries, at, limit), value: entry.value })
-    }
-    :branch(children) => {
-      for child in children {
-        if child.node is :leaf(entries) {
-          for at in 0..entries.size by entries_per_line { entries.prefetch(at) }
+      proof count_of_prefix(entries, entry => entry.start <= block)
+      at = entries.count(entry => entry.start <= block) - 1
+      prove every i in at..entries.size {
+        every other in entries[i].start..entry_end(entries, i, limit) {
+          value_in(entries, other, 0) == entries[i].value
         }
+      } by {
+        value_of_entry(entries, i, other, 0)
       }
 
-      for at, child in children { child.node.scan(child_end(children, at, limit), visit) }
+      Window { entries: entries[at..], limit }
+    }
+    :branch(children) => {
+      if block == children[0].start and limit <= end { prefetch_leaves(children) }
+      proof {
+        children_rise(children, limit)
+        count_of_prefix(children, child => child.start <= block)
+      }
+
+      at = children.count(child => child.start <= block) - 1
+      proof {
+        below_range(children, at, at + 1, limit)
+        prove children[at..at + 1] == [children[at]]
+      }
+
+      children[at].node.window_at(block, end, child_end(children, at, limit))
     }
   }
 }
 
 const entries_per_line = 4
 
-// Counting is faster than a binary search in nodes this small, since its cache misses overlap.
-fn entry_of(entries: [Entry], block: Int) -> Int {
-  entries.count(entry => entry.start <= block) - 1
+fn prefetch_leaves(children: [Child]) {
+  for child in children {
+    if child.node is :leaf(entries) {
+      for at in 0..entries.size by entries_per_line { entries.prefetch(at) }
+    }
+  }
 }
 
-fn child_of(children: [Child], block: Int) -> Int {
-  children.count(child => child.start <= block) - 1
+// Takes the first run out of a window, and returns its part from `start` on.
+pub inline fn Window.pop(edit self, start: Size, _tree: ProofOnly<RunTree>) -> Run {
+  proved require not @is_empty() and @shows(_tree, start)
+  claim result.start == start and result.end <= _tree.size and @shows(_tree, result.end)
+  claim every block in start..result.end { _tree.at(block) == result.value }
+
+  run = Run { start, end: entry_end(@entries, 0, @limit), value: @entries[0].value }
+  @entries = @entries[1..]
+  run
 }
 
 fn entry_end(entries: [Entry], at: Size, limit: Size) -> Size {

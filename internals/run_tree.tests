@@ -1,9 +1,21 @@
 import random
 
 fn RunTree.runs(self, start: Int, end: Int) -> List<Run> {
-  var runs = List<Run>()
-  @each_run(start, end, run => runs.push(run))
+  var runs = List<Run>(), window = Window.empty(), from = start
+  while from < end {
+    if window.is_empty() { window = @window_at(from, end) }
+    run = window.pop(from, proof_only(self))
+    runs.push(Run { ..run, end: min(run.end, end) })
+    from = run.end
+  }
+
   runs
+}
+
+// Returns the whole run that a block is in.
+fn RunTree.run_at(self, block: Int) -> Run {
+  var window = @window_at(block, block)
+  window.pop(window.entries[0].start, proof_only(self))
 }
 
 // Checks that every node has a legal size and the right start, and returns the node's height.
@@ -98,10 +110,6 @@ test "the tree agrees with a value for each block, and stays balanced" (seed: u6
     runs = plain_runs(values, 0, size)
     expect tree.runs(0, size) == runs
     _ = checked_height(tree.root, 8)
-
-    var scanned = List<Run>()
-    tree.scan(run => scanned.push(run))
-    expect scanned == runs
 
     start = rng.below(size)
     end = start + rng.below(size - start + 1)

@@ -366,3 +366,17 @@ proof fn passing_over(
   )
   prove now[..to] == now[..from] + was[from..to]
 }
+
+spec fn Window.starts_at(self, block: Int) -> Bool {
+  @entries.size > 0
+    and spans(@entries, 0, @limit)
+    and @entries[0].start <= block < entry_end(@entries, 0, @limit)
+}
+
+spec fn Window.agrees_with(self, all: [Entry]) -> Bool {
+  every i, entry in @entries {
+    every block in entry.start..entry_end(@entries, i, @limit) {
+      value_in(all, block, 0) == entry.value
+    }
+  }
+}
