@@ -33,8 +33,12 @@ const hole = Int.min_value()
 pub spec fn FileMap.at(self, block: Int) -> Int {
   match self {
     :row(length, location) => if block < length { location + block } else { -1 }
-    :tree(tree) => if tree.shifts.at(block) == hole { -1 } else { block + tree.shifts.at(block) }
+    :tree(tree) => shifted(tree.shifts, block)
   }
+}
+
+pub spec fn shifted(shifts: RunTree, block: Int) -> Int {
+  if shifts.at(block) == hole { -1 } else { block + shifts.at(block) }
 }
 
 pub spec fn Extent.at(self, block: Int) -> Int {
@@ -48,9 +52,13 @@ pub spec fn FileMap.has(self, extent: Extent) -> Bool {
 pub spec fn FileMap.is_valid(self) -> Bool {
   match self {
     :row(length, location) => location + length <= location_limit
-    :tree(tree) => tree.shifts.size == block_limit and every block in 0..block_limit {
-      tree.shifts.at(block) == hole or 0 <= block + tree.shifts.at(block) < location_limit
-    }
+    :tree(tree) => are_shifts(tree.shifts) and tree.history.describes(tree.shifts)
+  }
+}
+
+pub spec fn are_shifts(shifts: RunTree) -> Bool {
+  shifts.size == block_limit and every block in 0..block_limit {
+    shifts.at(block) == hole or 0 <= block + shifts.at(block) < location_limit
   }
 }
 
@@ -85,6 +93,10 @@ pub type Extents {
 }
   claim @map.is_valid()
     and (@from >= @end or @map is not :tree(tree) or @window.shows(tree.shifts, @from))
+
+pub spec fn Extents.is_within(self, map: FileMap, start: Int, end: Int) -> Bool {
+  identical(@map, map) and @end == end and start <= @from <= max(start, end)
+}
 
 pub inline fn FileMap.extents(self, start: Size, end: Size) -> Extents {
   proved require @is_valid()
@@ -174,7 +186,7 @@ pub fn FileMap.replace(edit self, extents: [Extent]) {
   }
 
   :tree(tree) = edit self else panic("a row has just become a tree")
-  for extent in extents { tree.history.note_change(extent.start, extent.end) }
+  note_changes(edit tree.history, extents)
   changes = extents.map(run_of)
   spec before = tree.shifts
   tree.shifts.update(changes)
@@ -184,6 +196,24 @@ pub fn FileMap.replace(edit self, extents: [Extent]) {
 
   prove every block in 0..block_limit {
     is_among(extents, block) or tree.shifts.at(block) == before.at(block)
+  }
+}
+
+inline fn note_changes(edit history: History, extents: [Extent]) {
+  claim history.baseline is none or identical(history.baseline, old history.baseline)
+  claim history.baseline is none or every block in 0..block_limit {
+    covers(history.changed, block)
+      == (covers(old history.changed, block) or is_among(extents, block))
+  }
+
+  for done, extent in extents {
+    invariant history.baseline is none or identical(history.baseline, old history.baseline)
+    invariant history.baseline is none or every block in 0..block_limit {
+      covers(history.changed, block)
+        == (covers(old history.changed, block) or is_among(extents[..done], block))
+    }
+
+    history.note_change(extent.start, extent.end)
   }
 }
 

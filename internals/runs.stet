@@ -49,7 +49,7 @@ spec fn level_at(edges: [Edge], block: Int) -> Int {
 // Sums the changes into ones that are in order and don't overlap.
 pub fn net_changes(changes: [Run]) -> List<Run> {
   claim are_ordered(result) and every run in result { run.value != 0 }
-  claim every block: Size { total_at(result, block) == total_at(changes, block) }
+  claim every block: Int { total_at(result, block) == total_at(changes, block) }
 
   edges = sorted_edges(changes)
   var net = List<Run>(), start: Size = 0, value = 0
@@ -57,7 +57,7 @@ pub fn net_changes(changes: [Run]) -> List<Run> {
     invariant are_ordered(net) and every run in net { run.value != 0 and run.end <= start }
     invariant value == edges[..at].sum(passed => passed.step)
     invariant start == if at == 0 { 0 } else { edges[at - 1].block }
-    invariant every block: Size {
+    invariant every block: Int {
       total_at(net, block) == if block < start { level_at(edges, block) } else { 0 }
     }
 
@@ -73,7 +73,7 @@ pub fn net_changes(changes: [Run]) -> List<Run> {
     value += edge.step
   }
 
-  prove every block: Size {
+  prove every block: Int {
     if block >= start { level_at(edges, block) == 0 }
   } by {
     level_between(edges, edges.size, block)
@@ -97,13 +97,13 @@ inline fn sorted_edges(changes: [Run]) -> List<Edge> {
   }
 
   claim result.sum(edge => edge.step) == 0
-  claim every block: Size { level_at(result, block) == total_at(changes, block) }
+  claim every block: Int { level_at(result, block) == total_at(changes, block) }
 
   var edges = List<Edge>()
   edges.reserve(2 * changes.size)
   for at, change in changes {
     invariant edges.sum(edge => edge.step) == 0
-    invariant every block: Size { level_at(edges, block) == total_at(changes[..at], block) }
+    invariant every block: Int { level_at(edges, block) == total_at(changes[..at], block) }
 
     edges.push(Edge { block: change.start, step: change.value })
     edges.push(Edge { block: change.end, step: -change.value })
@@ -122,7 +122,7 @@ pub inline fn add_run(edit runs: List<Run>, added: Run) {
     run.value == added.value or any was in old runs { was.value == run.value }
   }
 
-  claim every block: Size {
+  claim every block: Int {
     total_at(runs, block)
       == total_at(old runs, block) + if added.has(block) { added.value } else { 0 }
   }
