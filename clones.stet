@@ -7,10 +7,9 @@ pub module
 
 import ./internals/file { File, NoSpace }
 import ./internals/file_table { FileTable }
-import ./internals/space { Space }
 import ./internals/storage { Storage }
 
-pub type Positive = Int where 1 <= it <= 1 << 56
+pub type Positive = storage.Positive
 
 // Names a file on the volume that made it. A volume never uses an id twice.
 pub type FileId = file_table.FileId
@@ -59,11 +58,8 @@ pub fn Volume.new(
   block_size: Positive = 4096,
   copy_blocks: Positive = 32,
 ) -> Volume fails Refusal {
-  // The device keeps its frames in one list.
-  if block_count > Size.max_items() / block_size { fail :volume_too_large }
-
-  storage = Storage { block_size, copy_blocks, space: Space.new(block_count) }
-  Volume { storage, files: FileTable.new() }
+  empty = Storage.new(block_count, block_size, copy_blocks) else fail :volume_too_large
+  Volume { storage: empty, files: FileTable.new() }
 }
 
 pub fn Volume.block_size(self) -> Int { @storage.block_size }

@@ -33,6 +33,7 @@ fn Page.used_frame(self) -> Frame? {
   if @length() > 0 { @frame() } else { none }
 }
 
+// Its frames are in one list, which can't be any longer.
 pub const largest_device = 1 << 48
 
 pub type Device { pages: List<Page>, frames: Frames }

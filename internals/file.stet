@@ -1,10 +1,11 @@
 // One file's size and blocks, and how its bytes are read and written.
 
+import ./batch { Batch, Direction, adjust_all }
 import ./file_map { Extent, FileMap, block_limit }
-import ./history { History, blocks_in }
+import ./history { History, all_blocks, blocks_in }
 import ./runs { Run, net_changes }
 import ./space { Space }
-import ./storage { Batch, Storage }
+import ./storage { Storage }
 import ./transfer { Transfer, page_size }
 
 // A file has no blocks past its size, and the rest of its last block is zeros. So it can grow
@@ -26,18 +27,18 @@ pub fn File.clone(edit self, edit storage: Storage) -> File {
   if edit @map is :tree(tree) {
     tree.history.note_clone(tree.shifts)
     if tree.history.baseline is some(baseline) and tree.history.changed.is_empty() {
-      storage.space.share(baseline.footprint)
+      storage.share(baseline.footprint)
       return self
     }
   }
 
-  @adjust_counts(edit storage, 1)
+  @adjust_counts(edit storage, :gain)
   self
 }
 
 pub fn File.delete(take self, edit storage: Storage) {
   if @map is :tree(tree) and @release_by_baseline(edit storage, tree.history) { return }
-  @adjust_counts(edit storage, -1)
+  @adjust_counts(edit storage, :loss)
 }
 
 // Gives up all of the file's blocks, or returns false if its baseline is no help with that.
@@ -45,16 +46,18 @@ fn File.release_by_baseline(self, edit storage: Storage, history: History) -> Bo
   baseline = history.baseline else return false
   changed = net_changes(history.changed)
   dropped = net_changes(blocks_in(baseline.map, changed))
-  if not storage.space.release_if_shared(baseline.footprint, dropped) { return false }
+  if not storage.release_if_shared(baseline.footprint, dropped) { return false }
 
-  storage.adjust_all(blocks_in(@map, changed), -1)
+  adjust_all(edit storage, blocks_in(@map, changed), :loss)
   true
 }
 
-inline fn File.adjust_counts(self, edit storage: Storage, amount: Int) {
+inline fn File.adjust_counts(self, edit storage: Storage, direction: Direction) {
   match @map {
-    :row(length, start) => if length > 0 { storage.adjust(start, start + length, amount) }
-    :tree(_) => storage.adjust_all(@map.stored_runs(), amount)
+    :row(length, start) => if length > 0 {
+      storage.adjust(Run { start, end: start + length, value: direction.step() })
+    }
+    :tree(_) => adjust_all(edit storage, all_blocks(@map), direction)
   }
 }
 
@@ -91,7 +94,7 @@ pub fn File.moved_extents(
 // Points the file at blocks that are already in use, and grows it to at least `end` bytes.
 pub fn File.share(edit self, edit storage: Storage, extents: [Extent], end: Size) {
   // The gains come first, so a block that has a loss as well is never freed.
-  var gains = Batch.new(1)
+  var gains = Batch.new(:gain)
   for extent in extents { add_extent(edit gains, edit storage, extent) }
   gains.finish(edit storage)
   @replace(edit storage, extents)
@@ -100,7 +103,7 @@ pub fn File.share(edit self, edit storage: Storage, extents: [Extent], end: Size
 
 // Points the file at blocks that have been counted, and gives up those that it had there.
 fn File.replace(edit self, edit storage: Storage, extents: [Extent]) {
-  var losses = Batch.new(-1)
+  var losses = Batch.new(:loss)
   for extent in extents {
     for replaced in @map.extents(extent.start, extent.end) {
       add_extent(edit losses, edit storage, replaced)
@@ -113,7 +116,7 @@ fn File.replace(edit self, edit storage: Storage, extents: [Extent]) {
 
 inline fn add_extent(edit batch: Batch, edit storage: Storage, extent: Extent) {
   blocks = extent.blocks() else return
-  batch.add(edit storage, blocks.start, blocks.end)
+  batch.add(edit storage, blocks)
 }
 
 // Visits the extents from block `start` to `end`, cut wherever the count of their blocks changes,
@@ -163,7 +166,7 @@ pub fn File.write(edit self, edit storage: Storage, offset: Size, bytes: [u8]) f
   @prepare_write(edit storage, spans, offset, offset + bytes.size)
   @each_part(storage.block_size, offset, offset + bytes.size, (start, end, address) => {
     at = address else panic("every block that is written has just been made private")
-    storage.device.write(at, bytes[start - offset..end - offset])
+    storage.write(at, bytes[start - offset..end - offset])
   })
 
   @size = max(@size, offset + bytes.size)
@@ -220,7 +223,7 @@ fn File.zero_rest_of_block(edit self, edit storage: Storage, offset: Size) {
   @prepare_write(edit storage, @spans_to_replace(storage, offset, end), offset, end)
   @each_part(storage.block_size, offset, end, (_, _, address) => {
     at = address else panic("the block has just been made private")
-    storage.device.clear(at, at + end - offset)
+    storage.clear(at, at + end - offset)
   })
 }
 
@@ -302,8 +305,7 @@ fn File.allocate(self, edit storage: Storage, spans: [Span]) -> List<Extent> {
     previous = if span.start > 0 { @map.location_of(span.start - 1) } else { none }
     var start = span.start
     while start < span.end {
-      run = storage.space.allocate(span.end - start, goal: previous.map(block => Size(block + 1)))
-      storage.device.grow_to(run.end * storage.block_size)
+      run = storage.allocate(span.end - start, goal: previous.map(block => Size(block + 1)))
       end = start + run.end - run.start
       extents.push(Extent { start, end, location: run.start })
       start = end
@@ -319,9 +321,9 @@ fn File.copy_to(self, edit storage: Storage, extent: Extent, start: Int, end: In
   shift = (location - extent.start) * storage.block_size
   @each_part(storage.block_size, start, end, (from, to, address) => {
     if address is some(at) {
-      storage.device.copy_bytes(at, from + shift, to - from)
+      storage.copy_bytes(at, from + shift, to - from)
     } else {
-      storage.device.clear(from + shift, to + shift)
+      storage.clear(from + shift, to + shift)
     }
   })
 }

@@ -94,20 +94,17 @@ fn Space.choose_free_run(self, wanted: Size, goal: Size?) -> (Int, Int) {
   @free_runs.best_fit(wanted)
 }
 
-// Adds a run's value to the counts of blocks that are in use. Returns true if that frees any.
-pub inline fn Space.adjust(edit self, change: Run) -> Bool {
+// Adds a run's value to the counts of blocks that are in use. Those that reach 0 become free.
+pub inline fn Space.adjust(edit self, change: Run) {
   proved require change.value != 0
   claim @has_added(old self, change)
   claim every block in change.start..change.end { (old self).count(block) > 0 }
   claim @free_blocks() >= (old self).free_blocks()
-  claim if change.value > 0 or not result {
-    not result and @free_blocks() == (old self).free_blocks()
-  }
+  claim if change.value > 0 { @free_blocks() == (old self).free_blocks() }
 
-  if not @counts.add(change) { return false }
+  if not @counts.add(change) { return }
   if change.value > 0 { panic("a free block is never shared") }
   list_freed(edit @free_runs, @counts, @block_count, change.start, change.end)
-  true
 }
 
 // Adds a footprint's references, to blocks that are in use.
@@ -116,6 +113,8 @@ pub fn Space.share(edit self, footprint: Footprint) {
   claim every block: Int {
     @count(block) == (old self).count(block) + total_at(footprint.runs, block)
   }
+
+  claim every block: Int { (@count(block) > 0) == ((old self).count(block) > 0) }
 
   if @counts.add_footprint(footprint, 1) { panic("a free block is never shared") }
 }

@@ -7,7 +7,7 @@ fn Space.runs(self) -> List<Run> {
   runs
 }
 
-fn Space.release(edit self, start: Int, end: Int) { _ = @adjust(Run { start, end, value: -1 }) }
+fn Space.release(edit self, start: Int, end: Int) { @adjust(Run { start, end, value: -1 }) }
 
 // Its free runs are 2..4, 6..11 and 14..17.
 fn space_with_gaps() -> Space {
@@ -69,7 +69,7 @@ test "the counts and the free runs agree with a list of references" (seed: u64) 
       }
     }
 
-    for change in changes { _ = space.adjust(change) }
+    for change in changes { space.adjust(change) }
 
     var counts = List.filled(size, 0)
     for run in held {

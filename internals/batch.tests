@@ -3,15 +3,15 @@ import random
 test "a batch counts short and long ranges that overlap" (seed: u64) {
   size = 600
   var rng = random.new(seed), counts = List.filled(size, 1), ranges = List<(Int, Int)>()
-  var storage = Storage { block_size: 1, copy_blocks: 1, space: Space.new(size) }
-  storage.device.grow_to(storage.space.allocate(size, none).end)
+  var storage = Storage.new(size, block_size: 1, copy_blocks: 1) else panic("it fits")
+  _ = storage.allocate(size, none)
 
-  var gains = Batch.new(1)
+  var gains = Batch.new(:gain)
   for _ in 0..rng.below(12) {
     start = rng.below(size)
     end = rng.between(start + 1, size)
     ranges.push((start, end))
-    gains.add(edit storage, start, end)
+    gains.add(edit storage, Run { start, end, value: 1 })
     for edit count in counts[start..end] { count += 1 }
   }
 
@@ -20,9 +20,9 @@ test "a batch counts short and long ranges that overlap" (seed: u64) {
     expect counts[run.start..run.end].all(count => count == run.value)
   })
 
-  var losses = Batch.new(-1)
-  losses.add(edit storage, 0, size)
-  for (start, end) in ranges { losses.add(edit storage, start, end) }
+  var losses = Batch.new(:loss)
+  losses.add(edit storage, Run { start: 0, end: size, value: 1 })
+  for (start, end) in ranges { losses.add(edit storage, Run { start, end, value: 1 }) }
   losses.finish(edit storage)
   expect storage.space.free_blocks() == size
 }

@@ -1,0 +1,106 @@
+// Gives each block of many ranges one more reference, or one fewer. The ranges may overlap and be
+// in any order.
+//
+// A short range covers only a few runs, so it's counted at once. The long ones are summed first, or
+// else a file with many ranges over the same many runs would take time for each pair of them.
+
+import ./runs { Run, net_changes, total_at, totals_of_ordered, totals_of_positive }
+import ./storage { Storage }
+
+pub type Direction = gain | loss
+
+pub type Batch { pub readonly direction: Direction, long: List<Run> }
+  claim every run in @long { run.value == 1 }
+
+const longest_short_range = 128
+
+pub fn Direction.step(self) -> Int {
+  if self is :gain { 1 } else { -1 }
+}
+
+pub spec fn Direction.applied(self, amount: Int) -> Int {
+  if self is :gain { amount } else { -amount }
+}
+
+// The count that a block will have once the batch is finished.
+pub spec fn Batch.count(self, storage: Storage, block: Int) -> Int {
+  storage.count(block) + @direction.applied(total_at(@long, block))
+}
+
+// Says if only the counts have changed, apart from the bytes of any blocks that a loss has freed.
+pub spec fn Direction.is_all_that_changed(self, was: Storage, now: Storage) -> Bool {
+  now.keeps_blocks_of(was) and (self is :loss or now.frees_nothing_of(was))
+}
+
+pub fn Batch.new(direction: Direction) -> Batch { Batch { direction, long: [] } }
+
+pub inline fn Batch.add(edit self, edit storage: Storage, run: Run) {
+  proved require run.value == 1
+  claim @direction == old @direction and @direction.is_all_that_changed(old storage, storage)
+  claim every block: Int {
+    @count(storage, block)
+      == (old self).count(old storage, block) + @direction.applied(Int(run.has(block)))
+  }
+
+  if run.end - run.start <= longest_short_range {
+    storage.adjust(Run { ..run, value: @direction.step() })
+  } else {
+    @long.push(run)
+  }
+}
+
+pub fn Batch.finish(self, edit storage: Storage) {
+  claim @direction.is_all_that_changed(old storage, storage)
+  claim every block: Int { storage.count(block) == @count(old storage, block) }
+
+  if @long.size <= 1 { return adjust_each(edit storage, @long, @direction) }
+
+  net = net_changes(@long)
+  prove every run in net { run.value > 0 } by {
+    totals_of_ordered(net, run.start)
+    totals_of_positive(@long, run.start)
+  }
+
+  adjust_each(edit storage, net, @direction)
+}
+
+inline fn adjust_each(edit storage: Storage, runs: [Run], direction: Direction) {
+  proved require every run in runs { run.value > 0 }
+  claim direction.is_all_that_changed(old storage, storage)
+  claim every block: Int {
+    storage.count(block) == (old storage).count(block) + direction.applied(total_at(runs, block))
+  }
+
+  for done, run in runs {
+    invariant direction.is_all_that_changed(old storage, storage)
+    invariant every block: Int {
+      storage.count(block)
+        == (old storage).count(block) + direction.applied(total_at(runs[..done], block))
+    }
+
+    storage.adjust(if direction is :gain { run } else { Run { ..run, value: -run.value } })
+  }
+}
+
+// Counts all of these runs' blocks, as one batch.
+pub fn adjust_all(edit storage: Storage, runs: [Run], direction: Direction) {
+  proved require every run in runs { run.value == 1 }
+  claim direction.is_all_that_changed(old storage, storage)
+  claim every block: Int {
+    storage.count(block) == (old storage).count(block) + direction.applied(total_at(runs, block))
+  }
+
+  var batch = Batch.new(direction)
+  for done, run in runs {
+    invariant batch.direction == direction and direction.is_all_that_changed(old storage, storage)
+    invariant every block: Int {
+      batch.count(storage, block)
+        == (old storage).count(block) + direction.applied(total_at(runs[..done], block))
+    }
+
+    storage.space.prefetch_after(runs, done)
+    batch.add(edit storage, run)
+  }
+
+  batch.finish(edit storage)
+}
