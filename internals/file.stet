@@ -1,16 +1,34 @@
 // One file's size and blocks, and how its bytes are read and written.
 
+part proofs/file
+
 import ./batch { Batch, Direction, adjust_all }
 import ./file_map { Extent, FileMap, block_limit }
 import ./history { History, all_blocks, blocks_in }
+import ./parts { Offset, Part, address_of, fits_device, is_part_of, parts }
+import ./references { are_references, references }
 import ./runs { Run, net_changes }
 import ./space { Space }
-import ./storage { Storage }
+import ./storage { Storage, block_of, used_is_on_device }
 import ./transfer { Transfer, page_size }
 
 // A file has no blocks past its size, and the rest of its last block is zeros. So it can grow
 // without writing anything.
 pub type File { map: FileMap, pub readonly size: Size = 0 }
+  claim @map.is_valid()
+
+// The number of the file's blocks that are stored in one of the volume's.
+pub spec fn File.references(self, target: Int) -> Int { references(@map, target) }
+
+// Says if the counts include all of the file's references.
+pub spec fn File.is_stored_in(self, storage: Storage) -> Bool {
+  every target: Int { @references(target) <= storage.count(target) }
+}
+
+// One of the file's bytes. A hole's address is -1, which reads as zero.
+pub spec fn File.byte(self, storage: Storage, offset: Int) -> u8 {
+  storage.device.byte(address_of(@map, storage.block_size, offset))
+}
 
 pub data NoSpace {}
 
@@ -148,13 +166,37 @@ fn File.each_part(self, block_size: Int, start: Int, end: Int, visit: fn(Int, In
 
 // Fills the buffer with the bytes at an offset.
 pub fn File.read(self, storage: Storage, offset: Size, edit buffer: [u8]) {
-  var transfer = Transfer.new()
-  @each_part(storage.block_size, offset, offset + buffer.size, (start, end, address) => {
-    at = address else return buffer[start - offset..end - offset].fill(0)
-    storage.device.read(at, at + end - start, edit transfer, edit buffer, start - offset)
-  })
+  proved require @is_stored_in(storage) and offset + buffer.size <= 1 << 56
+  claim buffer.size == old buffer.size
+    and every at in 0..buffer.size { buffer[at] == @byte(storage, offset + at) }
 
-  storage.device.finish_read(edit transfer, edit buffer)
+  proof is_on_device(self, storage)
+  device = storage.device
+  end = offset + buffer.size
+  var transfer = Transfer.new()
+  for part in parts(@map, storage.block_size, offset, end) {
+    invariant _rest.is_within(@map, storage.block_size, offset, end)
+      and buffer.size == old buffer.size
+    invariant device.is_reading(transfer, _rest.from - offset)
+    invariant every at in 0.._rest.from - offset {
+      device.once_read(transfer, buffer, at) == @byte(storage, offset + at)
+    }
+
+    if part.address is some(address) {
+      prove address_of(@map, storage.block_size, part.end - 1) == part.at(part.end - 1)
+      device.read(
+        address,
+        address + part.end - part.start,
+        edit transfer,
+        edit buffer,
+        part.start - offset,
+      )
+    } else {
+      device.read_zeros(transfer, edit buffer, part.start - offset, part.end - offset)
+    }
+  }
+
+  device.finish_read(edit transfer, edit buffer)
 }
 
 pub fn File.write(edit self, edit storage: Storage, offset: Size, bytes: [u8]) fails NoSpace {
