@@ -122,7 +122,10 @@ pub fn Volume.clone_range(
   if length == 0 { return }
 
   original = @files.get(source) else panic("the source has a size")
-  extents = original.moved_extents(@storage.block_size, source_offset, length, target_offset)
+  block_size = @storage.block_size
+  start = source_offset / block_size
+  extents =
+    original.moved_extents(start, start + length.ceil_div(block_size), target_offset / block_size)
   edit file = @files.get(target) else panic("the target has a size")
   file.share(edit @storage, extents, target_offset + length)
 }

@@ -3,13 +3,18 @@
 part proofs/file
 
 import ./batch { Batch, Direction, adjust_all }
-import ./file_map { Extent, FileMap, block_limit }
+import ./file_map { Extent, FileMap, are_in_order, block_limit, is_among }
 import ./history { History, all_blocks, blocks_in }
-import ./parts { Offset, Part, address_of, fits_device, is_part_of, parts }
-import ./references { are_references, references }
-import ./runs { Run, net_changes }
+import ./parts {
+  Offset, Part, address_in, address_of, fits_device, is_part_of, moving_by_blocks, parts,
+}
+import ./references {
+  are_references, passing_extent, pointers, points_to, references, references_in, references_over,
+  references_under, replacing, same_outside, same_references,
+}
+import ./runs { Run, covers, net_changes, total_at, totals_of_ordered, totals_of_positive }
 import ./space { Space }
-import ./storage { Storage, block_of, used_is_on_device }
+import ./storage { Positive, Storage, block_of, bytes_of_blocks, used_is_on_device }
 import ./transfer { Transfer, page_size }
 
 // A file has no blocks past its size, and the rest of its last block is zeros. So it can grow
@@ -30,39 +35,104 @@ pub spec fn File.byte(self, storage: Storage, offset: Int) -> u8 {
   storage.device.byte(address_of(@map, storage.block_size, offset))
 }
 
+pub spec fn File.is_zero_past_end(self, storage: Storage) -> Bool {
+  every offset: Offset { offset < @size or @byte(storage, offset) == 0 }
+}
+
+// The number of references that a block has from other files.
+pub spec fn File.others(self, storage: Storage, target: Int) -> Int {
+  storage.count(target) - @references(target)
+}
+
+// Says if a change to a file has left alone other files' references, and their blocks' bytes.
+pub spec fn File.spares_others(self, storage: Storage, was: File, before: Storage) -> Bool {
+  storage.is_like(before)
+    and (every target: Int { @others(storage, target) == was.others(before, target) })
+    and every address: Int {
+      was.others(before, block_of(address, before.block_size)) <= 0
+        or storage.device.byte(address) == before.device.byte(address)
+    }
+}
+
 pub data NoSpace {}
 
 // A range of a file's blocks.
 data Span { start: Int, end: Int }
 
-pub fn File.new() -> File { File { map: FileMap.new() } }
+pub fn File.new() -> File {
+  claim result.size == 0 and every target: Int { result.references(target) == 0 }
+  claim every storage: Storage, offset: Offset { result.byte(storage, offset) == 0 }
+
+  file = File { map: FileMap.new() }
+  proof passing_extent(file.map, 0, Extent { start: 0, end: block_limit, location: none })
+  file
+}
 
 // Says if two files have the same size and blocks.
 pub fn File.matches(self, other: File) -> Bool { @size == other.size and @map.matches(other.map) }
 
 // Returns a file that points to the same blocks.
 pub fn File.clone(edit self, edit storage: Storage) -> File {
-  if edit @map is :tree(tree) {
-    tree.history.note_clone(tree.shifts)
-    if tree.history.baseline is some(baseline) and tree.history.changed.is_empty() {
-      storage.share(baseline.footprint)
-      return self
-    }
+  claim identical(result, self) and @matches(old self) and @has_blocks_of(old self)
+  claim every target: Int {
+    storage.count(target) == (old storage).count(target) + @references(target)
   }
 
-  @adjust_counts(edit storage, :gain)
+  claim storage.keeps_blocks_of(old storage) and storage.frees_nothing_of(old storage)
+
+  if edit @map is :tree(tree) { tree.history.note_clone(tree.shifts) }
+  proof same_blocks(@map, old @map)
+  if @map is :tree(tree)
+      and tree.history.baseline is some(baseline)
+      and tree.history.changed.is_empty() {
+    proof same_blocks(@map, baseline.map)
+    storage.share(baseline.footprint)
+  } else {
+    @adjust_counts(edit storage, :gain)
+  }
+
   self
 }
 
+pub spec fn File.has_blocks_of(self, other: File) -> Bool {
+  @size == other.size
+    and (every block in 0..block_limit { @map.at(block) == other.map.at(block) })
+    and every target: Int { @references(target) == other.references(target) }
+}
+
 pub fn File.delete(take self, edit storage: Storage) {
-  if @map is :tree(tree) and @release_by_baseline(edit storage, tree.history) { return }
-  @adjust_counts(edit storage, :loss)
+  claim every target: Int { storage.count(target) == @others(old storage, target) }
+  claim storage.keeps_blocks_of(old storage)
+
+  if not @release_by_baseline(edit storage) { @adjust_counts(edit storage, :loss) }
 }
 
 // Gives up all of the file's blocks, or returns false if its baseline is no help with that.
-fn File.release_by_baseline(self, edit storage: Storage, history: History) -> Bool {
-  baseline = history.baseline else return false
-  changed = net_changes(history.changed)
+inline fn File.release_by_baseline(self, edit storage: Storage) -> Bool {
+  claim every target: Int {
+    storage.count(target)
+      == (old storage).count(target) - if result { @references(target) } else { 0 }
+  }
+
+  claim storage.keeps_blocks_of(old storage)
+
+  :tree(tree) = @map else return false
+  baseline = tree.history.baseline else return false
+  changed = net_changes(tree.history.changed)
+  prove every block in 0..block_limit {
+    covers(changed, block) or @map.at(block) == baseline.map.at(block)
+  } by {
+    totals_of_positive(tree.history.changed, block)
+    totals_of_ordered(changed, block)
+  }
+
+  prove every target: Int {
+    @references(target) - references_over(@map, target, changed)
+      == references(baseline.map, target) - references_over(baseline.map, target, changed)
+  } by {
+    same_outside(@map, baseline.map, target, changed, block_limit)
+  }
+
   dropped = net_changes(blocks_in(baseline.map, changed))
   if not storage.release_if_shared(baseline.footprint, dropped) { return false }
 
@@ -71,9 +141,18 @@ fn File.release_by_baseline(self, edit storage: Storage, history: History) -> Bo
 }
 
 inline fn File.adjust_counts(self, edit storage: Storage, direction: Direction) {
+  claim every target: Int {
+    storage.count(target) == (old storage).count(target) + direction.applied(@references(target))
+  }
+
+  claim direction.is_all_that_changed(old storage, storage)
+
   match @map {
-    :row(length, start) => if length > 0 {
-      storage.adjust(Run { start, end: start + length, value: direction.step() })
+    :row(length, start) => {
+      proof references_of_row(length, start)
+      if length > 0 {
+        storage.adjust(Run { start, end: start + length, value: direction.step() })
+      }
     }
     :tree(_) => adjust_all(edit storage, all_blocks(@map), direction)
   }
@@ -91,50 +170,156 @@ pub inline fn File.each_shared(self, space: Space, visit: fn(Int, Int)) {
   }
 }
 
-// Returns the extents that hold a range of bytes, moved to where a clone at `target_offset` would
-// have them. Both offsets have to be at the start of a block.
-pub fn File.moved_extents(
-  self,
-  block_size: Int,
-  offset: Size,
-  length: Size,
-  target_offset: Size,
-) -> List<Extent> {
-  shift = (target_offset - offset) / block_size
-  var extents = List<Extent>()
-  @map.each_extent(offset / block_size, (offset + length).ceil_div(block_size), extent => {
-    extents.push(Extent { ..extent, start: extent.start + shift, end: extent.end + shift })
-  })
+// Returns the extents from block `start` to `end`, moved to where a clone at `target` has them.
+pub fn File.moved_extents(self, start: Size, end: Size, target: Size) -> List<Extent> {
+  require start <= end and target + end - start <= block_limit
+  claim @has_moved(result, start, end, target)
 
-  extents
+  var moved = List<Extent>()
+  for extent in @map.extents(start, end) {
+    invariant _rest.is_within(@map, start, end) and @has_moved(moved, start, _rest.from, target)
+    invariant every earlier in moved { earlier.end <= target + _rest.from - start }
+
+    spec before = moved
+    moved.push(Extent {
+      ..extent,
+      start: extent.start - start + target,
+      end: extent.end - start + target,
+    })
+
+    proof among_one_more(before, moved[moved.size - 1])
+  }
+
+  moved
+}
+
+pub spec fn File.has_moved(self, moved: [Extent], start: Int, end: Int, target: Int) -> Bool {
+  are_in_order(moved)
+    and (every block: Int {
+      is_among(moved, block) == (target <= block < target + end - start)
+    })
+    and every extent in moved {
+      every block in extent.start..extent.end {
+        extent.at(block) == @map.at(block - target + start)
+      }
+    }
 }
 
 // Points the file at blocks that are already in use, and grows it to at least `end` bytes.
 pub fn File.share(edit self, edit storage: Storage, extents: [Extent], end: Size) {
+  proved require @is_stored_in(storage) and are_in_order(extents)
+  claim @size == max(old @size, end) and @has_bytes_of(storage, old self, old storage, extents)
+  claim @spares_others(storage, old self, old storage) and storage.keeps_blocks_of(old storage)
+
   // The gains come first, so a block that has a loss as well is never freed.
   var gains = Batch.new(:gain)
-  for extent in extents { add_extent(edit gains, edit storage, extent) }
+  for done, extent in extents {
+    invariant gains.direction == :gain and Direction.gain.is_all_that_changed(old storage, storage)
+    invariant every target: Int {
+      gains.count(storage, target)
+        == (old storage).count(target) + pointers(extents[..done], target)
+    }
+
+    add_extent(edit gains, edit storage, extent)
+  }
+
   gains.finish(edit storage)
   @replace(edit storage, extents)
   @size = max(@size, end)
 }
 
+// Says if this is an earlier file, with the bytes that some extents held in place of its own.
+pub spec fn File.has_bytes_of(
+  self,
+  storage: Storage,
+  was: File,
+  before: Storage,
+  extents: [Extent],
+) -> Bool {
+  every offset: Offset {
+    block = block_of(offset, before.block_size)
+    (is_among(extents, block) or @byte(storage, offset) == was.byte(before, offset))
+      and every extent in extents {
+        if extent.start <= block < extent.end {
+          @byte(storage, offset) == byte_in(extent, before, offset)
+        }
+      }
+  }
+}
+
+spec fn byte_in(extent: Extent, storage: Storage, offset: Int) -> u8 {
+  storage.device.byte(
+    address_in(extent.at(block_of(offset, storage.block_size)), offset, storage.block_size)
+  )
+}
+
 // Points the file at blocks that have been counted, and gives up those that it had there.
 fn File.replace(edit self, edit storage: Storage, extents: [Extent]) {
+  proved require are_in_order(extents)
+    and every target: Int { @others(storage, target) >= pointers(extents, target) }
+  claim @size == old @size and @map.has_replaced(old @map, extents)
+  claim storage.keeps_blocks_of(old storage)
+    and @has_bytes_of(storage, old self, old storage, extents)
+  claim every target: Int {
+    @others(storage, target) == (old self).others(old storage, target) - pointers(extents, target)
+      and storage.count(target) <= (old storage).count(target)
+  }
+
+  release_under(@map, edit storage, extents)
+  @map.replace(extents)
+  prove every target: Int {
+    @references(target)
+      == (old self).references(target)
+        - references_under(old @map, target, extents)
+        + pointers(extents, target)
+  } by {
+    replacing(old @map, @map, target, extents)
+  }
+
+  proof is_on_device(self, storage)
+}
+
+inline fn release_under(map: FileMap, edit storage: Storage, extents: [Extent]) {
+  proved require map.is_valid()
+  claim storage.keeps_blocks_of(old storage)
+  claim every target: Int {
+    storage.count(target) == (old storage).count(target) - references_under(map, target, extents)
+  }
+
   var losses = Batch.new(:loss)
-  for extent in extents {
-    for replaced in @map.extents(extent.start, extent.end) {
+  for done, extent in extents {
+    invariant losses.direction == :loss and storage.keeps_blocks_of(old storage)
+    invariant every target: Int {
+      losses.count(storage, target)
+        == (old storage).count(target) - references_under(map, target, extents[..done])
+    }
+
+    for replaced in map.extents(extent.start, extent.end) {
+      invariant _rest.is_within(map, extent.start, extent.end)
+      invariant losses.direction == :loss and storage.keeps_blocks_of(old storage)
+      invariant every target: Int {
+        losses.count(storage, target) + references_in(map, target, extent.start, _rest.from)
+          == (old storage).count(target) - references_under(map, target, extents[..done])
+      }
+
+      proof passing_extent(map, extent.start, replaced)
       add_extent(edit losses, edit storage, replaced)
     }
   }
 
-  @map.replace(extents)
   losses.finish(edit storage)
 }
 
 inline fn add_extent(edit batch: Batch, edit storage: Storage, extent: Extent) {
-  blocks = extent.blocks() else return
-  batch.add(edit storage, blocks)
+  claim batch.direction == old batch.direction
+    and batch.direction.is_all_that_changed(old storage, storage)
+  claim every target: Int {
+    batch.count(storage, target)
+      == (old batch).count(old storage, target)
+        + batch.direction.applied(Int(points_to(extent, target)))
+  }
+
+  if extent.blocks() is some(blocks) { batch.add(edit storage, blocks) }
 }
 
 // Visits the extents from block `start` to `end`, cut wherever the count of their blocks changes,

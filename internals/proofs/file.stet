@@ -38,3 +38,37 @@ proof fn is_on_device(file: File, storage: Storage) {
     used_is_on_device(storage, address_of(file.map, storage.block_size, offset))
   }
 }
+
+proof fn same_blocks(a: FileMap, b: FileMap) {
+  require every block in 0..block_limit { a.at(block) == b.at(block) }
+  claim every target: Int { references(a, target) == references(b, target) }
+
+  prove every target: Int { references(a, target) == references(b, target) } by {
+    same_references(a, b, target, 0, block_limit)
+  }
+}
+
+proof fn references_of_row(length: u32, location: file_map.Location) {
+  spec row = FileMap.row(length, location)
+
+  require row.is_valid()
+
+  claim every target: Int {
+    references(row, target) == Int(location <= target < location + length)
+  }
+
+  if length > 0 {
+    passing_extent(row, 0, Extent { start: 0, end: length, location })
+  }
+
+  passing_extent(row, 0, Extent { start: length, end: block_limit, location: none })
+}
+
+proof fn among_one_more(extents: [Extent], last: Extent) {
+  claim every block: Int {
+    is_among(extents + [last], block)
+      == (is_among(extents, block) or last.start <= block < last.end)
+  }
+
+  prove (extents + [last])[extents.size] == last
+}
