@@ -1,6 +1,6 @@
 // One file's size and blocks, and how its bytes are read and written.
 
-part proofs/file
+part spans, proofs/file
 
 import ./batch { Batch, Direction, adjust_all }
 import ./file_map { Extent, FileMap, are_in_order, block_limit, is_among }
@@ -12,7 +12,9 @@ import ./references {
   are_references, passing_extent, pointers, points_to, references, references_in, references_over,
   references_under, replacing, same_outside, same_references,
 }
-import ./runs { Run, covers, net_changes, total_at, totals_of_ordered, totals_of_positive }
+import ./runs {
+  Run, add_run, are_ordered, covers, net_changes, total_at, totals_of_ordered, totals_of_positive,
+}
 import ./space { Space }
 import ./storage { Positive, Storage, block_of, bytes_of_blocks, used_is_on_device }
 import ./transfer { Transfer, page_size }
@@ -55,9 +57,6 @@ pub spec fn File.spares_others(self, storage: Storage, was: File, before: Storag
 }
 
 pub data NoSpace {}
-
-// A range of a file's blocks.
-data Span { start: Int, end: Int }
 
 pub fn File.new() -> File {
   claim result.size == 0 and every target: Int { result.references(target) == 0 }
@@ -456,7 +455,7 @@ fn File.zero_rest_of_block(edit self, edit storage: Storage, offset: Size) {
 
 // Gives the file new blocks for these spans, before the bytes from `start` to `end` are written.
 // The caller has to overwrite all of those, since a new block may only be filled in around them.
-fn File.prepare_write(edit self, edit storage: Storage, spans: [Span], start: Int, end: Int) {
+fn File.prepare_write(edit self, edit storage: Storage, spans: [Run], start: Int, end: Int) {
   if spans.is_empty() { return }
 
   block_size = storage.block_size
@@ -478,55 +477,8 @@ fn File.prepare_write(edit self, edit storage: Storage, spans: [Span], start: In
   @replace(edit storage, extents)
 }
 
-// Returns the blocks that a write replaces with new ones. Those are the holes and shared blocks
-// that it covers, and if there's room, the other shared blocks of each unit where it covers one.
-fn File.spans_to_replace(self, storage: Storage, start: Int, end: Int) -> List<Span> {
-  written = Span { start: start / storage.block_size, end: end.ceil_div(storage.block_size) }
-  var needed = List<Span>(), shared: Span? = none
-  @each_counted(storage.space, written.start, written.end, (extent, count) => {
-    if count != 1 { add_span(edit needed, extent.start, extent.end) }
-    if count > 1 {
-      shared = Span { start: shared?.start else extent.start, end: extent.end }
-    }
-  })
-
-  units = round_outward(shared else return needed, storage.copy_blocks)
-  var rounded = List<Span>()
-  @add_shared(edit rounded, storage.space, units.start, written.start)
-  for span in needed { add_span(edit rounded, span.start, span.end) }
-  @add_shared(edit rounded, storage.space, written.end, min(units.end, block_limit))
-
-  if total_blocks(rounded) <= storage.space.free_blocks() { rounded } else { needed }
-}
-
-// Returns the fewest whole units that cover a span.
-fn round_outward(span: Span, unit: Int) -> Span {
-  require 0 <= span.start, 0 <= span.end, unit > 0
-  claim result.start % unit == 0 and result.end % unit == 0
-  claim 0 <= span.start - result.start < unit and 0 <= result.end - span.end < unit
-
-  Span { start: span.start / unit * unit, end: span.end.round_up(unit) }
-}
-
-fn File.add_shared(self, edit spans: List<Span>, space: Space, start: Int, end: Int) {
-  @each_counted(space, start, end, (extent, count) => {
-    if count > 1 { add_span(edit spans, extent.start, extent.end) }
-  })
-}
-
-// Adds a span to the end of a list, and joins it to the last one if they meet.
-fn add_span(edit spans: List<Span>, start: Int, end: Int) {
-  if edit spans.last() is some(last) and last.end == start {
-    last.end = end
-  } else {
-    spans.push(Span { start, end })
-  }
-}
-
-fn total_blocks(spans: [Span]) -> Int { spans.sum(span => span.end - span.start) }
-
 // Finds new blocks for each span, right after the file's previous block if they fit there.
-fn File.allocate(self, edit storage: Storage, spans: [Span]) -> List<Extent> {
+fn File.allocate(self, edit storage: Storage, spans: [Run]) -> List<Extent> {
   var extents = List<Extent>()
   for span in spans {
     previous = if span.start > 0 { @map.location_of(span.start - 1) } else { none }

@@ -118,6 +118,11 @@ pub inline fn add_run(edit runs: List<Run>, added: Run) {
   proved require are_ordered(runs)
   proved require every run in runs { run.end <= added.start }
   claim are_ordered(runs) and every run in runs { run.end <= added.end }
+  claim every run in runs { run.start >= ((old runs).first()?.start else added.start) }
+  claim every block: Int {
+    covers(runs, block) == (covers(old runs, block) or added.has(block))
+  }
+
   claim every run in runs {
     run.value == added.value or any was in old runs { was.value == run.value }
   }
@@ -132,4 +137,10 @@ pub inline fn add_run(edit runs: List<Run>, added: Run) {
   } else {
     runs.push(added)
   }
+
+  prove every block: Int {
+    if added.has(block) { runs[runs.size - 1].has(block) }
+  }
+
+  prove every i, run in old runs { runs[i].start == run.start and runs[i].end >= run.end }
 }

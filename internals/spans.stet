@@ -1,0 +1,179 @@
+// Chooses the blocks that a write replaces with new ones.
+
+part of file
+
+// A range of a file's blocks.
+data Span { start: Int, end: Int }
+
+// The number of references to one of the file's blocks. A hole's is 0.
+pub spec fn File.owners(self, storage: Storage, block: Int) -> Int {
+  if 0 <= block < block_limit { storage.count(@map.at(block)) } else { 0 }
+}
+
+// Returns the blocks that a write replaces with new ones. Those are the holes and shared blocks
+// that it covers, and if there's room, the other shared blocks of each unit where it covers one.
+fn File.spans_to_replace(self, storage: Storage, start: Offset, end: Offset) -> List<Run> {
+  spec written = (end - 1) / storage.block_size + 1 - start / storage.block_size
+
+  proved require start < end <= blocks_in_largest(storage.block_size) * storage.block_size
+  claim @are_spans_for(storage, result, start, end)
+  claim blocks_among(result) <= max(storage.space.free_blocks(), written)
+
+  block_size = storage.block_size
+  (first, last) = (start / block_size, end.ceil_div(block_size))
+  limit = blocks_in_largest(block_size)
+  prove first < last <= limit and last == (end - 1) / block_size + 1
+  prove every offset in start..end { first <= block_of(offset, block_size) < last } by {
+    bytes_of_blocks(block_size, first, last)
+  }
+
+  var needed = List<Run>()
+  shared = @add_spans(edit needed, storage, first, last, with_holes: true)
+  proof blocks_within(needed, first, last)
+  units = round_outward(shared else return needed, storage.copy_blocks)
+  if units.start >= first and units.end <= last { return needed }
+
+  var rounded = List<Run>()
+  _ = @add_spans(edit rounded, storage, min(units.start, first), first, with_holes: false)
+  add_all(edit rounded, needed, first, last)
+  _ = @add_spans(edit rounded, storage, last, units.end.clamp(last, limit), with_holes: false)
+
+  if total_blocks(rounded) <= storage.space.free_blocks() { rounded } else { needed }
+}
+
+inline fn blocks_in_largest(block_size: Positive) -> Size {
+  claim 1 << 56 <= result * block_size < (1 << 56) + block_size
+
+  Size.largest().ceil_div(block_size)
+}
+
+// Says if some spans have no block with a single owner, and have every other that a write covers.
+spec fn File.are_spans_for(self, storage: Storage, spans: [Run], start: Int, end: Int) -> Bool {
+  are_ordered(spans)
+    and (every span in spans { span.end <= blocks_in_largest(storage.block_size) })
+    and (every block: Int { not covers(spans, block) or @owners(storage, block) != 1 })
+    and every offset in start..end {
+      block = block_of(offset, storage.block_size)
+      covers(spans, block) or @owners(storage, block) == 1
+    }
+}
+
+// Returns the fewest whole units that cover a span.
+fn round_outward(span: Span, unit: Int) -> Span {
+  require 0 <= span.start, 0 <= span.end, unit > 0
+  claim result.start % unit == 0 and result.end % unit == 0
+  claim 0 <= span.start - result.start < unit and 0 <= result.end - span.end < unit
+
+  Span { start: span.start / unit * unit, end: span.end.round_up(unit) }
+}
+
+// Adds the shared blocks from `start` to `end` to some spans, and perhaps the holes. Returns the
+// range from the first of those shared blocks to the last.
+fn File.add_spans(
+  self,
+  edit spans: List<Run>,
+  storage: Storage,
+  start: Size,
+  end: Size,
+  with_holes: Bool,
+) -> Span? {
+  proved require start <= end and are_within(spans, 0, start)
+  claim are_within(spans, if (old spans).is_empty() { start } else { 0 }, end)
+  claim @has_added(storage, spans, old spans, start, end, with_holes)
+  claim if result is some(span) { start <= span.start < span.end <= end }
+
+  var shared: Span? = none
+  for extent in @map.extents(start, end) {
+    invariant _rest.is_within(@map, start, end)
+    invariant are_within(spans, if (old spans).is_empty() { start } else { 0 }, _rest.from)
+    invariant @has_added(storage, spans, old spans, start, _rest.from, with_holes)
+    invariant if shared is some(span) { start <= span.start < span.end <= _rest.from }
+
+    var from = extent.start
+    while from < extent.end {
+      invariant extent.start <= from <= extent.end
+      invariant are_within(spans, if (old spans).is_empty() { start } else { 0 }, from)
+      invariant @has_added(storage, spans, old spans, start, from, with_holes)
+      invariant if shared is some(span) { start <= span.start < span.end <= from }
+      decreases extent.end - from
+
+      run = counted_run(storage.space, extent, from)
+      if run.value > 1 {
+        shared = Span { start: shared?.start else from, end: run.end }
+      }
+
+      if run.value > 1 or (run.value != 1 and with_holes) {
+        add_run(edit spans, Run { ..run, value: 1 })
+      }
+
+      from = run.end
+    }
+  }
+
+  shared
+}
+
+spec fn are_within(spans: [Run], start: Int, end: Int) -> Bool {
+  are_ordered(spans) and every span in spans { start <= span.start and span.end <= end }
+}
+
+spec fn File.has_added(
+  self,
+  storage: Storage,
+  spans: [Run],
+  before: [Run],
+  start: Int,
+  end: Int,
+  with_holes: Bool,
+) -> Bool {
+  every block: Int {
+    owners = @owners(storage, block)
+    covers(spans, block)
+      == (covers(before, block)
+        or (start <= block < end and (owners > 1 or (owners != 1 and with_holes))))
+  }
+}
+
+// Returns the blocks of an extent from `start` that have the same count, with that as their value.
+inline fn counted_run(space: Space, extent: Extent, start: Size) -> Run {
+  require extent.start <= start < extent.end
+  claim result.start == start and result.end <= extent.end
+  claim every block in start..result.end { space.count(extent.at(block)) == result.value }
+
+  location = extent.location else return Run { start, end: extent.end, value: 0 }
+  shift = location - extent.start
+  run = space.run_from(start + shift, extent.end + shift)
+  Run { start, end: run.end - shift, value: run.value }
+}
+
+inline fn add_all(edit spans: List<Run>, later: [Run], _start: Size, _end: Size) {
+  proved require _start <= _end and are_within(spans, 0, _start) and are_within(later, _start, _end)
+  claim are_within(spans, 0, _end)
+  claim every block: Int {
+    covers(spans, block) == (covers(old spans, block) or covers(later, block))
+  }
+
+  for done, span in later {
+    invariant are_within(spans, 0, if done == 0 { _start } else { later[done - 1].end })
+    invariant every block: Int {
+      covers(spans, block) == (covers(old spans, block) or covers(later[..done], block))
+    }
+
+    add_run(edit spans, span)
+  }
+}
+
+spec fn blocks_among(spans: [Run]) -> Int { spans.sum(span => span.end - span.start) }
+
+fn total_blocks(spans: [Run]) -> Int {
+  claim result == blocks_among(spans)
+
+  spans.sum(span => span.end - span.start)
+}
+
+proof fn blocks_within(spans: [Run], start: Int, end: Int) {
+  require start <= end and are_within(spans, start, end)
+  claim blocks_among(spans) <= end - start
+
+  if spans.last() is some(last) { blocks_within(spans[..spans.size - 1], start, last.start) }
+}
