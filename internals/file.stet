@@ -1,12 +1,13 @@
 // One file's size and blocks, and how its bytes are read and written.
 
-part spans, proofs/file
+part spans, writing, proofs/file
 
 import ./batch { Batch, Direction, adjust_all }
 import ./file_map { Extent, FileMap, are_in_order, block_limit, is_among }
 import ./history { History, all_blocks, blocks_in }
 import ./parts {
-  Offset, Part, address_in, address_of, fits_device, is_part_of, moving_by_blocks, parts,
+  Address, Offset, addresses_differ, part_in, Part, address_in, address_of, fits_device, is_part_of,
+  moving_by_blocks, parts,
 }
 import ./references {
   are_references, passing_extent, pointers, points_to, references, references_in, references_over,
@@ -336,18 +337,6 @@ pub fn File.each_counted(self, space: Space, start: Int, end: Int, visit: fn(Ext
   })
 }
 
-// Visits the parts of a range of bytes that are in each extent. `visit` gets a part's start and end
-// in the file, and its address on the device, or none in a hole.
-fn File.each_part(self, block_size: Int, start: Int, end: Int, visit: fn(Int, Int, Int?)) {
-  if start >= end { return }
-
-  @map.each_extent(start / block_size, end.ceil_div(block_size), extent => {
-    from = max(start, extent.start * block_size)
-    address = extent.location.map(location => (location - extent.start) * block_size + from)
-    visit(from, min(end, extent.end * block_size), address)
-  })
-}
-
 // Fills the buffer with the bytes at an offset.
 pub fn File.read(self, storage: Storage, offset: Size, edit buffer: [u8]) {
   proved require @is_stored_in(storage) and offset + buffer.size <= 1 << 56
@@ -381,21 +370,6 @@ pub fn File.read(self, storage: Storage, offset: Size, edit buffer: [u8]) {
   }
 
   device.finish_read(edit transfer, edit buffer)
-}
-
-pub fn File.write(edit self, edit storage: Storage, offset: Size, bytes: [u8]) fails NoSpace {
-  if bytes.is_empty() { return }
-
-  spans = @spans_to_replace(storage, offset, offset + bytes.size)
-  if total_blocks(spans) > storage.space.free_blocks() { fail NoSpace {} }
-
-  @prepare_write(edit storage, spans, offset, offset + bytes.size)
-  @each_part(storage.block_size, offset, offset + bytes.size, (start, end, address) => {
-    at = address else panic("every block that is written has just been made private")
-    storage.write(at, bytes[start - offset..end - offset])
-  })
-
-  @size = max(@size, offset + bytes.size)
 }
 
 pub fn File.resize(edit self, edit storage: Storage, size: Size) fails NoSpace {
@@ -447,62 +421,8 @@ fn File.zero_rest_of_block(edit self, edit storage: Storage, offset: Size) {
   if end == offset or @map.location_of(offset / storage.block_size) is none { return }
 
   @prepare_write(edit storage, @spans_to_replace(storage, offset, end), offset, end)
-  @each_part(storage.block_size, offset, end, (_, _, address) => {
-    at = address else panic("the block has just been made private")
-    storage.clear(at, at + end - offset)
-  })
-}
-
-// Gives the file new blocks for these spans, before the bytes from `start` to `end` are written.
-// The caller has to overwrite all of those, since a new block may only be filled in around them.
-fn File.prepare_write(edit self, edit storage: Storage, spans: [Run], start: Int, end: Int) {
-  if spans.is_empty() { return }
-
-  block_size = storage.block_size
-
-  // The device copies a whole page more cheaply than part of one, so only whole ones are left out.
-  step = min(block_size, page_size)
-  (skip_from, skip_to) = (start.round_up(step), end / step * step)
-  extents = @allocate(edit storage, spans)
-  for extent in extents {
-    (from, to) = (extent.start * block_size, extent.end * block_size)
-    if skip_from < skip_to {
-      @copy_to(edit storage, extent, from, min(to, skip_from))
-      @copy_to(edit storage, extent, max(from, skip_to), to)
-    } else {
-      @copy_to(edit storage, extent, from, to)
-    }
+  for part in parts(@map, storage.block_size, offset, end) {
+    address = part.address else panic("the block has just been made private")
+    storage.clear(address, address + part.end - part.start)
   }
-
-  @replace(edit storage, extents)
-}
-
-// Finds new blocks for each span, right after the file's previous block if they fit there.
-fn File.allocate(self, edit storage: Storage, spans: [Run]) -> List<Extent> {
-  var extents = List<Extent>()
-  for span in spans {
-    previous = if span.start > 0 { @map.location_of(span.start - 1) } else { none }
-    var start = span.start
-    while start < span.end {
-      run = storage.allocate(span.end - start, goal: previous.map(block => Size(block + 1)))
-      end = start + run.end - run.start
-      extents.push(Extent { start, end, location: run.start })
-      start = end
-    }
-  }
-
-  extents
-}
-
-// Copies the file's bytes from `start` to `end` into the new extent that's about to hold them.
-fn File.copy_to(self, edit storage: Storage, extent: Extent, start: Int, end: Int) {
-  location = extent.location else panic("a new extent isn't a hole")
-  shift = (location - extent.start) * storage.block_size
-  @each_part(storage.block_size, start, end, (from, to, address) => {
-    if address is some(at) {
-      storage.copy_bytes(at, from + shift, to - from)
-    } else {
-      storage.clear(from + shift, to + shift)
-    }
-  })
 }

@@ -18,6 +18,7 @@ fn File.spans_to_replace(self, storage: Storage, start: Offset, end: Offset) -> 
   proved require start < end <= blocks_in_largest(storage.block_size) * storage.block_size
   claim @are_spans_for(storage, result, start, end)
   claim blocks_among(result) <= max(storage.space.free_blocks(), written)
+  claim if @is_private(storage, start, end) { result.is_empty() }
 
   block_size = storage.block_size
   (first, last) = (start / block_size, end.ceil_div(block_size))
@@ -30,6 +31,13 @@ fn File.spans_to_replace(self, storage: Storage, start: Offset, end: Offset) -> 
   var needed = List<Run>()
   shared = @add_spans(edit needed, storage, first, last, with_holes: true)
   proof blocks_within(needed, first, last)
+  prove if @is_private(storage, start, end) {
+    every block in first..last { @owners(storage, block) == 1 }
+  } by {
+    every_block_is_written(self, storage, start, end)
+  }
+
+  prove if needed.first() is some(span) { covers(needed, span.start) }
   units = round_outward(shared else return needed, storage.copy_blocks)
   if units.start >= first and units.end <= last { return needed }
 
@@ -80,21 +88,28 @@ fn File.add_spans(
   proved require start <= end and are_within(spans, 0, start)
   claim are_within(spans, if (old spans).is_empty() { start } else { 0 }, end)
   claim @has_added(storage, spans, old spans, start, end, with_holes)
-  claim if result is some(span) { start <= span.start < span.end <= end }
+  claim if result is some(span) {
+    start <= span.start < span.end <= end and @owners(storage, span.start) > 1
+  }
 
   var shared: Span? = none
   for extent in @map.extents(start, end) {
     invariant _rest.is_within(@map, start, end)
     invariant are_within(spans, if (old spans).is_empty() { start } else { 0 }, _rest.from)
     invariant @has_added(storage, spans, old spans, start, _rest.from, with_holes)
-    invariant if shared is some(span) { start <= span.start < span.end <= _rest.from }
+    invariant if shared is some(span) {
+      start <= span.start < span.end <= _rest.from and @owners(storage, span.start) > 1
+    }
 
     var from = extent.start
     while from < extent.end {
       invariant extent.start <= from <= extent.end
       invariant are_within(spans, if (old spans).is_empty() { start } else { 0 }, from)
       invariant @has_added(storage, spans, old spans, start, from, with_holes)
-      invariant if shared is some(span) { start <= span.start < span.end <= from }
+      invariant if shared is some(span) {
+        start <= span.start < span.end <= from and @owners(storage, span.start) > 1
+      }
+
       decreases extent.end - from
 
       run = counted_run(storage.space, extent, from)
@@ -176,4 +191,18 @@ proof fn blocks_within(spans: [Run], start: Int, end: Int) {
   claim blocks_among(spans) <= end - start
 
   if spans.last() is some(last) { blocks_within(spans[..spans.size - 1], start, last.start) }
+}
+
+proof fn every_block_is_written(file: File, storage: Storage, start: Offset, end: Offset) {
+  spec size = storage.block_size
+
+  require start < end and file.is_private(storage, start, end)
+
+  claim every block in start / size..(end - 1) / size + 1 { file.owners(storage, block) == 1 }
+
+  prove every block in start / size..(end - 1) / size + 1 { file.owners(storage, block) == 1 } by {
+    bytes_of_blocks(size, block, block + 1)
+    prove start <= max(start, block * size) < end
+      and block_of(max(start, block * size), size) == block
+  }
 }

@@ -72,3 +72,121 @@ proof fn among_one_more(extents: [Extent], last: Extent) {
 
   prove (extents + [last])[extents.size] == last
 }
+
+proof fn part_is_on_device(file: File, storage: Storage, part: Part) {
+  require file.is_stored_in(storage) and is_part_of(file.map, storage.block_size, part)
+  claim part.at(part.end) <= storage.device.size()
+
+  is_on_device(file, storage)
+  prove address_of(file.map, storage.block_size, part.end - 1) == part.at(part.end - 1)
+}
+
+// Writing to a private part changes no other byte, of this file or any other.
+proof fn overwriting(file: File, before: Storage, after: Storage, part: Part) {
+  require file.is_stored_in(before) and file.is_private(before, part.start, part.end)
+  require is_part_of(file.map, before.block_size, part) and after.has_space_of(before)
+  require after.device.differs_only_in(before.device, part.at(part.start), part.at(part.end))
+  claim file.spares_others(after, file, before)
+  claim every at: Offset {
+    file.byte(after, at)
+      == if part.start <= at < part.end {
+        after.device.byte(part.at(at))
+      } else {
+        file.byte(before, at)
+      }
+  }
+
+  prove every address in part.at(part.start)..part.at(part.end) {
+    file.others(before, block_of(address, before.block_size)) <= 0
+  } by {
+    offset = address - part.at(part.start) + part.start
+    only_address(file, before, offset, offset)
+  }
+
+  prove every at: Offset {
+    part.start <= at < part.end or file.byte(after, at) == file.byte(before, at)
+  } by {
+    address = address_of(file.map, before.block_size, at)
+    if part.at(part.start) <= address < part.at(part.end) {
+      only_address(file, before, address - part.at(part.start) + part.start, at)
+    }
+  }
+}
+
+// Nothing else is stored where a private byte is.
+proof fn only_address(file: File, storage: Storage, offset: Offset, other: Offset) {
+  spec address = address_of(file.map, storage.block_size, offset)
+
+  require file.is_stored_in(storage)
+    and file.owners(storage, block_of(offset, storage.block_size)) == 1
+
+  claim file.others(storage, block_of(address, storage.block_size)) <= 0
+  claim other == offset or address_of(file.map, storage.block_size, other) != address
+
+  (block, other_block) = (block_of(offset, storage.block_size), block_of(other, storage.block_size))
+  are_references(file.map, block, block)
+  if 0 <= other_block < block_limit { are_references(file.map, block, other_block) }
+  if block == other_block {
+    addresses_differ(file.map.at(block), offset, other, storage.block_size)
+  }
+}
+
+proof fn one_more_copy(
+  file: File,
+  extents: [Extent],
+  last: Extent,
+  now: Storage,
+  then: Storage,
+  first: Storage,
+  start: Int,
+  end: Int,
+) {
+  require file.is_stored_in(first) and file.are_new_copies(extents, then, first, start, end)
+  require file.are_new_copies([last], now, then, start, end)
+  claim file.are_new_copies(extents + [last], now, first, start, end)
+
+  is_on_device(file, first)
+  prove every target: Int {
+    pointers(extents + [last], target) == pointers(extents, target) + pointers([last], target)
+  }
+
+  prove every at: Offset { file.byte(then, at) == file.byte(first, at) }
+  prove file.is_new_copy(last, now, first, start, end)
+  prove every extent in extents { file.is_new_copy(extent, now, first, start, end) } by {
+    copy_stays(file, extent, now, then, first, start, end)
+  }
+}
+
+proof fn copy_stays(
+  file: File,
+  extent: Extent,
+  now: Storage,
+  then: Storage,
+  first: Storage,
+  start: Int,
+  end: Int,
+) {
+  require file.is_new_copy(extent, then, first, start, end)
+    and now.is_like(then)
+    and then.is_like(first)
+  require every target: Int {
+    then.count(target) == 0 or now.count(target) == then.count(target)
+  }
+
+  require every address: Int {
+    not then.is_used(address) or now.device.byte(address) == then.device.byte(address)
+  }
+
+  claim file.is_new_copy(extent, now, first, start, end)
+
+  prove every at: Offset {
+    if extent.start <= block_of(at, first.block_size) < extent.end {
+      byte_in(extent, now, at) == byte_in(extent, then, at)
+    }
+  } by {
+    used_is_on_device(
+      then,
+      address_in(extent.at(block_of(at, first.block_size)), at, first.block_size),
+    )
+  }
+}
