@@ -373,6 +373,9 @@ pub fn File.read(self, storage: Storage, offset: Size, edit buffer: [u8]) {
 }
 
 pub fn File.resize(edit self, edit storage: Storage, size: Size) fails NoSpace {
+  proved require @is_stored_in(storage) and @is_zero_past_end(storage)
+  claim @spares_others(storage, old self, old storage)
+  claim if succeeds { @is_cut(storage, old self, old storage, size) }
   claim if fails {
     identical(self, old self) and identical(storage, old storage)
   }
@@ -384,14 +387,28 @@ pub fn File.resize(edit self, edit storage: Storage, size: Size) fails NoSpace {
 
     // The blocks past the new end go first, since zeroing the last one may need one of them.
     @drop_blocks(edit storage, size.ceil_div(storage.block_size))
+    prove size.round_up(storage.block_size)
+      == size.ceil_div(storage.block_size) * storage.block_size
     @zero_rest_of_block(edit storage, size)
   }
 
+  spec cut = self
   @size = size
+  prove every at: Offset { @byte(storage, at) == cut.byte(storage, at) }
+}
+
+// Says if a file has an earlier one's bytes up to an offset, and then zeros.
+pub spec fn File.is_cut(self, storage: Storage, was: File, before: Storage, end: Int) -> Bool {
+  every at: Offset {
+    @byte(storage, at) == if at < end { was.byte(before, at) } else { 0 }
+  }
 }
 
 // A cut inside a block needs that block to itself, or else a free one, once the rest are dropped.
 fn File.has_room_to_cut(self, storage: Storage, size: Size) -> Bool {
+  require size < @size
+  claim result or storage.space.free_blocks() == 0
+
   if storage.space.free_blocks() != 0 or size % storage.block_size == 0 { return true }
 
   last = size / storage.block_size
@@ -410,19 +427,52 @@ fn File.has_room_to_cut(self, storage: Storage, size: Size) -> Bool {
 }
 
 // Gives up the blocks from `start` on.
-fn File.drop_blocks(edit self, edit storage: Storage, start: Int) {
+fn File.drop_blocks(edit self, edit storage: Storage, start: Size) {
+  proved require @is_stored_in(storage)
+  claim @spares_others(storage, old self, old storage)
+  claim @is_cut(storage, old self, old storage, start * storage.block_size)
+
+  proof bytes_of_blocks(storage.block_size, 0, start)
   if start < block_limit {
-    @replace(edit storage, [Extent { start, end: block_limit, location: none }])
+    hole = [Extent { start, end: block_limit, location: none }]
+    @replace(edit storage, hole)
+    prove every block: Int {
+      is_among(hole, block) == (hole[0].start <= block < block_limit)
+    }
   }
 }
 
 fn File.zero_rest_of_block(edit self, edit storage: Storage, offset: Size) {
-  end = offset.round_up(storage.block_size)
-  if end == offset or @map.location_of(offset / storage.block_size) is none { return }
+  spec block_end = offset.round_up((old storage).block_size)
 
-  @prepare_write(edit storage, @spans_to_replace(storage, offset, end), offset, end)
-  for part in parts(@map, storage.block_size, offset, end) {
-    address = part.address else panic("the block has just been made private")
-    storage.clear(address, address + part.end - part.start)
+  proved require @is_stored_in(storage) and offset < 1 << 56
+  claim @spares_others(storage, old self, old storage)
+  claim every at: Offset {
+    @byte(storage, at)
+      == if offset <= at < block_end { 0 } else { (old self).byte(old storage, at) }
   }
+
+  block_size = storage.block_size
+  (block, end) = (offset / block_size, offset.round_up(block_size))
+  if end == offset { return }
+
+  prove block * block_size <= offset and end == (block + 1) * block_size
+  proof bytes_of_blocks(block_size, block, block + 1)
+  if @map.location_of(block) is none { return }
+
+  prove block < blocks_in_largest(block_size) and end <= blocks_in_largest(block_size) * block_size
+  @prepare_write(edit storage, @spans_to_replace(storage, offset, end), offset, end)
+  proof is_on_device(self, storage)
+  part = part_in(
+    Extent { start: block, end: block + 1, location: @map.location_of(block) },
+    block_size,
+    offset,
+    end,
+  )
+  prove is_part_of(@map, block_size, part)
+
+  spec before = storage
+  proof part_is_on_device(self, storage, part)
+  storage.clear(private_address(part), private_address(part) + end - offset)
+  proof overwriting(self, before, storage, part)
 }
