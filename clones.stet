@@ -5,8 +5,11 @@
 
 pub module
 
-import ./internals/file { File, NoSpace }
-import ./internals/file_table { FileTable }
+part proofs/clones
+
+import ./internals/file { File, NoSpace, is_kept, is_spared, same_bytes, sharing_blocks }
+import ./internals/file_table { FileTable, includes_both, totals_with }
+import ./internals/parts { Offset }
 import ./internals/storage { Storage }
 
 pub type Positive = storage.Positive
@@ -40,6 +43,10 @@ pub data Range { offset: Int, length: Int }
 pub data Extent { offset: Int, length: Int, first_block: Int, owners: Int }
 
 pub type Volume { storage: Storage, files: FileTable }
+  // Each block's count is the number of the files' blocks that are stored in it, and each file is
+  // zeros past its end.
+  claim is_sound(@files, @storage)
+
   // A deleted file's id never names a file again, whatever is called later.
   claim every method {
     every deleted: FileId {
@@ -48,6 +55,16 @@ pub type Volume { storage: Storage, files: FileTable }
       }
     }
   }
+
+// One of a file's bytes, as `read` returns it.
+spec fn Volume.byte(self, id: FileId, offset: Int) -> u8 { byte_of(@files, @storage, id, offset) }
+
+// Says if every file but one has the size and bytes that it had, and none has come or gone.
+spec fn Volume.changes_only(self, was: Volume, id: FileId) -> Bool {
+  every other: FileId {
+    other == id or reads_the_same(was.files, was.storage, @files, @storage, other)
+  }
+}
 
 // Makes an empty volume. It takes memory for its blocks only as they come into use.
 //
@@ -71,6 +88,7 @@ pub fn Volume.used_blocks(self) -> Int { @storage.space.block_count - @free_bloc
 // Makes an empty file.
 pub fn Volume.create(edit self) -> FileId {
   claim not (old @files).has(result) and @files.get(result)?.size == 0
+  claim @changes_only(old self, result)
 
   @files.add(File.new())
 }
@@ -86,10 +104,22 @@ pub fn Volume.clone(edit self, id: FileId) -> FileId fails Refusal {
   }
 
   claim if fails { identical(self, old self) }
-  tested claim identical(@storage.device, old @storage.device)
+  claim identical(@storage.device, old @storage.device)
+    and @free_blocks() == (old self).free_blocks()
+  claim if succeeds {
+    @changes_only(old self, result)
+      and every offset: Offset { @byte(result, offset) == (old self).byte(id, offset) }
+  }
 
   edit file = @files.get(id) else fail :no_such_file
-  @files.add(file.clone(edit @storage))
+  spec original = file
+  clone = file.clone(edit @storage)
+  proof {
+    totals_with(old @files, @files, id)
+    same_bytes(clone, original)
+  }
+
+  @files.add(clone)
 }
 
 // Makes `length` bytes of the target share the source's blocks, in place of what they held, and
@@ -109,11 +139,23 @@ pub fn Volume.clone_range(
   claim if fails { identical(self, old self) }
 
   // The device only changes by discarding the blocks that the target was the last to point to.
-  tested claim @free_blocks() > (old self).free_blocks()
-    or identical(@storage.device, old @storage.device)
+  claim @storage.keeps_blocks_of(old @storage)
+  claim @free_blocks() > (old self).free_blocks() or identical(@storage.device, old @storage.device)
   claim if succeeds and length > 0 {
     @files.get(target)?.size
       == (old @files).get(target).map(file => max(file.size, target_offset + length))
+  }
+
+  claim @changes_only(old self, target)
+  claim if succeeds {
+    every at: Offset {
+      @byte(target, at)
+        == if target_offset <= at < target_offset + length {
+          (old self).byte(source, at - target_offset + source_offset)
+        } else {
+          (old self).byte(target, at)
+        }
+    }
   }
 
   from = Position { offset: source_offset, file_size: @size(source) }
@@ -121,13 +163,44 @@ pub fn Volume.clone_range(
   if range_refusal(from, to, length, @storage.block_size) is some(refusal) { fail refusal }
   if length == 0 { return }
 
-  original = @files.get(source) else panic("the source has a size")
   block_size = @storage.block_size
-  start = source_offset / block_size
-  extents =
-    original.moved_extents(start, start + length.ceil_div(block_size), target_offset / block_size)
+  (start, first) = (source_offset / block_size, target_offset / block_size)
+  end = start + length.ceil_div(block_size)
+  prove start * block_size == source_offset and first * block_size == target_offset
+  prove (first + end - start) * block_size == target_offset + length.round_up(block_size)
+  proof {
+    is_stored(@files, @storage, source)
+    is_stored(@files, @storage, target)
+  }
+
+  original = @files.get(source) else panic("the source has a size")
+  spec source_file = original
+  extents = original.moved_extents(start, end, first)
   edit file = @files.get(target) else panic("the target has a size")
+  spec target_file = file
   file.share(edit @storage, extents, target_offset + length)
+
+  proof sharing_blocks(
+    source_file,
+    target_file,
+    file,
+    old @storage,
+    @storage,
+    extents,
+    start,
+    end,
+    first,
+  )
+  prove every at: Offset {
+    file.byte(@storage, at)
+      == if target_offset <= at < target_offset + length {
+        source_file.byte(old @storage, at - target_offset + source_offset)
+      } else {
+        target_file.byte(old @storage, at)
+      }
+  }
+
+  proof changing_one(old @files, old @storage, @files, @storage, target)
 }
 
 data Position { offset: Size, file_size: Size }
@@ -164,8 +237,11 @@ pub fn Volume.delete(edit self, id: FileId) fails Refusal {
     @files.has_expired(id) and not @files.has(id)
   }
 
+  claim @changes_only(old self, id)
+
   file = @files.remove(id) else fail :no_such_file
   file.delete(edit @storage)
+  proof recounting(old @storage, @files, @storage)
 }
 
 pub fn Volume.size(self, id: FileId) -> Size fails Refusal {
@@ -174,6 +250,12 @@ pub fn Volume.size(self, id: FileId) -> Size fails Refusal {
 
 // Returns `length` bytes from an offset, or fewer if the file ends first.
 pub fn Volume.read(self, id: FileId, offset: Size, length: Size) -> List<u8> fails Refusal {
+  claim fails == not @files.has(id)
+  claim if succeeds {
+    result.size == max(min(length, @size(id) - offset), 0)
+      and every at, byte in result { byte == @byte(id, offset + at) }
+  }
+
   var bytes = List.filled(bytes_available(@size(id), offset, length), u8(0))
   _ = @read_into(id, offset, edit bytes)
   bytes
@@ -181,6 +263,14 @@ pub fn Volume.read(self, id: FileId, offset: Size, length: Size) -> List<u8> fai
 
 // Reads into the start of a buffer until it's full or the file ends. Returns the number of bytes.
 pub fn Volume.read_into(self, id: FileId, offset: Size, edit buffer: [u8]) -> Size fails Refusal {
+  claim fails == not @files.has(id) and buffer.size == old buffer.size
+  claim if succeeds {
+    result == max(min(buffer.size, @size(id) - offset), 0) and every at, byte in buffer {
+      byte == if at < result { @byte(id, offset + at) } else { (old buffer)[at] }
+    }
+  }
+
+  proof is_stored(@files, @storage, id)
   file = @files.get(id) else fail :no_such_file
   length = bytes_available(file.size, offset, buffer.size)
   file.read(@storage, offset, edit buffer[..length])
@@ -206,10 +296,40 @@ pub fn Volume.write(edit self, id: FileId, offset: Size, bytes: [u8]) fails Refu
     @files.get(id)?.size == (old @files).get(id).map(file => max(file.size, offset + bytes.size))
   }
 
+  // Writing to one clone never changes another.
+  claim @changes_only(old self, id)
+  claim if succeeds {
+    every at: Offset {
+      @byte(id, at)
+        == if offset <= at < offset + bytes.size {
+          bytes[at - offset]
+        } else {
+          (old self).byte(id, at)
+        }
+    }
+  }
+
+  // A block with a single owner stays in place, and each block that's written has one afterward.
+  claim if (old @files).get(id) is some(was) and @files.get(id) is some(now) {
+    now.keeps_in_place(was, old @storage)
+      and (fails or now.is_private(@storage, offset, offset + bytes.size))
+  }
+
+  // It only runs out of room if it needs a new block, and covers more blocks than are free.
+  claim if fails :full {
+    @files.get(id) is some(file)
+      and not file.is_private(@storage, offset, offset + bytes.size)
+      and @free_blocks() <= (offset + bytes.size - 1) / @block_size() - offset / @block_size()
+  }
+
+  claim if (old @files).has(id) and offset + bytes.size <= 1 << 56 { succeeds or fails :full }
+
+  proof is_stored(@files, @storage, id)
   edit file = @files.get(id) else fail :no_such_file
   if offset + bytes.size > Size.largest() { fail :file_too_large }
 
   file.write(edit @storage, offset, bytes) catch NoSpace(_) { fail :full }
+  proof changing_one(old @files, old @storage, @files, @storage, id)
 }
 
 // Cuts a file short, or extends it with zeros that take no space.
@@ -227,8 +347,17 @@ pub fn Volume.resize(edit self, id: FileId, size: Size) fails Refusal {
     other == id or identical(@files.get(other), (old @files).get(other))
   }
 
+  claim @changes_only(old self, id)
+  claim if succeeds {
+    every at: Offset {
+      @byte(id, at) == if at < size { (old self).byte(id, at) } else { 0 }
+    }
+  }
+
+  proof is_stored(@files, @storage, id)
   edit file = @files.get(id) else fail :no_such_file
   file.resize(edit @storage, size) catch NoSpace(_) { fail :full }
+  proof changing_one(old @files, old @storage, @files, @storage, id)
 }
 
 // Lists the runs that have more than one owner, in order. Two that meet never have equal counts.
@@ -268,7 +397,7 @@ pub fn Volume.extents(self, id: FileId) -> List<Extent> fails Refusal {
   file = @files.get(id) else fail :no_such_file
   block_size = @storage.block_size
   var extents = List<Extent>()
-  file.each_counted(@storage.space, 0, file.size.ceil_div(block_size), (extent, owners) => {
+  file.each_counted(@storage.space, file.size.ceil_div(block_size), (extent, owners) => {
     first_block = extent.location else return
     offset = extent.start * block_size
     length = min(extent.end * block_size, file.size) - offset

@@ -3,7 +3,7 @@
 part spans, writing, proofs/file
 
 import ./batch { Batch, Direction, adjust_all }
-import ./file_map { Extent, FileMap, are_in_order, block_limit, is_among }
+import ./file_map { Extent, FileMap, Location, are_in_order, block_limit, is_among }
 import ./history { History, all_blocks, blocks_in }
 import ./parts {
   Address, Offset, addresses_differ, part_in, Part, address_in, address_of, fits_device, is_part_of,
@@ -322,19 +322,23 @@ inline fn add_extent(edit batch: Batch, edit storage: Storage, extent: Extent) {
   if extent.blocks() is some(blocks) { batch.add(edit storage, blocks) }
 }
 
-// Visits the extents from block `start` to `end`, cut wherever the count of their blocks changes,
-// along with that count. A hole's is 0.
-pub fn File.each_counted(self, space: Space, start: Int, end: Int, visit: fn(Extent, Int)) {
-  @map.each_extent(start, end, extent => {
-    location = extent.location else return visit(extent, 0)
-    shift = location - extent.start
-    space.each_run(location, extent.end + shift, run => {
-      visit(
-        Extent { start: run.start - shift, end: run.end - shift, location: run.start },
-        run.value,
-      )
-    })
-  })
+// Visits the extents before block `end`, cut wherever the count of their blocks changes, along with
+// that count. A hole's is 0.
+pub inline fn File.each_counted(self, space: Space, end: Size, visit: fn(Extent, Int)) {
+  for extent in @map.extents(0, end) {
+    var from = extent.start
+    while from < extent.end {
+      run = counted_run(space, extent, from)
+      location: Location? = if extent.location is some(first) {
+        first + from - extent.start
+      } else {
+        none
+      }
+
+      visit(Extent { start: from, end: run.end, location }, run.value)
+      from = run.end
+    }
+  }
 }
 
 // Fills the buffer with the bytes at an offset.

@@ -136,13 +136,11 @@ pub Extents is Iterator {
   }
 }
 
-pub inline fn FileMap.each_extent(self, start: Size, end: Size, visit: fn(Extent)) {
-  for extent in @extents(start, end) { visit(extent) }
-}
-
 // Returns the volume's blocks that each extent points to, in the file's order. A run's value is
 // where it starts in the file.
 pub fn FileMap.stored_runs(self) -> List<Run> {
+  proved require @is_valid()
+
   var runs = List<Run>()
   for extent in @extents(0, block_limit) {
     if extent.blocks() is some(blocks) { runs.push(Run { ..blocks, value: extent.start }) }

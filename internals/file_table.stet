@@ -49,7 +49,64 @@ pub spec fn FileTable.remembers(self, earlier: FileTable) -> Bool {
   }
 }
 
-pub fn FileTable.new() -> FileTable { FileTable { slots: [], vacant: [] } }
+spec fn Slot.references(self, block: Int) -> Int {
+  if @file is some(file) { file.references(block) } else { 0 }
+}
+
+// The number of all the files' blocks that are stored in one of the volume's.
+pub spec fn FileTable.references(self, block: Int) -> Int {
+  @slots.sum(slot => slot.references(block))
+}
+
+pub spec fn FileTable.references_of(self, id: FileId, block: Int) -> Int {
+  if @get(id) is some(file) { file.references(block) } else { 0 }
+}
+
+pub spec fn FileTable.differs_only_in(self, was: FileTable, id: FileId) -> Bool {
+  was.has(id)
+    and @has(id)
+    and identical(@slots, was.slots.with_item_at(id.slot(), @slots[id.slot()]))
+}
+
+pub proof fn includes_both(table: FileTable, a: FileId, b: FileId) {
+  claim every block: Int {
+    table.references(block)
+      >= table.references_of(a, block) + if a == b { 0 } else { table.references_of(b, block) }
+  }
+
+  prove a == b or a.slot() != b.slot() or a.generation() != b.generation()
+  prove every block: Int {
+    table.references(block)
+      >= table.references_of(a, block) + if a == b { 0 } else { table.references_of(b, block) }
+  } by {
+    includes_slots(table.slots, a.slot(), b.slot(), block)
+  }
+}
+
+proof fn includes_slots(slots: [Slot], a: Int, b: Int, block: Int) {
+  claim slots.sum(slot => slot.references(block))
+    >= (if 0 <= a < slots.size { slots[a].references(block) } else { 0 })
+      + if 0 <= b < slots.size and a != b { slots[b].references(block) } else { 0 }
+
+  if slots.size > 0 { includes_slots(slots[..slots.size - 1], a, b, block) }
+}
+
+pub proof fn totals_with(was: FileTable, now: FileTable, id: FileId) {
+  require now.differs_only_in(was, id)
+  claim every block: Int {
+    now.references(block) - now.references_of(id, block)
+      == was.references(block) - was.references_of(id, block)
+  }
+
+  claim every other: FileId { other == id or identical(now.get(other), was.get(other)) }
+}
+
+pub fn FileTable.new() -> FileTable {
+  claim every block: Int { result.references(block) == 0 }
+  claim every id: FileId { not result.has(id) }
+
+  FileTable { slots: [], vacant: [] }
+}
 
 pub fn FileTable.has(self, id: FileId) -> Bool { @get(id) is not none }
 
@@ -64,6 +121,10 @@ pub inline fn FileTable.get(self, id: FileId) -> edit File? {
 pub inline fn FileTable.add(edit self, take file: File) -> FileId {
   claim not (old self).has(result) and not (old self).has_expired(result)
   claim identical(@get(result), some(old file))
+  claim every block: Int {
+    @references(block) == (old self).references(block) + file.references(block)
+  }
+
   claim every other: FileId {
     other == result or identical(@get(other), (old self).get(other))
   }
@@ -81,6 +142,10 @@ pub inline fn FileTable.add(edit self, take file: File) -> FileId {
 
 pub inline fn FileTable.remove(edit self, id: FileId) -> File? {
   claim identical(result, (old self).get(id))
+  claim every block: Int {
+    @references(block) == (old self).references(block) - (old self).references_of(id, block)
+  }
+
   claim if result is none { identical(self, old self) } else { @has_expired(id) }
   claim every other: FileId { other == id or identical(@get(other), (old self).get(other)) }
   claim @remembers(old self)

@@ -48,7 +48,7 @@ proof fn same_blocks(a: FileMap, b: FileMap) {
   }
 }
 
-proof fn references_of_row(length: u32, location: file_map.Location) {
+proof fn references_of_row(length: u32, location: Location) {
   spec row = FileMap.row(length, location)
 
   require row.is_valid()
@@ -188,5 +188,67 @@ proof fn copy_stays(
       then,
       address_in(extent.at(block_of(at, first.block_size)), at, first.block_size),
     )
+  }
+}
+
+// A file is among the others that a change to another file spares.
+pub proof fn is_spared(file: File, was: File, now: File, before: Storage, after: Storage) {
+  require now.spares_others(after, was, before)
+  require every target: Int { file.references(target) <= was.others(before, target) }
+  claim every offset: Offset { file.byte(after, offset) == file.byte(before, offset) }
+
+  is_on_device(file, before)
+}
+
+pub proof fn is_kept(file: File, before: Storage, after: Storage) {
+  require after.keeps_blocks_of(before) and file.is_stored_in(after)
+  claim every offset: Offset { file.byte(after, offset) == file.byte(before, offset) }
+
+  is_on_device(file, after)
+}
+
+pub proof fn same_bytes(a: File, b: File) {
+  require a.has_blocks_of(b)
+  claim every storage: Storage, offset: Offset {
+    a.byte(storage, offset) == b.byte(storage, offset)
+  }
+}
+
+// Sharing the extents of some whole blocks gives a file those blocks' bytes.
+pub proof fn sharing_blocks(
+  source: File,
+  was: File,
+  now: File,
+  before: Storage,
+  after: Storage,
+  extents: [Extent],
+  start: Size,
+  end: Size,
+  target: Size,
+) {
+  spec size = before.block_size
+
+  require source.has_moved(extents, start, end, target)
+    and now.has_bytes_of(after, was, before, extents)
+    and start <= end
+
+  claim every at: Offset {
+    now.byte(after, at)
+      == if target * size <= at < (target + end - start) * size {
+        source.byte(before, at + start * size - target * size)
+      } else {
+        was.byte(before, at)
+      }
+  }
+
+  bytes_of_blocks(size, target, target + end - start)
+  prove every at: Offset {
+    if target * size <= at < (target + end - start) * size {
+      now.byte(after, at) == source.byte(before, at + start * size - target * size)
+    }
+  } by {
+    block = block_of(at, size)
+    prove is_among(extents, block)
+    moving_by_blocks(source.map.at(block - target + start), at, start - target, size)
   }
 }
