@@ -10,6 +10,7 @@ part proofs/clones
 import ./internals/file { File, NoSpace, is_kept, is_spared, same_bytes, sharing_blocks }
 import ./internals/file_table { FileTable, includes_both, totals_with }
 import ./internals/parts { Offset }
+import ./internals/space { free_blocks_have_no_references }
 import ./internals/storage { Storage }
 
 pub type Positive = storage.Positive
@@ -75,12 +76,22 @@ pub fn Volume.new(
   block_size: Positive = 4096,
   copy_blocks: Positive = 32,
 ) -> Volume fails Refusal {
+  claim fails == (block_count * block_size > 1 << 48)
+
   empty = Storage.new(block_count, block_size, copy_blocks) else fail :volume_too_large
   Volume { storage: empty, files: FileTable.new() }
 }
 
 pub fn Volume.block_size(self) -> Int { @storage.block_size }
-pub fn Volume.free_blocks(self) -> Int { @storage.space.free_blocks() }
+
+pub fn Volume.free_blocks(self) -> Int {
+  // No block is lost: each one that no file points to is free.
+  claim result
+    == range_list(0, @storage.space.block_count).count(block => @files.references(block) == 0)
+
+  proof free_blocks_have_no_references(@storage.space)
+  @storage.space.free_blocks()
+}
 
 // A shared block counts once.
 pub fn Volume.used_blocks(self) -> Int { @storage.space.block_count - @free_blocks() }
@@ -141,6 +152,18 @@ pub fn Volume.clone_range(
   // The device only changes by discarding the blocks that the target was the last to point to.
   claim @storage.keeps_blocks_of(old @storage)
   claim @free_blocks() > (old self).free_blocks() or identical(@storage.device, old @storage.device)
+  claim if (old @files).get(source) is some(from) and (old @files).get(target) is some(to) {
+    fails
+      == (range_refusal(
+        Position { offset: source_offset, file_size: from.size },
+        Position { offset: target_offset, file_size: to.size },
+        length,
+        @storage.block_size,
+      ) is not none)
+  } else {
+    fails :no_such_file
+  }
+
   claim if succeeds and length > 0 {
     @files.get(target)?.size
       == (old @files).get(target).map(file => max(file.size, target_offset + length))
@@ -362,16 +385,46 @@ pub fn Volume.resize(edit self, id: FileId, size: Size) fails Refusal {
 
 // Lists the runs that have more than one owner, in order. Two that meet never have equal counts.
 pub fn Volume.shared_runs(self) -> List<SharedRun> {
-  var runs = List<SharedRun>()
-  @storage.space.each_run(0, @storage.space.block_count, run => if run.value > 1 {
-    runs.push(SharedRun {
-      first_block: run.start,
-      block_count: run.end - run.start,
-      owners: run.value,
-    })
-  })
+  claim @lists_shared_runs(result, @storage.space.block_count)
+
+  space = @storage.space
+  var runs = List<SharedRun>(), from: Size = 0
+  while from < space.block_count {
+    invariant from <= space.block_count and @lists_shared_runs(runs, from)
+    decreases space.block_count - from
+
+    run = space.run_from(from, space.block_count)
+    if run.value > 1 {
+      runs.push(SharedRun {
+        first_block: run.start,
+        block_count: run.end - run.start,
+        owners: run.value,
+      })
+
+      prove runs[runs.size - 1].end() == run.end
+    }
+
+    from = run.end
+  }
 
   runs
+}
+
+spec fn SharedRun.end(self) -> Int { @first_block + @block_count }
+
+// Says if these are all the shared runs before a block, in order. Each has the number of references
+// that the files really make to its blocks, and the block after it has a different number.
+spec fn Volume.lists_shared_runs(self, runs: [SharedRun], end: Int) -> Bool {
+  (every run in runs {
+    0 <= run.first_block < run.end() <= end
+      and run.owners > 1
+      and (every block in run.first_block..run.end() { @files.references(block) == run.owners })
+      and @files.references(run.end()) != run.owners
+  })
+    and (every i in 1..runs.size { runs[i - 1].end() <= runs[i].first_block })
+    and every block in 0..end {
+      @files.references(block) <= 1 or any run in runs { run.first_block <= block < run.end() }
+    }
 }
 
 // Lists the ranges of a file that are in shared blocks, in order. No two of them meet.
