@@ -5,6 +5,9 @@
 
 pub module
 
+// This covers the internal modules too, so every index, sum and range in them has to be proved.
+must only panic explicitly
+
 part proofs/clones
 
 import ./internals/file { File, NoSpace, is_kept, is_spared, same_bytes, sharing_blocks }
@@ -431,18 +434,12 @@ spec fn Volume.lists_shared_runs(self, runs: [SharedRun], end: Int) -> Bool {
 pub fn Volume.shared_ranges(self, id: FileId) -> List<Range> fails Refusal {
   file = @files.get(id) else fail :no_such_file
   block_size = @storage.block_size
-  var ranges = List<Range>()
-  file.each_shared(@storage.space, (start, end) => {
-    offset = start * block_size
-    length = min(end * block_size, file.size) - offset
-    if edit ranges.last() is some(last) and last.offset + last.length == offset {
-      last.length += length
-    } else {
-      ranges.push(Range { offset, length })
-    }
+  blocks = file.size.ceil_div(block_size)
+  file.shared_spans(@storage.space, blocks).map(span => {
+    prove span.start * block_size <= span.end * block_size <= blocks * block_size
+    offset = span.start * block_size
+    Range { offset, length: min(span.end * block_size, file.size) - offset }
   })
-
-  ranges
 }
 
 // Lists where a file's bytes are stored, in order. Holes are left out.

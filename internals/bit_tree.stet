@@ -1,7 +1,5 @@
 // An ordered set of numbers from 0 up, as a tree with 64 branches at each node.
 
-must only panic explicitly
-
 import ./bits { bit, bits_through, ends, last_bit, masks }
 
 // The first level has a bit for each number. Each level above has a bit for each word of the one

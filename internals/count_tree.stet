@@ -9,7 +9,7 @@ part proofs/count_tree
 import ./bit_tree { BitTree }
 import ./bits { bits_through, ends, last_bit, masks }
 import ./footprint { Footprint, Part, block_bound, last_slot, totals_before, totals_within }
-import ./leaf { Leaf, Sign, either_negative, leaf_blocks }
+import ./leaf { Leaf, Sign, either_negative, leaf_blocks, signed }
 import ./runs { Run, total_at }
 
 // The tally is everything that has been added to the tree, which the leaves are proved to show.
@@ -285,6 +285,8 @@ inline fn CountTree.occupy(edit self, index: Size) {
 }
 
 fn CountTree.occupy_empty(edit self, index: Size) {
+  claim index < @leaves.size
+
   proved require @shows_tally() and @starts_in(index) == 0 and index <= 1 << 50
   claim @has_occupied(old self, index)
 
@@ -348,7 +350,7 @@ pub simd fn CountTree.add_footprint(edit self, footprint: Footprint, sign: Sign)
 
     prove every index in done..part.index + 1 { ready.shows_leaf(index) }
     if previous + 1 < part.index and amounts[0] != 0 {
-      signs = either_negative(signs, @add_between(previous, part.index, sign * amounts[0]))
+      signs = either_negative(signs, @add_between(previous, part.index, signed(sign, amounts[0])))
     }
 
     prove every index in done..part.index {

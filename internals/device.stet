@@ -4,8 +4,6 @@
 // the same frame, and the two are separated when either is written. So the blocks that a write
 // copies for the sake of rounding cost almost no time or memory.
 
-must only panic explicitly
-
 part proofs/device
 
 import ./frames { Frame, Frames, Within, moves_decide_reads }

@@ -3,7 +3,7 @@
 part spans, writing, proofs/file
 
 import ./batch { Batch, Direction, adjust_all }
-import ./file_map { Extent, FileMap, Location, are_in_order, block_limit, is_among }
+import ./file_map { Extent, FileMap, Location, are_in_order, block_limit, end_in_file, is_among }
 import ./history { History, all_blocks, blocks_in }
 import ./parts {
   Address, Offset, addresses_differ, part_in, Part, address_in, address_of, fits_device, is_part_of,
@@ -14,7 +14,8 @@ import ./references {
   references_under, replacing, same_outside, same_references,
 }
 import ./runs {
-  Run, add_run, are_ordered, covers, net_changes, total_at, totals_of_ordered, totals_of_positive,
+  Run, add_run, are_ordered, covers, minus, net_changes, total_at, totals_of_ordered,
+  totals_of_positive,
 }
 import ./space { Space }
 import ./storage { Positive, Storage, block_of, bytes_of_blocks, used_is_on_device }
@@ -158,16 +159,31 @@ inline fn File.adjust_counts(self, edit storage: Storage, direction: Direction) 
   }
 }
 
-// Visits the ranges of the file's blocks that are shared, in order. They may meet.
-pub inline fn File.each_shared(self, space: Space, visit: fn(Int, Int)) {
-  stored = @map.stored_runs()
+// Returns the ranges of the file's blocks before `end` that are shared, in order. No two meet.
+pub fn File.shared_spans(self, space: Space, end: Size) -> List<Run> {
+  claim every span in result { span.end <= end }
+
+  stored = @map.stored_runs(end)
+  var spans = List<Run>()
   for at, blocks in stored {
+    invariant are_within(spans, 0, if at == 0 { 0 } else { end_in_file(stored[at - 1]) })
+
     space.prefetch_after(stored, at)
     shift = blocks.value - blocks.start
-    space.each_run(blocks.start, blocks.end, run => if run.value > 1 {
-      visit(run.start + shift, run.end + shift)
-    })
+    var from = blocks.start
+    while from < blocks.end {
+      invariant blocks.start <= from <= blocks.end and are_within(spans, 0, from + shift)
+
+      run = space.run_from(from, blocks.end)
+      if run.value > 1 {
+        add_run(edit spans, Run { start: from + shift, end: run.end + shift, value: 1 })
+      }
+
+      from = run.end
+    }
   }
+
+  spans
 }
 
 // Returns the extents from block `start` to `end`, moved to where a clone at `target` has them.
@@ -421,7 +437,7 @@ fn File.has_room_to_cut(self, storage: Storage, size: Size) -> Bool {
   for dropped in net_changes(blocks_in(@map, [
     Run { start: last + 1, end: block_limit, value: 1 },
   ])) {
-    if dropped.start <= location < dropped.end { owners -= dropped.value }
+    if dropped.start <= location < dropped.end { owners = minus(owners, dropped.value) }
     storage.space.each_run(dropped.start, dropped.end, run => if run.value == dropped.value {
       frees_a_block = true
     })

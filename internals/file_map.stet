@@ -136,17 +136,27 @@ pub Extents is Iterator {
   }
 }
 
-// Returns the volume's blocks that each extent points to, in the file's order. A run's value is
-// where it starts in the file.
-pub fn FileMap.stored_runs(self) -> List<Run> {
+// Returns the volume's blocks that each extent before `end` points to, in the file's order. A run's
+// value is where it starts in the file.
+pub fn FileMap.stored_runs(self, end: Size) -> List<Run> {
   proved require @is_valid()
+  claim are_in_file_order(result, end)
 
   var runs = List<Run>()
-  for extent in @extents(0, block_limit) {
+  for extent in @extents(0, end) {
+    invariant _rest.is_within(self, 0, end) and are_in_file_order(runs, _rest.from)
+
     if extent.blocks() is some(blocks) { runs.push(Run { ..blocks, value: extent.start }) }
   }
 
   runs
+}
+
+pub spec fn end_in_file(stored: Run) -> Int { stored.value + stored.end - stored.start }
+
+pub spec fn are_in_file_order(stored: [Run], end: Int) -> Bool {
+  (every run in stored { run.value >= 0 and end_in_file(run) <= end })
+    and every i in 1..stored.size { end_in_file(stored[i - 1]) <= stored[i].value }
 }
 
 // Says if two maps have their blocks in the same places, whatever their histories.

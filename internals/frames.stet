@@ -97,7 +97,7 @@ pub inline fn Frames.share(edit self, frame: Frame) {
   } else if @users[frame] < u8.max_value() {
     @users[frame] += 1
   } else {
-    @more_users[frame] = (@more_users.get(frame) else 0) + 1
+    @more_users.get_or_insert(frame, 0) += 1
   }
 }
 

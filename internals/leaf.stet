@@ -4,6 +4,7 @@
 // either before or after.
 
 import ./bits { bit, bits_through, ends, masks, rank, ranks, ranks_with }
+import ./runs { plus, too_many_references }
 
 pub const leaf_blocks = 64
 
@@ -11,6 +12,12 @@ pub const leaf_blocks = 64
 pub type Place = Int where 0 <= it < leaf_blocks
 
 pub type Sign = Int where -1 <= it <= 1
+
+pub inline fn signed(sign: Sign, amount: Int) -> Int {
+  claim result == sign * amount
+
+  sign.checked_mul(amount) else too_many_references()
+}
 
 // `starts` has a bit for each block that starts a run. The first count is that of the block before
 // the leaf, and those of its own runs follow. If it has no runs, its counts may be out of date.
@@ -212,12 +219,16 @@ inline fn Leaf.add(edit self, from: Size, to: Size, amount: Int) -> Int {
       }
     }
 
-    signs = either_negative(signs, @counts[slot] + min(amount, 0) - 1)
-    @counts[slot] += amount
+    count = plus(@counts[slot], amount)
+    signs = either_negative(signs, negative_unless_used(min(@counts[slot], count)))
+    @counts[slot] = count
   }
 
   signs
 }
+
+// Returns a negative number if a count is 0 or less.
+inline fn negative_unless_used(count: Int) -> Int { max(count, 0) - 1 }
 
 pub inline fn either_negative(a: Int, b: Int) -> Int {
   claim (result < 0) == (a < 0 or b < 0)
@@ -349,9 +360,12 @@ inline fn Leaf.add_in_step(edit self, starts: u64, amounts: [Int], sign: Sign) -
       has_bit(equal, k) == (k < place and has_bit(@starts, k) and @at(k) == @at(k - 1))
     }
 
-    amount = sign * amounts[at]
-    count = @counts[slot] + amount
-    signs = either_negative(signs, negative_if(amount != 0, min(@counts[slot], count) - 1))
+    amount = signed(sign, amounts[at])
+    count = plus(@counts[slot], amount)
+    signs = either_negative(
+      signs,
+      negative_if(amount != 0, negative_unless_used(min(@counts[slot], count))),
+    )
     @counts[slot] = count
     equal = union_if(count == before, equal, start)
     before = count

@@ -1,7 +1,5 @@
 // Says where on the device each of a file's bytes is.
 
-must only panic explicitly
-
 import ./device { largest_device }
 import ./file_map { Extent, Extents, FileMap, block_limit }
 import ./storage { Positive, block_of, bytes_of_blocks }

@@ -1,6 +1,18 @@
 // The blocks from `start` up to but not including `end`, which all have this value.
 pub data Run { start: Size, end: Size, value: Int } where start < end
 
+// Adds to a count of references, or to a change in one.
+pub inline fn plus(count: Int, amount: Int) -> Int {
+  count.checked_add(amount) else too_many_references()
+}
+
+pub inline fn minus(count: Int, amount: Int) -> Int {
+  count.checked_sub(amount) else too_many_references()
+}
+
+// Each reference to a block is a different extent, in some file.
+pub fn too_many_references() -> never { panic("memory runs out before a count overflows") }
+
 pub spec fn Run.has(self, block: Int) -> Bool { @start <= block < @end }
 
 // Says if some runs are in order, and none overlaps another.
@@ -70,7 +82,7 @@ pub fn net_changes(changes: [Run]) -> List<Run> {
     }
 
     start = edge.block
-    value += edge.step
+    value = plus(value, edge.step)
   }
 
   prove every block: Int {
@@ -106,7 +118,7 @@ inline fn sorted_edges(changes: [Run]) -> List<Edge> {
     invariant every block: Int { level_at(edges, block) == total_at(changes[..at], block) }
 
     edges.push(Edge { block: change.start, step: change.value })
-    edges.push(Edge { block: change.end, step: -change.value })
+    edges.push(Edge { block: change.end, step: minus(0, change.value) })
   }
 
   edges.sort_by_int(edge => edge.block)

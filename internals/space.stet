@@ -3,6 +3,7 @@
 import ./count_tree { CountTree }
 import ./footprint { Footprint }
 import ./free_runs { BlockCount, FreeRuns, is_run, marked }
+import ./leaf { Sign, signed }
 import ./runs { Run, total_at }
 
 pub type Space { counts: CountTree, free_runs: FreeRuns, pub readonly block_count: BlockCount }
@@ -140,7 +141,7 @@ pub fn Space.release_if_shared(edit self, footprint: Footprint, dropped: [Run]) 
 }
 
 // Returns true if any count that it changes was 0 or less, at any point.
-inline fn add_each(edit counts: CountTree, runs: [Run], sign: Int) -> Bool {
+inline fn add_each(edit counts: CountTree, runs: [Run], sign: Sign) -> Bool {
   proved require counts.is_valid() and (sign == 1 or sign == -1)
   claim counts.is_valid()
   claim every block: Int {
@@ -164,7 +165,7 @@ inline fn add_each(edit counts: CountTree, runs: [Run], sign: Int) -> Bool {
         or (counts.at(block) > 0 and (old counts).at(block) > 0)
     }
 
-    if counts.add(Run { ..run, value: sign * run.value }) { met_zero = true }
+    if counts.add(Run { ..run, value: signed(sign, run.value) }) { met_zero = true }
   }
 
   met_zero

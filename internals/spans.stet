@@ -67,8 +67,8 @@ spec fn File.are_spans_for(self, storage: Storage, spans: [Run], start: Int, end
 }
 
 // Returns the fewest whole units that cover a span.
-fn round_outward(span: Span, unit: Int) -> Span {
-  require 0 <= span.start, 0 <= span.end, unit > 0
+fn round_outward(span: Span, unit: Positive) -> Span {
+  require 0 <= span.start, 0 <= span.end <= block_limit
   claim result.start % unit == 0 and result.end % unit == 0
   claim 0 <= span.start - result.start < unit and 0 <= result.end - span.end < unit
 
@@ -181,9 +181,18 @@ inline fn add_all(edit spans: List<Run>, later: [Run], _start: Size, _end: Size)
 spec fn blocks_among(spans: [Run]) -> Int { spans.sum(span => span.end - span.start) }
 
 fn total_blocks(spans: [Run]) -> Int {
+  proved require are_ordered(spans)
   claim result == blocks_among(spans)
 
-  spans.sum(span => span.end - span.start)
+  var total = 0
+  for done, span in spans {
+    invariant total == blocks_among(spans[..done])
+    invariant 0 <= total <= if done == 0 { 0 } else { spans[done - 1].end }
+
+    total += span.end - span.start
+  }
+
+  total
 }
 
 proof fn blocks_within(spans: [Run], start: Int, end: Int) {

@@ -4,8 +4,6 @@
 // for memory. Taking a row from each page in turn is a quarter faster to read, and twice as fast to
 // write.
 
-must only panic explicitly
-
 pub const page_size = 4096
 
 const row_size = 256
