@@ -5,8 +5,9 @@
 
 pub module
 
-// This covers the internal modules too, so every index, sum and range in them has to be proved.
+// These cover the internal modules too, so every index, sum and loop in them has to be proved.
 must only panic explicitly
+must terminate
 
 part proofs/clones
 

@@ -150,16 +150,17 @@ pub fn RunTree.update(edit self, changes: [Run]) {
   spec entries = @root.entries()
   while @root.size() > fanout {
     invariant @root.is_indexed() and @root.entries() == entries
+    decreases @root.size()
 
     proof first_entry(@root)
     var children: List<Child> = [Child { start: 0, node: @root }]
-    rebalance(edit children, fanout)
+    split_child(edit children, 0, fanout)
     @root = Frozen.of(Node.branch(children))
   }
 
   while @root is :branch([only]) {
     invariant @root.is_indexed() and @root.entries() == entries
-    decreases @root.branches()
+    decreases @root.height()
 
     @root = copy only.node
   }
@@ -182,9 +183,13 @@ fn Node.update(edit self, changes: [Run], limit: Size, fanout: Fanout, edit prev
     and previous.end <= @start()
   claim @is_indexed()
   claim is_update(@entries(), was, changes, (old self).start(), limit, old previous, previous)
+  claim terminates
+  decreases (@height(), 1)
 
   match edit self {
     :leaf(entries) => entries = updated_leaf(entries, changes, limit, edit previous)
+
+    // allow(deep-input): each call is one level down a balanced tree.
     :branch(children) => update_children(edit children, changes, limit, fanout, edit previous)
   }
 }
@@ -203,6 +208,7 @@ fn update_children(
   proved require all_touch(changes, start, limit) and previous.end <= start
   claim are_indexed(children)
   claim is_update(entries_below(children), was, changes, start, limit, old previous, previous)
+  decreases (tallest(children) + 1, 0)
 
   proof children_rise(children, limit)
   var next: Size = 0, at: Size = 0, is_balanced = true
@@ -240,8 +246,6 @@ fn update_children(
     }
 
     edit child = children[at]
-
-    // allow(may-not-terminate): each call is one level down a balanced tree.
     child.node.edit_value(node => node.update(changes[next..touching], end, fanout, edit previous))
     if child.node.size() > 0 { child.start = child.node.start() }
     if not fanout / 4 <= child.node.size() <= fanout { is_balanced = false }
@@ -392,35 +396,45 @@ fn updated_leaf(
   updated
 }
 
-// Splits the children that are too large, and joins those that are too small to a neighbor. An only
-// child may stay too small. Its parent is then too small as well, and joining that comes back here.
+// Joins the children that are too small to a neighbor, and then splits those that are too large. An
+// only child may stay too small. Its parent is then too small as well, and joining that comes back
+// here.
 fn rebalance(edit children: List<Child>, fanout: Fanout) {
   proved require every child in children { child.is_labeled() }
-  claim are_indexed(children) and entries_below(children) == entries_below(old children)
+  claim are_reshaped(children, old children)
+  claim terminates
+  decreases (tallest(children), 2)
 
   proof dropping_empty(children)
   children.retain(child => child.node.size() > 0)
 
   var at: Size = 0
   while at < children.size {
-    invariant are_indexed(children) and entries_below(children) == entries_below(old children)
+    invariant are_reshaped(children, old children)
+    decreases (children.size, children.size - at)
 
-    size = children[at].node.size()
-    if size > fanout {
-      split_child(edit children, at, fanout)
-    } else if size < fanout / 4 and children.size > 1 {
+    if children[at].node.size() < fanout / 4 and children.size > 1 {
       at = min(at, children.size - 2)
+
+      // allow(deep-input): joining only rebalances the level below this one.
       join_children(edit children, at, fanout)
     } else {
       at += 1
     }
+  }
+
+  for index in reverse 0..children.size {
+    invariant are_reshaped(children, old children) and index <= children.size
+
+    if children[index].node.size() > fanout { split_child(edit children, index, fanout) }
   }
 }
 
 inline fn split_child(edit children: List<Child>, at: Size, fanout: Fanout) {
   require at < children.size
   proved require are_indexed(children)
-  claim are_indexed(children) and entries_below(children) == entries_below(old children)
+  claim are_reshaped(children, old children)
+  claim children.size == old children.size + (old children)[at].node.size().ceil_div(fanout) - 1
 
   siblings = children[at].node.edit_value(node => node.split(fanout))
   spec parts = [children[at]] + siblings
@@ -434,12 +448,11 @@ inline fn split_child(edit children: List<Child>, at: Size, fanout: Fanout) {
 fn join_children(edit children: List<Child>, at: Size, fanout: Fanout) {
   require at + 1 < children.size
   proved require are_indexed(children)
-  claim are_indexed(children) and entries_below(children) == entries_below(old children)
+  claim are_reshaped(children, old children) and children.size == old children.size - 1
+  decreases (tallest(children), 1)
 
   right = children.remove(at + 1)
   spec added = right.node.entries()
-
-  // allow(may-not-terminate): joining only rebalances the level below this one.
   children[at].node.edit_value(node => node.join(right.node.into_owned(), fanout))
   proof same_first(children[at].node, (old children)[at], added)
   prove children == (old children)[..at] + [children[at]] + (old children)[at + 2..]
@@ -452,11 +465,16 @@ fn Node.split(edit self, fanout: Fanout) -> List<Child> {
   proved require @is_indexed() and @size() > 0
   claim @is_indexed() and @size() > 0 and are_indexed(result)
   claim @entries() + entries_below(result) == (old self).entries()
+  claim result.size == (old self).size().ceil_div(fanout) - 1
+  claim @height() <= (old self).height() and tallest(result) <= (old self).height()
 
   var siblings = List<Child>()
   for earlier_parts in reverse 1..@size().ceil_div(fanout) {
     invariant @is_indexed() and @size() >= max(earlier_parts, 1) and are_indexed(siblings)
     invariant @entries() + entries_below(siblings.reversed()) == (old self).entries()
+    invariant siblings.size == (old self).size().ceil_div(fanout) - earlier_parts
+    invariant @height() <= (old self).height()
+      and every child in siblings { child.node.height() <= (old self).height() }
 
     length = @size() / (earlier_parts + 1)
     prove 1 <= length <= @size() - earlier_parts by { fair_share(@size(), earlier_parts) }
@@ -482,6 +500,7 @@ inline fn Node.split_off(edit self, at: Size) -> Node {
     and result.is_indexed()
     and result.size() == (old self).size() - at
   claim @entries() + result.entries() == (old self).entries()
+  claim max(@height(), result.height()) <= (old self).height()
 
   prove if self is :branch(all) { all == all[..at] + all[at..] }
   match edit self {
@@ -493,6 +512,8 @@ inline fn Node.split_off(edit self, at: Size) -> Node {
 fn Node.join(edit self, take right: Node, fanout: Fanout) {
   proved require @is_indexed() and right.is_indexed()
   claim @is_indexed() and @entries() == (old self).entries() + right.entries()
+  claim @height() <= max((old self).height(), right.height())
+  decreases (max(@height(), right.height()), 0)
 
   match (edit self, take right) {
     (:leaf(entries), :leaf(more)) => entries.append(more)

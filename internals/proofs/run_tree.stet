@@ -78,10 +78,35 @@ proof fn fair_share(size: Int, others: Int) {
   claim 1 <= size / (others + 1) <= size - others
 }
 
-spec fn Node.branches(self) -> Int {
+spec fn Node.height(self) -> Int {
   claim result >= 0
 
-  if self is :branch([only]) { only.node.branches() + 1 } else { 0 }
+  match self {
+    :leaf(_) => 0
+    :branch(children) => 1 + highest(children.map(child => child.node.height()))
+  }
+}
+
+spec fn tallest(children: [Child]) -> Int {
+  claim result >= 0 and every child in children { child.node.height() <= result }
+  claim result == 0 or any child in children { child.node.height() == result }
+
+  highest(children.map(child => child.node.height()))
+}
+
+spec fn highest(heights: [Int]) -> Int {
+  claim result >= 0 and every height in heights { height <= result }
+  claim result == 0 or any height in heights { height == result }
+
+  last = heights.last() else return 0
+  max(highest(heights[..heights.size - 1]), last)
+}
+
+// Says if some children have the same entries as they had, and none has grown taller.
+spec fn are_reshaped(now: [Child], was: [Child]) -> Bool {
+  are_indexed(now)
+    and entries_below(now) == entries_below(was)
+    and every child in now { child.node.height() <= tallest(was) }
 }
 
 // The value of the last entry that starts by a block, or else of whatever comes before them.
