@@ -193,12 +193,7 @@ pub fn Volume.clone_range(
   block_size = @storage.block_size
   (start, first) = (source_offset / block_size, target_offset / block_size)
   end = start + length.ceil_div(block_size)
-  prove start * block_size == source_offset and first * block_size == target_offset
-  prove (first + end - start) * block_size == target_offset + length.round_up(block_size)
-  proof {
-    is_stored(@files, @storage, source)
-    is_stored(@files, @storage, target)
-  }
+  proof { is_stored(@files, @storage, source) }
 
   original = @files.get(source) else panic("the source has a size")
   spec source_file = original
@@ -394,6 +389,7 @@ pub fn Volume.shared_runs(self) -> List<SharedRun> {
   space = @storage.space
   var runs = List<SharedRun>(), from: Size = 0
   while from < space.block_count {
+    // The list is complete up to here, and a run never stops short of a change in its count.
     invariant from <= space.block_count and @lists_shared_runs(runs, from)
     decreases space.block_count - from
 

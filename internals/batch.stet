@@ -4,7 +4,7 @@
 // A short range covers only a few runs, so it's counted at once. The long ones are summed first, or
 // else a file with many ranges over the same many runs would take time for each pair of them.
 
-import ./runs { Run, net_changes, total_at, totals_of_ordered, totals_of_positive }
+import ./runs { Run, net_changes, total_at, totals_of_ordered }
 import ./storage { Storage }
 
 pub type Direction = gain | loss
@@ -56,10 +56,7 @@ pub fn Batch.finish(self, edit storage: Storage) {
   if @long.size <= 1 { return adjust_each(edit storage, @long, @direction) }
 
   net = net_changes(@long)
-  prove every run in net { run.value > 0 } by {
-    totals_of_ordered(net, run.start)
-    totals_of_positive(@long, run.start)
-  }
+  prove every run in net { run.value > 0 } by { totals_of_ordered(net, run.start) }
 
   adjust_each(edit storage, net, @direction)
 }
@@ -71,12 +68,8 @@ inline fn adjust_each(edit storage: Storage, runs: [Run], direction: Direction) 
     storage.count(block) == (old storage).count(block) + direction.applied(total_at(runs, block))
   }
 
-  for done, run in runs {
+  for run in runs {
     invariant direction.is_all_that_changed(old storage, storage)
-    invariant every block: Int {
-      storage.count(block)
-        == (old storage).count(block) + direction.applied(total_at(runs[..done], block))
-    }
 
     storage.adjust(if direction is :gain { run } else { Run { ..run, value: -run.value } })
   }

@@ -1,6 +1,6 @@
 // An ordered set of numbers from 0 up, as a tree with 64 branches at each node.
 
-import ./bits { bit, bits_through, ends, last_bit, masks }
+import ./bits { bit, bits_through, ends, last_bit }
 
 // The first level has a bit for each number. Each level above has a bit for each word of the one
 // below, which is set if any of that word's are. The last level is a single word.
@@ -63,10 +63,6 @@ pub fn BitTree.add(edit self, number: Size) {
   var at = number
   for height in 0..@levels.size {
     invariant @levels.size == before.size and at == ancestor(number, height)
-    invariant height == before.size or at < 64 * before[height].size
-    invariant every h in height..before.size { @levels[h] == before[h] }
-    invariant every h in 0..height { @levels[h].size == before[h].size }
-    invariant every h in 1..height { sums_up(@levels[h], @levels[h - 1]) }
     invariant if height > 0 {
       every n: Size {
         is_set(@levels[0], n) == (n == number or is_set(before[0], n))
@@ -92,7 +88,6 @@ inline fn set_bit(edit level: [u64], at: Size) {
     (word_at(level, n) != 0) == (n == at / 64 or word_at(old level, n) != 0)
   }
 
-  proof masks(level[at / 64], at)
   level[at / 64] |= bit(at)
 }
 
@@ -103,15 +98,11 @@ fn BitTree.grow(edit self, words: Size) {
 
   var wanted = words, height = 0
   while wanted > 1 {
-    invariant 0 <= height < @levels.size and @levels[@levels.size - 1].size == 1
-    invariant every level in @levels { level.size > 0 }
     invariant every h in 1..@levels.size {
       @levels[h - 1].size <= 64 * max(@levels[h].size, if h == height { wanted } else { 0 })
     }
 
-    invariant every h in 1..@levels.size { sums_up(@levels[h], @levels[h - 1]) }
     invariant if height == 0 { wanted == words } else { @levels[0].size >= words }
-    invariant every n: Size { is_set(@levels[0], n) == is_set(old @levels[0], n) }
 
     if height + 1 == @levels.size { add_level(edit @levels) }
     pad(edit @levels[height], wanted)
@@ -146,10 +137,7 @@ pub fn BitTree.remove(edit self, number: Size) {
   var at = number
   for height in 0..@levels.size {
     invariant @levels.size == before.size and at == ancestor(number, height)
-    invariant height == before.size or at < 64 * before[height].size
     invariant every h in height..before.size { @levels[h] == before[h] }
-    invariant every h in 0..height { @levels[h].size == before[h].size }
-    invariant every h in 1..height { sums_up(@levels[h], @levels[h - 1]) }
     invariant if height > 0 {
       every n: Size {
         is_set(@levels[0], n) == (n != number and is_set(before[0], n))
@@ -176,7 +164,6 @@ inline fn clear_bit(edit level: [u64], at: Size) -> Bool {
     (word_at(level, n) != 0) == ((result or n != at / 64) and word_at(old level, n) != 0)
   }
 
-  proof masks(level[at / 64], at)
   level[at / 64] &= ~bit(at)
   level[at / 64] != 0
 }
@@ -269,10 +256,6 @@ inline fn next_in_word(level: [u64], at: Size) -> Size? {
 
   word = try level.get(at / 64)
   later = word & ~bits_through(at)
-  proof {
-    masks(word, at)
-    ends(later)
-  }
 
   if later == 0 { none } else { at / 64 * 64 + later.trailing_zeros() }
 }
@@ -287,10 +270,7 @@ inline fn previous_in_word(level: [u64], at: Size) -> Size? {
   }
 
   earlier = level[at / 64] & bits_through(at)
-  proof {
-    masks(level[at / 64], at)
-    ends(earlier)
-  }
+  proof { ends(earlier) }
 
   if earlier == 0 { none } else { at / 64 * 64 + last_bit(earlier) }
 }
@@ -302,7 +282,6 @@ inline fn first_in_word(level: [u64], index: Size) -> Size {
     if n / 64 == index and is_set(level, n) { result <= n }
   }
 
-  proof ends(level[index])
   index * 64 + level[index].trailing_zeros()
 }
 
@@ -313,6 +292,5 @@ inline fn last_in_word(level: [u64], index: Size) -> Size {
     if n / 64 == index and is_set(level, n) { n <= result }
   }
 
-  proof ends(level[index])
   index * 64 + last_bit(level[index])
 }

@@ -62,14 +62,6 @@ pub proof fn ranks(word: u64) {
   prove every k in 0..64 { rank(word, k) == (word & bits_through(k)).count_ones() } by {
     rank_by_counting(word, k)
   }
-
-  prove every k in -1..64 {
-    every j in -1..k { rank(word, j) + Int(has_bit(word, k)) <= rank(word, k) }
-  } by {
-    rank_rises(word, j, k - 1)
-  }
-
-  prove word & bits_through(63) == word
 }
 
 proof fn rank_by_counting(word: u64, k: Size) {
@@ -81,17 +73,7 @@ proof fn rank_by_counting(word: u64, k: Size) {
     rank_by_counting(word, k - 1)
     prove (word & bits_through(k)).count_ones()
       == (word & bits_through(k - 1)).count_ones() + Int(has_bit(word, k)) by bits
-  } else {
-    prove (word & bits_through(0)).count_ones() == Int(has_bit(word, 0)) by bits
   }
-}
-
-proof fn rank_rises(word: u64, j: Int, k: Int) {
-  require j <= k
-  decreases k - j
-  claim rank(word, j) <= rank(word, k)
-
-  if j < k { rank_rises(word, j, k - 1) }
 }
 
 // Setting one more bit raises the ranks from there on.

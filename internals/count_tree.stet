@@ -7,8 +7,8 @@
 part proofs/count_tree
 
 import ./bit_tree { BitTree }
-import ./bits { bits_through, ends, last_bit, masks }
-import ./footprint { Footprint, Part, block_bound, last_slot, totals_before, totals_within }
+import ./bits { bits_through, ends, last_bit }
+import ./footprint { Footprint, block_bound, totals_before, totals_within }
 import ./leaf { Leaf, Sign, either_negative, leaf_blocks, signed }
 import ./runs { Run, total_at }
 
@@ -67,7 +67,6 @@ pub inline fn CountTree.count_at(self, block: Size) -> Int {
   }
 
   proof if earlier < index { flat_over(self, earlier + 1, block) }
-  proof leaf_shows(self, earlier, earlier * 64 + 63)
   @leaves[earlier].last_count()
 }
 
@@ -94,7 +93,6 @@ inline fn CountTree.last_start(self, block: Size) -> Size {
   var index = block / leaf_blocks
   var earlier = @starts_in(index) & bits_through(block)
   proof {
-    masks(@starts_in(index), block)
     ends(earlier)
     starts_are_occupied(self)
   }
@@ -133,7 +131,6 @@ inline fn CountTree.next_start(self, block: Size, limit: Size) -> Size {
   var index = block / leaf_blocks
   var later = @starts_in(index) & ~bits_through(block)
   proof {
-    masks(@starts_in(index), block)
     ends(later)
     starts_are_occupied(self)
   }
@@ -142,7 +139,6 @@ inline fn CountTree.next_start(self, block: Size, limit: Size) -> Size {
     if limit <= (index + 1) * leaf_blocks { return limit }
     index = @occupied.after(index) else return limit
     later = @leaves[index].starts
-    proof ends(later)
   }
 
   min(index * leaf_blocks + later.trailing_zeros(), limit)
@@ -231,10 +227,7 @@ pub inline fn CountTree.add(edit self, run: Run) -> Bool {
     total_at([run], block) == if run.has(block) { amount } else { 0 }
   }
 
-  prove is_updated(ready, self, first, [run], 1, signs)
-  prove is_updated(ready, self, last, [run], 1, signs)
   prove every index in first + 1..last { is_updated(ready, self, index, [run], 1, signs) }
-  prove every index: Size { is_updated(ready, self, index, [run], 1, signs) }
   proof updating_each_leaf_adds(ready, self, [run], 1, signs)
   signs < 0
 }
@@ -280,7 +273,6 @@ inline fn CountTree.occupy(edit self, index: Size) {
   proved require @shows_tally() and index <= 1 << 50
   claim @has_occupied(old self, index)
 
-  proof leaf_shows(self, index, index * 64)
   if @starts_in(index) == 0 { @occupy_empty(index) }
 }
 
@@ -329,14 +321,11 @@ pub simd fn CountTree.add_footprint(edit self, footprint: Footprint, sign: Sign)
     spec done = if at == 0 { 0 } else { previous + 1 }
 
     invariant previous == if at == 0 { 0 } else { parts[at - 1].index }
-    invariant identical(@tally, ready.tally) and @leaves.size == ready.leaves.size
     invariant every index in 0..done { is_updated(ready, self, index, footprint.runs, sign, signs) }
     invariant every index: Size {
       if index >= done { is_untouched(ready, self, index) }
     }
 
-    spec before = self
-    spec signs_before = signs
     amounts = footprint.counts[part.first..part.first + part.starts.count_ones() + 1]
     prove every block in done * 64 - 1..part.index * 64 {
       total_at(footprint.runs, block) == amounts[0]
@@ -359,24 +348,10 @@ pub simd fn CountTree.add_footprint(edit self, footprint: Footprint, sign: Sign)
 
     prove is_untouched(ready, self, part.index)
     if @leaves.get(part.index + 8) is some(later) { later.prefetch() }
-    spec between = self
-    spec signs_between = signs
     signs = either_negative(signs, @add_part(footprint, at, sign))
     previous = part.index
 
-    prove every index in 0..done {
-      is_updated(ready, self, index, footprint.runs, sign, signs)
-    } by {
-      stays_updated(ready, before, self, index, footprint.runs, sign, signs_before, signs)
-    }
-
-    prove every index in done..part.index {
-      is_updated(ready, self, index, footprint.runs, sign, signs)
-    } by {
-      stays_updated(ready, between, self, index, footprint.runs, sign, signs_between, signs)
-    }
-
-    prove is_updated(ready, self, part.index, footprint.runs, sign, signs)
+    prove every index in 0..done { is_updated(ready, self, index, footprint.runs, sign, signs) }
   }
 
   spec done = if parts.is_empty() { 0 } else { previous + 1 }

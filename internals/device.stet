@@ -6,8 +6,8 @@
 
 part proofs/device
 
-import ./frames { Frame, Frames, Within, moves_decide_reads }
-import ./transfer { Move, Transfer, page_size, reaches_offset, reaches_page }
+import ./frames { Frame, Frames, Within }
+import ./transfer { Move, Transfer, page_size, reaches_page }
 
 // A page's frame, and how many of its bytes are there. The rest are zeros, so a page of length 0
 // has no frame. The two share a number, to keep the table of pages small enough for the cache.
@@ -79,11 +79,6 @@ pub fn Device.grow_to(edit self, size: Size) {
   claim every address: Int { @byte(address) == (old self).byte(address) }
 
   @pages.grow_to(size.ceil_div(page_size), blank)
-  prove every frame: Frame {
-    @pages[old @pages.size..].count(page => page.used_frame() == frame) == 0
-  }
-
-  prove @pages == old @pages + @pages[old @pages.size..]
 }
 
 // Returns the end of an address's page, or `limit` if that comes first.
@@ -126,21 +121,11 @@ pub inline fn Device.read(
   var from = start
   while from < end {
     invariant start <= from <= end and buffer.size == old buffer.size
-    invariant @is_reading(transfer, offset + from - start)
-    invariant every at in 0..offset + from - start {
-      @once_read(transfer, buffer, at)
-        == if at < offset {
-          @once_read(old transfer, old buffer, at)
-        } else {
-          @byte(start + at - offset)
-        }
-    }
 
     to = page_end(from, end)
     page = @pages[from / page_size]
     first = offset + from - start
     if to - from == page_size and page.length() == page_size {
-      proof has_users(self, from / page_size)
       @frames.read_whole(page.frame(), edit transfer, edit buffer, first)
     } else {
       spec before = buffer
@@ -186,7 +171,6 @@ fn Device.read_part(self, start: Size, edit buffer: [u8]) {
   claim buffer.size == old buffer.size
     and every at in 0..buffer.size { buffer[at] == @byte(start + at) }
 
-  proof has_users(self, start / page_size)
   (page, from) = (@pages[start / page_size], start % page_size)
   stored = (page.length() - from).clamp(0, buffer.size)
   if stored > 0 {
@@ -225,8 +209,6 @@ inline fn Device.write_pages(edit self, first: Size, bytes: [u8]) {
 
   var transfer = Transfer.new()
   for done in 0..bytes.size / page_size {
-    invariant @is_writing(old self, transfer.pending(), first, done, bytes)
-
     if transfer.is_full() {
       @finish_write(edit transfer, bytes, proof_only(old self), first, done)
     }
@@ -257,7 +239,6 @@ inline fn Device.write_page(
     offset,
   )
 
-  proof has_users(self, index)
   frame = @frames.write_whole(@pages[index].used_frame(), edit transfer, bytes, offset)
   page = Page.new(frame, page_size)
   proof replacing_page(@pages, old @frames, @frames, index, page)
@@ -277,8 +258,6 @@ inline fn Device.finish_write(
     and transfer.pending().is_empty()
     and not transfer.is_full()
 
-  spec moves = transfer.pending()
-  proof moves_have_own_frames(self, _was, moves, _first, _done, bytes)
   @frames.finish_write(edit transfer, bytes)
 }
 
@@ -289,7 +268,6 @@ fn Device.write_part(edit self, start: Size, bytes: [u8]) {
   claim @has_written(old self, start, bytes)
 
   (index, from) = (start / page_size, start % page_size)
-  proof has_users(self, index)
   page = @pages[index]
   frame = if page.length() == 0 {
     @frames.add(from, bytes)
@@ -341,12 +319,6 @@ fn Device.share_page(edit self, source: Size, index: Size, length: Within) {
     @byte(address) == (old self).byte(address + (source - index) * page_size)
   }
 
-  proof {
-    has_users(self, source)
-    has_users(self, index)
-    have_own_users(self, source, index)
-  }
-
   (original, replaced) = (@pages[source], @pages[index])
   if original.length() > 0 { @frames.share(original.frame()) }
   if replaced.length() > 0 { @frames.release(replaced.frame()) }
@@ -367,7 +339,6 @@ fn Device.copy_part(edit self, source: Size, target: Size, edit bytes: [u8]) {
   head = min(page_size - source % page_size, bytes.size)
   @read_part(source, edit bytes[..head])
   if head < bytes.size { @read_part(source + head, edit bytes[head..]) }
-  prove every at in 0..bytes.size { bytes[at] == @byte(source + at) }
   @write_part(target, bytes)
 }
 
@@ -380,7 +351,6 @@ pub fn Device.clear(edit self, start: Size, end: Size) {
   var from = start
   while from < end {
     invariant start <= from <= max(start, end) and @differs_only_in(old self, start, from)
-    invariant every address in start..from { @byte(address) == 0 }
 
     to = page_end(from, end)
     if from % page_size + to - from >= @pages[from / page_size].length() {
@@ -400,11 +370,7 @@ pub fn Device.discard(edit self, start: Size, end: Size) {
   require end <= @pages.size * page_size
   claim @differs_only_in(old self, start, end)
 
-  for index in start.ceil_div(page_size)..end / page_size {
-    invariant @differs_only_in(old self, start, end)
-
-    @shorten(index, 0)
-  }
+  for index in start.ceil_div(page_size)..end / page_size { @shorten(index, 0) }
 }
 
 // Sets all but the first `length` bytes of a page to zero.
@@ -420,7 +386,6 @@ inline fn Device.shorten(edit self, index: Size, length: Within) {
   page = @pages[index]
   if length >= page.length() { return }
 
-  proof has_users(self, index)
   shorter = Page.new(page.frame(), length)
   if length == 0 { @frames.release(page.frame()) }
 

@@ -4,21 +4,18 @@ part spans, writing, proofs/file
 
 import ./batch { Batch, Direction, adjust_all }
 import ./file_map { Extent, FileMap, Location, are_in_order, block_limit, end_in_file, is_among }
-import ./history { History, all_blocks, blocks_in }
+import ./history { all_blocks, blocks_in }
 import ./parts {
-  Address, Offset, addresses_differ, part_in, Part, address_in, address_of, fits_device, is_part_of,
-  moving_by_blocks, parts,
+  Address, Offset, part_in, Part, address_in, address_of, fits_device, is_part_of, moving_by_blocks,
+  parts,
 }
 import ./references {
   are_references, passing_extent, pointers, points_to, references, references_in, references_over,
-  references_under, replacing, same_outside, same_references,
+  references_under, replacing, same_outside,
 }
-import ./runs {
-  Run, add_run, are_ordered, covers, minus, net_changes, total_at, totals_of_ordered,
-  totals_of_positive,
-}
+import ./runs { Run, add_run, are_ordered, covers, minus, net_changes, totals_of_positive }
 import ./space { Space }
-import ./storage { Positive, Storage, block_of, bytes_of_blocks, used_is_on_device }
+import ./storage { Positive, Storage, block_of, bytes_of_blocks }
 import ./transfer { Transfer, page_size }
 
 // A file has no blocks past its size, and the rest of its last block is zeros. So it can grow
@@ -65,7 +62,6 @@ pub fn File.new() -> File {
   claim every storage: Storage, offset: Offset { result.byte(storage, offset) == 0 }
 
   file = File { map: FileMap.new() }
-  proof passing_extent(file.map, 0, Extent { start: 0, end: block_limit, location: none })
   file
 }
 
@@ -82,7 +78,6 @@ pub fn File.clone(edit self, edit storage: Storage) -> File {
   claim storage.keeps_blocks_of(old storage) and storage.frees_nothing_of(old storage)
 
   if edit @map is :tree(tree) { tree.history.note_clone(tree.shifts) }
-  proof same_blocks(@map, old @map)
   if @map is :tree(tree)
       and tree.history.baseline is some(baseline)
       and tree.history.changed.is_empty() {
@@ -124,7 +119,6 @@ inline fn File.release_by_baseline(self, edit storage: Storage) -> Bool {
     covers(changed, block) or @map.at(block) == baseline.map.at(block)
   } by {
     totals_of_positive(tree.history.changed, block)
-    totals_of_ordered(changed, block)
   }
 
   prove every target: Int {
@@ -172,8 +166,6 @@ pub fn File.shared_spans(self, space: Space, end: Size) -> List<Run> {
     shift = blocks.value - blocks.start
     var from = blocks.start
     while from < blocks.end {
-      invariant blocks.start <= from <= blocks.end and are_within(spans, 0, from + shift)
-
       run = space.run_from(from, blocks.end)
       if run.value > 1 {
         add_run(edit spans, Run { start: from + shift, end: run.end + shift, value: 1 })
@@ -196,14 +188,11 @@ pub fn File.moved_extents(self, start: Size, end: Size, target: Size) -> List<Ex
     invariant _rest.is_within(@map, start, end) and @has_moved(moved, start, _rest.from, target)
     invariant every earlier in moved { earlier.end <= target + _rest.from - start }
 
-    spec before = moved
     moved.push(Extent {
       ..extent,
       start: extent.start - start + target,
       end: extent.end - start + target,
     })
-
-    proof among_one_more(before, moved[moved.size - 1])
   }
 
   moved
@@ -304,7 +293,6 @@ inline fn release_under(map: FileMap, edit storage: Storage, extents: [Extent]) 
 
   var losses = Batch.new(:loss)
   for done, extent in extents {
-    invariant losses.direction == :loss and storage.keeps_blocks_of(old storage)
     invariant every target: Int {
       losses.count(storage, target)
         == (old storage).count(target) - references_under(map, target, extents[..done])
@@ -407,14 +395,10 @@ pub fn File.resize(edit self, edit storage: Storage, size: Size) fails NoSpace {
 
     // The blocks past the new end go first, since zeroing the last one may need one of them.
     @drop_blocks(edit storage, size.ceil_div(storage.block_size))
-    prove size.round_up(storage.block_size)
-      == size.ceil_div(storage.block_size) * storage.block_size
     @zero_rest_of_block(edit storage, size)
   }
 
-  spec cut = self
   @size = size
-  prove every at: Offset { @byte(storage, at) == cut.byte(storage, at) }
 }
 
 // Says if a file has an earlier one's bytes up to an offset, and then zeros.
@@ -456,9 +440,6 @@ fn File.drop_blocks(edit self, edit storage: Storage, start: Size) {
   if start < block_limit {
     hole = [Extent { start, end: block_limit, location: none }]
     @replace(edit storage, hole)
-    prove every block: Int {
-      is_among(hole, block) == (hole[0].start <= block < block_limit)
-    }
   }
 }
 
@@ -480,7 +461,6 @@ fn File.zero_rest_of_block(edit self, edit storage: Storage, offset: Size) {
   proof bytes_of_blocks(block_size, block, block + 1)
   if @map.location_of(block) is none { return }
 
-  prove block < blocks_in_largest(block_size) and end <= blocks_in_largest(block_size) * block_size
   @prepare_write(edit storage, @spans_to_replace(storage, offset, end), offset, end)
   proof is_on_device(self, storage)
   part = part_in(
@@ -489,7 +469,6 @@ fn File.zero_rest_of_block(edit self, edit storage: Storage, offset: Size) {
     offset,
     end,
   )
-  prove is_part_of(@map, block_size, part)
 
   spec before = storage
   proof part_is_on_device(self, storage, part)

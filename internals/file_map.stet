@@ -1,8 +1,8 @@
 // Says where on the volume each of a file's blocks is.
 
 import ./history { History }
-import ./run_tree { RunTree, Window, is_changed }
-import ./runs { Run, are_ordered, covers }
+import ./run_tree { RunTree, Window }
+import ./runs { Run, covers }
 
 // No file has this many blocks, or more.
 pub const block_limit = 1 << 56
@@ -125,7 +125,6 @@ pub Extents is Iterator {
       :tree(tree) => {
         if @window.is_empty() { @window = tree.shifts.window_at(@from, @end) }
         run = @window.pop(@from, proof_only(tree.shifts))
-        prove tree.shifts.at(run.end - 1) == run.value and tree.shifts.at(run.start) == run.value
         location: Location? = if run.value == hole { none } else { run.start + run.value }
         Extent { start: @from, end: min(run.end, @end), location }
       }
@@ -190,7 +189,6 @@ pub fn FileMap.replace(edit self, extents: [Extent]) {
     }
 
     self = :tree(Box.of(Scattered { shifts }))
-    prove @is_valid() and every block in 0..block_limit { @at(block) == (old self).at(block) }
   }
 
   :tree(tree) = edit self else panic("a row has just become a tree")
@@ -198,9 +196,6 @@ pub fn FileMap.replace(edit self, extents: [Extent]) {
   changes = extents.map(run_of)
   spec before = tree.shifts
   tree.shifts.update(changes)
-  prove every extent in extents {
-    every block in extent.start..extent.end { tree.shifts.at(block) == run_of(extent).value }
-  }
 
   prove every block in 0..block_limit {
     is_among(extents, block) or tree.shifts.at(block) == before.at(block)
@@ -215,7 +210,6 @@ inline fn note_changes(edit history: History, extents: [Extent]) {
   }
 
   for done, extent in extents {
-    invariant history.baseline is none or identical(history.baseline, old history.baseline)
     invariant history.baseline is none or every block in 0..block_limit {
       covers(history.changed, block)
         == (covers(old history.changed, block) or is_among(extents[..done], block))
@@ -235,19 +229,7 @@ fn row_after(length: u32, location: Location, extents: [Extent]) -> FileMap? {
   }
 
   var end: Size = length, first: Location = location
-  for done, extent in extents {
-    invariant first + end <= location_limit
-    invariant every i in 0..done {
-      every block in extents[i].start..extents[i].end {
-        extents[i].at(block) == if block < end { first + block } else { -1 }
-      }
-    }
-
-    invariant every block in 0..block_limit {
-      is_among(extents[..done], block)
-        or was.at(block) == if block < end { first + block } else { -1 }
-    }
-
+  for extent in extents {
     if extent.end < end { return none }
     if extent.location is some(at) {
       if extent.start > 0 and (extent.start > end or at != first + extent.start) { return none }

@@ -73,22 +73,6 @@ pub proof fn includes_both(table: FileTable, a: FileId, b: FileId) {
     table.references(block)
       >= table.references_of(a, block) + if a == b { 0 } else { table.references_of(b, block) }
   }
-
-  prove a == b or a.slot() != b.slot() or a.generation() != b.generation()
-  prove every block: Int {
-    table.references(block)
-      >= table.references_of(a, block) + if a == b { 0 } else { table.references_of(b, block) }
-  } by {
-    includes_slots(table.slots, a.slot(), b.slot(), block)
-  }
-}
-
-proof fn includes_slots(slots: [Slot], a: Int, b: Int, block: Int) {
-  claim slots.sum(slot => slot.references(block))
-    >= (if 0 <= a < slots.size { slots[a].references(block) } else { 0 })
-      + if 0 <= b < slots.size and a != b { slots[b].references(block) } else { 0 }
-
-  if slots.size > 0 { includes_slots(slots[..slots.size - 1], a, b, block) }
 }
 
 pub proof fn totals_with(was: FileTable, now: FileTable, id: FileId) {

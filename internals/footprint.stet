@@ -3,7 +3,7 @@
 
 import ./bits { bit, ends, masks, rank, ranks, ranks_with }
 import ./leaf { leaf_blocks }
-import ./runs { Run, are_ordered, total_at, totals_of_ordered }
+import ./runs { Run, are_ordered, total_at }
 
 // Its counts are from `first` on. They follow those of the part before, whose last is its first.
 pub data Part { index: Size, starts: u64, first: Size }
@@ -71,7 +71,6 @@ pub proof fn totals_before(footprint: Footprint, at: Int, block: Int) {
 
   slot_ignores_later(parts, at, block)
   if at > 0 { ranks(parts[at - 1].starts) }
-  prove slot_in(parts[..at], block) == last_slot(parts[..at])
 }
 
 // Says what the totals are in a part's own leaf, and in the block before.
@@ -104,20 +103,12 @@ pub fn Footprint.of(runs: [Run]) -> Footprint {
       count_in(parts, counts, block) == counts[counts.size - 1]
     }
 
-    prove every block in done..run.end {
-      total_at(runs, block) == if block < run.start { 0 } else { run.value }
-    } by {
-      totals_of_ordered(runs, block)
-    }
-
     start_run(edit parts, edit counts, run.start, run.value)
     if runs.get(at + 1)?.start != run.end { start_run(edit parts, edit counts, run.end, 0) }
   }
 
   prove every block in -1..block_bound {
     if runs.is_empty() or block >= runs[runs.size - 1].end { total_at(runs, block) == 0 }
-  } by {
-    totals_of_ordered(runs, block)
   }
 
   Footprint { parts, counts, runs: proof_only(runs) }

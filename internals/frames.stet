@@ -199,11 +199,6 @@ pub inline fn Frames.finish_read(self, edit transfer: Transfer, edit buffer: [u8
   }
 
   transfer.read(@pool, edit buffer)
-  prove every at in 0..buffer.size {
-    buffer[at] == @once_read((old transfer).pending(), old buffer, at)
-  } by {
-    moves_decide_reads(self, (old transfer).pending(), old buffer, at)
-  }
 }
 
 // Returns a frame with one user, in place of any that it had. A transfer fills it from an offset in
@@ -329,8 +324,6 @@ pub fn Frames.overwrite(edit self, frame: Frame, length: Within, at: Within, byt
     @add_overwritten(frame, length, at, bytes)
   }
 
-  prove @users_of(target) == 1 and @has_moved_user(old self, none, target)
-  prove @has_written(target, old self, frame, length, at, bytes)
   @release(frame)
   target
 }

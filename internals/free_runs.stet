@@ -52,9 +52,6 @@ pub fn FreeRuns.new(block_count: BlockCount) -> FreeRuns {
   var runs = SortedMap<(Int, Int), ()>.new()
   list(edit runs, 0, block_count)
   spec is_free = range_list(0, block_count).map(_ => true)
-  prove every length: Int, start: Int {
-    is_run(is_free, start, start + length) == (start == 0 and length == block_count)
-  }
 
   FreeRuns { runs, blocks: block_count, is_free: proof_only(is_free) }
 }
@@ -131,11 +128,6 @@ proof fn runs_around(
     is_run(more, from, to) == (from == run_start and to == run_end)
       and is_run(fewer, from, to)
         == (from == run_start and to == start or from == end and to == run_end)
-  }
-
-  if 0 <= from < to <= more.size and run_start < to and from < run_end {
-    prove more[run_start] and more[run_end - 1] and not fewer[start] and not fewer[end - 1]
-    prove more[max(from, run_start)] and more[min(to, run_end) - 1]
   }
 }
 

@@ -100,7 +100,6 @@ pub fn blocks_in(map: FileMap, ranges: [Run]) -> List<Run> {
 
   var runs = List<Run>()
   for done, range in ranges {
-    invariant every run in runs { run.value == 1 }
     invariant every target: Int {
       total_at(runs, target) == references_over(map, target, ranges[..done])
     }

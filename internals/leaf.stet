@@ -56,10 +56,7 @@ pub inline fn Leaf.fill(edit self, count: Int) {
   proved require @starts == 0
   claim @starts == 0 and @is_merged() and every k in -1..64 { @at(k) == count }
 
-  proof {
-    ranks(@starts)
-    ends(@starts)
-  }
+  proof { ranks(@starts) }
 
   @counts.grow_to(1, 0)
   @counts[0] = count
@@ -86,7 +83,6 @@ pub inline fn Leaf.last_count(self) -> Int {
   proved require @is_filled()
   claim result == @at(63)
 
-  proof ranks(@starts)
   @counts[@starts.count_ones()]
 }
 
@@ -180,10 +176,7 @@ inline fn Leaf.merge(edit self, place: Place, slot: Size) {
   claim every k in -1..place { rank(@starts, k) == rank(old @starts, k) }
   claim every k in -1..64 { @at(k) == (old self).at(k) }
 
-  proof {
-    masks(@starts, place)
-    ranks(@starts)
-  }
+  proof { ranks(@starts) }
 
   if @counts[slot] == @counts[slot - 1] {
     @counts.remove(slot)
@@ -209,16 +202,6 @@ inline fn Leaf.add(edit self, from: Size, to: Size, amount: Int) -> Int {
 
   var signs = 0
   for slot in from..to {
-    invariant @counts.size == old @counts.size
-    invariant every i in 0..@counts.size {
-      if from <= i < slot {
-        @counts[i] == (old @counts)[i] + amount
-          and (signs < 0 or min((old @counts)[i], @counts[i]) > 0)
-      } else {
-        @counts[i] == (old @counts)[i]
-      }
-    }
-
     count = plus(@counts[slot], amount)
     signs = either_negative(signs, negative_unless_used(min(@counts[slot], count)))
     @counts[slot] = count
@@ -248,7 +231,6 @@ pub inline fn Leaf.add_runs(edit self, starts: u64, amounts: [Int], sign: Sign) 
 
   @split_all(starts)
   (signs, equal) = @add_in_step(starts, amounts, sign)
-  proof ranks(@starts)
   @merge_all(equal)
   signs
 }
@@ -262,7 +244,6 @@ inline fn Leaf.split_all(edit self, starts: u64) {
 
   var rest = starts & ~@starts
   while rest != 0 {
-    invariant @is_filled() and every k in -1..64 { @at(k) == (old self).at(k) }
     invariant every k in 0..64 {
       if has_bit(starts, k) { has_bit(@starts, k) or has_bit(rest, k) }
     }
@@ -288,7 +269,6 @@ inline fn Leaf.merge_all(edit self, equal: u64) {
 
   var rest = equal
   while rest != 0 {
-    invariant @is_filled() and every k in -1..64 { @at(k) == (old self).at(k) }
     invariant every k in 0..64 {
       if has_bit(rest, k) {
         has_bit(@starts, k)
@@ -411,9 +391,4 @@ inline fn pop_mask(edit word: u64) -> u64 {
 proof fn meets_one(word: u64, mask: u64, place: Int) {
   require every k in 0..64 { has_bit(mask, k) == (k == place) }
   claim (word & mask != 0) == has_bit(word, place)
-
-  ends(word & mask)
-  prove every k in 0..64 {
-    has_bit(word & mask, k) == (has_bit(word, k) and has_bit(mask, k))
-  }
 }

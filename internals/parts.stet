@@ -2,7 +2,7 @@
 
 import ./device { largest_device }
 import ./file_map { Extent, Extents, FileMap, block_limit }
-import ./storage { Positive, block_of, bytes_of_blocks }
+import ./storage { Positive, block_of }
 
 // A position in a file. The largest file's last block may reach past its size.
 pub type Offset = Int where 0 <= it <= 1 << 57
@@ -35,11 +35,6 @@ pub spec fn address_of(map: FileMap, block_size: Positive, offset: Int) -> Int {
 pub proof fn addresses_differ(location: Int, a: Offset, b: Offset, block_size: Positive) {
   require location >= 0 and block_of(a, block_size) == block_of(b, block_size)
   claim a == b or address_in(location, a, block_size) != address_in(location, b, block_size)
-
-  unfold block_of(a, block_size)
-  unfold block_of(b, block_size)
-  unfold address_in(location, a, block_size)
-  unfold address_in(location, b, block_size)
 }
 
 // Moving a byte by whole blocks leaves it at the same place in its block.
@@ -50,27 +45,6 @@ pub proof fn moving_by_blocks(location: Int, offset: Int, blocks: Int, block_siz
 
   claim block_of(moved, block_size) == block_of(offset, block_size) + blocks
   claim address_in(location, moved, block_size) == address_in(location, offset, block_size)
-
-  prove moved == (offset / block_size + blocks) * block_size + offset % block_size
-  prove moved / block_size == offset / block_size + blocks
-  unfold block_of(offset, block_size)
-  unfold block_of(moved, block_size)
-  unfold address_in(location, offset, block_size)
-  unfold address_in(location, moved, block_size)
-}
-
-proof fn address_in_extent(extent: Extent, offset: Int, block_size: Positive) {
-  require offset >= 0 and extent.start <= block_of(offset, block_size)
-  claim address_in(extent.at(block_of(offset, block_size)), offset, block_size)
-    == if extent.location is some(first) {
-      first * block_size + offset - extent.start * block_size
-    } else {
-      -1
-    }
-
-  unfold block_of(offset, block_size)
-  unfold address_in(extent.at(block_of(offset, block_size)), offset, block_size)
-  prove offset == offset / block_size * block_size + offset % block_size
 }
 
 // Says if a location's bytes could all be on a device.
@@ -91,12 +65,6 @@ pub inline fn part_in(extent: Extent, block_size: Positive, start: Offset, end: 
         == address_in(extent.at(block_of(offset, block_size)), offset, block_size)
   }
 
-  proof bytes_of_blocks(block_size, extent.start, extent.end)
-  prove if extent.location is some(first) {
-    0 <= first * block_size
-      and first * block_size + extent.end * block_size - extent.start * block_size <= largest_device
-  }
-
   skipped = start - extent.start * block_size
   address: Address? = if extent.location is some(first) {
     first * block_size + skipped
@@ -105,11 +73,6 @@ pub inline fn part_in(extent: Extent, block_size: Positive, start: Offset, end: 
   }
 
   part = Part { start, end: min(end, extent.end * block_size), address }
-  prove every offset in start..part.end {
-    part.at(offset) == address_in(extent.at(block_of(offset, block_size)), offset, block_size)
-  } by {
-    address_in_extent(extent, offset, block_size)
-  }
 
   part
 }
@@ -163,10 +126,7 @@ pub Parts is Iterator {
 
     if @from >= @end { return none }
 
-    prove @extents.from < @extents.end
     extent = try @extents.next()
-    prove (extent.start + 1) * @block_size <= extent.end * @block_size <= @extents.end * @block_size
-    prove @extents.map.at(extent.end - 1) == extent.at(extent.end - 1)
     part = part_in(extent, @block_size, @from, @end)
     @from = part.end
     part

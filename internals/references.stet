@@ -80,10 +80,6 @@ proof fn references_of_extent(map: FileMap, target: Int, extent: Extent, end: In
 pub proof fn are_references(map: FileMap, a: Int, b: Int) {
   require 0 <= a < block_limit and 0 <= b < block_limit and map.at(a) >= 0
   claim references(map, map.at(a)) >= 1 + Int(a != b and map.at(a) == map.at(b))
-
-  (low, high) = (min(a, b), max(a, b))
-  splitting(map, map.at(a), 0, high + 1, block_limit)
-  if low < high { splitting(map, map.at(a), 0, low + 1, high) }
 }
 
 // If two maps only differ in some ranges, their references elsewhere are the same.
@@ -95,15 +91,10 @@ pub proof fn same_outside(a: FileMap, b: FileMap, target: Int, ranges: [Run], en
 
   if ranges.last() is some(last) {
     earlier = ranges[..ranges.size - 1]
-    prove ranges == earlier + [last]
     same_outside(a, b, target, earlier, last.start)
     same_references(a, b, target, last.end, end)
     splitting(a, target, 0, last.start, last.end)
     splitting(b, target, 0, last.start, last.end)
-    splitting(a, target, 0, last.end, end)
-    splitting(b, target, 0, last.end, end)
-  } else {
-    same_references(a, b, target, 0, end)
   }
 }
 
@@ -127,7 +118,6 @@ proof fn replacing_until(was: FileMap, now: FileMap, target: Int, extents: [Exte
 
   if extents.last() is some(last) {
     earlier = extents[..extents.size - 1]
-    prove extents == earlier + [last]
     replacing_until(was, now, target, earlier, last.start)
     same_references(was, now, target, last.end, end)
     references_of_extent(now, target, last, last.end)
@@ -135,7 +125,5 @@ proof fn replacing_until(was: FileMap, now: FileMap, target: Int, extents: [Exte
     splitting(now, target, 0, last.start, last.end)
     splitting(was, target, 0, last.end, end)
     splitting(now, target, 0, last.end, end)
-  } else {
-    same_references(was, now, target, 0, end)
   }
 }

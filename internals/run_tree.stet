@@ -159,7 +159,6 @@ pub fn RunTree.update(edit self, changes: [Run]) {
   }
 
   while @root is :branch([only]) {
-    invariant @root.is_indexed() and @root.entries() == entries
     decreases @root.height()
 
     @root = copy only.node
@@ -319,7 +318,6 @@ inline fn changes_until(changes: [Run], next: Size, block: Size) -> (Size, Size)
   }
 
   touching = next + changes[next..].partition_point(change => change.start <= block)
-  prove every i, change in changes { (i < touching) == (change.start <= block) }
   (touching, next + changes[next..touching].partition_point(change => change.end < block))
 }
 
@@ -349,14 +347,6 @@ fn updated_leaf(
       or previous.end == start
       or (updated.size > 0 and updated[0].start == start)
     invariant last == (updated.last()?.value else previous.value)
-    invariant every block in start..from {
-      is_changed(
-        changes,
-        block,
-        value_in(entries, block, 0),
-        value_in(updated, block, previous.value),
-      )
-    }
 
     decreases limit - from
 
@@ -371,20 +361,8 @@ fn updated_leaf(
       }
     }
 
-    prove every block in from..to {
-      is_changed(changes, block, value_in(entries, block, 0), value)
-    } by {
-      value_of_entry(entries, at, block, 0)
-    }
-
-    spec before = updated
     if value != last or (from == start and previous.end != start) {
       updated.push(Entry { start: from, value })
-    }
-
-    prove every block in start..to {
-      value_in(updated, block, previous.value)
-        == if block < from { value_in(before, block, previous.value) } else { value }
     }
 
     last = value
@@ -410,7 +388,6 @@ fn rebalance(edit children: List<Child>, fanout: Fanout) {
 
   var at: Size = 0
   while at < children.size {
-    invariant are_reshaped(children, old children)
     decreases (children.size, children.size - at)
 
     if children[at].node.size() < fanout / 4 and children.size > 1 {
@@ -424,8 +401,6 @@ fn rebalance(edit children: List<Child>, fanout: Fanout) {
   }
 
   for index in reverse 0..children.size {
-    invariant are_reshaped(children, old children) and index <= children.size
-
     if children[index].node.size() > fanout { split_child(edit children, index, fanout) }
   }
 }
@@ -441,7 +416,6 @@ inline fn split_child(edit children: List<Child>, at: Size, fanout: Fanout) {
   proof same_first(children[at].node, (old children)[at], entries_below(siblings))
   children.replace_range(at + 1, at + 1, siblings)
   prove children == (old children)[..at] + parts + (old children)[at + 1..]
-  proof replacing_children(old children, at, at + 1, parts)
 }
 
 // Joins a child to the one after it.
@@ -457,7 +431,6 @@ fn join_children(edit children: List<Child>, at: Size, fanout: Fanout) {
   proof same_first(children[at].node, (old children)[at], added)
   prove children == (old children)[..at] + [children[at]] + (old children)[at + 2..]
   prove (old children)[at..at + 2] == [(old children)[at]] + [(old children)[at + 1]]
-  proof replacing_children(old children, at, at + 2, [children[at]])
 }
 
 // Cuts a node into even parts that fit. It keeps the first, and returns the rest.
@@ -470,18 +443,14 @@ fn Node.split(edit self, fanout: Fanout) -> List<Child> {
 
   var siblings = List<Child>()
   for earlier_parts in reverse 1..@size().ceil_div(fanout) {
-    invariant @is_indexed() and @size() >= max(earlier_parts, 1) and are_indexed(siblings)
     invariant @entries() + entries_below(siblings.reversed()) == (old self).entries()
     invariant siblings.size == (old self).size().ceil_div(fanout) - earlier_parts
     invariant @height() <= (old self).height()
       and every child in siblings { child.node.height() <= (old self).height() }
 
     length = @size() / (earlier_parts + 1)
-    prove 1 <= length <= @size() - earlier_parts by { fair_share(@size(), earlier_parts) }
     node = @split_off(@size() - length)
-    spec later = siblings.reversed()
     siblings.push(Child { start: node.start(), node: Frozen.of(node) })
-    prove siblings.reversed() == [siblings[siblings.size - 1]] + later
   }
 
   match edit self {
@@ -502,7 +471,6 @@ inline fn Node.split_off(edit self, at: Size) -> Node {
   claim @entries() + result.entries() == (old self).entries()
   claim max(@height(), result.height()) <= (old self).height()
 
-  prove if self is :branch(all) { all == all[..at] + all[at..] }
   match edit self {
     :leaf(entries) => :leaf(entries.split_off(at))
     :branch(children) => :branch(children.split_off(at))

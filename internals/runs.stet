@@ -87,8 +87,6 @@ pub fn net_changes(changes: [Run]) -> List<Run> {
 
   prove every block: Int {
     if block >= start { level_at(edges, block) == 0 }
-  } by {
-    level_between(edges, edges.size, block)
   }
 
   net
@@ -97,10 +95,6 @@ pub fn net_changes(changes: [Run]) -> List<Run> {
 proof fn level_between(edges: [Edge], at: Int, block: Int) {
   require 0 <= at <= edges.size, every i, edge in edges { (edge.block <= block) == (i < at) }
   claim level_at(edges, block) == edges[..at].sum(passed => passed.step)
-
-  prove edges == edges[..at] + edges[at..]
-  prove level_at(edges[at..], block) == 0
-  prove level_at(edges[..at], block) == edges[..at].sum(passed => passed.step)
 }
 
 inline fn sorted_edges(changes: [Run]) -> List<Edge> {
@@ -114,7 +108,7 @@ inline fn sorted_edges(changes: [Run]) -> List<Edge> {
   var edges = List<Edge>()
   edges.reserve(2 * changes.size)
   for at, change in changes {
-    invariant edges.sum(edge => edge.step) == 0
+    // A change is a step up at its start, and the same step down at its end.
     invariant every block: Int { level_at(edges, block) == total_at(changes[..at], block) }
 
     edges.push(Edge { block: change.start, step: change.value })
@@ -149,10 +143,4 @@ pub inline fn add_run(edit runs: List<Run>, added: Run) {
   } else {
     runs.push(added)
   }
-
-  prove every block: Int {
-    if added.has(block) { runs[runs.size - 1].has(block) }
-  }
-
-  prove every i, run in old runs { runs[i].start == run.start and runs[i].end >= run.end }
 }

@@ -2,7 +2,7 @@
 
 import ./count_tree { CountTree }
 import ./footprint { Footprint }
-import ./free_runs { BlockCount, FreeRuns, is_run, marked }
+import ./free_runs { BlockCount, FreeRuns, is_run }
 import ./leaf { Sign, signed }
 import ./runs { Run, total_at }
 
@@ -30,9 +30,6 @@ pub inline fn Space.free_blocks(self) -> Size { @free_runs.blocks }
 pub proof fn free_blocks_have_no_references(space: Space) {
   claim space.free_blocks()
     == range_list(0, space.block_count).count(block => space.count(block) == 0)
-
-  prove space.free_runs.is_free
-    == range_list(0, space.block_count).map(block => space.count(block) == 0)
 }
 
 pub inline fn Space.count_at(self, block: Size) -> Int {
@@ -154,17 +151,7 @@ inline fn add_each(edit counts: CountTree, runs: [Run], sign: Sign) -> Bool {
   }
 
   var met_zero = false
-  for at, run in runs {
-    invariant counts.is_valid()
-    invariant every block: Int {
-      counts.at(block) == (old counts).at(block) + sign * total_at(runs[..at], block)
-    }
-
-    invariant met_zero or every block: Int {
-      counts.at(block) == (old counts).at(block)
-        or (counts.at(block) > 0 and (old counts).at(block) > 0)
-    }
-
+  for run in runs {
     if counts.add(Run { ..run, value: signed(sign, run.value) }) { met_zero = true }
   }
 

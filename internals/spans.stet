@@ -24,9 +24,7 @@ fn File.spans_to_replace(self, storage: Storage, start: Offset, end: Offset) -> 
   (first, last) = (start / block_size, end.ceil_div(block_size))
   limit = blocks_in_largest(block_size)
   prove first < last <= limit and last == (end - 1) / block_size + 1
-  prove every offset in start..end { first <= block_of(offset, block_size) < last } by {
-    bytes_of_blocks(block_size, first, last)
-  }
+  prove every offset in start..end { first <= block_of(offset, block_size) < last }
 
   var needed = List<Run>()
   shared = @add_spans(edit needed, storage, first, last, with_holes: true)
@@ -103,9 +101,7 @@ fn File.add_spans(
 
     var from = extent.start
     while from < extent.end {
-      invariant extent.start <= from <= extent.end
       invariant are_within(spans, if (old spans).is_empty() { start } else { 0 }, from)
-      invariant @has_added(storage, spans, old spans, start, from, with_holes)
       invariant if shared is some(span) {
         start <= span.start < span.end <= from and @owners(storage, span.start) > 1
       }
@@ -168,14 +164,7 @@ inline fn add_all(edit spans: List<Run>, later: [Run], _start: Size, _end: Size)
     covers(spans, block) == (covers(old spans, block) or covers(later, block))
   }
 
-  for done, span in later {
-    invariant are_within(spans, 0, if done == 0 { _start } else { later[done - 1].end })
-    invariant every block: Int {
-      covers(spans, block) == (covers(old spans, block) or covers(later[..done], block))
-    }
-
-    add_run(edit spans, span)
-  }
+  for span in later { add_run(edit spans, span) }
 }
 
 spec fn blocks_among(spans: [Run]) -> Int { spans.sum(span => span.end - span.start) }
@@ -210,7 +199,6 @@ proof fn every_block_is_written(file: File, storage: Storage, start: Offset, end
   claim every block in start / size..(end - 1) / size + 1 { file.owners(storage, block) == 1 }
 
   prove every block in start / size..(end - 1) / size + 1 { file.owners(storage, block) == 1 } by {
-    bytes_of_blocks(size, block, block + 1)
     prove start <= max(start, block * size) < end
       and block_of(max(start, block * size), size) == block
   }

@@ -38,13 +38,6 @@ pub proof fn bytes_of_blocks(block_size: Int, start: Int, end: Int) {
     (start <= block_of(address, block_size) < end)
       == (start * block_size <= address < end * block_size)
   }
-
-  prove every address: Int {
-    (start <= block_of(address, block_size) < end)
-      == (start * block_size <= address < end * block_size)
-  } by {
-    unfold block_of(address, block_size)
-  }
 }
 
 pub proof fn used_is_on_device(storage: Storage, address: Int) {
@@ -98,8 +91,6 @@ pub inline fn Storage.allocate(edit self, wanted: Size, goal: Size?) -> Run {
   claim every address: Int { @device.byte(address) == (old @device).byte(address) }
 
   run = @space.allocate(wanted, goal)
-  prove every block in 0..run.end { (block + 1) * @block_size <= run.end * @block_size }
-  prove run.end * @block_size <= @space.block_count * @block_size
   @device.grow_to(run.end * @block_size)
   run
 }
@@ -159,17 +150,10 @@ fn discard_free(edit device: Device, space: Space, block_size: Positive, start: 
 
   var from = start
   while from < end {
-    invariant device.size() == (old device).size()
-    invariant every address: Int {
-      space.count(block_of(address, block_size)) == 0
-        or device.byte(address) == (old device).byte(address)
-    }
-
     decreases end - from
 
     run = space.run_from(from, end)
     proof bytes_of_blocks(block_size, run.start, run.end)
-    prove run.start * block_size <= run.end * block_size <= end * block_size
     if run.value == 0 { device.discard(run.start * block_size, run.end * block_size) }
     from = run.end
   }

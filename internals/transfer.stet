@@ -75,21 +75,10 @@ pub simd fn Transfer.read(edit self, memory: [u8], edit buffer: [u8]) {
   } else if not moves.is_empty() {
     for move in moves { prefetch(memory, move.page * page_size, lead) }
     for count in 0..page_size / row_size {
-      invariant buffer.size == old buffer.size
-      invariant every move in moves { move.is_made(memory, buffer, count * row_size) }
-      invariant every at in 0..buffer.size {
-        reaches_offset(moves, at) or buffer[at] == (old buffer)[at]
-      }
-
       row = count * row_size
       for done, move in moves {
-        invariant buffer.size == old buffer.size
         invariant every i, other in moves {
           other.is_made(memory, buffer, if i < done { row + row_size } else { row })
-        }
-
-        invariant every at in 0..buffer.size {
-          reaches_offset(moves, at) or buffer[at] == (old buffer)[at]
         }
 
         from = move.page * page_size + row
@@ -120,21 +109,10 @@ pub simd fn Transfer.write(edit self, edit memory: [u8], bytes: [u8]) {
   moves = @moves[..@size]
   for move in moves { prefetch(memory, move.page * page_size, lead) }
   for count in 0..page_size / row_size {
-    invariant memory.size == old memory.size
-    invariant every move in moves { move.is_made(memory, bytes, count * row_size) }
-    invariant every at in 0..memory.size {
-      reaches_page(moves, at / page_size) or memory[at] == (old memory)[at]
-    }
-
     row = count * row_size
     for done, move in moves {
-      invariant memory.size == old memory.size
       invariant every i, other in moves {
         other.is_made(memory, bytes, if i < done { row + row_size } else { row })
-      }
-
-      invariant every at in 0..memory.size {
-        reaches_page(moves, at / page_size) or memory[at] == (old memory)[at]
       }
 
       to = move.page * page_size + row

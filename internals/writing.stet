@@ -34,9 +34,7 @@ pub fn File.write(edit self, edit storage: Storage, offset: Size, bytes: [u8]) f
 
   @prepare_write(edit storage, spans, offset, offset + bytes.size)
   @overwrite(edit storage, offset, bytes)
-  spec written = self
   @size = max(@size, offset + bytes.size)
-  prove every at: Offset { @byte(storage, at) == written.byte(storage, at) }
 }
 
 // Says if the bytes from `start` to `end` are all in blocks with a single owner.
@@ -94,7 +92,6 @@ fn File.prepare_write(edit self, edit storage: Storage, spans: [Run], start: Off
   if spans.is_empty() { return }
 
   extents = @new_extents(edit storage, spans, start, end)
-  spec filled = storage
   @replace(edit storage, extents)
   proof {
     is_on_device(old self, old storage)
@@ -105,8 +102,6 @@ fn File.prepare_write(edit self, edit storage: Storage, spans: [Run], start: Off
     if is_among(extents, block) or (old self).owners(old storage, block) == 1 {
       @owners(storage, block) == 1
     }
-  } by {
-    prove filled.count(@map.at(block)) == 1 and @map.at(block) >= 0
   }
 }
 
@@ -126,10 +121,6 @@ inline fn File.new_extents(
 
   var extents = List<Extent>()
   for done, span in spans {
-    invariant @are_new_copies(extents, storage, old storage, start, end) and are_in_order(extents)
-    invariant every extent in extents { done > 0 and extent.end <= spans[done - 1].end }
-    invariant every block: Int { is_among(extents, block) == covers(spans[..done], block) }
-
     previous = if span.start > 0 { @map.location_of(span.start - 1) } else { none }
     goal: Size? = if previous is some(block) { block + 1 } else { none }
     var first = span.start
@@ -146,7 +137,6 @@ inline fn File.new_extents(
       extent = @new_extent(edit storage, Run { ..span, start: first }, goal, start, end)
       proof {
         one_more_copy(self, extents, extent, storage, before, old storage, start, end)
-        among_one_more(extents, extent)
       }
 
       extents.push(extent)
@@ -213,11 +203,6 @@ inline fn File.new_extent(
   run = storage.allocate(span.end - span.start, goal)
   extent = Extent { start: span.start, end: span.start + run.end - run.start, location: run.start }
 
-  prove span.start * block_size
-    < extent.end * block_size
-    <= blocks_in_largest(block_size) * block_size
-  prove run.end * block_size - run.start * block_size
-    == extent.end * block_size - extent.start * block_size
   proof {
     bytes_of_blocks(block_size, run.start, run.end)
     bytes_of_blocks(block_size, extent.start, extent.end)
@@ -227,7 +212,6 @@ inline fn File.new_extent(
   prove part.address == run.start * block_size
   spec allocated = storage
   @copy_around(edit storage, part, start, end)
-  prove every target: Int { pointers([extent], target) == Int(run.has(target)) }
   prove every at: Offset { @byte(allocated, at) == @byte(old storage, at) }
   extent
 }

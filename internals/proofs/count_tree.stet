@@ -45,12 +45,8 @@ proof fn leaf_shows(tree: CountTree, index: Size, block: Int) {
   prove tree.shows_leaf(index)
 
   if tree.occupied.has(index) and tree.starts_in(index) == 0 {
-    bits.ranks(0)
     prove every k in -1..64 { tree.leaves[index].at(k) == tree.leaves[index].at(-1) }
-    prove tree.leaves[index].at(block - index * 64) == tree.leaves[index].at(63)
   }
-
-  prove block == index * 64 + (block - index * 64)
 }
 
 proof fn starts_are_occupied(tree: CountTree) {
@@ -62,13 +58,6 @@ proof fn starts_are_occupied(tree: CountTree) {
   claim every block: Size {
     if tree.is_start(block) { tree.occupied.has(block / 64) }
   }
-
-  prove every block: Size {
-    if tree.is_start(block) { tree.occupied.has(block / 64) }
-  } by {
-    leaf_shows(tree, block / 64, block)
-    ends(0)
-  }
 }
 
 // The count doesn't change in leaves that aren't occupied.
@@ -78,7 +67,6 @@ proof fn flat_over(tree: CountTree, first: Size, block: Size) {
   decreases block
   claim tree.at(block) == tree.at(first * 64 - 1)
 
-  leaf_shows(tree, block / 64, block)
   if first < block / 64 { flat_over(tree, first, block / 64 * 64 - 1) }
 }
 
@@ -87,8 +75,6 @@ proof fn starts_at_change(tree: CountTree, block: Size) {
   claim tree.is_start(block) == (tree.at(block) != tree.at(block - 1))
 
   leaf_shows(tree, block / 64, block)
-  leaf_shows(tree, block / 64, block - 1)
-  ends(0)
 }
 
 proof fn same_until_start(tree: CountTree, from: Size, to: Int) {
@@ -138,21 +124,6 @@ spec fn is_updated(
     }
 }
 
-proof fn stays_updated(
-  was: CountTree,
-  then: CountTree,
-  now: CountTree,
-  index: Size,
-  runs: [Run],
-  sign: Int,
-  signs: Int,
-  later: Int,
-) {
-  require is_updated(was, then, index, runs, sign, signs) and is_untouched(then, now, index)
-  require signs >= 0 or later < 0
-  claim is_updated(was, now, index, runs, sign, later)
-}
-
 proof fn updating_each_leaf_adds(
   was: CountTree,
   now: CountTree,
@@ -196,10 +167,6 @@ proof fn updated_leaf_shows(
 
   if was.occupied.has(index) {
     prove every k in -1..64 { now.leaves[index].at(k) == now.at(index * 64 + k) }
-    if now.starts_in(index) == 0 {
-      bits.ranks(0)
-      prove every k in -1..64 { now.leaves[index].at(k) == now.leaves[index].at(-1) }
-    }
   }
 }
 
@@ -225,8 +192,5 @@ proof fn stays_positive(
   }
 
   index = block / 64
-  leaf_shows(was, index, block)
-  prove is_updated(was, now, index, runs, sign, signs)
-  prove total_at(runs, block) == total_at(runs, index * 64 + block % 64)
   if not was.occupied.has(index) { stays_positive(was, now, index * 64 - 1, runs, sign, signs) }
 }

@@ -31,21 +31,11 @@ proof fn is_on_device(file: File, storage: Storage) {
   }
 
   blocks_are_counted(file, storage)
-  prove every offset: Offset {
-    address = address_of(file.map, storage.block_size, offset)
-    address == -1 or address < storage.device.size()
-  } by {
-    used_is_on_device(storage, address_of(file.map, storage.block_size, offset))
-  }
 }
 
 proof fn same_blocks(a: FileMap, b: FileMap) {
   require every block in 0..block_limit { a.at(block) == b.at(block) }
   claim every target: Int { references(a, target) == references(b, target) }
-
-  prove every target: Int { references(a, target) == references(b, target) } by {
-    same_references(a, b, target, 0, block_limit)
-  }
 }
 
 proof fn references_of_row(length: u32, location: Location) {
@@ -60,17 +50,6 @@ proof fn references_of_row(length: u32, location: Location) {
   if length > 0 {
     passing_extent(row, 0, Extent { start: 0, end: length, location })
   }
-
-  passing_extent(row, 0, Extent { start: length, end: block_limit, location: none })
-}
-
-proof fn among_one_more(extents: [Extent], last: Extent) {
-  claim every block: Int {
-    is_among(extents + [last], block)
-      == (is_among(extents, block) or last.start <= block < last.end)
-  }
-
-  prove (extents + [last])[extents.size] == last
 }
 
 proof fn part_is_on_device(file: File, storage: Storage, part: Part) {
@@ -124,11 +103,7 @@ proof fn only_address(file: File, storage: Storage, offset: Offset, other: Offse
   claim other == offset or address_of(file.map, storage.block_size, other) != address
 
   (block, other_block) = (block_of(offset, storage.block_size), block_of(other, storage.block_size))
-  are_references(file.map, block, block)
   if 0 <= other_block < block_limit { are_references(file.map, block, other_block) }
-  if block == other_block {
-    addresses_differ(file.map.at(block), offset, other, storage.block_size)
-  }
 }
 
 proof fn one_more_copy(
@@ -146,9 +121,6 @@ proof fn one_more_copy(
   claim file.are_new_copies(extents + [last], now, first, start, end)
 
   is_on_device(file, first)
-  prove every target: Int {
-    pointers(extents + [last], target) == pointers(extents, target) + pointers([last], target)
-  }
 
   prove every at: Offset { file.byte(then, at) == file.byte(first, at) }
   prove file.is_new_copy(last, now, first, start, end)
@@ -178,17 +150,6 @@ proof fn copy_stays(
   }
 
   claim file.is_new_copy(extent, now, first, start, end)
-
-  prove every at: Offset {
-    if extent.start <= block_of(at, first.block_size) < extent.end {
-      byte_in(extent, now, at) == byte_in(extent, then, at)
-    }
-  } by {
-    used_is_on_device(
-      then,
-      address_in(extent.at(block_of(at, first.block_size)), at, first.block_size),
-    )
-  }
 }
 
 // A file is among the others that a change to another file spares.
@@ -248,7 +209,6 @@ pub proof fn sharing_blocks(
     }
   } by {
     block = block_of(at, size)
-    prove is_among(extents, block)
     moving_by_blocks(source.map.at(block - target + start), at, start - target, size)
   }
 }

@@ -51,31 +51,13 @@ proof fn same_first(node: Node, was: Child, others: [Entry]) {
 
   first_entry(node)
   first_entry(was.node)
-  prove (node.entries() + others)[0] == node.entries()[0]
 }
 
 proof fn dropping_empty(children: [Child]) {
   require every child in children { child.is_labeled() }
   claim entries_below(children.filter(child => child.node.size() > 0)) == entries_below(children)
 
-  if children.last() is some(last) {
-    dropping_empty(children[..children.size - 1])
-    first_entry(last.node)
-    prove children == children[..children.size - 1] + [last]
-  }
-}
-
-proof fn replacing_children(children: [Child], from: Int, to: Int, others: [Child]) {
-  require 0 <= from <= to <= children.size
-    and entries_below(others) == entries_below(children[from..to])
-  claim entries_below(children[..from] + others + children[to..]) == entries_below(children)
-
-  prove children == children[..from] + children[from..to] + children[to..]
-}
-
-proof fn fair_share(size: Int, others: Int) {
-  require 0 <= others < size
-  claim 1 <= size / (others + 1) <= size - others
+  if children.last() is some(last) { dropping_empty(children[..children.size - 1]) }
 }
 
 spec fn Node.height(self) -> Int {
@@ -144,10 +126,7 @@ proof fn value_of_join(left: [Entry], right: [Entry], block: Int, before: Int) {
   claim value_in(left + right, block, before)
     == value_in(right, block, value_in(left, block, before))
 
-  if right.size > 0 {
-    value_of_join(left, right[..right.size - 1], block, before)
-    prove (left + right)[..left.size + right.size - 1] == left + right[..right.size - 1]
-  }
+  if right.size > 0 { value_of_join(left, right[..right.size - 1], block, before) }
 }
 
 // What comes before some entries only matters to the blocks before them.
@@ -197,7 +176,6 @@ proof fn below_range(children: [Child], from: Int, to: Int, limit: Int) {
   prove children == children[..from] + children[from..to] + children[to..]
   prove entries_below(children) == left + part + right
   first_below(children[from..to])
-  if to < children.size { first_below(children[to..]) }
   middle_of(left, part, right, limit)
 }
 
@@ -212,15 +190,11 @@ proof fn middle_of(left: [Entry], part: [Entry], right: [Entry], limit: Int) {
   }
 
   all = left + part + right
-  prove every i in 0..part.size { part[i] == all[left.size + i] }
-  prove every i in 0..right.size { right[i] == all[left.size + part.size + i] }
   prove every block in part[0].start..end {
     value_in(part, block, 0) == value_in(all, block, 0)
   } by {
     value_of_join(left + part, right, block, 0)
-    value_of_join(left, part, block, 0)
     value_before(right, block, value_in(left + part, block, 0), 0)
-    value_before(part, block, value_in(left, block, 0), 0)
   }
 }
 
@@ -306,7 +280,6 @@ proof fn joining(
         value_in(right, block, between.value)
       }
   } by {
-    value_of_join(left, right, block, before.value)
     value_before(right, block, value_in(left, block, before.value), between.value)
   }
 }
@@ -332,18 +305,6 @@ proof fn widening(
 
   require every block in start..end { value_in(own, block, 0) == value_in(was, block, 0) }
   claim is_update(now, was, changes, start, end, before, after)
-
-  prove every i in from..to { changes[i] == changes[from..to][i - from] }
-  prove every block in start..end {
-    is_changed(changes, block, value_in(was, block, 0), value_in(now, block, before.value))
-  } by {
-    prove is_changed(
-      changes[from..to],
-      block,
-      value_in(own, block, 0),
-      value_in(now, block, before.value),
-    )
-  }
 }
 
 // Children that no change reaches are right as they are.
