@@ -81,6 +81,9 @@ pub fn Volume.new(
   copy_blocks: Positive = 32,
 ) -> Volume fails Refusal {
   claim fails == (block_count * block_size > 1 << 48)
+  claim if succeeds {
+    result.block_size() == block_size and result.free_blocks() == block_count
+  }
 
   empty = Storage.new(block_count, block_size, copy_blocks) else fail :volume_too_large
   Volume { storage: empty, files: FileTable.new() }
@@ -173,6 +176,7 @@ pub fn Volume.clone_range(
       == (old @files).get(target).map(file => max(file.size, target_offset + length))
   }
 
+  claim if length == 0 { identical(self, old self) }
   claim @changes_only(old self, target)
   claim if succeeds {
     every at: Offset {
@@ -267,6 +271,12 @@ pub fn Volume.delete(edit self, id: FileId) fails Refusal {
 }
 
 pub fn Volume.size(self, id: FileId) -> Size fails Refusal {
+  claim if @files.get(id) is some(file) {
+    succeeds and result == file.size
+  } else {
+    fails :no_such_file
+  }
+
   @files.get(id)?.size else fail :no_such_file
 }
 
@@ -317,6 +327,8 @@ pub fn Volume.write(edit self, id: FileId, offset: Size, bytes: [u8]) fails Refu
   claim if succeeds and not bytes.is_empty() {
     @files.get(id)?.size == (old @files).get(id).map(file => max(file.size, offset + bytes.size))
   }
+
+  claim if bytes.is_empty() { @files.get(id)?.size == (old @files).get(id)?.size }
 
   // Writing to one clone never changes another.
   claim @changes_only(old self, id)

@@ -47,6 +47,7 @@ pub spec fn marked(is_free: [Bool], start: Int, end: Int, mark: Bool) -> [Bool] 
 }
 
 pub fn FreeRuns.new(block_count: BlockCount) -> FreeRuns {
+  claim result.blocks == block_count
   claim result.is_free.size == block_count and every flag in result.is_free { flag }
 
   var runs = SortedMap<(Int, Int), ()>.new()

@@ -19,6 +19,7 @@ pub type Space { counts: CountTree, free_runs: FreeRuns, pub readonly block_coun
 pub spec fn Space.count(self, block: Int) -> Int { @counts.at(block) }
 
 pub fn Space.new(block_count: BlockCount) -> Space {
+  claim result.free_blocks() == block_count
   claim result.block_count == block_count and every block: Int { result.count(block) == 0 }
 
   Space { counts: CountTree.new(), free_runs: FreeRuns.new(block_count), block_count }

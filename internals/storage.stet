@@ -72,6 +72,10 @@ pub spec fn Storage.frees_nothing_of(self, was: Storage) -> Bool {
 pub fn Storage.new(block_count: Positive, block_size: Positive, copy_blocks: Positive) -> Storage? {
   claim (result is not none) == (block_count * block_size <= largest_device)
   claim if result is some(storage) {
+    storage.block_size == block_size and storage.space.free_blocks() == block_count
+  }
+
+  claim if result is some(storage) {
     every block: Int { storage.count(block) == 0 }
   }
 
