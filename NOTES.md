@@ -16,6 +16,7 @@
 5. A write to shared data gets private blocks, rounded outward.
 6. Cloning takes no blocks, and its time depends on the number of runs, not the number of bytes.
 7. A call that's refused changes nothing.
+8. A deleted file's id never names a later file.
 
 ## Other rules
 - If the volume has room for a write but not for its rounding, the write goes ahead with no rounding.

@@ -80,26 +80,51 @@ bench/load.stet, and the rest is in bench/main.stet.
 |-|-|
 | Clone a 1 GiB file that's in one run, and delete the clone | 0.07 µs |
 | Clone a file of 10,000, 100,000 or 1,000,000 scattered runs | 0.6 ms, 7 ms or 80 ms |
-| Clone one block, among 10,000 or 1,000,000 runs | 0.4 µs or 0.8 µs |
+| Clone one block, among 10,000 or 1,000,000 runs | 0.5 µs or 1 µs |
 | Overwrite a random 4 KiB block of a 1 GiB file in place | 1.4 µs |
 
 ## What's proved, and what's tested
-These are proved, for calls that return:
-- A `clone`, `clone_range`, `write` or `delete` that's refused leaves the whole volume as it was.
-- `clone` is refused only if the file doesn't exist, and its new file has the original's size and
-  blocks. That the new id wasn't in use is only tested.
-- The check that `clone_range` makes accepts exactly the ranges that are aligned, inside the source
-  and within the size limit. In those, the rest of a partial last block is past the end of both files.
-- A write leaves every other file's size and list of blocks alone. That it also leaves the bytes in
-  those blocks alone is only tested.
-- Rounding gives the fewest whole units that cover a range. Choosing that range is only tested.
+These are proved for every volume and every call that returns or is refused. The claims are in
+clones.stet, and rest on claims about both trees, the allocator, the device and a file's history.
 
-The rest is only tested, and that includes the main rules: writing to one clone never changes
-another, every count equals the number of ranges that point to its run, equal neighbors are merged,
-a block with a single owner stays in place, and cloning changes no bytes in a block that stays in
-use. The tests make random calls on both a volume and a plain version that copies everything, and
-compare all the bytes, block numbers and counts after each. The trees, the allocator and the device
-have plain versions too. test/scale.stet checks the cost of cloning, and test/load.stet checks that
-the three jobs get the answers that they did before the package was tuned.
+- **Files act as full copies.** `write`, `resize`, `clone` and `clone_range` give their file exactly
+  the size and bytes that the table of calls says, and a read returns those bytes. No call changes
+  any other file's size or bytes, so writing to one clone never changes another.
+- **Counts are exact.** Each block's count is the number of the files' blocks that are stored in it.
+  `free_blocks` is the number that have none, and only those are ever handed out.
+- **Equal neighbors are merged.** `shared_runs` lists every shared block once and in order, with its
+  true count, and no two runs that meet have the same count.
+- **A write leaves a block with a single owner where it is.** Afterward, each block that it covers
+  has a single owner.
+- **Cloning takes no blocks and changes no bytes.** `clone` leaves the device as it was.
+  `clone_range` keeps the bytes of every block that stays in use, even if it frees others.
+- **An id is never used twice.** A new one wasn't in use, and a deleted one never names a file
+  again.
+- **A call that's refused leaves the whole volume as it was.**
+- **A call isn't refused for nothing.** `clone`, `delete` and the reads only need the file to exist.
+  `clone_range` accepts exactly the ranges that are aligned, inside the source and within the size
+  limit. A write is only `:full` if it covers a hole or a shared block, and covers more blocks than
+  are free. A `resize` is only `:full` if it cuts the file and no block is free.
+- **Every call ends,** and no index, slice or sum goes out of range, apart from the counts below.
 
-At run time, the package panics rather than let a count go below zero or a free block be shared.
+These are only tested:
+- Which neighbors a write copies for rounding. It's proved that none has a single owner, and that
+  rounding a given range gives the fewest whole units.
+- Which free blocks are chosen, and exactly when a write or a cut finds too few.
+- That `resize` leaves a block with a single owner where it is.
+- What `extents` and `shared_ranges` list.
+- That a file's tree stays balanced and merges its extents, and that the device reuses its memory.
+- The cost of cloning. test/cost.stet times `clone` and `clone_range` at two sizes, and fails if the
+  larger is five times slower than its runs explain. test/scale.stet tries many extents over the
+  same many runs. Neither counts the time that `clone_range` takes to give up the memory of blocks
+  that it frees, which is a step for each 4 KiB.
+
+The tests make random calls on both a volume and a plain version that copies everything, and compare
+the bytes, block numbers and counts after each. They include offsets up to 2^56, and deleted ids.
+The trees, the allocator and the device have plain versions too. test/load.stet checks that the
+three jobs get the answers that they did before the package was tuned.
+
+Some things are checked at run time, and it's only tested that the checks never fail. The package
+panics rather than share a free block, let a count go below zero, allocate when no block is free,
+write to a hole, or join tree nodes of different heights. It also panics if a count passes 2^63 or
+the files pass 2^40, though memory would run out first.
