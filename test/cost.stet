@@ -54,6 +54,14 @@ fn among(runs: Int) -> Case {
   Case { ..case, file: small }
 }
 
+// The file is one block, which is all that's left of a scattered one that was cloned twice.
+fn shrunk(runs: Int) -> Case {
+  var case = scattered(runs, 1)
+  for _ in 0..2 { case.clone_once(:clone) }
+  case.volume.resize(case.file, case.volume.block_size())
+  case
+}
+
 // Clones the whole file, and then gives up the clone's blocks.
 fn Case.clone_once(edit self, call: Call) {
   match call {
@@ -115,4 +123,6 @@ fn main() {
     repeats: 1,
     work_ratio: growth,
   )
+
+  check_cost("ignores the runs that were cut off", shrunk(256), shrunk(256 * growth), repeats: 500)
 }
