@@ -1,5 +1,6 @@
-// Checks that cloning takes time for each run, and none for each block or for the rest of the
-// volume. Each check times the same work at two sizes, so it doesn't depend on the machine's speed.
+// Checks that cloning takes time for each run, and none for each block, for the rest of the volume
+// or for the runs that the file used to have. Each check times the same work at two sizes, so it
+// doesn't depend on the machine's speed.
 
 import random
 import ../clones { FileId, Volume }
@@ -54,12 +55,48 @@ fn among(runs: Int) -> Case {
   Case { ..case, file: small }
 }
 
-// The file is one block, which is all that's left of a scattered one that was cloned twice.
-fn shrunk(runs: Int) -> Case {
-  var case = scattered(runs, 1)
-  for _ in 0..2 { case.clone_once(:clone) }
-  case.volume.resize(case.file, case.volume.block_size())
-  case
+// A file's runs may be extents of its own, or come from other files that share parts of one.
+type Shape = many_extents | striped_extent
+
+// The ways that a file of many runs can come to have just one.
+type Cleanup = cut | changed_and_cut | overwritten | cloned_over | punched | mended
+
+// The file has at most one run now, but had many when it was cloned twice.
+fn with_past(runs: Int, shape: Shape, cleanup: Cleanup) -> Case {
+  size = 16
+  var volume = Volume.new(3 * runs, block_size: size)
+  (rough, smooth, stripes) = (volume.create(), volume.create(), volume.create())
+  bytes = List.filled(runs * size, u8(7))
+  for original in [rough, smooth] { volume.write(original, 0, bytes) }
+
+  // Every other block is the smooth file's up to here, and is shared with the stripes from here on.
+  mixed = if shape is :many_extents { bytes.size } else { 128 * size }
+  file = volume.clone(rough)
+  for at in 0..mixed by 2 * size { volume.clone_range(smooth, at, file, at, size) }
+  for at in mixed..bytes.size by 2 * size { volume.clone_range(rough, at, stripes, at, size) }
+  for _ in 0..2 { volume.delete(volume.clone(file)) }
+
+  match cleanup {
+    :cut => volume.resize(file, size)
+    :changed_and_cut => {
+      for at in 0..mixed by 8 * size { volume.clone_range(rough, at, file, at, size) }
+      volume.resize(file, size)
+    }
+    :overwritten => volume.write(file, 0, bytes)
+    :cloned_over => volume.clone_range(smooth, 0, file, 0, bytes.size)
+    :punched => {
+      hole = volume.create()
+      volume.resize(hole, bytes.size)
+      volume.clone_range(hole, 0, file, 0, bytes.size)
+    }
+    :mended => {
+      for at in size..mixed by 2 * size { volume.clone_range(smooth, at, file, at, size) }
+      volume.clone_range(smooth, mixed, file, mixed, bytes.size - mixed)
+    }
+  }
+
+  target = volume.create()
+  Case { volume, file, target }
 }
 
 // Clones the whole file, and then gives up the clone's blocks.
@@ -124,5 +161,14 @@ fn main() {
     work_ratio: growth,
   )
 
-  check_cost("ignores the runs that were cut off", shrunk(256), shrunk(256 * growth), repeats: 500)
+  for shape in Shape.all {
+    for cleanup in Cleanup.all {
+      check_cost(
+        "ignores a file's past ({shape.name}, {cleanup.name})",
+        with_past(256, shape, cleanup),
+        with_past(250_000, shape, cleanup),
+        repeats: 500,
+      )
+    }
+  }
 }
