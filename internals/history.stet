@@ -2,7 +2,7 @@
 // over the counts. It only saves time, so it can be forgotten at any point.
 //
 // A file that's cloned twice with no change between gets a baseline, which its clones inherit. Each
-// then notes which of its blocks differ from the baseline's.
+// then notes which of its blocks differ from the baseline's, and forgets it once too many do.
 
 import ./file_map { FileMap, Scattered, are_shifts, block_limit, shifted }
 import ./footprint { Footprint }
@@ -25,6 +25,9 @@ pub type History {
 
   // The ranges of the file that have been replaced since the baseline. They may overlap.
   pub readonly changed: List<Run>,
+
+  // The sum of those ranges' lengths.
+  changed_blocks: Size,
   was_cloned_as_it_is: Bool,
 }
   claim every range in @changed { range.value == 1 }
@@ -40,7 +43,7 @@ pub spec fn History.describes(self, shifts: RunTree) -> Bool {
 pub fn History.new() -> History {
   claim result.baseline is none
 
-  History { baseline: none, changed: [], was_cloned_as_it_is: false }
+  History { baseline: none, changed: [], changed_blocks: 0, was_cloned_as_it_is: false }
 }
 
 pub fn History.note_change(edit self, start: Size, end: Size) {
@@ -52,9 +55,12 @@ pub fn History.note_change(edit self, start: Size, end: Size) {
   @was_cloned_as_it_is = false
   extent_count = @baseline?.extent_count else return
 
-  // A baseline is no help once much of the file differs from it.
-  if @changed.size < extent_count / 4 {
+  // Deleting a clone visits all of its baseline's runs, so the file has to keep a fair share of
+  // them. One range can cover any number, which is why blocks are counted. A changed block takes
+  // away at most two extents, so the file keeps a third as many as its baseline has.
+  if @changed_blocks + end - start <= extent_count / 3 {
     @changed.push(Run { start, end, value: 1 })
+    @changed_blocks += end - start
   } else {
     self = History.new()
   }
@@ -68,6 +74,7 @@ pub fn History.note_clone(edit self, shifts: RunTree) {
   if @was_cloned_as_it_is and not is_current and not shifts.is_one_leaf() {
     @baseline = Frozen.of(baseline_of(:tree(Box.of(Scattered { shifts }))))
     @changed = []
+    @changed_blocks = 0
   }
 
   @was_cloned_as_it_is = true
