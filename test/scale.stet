@@ -2,7 +2,7 @@
 // take minutes. The right kind takes a small fraction of the time that's allowed. cost.stet
 // looks for smaller slowdowns.
 
-import ../clones { Refusal, SharedRun, Volume }
+import ../clones { Range, Refusal, SharedRun, Volume }
 
 fn check(holds: Bool, rule: Str) {
   if not holds { panic("it isn't true that {rule}") }
@@ -47,6 +47,11 @@ fn many_extents_over_many_runs() {
     volume.read(clone, (runs - 1) * runs, runs) == volume.read(original, 0, runs),
     "the clone ends with the original's bytes",
   )
+
+  check_quick("listing the shared ranges visits each run once", () => {
+    whole = Range { offset: 0, length: runs * runs }
+    check(volume.shared_ranges(repeated) == [whole], "the whole file is shared")
+  })
 
   ranged = volume.create()
   check_quick("a cloned range visits each run once", () => {
