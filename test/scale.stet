@@ -2,7 +2,8 @@
 // take minutes. The right kind takes a small fraction of the time that's allowed. cost.stet
 // looks for smaller slowdowns.
 
-import ../clones { Range, Refusal, SharedRun, Volume }
+import random
+import ../clones { FileId, Range, Refusal, SharedRun, Volume }
 
 fn check(holds: Bool, rule: Str) {
   if not holds { panic("it isn't true that {rule}") }
@@ -70,7 +71,58 @@ fn many_extents_over_many_runs() {
   check(volume.used_blocks() == 0, "every block is freed")
 }
 
+// These are all the calls that go through a file's runs, apart from `extents`, which lists each run
+// under each extent.
+type Call =
+  | clone
+  | clone_range
+  | clone_over
+  | delete
+  | write
+  | read
+  | cut
+  | shared_runs
+  | shared_ranges
+
+fn make_call(call: Call, edit volume: Volume, file: FileId) {
+  size = volume.size(file)
+  match call {
+    :clone => for _ in 0..3 { volume.delete(volume.clone(file)) }
+    :clone_range => volume.clone_range(file, 0, file, size, size)
+    :clone_over =>
+      volume.clone_range(file, volume.block_size(), file, 0, size - volume.block_size())
+    :delete => volume.delete(file)
+    :write => volume.write(file, size / 2, "x") catch :full {}
+    :read => _ = volume.read(file, size / 2, 1 << 20)
+    :cut => volume.resize(file, 1)
+    :shared_runs => _ = volume.shared_runs()
+    :shared_ranges => _ = volume.shared_ranges(file)
+  }
+}
+
+// A file's extents overlap in every way, over many runs, and it has blocks of its own between them.
+// The volume is full, so that a cut has to look for a block that it frees.
+fn no_call_takes_time_for_each_pair() {
+  (runs, size) = (200_000, 2)
+  var volume = Volume.new(2 * runs, block_size: size), rng = random.new(1)
+  (original, striped, file) = (volume.create(), volume.create(), volume.create())
+  volume.write(original, 0, rng.bytes(runs * size))
+  for at in 0..runs * size by 2 * size { volume.clone_range(original, at, striped, at, size) }
+  for _ in 0..runs {
+    start = rng.below(runs)
+    length = rng.between(1, runs - start)
+    volume.clone_range(original, start * size, file, volume.size(file), length * size)
+    volume.write(file, volume.size(file), rng.bytes(size))
+  }
+
+  for call in Call.all {
+    var fresh = copy volume
+    check_quick("{call.name} visits each run once", () => make_call(call, edit fresh, file))
+  }
+}
+
 fn main() {
   one_long_run()
   many_extents_over_many_runs()
+  no_call_takes_time_for_each_pair()
 }
