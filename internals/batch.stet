@@ -14,6 +14,8 @@ pub type Batch { pub readonly direction: Direction, long: List<Run> }
 
 const longest_short_range = 128
 
+pub inline fn is_long(run: Run) -> Bool { run.end - run.start > longest_short_range }
+
 pub fn Direction.step(self) -> Int {
   if self is :gain { 1 } else { -1 }
 }
@@ -42,10 +44,10 @@ pub inline fn Batch.add(edit self, edit storage: Storage, run: Run) {
       == (old self).count(old storage, block) + @direction.applied(Int(run.has(block)))
   }
 
-  if run.end - run.start <= longest_short_range {
-    storage.adjust(Run { ..run, value: @direction.step() })
-  } else {
+  if is_long(run) {
     @long.push(run)
+  } else {
+    storage.adjust(Run { ..run, value: @direction.step() })
   }
 }
 

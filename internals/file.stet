@@ -1,8 +1,8 @@
 // One file's size and blocks, and how its bytes are read and written.
 
-part spans, writing, proofs/file
+part listing, spans, writing, proofs/file
 
-import ./batch { Batch, Direction, adjust_all }
+import ./batch { Batch, Direction, adjust_all, is_long }
 import ./file_map { Extent, FileMap, Location, are_in_order, block_limit, end_in_file, is_among }
 import ./history { all_blocks, blocks_in }
 import ./parts {
@@ -151,31 +151,6 @@ inline fn File.adjust_counts(self, edit storage: Storage, direction: Direction) 
     }
     :tree(_) => adjust_all(edit storage, all_blocks(@map), direction)
   }
-}
-
-// Returns the ranges of the file's blocks before `end` that are shared, in order. No two meet.
-pub fn File.shared_spans(self, space: Space, end: Size) -> List<Run> {
-  claim every span in result { span.end <= end }
-
-  stored = @map.stored_runs(end)
-  var spans = List<Run>()
-  for at, blocks in stored {
-    invariant are_within(spans, 0, if at == 0 { 0 } else { end_in_file(stored[at - 1]) })
-
-    space.prefetch_after(stored, at)
-    shift = blocks.value - blocks.start
-    var from = blocks.start
-    while from < blocks.end {
-      run = space.run_from(from, blocks.end)
-      if run.value > 1 {
-        add_run(edit spans, Run { start: from + shift, end: run.end + shift, value: 1 })
-      }
-
-      from = run.end
-    }
-  }
-
-  spans
 }
 
 // Returns the extents from block `start` to `end`, moved to where a clone at `target` has them.

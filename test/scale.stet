@@ -107,13 +107,14 @@ fn no_call_takes_time_for_each_pair() {
   var volume = Volume.new(2 * runs, block_size: size), rng = random.new(1)
   (original, striped, file) = (volume.create(), volume.create(), volume.create())
   volume.write(original, 0, rng.bytes(runs * size))
-  for at in 0..runs * size by 2 * size { volume.clone_range(original, at, striped, at, size) }
   for _ in 0..runs {
     start = rng.below(runs)
     length = rng.between(1, runs - start)
     volume.clone_range(original, start * size, file, volume.size(file), length * size)
     volume.write(file, volume.size(file), rng.bytes(size))
   }
+
+  for at in 0..runs * size by 2 * size { volume.clone_range(original, at, striped, at, size) }
 
   for call in Call.all {
     var fresh = copy volume

@@ -242,3 +242,21 @@ test "so do many clones of one scattered file, whatever becomes of it" (seed: u6
   while not pair.ids.is_empty() { pair.apply(:delete(rng.below(pair.ids.size))) }
   expect pair.volume.used_blocks() == 0
 }
+
+// Ranges of more than 128 blocks take another path, where several of them overlap.
+test "so does a file whose long ranges overlap, with blocks of its own among them" (seed: u64) {
+  var rng = random.new(seed), pair = Pair.new(700, block_size: 1, copy_blocks: 1 + rng.below(4))
+  pair.apply(:create)
+  pair.apply(:create)
+  pair.apply(:write(0, 0, rng.bytes(500)))
+  for _ in 0..rng.between(2, 5) {
+    length = rng.between(120, 250)
+    (from, to) = (rng.below(500 - length), pair.model.files[1].size + rng.below(2))
+    pair.apply(:clone_range(RangeStep { source: 0, from, target: 1, to, length }))
+  }
+
+  pair.apply(:delete(0))
+  for _ in 0..10 {
+    pair.apply(pair.random_step(edit rng, reach: 600, longest: 20))
+  }
+}
