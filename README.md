@@ -94,6 +94,8 @@ clones.stet, and rest on claims about both trees, the allocator, the device and 
   `free_blocks` is the number that have none, and only those are ever handed out.
 - **Equal neighbors are merged.** `shared_runs` lists every shared block once and in order, with its
   true count, and no two runs that meet have the same count.
+- **`shared_ranges` lists exactly the file's bytes that are in shared blocks,** in order, and no two
+  of its ranges meet.
 - **A write leaves a block with a single owner where it is.** Afterward, each block that it covers
   has a single owner.
 - **Cloning takes no blocks and changes no bytes.** `clone` leaves the device as it was.
@@ -112,7 +114,7 @@ These are only tested:
   rounding a given range gives the fewest whole units.
 - Which free blocks are chosen, and exactly when a write or a cut finds too few.
 - That `resize` leaves a block with a single owner where it is.
-- What `extents` and `shared_ranges` list.
+- What `extents` lists.
 - That a file's tree stays balanced and merges its extents, and that the device reuses its memory.
 - The cost of cloning. test/cost.stet times `clone` and `clone_range` at two sizes, and fails if the
   larger is five times slower than its runs explain. test/scale.stet tries many extents over the

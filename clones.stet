@@ -11,11 +11,12 @@ must terminate
 
 part proofs/clones
 
-import ./internals/file { File, NoSpace, is_kept, is_spared, same_bytes, sharing_blocks }
+import ./internals/file { File, NoSpace, are_apart, is_kept, is_spared, same_bytes, sharing_blocks }
 import ./internals/file_table { FileTable, includes_both, totals_with }
 import ./internals/parts { Offset }
+import ./internals/runs { Run, covers }
 import ./internals/space { free_blocks_have_no_references }
-import ./internals/storage { Storage }
+import ./internals/storage { Storage, block_of, bytes_of_blocks }
 
 pub type Positive = storage.Positive
 
@@ -441,14 +442,62 @@ spec fn Volume.lists_shared_runs(self, runs: [SharedRun], end: Int) -> Bool {
 
 // Lists the ranges of a file that are in shared blocks, in order. No two of them meet.
 pub fn Volume.shared_ranges(self, id: FileId) -> List<Range> fails Refusal {
+  claim fails == not @files.has(id)
+  claim if succeeds {
+    have_gaps(result) and every offset: Int { includes(result, offset) == @is_shared(id, offset) }
+  }
+
   file = @files.get(id) else fail :no_such_file
   block_size = @storage.block_size
-  blocks = file.size.ceil_div(block_size)
-  file.shared_spans(@storage.space, blocks).map(span => {
-    prove span.start * block_size <= span.end * block_size <= blocks * block_size
-    offset = span.start * block_size
-    Range { offset, length: min(span.end * block_size, file.size) - offset }
-  })
+  spans = file.shared_spans(@storage.space, file.size.ceil_div(block_size))
+  proof bytes_of_blocks(block_size, 0, file.size.ceil_div(block_size))
+  byte_ranges(spans, block_size, file.size)
+}
+
+// Returns the bytes that a file of this size has in some spans of its blocks.
+fn byte_ranges(spans: [Run], block_size: Positive, size: Size) -> List<Range> {
+  proved require are_apart(spans) and every span in spans { span.end <= size.ceil_div(block_size) }
+  claim have_gaps(result) and every offset: Int {
+    includes(result, offset) == (offset < size and covers(spans, block_of(offset, block_size)))
+  }
+
+  ranges = spans.map(span => byte_range(span, block_size, size))
+  prove every i in 1..spans.size { spans[i - 1].end * block_size < spans[i].start * block_size }
+  ranges
+}
+
+fn byte_range(span: Run, block_size: Positive, size: Size) -> Range {
+  proved require span.end <= size.ceil_div(block_size)
+  claim result.offset == span.start * block_size and result.length > 0
+  claim result.end() <= span.end * block_size
+  claim every offset: Int {
+    result.has(offset) == (offset < size and span.has(block_of(offset, block_size)))
+  }
+
+  proof bytes_of_blocks(block_size, span.start, span.end)
+  prove span.start * block_size < span.end * block_size <= size.ceil_div(block_size) * block_size
+  offset = span.start * block_size
+  Range { offset, length: min(span.end * block_size, size) - offset }
+}
+
+spec fn Range.end(self) -> Int { @offset + @length }
+spec fn Range.has(self, offset: Int) -> Bool { @offset <= offset < @end() }
+
+spec fn includes(ranges: [Range], offset: Int) -> Bool {
+  any range in ranges { range.has(offset) }
+}
+
+// Says if some ranges are in order, and none is empty or meets the next.
+spec fn have_gaps(ranges: [Range]) -> Bool {
+  (every range in ranges { range.length > 0 })
+    and every i in 1..ranges.size { ranges[i - 1].end() < ranges[i].offset }
+}
+
+// Says if a file has a byte at an offset, in a block that the files point to more than once.
+spec fn Volume.is_shared(self, id: FileId, offset: Int) -> Bool {
+  @files.get(id) is some(file)
+    and 0 <= offset < file.size
+    and @files.references(file.location_at(@storage, offset)) > 1
 }
 
 // Lists where a file's bytes are stored, in order. Holes are left out.

@@ -3,7 +3,7 @@
 part listing, spans, writing, proofs/file
 
 import ./batch { Batch, Direction, adjust_all, is_long }
-import ./file_map { Extent, FileMap, Location, are_in_order, block_limit, end_in_file, is_among }
+import ./file_map { Extent, FileMap, Location, are_in_order, block_limit, end_before, is_among }
 import ./history { all_blocks, blocks_in }
 import ./parts {
   Address, Offset, part_in, Part, address_in, address_of, fits_device, is_part_of, moving_by_blocks,
@@ -34,6 +34,11 @@ pub spec fn File.is_stored_in(self, storage: Storage) -> Bool {
 // One of the file's bytes. A hole's address is -1, which reads as zero.
 pub spec fn File.byte(self, storage: Storage, offset: Int) -> u8 {
   storage.device.byte(address_of(@map, storage.block_size, offset))
+}
+
+// The volume's block that one of the file's bytes is in, or -1 if it's in a hole.
+pub spec fn File.location_at(self, storage: Storage, offset: Int) -> Int {
+  @map.at(block_of(offset, storage.block_size))
 }
 
 pub spec fn File.is_zero_past_end(self, storage: Storage) -> Bool {

@@ -139,11 +139,12 @@ pub Extents is Iterator {
 // value is where it starts in the file.
 pub fn FileMap.stored_runs(self, end: Size) -> List<Run> {
   proved require @is_valid()
-  claim are_in_file_order(result, end)
+  claim are_in_file_order(result, end) and @is_listed_in(result, end)
 
   var runs = List<Run>()
   for extent in @extents(0, end) {
     invariant _rest.is_within(self, 0, end) and are_in_file_order(runs, _rest.from)
+    invariant @is_listed_in(runs, _rest.from)
 
     if extent.blocks() is some(blocks) { runs.push(Run { ..blocks, value: extent.start }) }
   }
@@ -152,6 +153,19 @@ pub fn FileMap.stored_runs(self, end: Size) -> List<Run> {
 }
 
 pub spec fn end_in_file(stored: Run) -> Int { stored.value + stored.end - stored.start }
+
+// Where in the file the stored runs before this one end.
+pub spec fn end_before(stored: [Run], at: Int) -> Int {
+  if 0 < at <= stored.size { end_in_file(stored[at - 1]) } else { 0 }
+}
+
+// Says if each stored run is where the map has it, and the other blocks before `end` are holes.
+pub spec fn FileMap.is_listed_in(self, stored: [Run], end: Int) -> Bool {
+  (every at, run in stored {
+    (every block in end_before(stored, at)..run.value { @at(block) == -1 })
+      and every block in run.value..end_in_file(run) { @at(block) == run.start + block - run.value }
+  }) and every block in end_before(stored, stored.size)..end { @at(block) == -1 }
+}
 
 pub spec fn are_in_file_order(stored: [Run], end: Int) -> Bool {
   (every run in stored { run.value >= 0 and end_in_file(run) <= end })

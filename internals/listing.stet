@@ -4,13 +4,17 @@ part of file
 
 // Returns the ranges of the file's blocks before `end` that are shared, in order. No two meet.
 pub fn File.shared_spans(self, space: Space, end: Size) -> List<Run> {
-  claim every span in result { span.end <= end }
+  claim are_within(result, 0, end) and are_apart(result)
+  claim every block in 0..end { covers(result, block) == (space.count(@map.at(block)) > 1) }
 
   stored = @map.stored_runs(end)
   known = shared_in_overlaps(stored, space)
   var spans = List<Run>()
   for at, blocks in stored {
-    invariant are_within(spans, 0, if at == 0 { 0 } else { end_in_file(stored[at - 1]) })
+    invariant are_within(spans, 0, end_before(stored, at)) and are_apart(spans)
+    invariant every block in 0..end_before(stored, at) {
+      covers(spans, block) == (space.count(@map.at(block)) > 1)
+    }
 
     space.prefetch_after(stored, at)
     add_shared(edit spans, space, known, blocks, blocks.value)
@@ -19,13 +23,26 @@ pub fn File.shared_spans(self, space: Space, end: Size) -> List<Run> {
   spans
 }
 
+// Says if there's a gap after each of some spans, whose values are all 1.
+pub spec fn are_apart(spans: [Run]) -> Bool {
+  (every span in spans { span.value == 1 })
+    and every i in 1..spans.size { spans[i - 1].end < spans[i].start }
+}
+
+spec fn are_shared(runs: [Run], space: Space) -> Bool {
+  every block: Int { not covers(runs, block) or space.count(block) > 1 }
+}
+
 // Returns the shared blocks that several long extents point to. They're looked up just once, or
 // else a file with many extents over the same many runs would take time for each pair of them.
 fn shared_in_overlaps(stored: [Run], space: Space) -> List<Run> {
+  claim are_shared(result, space)
+
   overlaps = net_changes(stored.filter(is_long).map(run => Run { ..run, value: 1 }))
   var shared = List<Run>()
   for at, blocks in overlaps {
     invariant are_within(shared, 0, if at == 0 { 0 } else { overlaps[at - 1].end })
+    invariant are_apart(shared) and are_shared(shared, space)
 
     if blocks.value > 1 { add_shared(edit shared, space, [], blocks, blocks.start) }
   }
@@ -37,12 +54,24 @@ fn shared_in_overlaps(stored: [Run], space: Space) -> List<Run> {
 // `first`. Those in `known` are already known to be shared.
 inline fn add_shared(edit spans: List<Run>, space: Space, known: [Run], blocks: Run, first: Size) {
   proved require are_within(spans, 0, first) and first + blocks.end - blocks.start <= block_limit
-  claim are_within(spans, 0, first + blocks.end - blocks.start)
+  proved require are_apart(spans) and are_shared(known, space)
+  claim are_within(spans, 0, first + blocks.end - blocks.start) and are_apart(spans)
+  claim every block: Int {
+    location = blocks.start + block - first
+    covers(spans, block)
+      == (covers(old spans, block) or (blocks.has(location) and space.count(location) > 1))
+  }
 
   shift = first - blocks.start
   var from = blocks.start
   while from < blocks.end {
-    invariant are_within(spans, 0, from + shift)
+    invariant are_within(spans, 0, from + shift) and are_apart(spans)
+    invariant every block: Int {
+      covers(spans, block)
+        == (covers(old spans, block)
+          or (first <= block < from + shift and space.count(block - shift) > 1))
+    }
+
     decreases blocks.end - from
 
     (is_shared, to) = if run_around(known, from) is some(run) {
