@@ -39,6 +39,13 @@ pub inline fn Space.count_at(self, block: Size) -> Int {
   @counts.count_at(block)
 }
 
+// Returns the first block of a block's run.
+pub inline fn Space.start_of(self, block: Size) -> Size {
+  claim result <= block and every other in result..block { @count(other) == @count(block) }
+
+  @counts.start_of(block)
+}
+
 // Returns the blocks from `start` that have the same count as it, with that count as their value.
 pub inline fn Space.run_from(self, start: Size, limit: Size) -> Run {
   require start < limit

@@ -4,6 +4,7 @@ import ./device { Device, largest_device }
 import ./footprint { Footprint }
 import ./runs { Run, total_at }
 import ./space { Space }
+import ./transfer { page_size }
 
 pub type Positive = Int where 1 <= it <= 1 << 56
 
@@ -144,21 +145,29 @@ pub inline fn Storage.adjust(edit self, change: Run) {
   }
 }
 
+// Discards each page that these blocks reach into, if all of its blocks are free. Some of those may
+// be outside the range, and have been freed earlier.
 fn discard_free(edit device: Device, space: Space, block_size: Positive, start: Size, end: Size) {
-  proved require end * block_size <= device.size()
+  proved require start < end and end * block_size <= device.size()
   claim device.size() == (old device).size()
   claim every address: Int {
     space.count(block_of(address, block_size)) == 0
       or device.byte(address) == (old device).byte(address)
   }
 
+  (low, high) = (start * block_size / page_size * page_size, (end * block_size).round_up(page_size))
+  limit = high.ceil_div(block_size)
   var from = start
   while from < end {
     decreases end - from
 
-    run = space.run_from(from, end)
-    proof bytes_of_blocks(block_size, run.start, run.end)
-    if run.value == 0 { device.discard(run.start * block_size, run.end * block_size) }
+    run = space.run_from(from, limit)
+    if run.value == 0 {
+      first = space.start_of(from)
+      proof bytes_of_blocks(block_size, first, run.end)
+      device.discard(max(first * block_size, low), min(run.end * block_size, high))
+    }
+
     from = run.end
   }
 }
