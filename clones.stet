@@ -357,7 +357,13 @@ pub fn Volume.write(edit self, id: FileId, offset: Size, bytes: [u8]) fails Refu
       and @free_blocks() <= (offset + bytes.size - 1) / @block_size() - offset / @block_size()
   }
 
-  claim if (old @files).has(id) and offset + bytes.size <= 1 << 56 { succeeds or fails :full }
+  claim if not (old @files).has(id) {
+    fails :no_such_file
+  } else if offset + bytes.size > 1 << 56 {
+    fails :file_too_large
+  } else {
+    succeeds or fails :full
+  }
 
   proof is_stored(@files, @storage, id)
   edit file = @files.get(id) else fail :no_such_file
@@ -373,6 +379,7 @@ pub fn Volume.write(edit self, id: FileId, offset: Size, bytes: [u8]) fails Refu
 // volume is still full once the rest is cut off, it fails.
 pub fn Volume.resize(edit self, id: FileId, size: Size) fails Refusal {
   claim if fails { identical(self, old self) } else { @files.get(id)?.size == size }
+  claim if (old @files).has(id) { succeeds or fails :full } else { fails :no_such_file }
   claim if (old @files).get(id) is some(file)
       and (size >= file.size or (old self).free_blocks() > 0) {
     succeeds
