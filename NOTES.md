@@ -6,6 +6,16 @@
   We count ranges, since otherwise a write to one of those ranges would change the other.
 - **Does rounding outward move blocks that have a single owner?** We say no, because the spec has
   those overwritten in place. Rounding only copies blocks that are shared.
+- **Should a volume refuse another volume's `FileId`?** It doesn't, so a write with the wrong id can
+  change an unrelated file with no warning. To refuse it, each volume would need an identity, which
+  would come from the caller or from the `Random` port. The package uses no ports today.
+- **Should a unit that's larger than the free space be rounded at all?** Today it is, if its shared
+  blocks fit, and finding that out takes time for each of its runs. With a `copy_blocks` of 2^40 and
+  no room for a copy, 20,000 scattered writes take about 15 s. Never rounding such a unit would be
+  quick, but would change which blocks a nearly full volume copies.
+- **Does "time in proportion to the number of runs" cover the blocks that `clone_range` frees?** We
+  say no. Their memory is given up at once, which takes about a 200th of the time that writing them
+  did. The alternative is to keep it until those blocks are used again.
 
 ## Rules that must always hold
 1. Writing to one clone never changes another. A file reads as if every clone were a full copy.
@@ -14,7 +24,8 @@
 3. Neighboring runs with equal counts are merged.
 4. A block with a single owner is overwritten in place.
 5. A write to shared data gets private blocks, rounded outward.
-6. Cloning takes no blocks, and its time depends on the number of runs, not the number of bytes.
+6. Cloning takes no blocks. Its time depends on the number of runs that the file has now, and not on
+   its bytes or on the runs that it used to have.
 7. A call that's refused changes nothing.
 8. A deleted file's id never names a later file.
 

@@ -29,7 +29,8 @@ demo/main.stet draws what two clones of a disk image share as they change. Build
 
 ## Calls
 Offsets and lengths are in bytes. A call that can't be done fails with a `Refusal`, and changes
-nothing.
+nothing. But it panics if an offset or a length is outside 0 to 2^56, or if an argument of
+`Volume.new` is outside 1 to 2^56.
 
 | Call | What it does |
 |-|-|
@@ -49,19 +50,24 @@ nothing.
   be one too, unless the range ends where the source does, and at or past the end of the target.
 - **Rounding.** A file is divided into units of `copy_blocks` blocks. A write to a shared block gives
   the file its own copy of every shared block in that unit. Holes stay holes, and a block with a
-  single owner is overwritten where it is.
+  single owner is overwritten where it is. Such a write goes through all of the unit's runs, even
+  if there turns out to be no room to copy them, so huge units are slow on a nearly full volume.
 - **A full volume.** Cloning always works, but a write to a shared block needs a free one. So does a
   `resize` that cuts a shared block in two. Both fail with `:full` if there's none.
 - **Limits.** A file can be 2^56 bytes, and a volume 2^48. Use a `FileId` only with the volume that
   made it, since on another it may name an unrelated file.
+- **Memory.** Running out of it stops the program, and isn't a `Refusal`. `read` takes as much as it
+  returns, even from a hole, so read a large file in pieces. A volume reuses the memory of freed
+  blocks, but doesn't shrink, and keeps 8 bytes for each 4 KiB up to the highest block ever used.
 
 ## Speed
 A clone takes time for each of its file's extents and each run that they cover, and none for each
 byte. The counts are exact after every call.
 
 - **Counts** are in a radix tree, where a block's run is found by counting bits.
-- **A file** of one extent has no tree. Any other has a B+ tree, whose nodes its clones share. If
-  it's cloned again and again, it also keeps its references sorted, to count them in one pass.
+- **A file** that has only ever been one extent has no tree. Any other has a B+ tree, whose nodes its
+  clones share. If it's cloned again and again, it also keeps its references sorted, to count them
+  in one pass, until it's cut or many of its blocks change.
 - **The simulated device** lets a copied page of 4 KiB share memory. So the blocks that a write copies
   for rounding count as used on the volume, but take almost no time or memory until they're written.
   That doesn't help if the old and new blocks sit differently in their pages, as they mostly do when
@@ -113,13 +119,16 @@ These are only tested:
 - Which neighbors a write copies for rounding. It's proved that none has a single owner, and that
   rounding a given range gives the fewest whole units.
 - Which free blocks are chosen, and exactly when a write or a cut finds too few.
+- Which `Refusal` `clone_range` gives for a bad range.
 - That `resize` leaves a block with a single owner where it is.
-- What `extents` lists.
-- That a file's tree stays balanced and merges its extents, and that the device reuses its memory.
+- What `extents` lists, and what `used_blocks` returns.
+- That a file's tree stays balanced and merges its extents.
+- That the device reuses its memory, and holds none for a page whose blocks are all free.
 - The cost of cloning. test/cost.stet times `clone` and `clone_range` at two sizes, and fails if the
-  larger is five times slower than its runs explain. test/scale.stet tries many extents over the
-  same many runs. Neither counts the time that `clone_range` takes to give up the memory of blocks
-  that it frees, which is a step for each 4 KiB.
+  larger is five times slower than its runs explain, even for a file that once had many more.
+  test/scale.stet tries the calls on many extents over the same many runs. Neither counts the time
+  that `clone_range` takes to give up the memory of blocks that it frees, which is a step for each
+  4 KiB, or about 1.5 ms for each GiB.
 
 The tests make random calls on both a volume and a plain version that copies everything, and compare
 the bytes, block numbers and counts after each. They include offsets up to 2^56, and deleted ids.
