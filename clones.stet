@@ -16,7 +16,7 @@ import ./internals/file_table { FileTable, includes_both, totals_with }
 import ./internals/parts { Offset }
 import ./internals/runs { Run, covers }
 import ./internals/space { free_blocks_have_no_references }
-import ./internals/storage { Storage, block_of, bytes_of_blocks }
+import ./internals/storage { Storage, block_of }
 
 pub type Positive = storage.Positive
 
@@ -457,7 +457,6 @@ pub fn Volume.shared_ranges(self, id: FileId) -> List<Range> fails Refusal {
   file = @files.get(id) else fail :no_such_file
   block_size = @storage.block_size
   spans = file.shared_spans(@storage.space, file.size.ceil_div(block_size))
-  proof bytes_of_blocks(block_size, 0, file.size.ceil_div(block_size))
   byte_ranges(spans, block_size, file.size)
 }
 
@@ -468,9 +467,7 @@ fn byte_ranges(spans: [Run], block_size: Positive, size: Size) -> List<Range> {
     includes(result, offset) == (offset < size and covers(spans, block_of(offset, block_size)))
   }
 
-  ranges = spans.map(span => byte_range(span, block_size, size))
-  prove every i in 1..spans.size { spans[i - 1].end * block_size < spans[i].start * block_size }
-  ranges
+  spans.map(span => byte_range(span, block_size, size))
 }
 
 fn byte_range(span: Run, block_size: Positive, size: Size) -> Range {
@@ -481,8 +478,6 @@ fn byte_range(span: Run, block_size: Positive, size: Size) -> Range {
     result.has(offset) == (offset < size and span.has(block_of(offset, block_size)))
   }
 
-  proof bytes_of_blocks(block_size, span.start, span.end)
-  prove span.start * block_size < span.end * block_size <= size.ceil_div(block_size) * block_size
   offset = span.start * block_size
   Range { offset, length: min(span.end * block_size, size) - offset }
 }

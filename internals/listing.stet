@@ -42,7 +42,6 @@ fn shared_in_overlaps(stored: [Run], space: Space) -> List<Run> {
   var shared = List<Run>()
   for at, blocks in overlaps {
     invariant are_within(shared, 0, if at == 0 { 0 } else { overlaps[at - 1].end })
-    invariant are_apart(shared) and are_shared(shared, space)
 
     if blocks.value > 1 { add_shared(edit shared, space, [], blocks, blocks.start) }
   }
