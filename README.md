@@ -50,8 +50,8 @@ nothing. But it panics if an offset or a length is outside 0 to 2^56, or if an a
   be one too, unless the range ends where the source does, and at or past the end of the target.
 - **Rounding.** A file is divided into units of `copy_blocks` blocks. A write to a shared block gives
   the file its own copy of every shared block in that unit. Holes stay holes, and a block with a
-  single owner is overwritten where it is. Such a write goes through all of the unit's runs, even
-  if there turns out to be no room to copy them, so huge units are slow on a nearly full volume.
+  single owner is overwritten where it is. A write to a shared block goes through all of its unit's
+  runs, even if there's no room to copy them, so huge units are slow on a nearly full volume.
 - **A full volume.** Cloning always works, but a write to a shared block needs a free one. So does a
   `resize` that cuts a shared block in two. Both fail with `:full` if there's none.
 - **Limits.** A file can be 2^56 bytes, and a volume 2^48. Use a `FileId` only with the volume that
