@@ -14,9 +14,10 @@ part proofs/clones
 import ./internals/file { File, NoSpace, are_apart, is_kept, is_spared, same_bytes, sharing_blocks }
 import ./internals/file_table { FileTable, includes_both, totals_with }
 import ./internals/parts { Offset }
-import ./internals/runs { Run, covers }
+import ./internals/runs { Run, covers, total_blocks }
 import ./internals/space { free_blocks_have_no_references }
 import ./internals/storage { Storage, block_of }
+import ./internals/usage { exclusive_blocks, summed_references }
 
 pub type Positive = storage.Positive
 
@@ -47,6 +48,9 @@ pub data Range { offset: Int, length: Int }
 // A range of a file that's stored in a row from `first_block`, in blocks that all have this many
 // owners.
 pub data Extent { offset: Int, length: Int, first_block: Int, owners: Int }
+
+// How many different blocks some files point to, and how many of those no other file does.
+pub data Usage { blocks: Int, exclusive_blocks: Int }
 
 pub type Volume { storage: Storage, files: FileTable }
   // Each block's count is the number of the files' blocks that are stored in it, and each file is
@@ -515,4 +519,14 @@ pub fn Volume.extents(self, id: FileId) -> List<Extent> fails Refusal {
   })
 
   extents
+}
+
+// Counts the blocks that some files point to. Deleting them all would free the exclusive ones.
+pub fn Volume.measure(self, ids: [FileId]) -> Usage fails Refusal {
+  listed = @files.distinct(ids) else fail :no_such_file
+  references = summed_references(@files, listed)
+  Usage {
+    blocks: total_blocks(references),
+    exclusive_blocks: total_blocks(exclusive_blocks(references, @storage.space)),
+  }
 }

@@ -13,7 +13,10 @@ import ./references {
   are_references, passing_extent, pointers, points_to, references, references_in, references_over,
   references_under, replacing, same_outside,
 }
-import ./runs { Run, add_run, are_ordered, covers, minus, net_changes, totals_of_positive }
+import ./runs {
+  Run, add_run, are_ordered, blocks_among, covers, minus, net_changes, total_blocks,
+  totals_of_positive,
+}
 import ./space { Space }
 import ./storage { Positive, Storage, block_of, bytes_of_blocks }
 import ./transfer { Transfer, page_size }
@@ -72,6 +75,9 @@ pub fn File.new() -> File {
 
 // Says if two files have the same size and blocks.
 pub fn File.matches(self, other: File) -> Bool { @size == other.size and @map.matches(other.map) }
+
+// Returns the volume's blocks that the file points to, in its own order and each time that it does.
+pub fn File.blocks(self) -> List<Run> { all_blocks(@map) }
 
 // Returns a file that points to the same blocks.
 pub fn File.clone(edit self, edit storage: Storage) -> File {

@@ -102,6 +102,17 @@ pub inline fn FileTable.get(self, id: FileId) -> edit File? {
   }
 }
 
+// Returns some ids with each at its first place only, or none if any doesn't name a file.
+pub fn FileTable.distinct(self, ids: [FileId]) -> List<FileId>? {
+  var seen = Set<u64>(), firsts = List<FileId>()
+  for id in ids {
+    if not @has(id) { return none }
+    if seen.add(id.bits) { firsts.push(id) }
+  }
+
+  firsts
+}
+
 pub inline fn FileTable.add(edit self, take file: File) -> FileId {
   claim not (old self).has(result) and not (old self).has_expired(result)
   claim identical(@get(result), some(old file))

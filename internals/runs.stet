@@ -51,6 +51,23 @@ pub proof fn totals_of_positive(runs: [Run], block: Int) {
   if runs.size > 0 { totals_of_positive(runs[..runs.size - 1], block) }
 }
 
+pub spec fn blocks_among(runs: [Run]) -> Int { runs.sum(run => run.end - run.start) }
+
+pub fn total_blocks(runs: [Run]) -> Int {
+  proved require are_ordered(runs)
+  claim result == blocks_among(runs)
+
+  var total = 0
+  for done, run in runs {
+    invariant total == blocks_among(runs[..done])
+    invariant 0 <= total <= if done == 0 { 0 } else { runs[done - 1].end }
+
+    total += run.end - run.start
+  }
+
+  total
+}
+
 // A step up or down, which applies from a block on.
 type Edge { block: Size, step: Int }
 

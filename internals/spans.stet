@@ -167,23 +167,6 @@ inline fn add_all(edit spans: List<Run>, later: [Run], _start: Size, _end: Size)
   for span in later { add_run(edit spans, span) }
 }
 
-spec fn blocks_among(spans: [Run]) -> Int { spans.sum(span => span.end - span.start) }
-
-fn total_blocks(spans: [Run]) -> Int {
-  proved require are_ordered(spans)
-  claim result == blocks_among(spans)
-
-  var total = 0
-  for done, span in spans {
-    invariant total == blocks_among(spans[..done])
-    invariant 0 <= total <= if done == 0 { 0 } else { spans[done - 1].end }
-
-    total += span.end - span.start
-  }
-
-  total
-}
-
 proof fn blocks_within(spans: [Run], start: Int, end: Int) {
   require start <= end and are_within(spans, start, end)
   claim blocks_among(spans) <= end - start

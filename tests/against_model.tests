@@ -1,6 +1,8 @@
 import random
 import ../clones { Extent, FileId, Range, Refusal, SharedRun, Volume }
-import ./model { Model, PlainFile, RangeStep, Step, after, largest_file, owners, plain_read }
+import ./model {
+  Model, PlainFile, RangeStep, Step, after, largest_file, owners, plain_measure, plain_read,
+}
 
 data Pair { volume: Volume, ids: List<FileId> = [], deleted: List<FileId> = [], model: Model }
 
@@ -53,7 +55,14 @@ fn Pair.compare(self) {
     expect @volume.shared_ranges(id) == plain_shared_ranges(extents)
   }
 
+  // These lists are the last few files, and then the first of those again.
+  for first in 0..@ids.size {
+    listed = List.filled_by(@ids.size - first, at => first + at) + [first]
+    expect @volume.measure(listed.map(file => @ids[file])) == plain_measure(@model, listed)
+  }
+
   for id in @deleted {
+    expect @volume.measure(@ids + [id]) fails :no_such_file
     expect @volume.size(id) fails :no_such_file
     expect @volume.read(id, 0, 1) fails :no_such_file
     expect @volume.extents(id) fails :no_such_file

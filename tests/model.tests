@@ -2,7 +2,7 @@
 // which is that block's number on the volume. A block is shared if its label appears twice, and
 // free if it doesn't appear, which is found out by counting.
 
-import ../clones { Refusal }
+import ../clones { Refusal, Usage }
 
 pub const largest_file = 1 << 56
 
@@ -32,6 +32,24 @@ pub fn owners(model: Model) -> Map<Int, Int> {
   }
 
   counts
+}
+
+// Returns the labels that the files that aren't listed have.
+fn labels_outside(model: Model, listed: [Int]) -> Set<Int> {
+  var labels = Set<Int>()
+  for at, file in model.files {
+    if not listed.has(at) { labels.extend(file.blocks.map((_, block) => block.label)) }
+  }
+
+  labels
+}
+
+pub fn plain_measure(model: Model, listed: [Int]) -> Usage {
+  labels = Set.of(listed.flat_map(file => model.files[file].blocks.map((_, block) => block.label)))
+  Usage {
+    blocks: labels.size,
+    exclusive_blocks: labels.difference(labels_outside(model, listed)).size,
+  }
 }
 
 // Returns the model after a step, or fails if the step should be refused.
