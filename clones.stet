@@ -14,10 +14,10 @@ part proofs/clones
 import ./internals/file { File, NoSpace, are_apart, is_kept, is_spared, same_bytes, sharing_blocks }
 import ./internals/file_table { FileTable, includes_both, totals_with }
 import ./internals/parts { Offset }
-import ./internals/runs { Run, covers, total_blocks }
+import ./internals/runs { Run, covers, net_changes, total_blocks }
 import ./internals/space { free_blocks_have_no_references }
 import ./internals/storage { Storage, block_of }
-import ./internals/usage { exclusive_blocks, summed_references }
+import ./internals/usage { exclusive_blocks, stored_ranges }
 
 pub type Positive = storage.Positive
 
@@ -524,7 +524,7 @@ pub fn Volume.extents(self, id: FileId) -> List<Extent> fails Refusal {
 // Counts the blocks that some files point to. Deleting them all would free the exclusive ones.
 pub fn Volume.measure(self, ids: [FileId]) -> Usage fails Refusal {
   listed = @files.distinct(ids) else fail :no_such_file
-  references = summed_references(@files, listed)
+  references = net_changes(stored_ranges(@files, listed))
   Usage {
     blocks: total_blocks(references),
     exclusive_blocks: total_blocks(exclusive_blocks(references, @storage.space)),

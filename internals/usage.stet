@@ -1,25 +1,22 @@
 // Finds the blocks that a list of files points to, and those of them that no other file does.
 
 import ./file_table { FileId, FileTable }
-import ./runs { Run, net_changes }
+import ./runs { Run, plus }
 import ./space { Space }
 
-// Returns the blocks that some files point to, in order. A run's value is how often they do.
-pub fn summed_references(files: FileTable, listed: [FileId]) -> List<Run> {
-  var runs = List<Run>(), summed: Size = 0
+// Returns the ranges of blocks that some files' extents point to, in the order that they first do.
+// A range's value is how often they do, so the list is short even for many clones of one file.
+pub fn stored_ranges(files: FileTable, listed: [FileId]) -> List<Run> {
+  var ranges = Map<(Size, Size), Run>()
   for id in listed {
     file = files.get(id) else panic("a listed file exists")
-    runs.append(file.blocks())
-
-    // Summing whenever the list has doubled keeps it short, even for many clones of a scattered
-    // file.
-    if runs.size > 2 * summed {
-      runs = net_changes(runs)
-      summed = runs.size
+    for blocks in file.blocks() {
+      edit range = ranges.get_or_insert((blocks.start, blocks.end), Run { ..blocks, value: 0 })
+      range.value = plus(range.value, 1)
     }
   }
 
-  net_changes(runs)
+  ranges.values()
 }
 
 // Returns the blocks that have no references but these, in order.
