@@ -165,6 +165,16 @@ pub inline fn Device.finish_read(self, edit transfer: Transfer, edit buffer: [u8
   @frames.finish_read(edit transfer, edit buffer)
 }
 
+// Returns the bytes from `start` to `end`.
+pub fn Device.bytes(self, start: Size, end: Size) -> List<u8> {
+  proved require start <= end <= @size()
+
+  var bytes = List.filled(end - start, u8(0)), transfer = Transfer.new()
+  @read(start, end, edit transfer, edit bytes, 0)
+  @finish_read(edit transfer, edit bytes)
+  bytes
+}
+
 // Fills a buffer from one page.
 fn Device.read_part(self, start: Size, edit buffer: [u8]) {
   proved require start < @size() and start % page_size + buffer.size <= page_size
