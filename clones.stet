@@ -14,6 +14,7 @@ part proofs/clones
 import ./internals/file { File, NoSpace, are_apart, is_kept, is_spared, same_bytes, sharing_blocks }
 import ./internals/file_table { FileTable, includes_both, totals_with }
 import ./internals/parts { Offset }
+import ./internals/plan { Plan }
 import ./internals/runs { Run, covers, net_changes, total_blocks }
 import ./internals/space { free_blocks_have_no_references }
 import ./internals/storage { Storage, block_of }
@@ -529,4 +530,10 @@ pub fn Volume.measure(self, ids: [FileId]) -> Usage fails Refusal {
     blocks: total_blocks(references),
     exclusive_blocks: total_blocks(exclusive_blocks(references, @storage.space)),
   }
+}
+
+// Returns the number of blocks that sharing these files' equal blocks again would free.
+pub fn Volume.preview_share_again(self, ids: [FileId]) -> Int fails Refusal {
+  listed = @files.distinct(ids) else fail :no_such_file
+  Plan.new(@files, listed, @storage).freed
 }

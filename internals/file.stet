@@ -14,7 +14,7 @@ import ./references {
   references_under, replacing, same_outside,
 }
 import ./runs {
-  Run, add_run, are_ordered, blocks_among, covers, minus, net_changes, total_blocks,
+  Run, add_run, are_ordered, blocks_among, covers, minus, net_changes, run_around, total_blocks,
   totals_of_positive,
 }
 import ./space { Space }

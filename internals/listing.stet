@@ -87,9 +87,3 @@ inline fn add_shared(edit spans: List<Run>, space: Space, known: [Run], blocks: 
     from = to
   }
 }
-
-// Returns the run that a block is in, of some that are in order.
-inline fn run_around(runs: [Run], block: Size) -> Run? {
-  run = try runs.get(runs.partition_point(earlier => earlier.end <= block))
-  if run.start <= block { run } else { none }
-}

@@ -119,6 +119,15 @@ pub inline fn Window.pop(edit self, start: Size, _tree: ProofOnly<RunTree>) -> R
   run
 }
 
+// Returns the part of a block's run from that block on, as far as `limit`.
+pub fn RunTree.run_from(self, start: Size, limit: Size) -> Run {
+  require start < limit <= @size
+
+  var window = @window_at(start, start + 1)
+  run = window.pop(start, proof_only(self))
+  Run { ..run, end: min(run.end, limit) }
+}
+
 fn entry_end(entries: [Entry], at: Size, limit: Size) -> Size {
   entries.get(at + 1)?.start else limit
 }

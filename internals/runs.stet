@@ -26,6 +26,12 @@ pub spec fn covers(runs: [Run], block: Int) -> Bool {
   any run in runs { run.has(block) }
 }
 
+// Returns the run that a block is in, of some that are in order.
+pub inline fn run_around(runs: [Run], block: Size) -> Run? {
+  run = try runs.get(runs.partition_point(earlier => earlier.end <= block))
+  if run.start <= block { run } else { none }
+}
+
 // The sum of the values of the runs that a block is in.
 pub spec fn total_at(runs: [Run], block: Int) -> Int {
   runs.sum(run => if run.has(block) { run.value } else { 0 })

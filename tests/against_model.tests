@@ -2,6 +2,7 @@ import random
 import ../clones { Extent, FileId, Range, Refusal, SharedRun, Volume }
 import ./model {
   Model, PlainFile, RangeStep, Step, after, largest_file, owners, plain_measure, plain_read,
+  shared_again,
 }
 
 data Pair { volume: Volume, ids: List<FileId> = [], deleted: List<FileId> = [], model: Model }
@@ -63,6 +64,7 @@ fn Pair.compare(self) {
 
   for id in @deleted {
     expect @volume.measure(@ids + [id]) fails :no_such_file
+    expect @volume.preview_share_again(@ids + [id]) fails :no_such_file
     expect @volume.size(id) fails :no_such_file
     expect @volume.read(id, 0, 1) fails :no_such_file
     expect @volume.extents(id) fails :no_such_file
@@ -267,5 +269,24 @@ test "so does a file whose long ranges overlap, with blocks of its own among the
   pair.apply(:delete(0))
   for _ in 0..10 {
     pair.apply(pair.random_step(edit rng, reach: 600, longest: 20))
+  }
+}
+
+// Returns a step whose bytes are mostly zeros and ones, so that many blocks come to be equal.
+fn Pair.repetitive_step(self, edit rng: random.Rng, reach: Int, longest: Int) -> Step {
+  step = @random_step(edit rng, reach, longest)
+  :write(file, offset, bytes) = step else return step
+  :write(file, offset, bytes.map(byte => if byte < 240 { byte % 2 } else { byte }))
+}
+
+test "so does a preview, when many blocks are equal" (seed: u64) {
+  var rng = random.new(seed)
+  var pair =
+    Pair.new(1 + rng.below(60), block_size: 1 + rng.below(3), copy_blocks: 1 + rng.below(5))
+  for _ in 0..60 {
+    pair.apply(pair.repetitive_step(edit rng, reach: 12, longest: 5))
+    listed = List.filled_by(rng.below(pair.ids.size * 2 + 1), _ => rng.below(pair.ids.size))
+    expect pair.volume.preview_share_again(listed.map(file => pair.ids[file]))
+      == owners(pair.model).size - owners(shared_again(pair.model, listed)).size
   }
 }

@@ -52,6 +52,28 @@ pub fn plain_measure(model: Model, listed: [Int]) -> Usage {
   }
 }
 
+// Returns the model once some files share their equal blocks.
+pub fn shared_again(take model: Model, listed: [Int]) -> Model {
+  outside = labels_outside(model, listed)
+  var kept = Map<List<u8>, Int>()
+  for file in listed {
+    blocks = model.files[file].blocks
+    for at in blocks.keys().sorted() {
+      PlainBlock { label, bytes } = blocks[at]
+      edit first = kept.get_or_insert(bytes, label)
+      if outside.has(label) and not outside.has(first) { first = label }
+    }
+  }
+
+  for file in listed {
+    edit blocks = model.files[file].blocks
+    blocks.retain((_, block) => block.bytes.any(byte => byte != 0))
+    for at in blocks.keys() { blocks[at].label = kept[blocks[at].bytes] }
+  }
+
+  model
+}
+
 // Returns the model after a step, or fails if the step should be refused.
 pub fn after(take model: Model, step: Step) -> Model fails Refusal {
   if files_named(step).any(file => file >= model.files.size) { fail :no_such_file }
