@@ -532,7 +532,19 @@ pub fn Volume.measure(self, ids: [FileId]) -> Usage fails Refusal {
   }
 }
 
-// Returns the number of blocks that sharing these files' equal blocks again would free.
+// Makes some files share their equal blocks, turns their blocks of zeros into holes, and returns
+// the number of blocks that this frees. It takes no blocks, and moves no other file.
+//
+// Of some equal blocks, it keeps the first that another file points to as well, or else the first.
+// That's going through the files in the list's order, each from its start.
+pub fn Volume.share_again(edit self, ids: [FileId]) -> Int fails Refusal {
+  listed = @files.distinct(ids) else fail :no_such_file
+  plan = Plan.new(@files, listed, @storage)
+  plan.follow(edit @files, listed, edit @storage)
+  plan.freed
+}
+
+// Returns the number that `share_again` would return now.
 pub fn Volume.preview_share_again(self, ids: [FileId]) -> Int fails Refusal {
   listed = @files.distinct(ids) else fail :no_such_file
   Plan.new(@files, listed, @storage).freed

@@ -63,7 +63,8 @@ pub fn Batch.finish(self, edit storage: Storage) {
   adjust_each(edit storage, net, @direction)
 }
 
-inline fn adjust_each(edit storage: Storage, runs: [Run], direction: Direction) {
+// Adds each run's value to its blocks' counts, or subtracts it.
+pub inline fn adjust_each(edit storage: Storage, runs: [Run], direction: Direction) {
   proved require every run in runs { run.value > 0 }
   claim direction.is_all_that_changed(old storage, storage)
   claim every block: Int {

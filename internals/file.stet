@@ -1,6 +1,6 @@
 // One file's size and blocks, and how its bytes are read and written.
 
-part listing, spans, writing, proofs/file
+part listing, redirecting, spans, writing, proofs/file
 
 import ./batch { Batch, Direction, adjust_all, is_long }
 import ./file_map { Extent, FileMap, Location, are_in_order, block_limit, end_before, is_among }

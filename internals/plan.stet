@@ -1,5 +1,6 @@
 // Works out where each block of some files goes when they share their equal blocks again.
 
+import ./batch { adjust_each }
 import ./contents { Keepers }
 import ./file_map { Extent, FileMap, Location, location_limit }
 import ./file_table { FileId, FileTable }
@@ -12,7 +13,10 @@ pub type Plan {
   // This maps the volume's blocks, as a file's map does the file's: each of the listed files'
   // blocks goes to the one that's kept in its place, or to a hole. Blocks that move together are
   // one extent, so following it takes time for runs.
-  pub readonly destinations: FileMap,
+  destinations: FileMap,
+
+  // The listed files' references as they are now.
+  references: List<Run>,
 
   // The number of blocks that following it frees.
   pub readonly freed: Size,
@@ -20,14 +24,28 @@ pub type Plan {
 
 pub fn Plan.new(files: FileTable, listed: [FileId], storage: Storage) -> Plan {
   ranges = stored_ranges(files, listed)
-  exclusive = exclusive_blocks(net_changes(ranges), storage.space)
+  references = net_changes(ranges)
+  exclusive = exclusive_blocks(references, storage.space)
 
   // The first of some equal blocks is kept, so those that can't be freed go before the others.
   var blocks = different_blocks(ranges)
   blocks.sort_by_int(block => Int(run_around(exclusive, block) is not none))
 
   destinations = destinations_of(blocks, storage)
-  Plan { destinations, freed: count_moved(destinations, exclusive) }
+  Plan { destinations, references, freed: count_moved(destinations, exclusive) }
+}
+
+// Moves the files that the plan was made for.
+pub fn Plan.follow(self, edit files: FileTable, listed: [FileId], edit storage: Storage) {
+  for id in listed {
+    edit file = files.get(id) else panic("a listed file exists")
+    file.redirect(@destinations)
+  }
+
+  // The counts change once for all the files, or else each clone would go through the runs that
+  // they share. The gains come first, so a block that's kept is never freed.
+  adjust_each(edit storage, net_changes(stored_ranges(files, listed)), :gain)
+  adjust_each(edit storage, @references, :loss)
 }
 
 // Returns the blocks of some ranges in their order, each at its first place only. Those that have

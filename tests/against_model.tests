@@ -2,7 +2,6 @@ import random
 import ../clones { Extent, FileId, Range, Refusal, SharedRun, Volume }
 import ./model {
   Model, PlainFile, RangeStep, Step, after, largest_file, owners, plain_measure, plain_read,
-  shared_again,
 }
 
 data Pair { volume: Volume, ids: List<FileId> = [], deleted: List<FileId> = [], model: Model }
@@ -26,6 +25,13 @@ fn Pair.apply_to_volume(edit self, step: Step) fails Refusal {
     :write(file, offset, bytes) => @volume.write(ids[file], offset, bytes)
     :resize(file, size) => @volume.resize(ids[file], size)
     :clone_range(r) => @volume.clone_range(ids[r.source], r.from, ids[r.target], r.to, r.length)
+    :share_again(listed) => {
+      files = listed.map(file => ids[file])
+      were_used = @volume.used_blocks()
+      preview: Int? = @volume.preview_share_again(files) catch :no_such_file { none }
+      freed = @volume.share_again(files)
+      expect freed == preview and freed == were_used - @volume.used_blocks()
+    }
   }
 }
 
@@ -272,21 +278,54 @@ test "so does a file whose long ranges overlap, with blocks of its own among the
   }
 }
 
-// Returns a step whose bytes are mostly zeros and ones, so that many blocks come to be equal.
+// Returns a step that may share again. Its bytes are mostly zeros and ones, in rows as long as half
+// a block, so that many blocks come to be equal.
 fn Pair.repetitive_step(self, edit rng: random.Rng, reach: Int, longest: Int) -> Step {
+  if not @ids.is_empty() and rng.chance(0.15) {
+    return :share_again(List.filled_by(rng.below(6), _ => @random_file(edit rng)))
+  }
+
   step = @random_step(edit rng, reach, longest)
-  :write(file, offset, bytes) = step else return step
+  :write(file, offset, noise) = step else return step
+  row = @model.block_size.ceil_div(2)
+  bytes = List.filled_by(noise.size, at => noise[max(at - (offset + at) % row, 0)])
   :write(file, offset, bytes.map(byte => if byte < 240 { byte % 2 } else { byte }))
 }
 
-test "so does a preview, when many blocks are equal" (seed: u64) {
+test "so does one whose files share their equal blocks again" (seed: u64) {
   var rng = random.new(seed)
-  var pair =
-    Pair.new(1 + rng.below(60), block_size: 1 + rng.below(3), copy_blocks: 1 + rng.below(5))
-  for _ in 0..60 {
+  block_size = [1, 2, 2, 3, 4, 1000, 4096, 6000][rng.below(8)]
+  var pair = Pair.new(1 + rng.below(60), block_size, copy_blocks: 1 + rng.below(5))
+  for _ in 0..if block_size < 1000 { 120 } else { 30 } {
     pair.apply(pair.repetitive_step(edit rng, reach: 12, longest: 5))
-    listed = List.filled_by(rng.below(pair.ids.size * 2 + 1), _ => rng.below(pair.ids.size))
-    expect pair.volume.preview_share_again(listed.map(file => pair.ids[file]))
-      == owners(pair.model).size - owners(shared_again(pair.model, listed)).size
   }
+
+  while not pair.ids.is_empty() { pair.apply(:delete(0)) }
+  expect pair.volume.used_blocks() == 0
+}
+
+// With bytes of every value, only a few blocks move at a time, so a clone may keep its baseline.
+test "so do clones of a scattered file that share again" (seed: u64) {
+  var rng = random.new(seed), pair = Pair.new(900, block_size: 1, copy_blocks: 1 + rng.below(4))
+  pair.apply(:create)
+  pair.apply(:write(0, 0, rng.bytes(400)))
+  pair.apply(:share_again([0]))
+  for _ in 0..25 {
+    if pair.ids.is_empty() { return }
+
+    file = rng.below(pair.ids.size)
+    match rng.below(6) {
+      0 if pair.ids.size < 5 => for _ in 0..2 { pair.apply(:clone(file)) }
+      1 if pair.ids.size > 2 => pair.apply(:delete(file))
+      2..=3 => pair.apply(:write(file, rng.below(400), rng.bytes(3)))
+      else => pair.apply(pair.repetitive_step(edit rng, reach: 400, longest: 6))
+    }
+
+    if not pair.ids.is_empty() and rng.chance(0.3) {
+      pair.apply(:share_again(List.filled_by(2, _ => rng.below(pair.ids.size))))
+    }
+  }
+
+  while not pair.ids.is_empty() { pair.apply(:delete(rng.below(pair.ids.size))) }
+  expect pair.volume.used_blocks() == 0
 }

@@ -21,6 +21,7 @@ pub type Step =
   | write(Int, Int, List<u8>)
   | resize(Int, Int)
   | clone_range(RangeStep)
+  | share_again(List<Int>)
 
 pub data RangeStep { source: Int, from: Int, target: Int, to: Int, length: Int }
 
@@ -52,28 +53,6 @@ pub fn plain_measure(model: Model, listed: [Int]) -> Usage {
   }
 }
 
-// Returns the model once some files share their equal blocks.
-pub fn shared_again(take model: Model, listed: [Int]) -> Model {
-  outside = labels_outside(model, listed)
-  var kept = Map<List<u8>, Int>()
-  for file in listed {
-    blocks = model.files[file].blocks
-    for at in blocks.keys().sorted() {
-      PlainBlock { label, bytes } = blocks[at]
-      edit first = kept.get_or_insert(bytes, label)
-      if outside.has(label) and not outside.has(first) { first = label }
-    }
-  }
-
-  for file in listed {
-    edit blocks = model.files[file].blocks
-    blocks.retain((_, block) => block.bytes.any(byte => byte != 0))
-    for at in blocks.keys() { blocks[at].label = kept[blocks[at].bytes] }
-  }
-
-  model
-}
-
 // Returns the model after a step, or fails if the step should be refused.
 pub fn after(take model: Model, step: Step) -> Model fails Refusal {
   if files_named(step).any(file => file >= model.files.size) { fail :no_such_file }
@@ -85,6 +64,7 @@ pub fn after(take model: Model, step: Step) -> Model fails Refusal {
     :write(file, offset, bytes) => write(edit model, file, offset, bytes)
     :resize(file, size) => resize(edit model, file, size)
     :clone_range(range) => clone_range(edit model, range)
+    :share_again(listed) => share_again(edit model, listed)
   }
 
   model
@@ -95,6 +75,7 @@ fn files_named(step: Step) -> List<Int> {
     :create => []
     :clone(file) | :delete(file) | :write(file, _, _) | :resize(file, _) => [file]
     :clone_range(range) => [range.source, range.target]
+    :share_again(listed) => listed
   }
 }
 
@@ -212,5 +193,24 @@ fn clone_range(edit model: Model, range: RangeStep) fails Refusal {
     if from <= at * block_size < from + length {
       file.blocks[at + (to - from) / block_size] = block
     }
+  }
+}
+
+fn share_again(edit model: Model, listed: [Int]) {
+  outside = labels_outside(model, listed)
+  var kept = Map<List<u8>, Int>()
+  for file in listed {
+    blocks = model.files[file].blocks
+    for at in blocks.keys().sorted() {
+      PlainBlock { label, bytes } = blocks[at]
+      edit first = kept.get_or_insert(bytes, label)
+      if outside.has(label) and not outside.has(first) { first = label }
+    }
+  }
+
+  for file in listed {
+    edit blocks = model.files[file].blocks
+    blocks.retain((_, block) => block.bytes.any(byte => byte != 0))
+    for at in blocks.keys() { blocks[at].label = kept[blocks[at].bytes] }
   }
 }
