@@ -3,7 +3,7 @@
 // looks for smaller slowdowns.
 
 import random
-import ../clones { FileId, Range, Refusal, SharedRun, Volume }
+import ../clones { FileId, Range, Refusal, SharedRun, Usage, Volume }
 
 fn check(holds: Bool, rule: Str) {
   if not holds { panic("it isn't true that {rule}") }
@@ -72,7 +72,7 @@ fn many_extents_over_many_runs() {
 }
 
 // These are all the calls that go through a file's runs, apart from `extents`, which lists each run
-// under each extent.
+// under each extent, and `share_again`, which would give this file as many.
 type Call =
   | clone
   | clone_range
@@ -83,6 +83,8 @@ type Call =
   | cut
   | shared_runs
   | shared_ranges
+  | measure
+  | preview_share_again
 
 fn make_call(call: Call, edit volume: Volume, file: FileId) {
   size = volume.size(file)
@@ -97,6 +99,8 @@ fn make_call(call: Call, edit volume: Volume, file: FileId) {
     :cut => volume.resize(file, 1)
     :shared_runs => _ = volume.shared_runs()
     :shared_ranges => _ = volume.shared_ranges(file)
+    :measure => _ = volume.measure([file])
+    :preview_share_again => _ = volume.preview_share_again([file])
   }
 }
 
@@ -122,8 +126,79 @@ fn no_call_takes_time_for_each_pair() {
   }
 }
 
+// Returns a file whose blocks are zeros but for their last four bytes, which number them from 1.
+fn numbered(edit volume: Volume, blocks: Int) -> FileId {
+  (file, size) = (volume.create(), volume.block_size())
+  var bytes = List.filled(size, u8(0))
+  for at in 0..blocks {
+    bytes[size - 4..].copy_from(u32(at + 1).be_bytes())
+    volume.write(file, at * size, bytes)
+  }
+
+  file
+}
+
+fn check_sharing(what: Str, edit volume: Volume, files: [FileId], freed: Int, used: Int) {
+  check_quick("the preview of {what} is quick", () => {
+    check(volume.preview_share_again(files) == freed, "the preview of {what} is {freed}")
+  })
+
+  check_quick("sharing {what} again is quick", () => {
+    check(volume.share_again(files) == freed, "sharing {what} again frees {freed}")
+  })
+
+  check(volume.used_blocks() == used, "{what} ends up in {used} blocks")
+}
+
+// Each of a thousand clones of a 1 GiB image has copied one unit, to write the same block.
+fn fleet() {
+  var volume = Volume.new(400_000)
+  image = numbered(edit volume, 262_144)
+  machines = List.filled_by(1000, _ => volume.clone(image))
+  for at, machine in machines { volume.write(machine, 32 * at * 4096, "x".repeat(4096)) }
+
+  check_quick("measuring a fleet is quick", () => {
+    expected = Usage { blocks: 294_144, exclusive_blocks: 32_000 }
+    check(volume.measure(machines) == expected, "each machine has one unit to itself")
+  })
+
+  check_sharing("a fleet", edit volume, [image] + machines, freed: 31_999, used: 262_145)
+}
+
+fn equal_blocks() {
+  blocks = 262_144
+  var volume = Volume.new(blocks)
+  file = volume.create()
+  for at in 0..blocks { volume.write(file, at * 4096, "x".repeat(4096)) }
+  check_sharing("a file of equal blocks", edit volume, [file], freed: blocks - 1, used: 1)
+}
+
+// Many clones, and a file with many extents, all move from the same many runs to another copy that
+// has as many.
+fn many_files_over_many_runs() {
+  (runs, size) = (200_000, 4)
+  var volume = Volume.new(2 * runs, block_size: size)
+  (kept, moved) = (numbered(edit volume, runs), numbered(edit volume, runs))
+  (unlisted, striped, repeated) = (volume.clone(kept), volume.create(), volume.create())
+  machines = List.filled_by(runs, _ => volume.clone(moved))
+  for _ in 0..runs {
+    volume.clone_range(moved, 0, repeated, volume.size(repeated), runs * size)
+  }
+
+  for at in 0..runs * size by 2 * size {
+    volume.clone_range(kept, at, unlisted, runs * size + at, size)
+    volume.clone_range(moved, at, striped, at, size)
+  }
+
+  files = machines + [moved, striped, repeated, kept]
+  check_sharing("many files over many runs", edit volume, files, freed: runs, used: runs)
+}
+
 fn main() {
   one_long_run()
   many_extents_over_many_runs()
   no_call_takes_time_for_each_pair()
+  fleet()
+  equal_blocks()
+  many_files_over_many_runs()
 }
