@@ -12,13 +12,15 @@ must terminate
 part proofs/clones
 
 import ./internals/file { File, NoSpace, are_apart, is_kept, is_spared, same_bytes, sharing_blocks }
-import ./internals/file_table { FileTable, includes_both, totals_with }
+import ./internals/file_table {
+  FileTable, dividing_references, includes_both, same_files, totals_with,
+}
 import ./internals/parts { Offset }
 import ./internals/plan { Plan }
-import ./internals/runs { Run, covers, net_changes, total_blocks }
+import ./internals/runs { Run, are_ordered, blocks_among, counting_blocks, covers, total_blocks }
 import ./internals/space { free_blocks_have_no_references }
 import ./internals/storage { Storage, block_of }
-import ./internals/usage { exclusive_blocks, stored_ranges }
+import ./internals/usage { are_references_from, exclusive_blocks, stored_ranges, summed }
 
 pub type Positive = storage.Positive
 
@@ -524,12 +526,45 @@ pub fn Volume.extents(self, id: FileId) -> List<Extent> fails Refusal {
 
 // Counts the blocks that some files point to. Deleting them all would free the exclusive ones.
 pub fn Volume.measure(self, ids: [FileId]) -> Usage fails Refusal {
-  listed = @files.distinct(ids) else fail :no_such_file
-  references = net_changes(stored_ranges(@files, listed))
-  Usage {
-    blocks: total_blocks(references),
-    exclusive_blocks: total_blocks(exclusive_blocks(references, @storage.space)),
+  spec all_blocks = range_list(0, @storage.space.block_count)
+
+  claim if ids.all(id => @files.has(id)) { succeeds } else { fails :no_such_file }
+  claim if succeeds {
+    result.blocks == all_blocks.count(block => @files.points_to(ids, block))
+      and result.exclusive_blocks == all_blocks.count(block => @is_exclusive_to(ids, block))
   }
+
+  listed = @files.distinct(ids) else fail :no_such_file
+  references = summed(stored_ranges(@files, listed))
+  exclusive = exclusive_blocks(references, @storage.space)
+  prove every block: Int {
+    covers(references, block) == @files.points_to(ids, block)
+      and covers(exclusive, block) == @is_exclusive_to(ids, block)
+  } by {
+    dividing_references(@files, listed, block)
+    same_files(@files, listed, ids, block)
+  }
+
+  prove every run in references { run.end <= @storage.space.block_count } by {
+    prove covers(references, run.end - 1)
+    dividing_references(@files, listed, run.end - 1)
+  }
+
+  prove every run in exclusive { run.end <= @storage.space.block_count } by {
+    prove covers(exclusive, run.end - 1)
+  }
+
+  proof {
+    counting_blocks(references, @storage.space.block_count)
+    counting_blocks(exclusive, @storage.space.block_count)
+  }
+
+  Usage { blocks: total_blocks(references), exclusive_blocks: total_blocks(exclusive) }
+}
+
+// Says if a block is in use, and no file points to it but these.
+spec fn Volume.is_exclusive_to(self, ids: [FileId], block: Int) -> Bool {
+  @files.references(block) > 0 and @files.references_outside(ids, block) == 0
 }
 
 // Makes some files share their equal blocks, turns their blocks of zeros into holes, and returns

@@ -168,6 +168,7 @@ pub inline fn Device.finish_read(self, edit transfer: Transfer, edit buffer: [u8
 // Returns the bytes from `start` to `end`.
 pub fn Device.bytes(self, start: Size, end: Size) -> List<u8> {
   proved require start <= end <= @size()
+  claim result.size == end - start and every at, byte in result { byte == @byte(start + at) }
 
   var bytes = List.filled(end - start, u8(0)), transfer = Transfer.new()
   @read(start, end, edit transfer, edit bytes, 0)

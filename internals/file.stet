@@ -14,8 +14,8 @@ import ./references {
   references_under, replacing, same_outside,
 }
 import ./runs {
-  Run, add_run, are_ordered, blocks_among, covers, minus, net_changes, run_around, total_blocks,
-  totals_of_positive,
+  Run, add_run, are_ordered, blocks_among, covers, minus, net_changes, run_around, total_at,
+  total_blocks, totals_of_positive,
 }
 import ./space { Space }
 import ./storage { Positive, Storage, block_of, bytes_of_blocks }
@@ -77,7 +77,12 @@ pub fn File.new() -> File {
 pub fn File.matches(self, other: File) -> Bool { @size == other.size and @map.matches(other.map) }
 
 // Returns the volume's blocks that the file points to, in its own order and each time that it does.
-pub fn File.blocks(self) -> List<Run> { all_blocks(@map) }
+pub fn File.blocks(self) -> List<Run> {
+  claim every run in result { run.value == 1 }
+  claim every target: Int { total_at(result, target) == @references(target) }
+
+  all_blocks(@map)
+}
 
 // Returns a file that points to the same blocks.
 pub fn File.clone(edit self, edit storage: Storage) -> File {

@@ -62,6 +62,31 @@ pub spec fn FileTable.references_of(self, id: FileId, block: Int) -> Int {
   if @get(id) is some(file) { file.references(block) } else { 0 }
 }
 
+// Says if some ids all name files, and none is there twice.
+pub spec fn FileTable.has_each_once(self, ids: [FileId]) -> Bool {
+  (every id in ids { @has(id) }) and every j in 0..ids.size {
+    every i in 0..j { ids[i] != ids[j] }
+  }
+}
+
+pub spec fn FileTable.references_from(self, ids: [FileId], block: Int) -> Int {
+  ids.sum(id => @references_of(id, block))
+}
+
+// The number of references that a block would have left if some files were deleted.
+pub spec fn FileTable.references_outside(self, ids: [FileId], block: Int) -> Int {
+  range_list(0, @slots.size).sum(index => @slot_references(ids, index, block))
+}
+
+spec fn FileTable.slot_references(self, left_out: [FileId], index: Int, block: Int) -> Int {
+  if any id in left_out { id.slot() == index } { return 0 }
+  @slots.get(index)?.references(block) else 0
+}
+
+pub spec fn FileTable.points_to(self, ids: [FileId], block: Int) -> Bool {
+  any id in ids { @references_of(id, block) > 0 }
+}
+
 pub spec fn FileTable.differs_only_in(self, was: FileTable, id: FileId) -> Bool {
   was.has(id)
     and @has(id)
@@ -85,6 +110,42 @@ pub proof fn totals_with(was: FileTable, now: FileTable, id: FileId) {
   claim every other: FileId { other == id or identical(now.get(other), was.get(other)) }
 }
 
+// Each reference to a block is from a listed file or else from another.
+pub proof fn dividing_references(table: FileTable, ids: [FileId], block: Int) {
+  require table.has_each_once(ids)
+  claim table.references(block)
+    == table.references_from(ids, block) + table.references_outside(ids, block)
+  claim table.references_from(ids, block) >= 0 and table.references_outside(ids, block) >= 0
+  claim (table.references_from(ids, block) > 0) == table.points_to(ids, block)
+
+  if ids.last() is some(last) {
+    earlier = ids[..ids.size - 1]
+    dividing_references(table, earlier, block)
+    sum_differs_at(
+      range_list(0, table.slots.size),
+      last.slot(),
+      index => table.slot_references(ids, index, block),
+      index => table.slot_references(earlier, index, block),
+    )
+  }
+}
+
+// A list's order and repeats make no difference to which files it has.
+pub proof fn same_files(table: FileTable, a: [FileId], b: [FileId], block: Int) {
+  require every id: FileId { a.has(id) == b.has(id) }
+  claim table.references_outside(a, block) == table.references_outside(b, block)
+  claim table.points_to(a, block) == table.points_to(b, block)
+
+  prove every id in a { b.has(id) }
+  prove every id in b { a.has(id) }
+
+  sum_same(
+    range_list(0, table.slots.size),
+    index => table.slot_references(a, index, block),
+    index => table.slot_references(b, index, block),
+  )
+}
+
 pub fn FileTable.new() -> FileTable {
   claim every block: Int { result.references(block) == 0 }
   claim every id: FileId { not result.has(id) }
@@ -104,8 +165,17 @@ pub inline fn FileTable.get(self, id: FileId) -> edit File? {
 
 // Returns some ids with each at its first place only, or none if any doesn't name a file.
 pub fn FileTable.distinct(self, ids: [FileId]) -> List<FileId>? {
+  claim (result is none) == any id in ids { not @has(id) }
+  claim if result is some(listed) {
+    @has_each_once(listed) and every id: FileId { listed.has(id) == ids.has(id) }
+  }
+
   var seen = Set<u64>(), firsts = List<FileId>()
-  for id in ids {
+  for done, id in ids {
+    invariant @has_each_once(firsts) and every other: FileId {
+      firsts.has(other) == ids[..done].has(other) and seen.has(other.bits) == firsts.has(other)
+    }
+
     if not @has(id) { return none }
     if seen.add(id.bits) { firsts.push(id) }
   }

@@ -5,9 +5,9 @@ import ./contents { Keepers }
 import ./file_map { Extent, FileMap, Location, location_limit }
 import ./file_table { FileId, FileTable }
 import ./run_tree { RunTree }
-import ./runs { Run, net_changes, run_around }
+import ./runs { Run, run_around }
 import ./storage { Storage }
-import ./usage { exclusive_blocks, stored_ranges }
+import ./usage { exclusive_blocks, stored_ranges, summed }
 
 pub type Plan {
   // This maps the volume's blocks, as a file's map does the file's: each of the listed files'
@@ -24,7 +24,7 @@ pub type Plan {
 
 pub fn Plan.new(files: FileTable, listed: [FileId], storage: Storage) -> Plan {
   ranges = stored_ranges(files, listed)
-  references = net_changes(ranges)
+  references = summed(ranges)
   exclusive = exclusive_blocks(references, storage.space)
 
   // The first of some equal blocks is kept, so those that can't be freed go before the others.
@@ -44,7 +44,7 @@ pub fn Plan.follow(self, edit files: FileTable, listed: [FileId], edit storage: 
 
   // The counts change once for all the files, or else each clone would go through the runs that
   // they share. The gains come first, so a block that's kept is never freed.
-  adjust_each(edit storage, net_changes(stored_ranges(files, listed)), :gain)
+  adjust_each(edit storage, summed(stored_ranges(files, listed)), :gain)
   adjust_each(edit storage, @references, :loss)
 }
 

@@ -122,6 +122,8 @@ pub inline fn Window.pop(edit self, start: Size, _tree: ProofOnly<RunTree>) -> R
 // Returns the part of a block's run from that block on, as far as `limit`.
 pub fn RunTree.run_from(self, start: Size, limit: Size) -> Run {
   require start < limit <= @size
+  claim result.start == start and result.end <= limit
+  claim every block in start..result.end { @at(block) == result.value }
 
   var window = @window_at(start, start + 1)
   run = window.pop(start, proof_only(self))

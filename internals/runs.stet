@@ -74,6 +74,24 @@ pub fn total_blocks(runs: [Run]) -> Int {
   total
 }
 
+// Runs that don't overlap have each of their blocks once.
+pub proof fn counting_blocks(runs: [Run], end: Int) {
+  require are_ordered(runs) and end >= 0 and every run in runs { run.end <= end }
+  claim blocks_among(runs) == range_list(0, end).count(block => covers(runs, block))
+
+  if runs.last() is some(last) {
+    earlier = runs[..runs.size - 1]
+    counting_blocks(earlier, last.start)
+    range_list_join(0, last.start, last.end)
+    range_list_join(0, last.end, end)
+    count_same(
+      range_list(0, last.start),
+      block => covers(runs, block),
+      block => covers(earlier, block),
+    )
+  }
+}
+
 // A step up or down, which applies from a block on.
 type Edge { block: Size, step: Int }
 

@@ -33,6 +33,16 @@ pub spec fn Storage.is_used(self, address: Int) -> Bool {
   @count(block_of(address, @block_size)) > 0
 }
 
+// A block's bytes. Block -1 stands for a hole, and is all zeros.
+pub spec fn Storage.contents(self, block: Int) -> [u8] {
+  opaque
+
+  claim result.size == @block_size
+  claim every at, byte in result { byte == @device.byte(block * @block_size + at) }
+
+  range_list(0, @block_size).map(at => @device.byte(block * @block_size + at))
+}
+
 pub proof fn bytes_of_blocks(block_size: Int, start: Int, end: Int) {
   require block_size >= 1 and start >= 0
   claim every address: Int {

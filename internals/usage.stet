@@ -1,30 +1,99 @@
 // Finds the blocks that a list of files points to, and those of them that no other file does.
 
 import ./file_table { FileId, FileTable }
-import ./runs { Run, plus }
+import ./runs {
+  Run, are_ordered, covers, net_changes, plus, total_at, totals_of_ordered, totals_of_positive,
+}
 import ./space { Space }
+
+// Says if some runs add up to the references that a list of files makes.
+pub spec fn are_references_from(runs: [Run], files: FileTable, listed: [FileId]) -> Bool {
+  (every run in runs { run.value > 0 }) and every block: Int {
+    total_at(runs, block) == files.references_from(listed, block)
+  }
+}
 
 // Returns the ranges of blocks that some files' extents point to, in the order that they first do.
 // A range's value is how often they do, so the list is short even for many clones of one file.
 pub fn stored_ranges(files: FileTable, listed: [FileId]) -> List<Run> {
-  var ranges = Map<(Size, Size), Run>()
-  for id in listed {
+  claim are_references_from(result, files, listed)
+
+  var ranges = List<Run>(), places = Map<(Size, Size), Size>()
+  for done, id in listed {
+    invariant are_places(places, ranges) and are_references_from(ranges, files, listed[..done])
+
     file = files.get(id) else panic("a listed file exists")
-    for blocks in file.blocks() {
-      edit range = ranges.get_or_insert((blocks.start, blocks.end), Run { ..blocks, value: 0 })
-      range.value = plus(range.value, 1)
+    runs = file.blocks()
+    for at, run in runs {
+      invariant are_places(places, ranges) and every range in ranges { range.value > 0 }
+      invariant every block: Int {
+        total_at(ranges, block)
+          == files.references_from(listed[..done], block) + total_at(runs[..at], block)
+      }
+
+      if places.get((run.start, run.end)) is some(place) {
+        ranges[place].value = plus(ranges[place].value, 1)
+      } else {
+        places[(run.start, run.end)] = ranges.size
+        ranges.push(run)
+      }
     }
   }
 
-  ranges.values()
+  ranges
+}
+
+spec fn are_places(places: Map<(Size, Size), Size>, ranges: [Run]) -> Bool {
+  every bounds, place in places {
+    place < ranges.size and ranges[place].start == bounds.0 and ranges[place].end == bounds.1
+  }
+}
+
+// Sums some ranges into runs that are in order and don't overlap.
+pub fn summed(ranges: [Run]) -> List<Run> {
+  proved require every range in ranges { range.value > 0 }
+  claim are_ordered(result) and every run in result { run.value > 0 }
+  claim every block: Int { total_at(result, block) == total_at(ranges, block) }
+  claim every block: Int { covers(result, block) == (total_at(ranges, block) > 0) }
+
+  net = net_changes(ranges)
+  prove every run in net { run.value > 0 } by {
+    totals_of_ordered(net, run.start)
+    totals_of_positive(ranges, run.start)
+  }
+
+  prove every block: Int { covers(net, block) == (total_at(ranges, block) > 0) } by {
+    totals_of_positive(net, block)
+  }
+
+  net
 }
 
 // Returns the blocks that have no references but these, in order.
 pub fn exclusive_blocks(references: [Run], space: Space) -> List<Run> {
+  proved require are_ordered(references)
+  claim are_ordered(result) and every block: Int {
+    covers(result, block) == is_exclusive(references, space, block)
+  }
+
   var exclusive = List<Run>()
-  for blocks in references {
+  for done, blocks in references {
+    spec reached = if done == 0 { 0 } else { Int(references[done - 1].end) }
+
+    invariant are_exclusive_before(exclusive, references, space, reached)
+
+    prove every block in blocks.start..blocks.end {
+      total_at(references, block) == blocks.value
+    } by {
+      totals_of_ordered(references, block)
+    }
+
     var from = blocks.start
     while from < blocks.end {
+      invariant blocks.start <= from <= blocks.end
+      invariant are_exclusive_before(exclusive, references, space, from)
+      decreases blocks.end - from
+
       run = space.run_from(from, blocks.end)
       if run.value == blocks.value { exclusive.push(run) }
       from = run.end
@@ -32,4 +101,14 @@ pub fn exclusive_blocks(references: [Run], space: Space) -> List<Run> {
   }
 
   exclusive
+}
+
+pub spec fn is_exclusive(references: [Run], space: Space, block: Int) -> Bool {
+  covers(references, block) and space.count(block) == total_at(references, block)
+}
+
+spec fn are_exclusive_before(runs: [Run], references: [Run], space: Space, end: Int) -> Bool {
+  are_ordered(runs) and (every run in runs { run.end <= end }) and every block: Int {
+    covers(runs, block) == (block < end and is_exclusive(references, space, block))
+  }
 }
