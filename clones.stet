@@ -11,15 +11,17 @@ must terminate
 
 part proofs/clones
 
-import ./internals/file { File, NoSpace, are_apart, is_kept, is_spared, same_bytes, sharing_blocks }
+import ./internals/file {
+  File, NoSpace, are_apart, is_kept, is_spared, redirected_bytes, same_bytes, sharing_blocks, stays,
+}
 import ./internals/file_table {
   FileTable, dividing_references, includes_both, same_files, totals_with,
 }
 import ./internals/parts { Offset }
-import ./internals/plan { Plan }
+import ./internals/plan { Plan, are_counted, are_redirected, moving_references }
 import ./internals/runs { Run, are_ordered, blocks_among, counting_blocks, covers, total_blocks }
 import ./internals/space { free_blocks_have_no_references }
-import ./internals/storage { Storage, block_of }
+import ./internals/storage { Storage, block_of, bytes_of_blocks }
 import ./internals/usage { are_references_from, exclusive_blocks, stored_ranges, summed }
 
 pub type Positive = storage.Positive
@@ -573,14 +575,54 @@ spec fn Volume.is_exclusive_to(self, ids: [FileId], block: Int) -> Bool {
 // Of some equal blocks, it keeps the first that another file points to as well, or else the first.
 // That's going through the files in the list's order, each from its start.
 pub fn Volume.share_again(edit self, ids: [FileId]) -> Int fails Refusal {
+  claim if ids.all(id => (old @files).has(id)) { succeeds } else { fails :no_such_file }
+  claim if fails { identical(self, old self) }
+
+  // No file's size or bytes change, and an unlisted file stays in its blocks.
+  claim every id: FileId {
+    reads_the_same(old @files, old @storage, @files, @storage, id)
+  }
+
+  claim every id: FileId {
+    ids.has(id) or identical(@files.get(id), (old @files).get(id))
+  }
+
+  // It takes no blocks, and frees the number that it returns and that the preview gave.
+  claim @storage.keeps_blocks_of(old @storage)
+  claim if succeeds {
+    result == @free_blocks() - (old self).free_blocks()
+      and result == (old self).preview_share_again(ids)
+  }
+
+  claim if succeeds { have_no_repeats(@files, @storage, ids) }
+
   listed = @files.distinct(ids) else fail :no_such_file
   plan = Plan.new(@files, listed, @storage)
   plan.follow(edit @files, listed, edit @storage)
+  proof {
+    sharing_keeps_bytes(plan, old @files, old @storage, @files, @storage, listed)
+    sharing_leaves_no_repeats(plan, old @files, old @storage, @files, @storage, listed, ids)
+  }
+
   plan.freed
+}
+
+// Says if no two different blocks of some files are equal, and none is all zeros.
+spec fn have_no_repeats(files: FileTable, blocks: Storage, ids: [FileId]) -> Bool {
+  every block: Int, other: Int {
+    if files.points_to(ids, block) {
+      (any byte in blocks.contents(block) { byte != 0 })
+        and (other == block
+          or not files.points_to(ids, other)
+          or blocks.contents(other) != blocks.contents(block))
+    }
+  }
 }
 
 // Returns the number that `share_again` would return now.
 pub fn Volume.preview_share_again(self, ids: [FileId]) -> Int fails Refusal {
+  claim if ids.all(id => @files.has(id)) { succeeds } else { fails :no_such_file }
+
   listed = @files.distinct(ids) else fail :no_such_file
   Plan.new(@files, listed, @storage).freed
 }

@@ -146,6 +146,13 @@ pub proof fn same_files(table: FileTable, a: [FileId], b: [FileId], block: Int) 
   )
 }
 
+pub proof fn changing_listed(was: FileTable, now: FileTable, ids: [FileId], id: FileId) {
+  require now.differs_only_in(was, id) and ids.has(id)
+  claim every block: Int {
+    now.references_outside(ids, block) == was.references_outside(ids, block)
+  }
+}
+
 pub fn FileTable.new() -> FileTable {
   claim every block: Int { result.references(block) == 0 }
   claim every id: FileId { not result.has(id) }

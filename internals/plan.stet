@@ -1,19 +1,25 @@
 // Works out where each block of some files goes when they share their equal blocks again.
 
+part proofs/plan
+
 import ./batch { adjust_each }
 import ./contents { Keepers }
-import ./file_map { Extent, FileMap, Location, location_limit }
-import ./file_table { FileId, FileTable }
+import ./file { are_final, redirected_references, stays }
+import ./file_map { Extent, FileMap, Location, block_limit, location_limit }
+import ./file_table { FileId, FileTable, changing_listed, dividing_references, totals_with }
 import ./run_tree { RunTree }
-import ./runs { Run, run_around }
+import ./runs {
+  Run, are_ordered, counting_blocks, covers, run_around, total_blocks, totals_of_positive,
+}
+import ./space { free_blocks_have_no_references }
 import ./storage { Storage }
-import ./usage { exclusive_blocks, stored_ranges, summed }
+import ./usage { are_references_from, exclusive_blocks, stored_ranges, summed }
 
 pub type Plan {
   // This maps the volume's blocks, as a file's map does the file's: each of the listed files'
   // blocks goes to the one that's kept in its place, or to a hole. Blocks that move together are
   // one extent, so following it takes time for runs.
-  destinations: FileMap,
+  pub readonly destinations: FileMap,
 
   // The listed files' references as they are now.
   references: List<Run>,
@@ -21,43 +27,152 @@ pub type Plan {
   // The number of blocks that following it frees.
   pub readonly freed: Size,
 }
+  claim are_final(@destinations)
+
+pub spec fn are_counted(files: FileTable, storage: Storage) -> Bool {
+  every block: Int { storage.count(block) == files.references(block) }
+}
+
+// Says if the blocks that stay are all different, and none is all zeros.
+pub spec fn keeps_no_repeats(destinations: FileMap, storage: Storage) -> Bool {
+  every block: Int, other: Int {
+    if stays(destinations, block)
+        and other != block
+        and (other == -1 or stays(destinations, other)) {
+      storage.contents(block) != storage.contents(other)
+    }
+  }
+}
+
+pub spec fn Plan.is_for(self, files: FileTable, listed: [FileId], storage: Storage) -> Bool {
+  are_references_from(@references, files, listed)
+    and keeps_no_repeats(@destinations, storage)
+    and (every block: Int {
+      if files.references_from(listed, block) > 0 {
+        storage.contents(@destinations.at(block)) == storage.contents(block)
+      }
+    })
+    and @freed == range_list(0, storage.space.block_count)
+      .count(block => frees(@destinations, files, listed, block))
+}
+
+spec fn frees(destinations: FileMap, files: FileTable, listed: [FileId], block: Int) -> Bool {
+  0 < files.references(block) == files.references_from(listed, block)
+    and not stays(destinations, block)
+}
 
 pub fn Plan.new(files: FileTable, listed: [FileId], storage: Storage) -> Plan {
+  proved require are_counted(files, storage) and files.has_each_once(listed)
+  claim result.is_for(files, listed, storage)
+
   ranges = stored_ranges(files, listed)
   references = summed(ranges)
   exclusive = exclusive_blocks(references, storage.space)
+  proof ranges_are_in_use(ranges, files, listed, storage)
 
   // The first of some equal blocks is kept, so those that can't be freed go before the others.
   var blocks = different_blocks(ranges)
   blocks.sort_by_int(block => Int(run_around(exclusive, block) is not none))
 
   destinations = destinations_of(blocks, storage)
-  Plan { destinations, references, freed: count_moved(destinations, exclusive) }
+  freed = moved_blocks(destinations, exclusive)
+  prove every block: Int {
+    covers(freed, block) == frees(destinations, files, listed, block)
+  }
+
+  prove every run in freed { run.end <= storage.space.block_count } by {
+    prove covers(freed, run.end - 1)
+  }
+
+  proof counting_blocks(freed, storage.space.block_count)
+  Plan { destinations, references, freed: total_blocks(freed) }
 }
 
 // Moves the files that the plan was made for.
 pub fn Plan.follow(self, edit files: FileTable, listed: [FileId], edit storage: Storage) {
-  for id in listed {
+  proved require are_counted(files, storage) and files.has_each_once(listed)
+  proved require @is_for(files, listed, storage)
+  claim are_counted(files, storage) and storage.keeps_blocks_of(old storage)
+  claim are_redirected(files, old files, listed, @destinations) and files.remembers(old files)
+  claim storage.space.free_blocks() == (old storage).space.free_blocks() + @freed
+
+  for done, id in listed {
+    invariant are_redirected(files, old files, listed[..done], @destinations)
+    invariant files.remembers(old files) and every block: Int {
+      files.references_outside(listed, block) == (old files).references_outside(listed, block)
+    }
+
+    spec before = files
     edit file = files.get(id) else panic("a listed file exists")
     file.redirect(@destinations)
+    proof {
+      totals_with(before, files, id)
+      changing_listed(before, files, listed, id)
+    }
   }
 
   // The counts change once for all the files, or else each clone would go through the runs that
   // they share. The gains come first, so a block that's kept is never freed.
   adjust_each(edit storage, summed(stored_ranges(files, listed)), :gain)
   adjust_each(edit storage, @references, :loss)
+
+  prove every block: Int { storage.count(block) == files.references(block) } by {
+    dividing_references(old files, listed, block)
+    dividing_references(files, listed, block)
+  }
+
+  proof freeing(@destinations, old files, old storage, files, storage, listed)
+}
+
+// Says if the listed files have gone to their destinations, and the others are just as they were.
+pub spec fn are_redirected(
+  now: FileTable,
+  was: FileTable,
+  listed: [FileId],
+  destinations: FileMap,
+) -> Bool {
+  every id: FileId {
+    if listed.has(id) {
+      now.get(id) is some(later)
+        and was.get(id) is some(earlier)
+        and later.is_redirected(earlier, destinations)
+    } else {
+      identical(now.get(id), was.get(id))
+    }
+  }
 }
 
 // Returns the blocks of some ranges in their order, each at its first place only. Those that have
 // been seen are passed over a run at a time.
 fn different_blocks(ranges: [Run]) -> List<Location> {
+  proved require every range in ranges { range.end <= location_limit }
+  claim every block: Location { result.has(block) == covers(ranges, block) }
+
   var blocks = List<Location>(), seen = RunTree.new(location_limit, 0)
-  for range in ranges {
+  for done, range in ranges {
+    invariant are_seen(seen, blocks)
+    invariant every block: Location { blocks.has(block) == covers(ranges[..done], block) }
+
     var from = range.start
     while from < range.end {
+      invariant range.start <= from <= range.end and are_seen(seen, blocks)
+      invariant every block: Location {
+        blocks.has(block) == (covers(ranges[..done], block) or range.start <= block < from)
+      }
+
+      decreases range.end - from
+
       run = seen.run_from(from, range.end)
       if run.value == 0 {
-        for block in run.start..run.end { blocks.push(block) }
+        spec before = blocks
+        for block in run.start..run.end {
+          invariant every other: Location {
+            blocks.has(other) == (before.has(other) or run.start <= other < block)
+          }
+
+          blocks.push(block)
+        }
+
         seen.update([Run { ..run, value: 1 }])
       }
 
@@ -68,24 +183,64 @@ fn different_blocks(ranges: [Run]) -> List<Location> {
   blocks
 }
 
+spec fn are_seen(seen: RunTree, blocks: [Location]) -> Bool {
+  seen.size == location_limit and every block: Location { seen.at(block) == 0 or blocks.has(block) }
+}
+
 fn destinations_of(blocks: [Location], storage: Storage) -> FileMap {
+  proved require every block in blocks { storage.count(block) > 0 }
+  claim are_destinations_of(result, blocks, storage)
+
   var keepers = Keepers.new(), destinations = FileMap.new()
-  for block in blocks {
+  for done, block in blocks {
+    invariant are_destinations_of(destinations, blocks[..done], storage)
+      and keepers.is_valid(storage)
+    invariant every kept: Location { keepers.has(storage, kept) == stays(destinations, kept) }
+
     location = keepers.keeper_for(storage, block)
+    prove if stays(destinations, block) { location == block }
+    spec before = destinations
     destinations.replace([Extent { start: block, end: block + 1, location }])
+    prove every other in 0..block_limit {
+      destinations.at(other) == if other == block { location else -1 } else { before.at(other) }
+    }
   }
 
   destinations
 }
 
-// Counts the blocks of some runs that aren't their own destinations.
-fn count_moved(destinations: FileMap, runs: [Run]) -> Size {
-  var moved: Size = 0
-  for run in runs {
+spec fn are_destinations_of(destinations: FileMap, blocks: [Location], storage: Storage) -> Bool {
+  are_final(destinations) and keeps_no_repeats(destinations, storage) and every block in blocks {
+    storage.contents(destinations.at(block)) == storage.contents(block)
+  }
+}
+
+// Returns the blocks of some runs that aren't their own destinations.
+fn moved_blocks(destinations: FileMap, runs: [Run]) -> List<Run> {
+  proved require destinations.is_valid() and are_ordered(runs)
+  claim are_ordered(result) and every block: Int {
+    covers(result, block) == (covers(runs, block) and not stays(destinations, block))
+  }
+
+  var moved = List<Run>()
+  for done, run in runs {
+    invariant have_moved(moved, destinations, runs, if done == 0 { 0 } else { runs[done - 1].end })
+
     for extent in destinations.extents(run.start, run.end) {
-      if extent.location != extent.start { moved += extent.end - extent.start }
+      invariant _rest.is_within(destinations, run.start, run.end)
+      invariant have_moved(moved, destinations, runs, _rest.from)
+
+      if extent.location != extent.start {
+        moved.push(Run { start: extent.start, end: extent.end, value: 1 })
+      }
     }
   }
 
   moved
+}
+
+spec fn have_moved(moved: [Run], destinations: FileMap, runs: [Run], end: Int) -> Bool {
+  are_ordered(moved) and (every run in moved { run.end <= end }) and every block: Int {
+    covers(moved, block) == (block < end and covers(runs, block) and not stays(destinations, block))
+  }
 }

@@ -63,6 +63,70 @@ proof fn recounting(before: Storage, now: FileTable, after: Storage) {
   }
 }
 
+// Each block goes to one with the same bytes, and no block that stays in use is changed.
+proof fn sharing_keeps_bytes(
+  plan: Plan,
+  was: FileTable,
+  before: Storage,
+  now: FileTable,
+  after: Storage,
+  listed: [FileId],
+) {
+  require is_sound(was, before) and was.has_each_once(listed) and plan.is_for(was, listed, before)
+  require are_redirected(now, was, listed, plan.destinations)
+  require are_counted(now, after) and after.keeps_blocks_of(before)
+  claim is_sound(now, after) and every id: FileId { reads_the_same(was, before, now, after, id) }
+
+  recounting(before, now, after)
+  prove every id: FileId { reads_the_same(was, before, now, after, id) } by {
+    if listed.has(id) and was.get(id) is some(earlier) and now.get(id) is some(later) {
+      prove every block: Int {
+        earlier.references(block) <= 0 or was.references_from(listed, block) > 0
+      } by {
+        dividing_references(was, listed, block)
+      }
+
+      redirected_bytes(later, earlier, plan.destinations, before)
+    }
+  }
+}
+
+// The listed files only point to blocks that stay, which were all different.
+proof fn sharing_leaves_no_repeats(
+  plan: Plan,
+  was: FileTable,
+  before: Storage,
+  now: FileTable,
+  after: Storage,
+  listed: [FileId],
+  ids: [FileId],
+) {
+  require plan.is_for(was, listed, before) and are_redirected(now, was, listed, plan.destinations)
+  require are_counted(now, after) and after.keeps_blocks_of(before) and was.has_each_once(listed)
+  require every id: FileId { listed.has(id) == ids.has(id) }
+  claim have_no_repeats(now, after, ids)
+
+  prove every block: Int {
+    if now.points_to(ids, block) {
+      stays(plan.destinations, block) and after.contents(block) == before.contents(block)
+    }
+  } by {
+    same_files(now, listed, ids, block)
+    dividing_references(now, listed, block)
+    moving_references(now, was, listed, plan.destinations, block)
+    bytes_of_blocks(before.block_size, block, block + 1)
+  }
+
+  prove every byte in before.contents(-1) { byte == 0 }
+  prove every block: Int {
+    if now.points_to(ids, block) {
+      any byte in after.contents(block) { byte != 0 }
+    }
+  } by {
+    prove if now.points_to(ids, block) { after.contents(block) != before.contents(-1) }
+  }
+}
+
 spec fn reads_the_same(
   was: FileTable,
   before: Storage,
