@@ -275,6 +275,16 @@ pub fn Volume.delete(edit self, id: FileId) fails Refusal {
 
   claim @changes_only(old self, id)
 
+  // It takes away that file's references, and no others.
+  claim every other: FileId {
+    other == id or identical(@files.get(other), (old @files).get(other))
+  }
+
+  claim @storage.is_like(old @storage) and every block: Int {
+    @files.references(block)
+      == (old @files).references(block) - (old @files).references_of(id, block)
+  }
+
   file = @files.remove(id) else fail :no_such_file
   file.delete(edit @storage)
   proof recounting(old @storage, @files, @storage)

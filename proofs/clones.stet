@@ -142,3 +142,35 @@ spec fn reads_the_same(
 spec fn byte_of(files: FileTable, blocks: Storage, id: FileId, offset: Int) -> u8 {
   if files.get(id) is some(file) { file.byte(blocks, offset) } else { 0 }
 }
+
+// Nothing calls this. It makes the real calls, to prove that they agree.
+fn deleting_frees_what_was_measured(edit volume: Volume, ids: [FileId]) -> Bool {
+  claim if succeeds { result }
+
+  spec was = volume.files
+  (measured, were_free) = (volume.measure(ids), volume.free_blocks())
+  listed = volume.files.distinct(ids) else return false
+  for done, id in listed {
+    invariant volume.storage.is_like(old volume.storage)
+    invariant every at in done..listed.size {
+      identical(volume.files.get(listed[at]), was.get(listed[at]))
+    }
+
+    invariant every block: Int {
+      volume.files.references(block)
+        == was.references(block) - was.references_from(listed[..done], block)
+    }
+
+    volume.delete(id)
+  }
+
+  prove every block: Int {
+    Int(volume.files.references(block) == 0)
+      == Int(was.references(block) == 0) + Int((old volume).is_exclusive_to(ids, block))
+  } by {
+    dividing_references(was, listed, block)
+    same_files(was, listed, ids, block)
+  }
+
+  volume.free_blocks() - were_free == measured.exclusive_blocks
+}
