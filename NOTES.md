@@ -22,8 +22,8 @@ None.
 11. The numbers are exact. Deleting some files frees what measuring them said, and sharing again
     frees what it returns and what the preview said.
 12. Measuring reads no bytes, and takes time for runs. Sharing again and its preview take time for
-    the different blocks that the listed files point to, however alike their bytes are, and for those
-    files' runs before and after.
+    the different blocks that the listed files point to, however alike their bytes are, and for
+    those files' runs before and after.
 
 ## Other rules
 - If the volume has room for a write but not for its rounding, the write goes ahead with no rounding.

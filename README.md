@@ -1,7 +1,8 @@
 # clones
 Instant file clones on a simulated volume. Cloning a file or an aligned range shares its blocks, and
 the copies are only separated where someone writes. An ordered tree counts the owners of each run of
-blocks, so you can list what's still shared.
+blocks, so you can list what's still shared. When space runs short, you can measure what deleting
+some files would free, or have them share their equal blocks again.
 
 Add the package with `stet add DIR my/clones`, where DIR is this folder.
 
@@ -21,11 +22,16 @@ fn main() {
   for range in volume.shared_ranges(draft) {
     Console.print("{range.length} bytes at {range.offset}")  // 917504 bytes at 131072
   }
+
+  usage = volume.measure([draft])
+  Console.print("{usage.exclusive_blocks} of {usage.blocks} are its own")  // 32 of 256 are its own
+  Console.print("{volume.preview_share_again([original, draft])}")  // 286
+  Console.print("{volume.share_again([original, draft])}")  // 286, since only two blocks differ.
 }
 ```
 
-demo/main.stet draws what two clones of a disk image share as they change. Build it with
-`stet build demo/main.stet -o tmp/demo`, and run `tmp/demo`.
+demo/main.stet draws what two clones of a disk image share as they change, and wins some space
+back. Build it with `stet build demo/main.stet -o tmp/demo`, and run `tmp/demo`.
 
 ## Calls
 Offsets and lengths are in bytes. A call that can't be done fails with a `Refusal`, and changes
@@ -44,6 +50,9 @@ nothing. But it panics if an offset or a length is outside 0 to 2^56, or if an a
 | `shared_runs()` | Lists the volume's shared runs of blocks, each with its number of owners. |
 | `shared_ranges(file)` | Lists the bytes of a file that are still shared. |
 | `extents(file)` | Lists where each part of a file is stored, and its number of owners. |
+| `measure(files)` | Counts the different `blocks` that a list of files points to, and the `exclusive_blocks` that no other file does. Deleting them all would free exactly those. |
+| `share_again(files)` | Makes the files share their equal blocks, and returns how many blocks that freed. |
+| `preview_share_again(files)` | Returns the number that `share_again` would now, and changes nothing. |
 | `block_size()`, `used_blocks()`, `free_blocks()` | Describe the volume. |
 
 - **Alignment.** `clone_range` takes offsets that are multiples of the block size. The length has to
@@ -52,17 +61,33 @@ nothing. But it panics if an offset or a length is outside 0 to 2^56, or if an a
   the file its own copy of every shared block in that unit. Holes stay holes, and a block with a
   single owner is overwritten where it is. A write to a shared block goes through all of its unit's
   runs, even if there's no room to copy them, so huge units are slow on a nearly full volume.
-- **A full volume.** Cloning always works, but a write to a shared block needs a free one. So does a
-  `resize` that cuts a shared block in two. Both fail with `:full` if there's none.
+- **Lists of files.** A file that's listed twice counts at its first place only, and an empty list
+  gives zeros. If any isn't on the volume, the call fails with `:no_such_file`.
+- **Sharing again.** Blocks are equal when all their bytes are, wherever they are in the listed
+  files. A partial last block counts as padded with zeros, and a block of all zeros becomes a hole.
+  Of some equal blocks, it keeps the first that an unlisted file points to as well, or else the
+  first, going through the files in the list's order. Unlisted files stay where they are.
+- **The price of sharing again.** Files may end up in many more runs, as many as one for each block.
+  That makes them slower to clone, read and delete, and each file that moves needs its own memory
+  for its runs, even if it's a clone. And a write that would have been in place may now need a free
+  block, since its block is now shared or a hole. So it can fail with `:full`, or be rounded.
+- **A full volume.** Cloning and sharing again always work, but a write to a shared block needs a
+  free one. So does a `resize` that cuts a shared block in two. Both fail with `:full` if there's
+  none.
 - **Limits.** A file can be 2^56 bytes, and a volume 2^48. Use a `FileId` only with the volume that
   made it, since on another it may name an unrelated file.
 - **Memory.** Running out of it stops the program, and isn't a `Refusal`. `read` takes as much as it
   returns, even from a hole, so read a large file in pieces. A volume reuses the memory of freed
   blocks, but doesn't shrink, and keeps 8 bytes for each 4 KiB up to the highest block ever used.
+  Sharing again and its preview take about 100 bytes for each different block while they run.
 
 ## Speed
 A clone takes time for each of its file's extents and each run that they cover, and none for each
 byte. The counts are exact after every call.
+
+`measure` takes time for the same things, and reads no bytes. `share_again` and its preview also go
+through each different block that the files point to, once however many of them share it. They find
+it among the others by its SipHash, and then compare the bytes.
 
 - **Counts** are in a radix tree, where a block's run is found by counting bits.
 - **A file** that has only ever been one extent has no tree. Any other has a B+ tree, whose nodes its
@@ -89,6 +114,13 @@ bench/load.stet, and the rest is in bench/main.stet.
 | Clone one block, among 10,000 or 1,000,000 runs | 0.5 µs or 1 µs |
 | Overwrite a random 4 KiB block of a 1 GiB file in place | 1.4 µs |
 
+These two are in test/scale.stet.
+
+| Work on 1,000 clones of a 1 GiB image, with one write to each | Time |
+|-|-|
+| Measure them | 0.3 ms |
+| Share them again, or preview that | 0.7 s |
+
 ## What's proved, and what's tested
 These are proved for every volume and every call that returns or is refused. The claims are in
 clones.stet, and rest on claims about both trees, the allocator, the device and a file's history.
@@ -106,19 +138,27 @@ clones.stet, and rest on claims about both trees, the allocator, the device and 
   has a single owner.
 - **Cloning takes no blocks and changes no bytes.** `clone` leaves the device as it was.
   `clone_range` keeps the bytes of every block that stays in use, even if it frees others.
+- **Measuring is exact.** It counts the blocks that the listed files point to, and those of them
+  that no other file does. Deleting the files then frees exactly the second number.
+- **Sharing again changes no file's size or bytes.** It takes no blocks, and each unlisted file
+  stays in the blocks that it had.
+- **Sharing again leaves no repeats.** Afterward, no two different blocks of the listed files are
+  equal, and none is all zeros. It frees exactly the number that it returns, which is the preview's.
 - **An id is never used twice.** A new one wasn't in use, and a deleted one never names a file
   again.
 - **A call that's refused leaves the whole volume as it was.**
-- **A call isn't refused for nothing.** `clone`, `delete` and the reads only need the file to exist.
-  `clone_range` accepts exactly the ranges that are aligned, inside the source and within the size
-  limit. A write is only `:full` if it covers a hole or a shared block, and covers more blocks than
-  are free. A `resize` is only `:full` if it cuts the file and no block is free.
+- **A call isn't refused for nothing.** `clone`, `delete`, the reads and the three calls on a list
+  only need their files to exist. `clone_range` accepts exactly the ranges that are aligned, inside
+  the source and within the size limit. A write is only `:full` if it covers a hole or a shared
+  block, and covers more blocks than are free. A `resize` is only `:full` if it cuts the file and no
+  block is free.
 - **Every call ends,** and no index, slice or sum goes out of range, apart from the counts below.
 
 These are only tested:
 - Which neighbors a write copies for rounding. It's proved that none has a single owner, and that
   rounding a given range gives the fewest whole units.
 - Which free blocks are chosen, and exactly when a write or a cut finds too few.
+- Which of some equal blocks `share_again` keeps, and that repeating it frees and moves nothing.
 - Which `Refusal` `clone_range` gives for a bad range.
 - That `resize` leaves a block with a single owner where it is.
 - What `extents` lists, and what `used_blocks` returns.
@@ -129,6 +169,8 @@ These are only tested:
   test/scale.stet tries the calls on many extents over the same many runs. Neither counts the time
   that `clone_range` takes to give up the memory of blocks that it frees, which is a step for each
   4 KiB, or about 1.5 ms for each GiB.
+- The cost of measuring, sharing again and its preview. test/scale.stet times them on a fleet of
+  clones, on a file of equal blocks, and on many extents over the same many runs.
 
 The tests make random calls on both a volume and a plain version that copies everything, and compare
 the bytes, block numbers and counts after each. They include offsets up to 2^56, and deleted ids.
@@ -137,5 +179,5 @@ three jobs get the answers that they did before the package was tuned.
 
 Some things are checked at run time, and it's only tested that the checks never fail. The package
 panics rather than share a free block, let a count go below zero, allocate when no block is free,
-write to a hole, or join tree nodes of different heights. It also panics if a count passes 2^63 or
-the files pass 2^40, though memory would run out first.
+write to a hole, go on without a listed file, or join tree nodes of different heights. It also
+panics if a count passes 2^63 or the files pass 2^40, though memory would run out first.

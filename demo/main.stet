@@ -1,4 +1,5 @@
 // Clones a disk image for two virtual machines, and shows what stays shared as they write to it.
+// Then it wins space back, once they've made the same change.
 
 import ../clones { FileId, Volume }
 
@@ -22,10 +23,17 @@ fn show(volume: Volume, title: Str, files: [(Str, FileId)]) {
   for (name, file) in files { Console.print("  {name.pad_end(6)}{picture(volume, file)}") }
 }
 
+// Returns bytes whose blocks all differ from each other.
+fn lines(word: Str, size: Int) -> List<u8> {
+  var text = ""
+  for line in 0..size / 16 { text.add("{word} {line}".pad_end(15) + "\n") }
+  text.into_bytes()
+}
+
 fn main() {
   var volume = Volume.new(block_count: 10_000)
   image = volume.create()
-  volume.write(image, 0, List.filled(image_size, u8('i')))
+  volume.write(image, 0, lines("image", image_size))
 
   web = volume.clone(image)
   mail = volume.clone(image)
@@ -33,7 +41,7 @@ fn main() {
   show(volume, "Two clones of an image", files)
 
   volume.write(web, 300 * kib, "one small write")
-  volume.write(mail, 2048 * kib, List.filled(1024 * kib, u8('m')))
+  volume.write(mail, 2048 * kib, lines("mail", 1024 * kib))
   show(volume, "Each one writes", files)
 
   volume.clone_range(image, 2048 * kib, mail, 2048 * kib, length: 512 * kib)
@@ -44,4 +52,19 @@ fn main() {
   for run in volume.shared_runs() {
     Console.print("{run.block_count} blocks from {run.first_block} have {run.owners} owners")
   }
+
+  machines = [web, mail]
+  for machine in machines {
+    volume.write(machine, 1024 * kib, lines("update", 512 * kib))
+  }
+
+  show(volume, "Both install the same update", files[1..])
+
+  usage = volume.measure([web])
+  Console.print(
+    "web has {usage.blocks} blocks, and deleting it would free {usage.exclusive_blocks}"
+  )
+  Console.print("Sharing again would free {volume.preview_share_again(machines)} blocks")
+  freed = volume.share_again(machines)
+  show(volume, "Sharing again frees {freed} blocks", files[1..])
 }

@@ -19,6 +19,14 @@ const expected = """
   64 blocks from 0 have 2 owners
   544 blocks from 96 have 2 owners
   256 blocks from 768 have 2 owners
+  Both install the same update: 5248 KiB in use
+    web   ==#=====####========####========
+    mail  ==#=====####========####========
+  web has 1024 blocks, and deleting it would free 288
+  Sharing again would free 159 blocks
+  Sharing again frees 159 blocks: 4612 KiB in use
+    web   ====================####========
+    mail  ====================####========
   """
 
 test "the demo shows what stays shared" {
