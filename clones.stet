@@ -19,10 +19,10 @@ import ./internals/file_table {
 }
 import ./internals/parts { Offset }
 import ./internals/plan { Plan, are_counted, are_redirected, moving_references }
-import ./internals/runs { Run, are_ordered, blocks_among, counting_blocks, covers, total_blocks }
+import ./internals/runs { Run, counting_blocks, covers, total_blocks }
 import ./internals/space { free_blocks_have_no_references }
 import ./internals/storage { Storage, block_of, bytes_of_blocks }
-import ./internals/usage { are_references_from, exclusive_blocks, stored_ranges, summed }
+import ./internals/usage { exclusive_blocks, stored_ranges, summed }
 
 pub type Positive = storage.Positive
 
@@ -558,7 +558,6 @@ pub fn Volume.measure(self, ids: [FileId]) -> Usage fails Refusal {
   }
 
   prove every run in references { run.end <= @storage.space.block_count } by {
-    prove covers(references, run.end - 1)
     dividing_references(@files, listed, run.end - 1)
   }
 

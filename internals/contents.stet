@@ -70,8 +70,6 @@ fn checksum(storage: Storage, block: Location) -> u64 {
 
   var sum: u64 = 0
   for index in 0..storage.block_size.ceil_div(piece_size) {
-    invariant sum == checksum_before(storage.contents(block), index)
-
     sum = siphash13(key, sum, piece_of(storage, block, index))
   }
 

@@ -6,11 +6,9 @@ import ./batch { adjust_each }
 import ./contents { Keepers }
 import ./file { are_final, redirected_references, stays }
 import ./file_map { Extent, FileMap, Location, block_limit, location_limit }
-import ./file_table { FileId, FileTable, changing_listed, dividing_references, totals_with }
+import ./file_table { FileId, FileTable, dividing_references }
 import ./run_tree { RunTree }
-import ./runs {
-  Run, are_ordered, counting_blocks, covers, run_around, total_blocks, totals_of_positive,
-}
+import ./runs { Run, are_ordered, counting_blocks, covers, run_around, total_blocks }
 import ./space { free_blocks_have_no_references }
 import ./storage { Storage }
 import ./usage { are_references_from, exclusive_blocks, stored_ranges, summed }
@@ -102,13 +100,8 @@ pub fn Plan.follow(self, edit files: FileTable, listed: [FileId], edit storage: 
       files.references_outside(listed, block) == (old files).references_outside(listed, block)
     }
 
-    spec before = files
     edit file = files.get(id) else panic("a listed file exists")
     file.redirect(@destinations)
-    proof {
-      totals_with(before, files, id)
-      changing_listed(before, files, listed, id)
-    }
   }
 
   // The counts change once for all the files, or else each clone would go through the runs that
@@ -151,11 +144,9 @@ fn different_blocks(ranges: [Run]) -> List<Location> {
   var blocks = List<Location>(), seen = RunTree.new(location_limit, 0)
   for done, range in ranges {
     invariant are_seen(seen, blocks)
-    invariant every block: Location { blocks.has(block) == covers(ranges[..done], block) }
 
     var from = range.start
     while from < range.end {
-      invariant range.start <= from <= range.end and are_seen(seen, blocks)
       invariant every block: Location {
         blocks.has(block) == (covers(ranges[..done], block) or range.start <= block < from)
       }

@@ -69,20 +69,6 @@ pub proof fn redirected_references(now: File, was: File, destinations: FileMap, 
   } else {
     now.references(target) == 0
   }
-
-  redirected_until(now, was, destinations, target, block_limit)
-}
-
-proof fn redirected_until(now: File, was: File, destinations: FileMap, target: Int, end: Int) {
-  require now.is_redirected(was, destinations) and are_final(destinations) and end <= block_limit
-  decreases end
-  claim if stays(destinations, target) {
-    references_in(now.map, target, 0, end) >= references_in(was.map, target, 0, end)
-  } else {
-    references_in(now.map, target, 0, end) == 0
-  }
-
-  if end > 0 { redirected_until(now, was, destinations, target, end - 1) }
 }
 
 pub proof fn redirected_bytes(now: File, was: File, destinations: FileMap, storage: Storage) {
@@ -99,6 +85,8 @@ pub proof fn redirected_bytes(now: File, was: File, destinations: FileMap, stora
     block = block_of(offset, storage.block_size)
     if 0 <= block < block_limit and was.map.at(block) >= 0 {
       are_references(was.map, block, block)
+
+      // The byte is at the same place in its old block and its new one.
       byte_of_contents(storage, was.map.at(block), offset)
       byte_of_contents(storage, now.map.at(block), offset)
     }
@@ -109,6 +97,4 @@ proof fn byte_of_contents(storage: Storage, location: Int, offset: Offset) {
   require location >= -1
   claim storage.device.byte(address_in(location, offset, storage.block_size))
     == storage.contents(location)[offset % storage.block_size]
-
-  unfold address_in(location, offset, storage.block_size)
 }

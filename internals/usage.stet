@@ -1,9 +1,7 @@
 // Finds the blocks that a list of files points to, and those of them that no other file does.
 
 import ./file_table { FileId, FileTable }
-import ./runs {
-  Run, are_ordered, covers, net_changes, plus, total_at, totals_of_ordered, totals_of_positive,
-}
+import ./runs { Run, are_ordered, covers, net_changes, plus, total_at, totals_of_ordered }
 import ./space { Space }
 
 // Says if some runs add up to the references that a list of files makes.
@@ -57,14 +55,7 @@ pub fn summed(ranges: [Run]) -> List<Run> {
   claim every block: Int { covers(result, block) == (total_at(ranges, block) > 0) }
 
   net = net_changes(ranges)
-  prove every run in net { run.value > 0 } by {
-    totals_of_ordered(net, run.start)
-    totals_of_positive(ranges, run.start)
-  }
-
-  prove every block: Int { covers(net, block) == (total_at(ranges, block) > 0) } by {
-    totals_of_positive(net, block)
-  }
+  prove every run in net { run.value > 0 } by { totals_of_ordered(net, run.start) }
 
   net
 }
@@ -82,15 +73,8 @@ pub fn exclusive_blocks(references: [Run], space: Space) -> List<Run> {
 
     invariant are_exclusive_before(exclusive, references, space, reached)
 
-    prove every block in blocks.start..blocks.end {
-      total_at(references, block) == blocks.value
-    } by {
-      totals_of_ordered(references, block)
-    }
-
     var from = blocks.start
     while from < blocks.end {
-      invariant blocks.start <= from <= blocks.end
       invariant are_exclusive_before(exclusive, references, space, from)
       decreases blocks.end - from
 

@@ -151,7 +151,6 @@ fn deleting_frees_what_was_measured(edit volume: Volume, ids: [FileId]) -> Bool 
   (measured, were_free) = (volume.measure(ids), volume.free_blocks())
   listed = volume.files.distinct(ids) else return false
   for done, id in listed {
-    invariant volume.storage.is_like(old volume.storage)
     invariant every at in done..listed.size {
       identical(volume.files.get(listed[at]), was.get(listed[at]))
     }

@@ -16,7 +16,6 @@ proof fn ranges_are_in_use(ranges: [Run], files: FileTable, listed: [FileId], st
     covers(ranges, block) == (files.references_from(listed, block) > 0)
       and files.references_from(listed, block) <= storage.count(block)
   } by {
-    totals_of_positive(ranges, block)
     dividing_references(files, listed, block)
   }
 
@@ -65,7 +64,6 @@ proof fn freeing(
     == range_list(0, before.space.block_count)
       .count(block => frees(destinations, was, listed, block))
 
-  prove now.has_each_once(listed)
   prove every block: Int {
     Int(after.count(block) == 0)
       == Int(before.count(block) == 0) + Int(frees(destinations, was, listed, block))
