@@ -1,7 +1,10 @@
 # Notes
 
 ## Open questions about the spec
-None.
+- **What should clearing do to a shared block that it covers only in part?** The ticket doesn't say.
+  Zeroing it where it is would change another file, so we treat it as a write, as a cut does. The
+  file gets its own copy, rounded outward. So an unaligned clear can use more blocks than it frees,
+  and on a full volume it can fail with `:full`. It then makes none of its holes, by rule 7.
 
 ## Rules that must always hold
 1. Writing to one clone never changes another. A file reads as if every clone were a full copy.
@@ -24,12 +27,20 @@ None.
 12. Measuring reads no bytes, and takes time for runs. Sharing again and its preview take time for
     the different blocks that the listed files point to, however alike their bytes are, and for
     those files' runs before and after.
+13. A cleared range reads as zeros, and the file's size and its other bytes are as before.
+14. Each block that a cleared range covers whole is a hole afterward, and no hole gets a block.
+    Making those holes takes no blocks and moves none.
+15. Clearing takes time for runs, and not for the range's length. That doesn't cover giving up the
+    memory of blocks that it frees.
 
 ## Other rules
 - If the volume has room for a write but not for its rounding, the write goes ahead with no rounding.
 - A unit is rounded whenever its shared blocks fit, even if it's larger than the free space.
 - A write needs a free block for each hole or shared block that it covers, as they were before the
   write. It can't use a block that it frees itself.
+- Clearing makes its holes first. The blocks that it covers in part, at most two, are then one write.
+  So it needs a free block for each of them that's still shared, and can use those that the holes
+  freed. It rounds both or neither.
 - New blocks go right after the file's previous block if they all fit there, or else in the shortest
   free run that holds them, or else in the longest free runs.
 - Writing no bytes, or cloning a range of none, never grows a file. A length of 0 doesn't mean "to
