@@ -421,6 +421,19 @@ pub fn Volume.resize(edit self, id: FileId, size: Size) fails Refusal {
   proof changing_one(old @files, old @storage, @files, @storage, id)
 }
 
+// Sets `length` bytes from an offset to zero, or fewer if the file ends first. Each block that they
+// cover whole becomes a hole, and a hole stays one.
+//
+// The blocks that they cover in part then count as one write. So if more of those are still shared
+// than the volume has free once the holes are made, it fails.
+pub fn Volume.clear_range(edit self, id: FileId, offset: Size, length: Size) fails Refusal {
+  edit file = @files.get(id) else fail :no_such_file
+  cleared = bytes_available(file.size, offset, length)
+  if cleared == 0 { return }
+
+  file.clear(edit @storage, offset, offset + cleared) catch NoSpace(_) { fail :full }
+}
+
 // Lists the runs that have more than one owner, in order. Two that meet never have equal counts.
 pub fn Volume.shared_runs(self) -> List<SharedRun> {
   claim @lists_shared_runs(result, @storage.space.block_count)

@@ -10,9 +10,16 @@ pub spec fn File.owners(self, storage: Storage, block: Int) -> Int {
   if 0 <= block < block_limit { storage.count(@map.at(block)) } else { 0 }
 }
 
-// Returns the blocks that a write replaces with new ones. Those are the holes and shared blocks
-// that it covers, and if there's room, the other shared blocks of each unit where it covers one.
-fn File.spans_to_replace(self, storage: Storage, start: Offset, end: Offset) -> List<Run> {
+// Returns the blocks that a write replaces with new ones. Those are the shared blocks that it
+// covers and perhaps the holes, and if there's room, the other shared blocks of each unit where it
+// covers one.
+fn File.spans_to_replace(
+  self,
+  storage: Storage,
+  start: Offset,
+  end: Offset,
+  with_holes: Bool,
+) -> List<Run> {
   spec written = (end - 1) / storage.block_size + 1 - start / storage.block_size
 
   proved require start < end <= blocks_in_largest(storage.block_size) * storage.block_size
@@ -27,7 +34,7 @@ fn File.spans_to_replace(self, storage: Storage, start: Offset, end: Offset) -> 
   prove every offset in start..end { first <= block_of(offset, block_size) < last }
 
   var needed = List<Run>()
-  shared = @add_spans(edit needed, storage, first, last, with_holes: true)
+  shared = @add_spans(edit needed, storage, first, last, with_holes)
   proof blocks_within(needed, first, last)
   prove if @is_private(storage, start, end) {
     every block in first..last { @owners(storage, block) == 1 }

@@ -29,7 +29,7 @@ pub fn File.write(edit self, edit storage: Storage, offset: Size, bytes: [u8]) f
 
   if bytes.is_empty() { return }
 
-  spans = @spans_to_replace(storage, offset, offset + bytes.size)
+  spans = @spans_to_replace(storage, offset, offset + bytes.size, with_holes: true)
   if total_blocks(spans) > storage.space.free_blocks() { fail NoSpace {} }
 
   @prepare_write(edit storage, spans, offset, offset + bytes.size)

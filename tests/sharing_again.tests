@@ -1,23 +1,5 @@
 import ../clones { FileId, SharedRun, Usage, Volume }
-import ./helpers { file_with, text_of }
-
-const hole = -1
-
-fn new_volume(block_count: Int = 100) -> Volume {
-  Volume.new(block_count, block_size: 4, copy_blocks: 4)
-}
-
-// Returns the volume's block for each of a file's.
-fn blocks_of(volume: Volume, file: FileId) -> List<Int> {
-  var blocks = List.filled(volume.size(file).ceil_div(4), hole)
-  for extent in volume.extents(file) {
-    for at in 0..extent.length.ceil_div(4) {
-      blocks[extent.offset / 4 + at] = extent.first_block + at
-    }
-  }
-
-  blocks
-}
+import ./helpers { blocks_of, file_with, hole, new_volume, text_of }
 
 // Returns a file, and a clone that one write has separated from it.
 fn separated(edit volume: Volume) -> (FileId, FileId) {
