@@ -35,7 +35,7 @@ fn Volume.change(edit self, edit files: [FileId], edit rng: random.Rng) {
   (size, at) = (@block_size(), rng.below(files.size))
   (file, other) = (files[at], files[rng.below(files.size)])
   (offset, length) = (rng.below(8 * page_size), rng.below(3 * page_size))
-  match rng.below(7) {
+  match rng.below(8) {
     0 => {
       files[at] = @clone(other)
       @delete(file)
@@ -43,6 +43,7 @@ fn Volume.change(edit self, edit files: [FileId], edit rng: random.Rng) {
     1 => @resize(file, offset)
     2..=3 => @write(file, offset, List.filled(length, u8(1)))
     4 => _ = @share_again([file, other])
+    5 => @clear_range(file, offset, length)
     else => {
       from = rng.below(@size(other) + 1) / size * size
       whole_blocks = min(length, @size(other) - from) / size * size

@@ -24,6 +24,7 @@ fn Pair.apply_to_volume(edit self, step: Step) fails Refusal {
     }
     :write(file, offset, bytes) => @volume.write(ids[file], offset, bytes)
     :resize(file, size) => @volume.resize(ids[file], size)
+    :clear_range(file, offset, length) => @volume.clear_range(ids[file], offset, length)
     :clone_range(r) => @volume.clone_range(ids[r.source], r.from, ids[r.target], r.to, r.length)
     :share_again(listed) => {
       files = listed.map(file => ids[file])
@@ -161,11 +162,16 @@ fn Pair.random_step(
   file = @random_file(edit rng)
   origin = origins[rng.below(origins.size)] * block_size
   offset = min(origin + rng.below(reach * block_size), largest_file)
-  match rng.below(20) {
+  match rng.below(23) {
     0 => if @ids.size < 4 { :create } else { :delete(file) }
     1..=2 => if @ids.size < 4 { :clone(file) } else { :delete(file) }
     3..=4 => :resize(file, offset)
     5..=11 => :write(file, offset, rng.bytes(rng.below(longest * block_size + 1)))
+    12..=14 => {
+      length = if rng.chance(0.1) { largest_file } else { rng.below(longest * block_size + 1) }
+      step = if rng.chance(0.3) { block_size } else { 1 }
+      :clear_range(file, offset / step * step, length / step * step)
+    }
     else => {
       size = @model.files.get(file)?.size else 0
       first = origins[rng.below(origins.size)]
@@ -194,6 +200,27 @@ test "a small volume that's often full agrees with the plain version" (seed: u64
 
   while not pair.ids.is_empty() { pair.apply(:delete(0)) }
   expect pair.volume.used_blocks() == 0
+}
+
+// Here an end of the range is often shared, with another file or with the range itself, and only
+// fits if the holes free a block.
+test "so does a nearly full one whose shared blocks are cleared in part" (seed: u64) {
+  var rng = random.new(seed)
+  (blocks, size) = (rng.between(1, 6), rng.between(2, 4))
+  var pair = Pair.new(blocks + rng.below(3), block_size: size, copy_blocks: 1 + rng.below(4))
+  pair.apply(:create)
+  pair.apply(:write(0, 0, rng.bytes(blocks * size - rng.below(size))))
+  pair.apply(:create)
+  for _ in 0..15 {
+    for _ in 0..3 {
+      (source, target) = (rng.below(2), rng.below(2))
+      (from, to) = (rng.below(blocks) * size, rng.below(6) * size)
+      pair.apply(:clone_range(RangeStep { source, from, target, to, length: size }))
+    }
+
+    pair.apply(:write(rng.below(2), rng.below(6 * size), rng.bytes(size)))
+    pair.apply(:clear_range(rng.below(2), rng.below(4 * size), rng.below(5 * size)))
+  }
 }
 
 test "so does one with more runs than a node of a tree can hold" {

@@ -20,6 +20,7 @@ pub type Step =
   | delete(Int)
   | write(Int, Int, List<u8>)
   | resize(Int, Int)
+  | clear_range(Int, Int, Int)
   | clone_range(RangeStep)
   | share_again(List<Int>)
 
@@ -63,6 +64,7 @@ pub fn after(take model: Model, step: Step) -> Model fails Refusal {
     :delete(file) => model.files.remove(file)
     :write(file, offset, bytes) => write(edit model, file, offset, bytes)
     :resize(file, size) => resize(edit model, file, size)
+    :clear_range(file, offset, length) => clear_range(edit model, file, offset, length)
     :clone_range(range) => clone_range(edit model, range)
     :share_again(listed) => share_again(edit model, listed)
   }
@@ -74,6 +76,7 @@ fn files_named(step: Step) -> List<Int> {
   match step {
     :create => []
     :clone(file) | :delete(file) | :write(file, _, _) | :resize(file, _) => [file]
+    :clear_range(file, _, _) => [file]
     :clone_range(range) => [range.source, range.target]
     :share_again(listed) => listed
   }
@@ -173,6 +176,23 @@ fn resize(edit model: Model, file: Int, size: Int) fails Refusal {
     give_private_blocks(edit model, file, [last])
     model.files[file].blocks[last].bytes[size % block_size..].fill(0)
   }
+}
+
+fn clear_range(edit model: Model, file: Int, offset: Int, length: Int) fails Refusal {
+  (block_size, size) = (model.block_size, model.files[file].size)
+  var partial = List<(Int, Int, Int)>()
+  for at in model.files[file].blocks.keys() {
+    (first, last) = (at * block_size, min((at + 1) * block_size, size))
+    (from, to) = (max(offset, first), min(offset + length, last))
+    if from == first and to == last {
+      _ = model.files[file].blocks.swap_remove(at)
+    } else if from < to {
+      partial.push((at, from - first, to - first))
+    }
+  }
+
+  give_private_blocks(edit model, file, partial.map(part => part.0))
+  for (at, from, to) in partial { model.files[file].blocks[at].bytes[from..to].fill(0) }
 }
 
 fn clone_range(edit model: Model, range: RangeStep) fails Refusal {
