@@ -59,7 +59,7 @@ fn among(runs: Int) -> Case {
 type Shape = many_extents | striped_extent
 
 // The ways that a file of many runs can come to have just one.
-type Cleanup = cut | changed_and_cut | overwritten | cloned_over | punched | mended
+type Cleanup = cut | changed_and_cut | overwritten | cloned_over | punched | cleared | mended
 
 // The file has at most one run now, but had many when it was cloned twice.
 fn with_past(runs: Int, shape: Shape, cleanup: Cleanup) -> Case {
@@ -89,6 +89,7 @@ fn with_past(runs: Int, shape: Shape, cleanup: Cleanup) -> Case {
       volume.resize(hole, bytes.size)
       volume.clone_range(hole, 0, file, 0, bytes.size)
     }
+    :cleared => volume.clear_range(file, 0, bytes.size - size)
     :mended => {
       for at in size..mixed by 2 * size { volume.clone_range(smooth, at, file, at, size) }
       volume.clone_range(smooth, mixed, file, mixed, bytes.size - mixed)

@@ -27,6 +27,13 @@ fn one_long_run() {
 
   expected = SharedRun { first_block: 0, block_count: blocks, owners: 50_001 }
   check(volume.shared_runs() == [expected], "the clones are counted in one run")
+
+  check_quick("clearing doesn't take time for each block", () => {
+    for _ in 0..50_000 { volume.clear_range(volume.clone(original), 1, blocks - 2) }
+  })
+
+  middle = SharedRun { ..expected, first_block: 1, block_count: blocks - 2 }
+  check(volume.shared_runs()[1] == middle, "the cleared clones no longer count")
 }
 
 // Every extent of one file points to the same blocks, which another has cut into many runs.
@@ -81,6 +88,7 @@ type Call =
   | write
   | read
   | cut
+  | clear_range
   | shared_runs
   | shared_ranges
   | measure
@@ -97,6 +105,7 @@ fn make_call(call: Call, edit volume: Volume, file: FileId) {
     :write => volume.write(file, size / 2, "x") catch :full {}
     :read => _ = volume.read(file, size / 2, 1 << 20)
     :cut => volume.resize(file, 1)
+    :clear_range => volume.clear_range(file, 1, size - 2)
     :shared_runs => _ = volume.shared_runs()
     :shared_ranges => _ = volume.shared_ranges(file)
     :measure => _ = volume.measure([file])
@@ -105,7 +114,7 @@ fn make_call(call: Call, edit volume: Volume, file: FileId) {
 }
 
 // A file's extents overlap in every way, over many runs, and it has blocks of its own between them.
-// The volume is full, so that a cut has to look for a block that it frees.
+// The volume is full, so that a cut or a clear has to look for a block that it frees.
 fn no_call_takes_time_for_each_pair() {
   (runs, size) = (200_000, 2)
   var volume = Volume.new(2 * runs, block_size: size), rng = random.new(1)
@@ -124,6 +133,32 @@ fn no_call_takes_time_for_each_pair() {
     var fresh = copy volume
     check_quick("{call.name} visits each run once", () => make_call(call, edit fresh, file))
   }
+}
+
+// A guest deletes its files one at a time, so the image has more runs at each call. It then clears
+// them all at once, from a full volume.
+fn many_small_clears() {
+  (pieces, size) = (200_000, 4)
+  var volume = Volume.new(3 * pieces, block_size: size)
+  image = volume.create()
+  volume.write(image, 0, List.filled(3 * pieces * size, u8(7)))
+  snapshot = volume.clone(image)
+  volume.clear_range(snapshot, size, (3 * pieces - 2) * size)
+
+  filler = volume.create()
+  check_quick("clearing takes no time for the runs outside its range", () => {
+    for at in 0..pieces {
+      volume.clear_range(image, (3 * at + 1) * size - Int(at > 0), size + Int(at > 0))
+      volume.write(filler, at * size, "x")
+    }
+  })
+
+  check(volume.free_blocks() == 0, "each clear frees one block")
+  check_quick("one clear frees many runs", () => {
+    volume.clear_range(image, 1, volume.size(image) - 2)
+  })
+
+  check(volume.used_blocks() == pieces + 4, "the image keeps a copy of each end")
 }
 
 // Returns a file whose blocks are zeros but for their last four bytes, which number them from 1.
@@ -198,6 +233,7 @@ fn main() {
   one_long_run()
   many_extents_over_many_runs()
   no_call_takes_time_for_each_pair()
+  many_small_clears()
   fleet()
   equal_blocks()
   many_files_over_many_runs()
