@@ -427,11 +427,47 @@ pub fn Volume.resize(edit self, id: FileId, size: Size) fails Refusal {
 // The blocks that they cover in part then count as one write. So if more of those are still shared
 // than the volume has free once the holes are made, it fails.
 pub fn Volume.clear_range(edit self, id: FileId, offset: Size, length: Size) fails Refusal {
+  spec end = offset + length
+
+  claim if fails or length == 0 or offset >= ((old @files).get(id)?.size else 0) {
+    identical(self, old self)
+  }
+
+  claim if (old @files).has(id) { succeeds or fails :full } else { fails :no_such_file }
+  claim every other: FileId {
+    other == id or identical(@files.get(other), (old @files).get(other))
+  }
+
+  // The range reads as zeros, and no size or other byte changes, of this file or any other.
+  claim @changes_only(old self, id) and @files.get(id)?.size == (old @files).get(id)?.size
+  claim if succeeds {
+    every at: Offset {
+      @byte(id, at) == if offset <= at < end { 0 } else { (old self).byte(id, at) }
+    }
+  }
+
+  // Exactly the blocks that it covers whole become holes, and no hole gets a block.
+  claim if succeeds and (old @files).get(id) is some(was) and @files.get(id) is some(now) {
+    now.has_holes(was, @storage.block_size, offset, end)
+      and now.only_moves_shared(was, old @storage)
+  }
+
+  // Unless it starts or ends inside a shared block, it takes and moves none, so it needs no room.
+  claim if (old @files).get(id) is some(was) and @files.get(id) is some(now) {
+    was.splits_shared_block(old @storage, offset)
+      or was.splits_shared_block(old @storage, end)
+      or (succeeds and now.moves_nothing(was))
+  }
+
+  claim if fails :full { @free_blocks() < 2 }
+
+  proof is_stored(@files, @storage, id)
   edit file = @files.get(id) else fail :no_such_file
   cleared = bytes_available(file.size, offset, length)
   if cleared == 0 { return }
 
   file.clear(edit @storage, offset, offset + cleared) catch NoSpace(_) { fail :full }
+  proof changing_one(old @files, old @storage, @files, @storage, id)
 }
 
 // Lists the runs that have more than one owner, in order. Two that meet never have equal counts.

@@ -15,7 +15,7 @@ import ./references {
 }
 import ./runs {
   Run, add_run, are_ordered, blocks_among, covers, minus, net_changes, plus, run_around, total_at,
-  total_blocks, totals_of_positive,
+  total_blocks, totals_of_ordered, totals_of_positive,
 }
 import ./space { Space }
 import ./storage { Positive, Storage, block_of, bytes_of_blocks }

@@ -23,9 +23,14 @@ fn File.spans_to_replace(
   spec written = (end - 1) / storage.block_size + 1 - start / storage.block_size
 
   proved require start < end <= blocks_in_largest(storage.block_size) * storage.block_size
-  claim @are_spans_for(storage, result, start, end)
+  claim @are_replaceable(storage, result, with_holes) and every offset in start..end {
+    block = block_of(offset, storage.block_size)
+    covers(result, block) or not @needs_block(storage, block, with_holes)
+  }
+
   claim blocks_among(result) <= max(storage.space.free_blocks(), written)
   claim if @is_private(storage, start, end) { result.is_empty() }
+  claim with_holes or result.is_empty() or @has_shared_block(storage, start, end)
 
   block_size = storage.block_size
   (first, last) = (start / block_size, end.ceil_div(block_size))
@@ -60,15 +65,24 @@ inline fn blocks_in_largest(block_size: Positive) -> Size {
   Size.largest().ceil_div(block_size)
 }
 
-// Says if some spans have no block with a single owner, and have every other that a write covers.
-spec fn File.are_spans_for(self, storage: Storage, spans: [Run], start: Int, end: Int) -> Bool {
+// Says if one of the file's blocks is shared, or is a hole that's to be filled.
+spec fn File.needs_block(self, storage: Storage, block: Int, with_holes: Bool) -> Bool {
+  @owners(storage, block) > 1 or (@owners(storage, block) != 1 and with_holes)
+}
+
+spec fn File.are_replaceable(self, storage: Storage, spans: [Run], with_holes: Bool) -> Bool {
   are_ordered(spans)
     and (every span in spans { span.end <= blocks_in_largest(storage.block_size) })
-    and (every block: Int { not covers(spans, block) or @owners(storage, block) != 1 })
-    and every offset in start..end {
-      block = block_of(offset, storage.block_size)
-      covers(spans, block) or @owners(storage, block) == 1
+    and every block: Int {
+      not covers(spans, block) or @needs_block(storage, block, with_holes)
     }
+}
+
+// Says if a range of bytes reaches into a shared block.
+spec fn File.has_shared_block(self, storage: Storage, start: Int, end: Int) -> Bool {
+  any block in start / storage.block_size..end.ceil_div(storage.block_size) {
+    @owners(storage, block) > 1
+  }
 }
 
 // Returns the fewest whole units that cover a span.
@@ -145,10 +159,9 @@ spec fn File.has_added(
   with_holes: Bool,
 ) -> Bool {
   every block: Int {
-    owners = @owners(storage, block)
     covers(spans, block)
       == (covers(before, block)
-        or (start <= block < end and (owners > 1 or (owners != 1 and with_holes))))
+        or (start <= block < end and @needs_block(storage, block, with_holes)))
   }
 }
 
