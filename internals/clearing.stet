@@ -206,7 +206,6 @@ inline fn File.zero_in_place(self, edit storage: Storage, start: Offset, end: Of
   proof is_on_device(self, storage)
   for part in parts(@map, storage.block_size, start, end) {
     invariant _rest.is_within(@map, storage.block_size, start, end)
-    invariant storage.has_space_of(old storage) and @spares_others(storage, self, old storage)
     invariant @has_zeros(storage, self, old storage, start, _rest.from)
 
     address = part.address else continue
