@@ -38,9 +38,9 @@
 - A unit is rounded whenever its shared blocks fit, even if it's larger than the free space.
 - A write needs a free block for each hole or shared block that it covers, as they were before the
   write. It can't use a block that it frees itself.
-- Clearing makes its holes first. The blocks that it covers in part, at most two, are then one write.
-  So it needs a free block for each of them that's still shared, and can use those that the holes
-  freed. It rounds both or neither.
+- Clearing makes its holes first. The blocks that it covers in part, at most two, are then one
+  write. So it needs a free block for each of them that's still shared, even if they only share with
+  each other, and can use those that the holes freed. It rounds both or neither.
 - New blocks go right after the file's previous block if they all fit there, or else in the shortest
   free run that holds them, or else in the longest free runs.
 - Writing no bytes, or cloning a range of none, never grows a file. A length of 0 doesn't mean "to

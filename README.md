@@ -2,7 +2,7 @@
 Instant file clones on a simulated volume. Cloning a file or an aligned range shares its blocks, and
 the copies are only separated where someone writes. An ordered tree counts the owners of each run of
 blocks, so you can list what's still shared. When space runs short, you can measure what deleting
-some files would free, or have them share their equal blocks again.
+some files would free, have them share their equal blocks again, or clear a range of one.
 
 Add the package with `stet add DIR my/clones`, where DIR is this folder.
 
@@ -27,6 +27,9 @@ fn main() {
   Console.print("{usage.exclusive_blocks} of {usage.blocks} are its own")  // 32 of 256 are its own
   Console.print("{volume.preview_share_again([original, draft])}")  // 286
   Console.print("{volume.share_again([original, draft])}")  // 286, since only two blocks differ.
+
+  volume.clear_range(draft, 0, length: 4096)  // This frees the block that had "hello".
+  Console.print("{volume.used_blocks()}")  // 1
 }
 ```
 
@@ -47,6 +50,7 @@ nothing. But it panics if an offset or a length is outside 0 to 2^56, or if an a
 | `write(file, offset, bytes)` | Writes, and grows the file if need be. A gap reads as zeros. |
 | `read(file, offset, length)`, `read_into(file, offset, edit buffer)` | Read into a new list or into yours, and stop at the end of the file. |
 | `size(file)`, `resize(file, size)` | Get the size, or cut or extend the file. |
+| `clear_range(file, offset, length)` | Sets a range to zeros, and gives up the blocks that it covers whole. It stops at the end of the file, and never changes the size. |
 | `shared_runs()` | Lists the volume's shared runs of blocks, each with its number of owners. |
 | `shared_ranges(file)` | Lists the bytes of a file that are still shared. |
 | `extents(file)` | Lists where each part of a file is stored, and its number of owners. |
@@ -61,6 +65,11 @@ nothing. But it panics if an offset or a length is outside 0 to 2^56, or if an a
   the file its own copy of every shared block in that unit. Holes stay holes, and a block with a
   single owner is overwritten where it is. A write to a shared block goes through all of its unit's
   runs, even if there's no room to copy them, so huge units are slow on a nearly full volume.
+- **Clearing.** The range needn't be aligned. Each block that it covers whole becomes a hole, and is
+  freed if nothing else points to it. That includes a partial last block, if it covers all of the
+  file's bytes there. A hole stays a hole. A block that it covers in part keeps its other bytes, and
+  stays a block even if it's then all zeros. If that block is shared, it's copied and rounded as for
+  a write, so an unaligned clear of a clone can take more blocks than it frees.
 - **Lists of files.** A file that's listed twice counts at its first place only, and an empty list
   gives zeros. If any isn't on the volume, the call fails with `:no_such_file`.
 - **Sharing again.** Blocks are equal when all their bytes are, wherever they are in the listed
@@ -73,7 +82,9 @@ nothing. But it panics if an offset or a length is outside 0 to 2^56, or if an a
   block, since its block is now shared or a hole. So it can fail with `:full`, or be rounded.
 - **A full volume.** Cloning and sharing again always work, but a write to a shared block needs a
   free one. So does a `resize` that cuts a shared block in two. Both fail with `:full` if there's
-  none.
+  none. Clearing whole blocks always works. But a `clear_range` needs a free block for each shared
+  one that it covers in part, and can use those that its holes free. With too few, it fails with
+  `:full` and makes no holes either.
 - **Limits.** A file can be 2^56 bytes, and a volume 2^48. Use a `FileId` only with the volume that
   made it, since on another it may name an unrelated file.
 - **Memory.** Running out of it stops the program, and isn't a `Refusal`. `read` takes as much as it
@@ -89,10 +100,13 @@ byte. The counts are exact after every call.
 through each different block that the files point to, once however many of them share it. They find
 it among the others by its SipHash, and then compare the bytes.
 
+`clear_range` takes time for the extents and runs in its range, and none for the range's length,
+apart from giving up the memory of freed blocks. The blocks at its two ends cost what a write would.
+
 - **Counts** are in a radix tree, where a block's run is found by counting bits.
 - **A file** that has only ever been one extent has no tree. Any other has a B+ tree, whose nodes its
   clones share. If it's cloned again and again, it also keeps its references sorted, to count them
-  in one pass, until it's cut or many of its blocks change.
+  in one pass, until it's cut or cleared to its end, or many of its blocks change.
 - **The simulated device** lets a copied page of 4 KiB share memory. So the blocks that a write copies
   for rounding count as used on the volume, but take almost no time or memory until they're written.
   That doesn't help if the old and new blocks sit differently in their pages, as they mostly do when
@@ -138,6 +152,10 @@ clones.stet, and rest on claims about both trees, the allocator, the device and 
   has a single owner.
 - **Cloning takes no blocks and changes no bytes.** `clone` leaves the device as it was.
   `clone_range` keeps the bytes of every block that stays in use, even if it frees others.
+- **A cleared range reads as zeros,** and the file's size and its other bytes are as before.
+- **Clearing makes holes of exactly the blocks that it covers whole,** and no hole gets a block. Any
+  other block with a single owner stays where it is. Unless the range starts or ends inside a shared
+  block, it takes no blocks and moves none.
 - **Measuring is exact.** It counts the blocks that the listed files point to, and those of them
   that no other file does. Deleting the files then frees exactly the second number.
 - **Sharing again changes no file's size or bytes.** It takes no blocks, and each unlisted file
@@ -151,13 +169,14 @@ clones.stet, and rest on claims about both trees, the allocator, the device and 
   only need their files to exist. `clone_range` accepts exactly the ranges that are aligned, inside
   the source and within the size limit. A write is only `:full` if it covers a hole or a shared
   block, and covers more blocks than are free. A `resize` is only `:full` if it cuts the file and no
-  block is free.
+  block is free. A `clear_range` is only `:full` if it starts or ends inside a shared block, and
+  fewer than two blocks are free.
 - **Every call ends,** and no index, slice or sum goes out of range, apart from the counts below.
 
 These are only tested:
-- Which neighbors a write copies for rounding. It's proved that none has a single owner, and that
-  rounding a given range gives the fewest whole units.
-- Which free blocks are chosen, and exactly when a write or a cut finds too few.
+- Which neighbors a write or a clear copies for rounding. It's proved that none has a single owner,
+  and that rounding a given range gives the fewest whole units.
+- Which free blocks are chosen, and exactly when a write, a cut or a clear finds too few.
 - Which of some equal blocks `share_again` keeps, and that repeating it frees and moves nothing.
 - Which `Refusal` `clone_range` gives for a bad range.
 - That `resize` leaves a block with a single owner where it is.
@@ -169,6 +188,8 @@ These are only tested:
   test/scale.stet tries the calls on many extents over the same many runs. Neither counts the time
   that `clone_range` takes to give up the memory of blocks that it frees, which is a step for each
   4 KiB, or about 1.5 ms for each GiB.
+- The cost of clearing. test/scale.stet times it on one long run, on many small ranges, and on many
+  extents over the same many runs.
 - The cost of measuring, sharing again and its preview. test/scale.stet times them on a fleet of
   clones, on a file of equal blocks, and on many extents over the same many runs.
 
