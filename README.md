@@ -136,13 +136,14 @@ These two are in test/scale.stet.
 | Share them again, or preview that | 0.7 s |
 
 ## What's proved, and what's tested
-These are proved for every volume and every call that returns or is refused. The claims are in
-clones.stet, and rest on claims about both trees, the allocator, the device and a file's history.
+These are proved for every volume and every call that returns or is refused. It's only tested that a
+call doesn't panic instead, on one of the checks at the end of this page. The claims are in
+clones.stet.
 
 - **Files act as full copies.** `write`, `resize`, `clone` and `clone_range` give their file exactly
   the size and bytes that the table of calls says, and a read returns those bytes. No call changes
   any other file's size or bytes, so writing to one clone never changes another.
-- **Counts are exact.** Each block's count is the number of the files' blocks that are stored in it.
+- **Counts are exact.** Each block's count is the number of places in files that point to it.
   `free_blocks` is the number that have none, and only those are ever handed out.
 - **Equal neighbors are merged.** `shared_runs` lists every shared block once and in order, with its
   true count, and no two runs that meet have the same count.
@@ -150,8 +151,8 @@ clones.stet, and rest on claims about both trees, the allocator, the device and 
   of its ranges meet.
 - **A write leaves a block with a single owner where it is.** Afterward, each block that it covers
   has a single owner.
-- **Cloning takes no blocks and changes no bytes.** `clone` leaves the device as it was.
-  `clone_range` keeps the bytes of every block that stays in use, even if it frees others.
+- **Cloning takes no blocks and copies no bytes.** `clone_range` may free the blocks that it
+  replaces, but changes none that stays in use.
 - **A cleared range reads as zeros,** and the file's size and its other bytes are as before.
 - **Clearing makes holes of exactly the blocks that it covers whole,** and no hole gets a block. Any
   other block with a single owner stays where it is. Unless the range starts or ends inside a shared
@@ -162,21 +163,25 @@ clones.stet, and rest on claims about both trees, the allocator, the device and 
   stays in the blocks that it had.
 - **Sharing again leaves no repeats.** Afterward, no two different blocks of the listed files are
   equal, and none is all zeros. It frees exactly the number that it returns, which is the preview's.
-- **An id is never used twice.** A new one wasn't in use, and a deleted one never names a file
-  again.
+- **A volume never uses an id twice.** A new one wasn't in use there, and a deleted one never names
+  one of its files again.
 - **A call that's refused leaves the whole volume as it was.**
-- **A call isn't refused for nothing.** `clone`, `delete`, the reads and the three calls on a list
-  only need their files to exist. `clone_range` accepts exactly the ranges that are aligned, inside
-  the source and within the size limit. A write is only `:full` if it covers a hole or a shared
-  block, and covers more blocks than are free. A `resize` is only `:full` if it cuts the file and no
-  block is free. A `clear_range` is only `:full` if it starts or ends inside a shared block, and
-  fewer than two blocks are free.
-- **Every call ends,** and no index, slice or sum goes out of range, apart from the counts below.
+- **Most calls work even on a full volume.** `clone`, `delete`, `read`, `read_into`, `measure`,
+  `share_again` and its preview only need their files to exist. `clone_range` accepts exactly the
+  ranges that are aligned, inside the source and within the size limit.
+- **A write is only `:full`** if it covers a hole or a shared block, and covers more blocks in all
+  than are free. A `resize` is only `:full` if it cuts the file and no block is free. A
+  `clear_range` is only `:full` if it starts or ends inside a shared block, and fewer than two
+  blocks are free.
+- **No call loops forever,** and no index, slice or sum goes out of range, unless a count passes
+  2^63.
 
 These are only tested:
-- Which neighbors a write or a clear copies for rounding. It's proved that none has a single owner,
-  and that rounding a given range gives the fewest whole units.
-- Which free blocks are chosen, and exactly when a write, a cut or a clear finds too few.
+- Which neighbors a write or a clear copies for rounding. It's proved that none has a single owner.
+- That a write, a cut or a clear succeeds whenever the blocks that it needs are free, and which free
+  blocks it's given.
+- That a cut gives up the blocks past the new end, and that the gap left by a `resize` or a write
+  takes no blocks.
 - Which of some equal blocks `share_again` keeps, and that repeating it frees and moves nothing.
 - Which `Refusal` `clone_range` gives for a bad range.
 - That `resize` leaves a block with a single owner where it is.
@@ -201,4 +206,4 @@ three jobs get the answers that they did before the package was tuned.
 Some things are checked at run time, and it's only tested that the checks never fail. The package
 panics rather than share a free block, let a count go below zero, allocate when no block is free,
 write to a hole, go on without a listed file, or join tree nodes of different heights. It also
-panics if a count passes 2^63 or the files pass 2^40, though memory would run out first.
+panics if a count passes 2^63 or there are over 2^40 files, though memory would run out first.
