@@ -49,3 +49,53 @@ README.md or NOTES.md names each of these, so they aren't bugs. But each could h
 7. **With huge units, a small clear or write can take seconds on a nearly full volume.** With
    `copy_blocks: 1 << 40`, and 20,000 extents over the same 20,000 runs, clearing one byte took
    2.8 s. That's four times as long as with 10,000 of each. With the default unit it took 11 µs.
+
+## 2027-01-07, at 8082e06
+This second review looked where the first didn't. I found one more bug, which also only costs
+memory. I saw no wrong byte, count or refusal. I didn't try the first review's findings again.
+
+### What I tried
+- 3.5 million random steps against another new model, from a separate program. It predicted the
+  exact block numbers, and which equal block `share_again` keeps. It compared one file's listings
+  and all the counts after each step, and that file's bytes after one in eight.
+  Files had over 1,000 extents, were cloned several times in a row, and had up to 300 copies of one
+  unit. 850,000 allocations didn't fit in one free run, and 180,000 calls had no room to round.
+- A file of over 2^32 blocks, and one write into 250,000 and into 1,000,000 free runs.
+- 50,000 rounds of writes, clears, rolling snapshots and sharing again. Memory stayed at 24 MB.
+- Copies of one volume in 16 tasks, which got the same answers as they do one at a time.
+- Measuring and sharing again on scattered images and on large blocks. The preview took about 100
+  bytes a block, as README.md says.
+- The demo, and README.md's three jobs, which met their times and memory.
+
+### Bugs
+**1. If a scattered image has had two clones, snapshots of one can take gigabytes of memory.**
+- **Input:** Make `Volume.new(1 << 20)`. Write a 1 GiB image as 262,144 blocks in a random order.
+  Clone it and leave that clone alone. Clone it again, as `machine`. Then, 4,000 times over, append
+  4,096 bytes to `machine` in each of 20 writes, and clone it once as a snapshot. Keep them all.
+- **Right answer:** The program's peak memory is about 1.44 GB, which is the image, the 328 MB that
+  were appended, and a little for each snapshot. That's what it takes without the clone that's left
+  alone. SPEC.md says that a copy is nearly free, and README.md that clones share their tree's
+  nodes. One idle clone of the image shouldn't change what another's snapshots cost.
+- **What it did:** The peak resident memory was 5.64 GB. The extra grows with the snapshots times
+  the writes: it was 0.5 GB for 1,000 snapshots and 40,000 writes, 2.1 GB for 2,000 and 80,000, and
+  4.2 GB for 4,000 and 80,000. It also happens to the image's own snapshots, if it was once cloned
+  twice in a row and both clones were deleted. This isn't the first review's gap 4, since here every
+  snapshot comes after a write.
+
+### For the owner to decide
+README.md or NOTES.md allows each of these, so they aren't bugs. But each could hurt a user.
+1. **Measuring or sharing a fleet is slow if its image is scattered.** README.md gives 0.3 ms and
+   0.7 s for 1,000 clones of a 1 GiB image with one write each, but doesn't say that its image is
+   one run. With the bug's image, measuring took 17 s, the preview 20 s and sharing again 58 s,
+   where making all the clones took 0.07 s. It took about a tenth of that for 100 clones.
+2. **Sharing again is slow for small files in large blocks.** For 100,000 files of 100 bytes, the
+   preview took 56 s with blocks of 1 MiB, and 0.2 s with the default.
+3. **Rounding can use up the room that the next write needs.** With 32 blocks free, writing one byte
+   to a clone took all 32. Writing one byte to another of its units then failed with `:full`, though
+   two blocks would have held both.
+4. **A call that would fit can fail with `:full`.** I shared a file's two equal blocks again, and
+   left one block free. Overwriting both in one write was refused, but two writes of one block each
+   worked. And on a full volume, cutting a 1 MiB clone to 100 bytes is refused, though cutting it to
+   4,096 works.
+5. **Reading all of a large sparse file stops the program,** and the volume goes with it.
+   `read(file, 0, 1 << 56)` ran out of memory on a hole of 2^50 bytes, with no `Refusal` to catch.
