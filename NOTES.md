@@ -1,10 +1,7 @@
 # Notes
 
 ## Open questions about the spec
-- **What should clearing do to a shared block that it covers only in part?** The ticket doesn't say.
-  Zeroing it where it is would change another file, so we treat it as a write, as a cut does. The
-  file gets its own copy, rounded outward. So an unaligned clear can use more blocks than it frees,
-  and on a full volume it can fail with `:full`. It then makes none of its holes, by rule 7.
+None.
 
 ## Rules that must always hold
 1. Writing to one clone never changes another. A file reads as if every clone were a full copy.
@@ -32,6 +29,8 @@
     Making those holes takes no blocks and moves none.
 15. Clearing takes time for runs, and not for the range's length. That doesn't cover giving up the
     memory of blocks that it frees.
+16. A shared block that's cleared in part is written to, so it's copied and rounded. With too few
+    free blocks, the call is refused and makes no holes.
 
 ## Other rules
 - If the volume has room for a write but not for its rounding, the write goes ahead with no rounding.

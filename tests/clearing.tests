@@ -116,6 +116,18 @@ test "if there's no room to copy both ends, it's refused and makes no holes" {
   expect blocks_of(volume, b) == [0, hole, 2]
 }
 
+test "a full volume refuses to clear part of a shared block, but still clears whole ones" {
+  var volume = new_volume(block_count: 4)
+  a = file_with(edit volume, "aaaabbbbccccdddd")
+  b = volume.clone(a)
+  expect volume.clear_range(b, 2, 12) fails :full
+  expect blocks_of(volume, b) == [0, 1, 2, 3]
+
+  volume.clear_range(b, 4, 8)
+  expect blocks_of(volume, b) == [0, hole, hole, 3] and volume.used_blocks() == 4
+  expect text_of(volume, a) == "aaaabbbbccccdddd"
+}
+
 test "a range inside one shared block needs one free block" {
   var volume = new_volume(block_count: 2)
   a = file_with(edit volume, "aaaa")
