@@ -1,0 +1,81 @@
+// Checks the program's peak memory. A peak never comes down, so each case runs in its own process.
+
+import exec
+import random
+import unix { Process }
+import ../clones { FileId, Volume }
+
+table Case       | megabytes: Int {
+  idle_clone     | 420
+  deleted_clones | 420
+}
+
+const block = 4096
+
+fn check(holds: Bool, rule: Str) {
+  if not holds { panic("it isn't true that {rule}") }
+}
+
+fn check_used(volume: Volume, blocks: Int) {
+  check(volume.used_blocks() == blocks, "{blocks} blocks are used")
+}
+
+fn shuffled_blocks(blocks: Int, edit rng: random.Rng) -> List<Int> {
+  var order = List.filled_by(blocks, at => at)
+  rng.shuffle(edit order)
+  order
+}
+
+// An image is written in a random order, and cloned twice. The second clone then grows, and has
+// snapshots. Or else both clones are deleted, and the image does.
+pub fn growing_machine(blocks: Int, snapshots: Int, deletes_clones: Bool) {
+  var volume = Volume.new(1 << 20), rng = random.new(1)
+  (image, bytes) = (volume.create(), rng.bytes(block))
+  for at in shuffled_blocks(blocks, edit rng) { volume.write(image, at * block, bytes) }
+
+  clones = List.filled_by(2, _ => volume.clone(image))
+  if deletes_clones {
+    for clone in clones { volume.delete(clone) }
+  }
+
+  machine = if deletes_clones { image } else { clones[1] }
+  kept = List.filled_by(snapshots, _ => {
+    for _ in 0..20 { volume.write(machine, volume.size(machine), bytes) }
+    volume.clone(machine)
+  })
+
+  check_used(volume, blocks + 20 * snapshots)
+  for at, snapshot in kept {
+    check(volume.size(snapshot) == (blocks + 20 * (at + 1)) * block, "a snapshot keeps its size")
+  }
+}
+
+fn run(case: Case) {
+  match case {
+    :idle_clone => growing_machine(65_536, snapshots: 1000, deletes_clones: false)
+    :deleted_clones => growing_machine(65_536, snapshots: 1000, deletes_clones: true)
+  }
+}
+
+// Runs each piece of work in a new copy of this program, which is given its number as an argument.
+// A limit is a name, and the megabytes that the peak has to stay under.
+pub fn check_peaks<E>(limits: [(Text, Int)], work: fn(Int) fails E) {
+  if Env.args() is [number] {
+    work(number.to_int() else panic("the argument is a number"))
+    :ok(_, _, peak) = Process.resource_usage() else panic("the peak can be read")
+    return Console.print("{peak / 1_000_000}")
+  }
+
+  var are_met = true
+  for at, (name, limit) in limits {
+    peak = exec.output("/proc/self/exe {at}").trim().to_int() else panic("it prints its peak")
+    Console.print("{name}: {peak} MB, of {limit}")
+    if peak >= limit { are_met = false }
+  }
+
+  check(are_met, "each peak is under its limit")
+}
+
+fn main() {
+  check_peaks(Case.all.map(case => ("{case.name}", case.megabytes)), at => run(Case.all[at]))
+}
