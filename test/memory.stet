@@ -20,7 +20,7 @@ fn check_used(volume: Volume, blocks: Int) {
   check(volume.used_blocks() == blocks, "{blocks} blocks are used")
 }
 
-fn shuffled_blocks(blocks: Int, edit rng: random.Rng) -> List<Int> {
+pub fn shuffled_blocks(blocks: Int, edit rng: random.Rng) -> List<Int> {
   var order = List.filled_by(blocks, at => at)
   rng.shuffle(edit order)
   order

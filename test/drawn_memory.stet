@@ -1,0 +1,82 @@
+// Draws histories of calls, and checks that none of them takes memory again for what's already paid
+// for. The limits don't depend on what was drawn.
+
+import random
+import ../clones { FileId, Volume }
+import ./memory { check_peaks, shuffled_blocks }
+
+// With such small blocks nearly all of the memory is for runs, and an image's take over 0.5 MB. So
+// a history that paid for them again at one clone in twenty would be over its limit.
+const tiny_block = 8
+const image_blocks = 32_768
+
+table Kind  | megabytes: Int {
+  snapshots | 25
+}
+
+const seeds = 6
+
+fn scattered_image(edit volume: Volume, edit rng: random.Rng) -> FileId {
+  image = volume.create()
+  for at in shuffled_blocks(image_blocks, edit rng) {
+    volume.write(image, at * tiny_block, rng.bytes(tiny_block))
+  }
+
+  image
+}
+
+type Change = append | overwrite | clear | clone_range | cut
+
+// Each history only has some kinds of change, since one kind may hide what another costs.
+fn some_changes(edit rng: random.Rng) -> List<Change> {
+  List.filled_by(2, _ => Change.all[rng.below(Change.all.size)])
+}
+
+// Changes up to 20 blocks that are near each other, one to a call.
+fn change(edit volume: Volume, file: FileId, kinds: [Change], edit rng: random.Rng) {
+  first = rng.below(image_blocks / 2)
+  for block in first..first + rng.between(1, 20) {
+    (offset, size) = (block * tiny_block, volume.size(file))
+    match kinds[rng.below(kinds.size)] {
+      :append => volume.write(file, size, rng.bytes(tiny_block))
+      :overwrite => volume.write(file, offset, rng.bytes(tiny_block))
+      :clear => volume.clear_range(file, offset, tiny_block)
+      :clone_range =>
+        volume.clone_range(file, rng.below(100) * tiny_block, file, offset, tiny_block)
+      :cut => volume.resize(file, size - tiny_block)
+    }
+  }
+}
+
+fn pick(files: [FileId], edit rng: random.Rng) -> FileId { files[rng.below(files.size)] }
+
+// After a past of clones and deletes, a few busy files are changed and cloned by turns. Sometimes a
+// snapshot takes over from one of them.
+fn snapshots(edit rng: random.Rng) {
+  var volume = Volume.new(1 << 20, tiny_block, copy_blocks: 1)
+  var files: List<FileId> = [scattered_image(edit volume, edit rng)]
+  for _ in 0..rng.between(2, 8) {
+    files.push(volume.clone(pick(files, edit rng)))
+    if rng.chance(0.3) { volume.delete(files.swap_remove(rng.below(files.size))) }
+  }
+
+  kinds = some_changes(edit rng)
+  var busy = List.filled_by(rng.between(1, 3), _ => pick(files, edit rng))
+  for _ in 0..1000 {
+    at = rng.below(busy.size)
+    change(edit volume, busy[at], kinds, edit rng)
+    files.push(volume.clone(busy[at]))
+    if rng.chance(0.1) { busy[at] = files[files.size - 1] }
+  }
+}
+
+fn main() {
+  cases = Kind.all.flat_map(kind => List.filled_by(seeds, seed => (kind, u64(seed))))
+  check_peaks(cases.map(((kind, seed)) => ("{kind.name} {seed}", kind.megabytes)), at => {
+    (kind, seed) = cases[at]
+    var rng = random.new(seed)
+    match kind {
+      :snapshots => snapshots(edit rng)
+    }
+  })
+}
