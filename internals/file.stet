@@ -94,9 +94,7 @@ pub fn File.clone(edit self, edit storage: Storage) -> File {
   claim storage.keeps_blocks_of(old storage) and storage.frees_nothing_of(old storage)
 
   if edit @map is :tree(tree) { tree.history.note_clone(tree.shifts) }
-  if @map is :tree(tree)
-      and tree.history.baseline is some(baseline)
-      and tree.history.changed.is_empty() {
+  if @map is :tree(tree) and tree.history.current_baseline() is some(baseline) {
     proof same_blocks(@map, baseline.map)
     storage.share(baseline.footprint)
   } else {
@@ -130,11 +128,12 @@ inline fn File.release_by_baseline(self, edit storage: Storage) -> Bool {
 
   :tree(tree) = @map else return false
   baseline = tree.history.baseline else return false
-  changed = net_changes(tree.history.changed)
+  ranges = tree.history.changed()
+  changed = net_changes(ranges)
   prove every block in 0..block_limit {
     covers(changed, block) or @map.at(block) == baseline.map.at(block)
   } by {
-    totals_of_positive(tree.history.changed, block)
+    totals_of_positive(ranges, block)
   }
 
   prove every target: Int {

@@ -2,7 +2,7 @@
 
 import ./history { History }
 import ./run_tree { RunTree, Window }
-import ./runs { Run, covers }
+import ./runs { Run }
 
 // No file has this many blocks, or more.
 pub const block_limit = 1 << 56
@@ -219,14 +219,13 @@ pub fn FileMap.replace(edit self, extents: [Extent]) {
 inline fn note_changes(edit history: History, extents: [Extent]) {
   claim history.baseline is none or identical(history.baseline, old history.baseline)
   claim history.baseline is none or every block in 0..block_limit {
-    covers(history.changed, block)
-      == (covers(old history.changed, block) or is_among(extents, block))
+    history.has_changed(block) == ((old history).has_changed(block) or is_among(extents, block))
   }
 
   for done, extent in extents {
     invariant history.baseline is none or every block in 0..block_limit {
-      covers(history.changed, block)
-        == (covers(old history.changed, block) or is_among(extents[..done], block))
+      history.has_changed(block)
+        == ((old history).has_changed(block) or is_among(extents[..done], block))
     }
 
     history.note_change(extent.start, extent.end)

@@ -20,37 +20,80 @@ pub type Baseline {
     total_at(@footprint.runs, target) == references(@map, target)
   }
 
+// A range of a file that has been replaced. Clones share the changes from before they were made.
+type Change { start: Size, end: Size, previous: Frozen<Change>? } where start < end
+
+spec fn has_changed(latest: Frozen<Change>?, block: Int) -> Bool {
+  change = latest else return false
+  change.start <= block < change.end or has_changed(change.previous, block)
+}
+
+spec fn change_count(latest: Frozen<Change>?) -> Int {
+  claim result >= 0
+
+  change = latest else return 0
+  1 + change_count(change.previous)
+}
+
 pub type History {
   pub readonly baseline: Frozen<Baseline>?,
 
-  // The ranges of the file that have been replaced since the baseline. They may overlap.
-  pub readonly changed: List<Run>,
+  // The last of the changes since the baseline. They may overlap.
+  latest: Frozen<Change>?,
 
-  // The sum of those ranges' lengths.
+  // The sum of those changes' lengths.
   changed_blocks: Size,
   was_cloned_as_it_is: Bool,
 }
-  claim every range in @changed { range.value == 1 }
+
+pub spec fn History.has_changed(self, block: Int) -> Bool { has_changed(@latest, block) }
 
 // Says if a file's blocks are the baseline's, wherever no change has been noted.
 pub spec fn History.describes(self, shifts: RunTree) -> Bool {
   baseline = @baseline else return true
   every block in 0..block_limit {
-    covers(@changed, block) or baseline.map.at(block) == shifted(shifts, block)
+    @has_changed(block) or baseline.map.at(block) == shifted(shifts, block)
   }
 }
 
 pub fn History.new() -> History {
   claim result.baseline is none
 
-  History { baseline: none, changed: [], changed_blocks: 0, was_cloned_as_it_is: false }
+  History { baseline: none, latest: none, changed_blocks: 0, was_cloned_as_it_is: false }
+}
+
+// Returns the baseline, if the file hasn't changed since.
+pub inline fn History.current_baseline(self) -> read Frozen<Baseline>? {
+  if @latest is none { @baseline } else { none }
+}
+
+// Returns the ranges of the file that have been replaced since the baseline.
+pub fn History.changed(self) -> List<Run> {
+  claim every range in result { range.value == 1 }
+  claim every block: Int { covers(result, block) == @has_changed(block) }
+
+  var ranges = List<Run>(), rest = @latest
+  while rest is some(change) {
+    invariant every range in ranges { range.value == 1 }
+    invariant every block: Int {
+      (covers(ranges, block) or has_changed(rest, block)) == @has_changed(block)
+    }
+
+    decreases change_count(rest)
+
+    ranges.push(Run { start: change.start, end: change.end, value: 1 })
+    rest = change.previous
+  }
+
+  ranges
 }
 
 pub fn History.note_change(edit self, start: Size, end: Size) {
   require start < end
   claim @baseline is none
-    or identical(@baseline, old @baseline)
-      and @changed == old @changed + [Run { start, end, value: 1 }]
+    or identical(@baseline, old @baseline) and every block: Int {
+      @has_changed(block) == ((old self).has_changed(block) or start <= block < end)
+    }
 
   @was_cloned_as_it_is = false
   extent_count = @baseline?.extent_count else return
@@ -59,7 +102,7 @@ pub fn History.note_change(edit self, start: Size, end: Size) {
   // them. One range can cover any number, which is why blocks are counted. A changed block takes
   // away at most two extents, so the file keeps a third as many as its baseline has.
   if @changed_blocks + end - start <= extent_count / 3 {
-    @changed.push(Run { start, end, value: 1 })
+    @latest = Frozen.of(Change { start, end, previous: @latest.take() })
     @changed_blocks += end - start
   } else {
     self = History.new()
@@ -70,10 +113,9 @@ pub fn History.note_clone(edit self, shifts: RunTree) {
   proved require are_shifts(shifts) and @describes(shifts)
   claim @describes(shifts)
 
-  is_current = @baseline is not none and @changed.is_empty()
-  if @was_cloned_as_it_is and not is_current and not shifts.is_one_leaf() {
+  if @was_cloned_as_it_is and @current_baseline() is none and not shifts.is_one_leaf() {
     @baseline = Frozen.of(baseline_of(:tree(Box.of(Scattered { shifts }))))
-    @changed = []
+    @latest = none
     @changed_blocks = 0
   }
 
