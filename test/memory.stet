@@ -5,9 +5,11 @@ import random
 import unix { Process }
 import ../clones { FileId, Volume }
 
-table Case       | megabytes: Int {
-  idle_clone     | 420
-  deleted_clones | 420
+table Case        | megabytes: Int {
+  idle_clone      | 420
+  deleted_clones  | 420
+  two_at_a_time   | 350
+  three_at_a_time | 350
 }
 
 const block = 4096
@@ -50,10 +52,30 @@ pub fn growing_machine(blocks: Int, snapshots: Int, deletes_clones: Bool) {
   }
 }
 
+// A file with no two blocks side by side is cloned several times before each write.
+pub fn bursts_of_clones(blocks: Int, clones_each_time: Int) {
+  var volume = Volume.new(1 << 20), rng = random.new(1)
+  (a, b, bytes) = (volume.create(), volume.create(), rng.bytes(block))
+  for at in 0..blocks {
+    volume.write(a, at * block, bytes)
+    volume.write(b, at * block, "x")
+  }
+
+  volume.delete(b)
+  for k in 0..500 {
+    for _ in 0..clones_each_time { _ = volume.clone(a) }
+    volume.write(a, 32 * k * block, "x")
+  }
+
+  check_used(volume, blocks + 32 * 500)
+}
+
 fn run(case: Case) {
   match case {
     :idle_clone => growing_machine(65_536, snapshots: 1000, deletes_clones: false)
     :deleted_clones => growing_machine(65_536, snapshots: 1000, deletes_clones: true)
+    :two_at_a_time => bursts_of_clones(65_536, clones_each_time: 2)
+    :three_at_a_time => bursts_of_clones(65_536, clones_each_time: 3)
   }
 }
 
