@@ -12,14 +12,19 @@ const image_blocks = 32_768
 
 table Kind  | megabytes: Int {
   snapshots | 25
+  bursts    | 25
 }
 
 const seeds = 6
 
+// Its blocks are in a random order, and most have another file's between them.
 fn scattered_image(edit volume: Volume, edit rng: random.Rng) -> FileId {
-  image = volume.create()
+  (image, other) = (volume.create(), volume.create())
   for at in shuffled_blocks(image_blocks, edit rng) {
     volume.write(image, at * tiny_block, rng.bytes(tiny_block))
+    if rng.chance(0.8) {
+      volume.write(other, volume.size(other), rng.bytes(tiny_block))
+    }
   }
 
   image
@@ -70,6 +75,23 @@ fn snapshots(edit rng: random.Rng) {
   }
 }
 
+// Any file may be changed, deleted or cloned several times in a row, so a burst's source may be
+// busy, or an old snapshot, or come from a file that has only ever been cloned once at a time.
+fn bursts(edit rng: random.Rng) {
+  var volume = Volume.new(1 << 20, tiny_block, copy_blocks: 1)
+  var files: List<FileId> = [scattered_image(edit volume, edit rng)]
+  (kinds, first_burst) = (some_changes(edit rng), rng.below(200))
+  for round in 0..400 {
+    file = pick(files.last_items([1, 10, files.size][rng.below(3)]), edit rng)
+    if round < first_burst or rng.chance(0.7) { change(edit volume, file, kinds, edit rng) }
+    for _ in 0..if round < first_burst { 1 } else { rng.between(1, 4) } {
+      files.push(volume.clone(file))
+    }
+
+    if rng.chance(0.2) { volume.delete(files.remove(rng.below(files.size))) }
+  }
+}
+
 fn main() {
   cases = Kind.all.flat_map(kind => List.filled_by(seeds, seed => (kind, u64(seed))))
   check_peaks(cases.map(((kind, seed)) => ("{kind.name} {seed}", kind.megabytes)), at => {
@@ -77,6 +99,7 @@ fn main() {
     var rng = random.new(seed)
     match kind {
       :snapshots => snapshots(edit rng)
+      :bursts => bursts(edit rng)
     }
   })
 }
