@@ -17,6 +17,7 @@ import ./internals/file {
 import ./internals/file_table {
   FileTable, dividing_references, includes_both, same_files, totals_with,
 }
+import ./internals/footprints { Footprints }
 import ./internals/parts { Offset }
 import ./internals/plan { Plan, are_counted, are_redirected, moving_references }
 import ./internals/runs { Run, counting_blocks, covers, total_blocks }
@@ -57,7 +58,7 @@ pub data Extent { offset: Int, length: Int, first_block: Int, owners: Int }
 // How many different blocks some files point to, and how many of those no other file does.
 pub data Usage { blocks: Int, exclusive_blocks: Int }
 
-pub type Volume { storage: Storage, files: FileTable }
+pub type Volume { storage: Storage, files: FileTable, footprints: Footprints }
   // Each block's count is the number of the files' blocks that are stored in it, and each file is
   // zeros past its end.
   claim is_sound(@files, @storage)
@@ -96,7 +97,7 @@ pub fn Volume.new(
   }
 
   empty = Storage.new(block_count, block_size, copy_blocks) else fail :volume_too_large
-  Volume { storage: empty, files: FileTable.new() }
+  Volume { storage: empty, files: FileTable.new(), footprints: Footprints.new() }
 }
 
 pub fn Volume.block_size(self) -> Int { @storage.block_size }
@@ -111,7 +112,7 @@ pub fn Volume.free_blocks(self) -> Int {
 }
 
 // A shared block counts once.
-pub fn Volume.used_blocks(self) -> Int { @storage.space.block_count - @free_blocks() }
+pub fn Volume.used_blocks(self) -> Int { @storage.space.used_blocks() }
 
 // Makes an empty file.
 pub fn Volume.create(edit self) -> FileId {
@@ -141,7 +142,7 @@ pub fn Volume.clone(edit self, id: FileId) -> FileId fails Refusal {
 
   edit file = @files.get(id) else fail :no_such_file
   spec original = file
-  clone = file.clone(edit @storage)
+  clone = file.clone(edit @storage, edit @footprints)
   proof {
     totals_with(old @files, @files, id)
     same_bytes(clone, original)
@@ -286,7 +287,7 @@ pub fn Volume.delete(edit self, id: FileId) fails Refusal {
   }
 
   file = @files.remove(id) else fail :no_such_file
-  file.delete(edit @storage)
+  file.delete(edit @storage, @footprints)
   proof recounting(old @storage, @files, @storage)
 }
 

@@ -4,6 +4,7 @@ part clearing, listing, redirecting, spans, writing, proofs/file
 
 import ./batch { Batch, Direction, adjust_all, is_long }
 import ./file_map { Extent, FileMap, Location, are_in_order, block_limit, end_before, is_among }
+import ./footprints { Footprints }
 import ./history { all_blocks, blocks_in }
 import ./parts {
   Address, Offset, part_in, Part, address_in, address_of, fits_device, is_part_of, moving_by_blocks,
@@ -85,7 +86,7 @@ pub fn File.blocks(self) -> List<Run> {
 }
 
 // Returns a file that points to the same blocks.
-pub fn File.clone(edit self, edit storage: Storage) -> File {
+pub fn File.clone(edit self, edit storage: Storage, edit footprints: Footprints) -> File {
   claim identical(result, self) and @matches(old self) and @has_blocks_of(old self)
   claim every target: Int {
     storage.count(target) == (old storage).count(target) + @references(target)
@@ -93,10 +94,13 @@ pub fn File.clone(edit self, edit storage: Storage) -> File {
 
   claim storage.keeps_blocks_of(old storage) and storage.frees_nothing_of(old storage)
 
-  if edit @map is :tree(tree) { tree.history.note_clone(tree.shifts) }
-  if @map is :tree(tree) and tree.history.current_baseline() is some(baseline) {
-    proof same_blocks(@map, baseline.map)
-    storage.share(baseline.footprint)
+  if edit @map is :tree(tree) {
+    tree.history.note_clone(tree.shifts, edit footprints, storage.space.used_blocks())
+  }
+
+  if @map is :tree(tree) and tree.history.footprint(footprints) is some(footprint) {
+    proof if tree.history.baseline is some(baseline) { same_blocks(@map, baseline.map) }
+    storage.share(footprint)
   } else {
     @adjust_counts(edit storage, :gain)
   }
@@ -110,15 +114,15 @@ pub spec fn File.has_blocks_of(self, other: File) -> Bool {
     and every target: Int { @references(target) == other.references(target) }
 }
 
-pub fn File.delete(take self, edit storage: Storage) {
+pub fn File.delete(take self, edit storage: Storage, footprints: Footprints) {
   claim every target: Int { storage.count(target) == @others(old storage, target) }
   claim storage.keeps_blocks_of(old storage)
 
-  if not @release_by_baseline(edit storage) { @adjust_counts(edit storage, :loss) }
+  if not @release_by_baseline(edit storage, footprints) { @adjust_counts(edit storage, :loss) }
 }
 
 // Gives up all of the file's blocks, or returns false if its baseline is no help with that.
-inline fn File.release_by_baseline(self, edit storage: Storage) -> Bool {
+inline fn File.release_by_baseline(self, edit storage: Storage, footprints: Footprints) -> Bool {
   claim every target: Int {
     storage.count(target)
       == (old storage).count(target) - if result { @references(target) } else { 0 }
@@ -128,6 +132,7 @@ inline fn File.release_by_baseline(self, edit storage: Storage) -> Bool {
 
   :tree(tree) = @map else return false
   baseline = tree.history.baseline else return false
+  footprint = footprints.of(baseline) else return false
   ranges = tree.history.changed()
   changed = net_changes(ranges)
   prove every block in 0..block_limit {
@@ -144,7 +149,7 @@ inline fn File.release_by_baseline(self, edit storage: Storage) -> Bool {
   }
 
   dropped = net_changes(blocks_in(baseline.map, changed))
-  if not storage.release_if_shared(baseline.footprint, dropped) { return false }
+  if not storage.release_if_shared(footprint, dropped) { return false }
 
   adjust_all(edit storage, blocks_in(@map, changed), :loss)
   true

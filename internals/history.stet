@@ -6,19 +6,10 @@
 
 import ./file_map { FileMap, Scattered, are_shifts, block_limit, shifted }
 import ./footprint { Footprint }
+import ./footprints { Baseline, Footprints }
 import ./references { passing_extent, references, references_in, references_over }
 import ./run_tree { RunTree }
-import ./runs { Run, covers, net_changes, total_at }
-
-// The blocks that a file once had, and the references that they add up to.
-pub type Baseline {
-  pub readonly map: FileMap,
-  pub readonly footprint: Footprint,
-  extent_count: Size,
-}
-  claim @map.is_valid() and every target: Int {
-    total_at(@footprint.runs, target) == references(@map, target)
-  }
+import ./runs { Run, covers, total_at }
 
 // A range of a file that has been replaced. Clones share the changes from before they were made.
 type Change { start: Size, end: Size, previous: Frozen<Change>? } where start < end
@@ -43,8 +34,15 @@ pub type History {
 
   // The sum of those changes' lengths.
   changed_blocks: Size,
-  was_cloned_as_it_is: Bool,
+
+  // How often the file has been cloned as it is, which starts again from 0 at `clones_to_retry`.
+  clones: Size,
 }
+
+// If the volume forgets a footprint that's still wanted, its file is cloned the slow way a few
+// times before it gets another. Otherwise too many files that took turns would each make one every
+// time.
+const clones_to_retry = 8
 
 pub spec fn History.has_changed(self, block: Int) -> Bool { has_changed(@latest, block) }
 
@@ -59,12 +57,12 @@ pub spec fn History.describes(self, shifts: RunTree) -> Bool {
 pub fn History.new() -> History {
   claim result.baseline is none
 
-  History { baseline: none, latest: none, changed_blocks: 0, was_cloned_as_it_is: false }
+  History { baseline: none, latest: none, changed_blocks: 0, clones: 0 }
 }
 
-// Returns the baseline, if the file hasn't changed since.
-pub inline fn History.current_baseline(self) -> read Frozen<Baseline>? {
-  if @latest is none { @baseline } else { none }
+// Returns the file's footprint, if it's just like its baseline and the volume still has that.
+pub inline fn History.footprint(self, footprints: Footprints) -> read Footprint? {
+  if @latest is none { footprints.of(try @baseline) } else { none }
 }
 
 // Returns the ranges of the file that have been replaced since the baseline.
@@ -95,7 +93,7 @@ pub fn History.note_change(edit self, start: Size, end: Size) {
       @has_changed(block) == ((old self).has_changed(block) or start <= block < end)
     }
 
-  @was_cloned_as_it_is = false
+  @clones = 0
   extent_count = @baseline?.extent_count else return
 
   // Deleting a clone visits all of its baseline's runs, so the file has to keep a fair share of
@@ -109,25 +107,22 @@ pub fn History.note_change(edit self, start: Size, end: Size) {
   }
 }
 
-pub fn History.note_clone(edit self, shifts: RunTree) {
+pub fn History.note_clone(
+  edit self,
+  shifts: RunTree,
+  edit footprints: Footprints,
+  used_blocks: Int,
+) {
   proved require are_shifts(shifts) and @describes(shifts)
   claim @describes(shifts)
 
-  if @was_cloned_as_it_is and @current_baseline() is none and not shifts.is_one_leaf() {
-    @baseline = Frozen.of(baseline_of(:tree(Box.of(Scattered { shifts }))))
+  if @clones == 1 and @footprint(footprints) is none and not shifts.is_one_leaf() {
+    @baseline = footprints.add(:tree(Box.of(Scattered { shifts })), used_blocks)
     @latest = none
     @changed_blocks = 0
   }
 
-  @was_cloned_as_it_is = true
-}
-
-fn baseline_of(take map: FileMap) -> Baseline {
-  proved require map.is_valid()
-  claim identical(result.map, map)
-
-  runs = all_blocks(map)
-  Baseline { map, footprint: Footprint.of(net_changes(runs)), extent_count: runs.size }
+  @clones = (@clones + 1) % clones_to_retry
 }
 
 // Returns the volume's blocks that a map points to, each time that it does.

@@ -26,6 +26,7 @@ pub fn Space.new(block_count: BlockCount) -> Space {
 }
 
 pub inline fn Space.free_blocks(self) -> Size { @free_runs.blocks }
+pub inline fn Space.used_blocks(self) -> Int { @block_count - @free_blocks() }
 
 // No block is lost: each one with no references counts as free.
 pub proof fn free_blocks_have_no_references(space: Space) {

@@ -356,3 +356,23 @@ test "so do clones of a scattered file that share again" (seed: u64) {
   while not pair.ids.is_empty() { pair.apply(:delete(rng.below(pair.ids.size))) }
   expect pair.volume.used_blocks() == 0
 }
+
+// The files have more extents than the volume has blocks in use, so it only keeps four footprints.
+test "so do more versions of a scattered file than the volume keeps footprints for" {
+  var rng = random.new(each(0..4)), pair = Pair.new(200, block_size: 1, copy_blocks: 1)
+  pair.apply(:create)
+  pair.apply(:write(0, 0, rng.bytes(20)))
+  for to in 20..80 {
+    pair.apply(:clone_range(RangeStep { source: 0, from: rng.below(20), target: 0, to, length: 1 }))
+  }
+
+  for _ in 0..40 {
+    file = rng.below(pair.ids.size)
+    if rng.chance(0.6) { pair.apply(:write(file, rng.below(80), rng.bytes(1))) }
+    for _ in 0..[1, 2, 2, 10][rng.below(4)] { pair.apply(:clone(file)) }
+    while pair.ids.size > 6 { pair.apply(:delete(rng.below(pair.ids.size))) }
+  }
+
+  while not pair.ids.is_empty() { pair.apply(:delete(0)) }
+  expect pair.volume.used_blocks() == 0
+}
