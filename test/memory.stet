@@ -10,6 +10,8 @@ table Case        | megabytes: Int {
   deleted_clones  | 420
   two_at_a_time   | 350
   three_at_a_time | 350
+  fleet           | 350
+  mixed_fleets    | 350
 }
 
 const block = 4096
@@ -70,12 +72,83 @@ pub fn bursts_of_clones(blocks: Int, clones_each_time: Int) {
   check_used(volume, blocks + 32 * 500)
 }
 
+// Returns a file that has random bytes in its even blocks, and zeros in its odd ones.
+fn half_zeros(edit volume: Volume, blocks: Int, edit rng: random.Rng) -> FileId {
+  (image, zeros) = (volume.create(), List.filled(block, u8(0)))
+  for at in 0..blocks by 2 {
+    volume.write(image, at * block, rng.bytes(block))
+    volume.write(image, (at + 1) * block, zeros)
+  }
+
+  image
+}
+
+// Clones the images in turn, and writes to block 2k of clone k.
+fn machines_of(
+  edit volume: Volume,
+  images: [FileId],
+  count: Int,
+  edit rng: random.Rng,
+) -> List<FileId> {
+  List.filled_by(count, k => {
+    machine = volume.clone(images[k % images.size])
+    volume.write(machine, 2 * k * block, rng.bytes(block))
+    machine
+  })
+}
+
+// Sums up the start of each of a file's blocks. Those that differ at all differ there.
+fn digest(volume: Volume, file: FileId) -> u64 {
+  var sum: u64 = 0, start = List.filled(8, u8(0))
+  for offset in 0..volume.size(file) by block {
+    _ = volume.read_into(file, offset, edit start)
+    sum = sum *% 1_000_003 +% (start.le64(0) else panic("it has eight bytes"))
+  }
+
+  sum
+}
+
+// An image and its clones are all shared again. Each clone had copied a unit, and keeps one block.
+pub fn fleet(blocks: Int, clones: Int, freed: Int, used: Int) {
+  var volume = Volume.new(1 << 20), rng = random.new(1)
+  image = half_zeros(edit volume, blocks, edit rng)
+  files = [image] + machines_of(edit volume, [image], clones, edit rng)
+  check_used(volume, blocks + 32 * clones)
+
+  before = files.map(file => digest(volume, file))
+  check(volume.share_again(files) == freed, "sharing again frees {freed}")
+  check_used(volume, used)
+  check(files.map(file => digest(volume, file)) == before, "every file reads as before")
+}
+
+fn mixed_fleets() {
+  var volume = Volume.new(1 << 20), rng = random.new(1)
+  images = List.filled_by(2, _ => half_zeros(edit volume, 32_768, edit rng))
+  machines = machines_of(edit volume, images, 1000, edit rng)
+  check_used(volume, 97_536)
+
+  check(volume.share_again(machines) == 31_000, "sharing again frees 31,000")
+  check_used(volume, 66_536)
+  for at, image in images {
+    for extent in volume.extents(image) {
+      check(
+        extent.first_block == at * 32_768 + extent.offset / block,
+        "an image stays where it was",
+      )
+    }
+
+    check(volume.measure([image]).blocks == 32_768, "an image keeps all its blocks")
+  }
+}
+
 fn run(case: Case) {
   match case {
     :idle_clone => growing_machine(65_536, snapshots: 1000, deletes_clones: false)
     :deleted_clones => growing_machine(65_536, snapshots: 1000, deletes_clones: true)
     :two_at_a_time => bursts_of_clones(65_536, clones_each_time: 2)
     :three_at_a_time => bursts_of_clones(65_536, clones_each_time: 3)
+    :fleet => fleet(65_536, clones: 500, freed: 48_268, used: 33_268)
+    :mixed_fleets => mixed_fleets()
   }
 }
 
