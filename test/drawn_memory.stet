@@ -13,6 +13,7 @@ const image_blocks = 32_768
 table Kind  | megabytes: Int {
   snapshots | 25
   bursts    | 25
+  fleets    | 25
 }
 
 const seeds = 6
@@ -92,6 +93,52 @@ fn bursts(edit rng: random.Rng) {
   }
 }
 
+// Returns an image that sharing again would cut into many runs. It's new, in one run or in many, or
+// else it's a much changed clone of another.
+fn repetitive_image(edit volume: Volume, others: [FileId], edit rng: random.Rng) -> FileId {
+  image = if not others.is_empty() and rng.chance(0.5) {
+    volume.clone(pick(others, edit rng))
+  } else if rng.chance(0.5) {
+    scattered_image(edit volume, edit rng)
+  } else {
+    volume.create()
+  }
+
+  volume.write(image, volume.size(image), rng.bytes(image_blocks * tiny_block - volume.size(image)))
+  (step, share) = (rng.between(2, 5), [0.2, 0.6, 1.0][rng.below(3)])
+  for block in 0..image_blocks by step {
+    if not rng.chance(share) { continue }
+
+    repeated = volume.read(image, rng.below(image_blocks) * tiny_block, tiny_block)
+    volume.write(
+      image,
+      block * tiny_block,
+      if rng.chance(0.5) { repeated } else { [0; tiny_block] },
+    )
+  }
+
+  image
+}
+
+// Clones of some images, and clones of those, are shared again in any order, with or without the
+// images. That's done in one call, or a few files at a time.
+fn fleets(files_to_a_call: Int, edit rng: random.Rng) {
+  var volume = Volume.new(1 << 20, tiny_block, copy_blocks: 1), files = List<FileId>()
+  images = rng.between(1, 3)
+  for _ in 0..images { files.push(repetitive_image(edit volume, files, edit rng)) }
+
+  kinds = some_changes(edit rng)
+  for _ in 0..200 {
+    clone = volume.clone(pick(if rng.chance(0.5) { files[..images] } else { files }, edit rng))
+    if rng.chance(0.7) { change(edit volume, clone, kinds, edit rng) }
+    files.push(clone)
+  }
+
+  if rng.chance(0.5) { files.remove_range(0, images) }
+  rng.shuffle(edit files)
+  for listed in files.chunks(files_to_a_call) { _ = volume.share_again(listed) }
+}
+
 fn main() {
   cases = Kind.all.flat_map(kind => List.filled_by(seeds, seed => (kind, u64(seed))))
   check_peaks(cases.map(((kind, seed)) => ("{kind.name} {seed}", kind.megabytes)), at => {
@@ -100,6 +147,7 @@ fn main() {
     match kind {
       :snapshots => snapshots(edit rng)
       :bursts => bursts(edit rng)
+      :fleets => fleets([1000, 10, 1][Int(seed % 3)], edit rng)
     }
   })
 }
