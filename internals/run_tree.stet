@@ -420,7 +420,7 @@ inline fn split_child(edit children: List<Child>, at: Size, fanout: Fanout) {
   require at < children.size
   proved require are_indexed(children)
   claim are_reshaped(children, old children)
-  claim children.size == old children.size + (old children)[at].node.size().ceil_div(fanout) - 1
+  claim 2 * (children.size - old children.size) < (old children)[at].node.size()
 
   siblings = children[at].node.edit_value(node => node.split(fanout))
   spec parts = [children[at]] + siblings
@@ -444,23 +444,25 @@ fn join_children(edit children: List<Child>, at: Size, fanout: Fanout) {
   prove (old children)[at..at + 2] == [(old children)[at]] + [(old children)[at + 1]]
 }
 
-// Cuts a node into even parts that fit. It keeps the first, and returns the rest.
+// Cuts a node into parts that fit. It keeps the first, and returns the rest.
 fn Node.split(edit self, fanout: Fanout) -> List<Child> {
   proved require @is_indexed() and @size() > 0
   claim @is_indexed() and @size() > 0 and are_indexed(result)
   claim @entries() + entries_below(result) == (old self).entries()
-  claim result.size == (old self).size().ceil_div(fanout) - 1
+  claim 2 * result.size < (old self).size()
   claim @height() <= (old self).height() and tallest(result) <= (old self).height()
 
   var siblings = List<Child>()
-  for earlier_parts in reverse 1..@size().ceil_div(fanout) {
+  while @size() > fanout {
+    invariant @is_indexed() and @size() > 0
     invariant @entries() + entries_below(siblings.reversed()) == (old self).entries()
-    invariant siblings.size == (old self).size().ceil_div(fanout) - earlier_parts
+    invariant 2 * siblings.size + @size() <= (old self).size()
     invariant @height() <= (old self).height()
       and every child in siblings { child.node.height() <= (old self).height() }
 
-    length = @size() / (earlier_parts + 1)
-    node = @split_off(@size() - length)
+    decreases @size()
+
+    node = @split_off(@last_cut(fanout))
     siblings.push(Child { start: node.start(), node: Frozen.of(node) })
   }
 
@@ -471,6 +473,45 @@ fn Node.split(edit self, fanout: Fanout) -> List<Child> {
 
   siblings.reverse()
   siblings
+}
+
+// Returns where the last part of a node that's too large begins.
+//
+// A cut always goes before a run whose start is rounder than all those within a node's reach. So
+// two trees that are given the same many runs get the same nodes for them, whatever else they have.
+fn Node.last_cut(self, fanout: Fanout) -> Size {
+  require @size() > fanout
+  claim 0 < result <= @size() - 2
+
+  (fewest, size) = (fanout / 4, @size())
+
+  // This looks a little too far, so as not to cut too close to a rounder start to cut there next.
+  cut = @roundest(max(size - fanout - fewest, fewest), size - fewest)
+  if size - cut <= fanout { cut } else { @roundest(cut + fewest, size - fewest) }
+}
+
+// Of the entries from `first` to `last`, returns the one whose start differs from the start before
+// it in the highest bit.
+fn Node.roundest(self, first: Size, last: Size) -> Size {
+  require 0 < first <= last < @size()
+  claim first <= result <= last
+
+  var best = first, highest = 0
+  for at in first..=last {
+    difference = @start_of(at - 1) ^ @start_of(at)
+    if difference > highest { (best, highest) = (at, difference) }
+  }
+
+  best
+}
+
+inline fn Node.start_of(self, at: Size) -> Size {
+  require at < @size()
+
+  match self {
+    :leaf(entries) => entries[at].start
+    :branch(children) => children[at].start
+  }
 }
 
 inline fn Node.split_off(edit self, at: Size) -> Node {

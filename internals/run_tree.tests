@@ -128,3 +128,29 @@ test "a change to a tree leaves its copies alone" (seed: u64) {
 
   for (earlier, runs) in copies { expect earlier.runs(0, 600) == runs }
 }
+
+fn leaves_of(node: Node) -> List<List<Entry>> {
+  match node {
+    :leaf(entries) => [entries]
+    :branch(children) => children.flat_map(child => leaves_of(child.node))
+  }
+}
+
+// The runs' lengths repeat, since a pattern is what could keep two trees' cuts out of step.
+test "two trees that are given nearly the same runs get nearly the same leaves" (seed: u64) {
+  var rng = random.new(seed), runs = List<Run>()
+  lengths = List.filled_by(rng.between(1, 40), _ => [1, 1, 2, rng.between(1, 100)][rng.below(4)])
+  for at in 0..2000 {
+    start = runs.last()?.end else 0
+    runs.push(Run { start, end: start + lengths[at % lengths.size], value: at })
+  }
+
+  var whole = RunTree.new(1 << 20, -1, fanout: 8), other = copy whole
+  whole.update(runs)
+  _ = runs.remove(rng.below(runs.size))
+  _ = runs.remove(rng.below(runs.size))
+  other.update(runs[..runs.size - rng.below(8)])
+
+  known = leaves_of(whole.root)
+  expect leaves_of(other.root).count(leaf => not known.has(leaf)) <= 20
+}
