@@ -20,6 +20,7 @@ import ./internals/file_table {
 import ./internals/footprints { Footprints }
 import ./internals/parts { Offset }
 import ./internals/plan { Plan, are_counted, are_redirected, moving_references }
+import ./internals/run_tree { KnownNodes }
 import ./internals/runs { Run, counting_blocks, covers, total_blocks }
 import ./internals/space { free_blocks_have_no_references }
 import ./internals/storage { Storage, block_of, bytes_of_blocks }
@@ -58,7 +59,12 @@ pub data Extent { offset: Int, length: Int, first_block: Int, owners: Int }
 // How many different blocks some files point to, and how many of those no other file does.
 pub data Usage { blocks: Int, exclusive_blocks: Int }
 
-pub type Volume { storage: Storage, files: FileTable, footprints: Footprints }
+pub type Volume {
+  storage: Storage,
+  files: FileTable,
+  footprints: Footprints,
+  known_nodes: KnownNodes,
+}
   // Each block's count is the number of the files' blocks that are stored in it, and each file is
   // zeros past its end.
   claim is_sound(@files, @storage)
@@ -97,7 +103,12 @@ pub fn Volume.new(
   }
 
   empty = Storage.new(block_count, block_size, copy_blocks) else fail :volume_too_large
-  Volume { storage: empty, files: FileTable.new(), footprints: Footprints.new() }
+  Volume {
+    storage: empty,
+    files: FileTable.new(),
+    footprints: Footprints.new(),
+    known_nodes: KnownNodes.new(),
+  }
 }
 
 pub fn Volume.block_size(self) -> Int { @storage.block_size }
@@ -657,7 +668,7 @@ pub fn Volume.share_again(edit self, ids: [FileId]) -> Int fails Refusal {
 
   listed = @files.distinct(ids) else fail :no_such_file
   plan = Plan.new(@files, listed, @storage)
-  plan.follow(edit @files, listed, edit @storage)
+  plan.follow(edit @files, listed, edit @storage, edit @known_nodes)
   proof {
     sharing_keeps_bytes(plan, old @files, old @storage, @files, @storage, listed)
     sharing_leaves_no_repeats(plan, old @files, old @storage, @files, @storage, listed, ids)

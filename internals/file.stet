@@ -14,6 +14,7 @@ import ./references {
   are_references, passing_extent, pointers, points_to, references, references_in, references_over,
   references_under, replacing, same_outside,
 }
+import ./run_tree { KnownNodes }
 import ./runs {
   Run, add_run, are_ordered, blocks_among, covers, minus, net_changes, plus, run_around, total_at,
   total_blocks, totals_of_ordered, totals_of_positive,

@@ -1,7 +1,7 @@
 // Says where on the volume each of a file's blocks is.
 
 import ./history { History }
-import ./run_tree { RunTree, Window }
+import ./run_tree { KnownNodes, RunTree, Window }
 import ./runs { Run }
 
 // No file has this many blocks, or more.
@@ -214,6 +214,26 @@ pub fn FileMap.replace(edit self, extents: [Extent]) {
   prove every block in 0..block_limit {
     is_among(extents, block) or tree.shifts.at(block) == before.at(block)
   }
+}
+
+// Replaces extents that the file's clones are likely to be given too, so that only the first of
+// them takes memory for those.
+pub fn FileMap.replace_in_common(edit self, extents: [Extent], edit known: KnownNodes) {
+  proved require @is_valid() and are_in_order(extents)
+  claim @is_valid() and @has_replaced(old self, extents)
+
+  if extents.is_empty() { return }
+
+  var was: RunTree? = none
+  if edit self is :tree(tree) {
+    was = tree.shifts
+
+    // Each clone would have its own list of the changes.
+    tree.history = History.new()
+  }
+
+  @replace(extents)
+  if edit self is :tree(tree) { tree.shifts.share_new_nodes(was, edit known) }
 }
 
 inline fn note_changes(edit history: History, extents: [Extent]) {

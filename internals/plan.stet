@@ -7,7 +7,7 @@ import ./contents { Keepers }
 import ./file { are_final, redirected_references, stays }
 import ./file_map { Extent, FileMap, Location, block_limit, location_limit }
 import ./file_table { FileId, FileTable, dividing_references }
-import ./run_tree { RunTree }
+import ./run_tree { KnownNodes, RunTree }
 import ./runs { Run, are_ordered, counting_blocks, covers, run_around, total_blocks }
 import ./space { free_blocks_have_no_references }
 import ./storage { Storage }
@@ -87,7 +87,13 @@ pub fn Plan.new(files: FileTable, listed: [FileId], storage: Storage) -> Plan {
 }
 
 // Moves the files that the plan was made for.
-pub fn Plan.follow(self, edit files: FileTable, listed: [FileId], edit storage: Storage) {
+pub fn Plan.follow(
+  self,
+  edit files: FileTable,
+  listed: [FileId],
+  edit storage: Storage,
+  edit known: KnownNodes,
+) {
   proved require are_counted(files, storage) and files.has_each_once(listed)
   proved require @is_for(files, listed, storage)
   claim are_counted(files, storage) and storage.keeps_blocks_of(old storage)
@@ -101,8 +107,10 @@ pub fn Plan.follow(self, edit files: FileTable, listed: [FileId], edit storage: 
     }
 
     edit file = files.get(id) else panic("a listed file exists")
-    file.redirect(@destinations)
+    file.redirect(@destinations, edit known)
   }
+
+  known.limit_to(storage.space.used_blocks())
 
   // The counts change once for all the files, or else each clone would go through the runs that
   // they share. The gains come first, so a block that's kept is never freed.

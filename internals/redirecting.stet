@@ -4,7 +4,7 @@ part of file
 
 // Points the file at each of its blocks' destinations. It leaves the counts to the caller, who can
 // then change them once for many files.
-pub fn File.redirect(edit self, destinations: FileMap) {
+pub fn File.redirect(edit self, destinations: FileMap, edit known: KnownNodes) {
   proved require destinations.is_valid()
   claim @is_redirected(old self, destinations)
 
@@ -25,7 +25,7 @@ pub fn File.redirect(edit self, destinations: FileMap) {
     }
   }
 
-  @map.replace(moves)
+  @map.replace_in_common(moves, edit known)
 }
 
 pub spec fn File.is_redirected(self, was: File, destinations: FileMap) -> Bool {

@@ -6,9 +6,9 @@
 //
 // A copy of a tree shares its nodes, until a change to one of the two reaches them.
 
-part proofs/run_tree
+part known_nodes, proofs/run_tree
 
-import ./runs { Run, are_ordered, covers }
+import ./runs { Run, are_ordered, covers, plus }
 
 // The most entries that a node may have. Every node but the root has at least a quarter as many.
 pub type Fanout = Int where 8 <= it <= 1024

@@ -154,3 +154,31 @@ test "two trees that are given nearly the same runs get nearly the same leaves" 
   known = leaves_of(whole.root)
   expect leaves_of(other.root).count(leaf => not known.has(leaf)) <= 20
 }
+
+test "only the first of some copies that get the same many runs has new nodes for them" {
+  var first = RunTree.new(5000, 2), known = KnownNodes.new()
+  var second = copy first
+  first.update(stripes(5000))
+  first.share_new_nodes(none, edit known)
+  for_first = known.entry_count
+  expect for_first > 5000
+
+  second.update(stripes(5000).filter(run => run.start != 2000))
+  runs = second.runs(0, 5000)
+  second.share_new_nodes(none, edit known)
+  expect second.runs(0, 5000) == runs and known.entry_count - for_first < 100
+
+  known.limit_to(used_blocks: 700)
+  expect known.entry_count > 5000
+  known.limit_to(used_blocks: 600)
+  expect known.by_checksum.is_empty()
+}
+
+test "a small change only makes the nodes above it known" {
+  var tree = RunTree.new(5000, 0), known = KnownNodes.new()
+  tree.update(stripes(5000))
+  was = copy tree
+  tree.update([Run { start: 2048, end: 2049, value: 2 }])
+  tree.share_new_nodes(was, edit known)
+  expect known.by_checksum.size == checked_height(tree.root, 32)
+}

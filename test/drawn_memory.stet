@@ -13,7 +13,7 @@ const image_blocks = 32_768
 table Kind  | megabytes: Int {
   snapshots | 25
   bursts    | 25
-  fleets    | 25
+  fleets    | 35
 }
 
 const seeds = 6
@@ -128,7 +128,7 @@ fn fleets(files_to_a_call: Int, edit rng: random.Rng) {
   for _ in 0..images { files.push(repetitive_image(edit volume, files, edit rng)) }
 
   kinds = some_changes(edit rng)
-  for _ in 0..200 {
+  for _ in 0..300 {
     clone = volume.clone(pick(if rng.chance(0.5) { files[..images] } else { files }, edit rng))
     if rng.chance(0.7) { change(edit volume, clone, kinds, edit rng) }
     files.push(clone)
