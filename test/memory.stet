@@ -5,13 +5,16 @@ import random
 import unix { Process }
 import ../clones { FileId, Volume }
 
-table Case        | megabytes: Int {
-  idle_clone      | 420
-  deleted_clones  | 420
-  two_at_a_time   | 350
-  three_at_a_time | 350
-  fleet           | 350
-  mixed_fleets    | 350
+table Case          | megabytes: Int {
+  idle_clone        | 420
+  deleted_clones    | 420
+  two_at_a_time     | 350
+  three_at_a_time   | 350
+  fleet             | 350
+  mixed_fleets      | 350
+  small_after_large | 320
+  small_alone       | 240
+  changing_sizes    | 320
 }
 
 const block = 4096
@@ -141,6 +144,44 @@ fn mixed_fleets() {
   }
 }
 
+fn fill(edit volume: Volume, edit rng: random.Rng) -> FileId {
+  (file, bytes) = (volume.create(), rng.bytes(block))
+  for at in 0..volume.free_blocks() { volume.write(file, at * block, bytes) }
+  file
+}
+
+// Fills the volume with small files. Each reads back as written, and then zeros if it's extended.
+fn fill_with_small(edit volume: Volume, size: Int, edit rng: random.Rng) -> List<FileId> {
+  (noise, zeros) = (rng.bytes(volume.free_blocks() + size), List.filled(block - size, u8(0)))
+  files = List.filled_by(volume.free_blocks(), at => {
+    file = volume.create()
+    volume.write(file, 0, noise[at..at + size])
+    file
+  })
+
+  for at, file in files {
+    volume.resize(file, block)
+    bytes = volume.read(file, 0, block)
+    check(bytes[..size] == noise[at..at + size] and bytes[size..] == zeros, "a file reads back")
+  }
+
+  files
+}
+
+pub fn small_files(blocks: Int, follow_large: Bool) {
+  var volume = Volume.new(blocks), rng = random.new(1)
+  if follow_large { volume.delete(fill(edit volume, edit rng)) }
+  _ = fill_with_small(edit volume, 3000, edit rng)
+}
+
+fn changing_sizes() {
+  var volume = Volume.new(65_536), rng = random.new(1)
+  volume.clear_range(fill(edit volume, edit rng), 0, 65_536 * block)
+  for file in fill_with_small(edit volume, 3500, edit rng) { volume.delete(file) }
+  volume.delete(fill(edit volume, edit rng))
+  _ = fill_with_small(edit volume, 1000, edit rng)
+}
+
 fn run(case: Case) {
   match case {
     :idle_clone => growing_machine(65_536, snapshots: 1000, deletes_clones: false)
@@ -149,6 +190,9 @@ fn run(case: Case) {
     :three_at_a_time => bursts_of_clones(65_536, clones_each_time: 3)
     :fleet => fleet(65_536, clones: 500, freed: 48_268, used: 33_268)
     :mixed_fleets => mixed_fleets()
+    :small_after_large => small_files(65_536, follow_large: true)
+    :small_alone => small_files(65_536, follow_large: false)
+    :changing_sizes => changing_sizes()
   }
 }
 
