@@ -14,6 +14,7 @@ table Kind  | megabytes: Int {
   snapshots | 25
   bursts    | 25
   fleets    | 35
+  sizes     | 175
 }
 
 const seeds = 6
@@ -139,6 +140,28 @@ fn fleets(files_to_a_call: Int, edit rng: random.Rng) {
   for listed in files.chunks(files_to_a_call) { _ = volume.share_again(listed) }
 }
 
+// Again and again, some of the files are deleted or cleared, and files of another size take their
+// place. They never have more than 128 MB in all, so the rest of the limit is for keeping track.
+fn sizes(edit rng: random.Rng) {
+  var volume = Volume.new(1 << 20), files = List<FileId>(), total = 0
+  noise = rng.bytes(1 << 18)
+  for _ in 0..10 {
+    size = [rng.between(1000, 3500), rng.between(1000, 3500), 4096, noise.size][rng.below(4)]
+    while total + size <= 128_000_000 {
+      files.push(volume.create())
+      volume.write(files[files.size - 1], 0, noise[..size])
+      total += size
+    }
+
+    (clears, is_scattered) = (rng.chance(0.5), rng.chance(0.7))
+    if is_scattered { rng.shuffle(edit files) }
+    for file in files.split_off(files.size * rng.below(4) / 4) {
+      total -= volume.size(file)
+      if clears { volume.clear_range(file, 0, noise.size) } else { volume.delete(file) }
+    }
+  }
+}
+
 fn main() {
   cases = Kind.all.flat_map(kind => List.filled_by(seeds, seed => (kind, u64(seed))))
   check_peaks(cases.map(((kind, seed)) => ("{kind.name} {seed}", kind.megabytes)), at => {
@@ -148,6 +171,7 @@ fn main() {
       :snapshots => snapshots(edit rng)
       :bursts => bursts(edit rng)
       :fleets => fleets([1000, 10, 1][Int(seed % 3)], edit rng)
+      :sizes => sizes(edit rng)
     }
   })
 }
