@@ -87,7 +87,7 @@ pub fn File.blocks(self) -> List<Run> {
 }
 
 // Returns a file that points to the same blocks.
-pub fn File.clone(edit self, edit storage: Storage, edit footprints: Footprints) -> File {
+pub inline fn File.clone(edit self, edit storage: Storage, edit footprints: Footprints) -> File {
   claim identical(result, self) and @matches(old self) and @has_blocks_of(old self)
   claim every target: Int {
     storage.count(target) == (old storage).count(target) + @references(target)
@@ -115,7 +115,7 @@ pub spec fn File.has_blocks_of(self, other: File) -> Bool {
     and every target: Int { @references(target) == other.references(target) }
 }
 
-pub fn File.delete(take self, edit storage: Storage, footprints: Footprints) {
+pub inline fn File.delete(take self, edit storage: Storage, footprints: Footprints) {
   claim every target: Int { storage.count(target) == @others(old storage, target) }
   claim storage.keeps_blocks_of(old storage)
 
