@@ -6,7 +6,7 @@
 
 part proofs/device
 
-import ./frames { Frame, Frames, Within }
+import ./frames { Frame, Frames, Within, zero_page }
 import ./transfer { Move, Transfer, page_size, reaches_page }
 
 // A page's frame, and how many of its bytes are there. The rest are zeros, so a page of length 0
@@ -184,10 +184,7 @@ fn Device.read_part(self, start: Size, edit buffer: [u8]) {
 
   (page, from) = (@pages[start / page_size], start % page_size)
   stored = (page.length() - from).clamp(0, buffer.size)
-  if stored > 0 {
-    buffer[..stored].copy_from(@frames.bytes(page.frame())[from..from + stored])
-  }
-
+  if stored > 0 { @frames.read(page.frame(), from, edit buffer[..stored]) }
   if stored < buffer.size { buffer[stored..].fill(0) }
 }
 
@@ -373,8 +370,6 @@ pub fn Device.clear(edit self, start: Size, end: Size) {
     from = to
   }
 }
-
-const zero_page: [u8; page_size] = [0; page_size]
 
 // Gives up the memory of the whole pages in a range, whose bytes nobody is going to read.
 pub fn Device.discard(edit self, start: Size, end: Size) {

@@ -1,3 +1,5 @@
+import ./shelves { shelved_pages, users_by_frame }
+
 // Returns each frame that's in use, with its number of users.
 pub fn in_use(frames: Frames) -> Map<Frame, Int> {
   var counts = Map<Frame, Int>()
@@ -5,7 +7,7 @@ pub fn in_use(frames: Frames) -> Map<Frame, Int> {
     counts[frame] = users + (frames.more_users.get(frame) else 0)
   }
 
-  for index, short in frames.short { counts[~index] = short.users }
-  for frame in frames.unused + frames.unused_short { _ = counts.swap_remove(frame) }
+  for frame in frames.unused + shelved_pages(frames.short) { _ = counts.swap_remove(frame) }
+  for index, users in users_by_frame(frames.short) { counts[~index] = users }
   counts
 }

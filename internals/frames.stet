@@ -1,62 +1,57 @@
 // The memory that holds the device's bytes, in frames that several pages can share.
 
+import ./shelves { Shelves, are_apart, are_distinct, longest_short, room_step }
 import ./transfer { Move, Transfer, fit, page_size, reaches_offset, reaches_page }
 
-// A full frame has room for a page, and is numbered from 0 up. A short one only has room for the
-// bytes that it was made with, such as the end of a small file, and is numbered from -1 down.
+// A full frame has room for a page, and is numbered from 0 up. A short one only has room for about
+// the bytes that it was made with, such as the end of a small file, and is numbered from -1 down.
 pub type Frame = Int where -(1 << 48) <= it < 1 << 48
 
 // A position in a page, or its end.
 pub type Within = Int where 0 <= it <= page_size
 
-// A short frame for more than this would save next to nothing.
-const longest_short = page_size - page_size / 8
-
-type ShortFrame { bytes: List<u8>, users: Int }
+pub const zero_page: [u8; page_size] = [0; page_size]
 
 pub type Frames {
-  // The full frames are in one list, so that finding one's bytes doesn't cost a cache miss.
+  // The full frames are in one list, so that finding one's bytes doesn't cost a cache miss. The
+  // short ones are kept inside full ones that have no users, so either kind can reuse the other's
+  // memory.
   pool: List<u8> = [],
 
   // These are bytes, so that they stay in the cache. Any users that don't fit are in `more_users`.
   users: List<u8> = [],
   more_users: Map<Frame, Int> = Map<Frame, Int>(),
   unused: List<Frame> = [],
-  short: List<ShortFrame> = [],
-  unused_short: List<Frame> = [],
+  short: Shelves = Shelves.new(),
 }
   claim @pool.size == @users.size * page_size
   claim every frame, more in @more_users { more > 0 and @users.get(frame) == u8.max_value() }
-  claim every short in @short { short.users >= 0 and short.bytes.size <= longest_short }
-  // No frame is handed out while it has a user, or is handed out twice.
-  claim are_distinct(@unused) and every frame in @unused { @users.get(frame) == 0 }
-  claim are_distinct(@unused_short)
-    and every frame in @unused_short { @short.get(-1 - frame)?.users == 0 }
-
-spec fn are_distinct(frames: [Frame]) -> Bool {
-  every j in 0..frames.size {
-    every i in 0..j { frames[i] != frames[j] }
+  claim every page: Int {
+    if @short.holds(page) { @users.get(page) == 0 }
   }
-}
+  // No frame is handed out while it has a user, or is handed out twice.
+  claim are_distinct(@unused)
+    and every frame in @unused { @users.get(frame) == 0 and not @short.holds(frame) }
 
 pub spec fn Frames.users_of(self, frame: Frame) -> Int {
   if frame < 0 {
-    @short.get(-1 - frame)?.users else 0
+    @short.users_of(-1 - frame)
   } else {
     Int(@users.get(frame) else 0) + (@more_users.get(frame) else 0)
   }
 }
 
 pub spec fn Frames.room(self, frame: Frame) -> Int {
-  if frame < 0 { @short.get(-1 - frame)?.bytes.size else 0 } else { page_size }
+  if frame < 0 { @short.room(-1 - frame) } else { page_size }
+}
+
+// Where one of a frame's bytes is in the pool.
+spec fn Frames.address(self, frame: Frame, at: Int) -> Int {
+  if frame < 0 { @short.address(-1 - frame, at) } else { frame * page_size + at }
 }
 
 pub spec fn Frames.byte(self, frame: Frame, at: Int) -> u8 {
-  if frame < 0 {
-    @short.get(-1 - frame)?.bytes.get(at) else 0
-  } else {
-    @pool.get(frame * page_size + at) else 0
-  }
+  if at < @room(frame) { @pool.get(@address(frame, at)) else 0 } else { 0 }
 }
 
 pub spec fn Frames.is_as_in(self, was: Frames, frame: Frame) -> Bool {
@@ -79,13 +74,36 @@ pub fn Frames.new() -> Frames {
   Frames {}
 }
 
-// Only a page knows how many of these bytes are its own. The rest may be anything.
-pub inline fn Frames.bytes(self, frame: Frame) -> [u8] {
-  proved require @users_of(frame) > 0
-  claim result.size == @room(frame)
-    and every at in 0..result.size { result[at] == @byte(frame, at) }
+// Returns where a frame's bytes from `at` are in the pool, and how many are in a row there, up to
+// `end`.
+inline fn Frames.piece(self, frame: Frame, at: Within, end: Within) -> (Size, Within) {
+  proved require @users_of(frame) > 0 and at < end <= @room(frame)
+  claim 0 < result.1 <= end - at and result.0 + result.1 <= @pool.size
+  claim every k in at..at + result.1 { @address(frame, k) == result.0 + k - at }
 
-  if frame < 0 { @short[~frame].bytes } else { @pool[frame * page_size..(frame + 1) * page_size] }
+  if frame >= 0 { return (frame * page_size + at, end - at) }
+
+  address = @short.find(~frame, at)
+  (address, min(end - at, page_size - address % page_size))
+}
+
+// Fills a buffer with a frame's bytes from `at`. Only a page knows how many of them are its own,
+// and the rest may be anything.
+pub inline fn Frames.read(self, frame: Frame, at: Within, edit buffer: [u8]) {
+  proved require @users_of(frame) > 0 and at + buffer.size <= @room(frame)
+  claim buffer.size == old buffer.size
+    and every k in 0..buffer.size { buffer[k] == @byte(frame, at + k) }
+
+  var done: Size = 0
+  while done < buffer.size {
+    invariant done <= buffer.size and buffer.size == old buffer.size
+    invariant every k in 0..done { buffer[k] == @byte(frame, at + k) }
+    decreases buffer.size - done
+
+    (address, length) = @piece(frame, at + done, at + buffer.size)
+    buffer[done..done + length].copy_from(@pool[address..address + length])
+    done += length
+  }
 }
 
 pub inline fn Frames.share(edit self, frame: Frame) {
@@ -93,7 +111,7 @@ pub inline fn Frames.share(edit self, frame: Frame) {
   claim @has_moved_user(old self, none, frame)
 
   if frame < 0 {
-    @short[~frame].users += 1
+    @short.share(~frame)
   } else if @users[frame] < u8.max_value() {
     @users[frame] += 1
   } else {
@@ -105,7 +123,7 @@ pub inline fn Frames.release(edit self, frame: Frame) {
   proved require @users_of(frame) > 0
   claim @has_moved_user(old self, frame, none) and @pool == old @pool
 
-  if frame < 0 { return @release_short(frame) }
+  if frame < 0 { return @short.release(~frame) }
   if @users[frame] == u8.max_value() and @release_more(frame) { return }
 
   @users[frame] -= 1
@@ -122,16 +140,41 @@ fn Frames.release_more(edit self, frame: Frame) -> Bool {
   true
 }
 
-fn Frames.release_short(edit self, frame: Frame) {
-  proved require frame < 0 and @users_of(frame) > 0
-  claim @has_moved_user(old self, frame, none) and @pool == old @pool
+// Fewer spare short frames than this aren't worth going through the shelves for.
+const fewest_to_remove = 32
 
-  edit short = @short[~frame]
-  short.users -= 1
-  if short.users == 0 {
-    short.bytes = []
-    @unused_short.push(frame)
+// Takes back the memory of the spare short frames, if the pool would otherwise have to grow or
+// they're most of those that there are.
+inline fn Frames.make_room(edit self) {
+  claim @has_moved_user(old self, none, none)
+
+  if @short.spare_count < fewest_to_remove { return }
+  if @unused.is_empty() or @short.are_mostly_spare() { @remove_spares() }
+}
+
+fn Frames.remove_spares(edit self) {
+  claim @has_moved_user(old self, none, none)
+
+  for size in 0..longest_short + 1 by room_step {
+    while @short.take_spare(size) is some(index) {
+      invariant @has_moved_user(old self, none, none)
+      decreases @short.spare_count
+
+      @remove_short(~index)
+    }
   }
+}
+
+fn Frames.remove_short(edit self, frame: Frame) {
+  proved require frame < 0 and @users_of(frame) == 1
+  claim @has_moved_user(old self, frame, none) and @short.spare_count == old @short.spare_count
+
+  successor = ~@short.successor(~frame)
+  if successor != frame and @short.user_count(~successor) > 0 {
+    @copy_range(successor, frame, 0, @short.room_in(~frame))
+  }
+
+  if @short.remove(~frame) is some(page) { @unused.push(page) }
 }
 
 // Says if a transfer's moves are between these frames and the first `length` of some bytes.
@@ -221,6 +264,7 @@ pub inline fn Frames.write_whole(
 
   // If that was its last user, the same frame comes straight back.
   if replaced is some(frame) { @release(frame) }
+  @make_room()
   if @unused.is_empty() { return @add_whole(bytes[offset..offset + page_size]) }
 
   frame = @allocate()
@@ -295,9 +339,7 @@ pub fn Frames.add(edit self, at: Within, bytes: [u8]) -> Frame {
   claim @users_of(result) == 1 and @has_moved_user(old self, none, result)
   claim @has_written(result, old self, 0, 0, at, bytes)
 
-  if at + bytes.size <= longest_short { return @add_short(overwritten([], at, bytes)) }
-
-  frame = @allocate()
+  frame = @allocate_for(at + bytes.size)
   @store(frame, 0, at, bytes)
   frame
 }
@@ -312,69 +354,33 @@ pub fn Frames.overwrite(edit self, frame: Frame, length: Within, at: Within, byt
   claim @has_written(result, old self, frame, length, at, bytes)
 
   end = at + bytes.size
-  is_shared = if frame < 0 { @short[~frame].users > 1 } else { @users[frame] > 1 }
-  if not is_shared and end <= @bytes(frame).size {
+  is_shared = if frame < 0 { @short.user_count(~frame) > 1 } else { @users[frame] > 1 }
+  if not is_shared and (frame >= 0 or end <= @short.room_in(~frame)) {
     @store(frame, length, at, bytes)
     return frame
   }
 
-  target = if is_shared and max(length, end) <= longest_short {
-    @add_short(overwritten(@bytes(frame)[..length], at, bytes))
-  } else {
-    @add_overwritten(frame, length, at, bytes)
-  }
-
+  target = @allocate_for(if is_shared { max(length, end) } else { page_size })
+  @copy_range(frame, target, 0, min(at, length))
+  @copy_range(frame, target, end, length)
+  @store(target, length, at, bytes)
   @release(frame)
   target
 }
 
-// Returns a full frame with one user, which is a copy of another with some bytes written over it.
-inline fn Frames.add_overwritten(
-  edit self,
-  source: Frame,
-  length: Within,
-  at: Within,
-  bytes: [u8],
-) -> Frame {
-  require at + bytes.size <= page_size
-  proved require @users_of(source) > 0 and length <= @room(source)
-  claim @users_of(result) == 1 and @has_moved_user(old self, none, result)
-  claim @has_written(result, old self, source, length, at, bytes)
+// Returns a frame with one user, and room for at least this many bytes.
+fn Frames.allocate_for(edit self, size: Within) -> Frame {
+  claim size <= @room(result) and @users_of(result) == 1 and @has_moved_user(old self, none, result)
 
-  target = @allocate()
-  @copy_range(source, target, 0, min(at, length))
-  @copy_range(source, target, at + bytes.size, length)
-  @store(target, length, at, bytes)
-  target
-}
+  if @short.take_spare(size) is some(index) { return ~index }
 
-// Returns a copy of some bytes with others written over them, after zeros if there's a gap.
-fn overwritten(before: [u8], at: Within, bytes: [u8]) -> List<u8> {
-  claim result.size == max(before.size, at + bytes.size) and every k in 0..result.size {
-    result[k] == if at <= k < at + bytes.size { bytes[k - at] } else { before.get(k) else 0 }
-  }
+  @make_room()
+  if size > longest_short { return @allocate() }
+  if not @short.needs_page(size) { return ~@short.add(size, none) }
 
-  var after = List<u8>()
-  after.reserve_exact(max(before.size, at + bytes.size))
-  after.extend(before.first_items(at))
-  after.grow_to(at, 0)
-  after.extend(bytes)
-  if after.size < before.size { after.extend(before[after.size..]) }
-  after
-}
-
-fn Frames.add_short(edit self, take bytes: List<u8>) -> Frame {
-  require bytes.size <= longest_short
-  claim @users_of(result) == 1 and @has_moved_user(old self, none, result)
-  claim @room(result) == bytes.size and every at in 0..bytes.size { @byte(result, at) == bytes[at] }
-
-  if @unused_short.pop() is some(frame) {
-    @short[~frame] = ShortFrame { bytes, users: 1 }
-    return frame
-  }
-
-  @short.push(ShortFrame { bytes, users: 1 })
-  -@short.size
+  page = @allocate()
+  @users[page] = 0
+  ~@short.add(size, page)
 }
 
 // Returns a full frame with one user.
@@ -391,58 +397,104 @@ fn Frames.allocate(edit self) -> Frame {
   @users.size - 1
 }
 
-// Says if nothing but one frame's bytes has changed.
+// Says if nothing that's in use has changed but one frame's bytes.
 spec fn Frames.differs_only_in(self, was: Frames, changed: Frame) -> Bool {
-  @room(changed) == was.room(changed) and every frame: Frame {
-    @users_of(frame) == was.users_of(frame) and (frame == changed or @is_as_in(was, frame))
+  identical(@short, was.short) and @pool.size == was.pool.size and every frame: Frame {
+    @users_of(frame) == was.users_of(frame)
+      and (frame == changed or @users_of(frame) <= 0 or @is_as_in(was, frame))
+  }
+}
+
+// No other byte that's in use is where a piece of a frame is.
+proof fn changing_piece(
+  was: Frames,
+  now: Frames,
+  frame: Frame,
+  at: Within,
+  address: Size,
+  length: Within,
+) {
+  require was.users_of(frame) > 0 and at + length <= was.room(frame)
+  require every k in at..at + length { was.address(frame, k) == address + k - at }
+  require identical(now, Frames { ..was, pool: now.pool }) and now.pool.size == was.pool.size
+  require every k in 0..was.pool.size {
+    address <= k < address + length or now.pool[k] == was.pool[k]
+  }
+
+  claim now.differs_only_in(was, frame)
+  claim every k in 0..page_size {
+    at <= k < at + length or now.byte(frame, k) == was.byte(frame, k)
+  }
+
+  prove every other: Frame {
+    every k in 0..was.room(other) {
+      if was.users_of(other) > 0 and address <= was.address(other, k) < address + length {
+        other == frame and at <= k < at + length
+      }
+    }
+  } by {
+    are_apart(was.short)
+    prove was.address(frame, was.address(other, k) - address + at) == was.address(other, k)
   }
 }
 
 fn Frames.copy_range(edit self, source: Frame, target: Frame, from: Within, to: Within) {
   proved require @users_of(source) > 0 and to <= @room(source)
-  proved require target >= 0 and @users_of(target) > 0 and target != source
+  proved require @users_of(target) > 0 and to <= @room(target) and target != source
   claim @differs_only_in(old self, target)
   claim every k in 0..page_size {
     @byte(target, k) == (old self).byte(if from <= k < to { source } else { target }, k)
   }
 
-  if from >= to { return }
+  var at = from
+  while at < to {
+    invariant from <= at <= max(from, to) and @differs_only_in(old self, target)
+    invariant every k in 0..page_size {
+      @byte(target, k) == (old self).byte(if from <= k < at { source } else { target }, k)
+    }
 
-  start = target * page_size + from
-  if source < 0 {
-    @pool[start..start + to - from].copy_from(@short[~source].bytes[from..to])
-  } else {
-    @pool.copy_items(source * page_size + from, start, to - from)
+    decreases to - at
+
+    (original, available) = @piece(source, at, to)
+    (address, length) = @piece(target, at, at + available)
+    spec before = self
+    @pool.copy_items(original, address, length)
+    proof changing_piece(before, self, target, at, address, length)
+    at += length
   }
 }
 
 // Writes bytes at `at`, and zeros in any gap between `length` and there.
-fn Frames.store(edit self, frame: Frame, length: Within, at: Within, bytes: [u8]) {
+inline fn Frames.store(edit self, frame: Frame, length: Within, at: Within, bytes: [u8]) {
   proved require @users_of(frame) > 0 and max(length, at + bytes.size) <= @room(frame)
   claim @differs_only_in(old self, frame)
     and @has_written(frame, old self, frame, length, at, bytes)
 
-  if frame < 0 {
-    write_after_zeros(edit @short[~frame].bytes, length, at, bytes)
-  } else {
-    start = frame * page_size
-    write_after_zeros(edit @pool, start + length, start + at, bytes)
-  }
+  if length < at { @write(frame, length, zero_page[..at - length]) }
+  @write(frame, at, bytes)
 }
 
-inline fn write_after_zeros(edit target: [u8], length: Size, at: Size, bytes: [u8]) {
-  require at + bytes.size <= target.size
-  claim target.size == old target.size and every k in 0..target.size {
-    target[k]
-      == if at <= k < at + bytes.size {
-        bytes[k - at]
-      } else if length <= k < at {
-        0
-      } else {
-        (old target)[k]
-      }
+fn Frames.write(edit self, frame: Frame, at: Within, bytes: [u8]) {
+  proved require @users_of(frame) > 0 and at + bytes.size <= @room(frame)
+  claim @differs_only_in(old self, frame)
+  claim every k in 0..page_size {
+    @byte(frame, k)
+      == if at <= k < at + bytes.size { bytes[k - at] } else { (old self).byte(frame, k) }
   }
 
-  if length < at { target[length..at].fill(0) }
-  target[at..at + bytes.size].copy_from(bytes)
+  var done: Size = 0
+  while done < bytes.size {
+    invariant done <= bytes.size and @differs_only_in(old self, frame)
+    invariant every k in 0..page_size {
+      @byte(frame, k) == if at <= k < at + done { bytes[k - at] } else { (old self).byte(frame, k) }
+    }
+
+    decreases bytes.size - done
+
+    (address, length) = @piece(frame, at + done, at + bytes.size)
+    spec before = self
+    @pool[address..address + length].copy_from(bytes[done..done + length])
+    proof changing_piece(before, self, frame, at + done, address, length)
+    done += length
+  }
 }

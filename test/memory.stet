@@ -15,6 +15,7 @@ table Case          | megabytes: Int {
   small_after_large | 320
   small_alone       | 240
   changing_sizes    | 320
+  every_size        | 300
 }
 
 const block = 4096
@@ -182,6 +183,15 @@ fn changing_sizes() {
   _ = fill_with_small(edit volume, 1000, edit rng)
 }
 
+// What keeps track of each size's frames mustn't pile up either.
+fn every_size() {
+  var volume = Volume.new(65_536), rng = random.new(1)
+  volume.delete(fill(edit volume, edit rng))
+  for size in 16..1024 by 16 {
+    for file in fill_with_small(edit volume, size, edit rng) { volume.delete(file) }
+  }
+}
+
 fn run(case: Case) {
   match case {
     :idle_clone => growing_machine(65_536, snapshots: 1000, deletes_clones: false)
@@ -193,6 +203,7 @@ fn run(case: Case) {
     :small_after_large => small_files(65_536, follow_large: true)
     :small_alone => small_files(65_536, follow_large: false)
     :changing_sizes => changing_sizes()
+    :every_size => every_size()
   }
 }
 
