@@ -35,14 +35,14 @@ pub type History {
   // The sum of those changes' lengths.
   changed_blocks: Size,
 
-  // How often the file has been cloned as it is, which starts again from 0 at `clones_to_retry`.
+  // How often the file has been cloned as it is, which starts again from 0 at `clones_to_renew`.
   clones: Size,
 }
 
-// If the volume forgets a footprint that's still wanted, its file is cloned the slow way a few
-// times before it gets another. Otherwise too many files that took turns would each make one every
-// time.
-const clones_to_retry = 8
+// Making a footprint takes as long as several clones, and much memory for a while. So a file that
+// has changed since its baseline, or whose footprint is forgotten, needs this many in a row for
+// another.
+const clones_to_renew = 4
 
 pub spec fn History.has_changed(self, block: Int) -> Bool { has_changed(@latest, block) }
 
@@ -116,13 +116,14 @@ pub fn History.note_clone(
   proved require are_shifts(shifts) and @describes(shifts)
   claim @describes(shifts)
 
-  if @clones == 1 and @footprint(footprints) is none and not shifts.is_one_leaf() {
+  needed = if @baseline is none { 2 } else { clones_to_renew }
+  if @clones + 1 == needed and @footprint(footprints) is none and not shifts.is_one_leaf() {
     @baseline = footprints.add(:tree(Box.of(Scattered { shifts })), used_blocks)
     @latest = none
     @changed_blocks = 0
   }
 
-  @clones = (@clones + 1) % clones_to_retry
+  @clones = (@clones + 1) % clones_to_renew
 }
 
 // Returns the volume's blocks that a map points to, each time that it does.

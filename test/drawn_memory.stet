@@ -86,7 +86,7 @@ fn bursts(edit rng: random.Rng) {
   for round in 0..400 {
     file = pick(files.last_items([1, 10, files.size][rng.below(3)]), edit rng)
     if round < first_burst or rng.chance(0.7) { change(edit volume, file, kinds, edit rng) }
-    for _ in 0..if round < first_burst { 1 } else { rng.between(1, 4) } {
+    for _ in 0..if round < first_burst { 1 } else { rng.between(1, 6) } {
       files.push(volume.clone(file))
     }
 
