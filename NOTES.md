@@ -1,7 +1,9 @@
 # Notes
 
 ## Open questions about the spec
-None.
+- **Does rule 17 cover `clone_range`?** The ticket's faults and cases all use `clone`, so we take it
+  to mean the files that `clone` makes. A cloned range still takes memory for each of its runs, even
+  if it's a whole file, since a tree's nodes only serve the offsets that they were made for.
 
 ## Rules that must always hold
 1. Writing to one clone never changes another. A file reads as if every clone were a full copy.
@@ -31,8 +33,14 @@ None.
     memory of blocks that it frees.
 16. A shared block that's cleared in part is written to, so it's copied and rounded. With too few
     free blocks, the call is refused and makes no holes.
+17. Memory for the runs that clones have in common is paid once, and not again for each clone.
+    That's so whatever was cloned or deleted before, and after they're shared again.
+18. A volume uses the memory of freed blocks again before it takes more, whatever the sizes of the
+    files.
 
 ## Other rules
+- Deleting small files moves no bytes. A later write may close up all the gaps that they left, and
+  take the time for that.
 - If the volume has room for a write but not for its rounding, the write goes ahead with no rounding.
 - A unit is rounded whenever its shared blocks fit, even if it's larger than the free space.
 - A write needs a free block for each hole or shared block that it covers, as they were before the

@@ -77,9 +77,10 @@ nothing. But it panics if an offset or a length is outside 0 to 2^56, or if an a
   Of some equal blocks, it keeps the first that an unlisted file points to as well, or else the
   first, going through the files in the list's order. Unlisted files stay where they are.
 - **The price of sharing again.** Files may end up in many more runs, as many as one for each block.
-  That makes them slower to clone, read and delete, and each file that moves needs its own memory
-  for its runs, even if it's a clone. And a write that would have been in place may now need a free
-  block, since its block is now shared or a hole. So it can fail with `:full`, or be rounded.
+  That makes them slower to clone, read and delete. Clones pay once for the memory of the runs that
+  they still have in common, in whatever order they're listed, but other files may each pay for
+  their own. And a write that would have been in place may now need a free block, since its block is
+  now shared or a hole. So it can fail with `:full`, or be rounded.
 - **A full volume.** Cloning and sharing again always work, but a write to a shared block needs a
   free one. So does a `resize` that cuts a shared block in two. Both fail with `:full` if there's
   none. Clearing whole blocks always works. But a `clear_range` needs a free block for each shared
@@ -88,9 +89,30 @@ nothing. But it panics if an offset or a length is outside 0 to 2^56, or if an a
 - **Limits.** A file can be 2^56 bytes, and a volume 2^48. Use a `FileId` only with the volume that
   made it, since on another it may name an unrelated file.
 - **Memory.** Running out of it stops the program, and isn't a `Refusal`. `read` takes as much as it
-  returns, even from a hole, so read a large file in pieces. A volume reuses the memory of freed
-  blocks, but doesn't shrink, and keeps 8 bytes for each 4 KiB up to the highest block ever used.
-  Sharing again and its preview take about 100 bytes for each different block while they run.
+  returns, even from a hole, so read a large file in pieces. A volume uses the memory of freed
+  blocks again before it takes more, whatever the sizes of the files, give or take 1 MB. But it
+  doesn't shrink, and keeps 8 bytes for each 4 KiB up to the highest block ever used. Sharing again
+  and its preview take about 100 bytes for each different block while they run.
+
+## What a clone costs in memory
+A file takes about 20 bytes for each of its runs, and its clones share those. That's so whatever was
+cloned or deleted before, and after they're shared again.
+
+| What | Memory |
+|-|-|
+| A clone of a file in one run | 35 bytes |
+| A clone of any other file, however many runs it has | 100 bytes |
+| A write to a clone of a scattered 1 GiB image, apart from its bytes | About 2 KB |
+| `clone_range`, which gives the target runs of its own | 20 bytes for each run in the range |
+
+The volume also keeps two things for all of its files. Both can outlive those files, so each has a
+limit, by the blocks that were in use when it last grew.
+- **Sorted references** for the scattered files that were last cloned several times in a row, which
+  take about 20 bytes a run, or 40 once the file is gone. It keeps four files' worth, or more
+  as long as they have no more runs in all than there are blocks in use.
+- **The runs that sharing again made,** so that clones which a later call lists can share them too.
+  They cost next to nothing while a file has them. It forgets them once there are eight for each
+  block in use, and a later call then pays for them once more.
 
 ## Speed
 A clone takes time for each of its file's extents and each run that they cover, and none for each
@@ -105,8 +127,9 @@ apart from giving up the memory of freed blocks. The blocks at its two ends cost
 
 - **Counts** are in a radix tree, where a block's run is found by counting bits.
 - **A file** that has only ever been one extent has no tree. Any other has a B+ tree, whose nodes its
-  clones share. If it's cloned again and again, it also keeps its references sorted, to count them
-  in one pass, until it's cut or cleared to its end, or many of its blocks change.
+  clones share. If it's cloned again and again, the volume also keeps its references sorted, to
+  count them in one pass. That lasts until it's cut or cleared to its end, many of its blocks change,
+  sharing again moves it, or newer files' take their place.
 - **The simulated device** lets a copied page of 4 KiB share memory. So the blocks that a write copies
   for rounding count as used on the volume, but take almost no time or memory until they're written.
   That doesn't help if the old and new blocks sit differently in their pages, as they mostly do when
@@ -119,7 +142,7 @@ bench/load.stet, and the rest is in bench/main.stet.
 |-|-|-|
 | A 1 GiB database takes 250,000 writes and 1,000,000 reads, and is cloned 500 times | 3.9 s | 1.14 GB |
 | 1,000 machines each make 1,200 requests to a clone of a scattered 1 GiB image | 9.1 s | 1.16 GB |
-| A tree of 50,000 small files is cloned 100 times, and each copy is changed a little | 1.4 s | 0.63 GB |
+| A tree of 50,000 small files is cloned 100 times, and each copy is changed a little | 1.4 s | 0.62 GB |
 
 | Work | Time |
 |-|-|
@@ -128,12 +151,14 @@ bench/load.stet, and the rest is in bench/main.stet.
 | Clone one block, among 10,000 or 1,000,000 runs | 0.5 µs or 1 µs |
 | Overwrite a random 4 KiB block of a 1 GiB file in place | 1.4 µs |
 
-These two are in test/scale.stet.
+A fleet's times depend on its image's runs, since each clone's are gone through. These are for 1,000
+clones of a 1 GiB image, with one write to each, and are in bench/fleet.stet.
 
-| Work on 1,000 clones of a 1 GiB image, with one write to each | Time |
-|-|-|
-| Measure them | 0.3 ms |
-| Share them again, or preview that | 0.7 s |
+| Work | An image in one run, written in order | A scattered image, written block by block in a random order |
+|-|-|-|
+| Measure them | 0.3 ms | 10 to 16 s |
+| Preview sharing them again | 0.7 s | 17 s |
+| Share them again | 0.7 s | 37 to 59 s |
 
 ## What's proved, and what's tested
 These are proved for every volume and every call that returns or is refused. It's only tested that a
@@ -187,12 +212,16 @@ These are only tested:
 - That `resize` leaves a block with a single owner where it is.
 - What `extents` lists, and what `used_blocks` returns.
 - That a file's tree stays balanced and merges its extents.
-- That the device reuses its memory, and holds none for a page whose blocks are all free.
+- That the device holds no memory for a page whose blocks are all free.
+- That clones pay once for the runs that they have in common, and that freed blocks' memory is used
+  again. test/memory.stet checks the peak memory of some fixed cases, and slow/full_size.stet runs
+  the main ones at 1 GiB. test/drawn_memory.stet checks it for random histories of snapshots, of
+  fleets that are shared again, and of files whose sizes keep changing.
 - The cost of cloning. test/cost.stet times `clone` and `clone_range` at two sizes, and fails if the
   larger is five times slower than its runs explain, even for a file that once had many more.
   test/scale.stet tries the calls on many extents over the same many runs. Neither counts the time
   that `clone_range` takes to give up the memory of blocks that it frees, which is a step for each
-  4 KiB, or about 1.5 ms for each GiB.
+  4 KiB, or about 1.5 ms for each GiB, or that a clone takes to give up older sorted references.
 - The cost of clearing. test/scale.stet times it on one long run, on many small ranges, and on many
   extents over the same many runs.
 - The cost of measuring, sharing again and its preview. test/scale.stet times them on a fleet of
@@ -205,5 +234,6 @@ three jobs get the answers that they did before the package was tuned.
 
 Some things are checked at run time, and it's only tested that the checks never fail. The package
 panics rather than share a free block, let a count go below zero, allocate when no block is free,
-write to a hole, go on without a listed file, or join tree nodes of different heights. It also
-panics if a count passes 2^63 or there are over 2^40 files, though memory would run out first.
+write to a hole, go on without a listed file, count a file by another's sorted references, or join
+tree nodes of different heights. It also panics if a count passes 2^63 or there are over 2^40 files,
+though memory would run out first.
