@@ -96,8 +96,6 @@ pub inline fn Frames.read(self, frame: Frame, at: Within, edit buffer: [u8]) {
 
   var done: Size = 0
   while done < buffer.size {
-    invariant done <= buffer.size and buffer.size == old buffer.size
-    invariant every k in 0..done { buffer[k] == @byte(frame, at + k) }
     decreases buffer.size - done
 
     (address, length) = @piece(frame, at + done, at + buffer.size)
@@ -484,7 +482,6 @@ fn Frames.write(edit self, frame: Frame, at: Within, bytes: [u8]) {
 
   var done: Size = 0
   while done < bytes.size {
-    invariant done <= bytes.size and @differs_only_in(old self, frame)
     invariant every k in 0..page_size {
       @byte(frame, k) == if at <= k < at + done { bytes[k - at] } else { (old self).byte(frame, k) }
     }

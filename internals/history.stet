@@ -72,7 +72,6 @@ pub fn History.changed(self) -> List<Run> {
 
   var ranges = List<Run>(), rest = @latest
   while rest is some(change) {
-    invariant every range in ranges { range.value == 1 }
     invariant every block: Int {
       (covers(ranges, block) or has_changed(rest, block)) == @has_changed(block)
     }

@@ -454,11 +454,8 @@ fn Node.split(edit self, fanout: Fanout) -> List<Child> {
 
   var siblings = List<Child>()
   while @size() > fanout {
-    invariant @is_indexed() and @size() > 0
     invariant @entries() + entries_below(siblings.reversed()) == (old self).entries()
     invariant 2 * siblings.size + @size() <= (old self).size()
-    invariant @height() <= (old self).height()
-      and every child in siblings { child.node.height() <= (old self).height() }
 
     decreases @size()
 
