@@ -156,3 +156,19 @@ test "an end needs no block if its other owners become holes" {
   volume.clear_range(a, 2, 10)
   expect text_of(volume, a) == "ab.........." and blocks_of(volume, a) == [0, hole, hole]
 }
+
+test "clearing a clone's block in pieces takes blocks, and clearing it whole takes none" {
+  var volume = new_volume()
+  a = file_with(edit volume, "aaaabbbbccccdddd")
+  (b, c) = (volume.clone(a), volume.clone(a))
+  volume.clear_range(b, 4, 2)
+  volume.clear_range(b, 6, 2)
+  expect blocks_of(volume, b) == [4, 5, 6, 7] and volume.used_blocks() == 8
+
+  volume.clear_range(c, 4, 4)
+  expect blocks_of(volume, c) == [0, hole, 2, 3] and volume.used_blocks() == 8
+  for file in [b, c] { expect text_of(volume, file) == "aaaa....ccccdddd" }
+
+  expect volume.share_again([a, b, c]) == 4
+  for file in [b, c] { expect blocks_of(volume, file) == [0, hole, 2, 3] }
+}

@@ -1,5 +1,5 @@
-import ../clones { Volume }
-import ./helpers { file_with, text_of }
+import ../clones { Range, SharedRun, Usage, Volume }
+import ./helpers { file_with, new_volume, text_of }
 
 test "a clone takes no blocks, even on a full volume" {
   var volume = Volume.new(3, block_size: 4)
@@ -41,4 +41,20 @@ test "on a full volume, only a block's sole owner can overwrite it" {
   volume.delete(original)
   volume.write(clone, 0, "X")
   expect text_of(volume, clone) == "Xbcdefgh"
+}
+
+test "a clone of a file with holes shares only its blocks, and reads to its end" {
+  var volume = new_volume()
+  a = file_with(edit volume, "aaaa")
+  volume.write(a, 12, "dd")
+  volume.resize(a, 22)
+  b = volume.clone(a)
+  expect volume.shared_ranges(b) == [Range { offset: 0, length: 4 }, Range { offset: 12, length: 4 }]
+  expect volume.shared_runs() == [SharedRun { first_block: 0, block_count: 2, owners: 2 }]
+  expect volume.measure([b]) == Usage { blocks: 2, exclusive_blocks: 0 }
+
+  var buffer = List.filled(4, u8('?'))
+  expect volume.read_into(b, 20, edit buffer) == 2 and buffer == "\0\0??".bytes
+  buffer.fill('?')
+  expect volume.read_into(b, 22, edit buffer) == 0 and buffer == "????".bytes
 }

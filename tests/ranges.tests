@@ -1,5 +1,5 @@
 import ../clones { SharedRun, Volume }
-import ./helpers { file_with, text_of }
+import ./helpers { file_with, new_volume, text_of }
 
 test "a cloned range replaces the target's blocks, and frees them" {
   var volume = Volume.new(7, block_size: 2)
@@ -77,4 +77,17 @@ test "a range that's refused or empty changes nothing" {
   expect volume.clone_range(source, 0, deleted, 0, length: 4) fails :no_such_file
   volume.clone_range(source, 0, target, 40, length: 0)
   expect text_of(volume, target) == "1234" and volume.shared_runs().is_empty()
+}
+
+test "a bad range is refused for a missing file, then its offsets, its ends and its length" {
+  var volume = new_volume()
+  (a, b, g) = (file_with(edit volume, "aaaabbbb"), volume.create(), volume.create())
+  volume.delete(g)
+
+  expect volume.clone_range(a, 1, g, 0, length: 100) fails :no_such_file
+  expect volume.clone_range(a, 1, b, 0, length: 100) fails :unaligned
+  expect volume.clone_range(a, 4, b, 1 << 56, length: 5) fails :past_end
+  expect volume.clone_range(a, 0, b, 1 << 56, length: 5) fails :file_too_large
+  expect volume.clone_range(a, 0, b, 0, length: 5) fails :unaligned
+  expect volume.size(b) == 0 and volume.used_blocks() == 2
 }

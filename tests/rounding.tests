@@ -1,5 +1,5 @@
-import ../clones { FileId, Volume }
-import ./helpers { file_with, text_of }
+import ../clones { FileId, Range, Volume }
+import ./helpers { blocks_of, file_with, new_volume, text_of }
 
 // Draws a file whose blocks are one byte each. S is shared, p is private and a dot is a hole.
 fn picture(volume: Volume, file: FileId) -> Text {
@@ -69,4 +69,33 @@ test "a unit can reach past the end of the largest file" {
   volume.write(clone, (1 << 56) - 1, "B")
   expect volume.read(clone, (1 << 56) - 2, 2) == "aB".bytes
   expect volume.read(original, (1 << 56) - 2, 2) == "ab".bytes
+}
+
+const two_units = "aaaabbbbccccddddeeeeffffgggghhhh"
+
+test "rounding takes the last room, and sharing again wins some back" {
+  var volume = new_volume(block_count: 12)
+  a = file_with(edit volume, two_units)
+  b = volume.clone(a)
+  volume.write(b, 0, "X")
+  expect volume.free_blocks() == 0
+  expect volume.write(b, 16, "Y") fails :full
+  volume.write(b, 4, "Y")
+
+  expect volume.share_again([a, b]) == 2
+  volume.write(b, 16, "Z")
+  expect blocks_of(volume, b) == [8, 9, 2, 3, 10, 5, 6, 7] and volume.free_blocks() == 1
+  expect text_of(volume, a) == two_units
+}
+
+test "a cut inside a shared block is rounded" {
+  var volume = new_volume()
+  a = file_with(edit volume, two_units)
+  b = volume.clone(a)
+  volume.resize(b, 22)
+  expect blocks_of(volume, b) == [0, 1, 2, 3, 8, 9] and volume.used_blocks() == 10
+  expect volume.shared_ranges(a) == [Range { offset: 0, length: 16 }]
+
+  volume.resize(b, 24)
+  expect text_of(volume, b) == "aaaabbbbccccddddeeeeff.."
 }

@@ -97,3 +97,15 @@ test "files with no blocks need no memory for one" {
   volume.resize(file, 1 << 56)
   expect volume.share_again([file]) == 0
 }
+
+test "a write can't use a block that it frees" {
+  var volume = new_volume(block_count: 2)
+  a = file_with(edit volume, "aaaaaaaa")
+  expect volume.share_again([a]) == 1
+  expect volume.write(a, 0, "bbbbcccc") fails :full
+  expect text_of(volume, a) == "aaaaaaaa"
+
+  volume.write(a, 0, "bbbb")
+  volume.write(a, 4, "cccc")
+  expect text_of(volume, a) == "bbbbcccc" and blocks_of(volume, a) == [1, 0]
+}
