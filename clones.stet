@@ -21,8 +21,8 @@ import ./internals/footprints { Footprints }
 import ./internals/parts { Offset }
 import ./internals/plan { Plan, are_counted, are_redirected, moving_references }
 import ./internals/run_tree { KnownNodes }
-import ./internals/runs { Run, counting_blocks, covers, total_blocks }
 import ./internals/space { free_blocks_have_no_references }
+import ./internals/spans { Span, Spanned, counting_blocks, covers, total_blocks }
 import ./internals/storage { Storage, block_of, bytes_of_blocks }
 import ./internals/usage { exclusive_blocks, stored_ranges, summed }
 
@@ -541,7 +541,7 @@ pub fn Volume.shared_ranges(self, id: FileId) -> List<Range> fails Refusal {
 }
 
 // Returns the bytes that a file of this size has in some spans of its blocks.
-fn byte_ranges(spans: [Run], block_size: Positive, size: Size) -> List<Range> {
+fn byte_ranges(spans: [Span], block_size: Positive, size: Size) -> List<Range> {
   proved require are_apart(spans) and every span in spans { span.end <= size.ceil_div(block_size) }
   claim have_gaps(result) and every offset: Int {
     includes(result, offset) == (offset < size and covers(spans, block_of(offset, block_size)))
@@ -550,7 +550,7 @@ fn byte_ranges(spans: [Run], block_size: Positive, size: Size) -> List<Range> {
   spans.map(span => byte_range(span, block_size, size))
 }
 
-fn byte_range(span: Run, block_size: Positive, size: Size) -> Range {
+fn byte_range(span: Span, block_size: Positive, size: Size) -> Range {
   proved require span.end <= size.ceil_div(block_size)
   claim result.offset == span.start * block_size and result.length > 0
   claim result.end() <= span.end * block_size

@@ -6,6 +6,7 @@
 
 import ./runs { Run, net_changes, total_at, totals_of_ordered }
 import ./storage { Storage }
+import ./spans { Spanned }
 
 pub type Direction = gain | loss
 

@@ -2,6 +2,8 @@
 
 part of file
 
+import ./spans { Spanned }
+
 pub fn File.clear(edit self, edit storage: Storage, start: Size, end: Size) fails NoSpace {
   proved require @is_stored_in(storage) and @is_zero_past_end(storage) and start < end <= @size
   claim @size == old @size and @spares_others(storage, old self, old storage)
@@ -85,7 +87,7 @@ spec fn File.is_inside_shared(self, storage: Storage, offset: Int) -> Bool {
 }
 
 // Returns the blocks that a range of bytes covers whole, if there are any.
-fn whole_blocks(start: Offset, end: Offset, block_size: Positive) -> Run? {
+fn whole_blocks(start: Offset, end: Offset, block_size: Positive) -> Span? {
   proved require end <= blocks_in_largest(block_size) * block_size
   claim every block: Int {
     (result is some(whole) and whole.has(block))
@@ -93,7 +95,7 @@ fn whole_blocks(start: Offset, end: Offset, block_size: Positive) -> Run? {
   }
 
   (first, last) = (start.ceil_div(block_size), end / block_size)
-  if first < last { Run { start: first, end: last, value: 1 } } else { none }
+  if first < last { Span { start: first, end: last } } else { none }
 }
 
 proof fn only_ends_are_partial(start: Offset, end: Offset, block_size: Positive) {
@@ -140,7 +142,7 @@ fn File.needs_copy(self, storage: Storage, offset: Offset, dropped: [Run]) -> Bo
 
   if offset % storage.block_size == 0 { return false }
   location = @map.location_of(offset / storage.block_size) else return false
-  minus(storage.space.count_at(location), run_around(dropped, location)?.value else 0) > 1
+  minus(storage.space.count_at(location), item_around(dropped, location)?.value else 0) > 1
 }
 
 // Counts the blocks that have no references but these.
@@ -157,7 +159,7 @@ fn blocks_freed(space: Space, dropped: [Run]) -> Int {
   freed
 }
 
-fn File.drop_blocks(edit self, edit storage: Storage, blocks: Run) {
+fn File.drop_blocks(edit self, edit storage: Storage, blocks: Span) {
   proved require @is_stored_in(storage)
   claim @size == old @size and @spares_others(storage, old self, old storage)
   claim @has_zeros(

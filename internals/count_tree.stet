@@ -11,6 +11,7 @@ import ./bits { bits_through, ends, last_bit }
 import ./footprint { Footprint, block_bound, totals_before, totals_within }
 import ./leaf { Leaf, Sign, either_negative, leaf_blocks, signed }
 import ./runs { Run, total_at }
+import ./spans { Spanned }
 
 // The tally is everything that has been added to the tree, which the leaves are proved to show.
 pub type CountTree { leaves: List<Leaf>, occupied: BitTree, tally: ProofOnly<Tally> }

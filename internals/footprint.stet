@@ -3,7 +3,8 @@
 
 import ./bits { bit, ends, masks, rank, ranks, ranks_with }
 import ./leaf { leaf_blocks }
-import ./runs { Run, are_ordered, total_at }
+import ./runs { Run, total_at }
+import ./spans { are_ordered }
 
 // Its counts are from `first` on. They follow those of the part before, whose last is its first.
 pub data Part { index: Size, starts: u64, first: Size }

@@ -9,7 +9,8 @@ import ./footprint { Footprint }
 import ./footprints { Baseline, Footprints }
 import ./references { passing_extent, references, references_in, references_over }
 import ./run_tree { RunTree }
-import ./runs { Run, covers, total_at }
+import ./runs { Run, total_at }
+import ./spans { Span, covers }
 
 // A range of a file that has been replaced. Clones share the changes from before they were made.
 type Change { start: Size, end: Size, previous: Frozen<Change>? } where start < end
@@ -66,11 +67,10 @@ pub inline fn History.footprint(self, footprints: Footprints) -> read Footprint?
 }
 
 // Returns the ranges of the file that have been replaced since the baseline.
-pub fn History.changed(self) -> List<Run> {
-  claim every range in result { range.value == 1 }
+pub fn History.changed(self) -> List<Span> {
   claim every block: Int { covers(result, block) == @has_changed(block) }
 
-  var ranges = List<Run>(), rest = @latest
+  var ranges = List<Span>(), rest = @latest
   while rest is some(change) {
     invariant every block: Int {
       (covers(ranges, block) or has_changed(rest, block)) == @has_changed(block)
@@ -78,7 +78,7 @@ pub fn History.changed(self) -> List<Run> {
 
     decreases change_count(rest)
 
-    ranges.push(Run { start: change.start, end: change.end, value: 1 })
+    ranges.push(Span { start: change.start, end: change.end })
     rest = change.previous
   }
 
@@ -131,11 +131,11 @@ pub inline fn all_blocks(map: FileMap) -> List<Run> {
   claim every run in result { run.value == 1 }
   claim every target: Int { total_at(result, target) == references(map, target) }
 
-  blocks_in(map, [Run { start: 0, end: block_limit, value: 1 }])
+  blocks_in(map, [Span { start: 0, end: block_limit }])
 }
 
 // Returns the volume's blocks that a map points to from some of its ranges.
-pub fn blocks_in(map: FileMap, ranges: [Run]) -> List<Run> {
+pub fn blocks_in(map: FileMap, ranges: [Span]) -> List<Run> {
   proved require map.is_valid()
   claim every run in result { run.value == 1 }
   claim every target: Int {

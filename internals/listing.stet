@@ -3,13 +3,13 @@
 part of file
 
 // Returns the ranges of the file's blocks before `end` that are shared, in order. No two meet.
-pub fn File.shared_spans(self, space: Space, end: Size) -> List<Run> {
+pub fn File.shared_spans(self, space: Space, end: Size) -> List<Span> {
   claim are_within(result, 0, end) and are_apart(result)
   claim every block in 0..end { covers(result, block) == (space.count(@map.at(block)) > 1) }
 
   stored = @map.stored_runs(end)
   known = shared_in_overlaps(stored, space)
-  var spans = List<Run>()
+  var spans = List<Span>()
   for at, blocks in stored {
     invariant are_within(spans, 0, end_before(stored, at)) and are_apart(spans)
     invariant every block in 0..end_before(stored, at) {
@@ -23,23 +23,22 @@ pub fn File.shared_spans(self, space: Space, end: Size) -> List<Run> {
   spans
 }
 
-// Says if there's a gap after each of some spans, whose values are all 1.
-pub spec fn are_apart(spans: [Run]) -> Bool {
-  (every span in spans { span.value == 1 })
-    and every i in 1..spans.size { spans[i - 1].end < spans[i].start }
+// Says if there's a gap after each of some spans.
+pub spec fn are_apart(spans: [Span]) -> Bool {
+  every i in 1..spans.size { spans[i - 1].end < spans[i].start }
 }
 
-spec fn are_shared(runs: [Run], space: Space) -> Bool {
-  every block: Int { not covers(runs, block) or space.count(block) > 1 }
+spec fn are_shared(spans: [Span], space: Space) -> Bool {
+  every block: Int { not covers(spans, block) or space.count(block) > 1 }
 }
 
 // Returns the shared blocks that several long extents point to. They're looked up just once, or
 // else a file with many extents over the same many runs would take time for each pair of them.
-fn shared_in_overlaps(stored: [Run], space: Space) -> List<Run> {
+fn shared_in_overlaps(stored: [Run], space: Space) -> List<Span> {
   claim are_shared(result, space)
 
-  overlaps = net_changes(stored.filter(is_long).map(run => Run { ..run, value: 1 }))
-  var shared = List<Run>()
+  overlaps = coverage(stored.filter(is_long))
+  var shared = List<Span>()
   for at, blocks in overlaps {
     invariant are_within(shared, 0, if at == 0 { 0 } else { overlaps[at - 1].end })
 
@@ -51,7 +50,13 @@ fn shared_in_overlaps(stored: [Run], space: Space) -> List<Run> {
 
 // Adds the shared parts of some blocks to a list of spans, where the first block is numbered
 // `first`. Those in `known` are already known to be shared.
-inline fn add_shared(edit spans: List<Run>, space: Space, known: [Run], blocks: Run, first: Size) {
+inline fn add_shared(
+  edit spans: List<Span>,
+  space: Space,
+  known: [Span],
+  blocks: Run,
+  first: Size,
+) {
   proved require are_within(spans, 0, first) and first + blocks.end - blocks.start <= block_limit
   proved require are_apart(spans) and are_shared(known, space)
   claim are_within(spans, 0, first + blocks.end - blocks.start) and are_apart(spans)
@@ -73,15 +78,15 @@ inline fn add_shared(edit spans: List<Run>, space: Space, known: [Run], blocks: 
 
     decreases blocks.end - from
 
-    (is_shared, to) = if run_around(known, from) is some(run) {
-      (true, min(run.end, blocks.end))
+    (is_shared, to) = if item_around(known, from) is some(span) {
+      (true, min(span.end, blocks.end))
     } else {
       run = space.run_from(from, blocks.end)
       (run.value > 1, run.end)
     }
 
     if is_shared {
-      add_run(edit spans, Run { start: from + shift, end: to + shift, value: 1 })
+      add_span(edit spans, Span { start: from + shift, end: to + shift })
     }
 
     from = to

@@ -8,8 +8,9 @@ import ./file { are_final, redirected_references, stays }
 import ./file_map { Extent, FileMap, Location, block_limit, location_limit }
 import ./file_table { FileId, FileTable, dividing_references }
 import ./run_tree { KnownNodes, RunTree }
-import ./runs { Run, are_ordered, counting_blocks, covers, run_around, total_blocks }
+import ./runs { Run }
 import ./space { free_blocks_have_no_references }
+import ./spans { are_ordered, counting_blocks, covers, item_around, total_blocks }
 import ./storage { Storage }
 import ./usage { are_references_from, exclusive_blocks, stored_ranges, summed }
 
@@ -70,7 +71,7 @@ pub fn Plan.new(files: FileTable, listed: [FileId], storage: Storage) -> Plan {
 
   // The first of some equal blocks is kept, so those that can't be freed go before the others.
   var blocks = different_blocks(ranges)
-  blocks.sort_by_int(block => Int(run_around(exclusive, block) is not none))
+  blocks.sort_by_int(block => Int(item_around(exclusive, block) is not none))
 
   destinations = destinations_of(blocks, storage)
   freed = moved_blocks(destinations, exclusive)

@@ -1,7 +1,7 @@
 // Defines how many of a file's blocks point to one of the volume's. It's only for proofs.
 
 import ./file_map { Extent, FileMap, are_in_order, block_limit, is_among }
-import ./runs { Run, are_ordered, covers }
+import ./spans { Span, are_ordered, covers }
 
 // The number of a map's blocks from `start` to `end` that are stored at `target`.
 pub spec fn references_in(map: FileMap, target: Int, start: Int, end: Int) -> Int {
@@ -16,7 +16,7 @@ pub spec fn references(map: FileMap, target: Int) -> Int {
   references_in(map, target, 0, block_limit)
 }
 
-pub spec fn references_over(map: FileMap, target: Int, ranges: [Run]) -> Int {
+pub spec fn references_over(map: FileMap, target: Int, ranges: [Span]) -> Int {
   ranges.sum(range => references_in(map, target, range.start, range.end))
 }
 
@@ -83,7 +83,7 @@ pub proof fn are_references(map: FileMap, a: Int, b: Int) {
 }
 
 // If two maps only differ in some ranges, their references elsewhere are the same.
-pub proof fn same_outside(a: FileMap, b: FileMap, target: Int, ranges: [Run], end: Int) {
+pub proof fn same_outside(a: FileMap, b: FileMap, target: Int, ranges: [Span], end: Int) {
   require are_ordered(ranges) and every range in ranges { range.end <= end }
   require every block in 0..end { covers(ranges, block) or a.at(block) == b.at(block) }
   claim references_in(a, target, 0, end) - references_over(a, target, ranges)

@@ -8,7 +8,8 @@
 
 part known_nodes, proofs/run_tree
 
-import ./runs { Run, are_ordered, covers, plus }
+import ./runs { Run, plus }
+import ./spans { Spanned, are_ordered, covers }
 
 // The most entries that a node may have. Every node but the root has at least a quarter as many.
 pub type Fanout = Int where 8 <= it <= 1024

@@ -1,5 +1,11 @@
+import ./spans { Span, Spanned, are_ordered, covers }
+
 // The blocks from `start` up to but not including `end`, which all have this value.
 pub data Run { start: Size, end: Size, value: Int } where start < end
+
+pub Run is Spanned {
+  inline fn span(self) -> Span { Span { start: @start, end: @end } }
+}
 
 // Adds to a count of references, or to a change in one.
 pub inline fn plus(count: Int, amount: Int) -> Int {
@@ -12,25 +18,6 @@ pub inline fn minus(count: Int, amount: Int) -> Int {
 
 // Each reference to a block is a different extent, in some file.
 pub fn too_many_references() -> never { panic("memory runs out before a count overflows") }
-
-pub spec fn Run.has(self, block: Int) -> Bool { @start <= block < @end }
-
-// Says if some runs are in order, and none overlaps another.
-pub spec fn are_ordered(runs: [Run]) -> Bool {
-  every j in 0..runs.size {
-    every i in 0..j { runs[i].end <= runs[j].start }
-  }
-}
-
-pub spec fn covers(runs: [Run], block: Int) -> Bool {
-  any run in runs { run.has(block) }
-}
-
-// Returns the run that a block is in, of some that are in order.
-pub inline fn run_around(runs: [Run], block: Size) -> Run? {
-  run = try runs.get(runs.partition_point(earlier => earlier.end <= block))
-  if run.start <= block { run } else { none }
-}
 
 // The sum of the values of the runs that a block is in.
 pub spec fn total_at(runs: [Run], block: Int) -> Int {
@@ -49,6 +36,11 @@ pub proof fn totals_of_ordered(runs: [Run], block: Int) {
   if runs.size > 0 { totals_of_ordered(runs[..runs.size - 1], block) }
 }
 
+// The number of some items that a block is in.
+pub spec fn times_covered<T: Spanned>(items: [T], block: Int) -> Int {
+  items.sum(item => if item.has(block) { 1 } else { 0 })
+}
+
 // Runs whose values are all positive never cancel out.
 pub proof fn totals_of_positive(runs: [Run], block: Int) {
   require every run in runs { run.value > 0 }
@@ -57,39 +49,46 @@ pub proof fn totals_of_positive(runs: [Run], block: Int) {
   if runs.size > 0 { totals_of_positive(runs[..runs.size - 1], block) }
 }
 
-pub spec fn blocks_among(runs: [Run]) -> Int { runs.sum(run => run.end - run.start) }
+proof fn covered_at_least_once<T: Spanned>(items: [T], block: Int) {
+  claim times_covered(items, block) >= 0
+  claim (times_covered(items, block) > 0) == covers(items, block)
 
-pub fn total_blocks(runs: [Run]) -> Int {
-  proved require are_ordered(runs)
-  claim result == blocks_among(runs)
-
-  var total = 0
-  for done, run in runs {
-    invariant total == blocks_among(runs[..done])
-    invariant 0 <= total <= if done == 0 { 0 } else { runs[done - 1].end }
-
-    total += run.end - run.start
-  }
-
-  total
+  if items.size > 0 { covered_at_least_once(items[..items.size - 1], block) }
 }
 
-// Runs that don't overlap have each of their blocks once.
-pub proof fn counting_blocks(runs: [Run], end: Int) {
-  require are_ordered(runs) and end >= 0 and every run in runs { run.end <= end }
-  claim blocks_among(runs) == range_list(0, end).count(block => covers(runs, block))
+// Returns the blocks that some items cover, in order, each with the number of items that do.
+pub fn coverage<T: Spanned>(items: [T]) -> List<Run> {
+  claim are_ordered(result) and every run in result { run.value > 0 }
+  claim every block: Int { total_at(result, block) == times_covered(items, block) }
 
-  if runs.last() is some(last) {
-    earlier = runs[..runs.size - 1]
-    counting_blocks(earlier, last.start)
-    range_list_join(0, last.start, last.end)
-    range_list_join(0, last.end, end)
-    count_same(
-      range_list(0, last.start),
-      block => covers(runs, block),
-      block => covers(earlier, block),
-    )
+  runs = runs_between(sorted_edges(items, _ => 1))
+  prove every run in runs { run.value > 0 } by {
+    totals_of_ordered(runs, run.start)
+    covered_at_least_once(items, run.start)
   }
+
+  runs
+}
+
+// Returns the blocks that some spans cover, in order and each just once.
+pub fn union(spans: [Span]) -> List<Span> {
+  claim are_ordered(result) and every block: Int { covers(result, block) == covers(spans, block) }
+
+  runs = coverage(spans)
+  prove every block: Int { covers(runs, block) == covers(spans, block) } by {
+    totals_of_positive(runs, block)
+    covered_at_least_once(spans, block)
+  }
+
+  runs.map(run => run.span())
+}
+
+// Sums the changes into ones that are in order and don't overlap.
+pub fn net_changes(changes: [Run]) -> List<Run> {
+  claim are_ordered(result) and every run in result { run.value != 0 }
+  claim every block: Int { total_at(result, block) == total_at(changes, block) }
+
+  runs_between(sorted_edges(changes, change => change.value))
 }
 
 // A step up or down, which applies from a block on.
@@ -99,12 +98,19 @@ spec fn level_at(edges: [Edge], block: Int) -> Int {
   edges.sum(edge => if edge.block <= block { edge.step } else { 0 })
 }
 
-// Sums the changes into ones that are in order and don't overlap.
-pub fn net_changes(changes: [Run]) -> List<Run> {
-  claim are_ordered(result) and every run in result { run.value != 0 }
-  claim every block: Int { total_at(result, block) == total_at(changes, block) }
+// Says if some edges are in order, and come back down to 0.
+spec fn are_closed(edges: [Edge]) -> Bool {
+  edges.sum(edge => edge.step) == 0 and every j in 0..edges.size {
+    every i in 0..j { edges[i].block <= edges[j].block }
+  }
+}
 
-  edges = sorted_edges(changes)
+// Returns the runs from each edge to the next, apart from those at level 0.
+fn runs_between(edges: [Edge]) -> List<Run> {
+  proved require are_closed(edges)
+  claim are_ordered(result) and every run in result { run.value != 0 }
+  claim every block: Int { total_at(result, block) == level_at(edges, block) }
+
   var net = List<Run>(), start: Size = 0, value = 0
   for at, edge in edges {
     invariant are_ordered(net) and every run in net { run.value != 0 and run.end <= start }
@@ -138,22 +144,22 @@ proof fn level_between(edges: [Edge], at: Int, block: Int) {
   claim level_at(edges, block) == edges[..at].sum(passed => passed.step)
 }
 
-inline fn sorted_edges(changes: [Run]) -> List<Edge> {
-  claim every j in 0..result.size {
-    every i in 0..j { result[i].block <= result[j].block }
+// Each item is a step up by its height at its start, and the same step down at its end.
+inline fn sorted_edges<T: Spanned>(items: [T], height: pure fn(T) -> Int) -> List<Edge> {
+  claim are_closed(result) and every block: Int {
+    level_at(result, block) == items.sum(item => if item.has(block) { height(item) } else { 0 })
   }
 
-  claim result.sum(edge => edge.step) == 0
-  claim every block: Int { level_at(result, block) == total_at(changes, block) }
-
   var edges = List<Edge>()
-  edges.reserve(2 * changes.size)
-  for at, change in changes {
-    // A change is a step up at its start, and the same step down at its end.
-    invariant every block: Int { level_at(edges, block) == total_at(changes[..at], block) }
+  edges.reserve(2 * items.size)
+  for at, item in items {
+    invariant edges.sum(edge => edge.step) == 0 and every block: Int {
+      level_at(edges, block)
+        == items[..at].sum(done => if done.has(block) { height(done) } else { 0 })
+    }
 
-    edges.push(Edge { block: change.start, step: change.value })
-    edges.push(Edge { block: change.end, step: minus(0, change.value) })
+    edges.push(Edge { block: item.span().start, step: height(item) })
+    edges.push(Edge { block: item.span().end, step: minus(0, height(item)) })
   }
 
   edges.sort_by_int(edge => edge.block)
@@ -161,7 +167,7 @@ inline fn sorted_edges(changes: [Run]) -> List<Edge> {
 }
 
 // Adds a run to the end of a list, and joins it to the last one if that continues into it.
-pub inline fn add_run(edit runs: List<Run>, added: Run) {
+inline fn add_run(edit runs: List<Run>, added: Run) {
   proved require are_ordered(runs)
   proved require every run in runs { run.end <= added.start }
   claim are_ordered(runs) and every run in runs { run.end <= added.end }

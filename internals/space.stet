@@ -5,6 +5,7 @@ import ./footprint { Footprint }
 import ./free_runs { BlockCount, FreeRuns, is_run }
 import ./leaf { Sign, signed }
 import ./runs { Run, total_at }
+import ./spans { Spanned }
 
 pub type Space { counts: CountTree, free_runs: FreeRuns, pub readonly block_count: BlockCount }
   claim @counts.is_valid() and @free_runs.is_free.size == @block_count

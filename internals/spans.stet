@@ -1,208 +1,84 @@
-// Chooses the blocks that a write replaces with new ones.
+// Plain ranges of blocks, and lists of anything that has such a range.
 
-part of file
+// The blocks from `start` up to but not including `end`, of a file or of the volume.
+pub data Span { start: Size, end: Size } where start < end
 
-// A range of a file's blocks.
-data Span { start: Int, end: Int }
+// A span, or something that also says more about its blocks.
+pub trait Spanned { span(self) -> Span }
 
-// The number of references to one of the file's blocks. A hole's is 0.
-pub spec fn File.owners(self, storage: Storage, block: Int) -> Int {
-  if 0 <= block < block_limit { storage.count(@map.at(block)) } else { 0 }
+pub Span is Spanned {
+  inline fn span(self) -> Span { self }
 }
 
-// Returns the blocks that a write replaces with new ones. Those are the shared blocks that it
-// covers and perhaps the holes, and if there's room, the other shared blocks of each unit where it
-// covers one.
-fn File.spans_to_replace(
-  self,
-  storage: Storage,
-  start: Offset,
-  end: Offset,
-  with_holes: Bool,
-) -> List<Run> {
-  spec written = (end - 1) / storage.block_size + 1 - start / storage.block_size
+pub spec fn Spanned.has(self, block: Int) -> Bool { @span().start <= block < @span().end }
 
-  proved require start < end <= blocks_in_largest(storage.block_size) * storage.block_size
-  claim @are_replaceable(storage, result, with_holes) and every offset in start..end {
-    block = block_of(offset, storage.block_size)
-    covers(result, block) or not @needs_block(storage, block, with_holes)
-  }
-
-  claim blocks_among(result) <= max(storage.space.free_blocks(), written)
-  claim if @is_private(storage, start, end) { result.is_empty() }
-  claim with_holes or result.is_empty() or @has_shared_block(storage, start, end)
-
-  block_size = storage.block_size
-  (first, last) = (start / block_size, end.ceil_div(block_size))
-  limit = blocks_in_largest(block_size)
-  prove first < last <= limit and last == (end - 1) / block_size + 1
-  prove every offset in start..end { first <= block_of(offset, block_size) < last }
-
-  var needed = List<Run>()
-  shared = @add_spans(edit needed, storage, first, last, with_holes)
-  proof blocks_within(needed, first, last)
-  prove if @is_private(storage, start, end) {
-    every block in first..last { @owners(storage, block) == 1 }
-  } by {
-    every_block_is_written(self, storage, start, end)
-  }
-
-  prove if needed.first() is some(span) { covers(needed, span.start) }
-  units = round_outward(shared else return needed, storage.copy_blocks)
-  if units.start >= first and units.end <= last { return needed }
-
-  var rounded = List<Run>()
-  _ = @add_spans(edit rounded, storage, min(units.start, first), first, with_holes: false)
-  add_all(edit rounded, needed, first, last)
-  _ = @add_spans(edit rounded, storage, last, units.end.clamp(last, limit), with_holes: false)
-
-  if total_blocks(rounded) <= storage.space.free_blocks() { rounded } else { needed }
-}
-
-inline fn blocks_in_largest(block_size: Positive) -> Size {
-  claim 1 << 56 <= result * block_size < (1 << 56) + block_size
-
-  Size.largest().ceil_div(block_size)
-}
-
-// Says if one of the file's blocks is shared, or is a hole that's to be filled.
-spec fn File.needs_block(self, storage: Storage, block: Int, with_holes: Bool) -> Bool {
-  @owners(storage, block) > 1 or (@owners(storage, block) != 1 and with_holes)
-}
-
-spec fn File.are_replaceable(self, storage: Storage, spans: [Run], with_holes: Bool) -> Bool {
-  are_ordered(spans)
-    and (every span in spans { span.end <= blocks_in_largest(storage.block_size) })
-    and every block: Int {
-      not covers(spans, block) or @needs_block(storage, block, with_holes)
-    }
-}
-
-// Says if a range of bytes reaches into a shared block.
-spec fn File.has_shared_block(self, storage: Storage, start: Int, end: Int) -> Bool {
-  any block in start / storage.block_size..end.ceil_div(storage.block_size) {
-    @owners(storage, block) > 1
+// Says if some items are in order, and none overlaps another.
+pub spec fn are_ordered<T: Spanned>(items: [T]) -> Bool {
+  every j in 0..items.size {
+    every i in 0..j { items[i].span().end <= items[j].span().start }
   }
 }
 
-// Returns the fewest whole units that cover a span.
-fn round_outward(span: Span, unit: Positive) -> Span {
-  require 0 <= span.start, 0 <= span.end <= block_limit
-  claim result.start % unit == 0 and result.end % unit == 0
-  claim 0 <= span.start - result.start < unit and 0 <= result.end - span.end < unit
-
-  Span { start: span.start / unit * unit, end: span.end.round_up(unit) }
+pub spec fn covers<T: Spanned>(items: [T], block: Int) -> Bool {
+  any item in items { item.has(block) }
 }
 
-// Adds the shared blocks from `start` to `end` to some spans, and perhaps the holes. Returns the
-// range from the first of those shared blocks to the last.
-fn File.add_spans(
-  self,
-  edit spans: List<Run>,
-  storage: Storage,
-  start: Size,
-  end: Size,
-  with_holes: Bool,
-) -> Span? {
-  proved require start <= end and are_within(spans, 0, start)
-  claim are_within(spans, if (old spans).is_empty() { start } else { 0 }, end)
-  claim @has_added(storage, spans, old spans, start, end, with_holes)
-  claim if result is some(span) {
-    start <= span.start < span.end <= end and @owners(storage, span.start) > 1
+// Returns the item that a block is in, of some that are in order.
+pub inline fn item_around<T: Spanned + Plain>(items: [T], block: Size) -> T? {
+  item = try items.get(items.partition_point(earlier => earlier.span().end <= block))
+  if item.span().start <= block { item } else { none }
+}
+
+pub spec fn blocks_among<T: Spanned>(items: [T]) -> Int {
+  items.sum(item => item.span().end - item.span().start)
+}
+
+pub fn total_blocks<T: Spanned>(items: [T]) -> Int {
+  proved require are_ordered(items)
+  claim result == blocks_among(items)
+
+  var total = 0
+  for done, item in items {
+    invariant total == blocks_among(items[..done])
+    invariant 0 <= total <= if done == 0 { 0 } else { items[done - 1].span().end }
+
+    total += item.span().end - item.span().start
   }
 
-  var shared: Span? = none
-  for extent in @map.extents(start, end) {
-    invariant _rest.is_within(@map, start, end)
-    invariant are_within(spans, if (old spans).is_empty() { start } else { 0 }, _rest.from)
-    invariant @has_added(storage, spans, old spans, start, _rest.from, with_holes)
-    invariant if shared is some(span) {
-      start <= span.start < span.end <= _rest.from and @owners(storage, span.start) > 1
-    }
-
-    var from = extent.start
-    while from < extent.end {
-      invariant are_within(spans, if (old spans).is_empty() { start } else { 0 }, from)
-      invariant if shared is some(span) {
-        start <= span.start < span.end <= from and @owners(storage, span.start) > 1
-      }
-
-      decreases extent.end - from
-
-      run = counted_run(storage.space, extent, from)
-      if run.value > 1 {
-        shared = Span { start: shared?.start else from, end: run.end }
-      }
-
-      if run.value > 1 or (run.value != 1 and with_holes) {
-        add_run(edit spans, Run { ..run, value: 1 })
-      }
-
-      from = run.end
-    }
-  }
-
-  shared
+  total
 }
 
-spec fn are_within(spans: [Run], start: Int, end: Int) -> Bool {
-  are_ordered(spans) and every span in spans { start <= span.start and span.end <= end }
-}
+// Items that don't overlap have each of their blocks once.
+pub proof fn counting_blocks<T: Spanned>(items: [T], end: Int) {
+  require are_ordered(items) and end >= 0 and every item in items { item.span().end <= end }
+  claim blocks_among(items) == range_list(0, end).count(block => covers(items, block))
 
-spec fn File.has_added(
-  self,
-  storage: Storage,
-  spans: [Run],
-  before: [Run],
-  start: Int,
-  end: Int,
-  with_holes: Bool,
-) -> Bool {
-  every block: Int {
-    covers(spans, block)
-      == (covers(before, block)
-        or (start <= block < end and @needs_block(storage, block, with_holes)))
+  if items.last() is some(item) {
+    (earlier, last) = (items[..items.size - 1], item.span())
+    counting_blocks(earlier, last.start)
+    range_list_join(0, last.start, last.end)
+    range_list_join(0, last.end, end)
+    count_same(
+      range_list(0, last.start),
+      block => covers(items, block),
+      block => covers(earlier, block),
+    )
   }
 }
 
-// Returns the blocks of an extent from `start` that have the same count, with that as their value.
-inline fn counted_run(space: Space, extent: Extent, start: Size) -> Run {
-  require extent.start <= start < extent.end
-  claim result.start == start and result.end <= extent.end
-  claim every block in start..result.end { space.count(extent.at(block)) == result.value }
-
-  location = extent.location else return Run { start, end: extent.end, value: 0 }
-  shift = location - extent.start
-  run = space.run_from(start + shift, extent.end + shift)
-  Run { start, end: run.end - shift, value: run.value }
-}
-
-inline fn add_all(edit spans: List<Run>, later: [Run], _start: Size, _end: Size) {
-  proved require _start <= _end and are_within(spans, 0, _start) and are_within(later, _start, _end)
-  claim are_within(spans, 0, _end)
+// Adds a span to the end of a list, and joins it to the last one if the two meet.
+pub inline fn add_span(edit spans: List<Span>, added: Span) {
+  proved require are_ordered(spans)
+  proved require every span in spans { span.end <= added.start }
+  claim are_ordered(spans) and every span in spans { span.end <= added.end }
+  claim every span in spans { span.start >= ((old spans).first()?.start else added.start) }
   claim every block: Int {
-    covers(spans, block) == (covers(old spans, block) or covers(later, block))
+    covers(spans, block) == (covers(old spans, block) or added.has(block))
   }
 
-  for span in later { add_run(edit spans, span) }
-}
-
-proof fn blocks_within(spans: [Run], start: Int, end: Int) {
-  require start <= end and are_within(spans, start, end)
-  claim blocks_among(spans) <= end - start
-
-  if spans.last() is some(last) { blocks_within(spans[..spans.size - 1], start, last.start) }
-}
-
-proof fn every_block_is_written(file: File, storage: Storage, start: Offset, end: Offset) {
-  spec size = storage.block_size
-
-  require start < end and file.is_private(storage, start, end)
-
-  claim every block in start / size..(end - 1) / size + 1 { file.owners(storage, block) == 1 }
-
-  prove every block in start / size..(end - 1) / size + 1 { file.owners(storage, block) == 1 } by {
-    prove start <= max(start, block * size) < end
-      and block_of(max(start, block * size), size) == block
+  if edit spans.last() is some(last) and last.end == added.start {
+    last.end = added.end
+  } else {
+    spans.push(added)
   }
 }

@@ -1,8 +1,9 @@
 // Finds the blocks that a list of files points to, and those of them that no other file does.
 
 import ./file_table { FileId, FileTable }
-import ./runs { Run, are_ordered, covers, net_changes, plus, total_at, totals_of_ordered }
+import ./runs { Run, net_changes, plus, total_at, totals_of_ordered }
 import ./space { Space }
+import ./spans { are_ordered, covers }
 
 // Says if some runs add up to the references that a list of files makes.
 pub spec fn are_references_from(runs: [Run], files: FileTable, listed: [FileId]) -> Bool {

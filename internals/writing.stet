@@ -81,7 +81,7 @@ inline fn private_address(part: Part) -> Address {
 
 // Gives the file new blocks for these spans, before the bytes from `start` to `end` are written.
 // The caller has to overwrite all of those, since a new block may only be filled in around them.
-fn File.prepare_write(edit self, edit storage: Storage, spans: [Run], start: Offset, end: Offset) {
+fn File.prepare_write(edit self, edit storage: Storage, spans: [Span], start: Offset, end: Offset) {
   proved require @is_stored_in(storage) and @are_replaceable(storage, spans, with_holes: true)
   claim @size == old @size and every block in 0..block_limit {
     (covers(spans, block) or @map.at(block) == (old @map).at(block))
@@ -116,7 +116,7 @@ fn File.prepare_write(edit self, edit storage: Storage, spans: [Run], start: Off
 inline fn File.new_extents(
   self,
   edit storage: Storage,
-  spans: [Run],
+  spans: [Span],
   start: Offset,
   end: Offset,
 ) -> List<Extent> {
@@ -140,7 +140,7 @@ inline fn File.new_extents(
       decreases span.end - first
 
       spec before = storage
-      extent = @new_extent(edit storage, Run { ..span, start: first }, goal, start, end)
+      extent = @new_extent(edit storage, Span { ..span, start: first }, goal, start, end)
       proof {
         one_more_copy(self, extents, extent, storage, before, old storage, start, end)
       }
@@ -196,7 +196,7 @@ spec fn File.is_new_copy(
 inline fn File.new_extent(
   self,
   edit storage: Storage,
-  span: Run,
+  span: Span,
   goal: Size?,
   start: Offset,
   end: Offset,

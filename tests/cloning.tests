@@ -49,7 +49,8 @@ test "a clone of a file with holes shares only its blocks, and reads to its end"
   volume.write(a, 12, "dd")
   volume.resize(a, 22)
   b = volume.clone(a)
-  expect volume.shared_ranges(b) == [Range { offset: 0, length: 4 }, Range { offset: 12, length: 4 }]
+  expect volume.shared_ranges(b)
+    == [Range { offset: 0, length: 4 }, Range { offset: 12, length: 4 }]
   expect volume.shared_runs() == [SharedRun { first_block: 0, block_count: 2, owners: 2 }]
   expect volume.measure([b]) == Usage { blocks: 2, exclusive_blocks: 0 }
 
