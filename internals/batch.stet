@@ -4,18 +4,17 @@
 // A short range covers only a few runs, so it's counted at once. The long ones are summed first, or
 // else a file with many ranges over the same many runs would take time for each pair of them.
 
-import ./runs { Run, net_changes, total_at, totals_of_ordered }
+import ./runs { Run, coverage, times_covered, total_at }
 import ./storage { Storage }
-import ./spans { Spanned }
+import ./spans { Span, Spanned }
 
 pub type Direction = gain | loss
 
-pub type Batch { pub readonly direction: Direction, long: List<Run> }
-  claim every run in @long { run.value == 1 }
+pub type Batch { pub readonly direction: Direction, long: List<Span> }
 
 const longest_short_range = 128
 
-pub inline fn is_long(run: Run) -> Bool { run.end - run.start > longest_short_range }
+pub inline fn is_long(span: Span) -> Bool { span.end - span.start > longest_short_range }
 
 pub fn Direction.step(self) -> Int {
   if self is :gain { 1 } else { -1 }
@@ -27,7 +26,7 @@ pub spec fn Direction.applied(self, amount: Int) -> Int {
 
 // The count that a block will have once the batch is finished.
 pub spec fn Batch.count(self, storage: Storage, block: Int) -> Int {
-  storage.count(block) + @direction.applied(total_at(@long, block))
+  storage.count(block) + @direction.applied(times_covered(@long, block))
 }
 
 // Says if only the counts have changed, apart from the bytes of any blocks that a loss has freed.
@@ -37,31 +36,25 @@ pub spec fn Direction.is_all_that_changed(self, was: Storage, now: Storage) -> B
 
 pub fn Batch.new(direction: Direction) -> Batch { Batch { direction, long: [] } }
 
-pub inline fn Batch.add(edit self, edit storage: Storage, run: Run) {
-  proved require run.value == 1
+pub inline fn Batch.add(edit self, edit storage: Storage, span: Span) {
   claim @direction == old @direction and @direction.is_all_that_changed(old storage, storage)
   claim every block: Int {
     @count(storage, block)
-      == (old self).count(old storage, block) + @direction.applied(Int(run.has(block)))
+      == (old self).count(old storage, block) + @direction.applied(Int(span.has(block)))
   }
 
-  if is_long(run) {
-    @long.push(run)
-  } else {
-    storage.adjust(Run { ..run, value: @direction.step() })
-  }
+  if is_long(span) { @long.push(span) } else { storage.adjust(span, @direction.step()) }
 }
 
 pub fn Batch.finish(self, edit storage: Storage) {
   claim @direction.is_all_that_changed(old storage, storage)
   claim every block: Int { storage.count(block) == @count(old storage, block) }
 
-  if @long.size <= 1 { return adjust_each(edit storage, @long, @direction) }
-
-  net = net_changes(@long)
-  prove every run in net { run.value > 0 } by { totals_of_ordered(net, run.start) }
-
-  adjust_each(edit storage, net, @direction)
+  match @long {
+    [] => {}
+    [only] => storage.adjust(only, @direction.step())
+    else => adjust_each(edit storage, coverage(@long), @direction)
+  }
 }
 
 // Adds each run's value to its blocks' counts, or subtracts it.
@@ -75,28 +68,28 @@ pub inline fn adjust_each(edit storage: Storage, runs: [Run], direction: Directi
   for run in runs {
     invariant direction.is_all_that_changed(old storage, storage)
 
-    storage.adjust(if direction is :gain { run } else { Run { ..run, value: -run.value } })
+    storage.adjust(run.span(), if direction is :gain { run.value } else { -run.value })
   }
 }
 
-// Counts all of these runs' blocks, as one batch.
-pub fn adjust_all(edit storage: Storage, runs: [Run], direction: Direction) {
-  proved require every run in runs { run.value == 1 }
+// Counts all of these spans' blocks, as one batch.
+pub fn adjust_all(edit storage: Storage, spans: [Span], direction: Direction) {
   claim direction.is_all_that_changed(old storage, storage)
   claim every block: Int {
-    storage.count(block) == (old storage).count(block) + direction.applied(total_at(runs, block))
+    storage.count(block)
+      == (old storage).count(block) + direction.applied(times_covered(spans, block))
   }
 
   var batch = Batch.new(direction)
-  for done, run in runs {
+  for done, span in spans {
     invariant batch.direction == direction and direction.is_all_that_changed(old storage, storage)
     invariant every block: Int {
       batch.count(storage, block)
-        == (old storage).count(block) + direction.applied(total_at(runs[..done], block))
+        == (old storage).count(block) + direction.applied(times_covered(spans[..done], block))
     }
 
-    storage.space.prefetch_after(runs, done)
-    batch.add(edit storage, run)
+    storage.space.prefetch_after(spans, done)
+    batch.add(edit storage, span)
   }
 
   batch.finish(edit storage)

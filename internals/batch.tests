@@ -11,7 +11,7 @@ test "a batch counts short and long ranges that overlap" (seed: u64) {
     start = rng.below(size)
     end = rng.between(start + 1, size)
     ranges.push((start, end))
-    gains.add(edit storage, Run { start, end, value: 1 })
+    gains.add(edit storage, Span { start, end })
     for edit count in counts[start..end] { count += 1 }
   }
 
@@ -21,8 +21,8 @@ test "a batch counts short and long ranges that overlap" (seed: u64) {
   })
 
   var losses = Batch.new(:loss)
-  losses.add(edit storage, Run { start: 0, end: size, value: 1 })
-  for (start, end) in ranges { losses.add(edit storage, Run { start, end, value: 1 }) }
+  losses.add(edit storage, Span { start: 0, end: size })
+  for (start, end) in ranges { losses.add(edit storage, Span { start, end }) }
   losses.finish(edit storage)
   expect storage.space.free_blocks() == size
 }

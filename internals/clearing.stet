@@ -117,12 +117,10 @@ fn File.has_room_to_clear(self, storage: Storage, start: Offset, end: Offset) ->
   if free >= Int(start % block_size != 0) + Int(end % block_size != 0) { return true }
 
   dropped = if whole_blocks(start, end, block_size) is some(whole) {
-    net_changes(blocks_in(@map, [whole]))
+    coverage(blocks_in(@map, [whole]))
   } else {
     []
   }
-
-  prove every loss in dropped { loss.value > 0 } by { totals_of_ordered(dropped, loss.start) }
 
   (head, tail) = (@needs_copy(storage, start, dropped), @needs_copy(storage, end, dropped))
   needed = if start / block_size == end / block_size {

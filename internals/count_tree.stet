@@ -11,7 +11,7 @@ import ./bits { bits_through, ends, last_bit }
 import ./footprint { Footprint, block_bound, totals_before, totals_within }
 import ./leaf { Leaf, Sign, either_negative, leaf_blocks, signed }
 import ./runs { Run, total_at }
-import ./spans { Spanned }
+import ./spans { Span, Spanned }
 
 // The tally is everything that has been added to the tree, which the leaves are proved to show.
 pub type CountTree { leaves: List<Leaf>, occupied: BitTree, tally: ProofOnly<Tally> }
@@ -157,12 +157,12 @@ pub inline fn CountTree.each_run(self, start: Size, end: Size, visit: fn(Run)) {
   }
 }
 
-// Hints that the counts of some runs are being visited in order, and that this one is next. A leaf
+// Hints that the counts of some spans are being visited in order, and that this one is next. A leaf
 // is fetched well before its counts, since it says where they are.
-pub inline fn CountTree.prefetch_after(self, runs: [Run], at: Size) {
-  if runs.get(at + 16) is some(far) { @leaves.prefetch(far.start / leaf_blocks) }
-  near = runs.get(at + 8) else return
-  if @leaves.get(near.start / leaf_blocks) is some(leaf) { leaf.prefetch() }
+pub inline fn CountTree.prefetch_after(self, items: [any Spanned], at: Size) {
+  if items.get(at + 16) is some(far) { @leaves.prefetch(far.span().start / leaf_blocks) }
+  near = items.get(at + 8) else return
+  if @leaves.get(near.span().start / leaf_blocks) is some(leaf) { leaf.prefetch() }
 }
 
 // Says if these are an earlier tree's counts, with some runs added or subtracted. Unless
@@ -184,20 +184,20 @@ pub spec fn CountTree.has_added(
   }
 }
 
-// Adds a run's value to its blocks' counts. Returns true if any of them was 0 or less, either
+// Adds an amount to the counts of some blocks. Returns true if any of them was 0 or less, either
 // before or after.
-pub inline fn CountTree.add(edit self, run: Run) -> Bool {
+pub inline fn CountTree.add(edit self, span: Span, amount: Int) -> Bool {
   proved require @is_valid()
   claim @is_valid()
   claim every block: Int {
-    @at(block) == (old self).at(block) + if run.has(block) { run.value } else { 0 }
+    @at(block) == (old self).at(block) + if span.has(block) { amount } else { 0 }
   }
 
   claim result
-    or run.value == 0
-    or every block in run.start..run.end { (old self).at(block) > 0 and @at(block) > 0 }
+    or amount == 0
+    or every block in span.start..span.end { (old self).at(block) > 0 and @at(block) > 0 }
 
-  Run { start, end, value: amount } = run
+  Span { start, end } = span
   (first, last) = (start / leaf_blocks, end / leaf_blocks)
   @occupy(first)
   @occupy(last)
@@ -222,10 +222,11 @@ pub inline fn CountTree.add(edit self, run: Run) -> Bool {
   }
 
   if @leaves[first].starts == 0 { @occupied.remove(first) }
+  spec run = Run { start, end, value: amount }
   @tally = proof_only(@tally.plus([run], 1))
 
   prove every block: Int {
-    total_at([run], block) == if run.has(block) { amount } else { 0 }
+    total_at([run], block) == if span.has(block) { amount } else { 0 }
   }
 
   prove every index in first + 1..last { is_updated(ready, self, index, [run], 1, signs) }

@@ -20,14 +20,14 @@ fn plain_runs(counts: [Int], start: Int, end: Int) -> List<Run> {
 test "runs merge across leaves, however far apart they start" {
   var tree = CountTree.new()
   middle = each(1, 63, 64, 65, 4096, 300_000)
-  _ = tree.add(Run { start: middle, end: 1_000_000, value: 1 })
-  _ = tree.add(Run { start: 0, end: middle, value: 1 })
+  _ = tree.add(Span { start: middle, end: 1_000_000 }, 1)
+  _ = tree.add(Span { start: 0, end: middle }, 1)
   expect tree.runs(0, 1 << 48) == [
     Run { start: 0, end: 1_000_000, value: 1 },
     Run { start: 1_000_000, end: 1 << 48, value: 0 },
   ]
 
-  expect tree.add(Run { start: 0, end: 1_000_000, value: -1 })
+  expect tree.add(Span { start: 0, end: 1_000_000 }, -1)
   expect tree.occupied.at_most(1 << 48) is none
 }
 
@@ -49,7 +49,7 @@ test "the tree agrees with a count for each block" (seed: u64) {
 
     meets_zero = counts[start..end].any(count => count == 0 or count + amount == 0)
     for edit count in counts[start..end] { count += amount }
-    expect tree.add(Run { start, end, value: amount }) == meets_zero
+    expect tree.add(Span { start, end }, amount) == meets_zero
 
     runs = plain_runs(counts, 0, size)
     expect tree.runs(0, size) == runs
@@ -64,10 +64,10 @@ test "the tree agrees with a count for each block" (seed: u64) {
 test "a leaf can have a run for each of its blocks" {
   var tree = CountTree.new()
   for block in 0..192 {
-    _ = tree.add(Run { start: block, end: block + 1, value: 1 + block % 2 })
+    _ = tree.add(Span { start: block, end: block + 1 }, 1 + block % 2)
   }
 
-  _ = tree.add(Run { start: 1, end: 191, value: 2 })
+  _ = tree.add(Span { start: 1, end: 191 }, 2)
   expect tree.runs(1, 191).map(run => run.value) == List.filled_by(190, at => 4 - at % 2)
 }
 

@@ -3,7 +3,9 @@
 part clearing, listing, redirecting, rounding, writing, proofs/file
 
 import ./batch { Batch, Direction, adjust_all, is_long }
-import ./file_map { Extent, FileMap, Location, are_in_order, block_limit, end_before, is_among }
+import ./file_map {
+  Extent, FileMap, Location, Stored, are_in_order, block_limit, end_before, is_among,
+}
 import ./footprints { Footprints }
 import ./history { all_blocks, blocks_in }
 import ./parts {
@@ -15,7 +17,7 @@ import ./references {
   references_under, replacing, same_outside,
 }
 import ./run_tree { KnownNodes }
-import ./runs { Run, coverage, minus, net_changes, plus, total_at, totals_of_ordered, union }
+import ./runs { Run, coverage, minus, plus, times_covered, union }
 import ./space { Space }
 import ./spans { Span, add_span, are_ordered, blocks_among, covers, item_around, total_blocks }
 import ./storage { Positive, Storage, block_of, bytes_of_blocks }
@@ -77,9 +79,8 @@ pub fn File.new() -> File {
 pub fn File.matches(self, other: File) -> Bool { @size == other.size and @map.matches(other.map) }
 
 // Returns the volume's blocks that the file points to, in its own order and each time that it does.
-pub fn File.blocks(self) -> List<Run> {
-  claim every run in result { run.value == 1 }
-  claim every target: Int { total_at(result, target) == @references(target) }
+pub fn File.blocks(self) -> List<Span> {
+  claim every target: Int { times_covered(result, target) == @references(target) }
 
   all_blocks(@map)
 }
@@ -140,7 +141,7 @@ inline fn File.release_by_baseline(self, edit storage: Storage, footprints: Foot
     same_outside(@map, baseline.map, target, changed, block_limit)
   }
 
-  dropped = net_changes(blocks_in(baseline.map, changed))
+  dropped = coverage(blocks_in(baseline.map, changed))
   if not storage.release_if_shared(footprint, dropped) { return false }
 
   adjust_all(edit storage, blocks_in(@map, changed), :loss)
@@ -158,7 +159,7 @@ inline fn File.adjust_counts(self, edit storage: Storage, direction: Direction) 
     :row(length, start) => {
       proof references_of_row(length, start)
       if length > 0 {
-        storage.adjust(Run { start, end: start + length, value: direction.step() })
+        storage.adjust(Span { start, end: start + length }, direction.step())
       }
     }
     :tree(_) => adjust_all(edit storage, all_blocks(@map), direction)

@@ -3,6 +3,7 @@
 import ./history { History }
 import ./run_tree { KnownNodes, RunTree, Window }
 import ./runs { Run }
+import ./spans { Span, Spanned }
 
 // No file has this many blocks, or more.
 pub const block_limit = 1 << 56
@@ -135,41 +136,50 @@ pub Extents is Iterator {
   }
 }
 
-// Returns the volume's blocks that each extent before `end` points to, in the file's order. A run's
-// value is where it starts in the file.
-pub fn FileMap.stored_runs(self, end: Size) -> List<Run> {
+// An extent that isn't a hole: some of the volume's blocks, and the position in the file of the
+// first.
+pub data Stored { blocks: Span, position: Size }
+
+pub Stored is Spanned {
+  inline fn span(self) -> Span { @blocks }
+}
+
+// Returns the extents before `end` that aren't holes, in the file's order.
+pub fn FileMap.stored_extents(self, end: Size) -> List<Stored> {
   proved require @is_valid()
   claim are_in_file_order(result, end) and @is_listed_in(result, end)
 
-  var runs = List<Run>()
+  var stored = List<Stored>()
   for extent in @extents(0, end) {
-    invariant _rest.is_within(self, 0, end) and are_in_file_order(runs, _rest.from)
-    invariant @is_listed_in(runs, _rest.from)
+    invariant _rest.is_within(self, 0, end) and are_in_file_order(stored, _rest.from)
+    invariant @is_listed_in(stored, _rest.from)
 
-    if extent.blocks() is some(blocks) { runs.push(Run { ..blocks, value: extent.start }) }
+    if extent.blocks() is some(blocks) { stored.push(Stored { blocks, position: extent.start }) }
   }
 
-  runs
+  stored
 }
 
-pub spec fn end_in_file(stored: Run) -> Int { stored.value + stored.end - stored.start }
+spec fn Stored.end_in_file(self) -> Int { @position + @blocks.end - @blocks.start }
 
-// Where in the file the stored runs before this one end.
-pub spec fn end_before(stored: [Run], at: Int) -> Int {
-  if 0 < at <= stored.size { end_in_file(stored[at - 1]) } else { 0 }
+// Where in the file the stored extents before this one end.
+pub spec fn end_before(stored: [Stored], at: Int) -> Int {
+  if 0 < at <= stored.size { stored[at - 1].end_in_file() } else { 0 }
 }
 
-// Says if each stored run is where the map has it, and the other blocks before `end` are holes.
-pub spec fn FileMap.is_listed_in(self, stored: [Run], end: Int) -> Bool {
-  (every at, run in stored {
-    (every block in end_before(stored, at)..run.value { @at(block) == -1 })
-      and every block in run.value..end_in_file(run) { @at(block) == run.start + block - run.value }
+// Says if each stored extent is where the map has it, and the other blocks before `end` are holes.
+pub spec fn FileMap.is_listed_in(self, stored: [Stored], end: Int) -> Bool {
+  (every at, extent in stored {
+    (every block in end_before(stored, at)..extent.position { @at(block) == -1 })
+      and every block in extent.position..extent.end_in_file() {
+        @at(block) == extent.blocks.start + block - extent.position
+      }
   }) and every block in end_before(stored, stored.size)..end { @at(block) == -1 }
 }
 
-pub spec fn are_in_file_order(stored: [Run], end: Int) -> Bool {
-  (every run in stored { run.value >= 0 and end_in_file(run) <= end })
-    and every i in 1..stored.size { end_in_file(stored[i - 1]) <= stored[i].value }
+pub spec fn are_in_file_order(stored: [Stored], end: Int) -> Bool {
+  (every extent in stored { extent.end_in_file() <= end })
+    and every i in 1..stored.size { stored[i - 1].end_in_file() <= stored[i].position }
 }
 
 // Says if two maps have their blocks in the same places, whatever their histories.
@@ -275,10 +285,10 @@ fn row_after(length: u32, location: Location, extents: [Extent]) -> FileMap? {
   :row(try u32.of(end), first)
 }
 
-// Returns the volume's blocks that an extent points to, with a value of 1.
-pub inline fn Extent.blocks(self) -> Run? {
+// Returns the volume's blocks that an extent points to.
+pub inline fn Extent.blocks(self) -> Span? {
   start = try @location
-  Run { start, end: start + @end - @start, value: 1 }
+  Span { start, end: start + @end - @start }
 }
 
 fn run_of(extent: Extent) -> Run {

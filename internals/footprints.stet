@@ -7,7 +7,7 @@ import ./file_map { FileMap }
 import ./footprint { Footprint }
 import ./history { all_blocks }
 import ./references { references }
-import ./runs { minus, net_changes, plus, total_at }
+import ./runs { coverage, minus, plus, total_at }
 
 // The blocks that a file once had. Its number says how many baselines the volume had before.
 pub type Baseline { pub readonly map: FileMap, pub readonly extent_count: Size, number: Int }
@@ -50,10 +50,10 @@ pub fn Footprints.add(edit self, take map: FileMap, used_blocks: Int) -> Frozen<
   proved require map.is_valid()
   claim identical(result.map, map)
 
-  runs = all_blocks(map)
+  spans = all_blocks(map)
   baseline =
-    Frozen.of(Baseline { map, extent_count: runs.size, number: plus(@forgotten, @kept.size) })
-  @extent_count = plus(@extent_count, runs.size)
+    Frozen.of(Baseline { map, extent_count: spans.size, number: plus(@forgotten, @kept.size) })
+  @extent_count = plus(@extent_count, spans.size)
   while @kept.size >= fewest_kept
       and @extent_count > used_blocks
       and @kept.pop_front() is some(oldest) {
@@ -63,6 +63,6 @@ pub fn Footprints.add(edit self, take map: FileMap, used_blocks: Int) -> Frozen<
     @forgotten += 1
   }
 
-  @kept.push_back(Kept { baseline, footprint: Footprint.of(net_changes(runs)) })
+  @kept.push_back(Kept { baseline, footprint: Footprint.of(coverage(spans)) })
   baseline
 }

@@ -9,7 +9,7 @@ import ./footprint { Footprint }
 import ./footprints { Baseline, Footprints }
 import ./references { passing_extent, references, references_in, references_over }
 import ./run_tree { RunTree }
-import ./runs { Run, total_at }
+import ./runs { times_covered }
 import ./spans { Span, covers }
 
 // A range of a file that has been replaced. Clones share the changes from before they were made.
@@ -126,41 +126,38 @@ pub fn History.note_clone(
 }
 
 // Returns the volume's blocks that a map points to, each time that it does.
-pub inline fn all_blocks(map: FileMap) -> List<Run> {
+pub inline fn all_blocks(map: FileMap) -> List<Span> {
   proved require map.is_valid()
-  claim every run in result { run.value == 1 }
-  claim every target: Int { total_at(result, target) == references(map, target) }
+  claim every target: Int { times_covered(result, target) == references(map, target) }
 
   blocks_in(map, [Span { start: 0, end: block_limit }])
 }
 
 // Returns the volume's blocks that a map points to from some of its ranges.
-pub fn blocks_in(map: FileMap, ranges: [Span]) -> List<Run> {
+pub fn blocks_in(map: FileMap, ranges: [Span]) -> List<Span> {
   proved require map.is_valid()
-  claim every run in result { run.value == 1 }
   claim every target: Int {
-    total_at(result, target) == references_over(map, target, ranges)
+    times_covered(result, target) == references_over(map, target, ranges)
   }
 
-  var runs = List<Run>()
+  var spans = List<Span>()
   for done, range in ranges {
     invariant every target: Int {
-      total_at(runs, target) == references_over(map, target, ranges[..done])
+      times_covered(spans, target) == references_over(map, target, ranges[..done])
     }
 
     for extent in map.extents(range.start, range.end) {
       invariant _rest.is_within(map, range.start, range.end)
-        and every run in runs { run.value == 1 }
       invariant every target: Int {
-        total_at(runs, target)
+        times_covered(spans, target)
           == references_over(map, target, ranges[..done])
             + references_in(map, target, range.start, _rest.from)
       }
 
       proof passing_extent(map, range.start, extent)
-      if extent.blocks() is some(blocks) { runs.push(blocks) }
+      if extent.blocks() is some(blocks) { spans.push(blocks) }
     }
   }
 
-  runs
+  spans
 }

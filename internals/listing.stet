@@ -7,17 +7,17 @@ pub fn File.shared_spans(self, space: Space, end: Size) -> List<Span> {
   claim are_within(result, 0, end) and are_apart(result)
   claim every block in 0..end { covers(result, block) == (space.count(@map.at(block)) > 1) }
 
-  stored = @map.stored_runs(end)
+  stored = @map.stored_extents(end)
   known = shared_in_overlaps(stored, space)
   var spans = List<Span>()
-  for at, blocks in stored {
+  for at, extent in stored {
     invariant are_within(spans, 0, end_before(stored, at)) and are_apart(spans)
     invariant every block in 0..end_before(stored, at) {
       covers(spans, block) == (space.count(@map.at(block)) > 1)
     }
 
     space.prefetch_after(stored, at)
-    add_shared(edit spans, space, known, blocks, blocks.value)
+    add_shared(edit spans, space, known, extent.blocks, extent.position)
   }
 
   spans
@@ -34,15 +34,15 @@ spec fn are_shared(spans: [Span], space: Space) -> Bool {
 
 // Returns the shared blocks that several long extents point to. They're looked up just once, or
 // else a file with many extents over the same many runs would take time for each pair of them.
-fn shared_in_overlaps(stored: [Run], space: Space) -> List<Span> {
+fn shared_in_overlaps(stored: [Stored], space: Space) -> List<Span> {
   claim are_shared(result, space)
 
-  overlaps = coverage(stored.filter(is_long))
+  overlaps = coverage(stored.filter(extent => is_long(extent.blocks)))
   var shared = List<Span>()
-  for at, blocks in overlaps {
+  for at, run in overlaps {
     invariant are_within(shared, 0, if at == 0 { 0 } else { overlaps[at - 1].end })
 
-    if blocks.value > 1 { add_shared(edit shared, space, [], blocks, blocks.start) }
+    if run.value > 1 { add_shared(edit shared, space, [], run.span(), run.start) }
   }
 
   shared
@@ -54,7 +54,7 @@ inline fn add_shared(
   edit spans: List<Span>,
   space: Space,
   known: [Span],
-  blocks: Run,
+  blocks: Span,
   first: Size,
 ) {
   proved require are_within(spans, 0, first) and first + blocks.end - blocks.start <= block_limit

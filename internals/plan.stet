@@ -10,7 +10,7 @@ import ./file_table { FileId, FileTable, dividing_references }
 import ./run_tree { KnownNodes, RunTree }
 import ./runs { Run }
 import ./space { free_blocks_have_no_references }
-import ./spans { are_ordered, counting_blocks, covers, item_around, total_blocks }
+import ./spans { Span, are_ordered, counting_blocks, covers, item_around, total_blocks }
 import ./storage { Storage }
 import ./usage { are_references_from, exclusive_blocks, stored_ranges, summed }
 
@@ -215,23 +215,28 @@ spec fn are_destinations_of(destinations: FileMap, blocks: [Location], storage: 
   }
 }
 
-// Returns the blocks of some runs that aren't their own destinations.
-fn moved_blocks(destinations: FileMap, runs: [Run]) -> List<Run> {
-  proved require destinations.is_valid() and are_ordered(runs)
+// Returns the blocks of some spans that aren't their own destinations.
+fn moved_blocks(destinations: FileMap, spans: [Span]) -> List<Span> {
+  proved require destinations.is_valid() and are_ordered(spans)
   claim are_ordered(result) and every block: Int {
-    covers(result, block) == (covers(runs, block) and not stays(destinations, block))
+    covers(result, block) == (covers(spans, block) and not stays(destinations, block))
   }
 
-  var moved = List<Run>()
-  for done, run in runs {
-    invariant have_moved(moved, destinations, runs, if done == 0 { 0 } else { runs[done - 1].end })
+  var moved = List<Span>()
+  for done, span in spans {
+    invariant have_moved(
+      moved,
+      destinations,
+      spans,
+      if done == 0 { 0 } else { spans[done - 1].end },
+    )
 
-    for extent in destinations.extents(run.start, run.end) {
-      invariant _rest.is_within(destinations, run.start, run.end)
-      invariant have_moved(moved, destinations, runs, _rest.from)
+    for extent in destinations.extents(span.start, span.end) {
+      invariant _rest.is_within(destinations, span.start, span.end)
+      invariant have_moved(moved, destinations, spans, _rest.from)
 
       if extent.location != extent.start {
-        moved.push(Run { start: extent.start, end: extent.end, value: 1 })
+        moved.push(Span { start: extent.start, end: extent.end })
       }
     }
   }
@@ -239,8 +244,9 @@ fn moved_blocks(destinations: FileMap, runs: [Run]) -> List<Run> {
   moved
 }
 
-spec fn have_moved(moved: [Run], destinations: FileMap, runs: [Run], end: Int) -> Bool {
-  are_ordered(moved) and (every run in moved { run.end <= end }) and every block: Int {
-    covers(moved, block) == (block < end and covers(runs, block) and not stays(destinations, block))
+spec fn have_moved(moved: [Span], destinations: FileMap, spans: [Span], end: Int) -> Bool {
+  are_ordered(moved) and (every span in moved { span.end <= end }) and every block: Int {
+    covers(moved, block)
+      == (block < end and covers(spans, block) and not stays(destinations, block))
   }
 }

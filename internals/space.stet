@@ -5,7 +5,7 @@ import ./footprint { Footprint }
 import ./free_runs { BlockCount, FreeRuns, is_run }
 import ./leaf { Sign, signed }
 import ./runs { Run, total_at }
-import ./spans { Spanned }
+import ./spans { Span, Spanned }
 
 pub type Space { counts: CountTree, free_runs: FreeRuns, pub readonly block_count: BlockCount }
   claim @counts.is_valid() and @free_runs.is_free.size == @block_count
@@ -63,29 +63,31 @@ pub inline fn Space.each_run(self, start: Size, end: Size, visit: fn(Run)) {
   @counts.each_run(start, end, visit)
 }
 
-pub inline fn Space.prefetch_after(self, runs: [Run], at: Size) { @counts.prefetch_after(runs, at) }
+pub inline fn Space.prefetch_after(self, items: [any Spanned], at: Size) {
+  @counts.prefetch_after(items, at)
+}
 
-// Says if these are an earlier space's counts, with a run's value added to those of its blocks.
-pub spec fn Space.has_added(self, was: Space, run: Run) -> Bool {
+// Says if these are an earlier space's counts, with an amount added to those of a span.
+pub spec fn Space.has_added(self, was: Space, span: Span, amount: Int) -> Bool {
   @block_count == was.block_count and every block: Int {
-    @count(block) == was.count(block) + if run.has(block) { run.value } else { 0 }
+    @count(block) == was.count(block) + if span.has(block) { amount } else { 0 }
   }
 }
 
 // Gives one reference each to up to `wanted` free blocks in a row, and returns them. It only
 // returns fewer if no free run is long enough. `goal` is where the caller would like them to start.
-pub fn Space.allocate(edit self, wanted: Size, goal: Size?) -> Run {
+pub fn Space.allocate(edit self, wanted: Size, goal: Size?) -> Span {
   require wanted > 0
 
   // No block is handed out twice.
   claim every block in result.start..result.end { (old self).count(block) == 0 }
-  claim result.value == 1 and result.end - result.start <= wanted and result.end <= @block_count
-  claim @has_added(old self, result)
+  claim result.end - result.start <= wanted and result.end <= @block_count
+  claim @has_added(old self, result, 1)
 
   (length, start) = @choose_free_run(wanted, goal)
-  taken = Run { start, end: start + min(wanted, length), value: 1 }
+  taken = Span { start, end: start + min(wanted, length) }
   @free_runs.use_start(taken.start, taken.end, start + length)
-  _ = @counts.add(taken)
+  _ = @counts.add(taken, 1)
   taken
 }
 
@@ -102,17 +104,17 @@ fn Space.choose_free_run(self, wanted: Size, goal: Size?) -> (Int, Int) {
   @free_runs.best_fit(wanted)
 }
 
-// Adds a run's value to the counts of blocks that are in use. Those that reach 0 become free.
-pub inline fn Space.adjust(edit self, change: Run) {
-  proved require change.value != 0
-  claim @has_added(old self, change)
-  claim every block in change.start..change.end { (old self).count(block) > 0 }
+// Adds an amount to the counts of blocks that are in use. Those that reach 0 become free.
+pub inline fn Space.adjust(edit self, span: Span, amount: Int) {
+  proved require amount != 0
+  claim @has_added(old self, span, amount)
+  claim every block in span.start..span.end { (old self).count(block) > 0 }
   claim @free_blocks() >= (old self).free_blocks()
-  claim if change.value > 0 { @free_blocks() == (old self).free_blocks() }
+  claim if amount > 0 { @free_blocks() == (old self).free_blocks() }
 
-  if not @counts.add(change) { return }
-  if change.value > 0 { panic("a free block is never shared") }
-  list_freed(edit @free_runs, @counts, @block_count, change.start, change.end)
+  if not @counts.add(span, amount) { return }
+  if amount > 0 { panic("a free block is never shared") }
+  list_freed(edit @free_runs, @counts, @block_count, span.start, span.end)
 }
 
 // Adds a footprint's references, to blocks that are in use.
@@ -162,7 +164,7 @@ inline fn add_each(edit counts: CountTree, runs: [Run], sign: Sign) -> Bool {
 
   var met_zero = false
   for run in runs {
-    if counts.add(Run { ..run, value: signed(sign, run.value) }) { met_zero = true }
+    if counts.add(run.span(), signed(sign, run.value)) { met_zero = true }
   }
 
   met_zero

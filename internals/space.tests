@@ -7,7 +7,7 @@ fn Space.runs(self) -> List<Run> {
   runs
 }
 
-fn Space.release(edit self, start: Int, end: Int) { @adjust(Run { start, end, value: -1 }) }
+fn Space.release(edit self, start: Int, end: Int) { @adjust(Span { start, end }, -1) }
 
 // Its free runs are 2..4, 6..11 and 14..17.
 fn space_with_gaps() -> Space {
@@ -21,8 +21,8 @@ fn space_with_gaps() -> Space {
 
 fn first_allocation(wanted: Size, goal: Size?) -> (Int, Int) {
   var space = space_with_gaps()
-  run = space.allocate(wanted, goal)
-  (run.start, run.end)
+  taken = space.allocate(wanted, goal)
+  (taken.start, taken.end)
 }
 
 test "blocks come from the shortest free run that's long enough, or else the longest" {
@@ -47,33 +47,33 @@ test "freed blocks join the free runs around them" {
 
 test "the counts and the free runs agree with a list of references" (seed: u64) {
   size = 300
-  var rng = random.new(seed), space = Space.new(size), held = List<Run>()
+  var rng = random.new(seed), space = Space.new(size), held = List<Span>()
   for _ in 0..60 {
     for _ in 0..rng.below(4) {
       if space.free_blocks() == 0 { break }
-      run = space.allocate(1 + rng.below(min(space.free_blocks(), 9)), rng.below(size + 1))
-      expect held.all(other => other.end <= run.start or run.end <= other.start)
-      held.push(run)
+      taken = space.allocate(1 + rng.below(min(space.free_blocks(), 9)), rng.below(size + 1))
+      expect held.all(other => other.end <= taken.start or taken.end <= other.start)
+      held.push(taken)
     }
 
-    var changes = List<Run>()
+    var changes = List<(Span, Int)>()
     for _ in 0..rng.below(5) {
       if held.is_empty() { break }
       at = rng.below(held.size)
       if rng.chance(0.6) {
-        changes.push(Run { ..held.swap_remove(at), value: -1 })
+        changes.push((held.swap_remove(at), -1))
       } else {
-        part = Run { ..held[at], start: held[at].start + rng.below(held[at].end - held[at].start) }
-        changes.push(part)
+        part = Span { ..held[at], start: held[at].start + rng.below(held[at].end - held[at].start) }
+        changes.push((part, 1))
         held.push(part)
       }
     }
 
-    for change in changes { space.adjust(change) }
+    for (span, amount) in changes { space.adjust(span, amount) }
 
     var counts = List.filled(size, 0)
-    for run in held {
-      for block in run.start..run.end { counts[block] += 1 }
+    for span in held {
+      for block in span.start..span.end { counts[block] += 1 }
     }
 
     runs = space.runs()

@@ -4,6 +4,7 @@ import ./device { Device, largest_device }
 import ./footprint { Footprint }
 import ./runs { Run, total_at }
 import ./space { Space }
+import ./spans { Span }
 import ./transfer { page_size }
 
 pub type Positive = Int where 1 <= it <= 1 << 56
@@ -95,19 +96,17 @@ pub fn Storage.new(block_count: Positive, block_size: Positive, copy_blocks: Pos
 }
 
 // Takes free blocks as `Space.allocate` does, and makes room for them on the device.
-pub inline fn Storage.allocate(edit self, wanted: Size, goal: Size?) -> Run {
+pub inline fn Storage.allocate(edit self, wanted: Size, goal: Size?) -> Span {
   require wanted > 0
-  claim @is_like(old self) and @space.has_added(old @space, result)
-  claim result.value == 1
-    and result.end - result.start <= wanted
-    and result.end <= @space.block_count
+  claim @is_like(old self) and @space.has_added(old @space, result, 1)
+  claim result.end - result.start <= wanted and result.end <= @space.block_count
   claim every block in result.start..result.end { (old self).count(block) == 0 }
   claim result.end * @block_size <= @device.size()
   claim every address: Int { @device.byte(address) == (old @device).byte(address) }
 
-  run = @space.allocate(wanted, goal)
-  @device.grow_to(run.end * @block_size)
-  run
+  taken = @space.allocate(wanted, goal)
+  @device.grow_to(taken.end * @block_size)
+  taken
 }
 
 // Says if nothing has changed but some of the device's bytes.
@@ -141,17 +140,17 @@ pub inline fn Storage.copy_bytes(edit self, source: Size, target: Size, length: 
   @device.copy_bytes(source, target, length)
 }
 
-// Adds a run's value to the counts of blocks that are in use, and discards those that become free.
-pub inline fn Storage.adjust(edit self, change: Run) {
-  proved require change.value != 0
-  claim @space.has_added(old @space, change) and @keeps_blocks_of(old self)
-  claim if change.value > 0 { @frees_nothing_of(old self) }
+// Adds an amount to the counts of blocks that are in use, and discards those that become free.
+pub inline fn Storage.adjust(edit self, span: Span, amount: Int) {
+  proved require amount != 0
+  claim @space.has_added(old @space, span, amount) and @keeps_blocks_of(old self)
+  claim if amount > 0 { @frees_nothing_of(old self) }
 
   were_free = @space.free_blocks()
-  @space.adjust(change)
+  @space.adjust(span, amount)
   if @space.free_blocks() > were_free {
-    prove (old self).count(change.end - 1) > 0
-    discard_free(edit @device, @space, @block_size, change.start, change.end)
+    prove (old self).count(span.end - 1) > 0
+    discard_free(edit @device, @space, @block_size, span.start, span.end)
   }
 }
 

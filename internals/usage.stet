@@ -1,9 +1,9 @@
 // Finds the blocks that a list of files points to, and those of them that no other file does.
 
 import ./file_table { FileId, FileTable }
-import ./runs { Run, net_changes, plus, total_at, totals_of_ordered }
+import ./runs { Run, net_changes, plus, times_covered, total_at, totals_of_ordered }
 import ./space { Space }
-import ./spans { are_ordered, covers }
+import ./spans { Span, are_ordered, covers }
 
 // Says if some runs add up to the references that a list of files makes.
 pub spec fn are_references_from(runs: [Run], files: FileTable, listed: [FileId]) -> Bool {
@@ -22,19 +22,19 @@ pub fn stored_ranges(files: FileTable, listed: [FileId]) -> List<Run> {
     invariant are_places(places, ranges) and are_references_from(ranges, files, listed[..done])
 
     file = files.get(id) else panic("a listed file exists")
-    runs = file.blocks()
-    for at, run in runs {
+    spans = file.blocks()
+    for at, span in spans {
       invariant are_places(places, ranges) and every range in ranges { range.value > 0 }
       invariant every block: Int {
         total_at(ranges, block)
-          == files.references_from(listed[..done], block) + total_at(runs[..at], block)
+          == files.references_from(listed[..done], block) + times_covered(spans[..at], block)
       }
 
-      if places.get((run.start, run.end)) is some(place) {
+      if places.get((span.start, span.end)) is some(place) {
         ranges[place].value = plus(ranges[place].value, 1)
       } else {
-        places[(run.start, run.end)] = ranges.size
-        ranges.push(run)
+        places[(span.start, span.end)] = ranges.size
+        ranges.push(Run { start: span.start, end: span.end, value: 1 })
       }
     }
   }
@@ -62,13 +62,13 @@ pub fn summed(ranges: [Run]) -> List<Run> {
 }
 
 // Returns the blocks that have no references but these, in order.
-pub fn exclusive_blocks(references: [Run], space: Space) -> List<Run> {
+pub fn exclusive_blocks(references: [Run], space: Space) -> List<Span> {
   proved require are_ordered(references)
   claim are_ordered(result) and every block: Int {
     covers(result, block) == is_exclusive(references, space, block)
   }
 
-  var exclusive = List<Run>()
+  var exclusive = List<Span>()
   for done, blocks in references {
     spec reached = if done == 0 { 0 } else { Int(references[done - 1].end) }
 
@@ -80,7 +80,7 @@ pub fn exclusive_blocks(references: [Run], space: Space) -> List<Run> {
       decreases blocks.end - from
 
       run = space.run_from(from, blocks.end)
-      if run.value == blocks.value { exclusive.push(run) }
+      if run.value == blocks.value { exclusive.push(run.span()) }
       from = run.end
     }
   }
@@ -92,8 +92,8 @@ pub spec fn is_exclusive(references: [Run], space: Space, block: Int) -> Bool {
   covers(references, block) and space.count(block) == total_at(references, block)
 }
 
-spec fn are_exclusive_before(runs: [Run], references: [Run], space: Space, end: Int) -> Bool {
-  are_ordered(runs) and (every run in runs { run.end <= end }) and every block: Int {
-    covers(runs, block) == (block < end and is_exclusive(references, space, block))
+spec fn are_exclusive_before(spans: [Span], references: [Run], space: Space, end: Int) -> Bool {
+  are_ordered(spans) and (every span in spans { span.end <= end }) and every block: Int {
+    covers(spans, block) == (block < end and is_exclusive(references, space, block))
   }
 }

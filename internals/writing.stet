@@ -206,16 +206,20 @@ inline fn File.new_extent(
   claim @are_new_copies([result], storage, old storage, start, end)
 
   block_size = storage.block_size
-  run = storage.allocate(span.end - span.start, goal)
-  extent = Extent { start: span.start, end: span.start + run.end - run.start, location: run.start }
+  taken = storage.allocate(span.end - span.start, goal)
+  extent = Extent {
+    start: span.start,
+    end: span.start + taken.end - taken.start,
+    location: taken.start,
+  }
 
   proof {
-    bytes_of_blocks(block_size, run.start, run.end)
+    bytes_of_blocks(block_size, taken.start, taken.end)
     bytes_of_blocks(block_size, extent.start, extent.end)
   }
 
   part = part_in(extent, block_size, extent.start * block_size, extent.end * block_size)
-  prove part.address == run.start * block_size
+  prove part.address == taken.start * block_size
   spec allocated = storage
   @copy_around(edit storage, part, start, end)
   prove every at: Offset { @byte(allocated, at) == @byte(old storage, at) }
