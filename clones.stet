@@ -21,10 +21,11 @@ import ./internals/footprints { Footprints }
 import ./internals/parts { Offset }
 import ./internals/plan { Plan, are_counted, are_redirected, moving_references }
 import ./internals/run_tree { KnownNodes }
+import ./internals/runs { summed }
 import ./internals/space { free_blocks_have_no_references }
 import ./internals/spans { Span, Spanned, counting_blocks, covers, total_blocks }
 import ./internals/storage { Storage, block_of, bytes_of_blocks }
-import ./internals/usage { exclusive_blocks, stored_ranges, summed }
+import ./internals/usage { exclusive_blocks, stored_ranges }
 
 pub type Positive = storage.Positive
 
@@ -494,11 +495,11 @@ pub fn Volume.shared_runs(self) -> List<SharedRun> {
     decreases space.block_count - from
 
     run = space.run_from(from, space.block_count)
-    if run.value > 1 {
+    if run.count > 1 {
       runs.push(SharedRun {
         first_block: run.start,
         block_count: run.end - run.start,
-        owners: run.value,
+        owners: run.count,
       })
 
       prove runs[runs.size - 1].end() == run.end

@@ -57,9 +57,9 @@ pub fn Batch.finish(self, edit storage: Storage) {
   }
 }
 
-// Adds each run's value to its blocks' counts, or subtracts it.
+// Adds each run's references to its blocks' counts, or subtracts them.
 pub inline fn adjust_each(edit storage: Storage, runs: [Run], direction: Direction) {
-  proved require every run in runs { run.value > 0 }
+  proved require every run in runs { run.count > 0 }
   claim direction.is_all_that_changed(old storage, storage)
   claim every block: Int {
     storage.count(block) == (old storage).count(block) + direction.applied(total_at(runs, block))
@@ -68,7 +68,7 @@ pub inline fn adjust_each(edit storage: Storage, runs: [Run], direction: Directi
   for run in runs {
     invariant direction.is_all_that_changed(old storage, storage)
 
-    storage.adjust(run.span(), if direction is :gain { run.value } else { -run.value })
+    storage.adjust(run.span(), if direction is :gain { run.count } else { -run.count })
   }
 }
 

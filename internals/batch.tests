@@ -17,7 +17,7 @@ test "a batch counts short and long ranges that overlap" (seed: u64) {
 
   gains.finish(edit storage)
   storage.space.each_run(0, size, run => {
-    expect counts[run.start..run.end].all(count => count == run.value)
+    expect counts[run.start..run.end].all(count => count == run.count)
   })
 
   var losses = Batch.new(:loss)

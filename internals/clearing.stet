@@ -135,12 +135,12 @@ fn File.has_room_to_clear(self, storage: Storage, start: Offset, end: Offset) ->
 // Says if an offset is inside a block that would still be shared without some references.
 fn File.needs_copy(self, storage: Storage, offset: Offset, dropped: [Run]) -> Bool {
   proved require offset <= block_limit * storage.block_size
-    and every loss in dropped { loss.value > 0 }
+    and every loss in dropped { loss.count > 0 }
   claim if result { @is_inside_shared(storage, offset) }
 
   if offset % storage.block_size == 0 { return false }
   location = @map.location_of(offset / storage.block_size) else return false
-  minus(storage.space.count_at(location), item_around(dropped, location)?.value else 0) > 1
+  minus(storage.space.count_at(location), item_around(dropped, location)?.count else 0) > 1
 }
 
 // Counts the blocks that have no references but these.
@@ -149,7 +149,7 @@ fn blocks_freed(space: Space, dropped: [Run]) -> Int {
 
   var freed = 0
   for loss in dropped {
-    space.each_run(loss.start, loss.end, run => if run.value == loss.value {
+    space.each_run(loss.start, loss.end, run => if run.count == loss.count {
       freed = plus(freed, run.end - run.start)
     })
   }

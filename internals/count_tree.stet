@@ -152,7 +152,7 @@ pub inline fn CountTree.each_run(self, start: Size, end: Size, visit: fn(Run)) {
   var from = start
   while from < end {
     to = @end_of(from, end)
-    visit(Run { start: from, end: to, value: @count_at(from) })
+    visit(Run { start: from, end: to, count: @count_at(from) })
     from = to
   }
 }
@@ -222,7 +222,7 @@ pub inline fn CountTree.add(edit self, span: Span, amount: Int) -> Bool {
   }
 
   if @leaves[first].starts == 0 { @occupied.remove(first) }
-  spec run = Run { start, end, value: amount }
+  spec run = Run { start, end, count: amount }
   @tally = proof_only(@tally.plus([run], 1))
 
   prove every block: Int {

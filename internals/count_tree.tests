@@ -10,7 +10,7 @@ fn CountTree.runs(self, start: Int, end: Int) -> List<Run> {
 fn plain_runs(counts: [Int], start: Int, end: Int) -> List<Run> {
   var runs = List<Run>(), from = start
   for same in counts[start..end].chunks_by(count => count) {
-    runs.push(Run { start: from, end: from + same.size, value: same[0] })
+    runs.push(Run { start: from, end: from + same.size, count: same[0] })
     from += same.size
   }
 
@@ -23,8 +23,8 @@ test "runs merge across leaves, however far apart they start" {
   _ = tree.add(Span { start: middle, end: 1_000_000 }, 1)
   _ = tree.add(Span { start: 0, end: middle }, 1)
   expect tree.runs(0, 1 << 48) == [
-    Run { start: 0, end: 1_000_000, value: 1 },
-    Run { start: 1_000_000, end: 1 << 48, value: 0 },
+    Run { start: 0, end: 1_000_000, count: 1 },
+    Run { start: 1_000_000, end: 1 << 48, count: 0 },
   ]
 
   expect tree.add(Span { start: 0, end: 1_000_000 }, -1)
@@ -42,9 +42,9 @@ test "the tree agrees with a count for each block" (seed: u64) {
     var amount = 1 + rng.below(2)
     if rng.chance(0.4) and not held.is_empty() {
       undone = held.swap_remove(rng.below(held.size))
-      (start, end, amount) = (undone.start, undone.end, -undone.value)
+      (start, end, amount) = (undone.start, undone.end, -undone.count)
     } else {
-      held.push(Run { start, end, value: amount })
+      held.push(Run { start, end, count: amount })
     }
 
     meets_zero = counts[start..end].any(count => count == 0 or count + amount == 0)
@@ -68,7 +68,7 @@ test "a leaf can have a run for each of its blocks" {
   }
 
   _ = tree.add(Span { start: 1, end: 191 }, 2)
-  expect tree.runs(1, 191).map(run => run.value) == List.filled_by(190, at => 4 - at % 2)
+  expect tree.runs(1, 191).map(run => run.count) == List.filled_by(190, at => 4 - at % 2)
 }
 
 fn random_runs(edit rng: random.Rng, size: Int) -> List<Run> {
@@ -76,7 +76,7 @@ fn random_runs(edit rng: random.Rng, size: Int) -> List<Run> {
   var runs = List<Run>(), start = rng.below(longest)
   while start < size {
     end = min(start + 1 + rng.below(longest), size)
-    runs.push(Run { start, end, value: 1 + rng.below(2) })
+    runs.push(Run { start, end, count: 1 + rng.below(2) })
     start = end + rng.below(2) * rng.below(longest)
   }
 
@@ -100,8 +100,8 @@ test "adding a footprint is the same as adding to each of its blocks" (seed: u64
     var meets_zero = false
     for run in runs {
       for edit count in counts[run.start..run.end] {
-        if count == 0 or count + sign * run.value == 0 { meets_zero = true }
-        count += sign * run.value
+        if count == 0 or count + sign * run.count == 0 { meets_zero = true }
+        count += sign * run.count
       }
     }
 

@@ -327,7 +327,7 @@ pub inline fn File.each_counted(self, space: Space, end: Size, visit: fn(Extent,
         none
       }
 
-      visit(Extent { start: from, end: run.end, location }, run.value)
+      visit(Extent { start: from, end: run.end, location }, run.count)
       from = run.end
     }
   }

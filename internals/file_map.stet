@@ -1,8 +1,7 @@
 // Says where on the volume each of a file's blocks is.
 
 import ./history { History }
-import ./run_tree { KnownNodes, RunTree, Window }
-import ./runs { Run }
+import ./run_tree { KnownNodes, RunTree, Segment, Window }
 import ./spans { Span, Spanned }
 
 // No file has this many blocks, or more.
@@ -125,9 +124,9 @@ pub Extents is Iterator {
       }
       :tree(tree) => {
         if @window.is_empty() { @window = tree.shifts.window_at(@from, @end) }
-        run = @window.pop(@from, proof_only(tree.shifts))
-        location: Location? = if run.value == hole { none } else { run.start + run.value }
-        Extent { start: @from, end: min(run.end, @end), location }
+        shift = @window.pop(@from, proof_only(tree.shifts))
+        location: Location? = if shift.value == hole { none } else { shift.start + shift.value }
+        Extent { start: @from, end: min(shift.end, @end), location }
       }
     }
 
@@ -209,7 +208,7 @@ pub fn FileMap.replace(edit self, extents: [Extent]) {
 
     var shifts = RunTree.new(block_limit, hole)
     if length > 0 {
-      shifts.update([Run { start: 0, end: length, value: location }])
+      shifts.update([Segment { start: 0, end: length, value: location }])
     }
 
     self = :tree(Box.of(Scattered { shifts }))
@@ -217,7 +216,7 @@ pub fn FileMap.replace(edit self, extents: [Extent]) {
 
   :tree(tree) = edit self else panic("a row has just become a tree")
   note_changes(edit tree.history, extents)
-  changes = extents.map(run_of)
+  changes = extents.map(shift_of)
   spec before = tree.shifts
   tree.shifts.update(changes)
 
@@ -291,7 +290,8 @@ pub inline fn Extent.blocks(self) -> Span? {
   Span { start, end: start + @end - @start }
 }
 
-fn run_of(extent: Extent) -> Run {
+// Returns an extent as a file's tree has it.
+fn shift_of(extent: Extent) -> Segment {
   value = if extent.location is some(location) { location - extent.start } else { hole }
-  Run { start: extent.start, end: extent.end, value }
+  Segment { start: extent.start, end: extent.end, value }
 }

@@ -104,7 +104,7 @@ pub fn Footprint.of(runs: [Run]) -> Footprint {
       count_in(parts, counts, block) == counts[counts.size - 1]
     }
 
-    start_run(edit parts, edit counts, run.start, run.value)
+    start_run(edit parts, edit counts, run.start, run.count)
     if runs.get(at + 1)?.start != run.end { start_run(edit parts, edit counts, run.end, 0) }
   }
 

@@ -42,7 +42,7 @@ fn shared_in_overlaps(stored: [Stored], space: Space) -> List<Span> {
   for at, run in overlaps {
     invariant are_within(shared, 0, if at == 0 { 0 } else { overlaps[at - 1].end })
 
-    if run.value > 1 { add_shared(edit shared, space, [], run.span(), run.start) }
+    if run.count > 1 { add_shared(edit shared, space, [], run.span(), run.start) }
   }
 
   shared
@@ -82,7 +82,7 @@ inline fn add_shared(
       (true, min(span.end, blocks.end))
     } else {
       run = space.run_from(from, blocks.end)
-      (run.value > 1, run.end)
+      (run.count > 1, run.end)
     }
 
     if is_shared {

@@ -7,12 +7,12 @@ import ./contents { Keepers }
 import ./file { are_final, redirected_references, stays }
 import ./file_map { Extent, FileMap, Location, block_limit, location_limit }
 import ./file_table { FileId, FileTable, dividing_references }
-import ./run_tree { KnownNodes, RunTree }
-import ./runs { Run }
+import ./run_tree { KnownNodes, RunTree, Segment }
+import ./runs { Run, summed }
 import ./space { free_blocks_have_no_references }
 import ./spans { Span, are_ordered, counting_blocks, covers, item_around, total_blocks }
 import ./storage { Storage }
-import ./usage { are_references_from, exclusive_blocks, stored_ranges, summed }
+import ./usage { are_references_from, exclusive_blocks, stored_ranges }
 
 pub type Plan {
   // This maps the volume's blocks, as a file's map does the file's: each of the listed files'
@@ -144,13 +144,17 @@ pub spec fn are_redirected(
   }
 }
 
+// The numbers that a tree gives the blocks that have been gone through, and the others.
+const already_seen = 1
+const not_yet_seen = 0
+
 // Returns the blocks of some ranges in their order, each at its first place only. Those that have
 // been seen are passed over a run at a time.
 fn different_blocks(ranges: [Run]) -> List<Location> {
   proved require every range in ranges { range.end <= location_limit }
   claim every block: Location { result.has(block) == covers(ranges, block) }
 
-  var blocks = List<Location>(), seen = RunTree.new(location_limit, 0)
+  var blocks = List<Location>(), seen = RunTree.new(location_limit, not_yet_seen)
   for done, range in ranges {
     invariant are_seen(seen, blocks)
 
@@ -162,21 +166,21 @@ fn different_blocks(ranges: [Run]) -> List<Location> {
 
       decreases range.end - from
 
-      run = seen.run_from(from, range.end)
-      if run.value == 0 {
+      segment = seen.segment_from(from, range.end)
+      if segment.value == not_yet_seen {
         spec before = blocks
-        for block in run.start..run.end {
+        for block in segment.start..segment.end {
           invariant every other: Location {
-            blocks.has(other) == (before.has(other) or run.start <= other < block)
+            blocks.has(other) == (before.has(other) or segment.start <= other < block)
           }
 
           blocks.push(block)
         }
 
-        seen.update([Run { ..run, value: 1 }])
+        seen.update([Segment { ..segment, value: already_seen }])
       }
 
-      from = run.end
+      from = segment.end
     }
   }
 
@@ -184,7 +188,8 @@ fn different_blocks(ranges: [Run]) -> List<Location> {
 }
 
 spec fn are_seen(seen: RunTree, blocks: [Location]) -> Bool {
-  seen.size == location_limit and every block: Location { seen.at(block) == 0 or blocks.has(block) }
+  seen.size == location_limit
+    and every block: Location { seen.at(block) == not_yet_seen or blocks.has(block) }
 }
 
 fn destinations_of(blocks: [Location], storage: Storage) -> FileMap {

@@ -128,11 +128,11 @@ fn File.add_spans(
       decreases extent.end - from
 
       run = counted_run(storage.space, extent, from)
-      if run.value > 1 {
+      if run.count > 1 {
         shared = Span { start: shared?.start else from, end: run.end }
       }
 
-      if run.value > 1 or (run.value != 1 and with_holes) { add_span(edit spans, run.span()) }
+      if run.count > 1 or (run.count != 1 and with_holes) { add_span(edit spans, run.span()) }
 
       from = run.end
     }
@@ -161,16 +161,16 @@ spec fn File.has_added(
   }
 }
 
-// Returns the blocks of an extent from `start` that have the same count, with that as their value.
+// Returns the blocks of an extent from `start` that have the same count.
 inline fn counted_run(space: Space, extent: Extent, start: Size) -> Run {
   require extent.start <= start < extent.end
   claim result.start == start and result.end <= extent.end
-  claim every block in start..result.end { space.count(extent.at(block)) == result.value }
+  claim every block in start..result.end { space.count(extent.at(block)) == result.count }
 
-  location = extent.location else return Run { start, end: extent.end, value: 0 }
+  location = extent.location else return Run { start, end: extent.end, count: 0 }
   shift = location - extent.start
   run = space.run_from(start + shift, extent.end + shift)
-  Run { start, end: run.end - shift, value: run.value }
+  Run { start, end: run.end - shift, count: run.count }
 }
 
 inline fn add_all(edit spans: List<Span>, later: [Span], _start: Size, _end: Size) {

@@ -8,8 +8,16 @@
 
 part known_nodes, proofs/run_tree
 
-import ./runs { Run, plus }
-import ./spans { Spanned, are_ordered, covers }
+import ./runs { plus }
+import ./spans { Span, Spanned, are_ordered, covers }
+
+// Some blocks in a row that a tree gives the same number. What the number means is up to the tree's
+// owner.
+pub data Segment { start: Size, end: Size, value: Int } where start < end
+
+pub Segment is Spanned {
+  inline fn span(self) -> Span { Span { start: @start, end: @end } }
+}
 
 // The most entries that a node may have. Every node but the root has at least a quarter as many.
 pub type Fanout = Int where 8 <= it <= 1024
@@ -110,25 +118,25 @@ fn prefetch_leaves(children: [Child]) {
 }
 
 // Takes the first run out of a window, and returns its part from `start` on.
-pub inline fn Window.pop(edit self, start: Size, _tree: ProofOnly<RunTree>) -> Run {
+pub inline fn Window.pop(edit self, start: Size, _tree: ProofOnly<RunTree>) -> Segment {
   proved require not @is_empty() and @shows(_tree, start)
   claim result.start == start and result.end <= _tree.size and @shows(_tree, result.end)
   claim every block in start..result.end { _tree.at(block) == result.value }
 
-  run = Run { start, end: entry_end(@entries, 0, @limit), value: @entries[0].value }
+  segment = Segment { start, end: entry_end(@entries, 0, @limit), value: @entries[0].value }
   @entries = @entries[1..]
-  run
+  segment
 }
 
 // Returns the part of a block's run from that block on, as far as `limit`.
-pub fn RunTree.run_from(self, start: Size, limit: Size) -> Run {
+pub fn RunTree.segment_from(self, start: Size, limit: Size) -> Segment {
   require start < limit <= @size
   claim result.start == start and result.end <= limit
   claim every block in start..result.end { @at(block) == result.value }
 
   var window = @window_at(start, start + 1)
-  run = window.pop(start, proof_only(self))
-  Run { ..run, end: min(run.end, limit) }
+  segment = window.pop(start, proof_only(self))
+  Segment { ..segment, end: min(segment.end, limit) }
 }
 
 fn entry_end(entries: [Entry], at: Size, limit: Size) -> Size {
@@ -140,14 +148,14 @@ fn child_end(children: [Child], at: Size, limit: Size) -> Size {
 }
 
 // Says if a block's number went from `was` to `now` because of some changes.
-pub spec fn is_changed(changes: [Run], block: Int, was: Int, now: Int) -> Bool {
+pub spec fn is_changed(changes: [Segment], block: Int, was: Int, now: Int) -> Bool {
   (every change in changes {
     if change.has(block) { now == change.value }
   }) and (covers(changes, block) or now == was)
 }
 
 // Gives some runs of blocks new numbers, in one pass over the nodes that they touch.
-pub fn RunTree.update(edit self, changes: [Run]) {
+pub fn RunTree.update(edit self, changes: [Segment]) {
   proved require are_ordered(changes) and every change in changes { change.end <= @size }
   claim @size == old @size
   claim every block in 0..@size { is_changed(changes, block, (old self).at(block), @at(block)) }
@@ -185,7 +193,13 @@ type Previous { end: Int, value: Int }
 //
 // A change also goes to a child that it only borders on. So wherever two leaves might come to meet
 // with equal values, both are rewritten, and `previous` lets the second drop its first entry.
-fn Node.update(edit self, changes: [Run], limit: Size, fanout: Fanout, edit previous: Previous) {
+fn Node.update(
+  edit self,
+  changes: [Segment],
+  limit: Size,
+  fanout: Fanout,
+  edit previous: Previous,
+) {
   spec was = (old self).entries()
 
   proved require @is_indexed() and @size() > 0 and fills(was, @start(), limit)
@@ -207,7 +221,7 @@ fn Node.update(edit self, changes: [Run], limit: Size, fanout: Fanout, edit prev
 
 fn update_children(
   edit children: List<Child>,
-  changes: [Run],
+  changes: [Segment],
   limit: Size,
   fanout: Fanout,
   edit previous: Previous,
@@ -321,7 +335,7 @@ inline fn last_before(children: [Child], at: Size, block: Size) -> Size {
 }
 
 // Returns how many changes start by a block, and how many end before it, if `next` already do.
-inline fn changes_until(changes: [Run], next: Size, block: Size) -> (Size, Size) {
+inline fn changes_until(changes: [Segment], next: Size, block: Size) -> (Size, Size) {
   require next <= changes.size
   proved require are_ordered(changes) and every i in 0..next { changes[i].end < block }
   claim next <= result.1 <= result.0 <= changes.size
@@ -335,7 +349,7 @@ inline fn changes_until(changes: [Run], next: Size, block: Size) -> (Size, Size)
 
 fn updated_leaf(
   entries: [Entry],
-  changes: [Run],
+  changes: [Segment],
   limit: Size,
   edit previous: Previous,
 ) -> List<Entry> {

@@ -1,11 +1,11 @@
 import random
 
-fn RunTree.runs(self, start: Int, end: Int) -> List<Run> {
-  var runs = List<Run>(), window = Window.empty(), from = start
+fn RunTree.runs(self, start: Int, end: Int) -> List<Segment> {
+  var runs = List<Segment>(), window = Window.empty(), from = start
   while from < end {
     if window.is_empty() { window = @window_at(from, end) }
     run = window.pop(from, proof_only(self))
-    runs.push(Run { ..run, end: min(run.end, end) })
+    runs.push(Segment { ..run, end: min(run.end, end) })
     from = run.end
   }
 
@@ -13,7 +13,7 @@ fn RunTree.runs(self, start: Int, end: Int) -> List<Run> {
 }
 
 // Returns the whole run that a block is in.
-fn RunTree.run_at(self, block: Int) -> Run {
+fn RunTree.run_at(self, block: Int) -> Segment {
   var window = @window_at(block, block)
   window.pop(window.entries[0].start, proof_only(self))
 }
@@ -33,34 +33,34 @@ fn checked_height(node: Node, fanout: Fanout) -> Int {
 }
 
 // The plain version has a value for each block. These are its longest possible runs.
-fn plain_runs(values: [Int], start: Int, end: Int) -> List<Run> {
-  var runs = List<Run>()
+fn plain_runs(values: [Int], start: Int, end: Int) -> List<Segment> {
+  var runs = List<Segment>()
   for block in start..end {
     if block > start and values[block] == values[block - 1] {
       runs[runs.size - 1].end += 1
     } else {
-      runs.push(Run { start: block, end: block + 1, value: values[block] })
+      runs.push(Segment { start: block, end: block + 1, value: values[block] })
     }
   }
 
   runs
 }
 
-fn stripes(size: Int) -> List<Run> {
-  List.filled_by(size, block => Run { start: block, end: block + 1, value: block % 2 })
+fn stripes(size: Int) -> List<Segment> {
+  List.filled_by(size, block => Segment { start: block, end: block + 1, value: block % 2 })
 }
 
 test "a change splits a run, and undoing it merges the parts" {
   var tree = RunTree.new(10, 1)
-  tree.update([Run { start: 3, end: 5, value: 2 }])
+  tree.update([Segment { start: 3, end: 5, value: 2 }])
   expect tree.runs(2, 10) == [
-    Run { start: 2, end: 3, value: 1 },
-    Run { start: 3, end: 5, value: 2 },
-    Run { start: 5, end: 10, value: 1 },
+    Segment { start: 2, end: 3, value: 1 },
+    Segment { start: 3, end: 5, value: 2 },
+    Segment { start: 5, end: 10, value: 1 },
   ]
 
-  tree.update([Run { start: 3, end: 5, value: 1 }])
-  expect tree.run_at(4) == Run { start: 0, end: 10, value: 1 }
+  tree.update([Segment { start: 3, end: 5, value: 1 }])
+  expect tree.run_at(4) == Segment { start: 0, end: 10, value: 1 }
 }
 
 test "one batch can grow the tree by several levels, and another can remove them" {
@@ -69,10 +69,10 @@ test "one batch can grow the tree by several levels, and another can remove them
   expect checked_height(tree.root, 8) == 5
   expect tree.runs(0, 5000) == stripes(5000)
 
-  tree.update([Run { start: 1, end: 4999, value: 0 }])
+  tree.update([Segment { start: 1, end: 4999, value: 0 }])
   expect checked_height(tree.root, 8) == 1
   expect tree.runs(0, 5000)
-    == [Run { start: 0, end: 4999, value: 0 }, Run { start: 4999, end: 5000, value: 1 }]
+    == [Segment { start: 0, end: 4999, value: 0 }, Segment { start: 4999, end: 5000, value: 1 }]
 }
 
 test "runs merge across every boundary between nodes" {
@@ -80,19 +80,19 @@ test "runs merge across every boundary between nodes" {
   striped.update(stripes(200))
   for block in 1..199 {
     var tree = copy striped
-    tree.update([Run { start: block, end: block + 1, value: 1 - block % 2 }])
-    expect tree.run_at(block) == Run { start: block - 1, end: block + 2, value: 1 - block % 2 }
+    tree.update([Segment { start: block, end: block + 1, value: 1 - block % 2 }])
+    expect tree.run_at(block) == Segment { start: block - 1, end: block + 2, value: 1 - block % 2 }
   }
 }
 
 // A batch is a few long changes or many short ones, which may border on each other.
-fn random_changes(edit rng: random.Rng, size: Int) -> List<Run> {
+fn random_changes(edit rng: random.Rng, size: Int) -> List<Segment> {
   longest = [1, 3, 40, size][rng.below(4)]
   most = [1, 4, size][rng.below(3)]
-  var changes = List<Run>(), start = rng.below(size)
+  var changes = List<Segment>(), start = rng.below(size)
   while start < size and changes.size < most {
     end = min(start + 1 + rng.below(longest), size)
-    changes.push(Run { start, end, value: rng.below(3) })
+    changes.push(Segment { start, end, value: rng.below(3) })
     start = end + rng.below(longest)
   }
 
@@ -120,7 +120,7 @@ test "the tree agrees with a value for each block, and stays balanced" (seed: u6
 
 test "a change to a tree leaves its copies alone" (seed: u64) {
   var rng = random.new(seed), tree = RunTree.new(600, 0, fanout: 8)
-  var copies = List<(RunTree, List<Run>)>()
+  var copies = List<(RunTree, List<Segment>)>()
   for _ in 0..10 {
     copies.push((tree, tree.runs(0, 600)))
     tree.update(random_changes(edit rng, 600))
@@ -138,11 +138,11 @@ fn leaves_of(node: Node) -> List<List<Entry>> {
 
 // The runs' lengths repeat, since a pattern is what could keep two trees' cuts out of step.
 test "two trees that are given nearly the same runs get nearly the same leaves" (seed: u64) {
-  var rng = random.new(seed), runs = List<Run>()
+  var rng = random.new(seed), runs = List<Segment>()
   lengths = List.filled_by(rng.between(1, 40), _ => [1, 1, 2, rng.between(1, 100)][rng.below(4)])
   for at in 0..2000 {
     start = runs.last()?.end else 0
-    runs.push(Run { start, end: start + lengths[at % lengths.size], value: at })
+    runs.push(Segment { start, end: start + lengths[at % lengths.size], value: at })
   }
 
   var whole = RunTree.new(1 << 20, -1, fanout: 8), other = copy whole
@@ -178,7 +178,7 @@ test "a small change only makes the nodes above it known" {
   var tree = RunTree.new(5000, 0), known = KnownNodes.new()
   tree.update(stripes(5000))
   was = copy tree
-  tree.update([Run { start: 2048, end: 2049, value: 2 }])
+  tree.update([Segment { start: 2048, end: 2049, value: 2 }])
   tree.share_new_nodes(was, edit known)
   expect known.by_checksum.size == checked_height(tree.root, 32)
 }

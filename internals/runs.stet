@@ -1,7 +1,9 @@
+// Counts of references, and how those of many ranges add up.
+
 import ./spans { Span, Spanned, are_ordered, covers }
 
-// The blocks from `start` up to but not including `end`, which all have this value.
-pub data Run { start: Size, end: Size, value: Int } where start < end
+// The blocks from `start` up to but not including `end`, which each have this many references.
+pub data Run { start: Size, end: Size, count: Int } where start < end
 
 pub Run is Spanned {
   inline fn span(self) -> Span { Span { start: @start, end: @end } }
@@ -19,16 +21,16 @@ pub inline fn minus(count: Int, amount: Int) -> Int {
 // Each reference to a block is a different extent, in some file.
 pub fn too_many_references() -> never { panic("memory runs out before a count overflows") }
 
-// The sum of the values of the runs that a block is in.
+// The sum of the counts of the runs that a block is in.
 pub spec fn total_at(runs: [Run], block: Int) -> Int {
-  runs.sum(run => if run.has(block) { run.value } else { 0 })
+  runs.sum(run => if run.has(block) { run.count } else { 0 })
 }
 
-// In runs that don't overlap, a block's total is the value of its own run.
+// In runs that don't overlap, a block's total is the count of its own run.
 pub proof fn totals_of_ordered(runs: [Run], block: Int) {
   require are_ordered(runs)
   claim every run in runs {
-    if run.has(block) { total_at(runs, block) == run.value }
+    if run.has(block) { total_at(runs, block) == run.count }
   }
 
   claim covers(runs, block) or total_at(runs, block) == 0
@@ -41,9 +43,9 @@ pub spec fn times_covered<T: Spanned>(items: [T], block: Int) -> Int {
   items.sum(item => if item.has(block) { 1 } else { 0 })
 }
 
-// Runs whose values are all positive never cancel out.
+// Runs whose counts are all positive never cancel out.
 pub proof fn totals_of_positive(runs: [Run], block: Int) {
-  require every run in runs { run.value > 0 }
+  require every run in runs { run.count > 0 }
   claim total_at(runs, block) >= 0 and (total_at(runs, block) > 0) == covers(runs, block)
 
   if runs.size > 0 { totals_of_positive(runs[..runs.size - 1], block) }
@@ -58,11 +60,11 @@ proof fn covered_at_least_once<T: Spanned>(items: [T], block: Int) {
 
 // Returns the blocks that some items cover, in order, each with the number of items that do.
 pub fn coverage<T: Spanned>(items: [T]) -> List<Run> {
-  claim are_ordered(result) and every run in result { run.value > 0 }
+  claim are_ordered(result) and every run in result { run.count > 0 }
   claim every block: Int { total_at(result, block) == times_covered(items, block) }
 
   runs = runs_between(sorted_edges(items, _ => 1))
-  prove every run in runs { run.value > 0 } by {
+  prove every run in runs { run.count > 0 } by {
     totals_of_ordered(runs, run.start)
     covered_at_least_once(items, run.start)
   }
@@ -83,12 +85,24 @@ pub fn union(spans: [Span]) -> List<Span> {
   runs.map(run => run.span())
 }
 
-// Sums the changes into ones that are in order and don't overlap.
-pub fn net_changes(changes: [Run]) -> List<Run> {
-  claim are_ordered(result) and every run in result { run.value != 0 }
-  claim every block: Int { total_at(result, block) == total_at(changes, block) }
+// Sums some runs into ones that are in order and don't overlap.
+pub fn summed(runs: [Run]) -> List<Run> {
+  proved require every run in runs { run.count > 0 }
+  claim are_ordered(result) and every run in result { run.count > 0 }
+  claim every block: Int { total_at(result, block) == total_at(runs, block) }
+  claim every block: Int { covers(result, block) == (total_at(runs, block) > 0) }
 
-  runs_between(sorted_edges(changes, change => change.value))
+  sums = runs_between(sorted_edges(runs, run => run.count))
+  prove every run in sums { run.count > 0 } by {
+    totals_of_ordered(sums, run.start)
+    totals_of_positive(runs, run.start)
+  }
+
+  prove every block: Int { covers(sums, block) == (total_at(sums, block) > 0) } by {
+    totals_of_positive(sums, block)
+  }
+
+  sums
 }
 
 // A step up or down, which applies from a block on.
@@ -108,12 +122,12 @@ spec fn are_closed(edges: [Edge]) -> Bool {
 // Returns the runs from each edge to the next, apart from those at level 0.
 fn runs_between(edges: [Edge]) -> List<Run> {
   proved require are_closed(edges)
-  claim are_ordered(result) and every run in result { run.value != 0 }
+  claim are_ordered(result) and every run in result { run.count != 0 }
   claim every block: Int { total_at(result, block) == level_at(edges, block) }
 
   var net = List<Run>(), start: Size = 0, value = 0
   for at, edge in edges {
-    invariant are_ordered(net) and every run in net { run.value != 0 and run.end <= start }
+    invariant are_ordered(net) and every run in net { run.count != 0 and run.end <= start }
     invariant value == edges[..at].sum(passed => passed.step)
     invariant start == if at == 0 { 0 } else { edges[at - 1].block }
     invariant every block: Int {
@@ -125,7 +139,7 @@ fn runs_between(edges: [Edge]) -> List<Run> {
     }
 
     if edge.block > start and value != 0 {
-      add_run(edit net, Run { start, end: edge.block, value })
+      add_run(edit net, Run { start, end: edge.block, count: value })
     }
 
     start = edge.block
@@ -177,15 +191,15 @@ inline fn add_run(edit runs: List<Run>, added: Run) {
   }
 
   claim every run in runs {
-    run.value == added.value or any was in old runs { was.value == run.value }
+    run.count == added.count or any was in old runs { was.count == run.count }
   }
 
   claim every block: Int {
     total_at(runs, block)
-      == total_at(old runs, block) + if added.has(block) { added.value } else { 0 }
+      == total_at(old runs, block) + if added.has(block) { added.count } else { 0 }
   }
 
-  if edit runs.last() is some(last) and last.end == added.start and last.value == added.value {
+  if edit runs.last() is some(last) and last.end == added.start and last.count == added.count {
     last.end = added.end
   } else {
     runs.push(added)

@@ -48,17 +48,17 @@ pub inline fn Space.start_of(self, block: Size) -> Size {
   @counts.start_of(block)
 }
 
-// Returns the blocks from `start` that have the same count as it, with that count as their value.
+// Returns the blocks from `start` that have the same count as it.
 pub inline fn Space.run_from(self, start: Size, limit: Size) -> Run {
   require start < limit
   claim result.start == start and result.end <= limit
-  claim every block in start..result.end { @count(block) == result.value }
-  claim result.end == limit or @count(result.end) != result.value
+  claim every block in start..result.end { @count(block) == result.count }
+  claim result.end == limit or @count(result.end) != result.count
 
-  Run { start, end: @counts.end_of(start, limit), value: @counts.count_at(start) }
+  Run { start, end: @counts.end_of(start, limit), count: @counts.count_at(start) }
 }
 
-// Visits the runs from `start` to `end`, whose values are their counts.
+// Visits the runs from `start` to `end` in order.
 pub inline fn Space.each_run(self, start: Size, end: Size, visit: fn(Run)) {
   @counts.each_run(start, end, visit)
 }
@@ -164,7 +164,7 @@ inline fn add_each(edit counts: CountTree, runs: [Run], sign: Sign) -> Bool {
 
   var met_zero = false
   for run in runs {
-    if counts.add(run.span(), signed(sign, run.value)) { met_zero = true }
+    if counts.add(run.span(), signed(sign, run.count)) { met_zero = true }
   }
 
   met_zero

@@ -77,9 +77,9 @@ test "the counts and the free runs agree with a list of references" (seed: u64) 
     }
 
     runs = space.runs()
-    expect runs.flat_map(run => List.filled(run.end - run.start, run.value)) == counts
+    expect runs.flat_map(run => List.filled(run.end - run.start, run.count)) == counts
     expect space.free_blocks() == counts.count(count => count == 0)
-    free = runs.filter(run => run.value == 0).map(run => (run.end - run.start, Int(run.start)))
+    free = runs.filter(run => run.count == 0).map(run => (run.end - run.start, Int(run.start)))
     expect listed(space.free_runs) == free.sorted()
   }
 }
@@ -87,11 +87,11 @@ test "the counts and the free runs agree with a list of references" (seed: u64) 
 test "a footprint is only released in one pass if that leaves none of its blocks free" {
   var space = Space.new(10)
   _ = space.allocate(6, none)
-  footprint = Footprint.of([Run { start: 0, end: 6, value: 1 }])
+  footprint = Footprint.of([Run { start: 0, end: 6, count: 1 }])
   before = space.runs()
   space.share(footprint)
   space.release(2, 4)
-  dropped = [Run { start: 2, end: 4, value: 1 }]
+  dropped = [Run { start: 2, end: 4, count: 1 }]
 
   var without_original = copy space
   without_original.release(0, 6)

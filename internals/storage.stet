@@ -171,7 +171,7 @@ fn discard_free(edit device: Device, space: Space, block_size: Positive, start: 
     decreases end - from
 
     run = space.run_from(from, limit)
-    if run.value == 0 {
+    if run.count == 0 {
       first = space.start_of(from)
       proof bytes_of_blocks(block_size, first, run.end)
       device.discard(max(first * block_size, low), min(run.end * block_size, high))

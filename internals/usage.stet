@@ -1,19 +1,19 @@
 // Finds the blocks that a list of files points to, and those of them that no other file does.
 
 import ./file_table { FileId, FileTable }
-import ./runs { Run, net_changes, plus, times_covered, total_at, totals_of_ordered }
+import ./runs { Run, plus, times_covered, total_at }
 import ./space { Space }
 import ./spans { Span, are_ordered, covers }
 
 // Says if some runs add up to the references that a list of files makes.
 pub spec fn are_references_from(runs: [Run], files: FileTable, listed: [FileId]) -> Bool {
-  (every run in runs { run.value > 0 }) and every block: Int {
+  (every run in runs { run.count > 0 }) and every block: Int {
     total_at(runs, block) == files.references_from(listed, block)
   }
 }
 
 // Returns the ranges of blocks that some files' extents point to, in the order that they first do.
-// A range's value is how often they do, so the list is short even for many clones of one file.
+// A range's count is how often they do, so the list is short even for many clones of one file.
 pub fn stored_ranges(files: FileTable, listed: [FileId]) -> List<Run> {
   claim are_references_from(result, files, listed)
 
@@ -24,17 +24,17 @@ pub fn stored_ranges(files: FileTable, listed: [FileId]) -> List<Run> {
     file = files.get(id) else panic("a listed file exists")
     spans = file.blocks()
     for at, span in spans {
-      invariant are_places(places, ranges) and every range in ranges { range.value > 0 }
+      invariant are_places(places, ranges) and every range in ranges { range.count > 0 }
       invariant every block: Int {
         total_at(ranges, block)
           == files.references_from(listed[..done], block) + times_covered(spans[..at], block)
       }
 
       if places.get((span.start, span.end)) is some(place) {
-        ranges[place].value = plus(ranges[place].value, 1)
+        ranges[place].count = plus(ranges[place].count, 1)
       } else {
         places[(span.start, span.end)] = ranges.size
-        ranges.push(Run { start: span.start, end: span.end, value: 1 })
+        ranges.push(Run { start: span.start, end: span.end, count: 1 })
       }
     }
   }
@@ -46,19 +46,6 @@ spec fn are_places(places: Map<(Size, Size), Size>, ranges: [Run]) -> Bool {
   every bounds, place in places {
     place < ranges.size and ranges[place].start == bounds.0 and ranges[place].end == bounds.1
   }
-}
-
-// Sums some ranges into runs that are in order and don't overlap.
-pub fn summed(ranges: [Run]) -> List<Run> {
-  proved require every range in ranges { range.value > 0 }
-  claim are_ordered(result) and every run in result { run.value > 0 }
-  claim every block: Int { total_at(result, block) == total_at(ranges, block) }
-  claim every block: Int { covers(result, block) == (total_at(ranges, block) > 0) }
-
-  net = net_changes(ranges)
-  prove every run in net { run.value > 0 } by { totals_of_ordered(net, run.start) }
-
-  net
 }
 
 // Returns the blocks that have no references but these, in order.
@@ -80,7 +67,7 @@ pub fn exclusive_blocks(references: [Run], space: Space) -> List<Span> {
       decreases blocks.end - from
 
       run = space.run_from(from, blocks.end)
-      if run.value == blocks.value { exclusive.push(run.span()) }
+      if run.count == blocks.count { exclusive.push(run.span()) }
       from = run.end
     }
   }

@@ -227,7 +227,7 @@ proof fn count_of_prefix<T: Exact>(items: [T], passes: fn(T) -> Bool) {
   if items.size > 0 { count_of_prefix(items[..items.size - 1], passes) }
 }
 
-spec fn all_touch(changes: [Run], start: Int, end: Int) -> Bool {
+spec fn all_touch(changes: [Segment], start: Int, end: Int) -> Bool {
   are_ordered(changes) and every change in changes { start <= change.end and change.start <= end }
 }
 
@@ -236,7 +236,7 @@ spec fn all_touch(changes: [Run], start: Int, end: Int) -> Bool {
 spec fn is_update(
   now: [Entry],
   was: [Entry],
-  changes: [Run],
+  changes: [Segment],
   start: Int,
   end: Int,
   before: Previous,
@@ -260,7 +260,7 @@ proof fn joining(
   left: [Entry],
   right: [Entry],
   was: [Entry],
-  changes: [Run],
+  changes: [Segment],
   start: Int,
   middle: Int,
   end: Int,
@@ -289,7 +289,7 @@ proof fn widening(
   now: [Entry],
   own: [Entry],
   was: [Entry],
-  changes: [Run],
+  changes: [Segment],
   from: Int,
   to: Int,
   start: Int,
@@ -313,7 +313,7 @@ proof fn passing_over(
   now: [Child],
   from: Int,
   to: Int,
-  changes: [Run],
+  changes: [Segment],
   limit: Int,
   before: Previous,
   after: Previous,
