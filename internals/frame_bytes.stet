@@ -62,7 +62,9 @@ pub spec fn Frames.has_written(
 pub fn Frames.add(edit self, at: Within, bytes: [u8]) -> Frame {
   require at + bytes.size <= page_size
   claim @users_of(result) == 1 and @has_moved_user(old self, none, result)
-  claim @has_written(result, old self, 0, 0, at, bytes)
+  claim at + bytes.size <= @room(result) and every k in 0..at + bytes.size {
+    @byte(result, k) == if k < at { 0 } else { bytes[k - at] }
+  }
 
   frame = @allocate_for(at + bytes.size)
   @store(frame, 0, at, bytes)
@@ -79,7 +81,7 @@ pub fn Frames.overwrite(edit self, frame: Frame, length: Within, at: Within, byt
   claim @has_written(result, old self, frame, length, at, bytes)
 
   end = at + bytes.size
-  is_shared = if frame < 0 { @short.user_count(~frame) > 1 } else { @users[frame] > 1 }
+  is_shared = if frame < 0 { @short.user_count(~frame) > 1 } else { @users.is_shared(frame) }
   if not is_shared and (frame >= 0 or end <= @short.room_in(~frame)) {
     @store(frame, length, at, bytes)
     return frame

@@ -85,15 +85,16 @@ inline fn Frames.add_whole(edit self, bytes: [u8]) -> Frame {
   claim every at in 0..page_size { @byte(result, at) == bytes[at] }
 
   @pool.extend(bytes)
-  @users.push(1)
-  @users.size - 1
+  page = @users.add_page()
+  @users.add_user(page)
+  page
 }
 
 pub inline fn Frames.finish_write(edit self, edit transfer: Transfer, bytes: [u8]) {
   spec moves = (old transfer).pending()
 
   proved require every move in moves {
-    move.page < 1 << 48 and @users_of(move.page) > 0 and move.offset + page_size <= bytes.size
+    @users_of(move.page) > 0 and move.offset + page_size <= bytes.size
   }
 
   proved require every j in 0..moves.size {

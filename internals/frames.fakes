@@ -1,11 +1,10 @@
 import ./shelves { shelved_pages, users_by_frame }
+import ./user_counts { users_by_page }
 
 // Returns each frame that's in use, with its number of users.
 pub fn in_use(frames: Frames) -> Map<Frame, Int> {
   var counts = Map<Frame, Int>()
-  for frame, users in frames.users {
-    counts[frame] = users + (frames.more_users.get(frame) else 0)
-  }
+  for frame, users in users_by_page(frames.users) { counts[frame] = users }
 
   for frame in frames.unused + shelved_pages(frames.short) { _ = counts.swap_remove(frame) }
   for index, users in users_by_frame(frames.short) { counts[~index] = users }

@@ -4,7 +4,8 @@
 part compacting, frame_bytes, frame_transfers, proofs/frames
 
 import ./shelves { Shelves, are_apart, are_distinct, longest_short, room_step }
-import ./transfer { Move, Transfer, fit, page_size, reaches_offset, reaches_page }
+import ./transfer { Move, PageNumber, Transfer, fit, page_size, reaches_offset, reaches_page }
+import ./user_counts { UserCounts }
 
 // A full frame has room for a page, and is numbered from 0 up. A short one only has room for about
 // the bytes that it was made with, such as the end of a small file, and is numbered from -1 down.
@@ -18,28 +19,27 @@ pub type Frames {
   // short ones are kept inside full ones that have no users, so either kind can reuse the other's
   // memory.
   pool: List<u8> = [],
-
-  // These are bytes, so that they stay in the cache. Any users that don't fit are in `more_users`.
-  users: List<u8> = [],
-  more_users: Map<Frame, Int> = Map<Frame, Int>(),
-  unused: List<Frame> = [],
+  users: UserCounts = UserCounts.new(),
   short: Shelves = Shelves.new(),
+
+  // The pages that are neither a full frame nor part of a shelf.
+  unused: List<PageNumber> = [],
 }
-  claim @pool.size == @users.size * page_size
-  claim every frame, more in @more_users { more > 0 and @users.get(frame) == u8.max_value() }
+  claim @pool.size == @users.page_count() * page_size
   claim every page: Int {
-    if @short.holds(page) { @users.get(page) == 0 }
+    if @short.holds(page) { is_idle(@users, page) }
   }
-  // No frame is handed out while it has a user, or is handed out twice.
+  // No page is handed out while it has a user, or is handed out twice.
   claim are_distinct(@unused)
-    and every frame in @unused { @users.get(frame) == 0 and not @short.holds(frame) }
+    and every page in @unused { is_idle(@users, page) and not @short.holds(page) }
+
+// Says if a page is in the pool, and isn't a full frame that's in use.
+spec fn is_idle(users: UserCounts, page: Int) -> Bool {
+  0 <= page < users.page_count() and users.of(page) == 0
+}
 
 pub spec fn Frames.users_of(self, frame: Frame) -> Int {
-  if frame < 0 {
-    @short.users_of(-1 - frame)
-  } else {
-    Int(@users.get(frame) else 0) + (@more_users.get(frame) else 0)
-  }
+  if frame < 0 { @short.users_of(-1 - frame) } else { @users.of(frame) }
 }
 
 pub spec fn Frames.room(self, frame: Frame) -> Int {
@@ -79,13 +79,7 @@ pub inline fn Frames.share(edit self, frame: Frame) {
   proved require @users_of(frame) > 0
   claim @has_moved_user(old self, none, frame)
 
-  if frame < 0 {
-    @short.share(~frame)
-  } else if @users[frame] < u8.max_value() {
-    @users[frame] += 1
-  } else {
-    @more_users.get_or_insert(frame, 0) += 1
-  }
+  if frame < 0 { @short.share(~frame) } else { @users.add_user(frame) }
 }
 
 pub inline fn Frames.release(edit self, frame: Frame) {
@@ -93,20 +87,7 @@ pub inline fn Frames.release(edit self, frame: Frame) {
   claim @has_moved_user(old self, frame, none) and @pool == old @pool
 
   if frame < 0 { return @short.release(~frame) }
-  if @users[frame] == u8.max_value() and @release_more(frame) { return }
-
-  @users[frame] -= 1
-  if @users[frame] == 0 { @unused.push(frame) }
-}
-
-// Returns false if all of the frame's users fit in its byte.
-fn Frames.release_more(edit self, frame: Frame) -> Bool {
-  claim result == (old @more_users).has(frame) and @pool == old @pool
-  claim if result { @has_moved_user(old self, frame, none) } else { identical(self, old self) }
-
-  users = @more_users.get(frame) else return false
-  if users > 1 { @more_users[frame] = users - 1 } else { _ = @more_users.swap_remove(frame) }
-  true
+  if @users.remove_user(frame) { @unused.push(frame) }
 }
 
 // Returns a frame with one user, and room for at least this many bytes.
@@ -119,8 +100,7 @@ fn Frames.allocate_for(edit self, size: Within) -> Frame {
   if size > longest_short { return @allocate() }
   if not @short.needs_page(size) { return ~@short.add(size, none) }
 
-  page = @allocate()
-  @users[page] = 0
+  page = @take_page()
   ~@short.add(size, page)
 }
 
@@ -128,12 +108,18 @@ fn Frames.allocate_for(edit self, size: Within) -> Frame {
 fn Frames.allocate(edit self) -> Frame {
   claim result >= 0 and @users_of(result) == 1 and @has_moved_user(old self, none, result)
 
-  if @unused.pop() is some(frame) {
-    @users[frame] = 1
-    return frame
-  }
+  page = @take_page()
+  @users.add_user(page)
+  page
+}
+
+// Returns a page that nothing else has, for a full frame or a shelf.
+inline fn Frames.take_page(edit self) -> PageNumber {
+  claim is_idle(@users, result) and not @short.holds(result) and not @unused.has(result)
+  claim @has_moved_user(old self, none, none) and identical(@short, old @short)
+
+  if @unused.pop() is some(page) { return page }
 
   @pool.grow_by(page_size, 0)
-  @users.push(1)
-  @users.size - 1
+  @users.add_page()
 }

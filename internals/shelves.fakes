@@ -1,5 +1,3 @@
-import ./frames { Frame }
-
 // Returns each short frame that hasn't been given up, with its number of users.
 pub fn users_by_frame(shelves: Shelves) -> Map<Size, Int> {
   var counts = Map<Size, Int>()
@@ -11,6 +9,6 @@ pub fn users_by_frame(shelves: Shelves) -> Map<Size, Int> {
   counts
 }
 
-pub fn shelved_pages(shelves: Shelves) -> List<Frame> {
-  shelves.shelves.flat_map(shelf => shelf.pages.map(page => Frame(page)))
+pub fn shelved_pages(shelves: Shelves) -> List<PageNumber> {
+  shelves.shelves.flat_map(shelf => shelf.pages)
 }

@@ -14,7 +14,7 @@ const most_pages = 16
 // The position of a page in the device's memory, and where it starts in the caller's bytes.
 pub data Move { page: PageNumber, offset: Size }
 
-pub type PageNumber = Int where 0 <= it <= 1 << 48
+pub type PageNumber = Int where 0 <= it < 1 << 48
 
 pub type Transfer { moves: [Move; most_pages], size: Size } where size <= most_pages
 
