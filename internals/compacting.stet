@@ -22,19 +22,21 @@ fn Frames.remove_spares(edit self) {
       invariant @has_moved_user(old self, none, none)
       decreases @short.spare_count
 
-      @remove_short(~index)
+      @remove_short(index)
     }
   }
 }
 
-fn Frames.remove_short(edit self, frame: Frame) {
-  proved require frame < 0 and @users_of(frame) == 1
+fn Frames.remove_short(edit self, index: ShortNumber) {
+  spec frame = Frame.short(index)
+
+  proved require @users_of(frame) == 1
   claim @has_moved_user(old self, frame, none) and @short.spare_count == old @short.spare_count
 
-  successor = ~@short.successor(~frame)
-  if successor != frame and @short.user_count(~successor) > 0 {
-    @copy_range(successor, frame, 0, @short.room_in(~frame))
+  successor = @short.successor(index)
+  if successor != index and @short.user_count(successor) > 0 {
+    @copy_range(:short(successor), :short(index), 0, @short.room_in(index))
   }
 
-  if @short.remove(~frame) is some(page) { @unused.push(page) }
+  if @short.remove(index) is some(page) { @unused.push(page) }
 }

@@ -6,25 +6,34 @@
 
 part proofs/device
 
-import ./frames { Frame, Frames, Within, zero_page }
-import ./transfer { Move, Transfer, page_size, reaches_page }
+import ./frames { Frame, Frames, Within, reaches_frame, zero_page }
+import ./transfer { Move, Transfer, page_size }
 
 // A page's frame, and how many of its bytes are there. The rest are zeros, so a page of length 0
-// has no frame. The two share a number, to keep the table of pages small enough for the cache.
-type Page { bits: Int } where -(1 << 61) <= bits < 1 << 61
+// has no frame. They share one word, to keep the table of pages small enough for the cache. The
+// length is in its lowest bits, then a bit that says if the frame is short, and then its number.
+type Page { bits: Int } where 0 <= bits < 1 << 62
   claim @bits & length_mask <= page_size
 
 const length_bits = 13
 const length_mask = (1 << length_bits) - 1
+const short_bit = 1 << length_bits
+const number_shift = length_bits + 1
 const blank = Page { bits: 0 }
 
 fn Page.new(frame: Frame, length: Within) -> Page {
   claim result.frame() == frame and result.length() == length
 
-  Page { bits: (frame << length_bits) + length }
+  match frame {
+    :full(page) => Page { bits: (page << number_shift) + length }
+    :short(index) => Page { bits: (index << number_shift) + short_bit + length }
+  }
 }
 
-fn Page.frame(self) -> Frame { @bits >> length_bits }
+fn Page.frame(self) -> Frame {
+  if @bits & short_bit == 0 { :full(@bits >> number_shift) } else { :short(@bits >> number_shift) }
+}
+
 fn Page.length(self) -> Size { @bits & length_mask }
 
 fn Page.used_frame(self) -> Frame? {
@@ -125,8 +134,8 @@ pub inline fn Device.read(
     to = page_end(from, end)
     page = @pages[from / page_size]
     first = offset + from - start
-    if to - from == page_size and page.length() == page_size {
-      @frames.read_whole(page.frame(), edit transfer, edit buffer, first)
+    if to - from == page_size and page.length() == page_size and page.frame() is :full(source) {
+      @frames.read_whole(source, edit transfer, edit buffer, first)
     } else {
       spec before = buffer
       @read_part(from, edit buffer[first..first + to - from])
@@ -247,8 +256,8 @@ inline fn Device.write_page(
     offset,
   )
 
-  frame = @frames.write_whole(@pages[index].used_frame(), edit transfer, bytes, offset)
-  page = Page.new(frame, page_size)
+  target = @frames.write_whole(@pages[index].used_frame(), edit transfer, bytes, offset)
+  page = Page.new(:full(target), page_size)
   proof replacing_page(@pages, old @frames, @frames, index, page)
   @pages[index] = page
 }

@@ -11,10 +11,13 @@ inline fn Frames.piece(self, frame: Frame, at: Within, end: Within) -> (Size, Wi
   claim 0 < result.1 <= end - at and result.0 + result.1 <= @pool.size
   claim every k in at..at + result.1 { @address(frame, k) == result.0 + k - at }
 
-  if frame >= 0 { return (frame * page_size + at, end - at) }
-
-  address = @short.find(~frame, at)
-  (address, min(end - at, page_size - address % page_size))
+  match frame {
+    :full(page) => (page * page_size + at, end - at)
+    :short(index) => {
+      address = @short.find(index, at)
+      (address, min(end - at, page_size - address % page_size))
+    }
+  }
 }
 
 // Fills a buffer with a frame's bytes from `at`. Only a page knows how many of them are its own,
@@ -81,8 +84,8 @@ pub fn Frames.overwrite(edit self, frame: Frame, length: Within, at: Within, byt
   claim @has_written(result, old self, frame, length, at, bytes)
 
   end = at + bytes.size
-  is_shared = if frame < 0 { @short.user_count(~frame) > 1 } else { @users.is_shared(frame) }
-  if not is_shared and (frame >= 0 or end <= @short.room_in(~frame)) {
+  is_shared = @is_shared(frame)
+  if not is_shared and end <= @room_in(frame) {
     @store(frame, length, at, bytes)
     return frame
   }

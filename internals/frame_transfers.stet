@@ -7,6 +7,10 @@ pub spec fn Frames.can_make(self, transfer: Transfer, length: Int) -> Bool {
   fit(transfer.pending(), @pool.size, length)
 }
 
+pub spec fn reaches_frame(moves: [Move], frame: Frame) -> Bool {
+  frame is :full(page) and reaches_page(moves, page)
+}
+
 // The byte that a buffer will have once some moves have been read into it.
 pub spec fn Frames.once_read(self, moves: [Move], buffer: [u8], at: Int) -> u8 {
   move = moves.last() else return buffer.get(at) else 0
@@ -17,15 +21,15 @@ pub spec fn Frames.once_read(self, moves: [Move], buffer: [u8], at: Int) -> u8 {
   }
 }
 
-// Has a transfer copy a whole frame to an offset in a buffer, at the latest when it's finished.
+// Has a transfer copy a full frame to an offset in a buffer, at the latest when it's finished.
 pub inline fn Frames.read_whole(
   self,
-  frame: Frame,
+  page: PageNumber,
   edit transfer: Transfer,
   edit buffer: [u8],
   offset: Size,
 ) {
-  proved require @users_of(frame) > 0 and @room(frame) == page_size
+  proved require @users_of(:full(page)) > 0
   proved require @can_make(transfer, offset) and offset + page_size <= buffer.size
   claim @can_make(transfer, offset + page_size) and buffer.size == old buffer.size
   claim every at in 0..offset + page_size {
@@ -33,12 +37,12 @@ pub inline fn Frames.read_whole(
       == if at < offset {
         @once_read((old transfer).pending(), old buffer, at)
       } else {
-        @byte(frame, at - offset)
+        @byte(:full(page), at - offset)
       }
   }
 
   if transfer.is_full() { @finish_read(edit transfer, edit buffer) }
-  transfer.add(Move { page: frame, offset })
+  transfer.add(Move { page, offset })
 }
 
 pub inline fn Frames.finish_read(self, edit transfer: Transfer, edit buffer: [u8]) {
@@ -51,20 +55,20 @@ pub inline fn Frames.finish_read(self, edit transfer: Transfer, edit buffer: [u8
   transfer.read(@pool, edit buffer)
 }
 
-// Returns a frame with one user, in place of any that it had. A transfer fills it from an offset in
-// some bytes, at the latest when it's finished.
+// Returns the page of a full frame with one user, in place of any frame that it had. A transfer
+// fills it from an offset in some bytes, at the latest when it's finished.
 pub inline fn Frames.write_whole(
   edit self,
   replaced: Frame?,
   edit transfer: Transfer,
   bytes: [u8],
   offset: Size,
-) -> Frame {
+) -> PageNumber {
   proved require if replaced is some(frame) { @users_of(frame) > 0 }
   proved require not transfer.is_full() and offset + page_size <= bytes.size
-  claim result >= 0 and @users_of(result) == 1 and @has_moved_user(old self, replaced, result)
+  claim @users_of(:full(result)) == 1 and @has_moved_user(old self, replaced, Frame.full(result))
   claim if transfer.pending() == (old transfer).pending() {
-    every at in 0..page_size { @byte(result, at) == bytes[offset + at] }
+    every at in 0..page_size { @byte(:full(result), at) == bytes[offset + at] }
   } else {
     transfer.pending() == (old transfer).pending() + [Move { page: result, offset }]
   }
@@ -74,15 +78,15 @@ pub inline fn Frames.write_whole(
   @make_room()
   if @unused.is_empty() { return @add_whole(bytes[offset..offset + page_size]) }
 
-  frame = @allocate()
-  transfer.add(Move { page: frame, offset })
-  frame
+  page = @allocate_full()
+  transfer.add(Move { page, offset })
+  page
 }
 
-inline fn Frames.add_whole(edit self, bytes: [u8]) -> Frame {
+inline fn Frames.add_whole(edit self, bytes: [u8]) -> PageNumber {
   require bytes.size == page_size
-  claim result >= 0 and @users_of(result) == 1 and @has_moved_user(old self, none, result)
-  claim every at in 0..page_size { @byte(result, at) == bytes[at] }
+  claim @users_of(:full(result)) == 1 and @has_moved_user(old self, none, Frame.full(result))
+  claim every at in 0..page_size { @byte(:full(result), at) == bytes[at] }
 
   @pool.extend(bytes)
   page = @users.add_page()
@@ -94,7 +98,7 @@ pub inline fn Frames.finish_write(edit self, edit transfer: Transfer, bytes: [u8
   spec moves = (old transfer).pending()
 
   proved require every move in moves {
-    @users_of(move.page) > 0 and move.offset + page_size <= bytes.size
+    @users_of(:full(move.page)) > 0 and move.offset + page_size <= bytes.size
   }
 
   proved require every j in 0..moves.size {
@@ -107,11 +111,11 @@ pub inline fn Frames.finish_write(edit self, edit transfer: Transfer, bytes: [u8
   claim every frame: Frame {
     @users_of(frame) == (old self).users_of(frame)
       and @room(frame) == (old self).room(frame)
-      and (reaches_page(moves, frame) or @is_as_in(old self, frame))
+      and (reaches_frame(moves, frame) or @is_as_in(old self, frame))
   }
 
   claim every move in moves {
-    every at in 0..page_size { @byte(move.page, at) == bytes[move.offset + at] }
+    every at in 0..page_size { @byte(:full(move.page), at) == bytes[move.offset + at] }
   }
 
   transfer.write(edit @pool, bytes)

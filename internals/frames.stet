@@ -3,21 +3,20 @@
 
 part compacting, frame_bytes, frame_transfers, proofs/frames
 
-import ./shelves { Shelves, are_apart, are_distinct, longest_short, room_step }
+import ./shelves { Shelves, ShortNumber, are_apart, are_distinct, longest_short, room_step }
 import ./transfer { Move, PageNumber, Transfer, fit, page_size, reaches_offset, reaches_page }
 import ./user_counts { UserCounts }
 
-// A full frame has room for a page, and is numbered from 0 up. A short one only has room for about
-// the bytes that it was made with, such as the end of a small file, and is numbered from -1 down.
-pub type Frame = Int where -(1 << 48) <= it < 1 << 48
+// A full frame is one of the pool's pages. A short one only has room for about the bytes that it
+// was made with, such as the end of a small file, and the shelves say where those are.
+pub type Frame = full(PageNumber) | short(ShortNumber)
 
 // A position in a page, or its end.
 pub type Within = Int where 0 <= it <= page_size
 
 pub type Frames {
-  // The full frames are in one list, so that finding one's bytes doesn't cost a cache miss. The
-  // short ones are kept inside full ones that have no users, so either kind can reuse the other's
-  // memory.
+  // The pages are in one list, so that finding one's bytes doesn't cost a cache miss. The shelves
+  // take their pages from it too, so either kind of frame can reuse the other's memory.
   pool: List<u8> = [],
   users: UserCounts = UserCounts.new(),
   short: Shelves = Shelves.new(),
@@ -39,16 +38,25 @@ spec fn is_idle(users: UserCounts, page: Int) -> Bool {
 }
 
 pub spec fn Frames.users_of(self, frame: Frame) -> Int {
-  if frame < 0 { @short.users_of(-1 - frame) } else { @users.of(frame) }
+  match frame {
+    :full(page) => @users.of(page)
+    :short(index) => @short.users_of(index)
+  }
 }
 
 pub spec fn Frames.room(self, frame: Frame) -> Int {
-  if frame < 0 { @short.room(-1 - frame) } else { page_size }
+  match frame {
+    :full(_) => page_size
+    :short(index) => @short.room(index)
+  }
 }
 
 // Where one of a frame's bytes is in the pool.
 spec fn Frames.address(self, frame: Frame, at: Int) -> Int {
-  if frame < 0 { @short.address(-1 - frame, at) } else { frame * page_size + at }
+  match frame {
+    :full(page) => page * page_size + at
+    :short(index) => @short.address(index, at)
+  }
 }
 
 pub spec fn Frames.byte(self, frame: Frame, at: Int) -> u8 {
@@ -75,38 +83,63 @@ pub fn Frames.new() -> Frames {
   Frames {}
 }
 
+inline fn Frames.is_shared(self, frame: Frame) -> Bool {
+  proved require @users_of(frame) > 0
+  claim result == (@users_of(frame) > 1)
+
+  match frame {
+    :full(page) => @users.is_shared(page)
+    :short(index) => @short.user_count(index) > 1
+  }
+}
+
+inline fn Frames.room_in(self, frame: Frame) -> Size {
+  proved require @users_of(frame) > 0
+  claim result == @room(frame)
+
+  match frame {
+    :full(_) => page_size
+    :short(index) => @short.room_in(index)
+  }
+}
+
 pub inline fn Frames.share(edit self, frame: Frame) {
   proved require @users_of(frame) > 0
   claim @has_moved_user(old self, none, frame)
 
-  if frame < 0 { @short.share(~frame) } else { @users.add_user(frame) }
+  match frame {
+    :full(page) => @users.add_user(page)
+    :short(index) => @short.share(index)
+  }
 }
 
 pub inline fn Frames.release(edit self, frame: Frame) {
   proved require @users_of(frame) > 0
   claim @has_moved_user(old self, frame, none) and @pool == old @pool
 
-  if frame < 0 { return @short.release(~frame) }
-  if @users.remove_user(frame) { @unused.push(frame) }
+  match frame {
+    :full(page) => if @users.remove_user(page) { @unused.push(page) }
+    :short(index) => @short.release(index)
+  }
 }
 
 // Returns a frame with one user, and room for at least this many bytes.
 fn Frames.allocate_for(edit self, size: Within) -> Frame {
   claim size <= @room(result) and @users_of(result) == 1 and @has_moved_user(old self, none, result)
 
-  if @short.take_spare(size) is some(index) { return ~index }
+  if @short.take_spare(size) is some(index) { return :short(index) }
 
   @make_room()
-  if size > longest_short { return @allocate() }
-  if not @short.needs_page(size) { return ~@short.add(size, none) }
+  if size > longest_short { return :full(@allocate_full()) }
+  if not @short.needs_page(size) { return :short(@short.add(size, none)) }
 
   page = @take_page()
-  ~@short.add(size, page)
+  :short(@short.add(size, page))
 }
 
-// Returns a full frame with one user.
-fn Frames.allocate(edit self) -> Frame {
-  claim result >= 0 and @users_of(result) == 1 and @has_moved_user(old self, none, result)
+// Returns the page of a full frame with one user.
+fn Frames.allocate_full(edit self) -> PageNumber {
+  claim @users_of(:full(result)) == 1 and @has_moved_user(old self, none, Frame.full(result))
 
   page = @take_page()
   @users.add_user(page)

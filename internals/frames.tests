@@ -9,7 +9,7 @@ fn Frames.first_bytes(self, frame: Frame, length: Within) -> List<u8> {
 test "a few bytes take a short frame, until they outgrow it" {
   var frames = Frames.new()
   short = frames.add(1, "ab")
-  expect short < 0 and frames.first_bytes(short, 3) == [0, 'a', 'b']
+  expect short is :short(_) and frames.first_bytes(short, 3) == [0, 'a', 'b']
   expect frames.overwrite(short, 3, 0, "x") == short
 
   frames.share(short)
@@ -19,7 +19,8 @@ test "a few bytes take a short frame, until they outgrow it" {
   expect frames.pool.size == page_size
 
   grown = frames.overwrite(short, 3, 16, "z")
-  expect grown >= 0 and frames.first_bytes(grown, 17) == concat(["xab", "\0".repeat(13), "z"])
+  expect grown is :full(_)
+    and frames.first_bytes(grown, 17) == concat(["xab", "\0".repeat(13), "z"])
 }
 
 // Frames of a few sizes come and go in any order. Each size can leave part of a page empty, and a

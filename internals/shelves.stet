@@ -13,6 +13,9 @@ pub const longest_short = page_size - page_size / 8
 // Each shelf's frames have room for this many more bytes than those of the shelf before.
 pub const room_step = 16
 
+// Names a short frame, by its place in a list.
+pub type ShortNumber = Int where 0 <= it < 1 << 48
+
 type ShelfNumber = Int where 0 <= it <= longest_short / room_step
 
 type Short { users: Int, shelf: ShelfNumber, slot: Size }
@@ -174,12 +177,9 @@ pub fn Shelves.release(edit self, index: Size) {
 }
 
 // Gives one user to a spare frame of the size for this many bytes, if there is one.
-pub fn Shelves.take_spare(edit self, size: Size) -> Size? {
+pub fn Shelves.take_spare(edit self, size: Size) -> ShortNumber? {
   claim if result is some(index) {
-    index < 1 << 48
-      and @has_added_users(old self, index, 1)
-      and @users_of(index) == 1
-      and size <= @room(index)
+    @has_added_users(old self, index, 1) and @users_of(index) == 1 and size <= @room(index)
   } else {
     identical(self, old self)
   }
@@ -203,7 +203,7 @@ pub fn Shelves.needs_page(self, size: Size) -> Bool {
 }
 
 // Returns a new frame with one user, and room for at least this many bytes.
-pub fn Shelves.add(edit self, size: Size, page: PageNumber?) -> Size {
+pub fn Shelves.add(edit self, size: Size, page: PageNumber?) -> ShortNumber {
   require size <= longest_short
   proved require if page is some(new) {
     @needs_page(size) and not @holds(new)
@@ -211,7 +211,7 @@ pub fn Shelves.add(edit self, size: Size, page: PageNumber?) -> Size {
     not @needs_page(size)
   }
 
-  claim result < 1 << 48 and (old self).users_of(result) == 0 and @users_of(result) == 1
+  claim (old self).users_of(result) == 0 and @users_of(result) == 1
   claim size <= @room(result)
   claim every other: Int { @holds(other) == ((old self).holds(other) or page == other) }
   claim every other: Int {
@@ -232,9 +232,9 @@ pub fn Shelves.add(edit self, size: Size, page: PageNumber?) -> Size {
 }
 
 // Returns the frame that would take this one's place, which is itself if it's the last.
-pub fn Shelves.successor(self, index: Size) -> Size {
+pub fn Shelves.successor(self, index: Size) -> ShortNumber {
   proved require @users_of(index) > 0
-  claim result < 1 << 48 and (@users_of(result) == 0 or @room(result) == @room(index))
+  claim @users_of(result) == 0 or @room(result) == @room(index)
 
   frames = @shelves[@frames[index].shelf].frames
   frames[frames.size - 1]
