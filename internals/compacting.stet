@@ -18,25 +18,24 @@ fn Frames.remove_spares(edit self) {
   claim @has_moved_user(old self, none, none)
 
   for size in 0..longest_short + 1 by room_step {
-    while @short.take_spare(size) is some(index) {
+    while @short.next_spare(size) is some(index) {
       invariant @has_moved_user(old self, none, none)
       decreases @short.spare_count
 
-      @remove_short(index)
+      @remove_spare(index)
     }
   }
 }
 
-fn Frames.remove_short(edit self, index: ShortNumber) {
-  spec frame = Frame.short(index)
+// The last frame on the spare's shelf moves into its place.
+fn Frames.remove_spare(edit self, spare: ShortNumber) {
+  proved require @short.is_next_spare(spare)
+  claim @has_moved_user(old self, none, none) and @short.spare_count < old @short.spare_count
 
-  proved require @users_of(frame) == 1
-  claim @has_moved_user(old self, frame, none) and @short.spare_count == old @short.spare_count
-
-  successor = @short.successor(index)
-  if successor != index and @short.user_count(successor) > 0 {
-    @copy_range(:short(successor), :short(index), 0, @short.room_in(index))
+  last = @short.successor(spare)
+  if @short.user_count(last) > 0 {
+    @copy_range(:short(last), :short(spare), 0, @short.room_in(spare))
   }
 
-  if @short.remove(index) is some(page) { @unused.push(page) }
+  if @short.remove_spare(spare) is some(page) { @unused.push(page) }
 }

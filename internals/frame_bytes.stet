@@ -7,7 +7,7 @@ pub const zero_page: [u8; page_size] = [0; page_size]
 // Returns where a frame's bytes from `at` are in the pool, and how many are in a row there, up to
 // `end`.
 inline fn Frames.piece(self, frame: Frame, at: Within, end: Within) -> (Size, Within) {
-  proved require @users_of(frame) > 0 and at < end <= @room(frame)
+  proved require @has(frame) and at < end <= @room(frame)
   claim 0 < result.1 <= end - at and result.0 + result.1 <= @pool.size
   claim every k in at..at + result.1 { @address(frame, k) == result.0 + k - at }
 
@@ -108,7 +108,7 @@ spec fn Frames.differs_only_in(self, was: Frames, changed: Frame) -> Bool {
 
 fn Frames.copy_range(edit self, source: Frame, target: Frame, from: Within, to: Within) {
   proved require @users_of(source) > 0 and to <= @room(source)
-  proved require @users_of(target) > 0 and to <= @room(target) and target != source
+  proved require @has(target) and to <= @room(target) and target != source
   claim @differs_only_in(old self, target)
   claim every k in 0..page_size {
     @byte(target, k) == (old self).byte(if from <= k < to { source } else { target }, k)

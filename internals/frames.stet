@@ -59,6 +59,14 @@ spec fn Frames.address(self, frame: Frame, at: Int) -> Int {
   }
 }
 
+// Says if a frame has memory of its own. One with a user does, and so does a spare on its shelf.
+spec fn Frames.has(self, frame: Frame) -> Bool {
+  match frame {
+    :full(page) => @users.of(page) > 0
+    :short(index) => @short.has(index)
+  }
+}
+
 pub spec fn Frames.byte(self, frame: Frame, at: Int) -> u8 {
   if at < @room(frame) { @pool.get(@address(frame, at)) else 0 } else { 0 }
 }

@@ -84,8 +84,15 @@ pub spec fn Shelves.holds(self, page: Int) -> Bool {
 
 pub spec fn Shelves.users_of(self, index: Int) -> Int { @frames.get(index)?.users else 0 }
 
+// Says if a frame is on a shelf, whether it has users or is a spare.
+pub spec fn Shelves.has(self, index: Int) -> Bool {
+  claim if @users_of(index) > 0 { result }
+
+  @frames.get(index) is some(short) and is_shelved(@shelves, short, index)
+}
+
 pub spec fn Shelves.room(self, index: Int) -> Int {
-  if @frames.get(index) is some(short) and short.users > 0 { short.shelf * room_step } else { 0 }
+  if @frames.get(index) is some(short) and @has(index) { short.shelf * room_step } else { 0 }
 }
 
 // Where one of a frame's bytes is in the pool.
@@ -97,7 +104,7 @@ pub spec fn Shelves.address(self, index: Int, at: Int) -> Int {
   (@shelves.get(short.shelf)?.pages.get(along / page_size) else 0) * page_size + along % page_size
 }
 
-// No two bytes of frames that are in use are in the same place.
+// No two bytes of frames are in the same place.
 pub proof fn are_apart(shelves: Shelves) {
   claim every a: Int, b: Int {
     every i in 0..shelves.room(a) {
@@ -135,7 +142,7 @@ pub inline fn Shelves.user_count(self, index: Size) -> Int {
 }
 
 pub inline fn Shelves.room_in(self, index: Size) -> Size {
-  proved require @users_of(index) > 0
+  proved require @has(index)
   claim result == @room(index)
 
   @frames[index].shelf * room_step
@@ -184,8 +191,6 @@ pub fn Shelves.take_spare(edit self, size: Size) -> ShortNumber? {
     identical(self, old self)
   }
 
-  claim result is none or @spare_count < old @spare_count
-
   edit shelf = @shelves.get(size.ceil_div(room_step)) else return none
   index = try shelf.spares.pop()
   @frames[index].users = 1
@@ -216,7 +221,8 @@ pub fn Shelves.add(edit self, size: Size, page: PageNumber?) -> ShortNumber {
   claim every other: Int { @holds(other) == ((old self).holds(other) or page == other) }
   claim every other: Int {
     other == result
-      or @users_of(other) == (old self).users_of(other) and @is_where(other, old self, other)
+      or @users_of(other) == (old self).users_of(other)
+        and (@users_of(other) == 0 or @is_where(other, old self, other))
   }
 
   number = size.ceil_div(room_step)
@@ -233,36 +239,50 @@ pub fn Shelves.add(edit self, size: Size, page: PageNumber?) -> ShortNumber {
 
 // Returns the frame that would take this one's place, which is itself if it's the last.
 pub fn Shelves.successor(self, index: Size) -> ShortNumber {
-  proved require @users_of(index) > 0
+  proved require @has(index)
   claim @users_of(result) == 0 or @room(result) == @room(index)
 
   frames = @shelves[@frames[index].shelf].frames
   frames[frames.size - 1]
 }
 
-// Removes a frame with one user, once its successor's bytes have been copied into it. Returns any
-// page that this leaves empty.
-pub fn Shelves.remove(edit self, index: Size) -> PageNumber? {
+// Says if a frame is the last of its shelf's spares.
+pub spec fn Shelves.is_next_spare(self, index: Int) -> Bool {
+  @frames.get(index) is some(short) and @shelves.get(short.shelf)?.spares.last() == index
+}
+
+// Returns the spare that `take_spare` would for this many bytes, and leaves it as a spare.
+pub inline fn Shelves.next_spare(self, size: Size) -> ShortNumber? {
+  claim if result is some(index) {
+    @is_next_spare(index) and @has(index) and @users_of(index) == 0
+  }
+
+  try @shelves.get(size.ceil_div(room_step))?.spares.last()
+}
+
+// Removes the next spare of a shelf, once its successor's bytes have been copied into it. Returns
+// any page that this leaves empty.
+pub fn Shelves.remove_spare(edit self, index: ShortNumber) -> PageNumber? {
   spec moved = (old self).successor(index)
 
-  proved require @users_of(index) == 1
-  claim @users_of(index) == 0 and @spare_count == old @spare_count
+  proved require @is_next_spare(index)
+  claim @spare_count < old @spare_count
   claim if result is some(page) { (old self).holds(page) }
   claim every page: Int { @holds(page) == ((old self).holds(page) and result != page) }
   claim every other: Int {
-    other == index
-      or @users_of(other) == (old self).users_of(other)
-        and (@users_of(other) == 0
-          or @is_where(other, old self, if other == moved { index } else { other }))
+    @users_of(other) == (old self).users_of(other)
+      and (@users_of(other) == 0
+        or @is_where(other, old self, if other == moved { index } else { other }))
   }
 
   Short { shelf: number, slot, .. } = @frames[index]
   @frames[@successor(index)].slot = slot
-  @frames[index].users = 0
   @unused.push(index)
 
   edit shelf = @shelves[number]
   shelf.frames.swap_remove(slot)
+  _ = shelf.spares.pop()
+  @spare_count -= 1
 
   // Or else each shelf would keep its lists for the most frames that it has ever had.
   if shelf.frames.size.count_ones() == 1 {
