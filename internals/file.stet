@@ -7,14 +7,13 @@ import ./file_map {
   Extent, FileMap, Location, Stored, are_in_order, block_limit, end_before, is_among,
 }
 import ./footprints { Footprints }
-import ./history { all_blocks, blocks_in }
 import ./parts {
   Address, Offset, part_in, Part, address_in, address_of, fits_device, is_part_of, moving_by_blocks,
   parts,
 }
 import ./references {
-  are_references, passing_extent, pointers, points_to, references, references_in, references_over,
-  references_under, replacing, same_outside,
+  all_blocks, are_references, blocks_in, passing_extent, pointers, points_to, references,
+  references_in, references_over, references_under, replacing, same_outside,
 }
 import ./run_tree { KnownNodes }
 import ./runs { Run, coverage, minus, plus, times_covered, union }

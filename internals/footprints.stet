@@ -5,8 +5,7 @@
 
 import ./file_map { FileMap }
 import ./footprint { Footprint }
-import ./history { all_blocks }
-import ./references { references }
+import ./references { all_blocks, references }
 import ./runs { coverage, minus, plus, total_at }
 
 // The blocks that a file once had. Its number says how many baselines the volume had before.

@@ -7,9 +7,7 @@
 import ./file_map { FileMap, Scattered, are_shifts, block_limit, shifted }
 import ./footprint { Footprint }
 import ./footprints { Baseline, Footprints }
-import ./references { passing_extent, references, references_in, references_over }
 import ./run_tree { RunTree }
-import ./runs { times_covered }
 import ./spans { Span, covers }
 
 // A range of a file that has been replaced. Clones share the changes from before they were made.
@@ -123,41 +121,4 @@ pub fn History.note_clone(
   }
 
   @clones = (@clones + 1) % clones_to_renew
-}
-
-// Returns the volume's blocks that a map points to, each time that it does.
-pub inline fn all_blocks(map: FileMap) -> List<Span> {
-  proved require map.is_valid()
-  claim every target: Int { times_covered(result, target) == references(map, target) }
-
-  blocks_in(map, [Span { start: 0, end: block_limit }])
-}
-
-// Returns the volume's blocks that a map points to from some of its ranges.
-pub fn blocks_in(map: FileMap, ranges: [Span]) -> List<Span> {
-  proved require map.is_valid()
-  claim every target: Int {
-    times_covered(result, target) == references_over(map, target, ranges)
-  }
-
-  var spans = List<Span>()
-  for done, range in ranges {
-    invariant every target: Int {
-      times_covered(spans, target) == references_over(map, target, ranges[..done])
-    }
-
-    for extent in map.extents(range.start, range.end) {
-      invariant _rest.is_within(map, range.start, range.end)
-      invariant every target: Int {
-        times_covered(spans, target)
-          == references_over(map, target, ranges[..done])
-            + references_in(map, target, range.start, _rest.from)
-      }
-
-      proof passing_extent(map, range.start, extent)
-      if extent.blocks() is some(blocks) { spans.push(blocks) }
-    }
-  }
-
-  spans
 }

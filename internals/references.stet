@@ -1,6 +1,8 @@
-// Defines how many of a file's blocks point to one of the volume's. It's only for proofs.
+// The references that a file's map makes to the volume's blocks: how to list them, and for proofs,
+// how many there are.
 
 import ./file_map { Extent, FileMap, are_in_order, block_limit, is_among }
+import ./runs { times_covered }
 import ./spans { Span, are_ordered, covers }
 
 // The number of a map's blocks from `start` to `end` that are stored at `target`.
@@ -18,6 +20,43 @@ pub spec fn references(map: FileMap, target: Int) -> Int {
 
 pub spec fn references_over(map: FileMap, target: Int, ranges: [Span]) -> Int {
   ranges.sum(range => references_in(map, target, range.start, range.end))
+}
+
+// Returns the volume's blocks that a map points to, each time that it does.
+pub inline fn all_blocks(map: FileMap) -> List<Span> {
+  proved require map.is_valid()
+  claim every target: Int { times_covered(result, target) == references(map, target) }
+
+  blocks_in(map, [Span { start: 0, end: block_limit }])
+}
+
+// Returns the volume's blocks that a map points to from some of its ranges.
+pub fn blocks_in(map: FileMap, ranges: [Span]) -> List<Span> {
+  proved require map.is_valid()
+  claim every target: Int {
+    times_covered(result, target) == references_over(map, target, ranges)
+  }
+
+  var spans = List<Span>()
+  for done, range in ranges {
+    invariant every target: Int {
+      times_covered(spans, target) == references_over(map, target, ranges[..done])
+    }
+
+    for extent in map.extents(range.start, range.end) {
+      invariant _rest.is_within(map, range.start, range.end)
+      invariant every target: Int {
+        times_covered(spans, target)
+          == references_over(map, target, ranges[..done])
+            + references_in(map, target, range.start, _rest.from)
+      }
+
+      proof passing_extent(map, range.start, extent)
+      if extent.blocks() is some(blocks) { spans.push(blocks) }
+    }
+  }
+
+  spans
 }
 
 pub spec fn references_under(map: FileMap, target: Int, extents: [Extent]) -> Int {
