@@ -11,13 +11,13 @@ must terminate
 
 part proofs/clones
 
+import ./internals/baselines { Baselines }
 import ./internals/file {
   File, NoSpace, are_apart, is_kept, is_spared, redirected_bytes, same_bytes, sharing_blocks, stays,
 }
 import ./internals/file_table {
   FileTable, dividing_references, includes_both, same_files, totals_with,
 }
-import ./internals/footprints { Footprints }
 import ./internals/parts { Offset }
 import ./internals/plan { Plan, are_counted, are_redirected, moving_references }
 import ./internals/run_tree { KnownNodes }
@@ -63,7 +63,7 @@ pub data Usage { blocks: Int, exclusive_blocks: Int }
 pub type Volume {
   storage: Storage,
   files: FileTable,
-  footprints: Footprints,
+  baselines: Baselines,
   known_nodes: KnownNodes,
 }
   // Each block's count is the number of the files' blocks that are stored in it, and each file is
@@ -107,7 +107,7 @@ pub fn Volume.new(
   Volume {
     storage: empty,
     files: FileTable.new(),
-    footprints: Footprints.new(),
+    baselines: Baselines.new(),
     known_nodes: KnownNodes.new(),
   }
 }
@@ -154,7 +154,7 @@ pub fn Volume.clone(edit self, id: FileId) -> FileId fails Refusal {
 
   edit file = @files.get(id) else fail :no_such_file
   spec original = file
-  clone = file.clone(edit @storage, edit @footprints)
+  clone = file.clone(edit @storage, edit @baselines)
   proof {
     totals_with(old @files, @files, id)
     same_bytes(clone, original)
@@ -299,7 +299,7 @@ pub fn Volume.delete(edit self, id: FileId) fails Refusal {
   }
 
   file = @files.remove(id) else fail :no_such_file
-  file.delete(edit @storage, @footprints)
+  file.delete(edit @storage, @baselines)
   proof recounting(old @storage, @files, @storage)
 }
 

@@ -5,8 +5,8 @@
 // else a file with many ranges over the same many runs would take time for each pair of them.
 
 import ./runs { Run, coverage, times_covered, total_at }
-import ./storage { Storage }
 import ./spans { Span, Spanned }
+import ./storage { Storage }
 
 pub type Direction = gain | loss
 

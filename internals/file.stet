@@ -2,11 +2,11 @@
 
 part clearing, listing, redirecting, rounding, writing, proofs/file
 
+import ./baselines { Baselines }
 import ./batch { Batch, Direction, adjust_all, is_long }
 import ./file_map {
   Extent, FileMap, Location, Stored, are_in_order, block_limit, end_before, is_among,
 }
-import ./footprints { Footprints }
 import ./parts {
   Address, Offset, part_in, Part, address_in, address_of, fits_device, is_part_of, moving_by_blocks,
   parts,
@@ -84,8 +84,8 @@ pub fn File.blocks(self) -> List<Span> {
   all_blocks(@map)
 }
 
-// Returns a file that points to the same blocks.
-pub inline fn File.clone(edit self, edit storage: Storage, edit footprints: Footprints) -> File {
+// Returns a file that points to the same blocks. baselines.stet says when it has a footprint.
+pub inline fn File.clone(edit self, edit storage: Storage, edit baselines: Baselines) -> File {
   claim identical(result, self) and @matches(old self) and @has_blocks_of(old self)
   claim every target: Int {
     storage.count(target) == (old storage).count(target) + @references(target)
@@ -94,10 +94,10 @@ pub inline fn File.clone(edit self, edit storage: Storage, edit footprints: Foot
   claim storage.keeps_blocks_of(old storage) and storage.frees_nothing_of(old storage)
 
   if edit @map is :tree(tree) {
-    tree.history.note_clone(tree.shifts, edit footprints, storage.space.used_blocks())
+    tree.history.note_clone(tree.shifts, edit baselines, storage.space.used_blocks())
   }
 
-  if @map is :tree(tree) and tree.history.footprint(footprints) is some(footprint) {
+  if @map is :tree(tree) and tree.history.footprint(baselines) is some(footprint) {
     proof if tree.history.baseline is some(baseline) { same_blocks(@map, baseline.map) }
     storage.share(footprint)
   } else {
@@ -113,15 +113,15 @@ pub spec fn File.has_blocks_of(self, other: File) -> Bool {
     and every target: Int { @references(target) == other.references(target) }
 }
 
-pub inline fn File.delete(take self, edit storage: Storage, footprints: Footprints) {
+pub inline fn File.delete(take self, edit storage: Storage, baselines: Baselines) {
   claim every target: Int { storage.count(target) == @others(old storage, target) }
   claim storage.keeps_blocks_of(old storage)
 
-  if not @release_by_baseline(edit storage, footprints) { @adjust_counts(edit storage, :loss) }
+  if not @release_by_baseline(edit storage, baselines) { @adjust_counts(edit storage, :loss) }
 }
 
 // Gives up all of the file's blocks, or returns false if its baseline is no help with that.
-inline fn File.release_by_baseline(self, edit storage: Storage, footprints: Footprints) -> Bool {
+inline fn File.release_by_baseline(self, edit storage: Storage, baselines: Baselines) -> Bool {
   claim every target: Int {
     storage.count(target)
       == (old storage).count(target) - if result { @references(target) } else { 0 }
@@ -131,7 +131,7 @@ inline fn File.release_by_baseline(self, edit storage: Storage, footprints: Foot
 
   :tree(tree) = @map else return false
   baseline = tree.history.baseline else return false
-  footprint = footprints.of(baseline) else return false
+  footprint = baselines.footprint_of(baseline) else return false
   changed = union(tree.history.changed())
   prove every target: Int {
     @references(target) - references_over(@map, target, changed)
