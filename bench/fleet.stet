@@ -2,36 +2,40 @@
 // image is first in one run, and then written in a random order.
 
 import random
-import ../clones { Refusal, Volume }
+import ../clones { FileId, Volume }
+import ../test/support/shuffling { shuffled_blocks }
+import ./timing { timed }
 
 const block = 4096
 const blocks = 262_144
-
-fn timed(name: Str, work: fn() fails Refusal) {
-  start = Clock.monotonic()
-  work()
-  Console.print("  {name.pad_end(16)}{Clock.monotonic() - start}")
-}
+const clone_count = 1000
 
 fn fleet(is_scattered: Bool) {
-  var volume = Volume.new(1 << 20), rng = random.new(1), order = List.filled_by(blocks, at => at)
-  if is_scattered { rng.shuffle(edit order) }
+  var volume = Volume.new(1 << 20), rng = random.new(1)
+  order = if is_scattered {
+    shuffled_blocks(blocks, edit rng)
+  } else {
+    List.filled_by(blocks, at => at)
+  }
+
   image = volume.create()
   for at in order { volume.write(image, at * block, rng.bytes(block)) }
 
-  var machines = List<clones.FileId>()
+  var machines = List<FileId>()
   Console.print(if is_scattered { "A scattered image" } else { "An image in one run" })
   timed(
     "clone and write",
-    () => for at in 0..1000 {
+    clone_count,
+    "a clone",
+    () => for at in 0..clone_count {
       machines.push(volume.clone(image))
       volume.write(machines[at], 32 * at * block, rng.bytes(block))
     },
   )
 
-  timed("measure", () => _ = volume.measure(machines))
-  timed("preview", () => _ = volume.preview_share_again([image] + machines))
-  timed("share again", () => _ = volume.share_again([image] + machines))
+  timed("measure", clone_count, "a clone", () => _ = volume.measure(machines))
+  timed("preview", clone_count, "a clone", () => _ = volume.preview_share_again([image] + machines))
+  timed("share again", clone_count, "a clone", () => _ = volume.share_again([image] + machines))
 }
 
 fn main() {

@@ -2,14 +2,8 @@
 
 import random
 import ../clones { FileId, Volume }
-
-fn timed(name: Str, count: Int, unit: Str, work: fn() fails clones.Refusal) {
-  start = Clock.monotonic()
-  work()
-  elapsed = Clock.monotonic() - start
-  each_one = "{(elapsed.micros() * 1000 / count).with_commas()} ns {unit}"
-  Console.print("{name.pad_end(44)}{"{elapsed}".pad_start(12)}{each_one.pad_start(24)}")
-}
+import ../test/support/shuffling { shuffled_blocks }
+import ./timing { timed }
 
 fn large_file() {
   (block_size, blocks) = (4096, 1 << 18)
@@ -40,11 +34,10 @@ fn large_file() {
 
 // Makes a file whose blocks are those of `source` in a random order, so nearly each is an extent.
 fn shuffled(edit volume: Volume, source: FileId, blocks: Int) -> FileId {
-  var order = List.filled_by(blocks, block => block), rng = random.new(2)
-  rng.shuffle(edit order)
+  var rng = random.new(2)
   block_size = volume.block_size()
   file = volume.create()
-  for to, from in order {
+  for to, from in shuffled_blocks(blocks, edit rng) {
     volume.clone_range(source, from * block_size, file, to * block_size, block_size)
   }
 

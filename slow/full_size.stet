@@ -1,7 +1,8 @@
 // Runs the cases of test/memory.stet on 1 GiB images. It takes a few minutes and 1.5 GB, so run it
 // by hand: `stet build slow/full_size.stet -o tmp/full_size && tmp/full_size`.
 
-import ../test/memory { bursts_of_clones, check_peaks, fleet, growing_machine, small_files }
+import ../test/support/checks { check_peaks }
+import ../test/support/memory_cases { bursts_of_clones, fleet, growing_machine, small_files }
 
 table Case          | megabytes: Int {
   idle_clone        | 1460

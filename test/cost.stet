@@ -4,6 +4,8 @@
 
 import random
 import ../clones { FileId, Volume }
+import ./support/checks { check }
+import ./support/shuffling { shuffled_blocks }
 
 // The wrong kind of cost would make the larger size at least 64 times slower than it should be. The
 // right kind makes it about twice as slow at worst, since less of it fits in the cache.
@@ -26,12 +28,11 @@ fn one_run(blocks: Int) -> Case {
 // The file is every other piece of another, in a random order.
 fn scattered(runs: Int, blocks_each: Int) -> Case {
   Case { volume: unscattered, file: original, target } = one_run(2 * runs * blocks_each)
-  var volume = unscattered, pieces = List.filled_by(runs, at => 2 * at), rng = random.new(1)
-  rng.shuffle(edit pieces)
+  var volume = unscattered, rng = random.new(1)
   file = volume.create()
   length = blocks_each * volume.block_size()
-  for at, piece in pieces {
-    volume.clone_range(original, piece * length, file, at * length, length)
+  for at, piece in shuffled_blocks(runs, edit rng) {
+    volume.clone_range(original, 2 * piece * length, file, at * length, length)
   }
 
   Case { volume, file, target }
@@ -132,7 +133,7 @@ fn check_cost(rule: Str, take small: Case, take large: Case, repeats: Int, work_
     }
 
     Console.print("{call.name} {rule}: {small_time} and {large_time}")
-    if large_time > small_time * allowed_slowdown { panic("it isn't true that {call.name} {rule}") }
+    check(large_time <= small_time * allowed_slowdown, "{call.name} {rule}")
   }
 }
 

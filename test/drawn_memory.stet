@@ -3,7 +3,8 @@
 
 import random
 import ../clones { FileId, Volume }
-import ./memory { check_peaks, shuffled_blocks }
+import ./support/checks { check_peaks }
+import ./support/shuffling { shuffled_blocks }
 
 // With such small blocks nearly all of the memory is for runs, and an image's take over 0.5 MB. So
 // a history that paid for them again at one clone in twenty would be over its limit.

@@ -4,10 +4,7 @@
 
 import random
 import ../clones { FileId, Range, Refusal, SharedRun, Usage, Volume }
-
-fn check(holds: Bool, rule: Str) {
-  if not holds { panic("it isn't true that {rule}") }
-}
+import ./support/checks { check }
 
 fn check_quick(rule: Str, work: fn() fails Refusal) {
   start = Clock.monotonic()
