@@ -83,6 +83,12 @@ fn Pair.compare(self) {
   expect @volume.used_blocks() == counts.size
 }
 
+// `choose` is given the number of files that are left, and returns the position of the next to go.
+fn Pair.check_deleting_frees_all(edit self, choose: fn(Int) -> Int) {
+  while not @ids.is_empty() { @apply(:delete(choose(@ids.size))) }
+  expect @volume.used_blocks() == 0
+}
+
 // These cover all of a file and a little more, apart from the middle of any hole of over a
 // megabyte.
 fn ranges_to_read(file: PlainFile, block_size: Int) -> List<(Int, Int)> {
@@ -198,13 +204,14 @@ test "a small volume that's often full agrees with the plain version" (seed: u64
     pair.apply(pair.random_step(edit rng, reach: 12, longest: 5))
   }
 
-  while not pair.ids.is_empty() { pair.apply(:delete(0)) }
-  expect pair.volume.used_blocks() == 0
+  pair.check_deleting_frees_all(_ => 0)
 }
 
 // Here an end of the range is often shared, with another file or with the range itself, and only
 // fits if the holes free a block.
-test "so does a nearly full one whose shared blocks are cleared in part" (seed: u64) {
+test "clearing parts of shared blocks on a nearly full volume agrees with the plain version" (
+  seed: u64,
+) {
   var rng = random.new(seed)
   (blocks, size) = (rng.between(1, 6), rng.between(2, 4))
   var pair = Pair.new(blocks + rng.below(3), block_size: size, copy_blocks: 1 + rng.below(4))
@@ -223,7 +230,7 @@ test "so does a nearly full one whose shared blocks are cleared in part" (seed: 
   }
 }
 
-test "so does one with more runs than a node of a tree can hold" {
+test "a volume with more runs than a node of a tree can hold agrees with the plain version" {
   var rng = random.new(each(1, 2)), pair = Pair.new(1500, block_size: 2, copy_blocks: 2)
   pair.apply(:create)
   pair.apply(:write(0, 0, rng.bytes(1200)))
@@ -239,7 +246,7 @@ test "so does one with more runs than a node of a tree can hold" {
   }
 }
 
-test "so does one with blocks of a realistic size" (seed: u64) {
+test "a volume with blocks of a realistic size agrees with the plain version" (seed: u64) {
   var rng = random.new(seed)
   block_size = [512, 3000, 4096, 4096, 8192][rng.below(5)]
   var pair = Pair.new(1 + rng.below(40), block_size, copy_blocks: 1 + rng.below(8))
@@ -247,7 +254,7 @@ test "so does one with blocks of a realistic size" (seed: u64) {
 }
 
 // The origins are just below the largest row, the largest volume and the largest file.
-test "so does one whose files are written far from their starts" (seed: u64) {
+test "files that are written far from their starts agree with the plain version" (seed: u64) {
   var rng = random.new(seed)
   block_size = [1, 1, 3, 512, 4096][rng.below(5)]
   var pair = Pair.new(10 + rng.below(90), block_size, copy_blocks: [1, 3, 4, 1 << 40][rng.below(4)])
@@ -256,12 +263,11 @@ test "so does one whose files are written far from their starts" (seed: u64) {
     pair.apply(pair.random_step(edit rng, reach: 8, longest: 4, origins: origins))
   }
 
-  while not pair.ids.is_empty() { pair.apply(:delete(0)) }
-  expect pair.volume.used_blocks() == 0
+  pair.check_deleting_frees_all(_ => 0)
 }
 
 // Only a file with many extents that's cloned twice in a row gets a baseline.
-test "so do many clones of one scattered file, whatever becomes of it" (seed: u64) {
+test "many clones of one scattered file agree with the plain version" (seed: u64) {
   var rng = random.new(seed), pair = Pair.new(700, block_size: 1, copy_blocks: 1 + rng.below(4))
   pair.apply(:create)
   pair.apply(:create)
@@ -283,12 +289,13 @@ test "so do many clones of one scattered file, whatever becomes of it" (seed: u6
     }
   }
 
-  while not pair.ids.is_empty() { pair.apply(:delete(rng.below(pair.ids.size))) }
-  expect pair.volume.used_blocks() == 0
+  pair.check_deleting_frees_all(left => rng.below(left))
 }
 
 // Ranges of more than 128 blocks take another path, where several of them overlap.
-test "so does a file whose long ranges overlap, with blocks of its own among them" (seed: u64) {
+test "long ranges that overlap, among a file's own blocks, agree with the plain version" (
+  seed: u64,
+) {
   var rng = random.new(seed), pair = Pair.new(700, block_size: 1, copy_blocks: 1 + rng.below(4))
   pair.apply(:create)
   pair.apply(:create)
@@ -319,7 +326,7 @@ fn Pair.repetitive_step(self, edit rng: random.Rng, reach: Int, longest: Int) ->
   :write(file, offset, bytes.map(byte => if byte < 240 { byte % 2 } else { byte }))
 }
 
-test "so does one whose files share their equal blocks again" (seed: u64) {
+test "files that share their equal blocks again agree with the plain version" (seed: u64) {
   var rng = random.new(seed)
   block_size = [1, 2, 2, 3, 4, 1000, 4096, 6000][rng.below(8)]
   var pair = Pair.new(1 + rng.below(60), block_size, copy_blocks: 1 + rng.below(5))
@@ -327,12 +334,12 @@ test "so does one whose files share their equal blocks again" (seed: u64) {
     pair.apply(pair.repetitive_step(edit rng, reach: 12, longest: 5))
   }
 
-  while not pair.ids.is_empty() { pair.apply(:delete(0)) }
-  expect pair.volume.used_blocks() == 0
+  pair.check_deleting_frees_all(_ => 0)
 }
 
-// With bytes of every value, only a few blocks move at a time, so a clone may keep its baseline.
-test "so do clones of a scattered file that share again" (seed: u64) {
+// With bytes of every value, only a few blocks move at a time, and most of a clone's tree stays
+// shared. A clone loses its baseline if any of its blocks move, and keeps it if none do.
+test "clones of a scattered file that share again agree with the plain version" (seed: u64) {
   var rng = random.new(seed), pair = Pair.new(900, block_size: 1, copy_blocks: 1 + rng.below(4))
   pair.apply(:create)
   pair.apply(:write(0, 0, rng.bytes(400)))
@@ -353,12 +360,11 @@ test "so do clones of a scattered file that share again" (seed: u64) {
     }
   }
 
-  while not pair.ids.is_empty() { pair.apply(:delete(rng.below(pair.ids.size))) }
-  expect pair.volume.used_blocks() == 0
+  pair.check_deleting_frees_all(left => rng.below(left))
 }
 
 // The files have more extents than the volume has blocks in use, so it only keeps four footprints.
-test "so do more versions of a scattered file than the volume keeps footprints for" {
+test "more versions of a file than the volume keeps footprints for agree with the plain version" {
   var rng = random.new(each(0..4)), pair = Pair.new(200, block_size: 1, copy_blocks: 1)
   pair.apply(:create)
   pair.apply(:write(0, 0, rng.bytes(20)))
@@ -373,6 +379,5 @@ test "so do more versions of a scattered file than the volume keeps footprints f
     while pair.ids.size > 6 { pair.apply(:delete(rng.below(pair.ids.size))) }
   }
 
-  while not pair.ids.is_empty() { pair.apply(:delete(0)) }
-  expect pair.volume.used_blocks() == 0
+  pair.check_deleting_frees_all(_ => 0)
 }
