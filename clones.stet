@@ -9,7 +9,9 @@ pub module
 must only panic explicitly
 must terminate
 
-part proofs/clones
+// Only the public calls are in this file. These have their helpers, their claims' terms and their
+// lemmas.
+part internals/byte_ranges, internals/claim_terms, proofs/clones
 
 import ./internals/baselines { Baselines }
 import ./internals/file {
@@ -78,16 +80,6 @@ pub type Volume {
       }
     }
   }
-
-// One of a file's bytes, as `read` returns it.
-spec fn Volume.byte(self, id: FileId, offset: Int) -> u8 { byte_of(@files, @storage, id, offset) }
-
-// Says if every file but one has the size and bytes that it had, and none has come or gone.
-spec fn Volume.changes_only(self, was: Volume, id: FileId) -> Bool {
-  every other: FileId {
-    other == id or reads_the_same(was.files, was.storage, @files, @storage, other)
-  }
-}
 
 // Makes an empty volume. It takes memory for its blocks only as they come into use.
 //
@@ -252,31 +244,6 @@ pub fn Volume.clone_range(
   proof changing_one(old @files, old @storage, @files, @storage, target)
 }
 
-data Position { offset: Size, file_size: Size }
-
-fn range_refusal(from: Position, to: Position, length: Size, block_size: Positive) -> Refusal? {
-  spec is_aligned = from.offset % block_size == 0 and to.offset % block_size == 0
-  spec fits = from.offset + length <= from.file_size and to.offset + length <= 1 << 56
-  spec ends_both = from.offset + length == from.file_size and to.offset + length >= to.file_size
-
-  claim (result is none) == (is_aligned and fits and (length % block_size == 0 or ends_both))
-
-  // Sharing whole blocks never gives away a byte after the range, or overwrites one.
-  claim if result is none {
-    every extra in length..length.round_up(block_size) {
-      from.offset + extra >= from.file_size and to.offset + extra >= to.file_size
-    }
-  }
-
-  if from.offset % block_size != 0 or to.offset % block_size != 0 { return :unaligned }
-  if length > from.file_size - from.offset { return :past_end }
-  if length > Size.largest() - to.offset { return :file_too_large }
-  if length % block_size == 0 { return none }
-
-  has_bytes_after = from.file_size - from.offset > length or to.file_size - to.offset > length
-  if has_bytes_after { :unaligned } else { none }
-}
-
 // Deletes a file, and frees the blocks that nothing else points to.
 pub fn Volume.delete(edit self, id: FileId) fails Refusal {
   claim fails == not (old @files).has(id)
@@ -340,10 +307,6 @@ pub fn Volume.read_into(self, id: FileId, offset: Size, edit buffer: [u8]) -> Si
   length = bytes_available(file.size, offset, buffer.size)
   file.read(@storage, offset, edit buffer[..length])
   length
-}
-
-fn bytes_available(size: Size, offset: Size, wanted: Size) -> Size {
-  if offset >= size { 0 } else { min(wanted, size - offset) }
 }
 
 // Writes bytes at an offset, and grows the file if they end past it. Any gap before them reads as
@@ -511,23 +474,6 @@ pub fn Volume.shared_runs(self) -> List<SharedRun> {
   runs
 }
 
-spec fn SharedRun.end(self) -> Int { @first_block + @block_count }
-
-// Says if these are all the shared runs before a block, in order. Each has the number of references
-// that the files really make to its blocks, and the block after it has a different number.
-spec fn Volume.lists_shared_runs(self, runs: [SharedRun], end: Int) -> Bool {
-  (every run in runs {
-    0 <= run.first_block < run.end() <= end
-      and run.owners > 1
-      and (every block in run.first_block..run.end() { @files.references(block) == run.owners })
-      and @files.references(run.end()) != run.owners
-  })
-    and (every i in 1..runs.size { runs[i - 1].end() <= runs[i].first_block })
-    and every block in 0..end {
-      @files.references(block) <= 1 or any run in runs { run.first_block <= block < run.end() }
-    }
-}
-
 // Lists the ranges of a file that are in shared blocks, in order. No two of them meet.
 pub fn Volume.shared_ranges(self, id: FileId) -> List<Range> fails Refusal {
   claim fails == not @files.has(id)
@@ -539,48 +485,6 @@ pub fn Volume.shared_ranges(self, id: FileId) -> List<Range> fails Refusal {
   block_size = @storage.block_size
   spans = file.shared_spans(@storage.space, file.size.ceil_div(block_size))
   byte_ranges(spans, block_size, file.size)
-}
-
-// Returns the bytes that a file of this size has in some spans of its blocks.
-fn byte_ranges(spans: [Span], block_size: Positive, size: Size) -> List<Range> {
-  proved require are_apart(spans) and every span in spans { span.end <= size.ceil_div(block_size) }
-  claim have_gaps(result) and every offset: Int {
-    includes(result, offset) == (offset < size and covers(spans, block_of(offset, block_size)))
-  }
-
-  spans.map(span => byte_range(span, block_size, size))
-}
-
-fn byte_range(span: Span, block_size: Positive, size: Size) -> Range {
-  proved require span.end <= size.ceil_div(block_size)
-  claim result.offset == span.start * block_size and result.length > 0
-  claim result.end() <= span.end * block_size
-  claim every offset: Int {
-    result.has(offset) == (offset < size and span.has(block_of(offset, block_size)))
-  }
-
-  offset = span.start * block_size
-  Range { offset, length: min(span.end * block_size, size) - offset }
-}
-
-spec fn Range.end(self) -> Int { @offset + @length }
-spec fn Range.has(self, offset: Int) -> Bool { @offset <= offset < @end() }
-
-spec fn includes(ranges: [Range], offset: Int) -> Bool {
-  any range in ranges { range.has(offset) }
-}
-
-// Says if some ranges are in order, and none is empty or meets the next.
-spec fn have_gaps(ranges: [Range]) -> Bool {
-  (every range in ranges { range.length > 0 })
-    and every i in 1..ranges.size { ranges[i - 1].end() < ranges[i].offset }
-}
-
-// Says if a file has a byte at an offset, in a block that the files point to more than once.
-spec fn Volume.is_shared(self, id: FileId, offset: Int) -> Bool {
-  @files.get(id) is some(file)
-    and 0 <= offset < file.size
-    and @files.references(file.location_at(@storage, offset)) > 1
 }
 
 // Lists where a file's bytes are stored, in order. Holes are left out.
@@ -635,11 +539,6 @@ pub fn Volume.measure(self, ids: [FileId]) -> Usage fails Refusal {
   Usage { blocks: total_blocks(references), exclusive_blocks: total_blocks(exclusive) }
 }
 
-// Says if a block is in use, and no file points to it but these.
-spec fn Volume.is_exclusive_to(self, ids: [FileId], block: Int) -> Bool {
-  @files.references(block) > 0 and @files.references_outside(ids, block) == 0
-}
-
 // Makes some files share their equal blocks, turns their blocks of zeros into holes, and returns
 // the number of blocks that this frees. It takes no blocks, and moves no other file.
 //
@@ -676,18 +575,6 @@ pub fn Volume.share_again(edit self, ids: [FileId]) -> Int fails Refusal {
   }
 
   plan.freed
-}
-
-// Says if no two different blocks of some files are equal, and none is all zeros.
-spec fn have_no_repeats(files: FileTable, blocks: Storage, ids: [FileId]) -> Bool {
-  every block: Int, other: Int {
-    if files.points_to(ids, block) {
-      (any byte in blocks.contents(block) { byte != 0 })
-        and (other == block
-          or not files.points_to(ids, other)
-          or blocks.contents(other) != blocks.contents(block))
-    }
-  }
 }
 
 // Returns the number that `share_again` would return now.

@@ -2,12 +2,6 @@
 
 part of clones
 
-spec fn is_sound(files: FileTable, blocks: Storage) -> Bool {
-  (every block: Int { blocks.count(block) == files.references(block) }) and every id: FileId {
-    if files.get(id) is some(file) { file.is_zero_past_end(blocks) }
-  }
-}
-
 // Each file's references are among those that are counted.
 proof fn is_stored(files: FileTable, blocks: Storage, id: FileId) {
   require is_sound(files, blocks)
@@ -125,22 +119,6 @@ proof fn sharing_leaves_no_repeats(
   } by {
     prove if now.points_to(ids, block) { after.contents(block) != before.contents(-1) }
   }
-}
-
-spec fn reads_the_same(
-  was: FileTable,
-  before: Storage,
-  now: FileTable,
-  after: Storage,
-  id: FileId,
-) -> Bool {
-  now.get(id)?.size == was.get(id)?.size and every offset: Offset {
-    byte_of(now, after, id, offset) == byte_of(was, before, id, offset)
-  }
-}
-
-spec fn byte_of(files: FileTable, blocks: Storage, id: FileId, offset: Int) -> u8 {
-  if files.get(id) is some(file) { file.byte(blocks, offset) } else { 0 }
 }
 
 // Nothing calls this. It makes the real calls, to prove that they agree.
