@@ -17,6 +17,7 @@ import ./internals/baselines { Baselines }
 import ./internals/file {
   File, NoSpace, are_apart, is_kept, is_spared, redirected_bytes, same_bytes, sharing_blocks, stays,
 }
+import ./internals/file_map
 import ./internals/file_table {
   FileTable, dividing_references, includes_both, same_files, totals_with,
 }
@@ -212,36 +213,13 @@ pub fn Volume.clone_range(
   block_size = @storage.block_size
   (start, first) = (source_offset / block_size, target_offset / block_size)
   end = start + length.ceil_div(block_size)
-  proof { is_stored(@files, @storage, source) }
-
   original = @files.get(source) else panic("the source has a size")
-  spec source_file = original
   extents = original.moved_extents(start, end, first)
+
+  proof is_stored(@files, @storage, target)
   edit file = @files.get(target) else panic("the target has a size")
-  spec target_file = file
   file.share(edit @storage, extents, target_offset + length)
-
-  proof sharing_blocks(
-    source_file,
-    target_file,
-    file,
-    old @storage,
-    @storage,
-    extents,
-    start,
-    end,
-    first,
-  )
-  prove every at: Offset {
-    file.byte(@storage, at)
-      == if target_offset <= at < target_offset + length {
-        source_file.byte(old @storage, at - target_offset + source_offset)
-      } else {
-        target_file.byte(old @storage, at)
-      }
-  }
-
-  proof changing_one(old @files, old @storage, @files, @storage, target)
+  proof cloning_range(old self, @files, @storage, source, from, target, to, length, extents)
 }
 
 // Deletes a file, and frees the blocks that nothing else points to.
