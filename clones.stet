@@ -22,13 +22,12 @@ import ./internals/file_table {
   FileTable, dividing_references, includes_both, same_files, totals_with,
 }
 import ./internals/parts { Offset }
-import ./internals/plan { Plan, are_counted, are_redirected, moving_references }
+import ./internals/plan { Plan, are_redirected, moving_references }
 import ./internals/run_tree { KnownNodes }
-import ./internals/runs { summed }
 import ./internals/space { free_blocks_have_no_references }
-import ./internals/spans { Span, Spanned, counting_blocks, covers, total_blocks }
+import ./internals/spans { Span, Spanned, covers }
 import ./internals/storage { Storage, block_of, bytes_of_blocks }
-import ./internals/usage { exclusive_blocks, stored_ranges }
+import ./internals/usage { Holdings, are_counted, blocks_on_volume }
 
 pub type Positive = storage.Positive
 
@@ -491,30 +490,12 @@ pub fn Volume.measure(self, ids: [FileId]) -> Usage fails Refusal {
   }
 
   listed = @files.distinct(ids) else fail :no_such_file
-  references = summed(stored_ranges(@files, listed))
-  exclusive = exclusive_blocks(references, @storage.space)
-  prove every block: Int {
-    covers(references, block) == @files.points_to(ids, block)
-      and covers(exclusive, block) == @is_exclusive_to(ids, block)
-  } by {
-    dividing_references(@files, listed, block)
-    same_files(@files, listed, ids, block)
+  holdings = Holdings.of(@files, listed, @storage)
+  proof leaving_out_repeats(@files, listed, ids)
+  Usage {
+    blocks: blocks_on_volume(holdings.references, @storage),
+    exclusive_blocks: blocks_on_volume(holdings.exclusive, @storage),
   }
-
-  prove every run in references { run.end <= @storage.space.block_count } by {
-    dividing_references(@files, listed, run.end - 1)
-  }
-
-  prove every run in exclusive { run.end <= @storage.space.block_count } by {
-    prove covers(exclusive, run.end - 1)
-  }
-
-  proof {
-    counting_blocks(references, @storage.space.block_count)
-    counting_blocks(exclusive, @storage.space.block_count)
-  }
-
-  Usage { blocks: total_blocks(references), exclusive_blocks: total_blocks(exclusive) }
 }
 
 // Makes some files share their equal blocks, turns their blocks of zeros into holes, and returns

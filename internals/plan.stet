@@ -10,9 +10,9 @@ import ./file_table { FileId, FileTable, dividing_references }
 import ./run_tree { KnownNodes, RunTree, Segment }
 import ./runs { Run, summed }
 import ./space { free_blocks_have_no_references }
-import ./spans { Span, are_ordered, counting_blocks, covers, item_around, total_blocks }
+import ./spans { Span, are_ordered, covers, item_around }
 import ./storage { Storage }
-import ./usage { are_references_from, exclusive_blocks, stored_ranges }
+import ./usage { Holdings, are_counted, are_references_from, blocks_on_volume, stored_ranges }
 
 pub type Plan {
   // This maps the volume's blocks, as a file's map does the file's: each of the listed files'
@@ -27,10 +27,6 @@ pub type Plan {
   pub readonly freed: Size,
 }
   claim are_final(@destinations)
-
-pub spec fn are_counted(files: FileTable, storage: Storage) -> Bool {
-  every block: Int { storage.count(block) == files.references(block) }
-}
 
 // Says if the blocks that stay are all different, and none is all zeros.
 pub spec fn keeps_no_repeats(destinations: FileMap, storage: Storage) -> Bool {
@@ -64,10 +60,7 @@ pub fn Plan.new(files: FileTable, listed: [FileId], storage: Storage) -> Plan {
   proved require are_counted(files, storage) and files.has_each_once(listed)
   claim result.is_for(files, listed, storage)
 
-  ranges = stored_ranges(files, listed)
-  references = summed(ranges)
-  exclusive = exclusive_blocks(references, storage.space)
-  proof ranges_are_in_use(ranges, files, listed, storage)
+  Holdings { ranges, references, exclusive } = Holdings.of(files, listed, storage)
 
   // The first of some equal blocks is kept, so those that can't be freed go before the others.
   var blocks = different_blocks(ranges)
@@ -79,12 +72,7 @@ pub fn Plan.new(files: FileTable, listed: [FileId], storage: Storage) -> Plan {
     covers(freed, block) == frees(destinations, files, listed, block)
   }
 
-  prove every run in freed { run.end <= storage.space.block_count } by {
-    prove covers(freed, run.end - 1)
-  }
-
-  proof counting_blocks(freed, storage.space.block_count)
-  Plan { destinations, references, freed: total_blocks(freed) }
+  Plan { destinations, references, freed: blocks_on_volume(freed, storage) }
 }
 
 // Moves the files that the plan was made for.
@@ -151,13 +139,14 @@ const not_yet_seen = 0
 // Returns the blocks of some ranges in their order, each at its first place only. Those that have
 // been seen are passed over a run at a time.
 fn different_blocks(ranges: [Run]) -> List<Location> {
-  proved require every range in ranges { range.end <= location_limit }
+  proved require every block: Int { not covers(ranges, block) or block < location_limit }
   claim every block: Location { result.has(block) == covers(ranges, block) }
 
   var blocks = List<Location>(), seen = RunTree.new(location_limit, not_yet_seen)
   for done, range in ranges {
     invariant are_seen(seen, blocks)
 
+    prove covers(ranges, range.end - 1)
     var from = range.start
     while from < range.end {
       invariant every block: Location {

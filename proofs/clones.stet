@@ -128,6 +128,20 @@ proof fn recounting(before: Storage, now: FileTable, after: Storage) {
   }
 }
 
+// What some files point to, and what only they do, can be found from a list that has each just
+// once.
+proof fn leaving_out_repeats(files: FileTable, listed: [FileId], ids: [FileId]) {
+  require files.has_each_once(listed) and every id: FileId { listed.has(id) == ids.has(id) }
+  claim every block: Int {
+    files.points_to(ids, block) == (files.references_from(listed, block) > 0)
+      and files.references_outside(ids, block)
+        == files.references(block) - files.references_from(listed, block)
+  } by {
+    dividing_references(files, listed, block)
+    same_files(files, listed, ids, block)
+  }
+}
+
 // Each block goes to one with the same bytes, and no block that stays in use is changed.
 proof fn sharing_keeps_bytes(
   plan: Plan,

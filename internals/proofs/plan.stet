@@ -2,28 +2,6 @@
 
 part of plan
 
-proof fn ranges_are_in_use(ranges: [Run], files: FileTable, listed: [FileId], storage: Storage) {
-  require are_counted(files, storage) and files.has_each_once(listed)
-  require are_references_from(ranges, files, listed)
-  claim every block: Int {
-    covers(ranges, block) == (files.references_from(listed, block) > 0)
-      and files.references_from(listed, block) <= storage.count(block)
-  }
-
-  claim every range in ranges { range.end <= storage.space.block_count }
-
-  prove every block: Int {
-    covers(ranges, block) == (files.references_from(listed, block) > 0)
-      and files.references_from(listed, block) <= storage.count(block)
-  } by {
-    dividing_references(files, listed, block)
-  }
-
-  prove every range in ranges { range.end <= storage.space.block_count } by {
-    prove covers(ranges, range.end - 1)
-  }
-}
-
 // A block that stays loses none of the listed files' references, and any other loses them all.
 pub proof fn moving_references(
   now: FileTable,
