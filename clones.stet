@@ -15,9 +15,10 @@ part internals/byte_ranges, internals/claim_terms, proofs/clones
 
 import ./internals/baselines { Baselines }
 import ./internals/file {
-  File, NoSpace, are_apart, is_kept, is_spared, redirected_bytes, same_bytes, sharing_blocks, stays,
+  File, NoSpace, are_separated, is_kept, is_spared, redirected_bytes, same_bytes, sharing_blocks,
+  stays,
 }
-import ./internals/file_map
+import ./internals/file_map { BlockExtent }
 import ./internals/file_table {
   FileTable, dividing_references, includes_both, same_files, totals_with,
 }

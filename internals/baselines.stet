@@ -19,7 +19,7 @@
 // - A file renews it at each fourth clone in a row, if by then the file has changed since or the
 //   footprint has been forgotten. See `History.note_clone` again.
 
-import ./file_map { Extent, FileMap, Scattered, are_shifts, block_limit, is_among, shifted }
+import ./file_map { BlockExtent, FileMap, Scattered, are_shifts, block_limit, is_among, shifted }
 import ./footprint { Footprint }
 import ./references { all_blocks, references }
 import ./run_tree { RunTree }
@@ -125,7 +125,7 @@ fn History.note_change(edit self, start: Size, end: Size) {
   }
 }
 
-pub inline fn History.note_changes(edit self, extents: [Extent]) {
+pub inline fn History.note_changes(edit self, extents: [BlockExtent]) {
   claim @baseline is none or identical(@baseline, old @baseline)
   claim @baseline is none or every block in 0..block_limit {
     @has_changed(block) == ((old self).has_changed(block) or is_among(extents, block))

@@ -1,7 +1,7 @@
 // Every other block is a hole, so that each of the rest is an extent.
 fn striped(extents: Int) -> FileMap {
   var map = FileMap.new()
-  map.replace(List.filled_by(extents, at => Extent {
+  map.replace(List.filled_by(extents, at => BlockExtent {
     start: 2 * at,
     end: 2 * at + 1,
     location: at,
@@ -43,7 +43,7 @@ fn clones_with_new_baseline(edit map: FileMap, edit kept: Baselines, times: Int)
 }
 
 fn make_hole(edit map: FileMap, blocks: Int) {
-  map.replace([Extent { start: 0, end: blocks, location: none }])
+  map.replace([BlockExtent { start: 0, end: blocks, location: none }])
 }
 
 test "a file gets a baseline at its second clone in a row, unless its tree is one leaf" {

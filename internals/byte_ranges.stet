@@ -33,7 +33,8 @@ fn bytes_available(size: Size, offset: Size, wanted: Size) -> Size {
 
 // Returns the bytes that a file of this size has in some spans of its blocks.
 fn byte_ranges(spans: [Span], block_size: Positive, size: Size) -> List<Range> {
-  proved require are_apart(spans) and every span in spans { span.end <= size.ceil_div(block_size) }
+  proved require are_separated(spans)
+    and every span in spans { span.end <= size.ceil_div(block_size) }
   claim have_gaps(result) and every offset: Int {
     includes(result, offset) == (offset < size and covers(spans, block_of(offset, block_size)))
   }

@@ -174,7 +174,7 @@ fn File.drop_blocks(edit self, edit storage: Storage, blocks: Span) {
   claim every target: Int { storage.count(target) <= (old storage).count(target) }
 
   proof bytes_of_blocks(storage.block_size, blocks.start, blocks.end)
-  @replace(edit storage, [Extent { start: blocks.start, end: blocks.end, location: none }])
+  @replace(edit storage, [BlockExtent { start: blocks.start, end: blocks.end, location: none }])
 }
 
 // Writes zeros as `write` would, but leaves holes as they are.

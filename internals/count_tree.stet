@@ -302,63 +302,64 @@ pub simd fn CountTree.add_footprint(edit self, footprint: Footprint, sign: Sign)
   proved require @is_valid()
   claim @is_valid() and @has_added(old self, footprint.runs, sign, result)
 
-  parts = footprint.parts
+  sections = footprint.sections
 
   // This comes first, since a leaf that had no runs takes its count from the leaves before it.
-  for at, part in parts {
+  for at, section in sections {
     invariant @shows_tally() and identical(@tally, old @tally)
-    invariant every i in 0..at { @occupied.has(parts[i].index) }
+    invariant every i in 0..at { @occupied.has(sections[i].index) }
     invariant every index: Size {
       if @occupied.has(index) and @starts_in(index) == 0 {
-        any i in 0..at { parts[i].index == index }
+        any i in 0..at { sections[i].index == index }
       }
     }
 
-    @occupy(part.index)
+    @occupy(section.index)
   }
 
   spec ready = self
   var signs = 0, previous: Size = 0
-  for at, part in parts {
+  for at, section in sections {
     spec done = if at == 0 { 0 } else { previous + 1 }
 
-    invariant previous == if at == 0 { 0 } else { parts[at - 1].index }
+    invariant previous == if at == 0 { 0 } else { sections[at - 1].index }
     invariant every index in 0..done { is_updated(ready, self, index, footprint.runs, sign, signs) }
     invariant every index: Size {
       if index >= done { is_untouched(ready, self, index) }
     }
 
-    amounts = footprint.counts[part.first..part.first + part.starts.count_ones() + 1]
-    prove every block in done * 64 - 1..part.index * 64 {
+    amounts = footprint.counts[section.first..section.first + section.starts.count_ones() + 1]
+    prove every block in done * 64 - 1..section.index * 64 {
       total_at(footprint.runs, block) == amounts[0]
     } by {
       totals_before(footprint, at, block)
     }
 
-    prove every index in done..part.index {
+    prove every index in done..section.index {
       if ready.occupied.has(index) { ready.starts_in(index) != 0 }
     }
 
-    prove every index in done..part.index + 1 { ready.shows_leaf(index) }
-    if previous + 1 < part.index and amounts[0] != 0 {
-      signs = either_negative(signs, @add_between(previous, part.index, signed(sign, amounts[0])))
+    prove every index in done..section.index + 1 { ready.shows_leaf(index) }
+    if previous + 1 < section.index and amounts[0] != 0 {
+      signs =
+        either_negative(signs, @add_between(previous, section.index, signed(sign, amounts[0])))
     }
 
-    prove every index in done..part.index {
+    prove every index in done..section.index {
       is_updated(ready, self, index, footprint.runs, sign, signs)
     }
 
-    prove is_untouched(ready, self, part.index)
-    if @leaves.get(part.index + 8) is some(later) { later.prefetch() }
-    signs = either_negative(signs, @add_part(footprint, at, sign))
-    previous = part.index
+    prove is_untouched(ready, self, section.index)
+    if @leaves.get(section.index + 8) is some(later) { later.prefetch() }
+    signs = either_negative(signs, @add_section(footprint, at, sign))
+    previous = section.index
 
     prove every index in 0..done { is_updated(ready, self, index, footprint.runs, sign, signs) }
   }
 
-  spec done = if parts.is_empty() { 0 } else { previous + 1 }
+  spec done = if sections.is_empty() { 0 } else { previous + 1 }
   prove every block in done * 64 - 1..block_bound { total_at(footprint.runs, block) == 0 } by {
-    totals_before(footprint, parts.size, block)
+    totals_before(footprint, sections.size, block)
   }
 
   @tally = proof_only(@tally.plus(footprint.runs, sign))
@@ -374,26 +375,28 @@ pub simd fn CountTree.add_footprint(edit self, footprint: Footprint, sign: Sign)
   signs < 0
 }
 
-inline fn CountTree.add_part(edit self, footprint: Footprint, at: Size, sign: Sign) -> Int {
-  require at < footprint.parts.size
-  proved require @occupied.has(footprint.parts[at].index) and @is_merged(footprint.parts[at].index)
+inline fn CountTree.add_section(edit self, footprint: Footprint, at: Size, sign: Sign) -> Int {
+  require at < footprint.sections.size
+  proved require @occupied.has(footprint.sections[at].index)
+    and @is_merged(footprint.sections[at].index)
   claim identical(@tally, old @tally) and @leaves.size == old @leaves.size
-  claim is_updated(old self, self, footprint.parts[at].index, footprint.runs, sign, result)
+  claim is_updated(old self, self, footprint.sections[at].index, footprint.runs, sign, result)
   claim every index: Size {
-    index == footprint.parts[at].index or is_untouched(old self, self, index)
+    index == footprint.sections[at].index or is_untouched(old self, self, index)
   }
 
-  part = footprint.parts[at]
-  amounts = footprint.counts[part.first..part.first + part.starts.count_ones() + 1]
+  section = footprint.sections[at]
+  amounts = footprint.counts[section.first..section.first + section.starts.count_ones() + 1]
   prove every k in -1..64 {
-    total_at(footprint.runs, part.index * 64 + k) == (amounts.get(bits.rank(part.starts, k)) else 0)
+    total_at(footprint.runs, section.index * 64 + k)
+      == (amounts.get(bits.rank(section.starts, k)) else 0)
   } by {
     totals_within(footprint, at, k)
-    bits.ranks(part.starts)
+    bits.ranks(section.starts)
   }
 
-  edit leaf = @leaves[part.index]
-  signs = leaf.add_runs(part.starts, amounts, sign)
-  if leaf.starts == 0 { @occupied.remove(part.index) }
+  edit leaf = @leaves[section.index]
+  signs = leaf.add_runs(section.starts, amounts, sign)
+  if leaf.starts == 0 { @occupied.remove(section.index) }
   signs
 }

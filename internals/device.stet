@@ -44,11 +44,11 @@ fn Page.used_frame(self) -> Frame? {
 pub const largest_device = 1 << 48
 
 pub type Device { pages: List<Page>, frames: Frames }
-  claim are_counted(@pages, @frames) and @size() <= largest_device
+  claim are_users_of(@pages, @frames) and @size() <= largest_device
 
 // Says if each frame's count of users is the number of pages that point to it, and it has room for
 // each of their bytes.
-spec fn are_counted(pages: [Page], frames: Frames) -> Bool {
+spec fn are_users_of(pages: [Page], frames: Frames) -> Bool {
   (every frame: Frame {
     frames.users_of(frame) == pages.count(page => page.used_frame() == frame)
   }) and every page in pages { page.fits(frames) }

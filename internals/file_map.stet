@@ -14,7 +14,7 @@ pub const location_limit = 1 << 48
 
 // A range of a file's blocks. They're stored in a row from the volume's block `location`, or else
 // they're a hole, which reads as zeros.
-pub data Extent { start: Size, end: Size, location: Location? }
+pub data BlockExtent { start: Size, end: Size, location: Location? }
   where start < end and (location is not some(first) or first + end - start <= location_limit)
 
 // Most files are one extent, so they're just a number of blocks in a row and the location of the
@@ -41,11 +41,11 @@ pub spec fn shifted(shifts: RunTree, block: Int) -> Int {
   if shifts.at(block) == hole { -1 } else { block + shifts.at(block) }
 }
 
-pub spec fn Extent.at(self, block: Int) -> Int {
+pub spec fn BlockExtent.at(self, block: Int) -> Int {
   if @location is some(first) { first + block - @start } else { -1 }
 }
 
-pub spec fn FileMap.has(self, extent: Extent) -> Bool {
+pub spec fn FileMap.has(self, extent: BlockExtent) -> Bool {
   every block in extent.start..extent.end { @at(block) == extent.at(block) }
 }
 
@@ -62,13 +62,13 @@ pub spec fn are_shifts(shifts: RunTree) -> Bool {
   }
 }
 
-pub spec fn are_in_order(extents: [Extent]) -> Bool {
+pub spec fn are_in_order(extents: [BlockExtent]) -> Bool {
   every j in 0..extents.size {
     every i in 0..j { extents[i].end <= extents[j].start }
   }
 }
 
-pub spec fn is_among(extents: [Extent], block: Int) -> Bool {
+pub spec fn is_among(extents: [BlockExtent], block: Int) -> Bool {
   any extent in extents { extent.start <= block < extent.end }
 }
 
@@ -106,7 +106,7 @@ pub inline fn FileMap.extents(self, start: Size, end: Size) -> Extents {
 }
 
 pub Extents is Iterator {
-  inline fn next(edit self) -> Extent? {
+  inline fn next(edit self) -> BlockExtent? {
     claim identical(@map, old @map) and @end == old @end and (result is none) == (old @from >= @end)
     claim if result is some(extent) {
       extent.start == old @from and extent.end == @from and @from <= @end and @map.has(extent)
@@ -118,15 +118,15 @@ pub Extents is Iterator {
 
     extent = match @map {
       :row(length, location) => if @from < length {
-        Extent { start: @from, end: min(length, @end), location: location + @from }
+        BlockExtent { start: @from, end: min(length, @end), location: location + @from }
       } else {
-        Extent { start: @from, end: @end, location: none }
+        BlockExtent { start: @from, end: @end, location: none }
       }
       :tree(tree) => {
         if @window.is_empty() { @window = tree.shifts.window_at(@from, @end) }
         shift = @window.pop(@from, proof_only(tree.shifts))
         location: Location? = if shift.value == hole { none } else { shift.start + shift.value }
-        Extent { start: @from, end: min(shift.end, @end), location }
+        BlockExtent { start: @from, end: min(shift.end, @end), location }
       }
     }
 
@@ -191,12 +191,12 @@ pub fn FileMap.matches(self, other: FileMap) -> Bool {
 }
 
 // Says if this is an earlier map with some extents in place of what was there.
-pub spec fn FileMap.has_replaced(self, was: FileMap, extents: [Extent]) -> Bool {
+pub spec fn FileMap.has_replaced(self, was: FileMap, extents: [BlockExtent]) -> Bool {
   (every extent in extents { @has(extent) })
     and every block in 0..block_limit { is_among(extents, block) or @at(block) == was.at(block) }
 }
 
-pub fn FileMap.replace(edit self, extents: [Extent]) {
+pub fn FileMap.replace(edit self, extents: [BlockExtent]) {
   proved require @is_valid() and are_in_order(extents)
   claim @is_valid() and @has_replaced(old self, extents)
 
@@ -227,7 +227,7 @@ pub fn FileMap.replace(edit self, extents: [Extent]) {
 
 // Replaces extents that the file's clones are likely to be given too, so that only the first of
 // them takes memory for those.
-pub fn FileMap.replace_in_common(edit self, extents: [Extent], edit known: KnownNodes) {
+pub fn FileMap.replace_in_common(edit self, extents: [BlockExtent], edit known: KnownNodes) {
   proved require @is_valid() and are_in_order(extents)
   claim @is_valid() and @has_replaced(old self, extents)
 
@@ -246,7 +246,7 @@ pub fn FileMap.replace_in_common(edit self, extents: [Extent], edit known: Known
 }
 
 // Returns the row that's left if the extents only cut one short, extend it or replace all of it.
-fn row_after(length: u32, location: Location, extents: [Extent]) -> FileMap? {
+fn row_after(length: u32, location: Location, extents: [BlockExtent]) -> FileMap? {
   spec was = FileMap.row(length, location)
 
   proved require was.is_valid() and are_in_order(extents)
@@ -269,13 +269,13 @@ fn row_after(length: u32, location: Location, extents: [Extent]) -> FileMap? {
 }
 
 // Returns the volume's blocks that an extent points to.
-pub inline fn Extent.blocks(self) -> Span? {
+pub inline fn BlockExtent.blocks(self) -> Span? {
   start = try @location
   Span { start, end: start + @end - @start }
 }
 
 // Returns an extent as a file's tree has it.
-fn shift_of(extent: Extent) -> Segment {
+fn shift_of(extent: BlockExtent) -> Segment {
   value = if extent.location is some(location) { location - extent.start } else { hole }
   Segment { start: extent.start, end: extent.end, value }
 }

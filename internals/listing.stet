@@ -4,14 +4,14 @@ part of file
 
 // Returns the ranges of the file's blocks before `end` that are shared, in order. No two meet.
 pub fn File.shared_spans(self, space: Space, end: Size) -> List<Span> {
-  claim are_within(result, 0, end) and are_apart(result)
+  claim are_within(result, 0, end) and are_separated(result)
   claim every block in 0..end { covers(result, block) == (space.count(@map.at(block)) > 1) }
 
   stored = @map.stored_extents(end)
   known = shared_in_overlaps(stored, space)
   var spans = List<Span>()
   for at, extent in stored {
-    invariant are_within(spans, 0, end_before(stored, at)) and are_apart(spans)
+    invariant are_within(spans, 0, end_before(stored, at)) and are_separated(spans)
     invariant every block in 0..end_before(stored, at) {
       covers(spans, block) == (space.count(@map.at(block)) > 1)
     }
@@ -24,7 +24,7 @@ pub fn File.shared_spans(self, space: Space, end: Size) -> List<Span> {
 }
 
 // Says if there's a gap after each of some spans.
-pub spec fn are_apart(spans: [Span]) -> Bool {
+pub spec fn are_separated(spans: [Span]) -> Bool {
   every i in 1..spans.size { spans[i - 1].end < spans[i].start }
 }
 
@@ -58,8 +58,8 @@ inline fn add_shared(
   first: Size,
 ) {
   proved require are_within(spans, 0, first) and first + blocks.end - blocks.start <= block_limit
-  proved require are_apart(spans) and are_shared(known, space)
-  claim are_within(spans, 0, first + blocks.end - blocks.start) and are_apart(spans)
+  proved require are_separated(spans) and are_shared(known, space)
+  claim are_within(spans, 0, first + blocks.end - blocks.start) and are_separated(spans)
   claim every block: Int {
     location = blocks.start + block - first
     covers(spans, block)
@@ -69,7 +69,7 @@ inline fn add_shared(
   shift = first - blocks.start
   var from = blocks.start
   while from < blocks.end {
-    invariant are_within(spans, 0, from + shift) and are_apart(spans)
+    invariant are_within(spans, 0, from + shift) and are_separated(spans)
     invariant every block: Int {
       covers(spans, block)
         == (covers(old spans, block)

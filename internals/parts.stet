@@ -1,7 +1,7 @@
 // Says where on the device each of a file's bytes is.
 
 import ./device { largest_device }
-import ./file_map { Extent, Extents, FileMap, block_limit }
+import ./file_map { BlockExtent, Extents, FileMap, block_limit }
 import ./storage { Positive, block_of }
 
 // A position in a file. The largest file's last block may reach past its size.
@@ -53,7 +53,12 @@ pub spec fn fits_device(location: Int, block_size: Int) -> Bool {
 }
 
 // Returns the part of a range of bytes that's in an extent. The range has to start in it.
-pub inline fn part_in(extent: Extent, block_size: Positive, start: Offset, end: Offset) -> Part {
+pub inline fn part_in(
+  extent: BlockExtent,
+  block_size: Positive,
+  start: Offset,
+  end: Offset,
+) -> Part {
   proved require extent.start * block_size <= start < min(end, extent.end * block_size)
   proved require extent.end * block_size <= 1 << 58
     and fits_device(extent.at(extent.end - 1), block_size)

@@ -5,7 +5,7 @@ part proofs/plan
 import ./batch { adjust_each }
 import ./contents { Keepers }
 import ./file { are_final, redirected_references, stays }
-import ./file_map { Extent, FileMap, Location, block_limit, location_limit }
+import ./file_map { BlockExtent, FileMap, Location, block_limit, location_limit }
 import ./file_table { FileId, FileTable, dividing_references }
 import ./run_tree { KnownNodes, RunTree, Segment }
 import ./runs { Run, summed }
@@ -194,7 +194,7 @@ fn destinations_of(blocks: [Location], storage: Storage) -> FileMap {
     location = keepers.keeper_for(storage, block)
     prove if stays(destinations, block) { location == block }
     spec before = destinations
-    destinations.replace([Extent { start: block, end: block + 1, location }])
+    destinations.replace([BlockExtent { start: block, end: block + 1, location }])
     prove every other in 0..block_limit {
       destinations.at(other) == if other == block { location else -1 } else { before.at(other) }
     }

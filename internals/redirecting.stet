@@ -9,7 +9,7 @@ pub fn File.redirect(edit self, destinations: FileMap, edit known: KnownNodes) {
   claim @is_redirected(old self, destinations)
 
   // Only what moves is replaced, so the rest of the tree stays shared with the file's clones.
-  var moves = List<Extent>()
+  var moves = List<BlockExtent>()
   for extent in @map.extents(0, block_limit) {
     invariant _rest.is_within(@map, 0, block_limit) and @has_moves(moves, destinations, _rest.from)
 
@@ -20,7 +20,7 @@ pub fn File.redirect(edit self, destinations: FileMap, edit known: KnownNodes) {
       invariant @has_moves(moves, destinations, _rest.from + shift)
 
       if moved.location != moved.start {
-        moves.push(Extent { ..moved, start: moved.start + shift, end: moved.end + shift })
+        moves.push(BlockExtent { ..moved, start: moved.start + shift, end: moved.end + shift })
       }
     }
   }
@@ -38,7 +38,7 @@ spec fn File.destination(self, destinations: FileMap, block: Int) -> Int {
 }
 
 // Says if some extents take each block before `end` to its destination, unless it's there already.
-spec fn File.has_moves(self, moves: [Extent], destinations: FileMap, end: Int) -> Bool {
+spec fn File.has_moves(self, moves: [BlockExtent], destinations: FileMap, end: Int) -> Bool {
   are_in_order(moves)
     and (every move in moves {
       move.end <= end and every block in move.start..move.end {

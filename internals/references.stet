@@ -1,7 +1,7 @@
 // The references that a file's map makes to the volume's blocks: how to list them, and for proofs,
 // how many there are.
 
-import ./file_map { Extent, FileMap, are_in_order, block_limit, is_among }
+import ./file_map { BlockExtent, FileMap, are_in_order, block_limit, is_among }
 import ./runs { times_covered }
 import ./spans { Span, are_ordered, covers }
 
@@ -59,16 +59,16 @@ pub fn blocks_in(map: FileMap, ranges: [Span]) -> List<Span> {
   spans
 }
 
-pub spec fn references_under(map: FileMap, target: Int, extents: [Extent]) -> Int {
+pub spec fn references_under(map: FileMap, target: Int, extents: [BlockExtent]) -> Int {
   extents.sum(extent => references_in(map, target, extent.start, extent.end))
 }
 
-pub spec fn points_to(extent: Extent, target: Int) -> Bool {
+pub spec fn points_to(extent: BlockExtent, target: Int) -> Bool {
   extent.location is some(first) and first <= target < first + extent.end - extent.start
 }
 
 // The number of these extents that point to a block.
-pub spec fn pointers(extents: [Extent], target: Int) -> Int {
+pub spec fn pointers(extents: [BlockExtent], target: Int) -> Int {
   extents.count(extent => points_to(extent, target))
 }
 
@@ -90,7 +90,7 @@ pub proof fn same_references(a: FileMap, b: FileMap, target: Int, start: Int, en
 }
 
 // Says what one more of a map's extents adds to those from `start`.
-pub proof fn passing_extent(map: FileMap, start: Int, extent: Extent) {
+pub proof fn passing_extent(map: FileMap, start: Int, extent: BlockExtent) {
   require start <= extent.start and map.has(extent)
   claim every target: Int {
     references_in(map, target, start, extent.end)
@@ -106,7 +106,7 @@ pub proof fn passing_extent(map: FileMap, start: Int, extent: Extent) {
   }
 }
 
-proof fn references_of_extent(map: FileMap, target: Int, extent: Extent, end: Int) {
+proof fn references_of_extent(map: FileMap, target: Int, extent: BlockExtent, end: Int) {
   require map.has(extent) and extent.start <= end <= extent.end
   decreases end - extent.start
   claim references_in(map, target, extent.start, end)
@@ -138,7 +138,7 @@ pub proof fn same_outside(a: FileMap, b: FileMap, target: Int, ranges: [Span], e
 }
 
 // A map loses the references that were under some extents, and gains theirs.
-pub proof fn replacing(was: FileMap, now: FileMap, target: Int, extents: [Extent]) {
+pub proof fn replacing(was: FileMap, now: FileMap, target: Int, extents: [BlockExtent]) {
   require are_in_order(extents) and now.has_replaced(was, extents)
   claim references(now, target)
     == references(was, target) - references_under(was, target, extents) + pointers(extents, target)
@@ -147,7 +147,13 @@ pub proof fn replacing(was: FileMap, now: FileMap, target: Int, extents: [Extent
   replacing_until(was, now, target, extents, block_limit)
 }
 
-proof fn replacing_until(was: FileMap, now: FileMap, target: Int, extents: [Extent], end: Int) {
+proof fn replacing_until(
+  was: FileMap,
+  now: FileMap,
+  target: Int,
+  extents: [BlockExtent],
+  end: Int,
+) {
   require are_in_order(extents)
     and every extent in extents { extent.end <= end and now.has(extent) }
   require every block in 0..end { is_among(extents, block) or now.at(block) == was.at(block) }

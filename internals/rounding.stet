@@ -162,7 +162,7 @@ spec fn File.has_added(
 }
 
 // Returns the blocks of an extent from `start` that have the same count.
-inline fn counted_run(space: Space, extent: Extent, start: Size) -> Run {
+inline fn counted_run(space: Space, extent: BlockExtent, start: Size) -> Run {
   require extent.start <= start < extent.end
   claim result.start == start and result.end <= extent.end
   claim every block in start..result.end { space.count(extent.at(block)) == result.count }

@@ -68,7 +68,7 @@ pub inline fn RunTree.window_at(self, block: Size, end: Size) -> Window {
 }
 
 fn Node.window_at(self, block: Size, end: Size, limit: Size) -> Window {
-  proved require @is_indexed() and spans(@entries(), 0, limit)
+  proved require @is_indexed() and start_within(@entries(), 0, limit)
   proved require @entries().size > 0 and @entries()[0].start <= block < limit
   claim result.limit <= limit and result.starts_at(block) and result.agrees_with(@entries())
   claim result.entries[0].start >= @entries()[0].start
@@ -365,7 +365,7 @@ fn updated_leaf(
   var from = start, at: Size = 0, last = previous.value
   var next: Size = if changes[0].end == from { 1 } else { 0 }
   while from < limit {
-    invariant start <= from <= limit and spans(updated, start, from) and next <= changes.size
+    invariant start <= from <= limit and start_within(updated, start, from) and next <= changes.size
     invariant from == limit
       or (at < entries.size and entries[at].start <= from < entry_end(entries, at, limit))
     invariant every i, change in changes { (i < next) == (change.end <= from) }

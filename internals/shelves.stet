@@ -105,7 +105,7 @@ pub spec fn Shelves.address(self, index: Int, at: Int) -> Int {
 }
 
 // No two bytes of frames are in the same place.
-pub proof fn are_apart(shelves: Shelves) {
+pub proof fn no_frames_overlap(shelves: Shelves) {
   claim every a: Int, b: Int {
     every i in 0..shelves.room(a) {
       every j in 0..shelves.room(b) {

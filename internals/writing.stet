@@ -119,13 +119,13 @@ inline fn File.new_extents(
   spans: [Span],
   start: Offset,
   end: Offset,
-) -> List<Extent> {
+) -> List<BlockExtent> {
   proved require @is_stored_in(storage)
     and are_within(spans, 0, blocks_in_largest(storage.block_size))
   claim @are_new_copies(result, storage, old storage, start, end) and are_in_order(result)
   claim every block: Int { is_among(result, block) == covers(spans, block) }
 
-  var extents = List<Extent>()
+  var extents = List<BlockExtent>()
   for done, span in spans {
     previous = if span.start > 0 { @map.location_of(span.start - 1) } else { none }
     goal: Size? = if previous is some(block) { block + 1 } else { none }
@@ -157,7 +157,7 @@ inline fn File.new_extents(
 // file's bytes apart from those from `start` to `end`.
 spec fn File.are_new_copies(
   self,
-  extents: [Extent],
+  extents: [BlockExtent],
   storage: Storage,
   before: Storage,
   start: Int,
@@ -176,7 +176,7 @@ spec fn File.are_new_copies(
 
 spec fn File.is_new_copy(
   self,
-  extent: Extent,
+  extent: BlockExtent,
   storage: Storage,
   before: Storage,
   start: Int,
@@ -200,14 +200,14 @@ inline fn File.new_extent(
   goal: Size?,
   start: Offset,
   end: Offset,
-) -> Extent {
+) -> BlockExtent {
   proved require @is_stored_in(storage) and span.end <= blocks_in_largest(storage.block_size)
   claim result.start == span.start and result.end <= span.end
   claim @are_new_copies([result], storage, old storage, start, end)
 
   block_size = storage.block_size
   taken = storage.allocate(span.end - span.start, goal)
-  extent = Extent {
+  extent = BlockExtent {
     start: span.start,
     end: span.start + taken.end - taken.start,
     location: taken.start,

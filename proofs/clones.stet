@@ -48,7 +48,7 @@ proof fn cloning_range(
   target: FileId,
   to: Position,
   length: Size,
-  extents: [file_map.Extent],
+  extents: [BlockExtent],
 ) {
   spec size = was.storage.block_size
   spec start = from.offset / size

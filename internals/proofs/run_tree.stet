@@ -102,14 +102,14 @@ spec fn value_in(entries: [Entry], block: Int, before: Int) -> Int {
 }
 
 // Says if some entries are in order, and all start in a range.
-spec fn spans(entries: [Entry], start: Int, end: Int) -> Bool {
+spec fn start_within(entries: [Entry], start: Int, end: Int) -> Bool {
   (every entry in entries { start <= entry.start < end }) and every j in 0..entries.size {
     every i in 0..j { entries[i].start < entries[j].start }
   }
 }
 
 spec fn fills(entries: [Entry], start: Int, end: Int) -> Bool {
-  spans(entries, start, end) and entries.size > 0 and entries[0].start == start
+  start_within(entries, start, end) and entries.size > 0 and entries[0].start == start
 }
 
 proof fn value_of_entry(entries: [Entry], at: Int, block: Int, before: Int) {
@@ -164,7 +164,7 @@ proof fn below_range(children: [Child], from: Int, to: Int, limit: Int) {
 
   require 0 <= from < to <= children.size
     and are_indexed(children)
-    and spans(entries_below(children), 0, limit)
+    and start_within(entries_below(children), 0, limit)
 
   claim fills(part, start, end) and start < end <= limit
   claim every block in start..end {
@@ -182,7 +182,7 @@ proof fn below_range(children: [Child], from: Int, to: Int, limit: Int) {
 proof fn middle_of(left: [Entry], part: [Entry], right: [Entry], limit: Int) {
   spec end = if right.size > 0 { Int(right[0].start) } else { limit }
 
-  require spans(left + part + right, 0, limit) and part.size > 0
+  require start_within(left + part + right, 0, limit) and part.size > 0
 
   claim fills(part, part[0].start, end) and end <= limit
   claim every block in part[0].start..end {
@@ -199,7 +199,7 @@ proof fn middle_of(left: [Entry], part: [Entry], right: [Entry], limit: Int) {
 }
 
 proof fn children_rise(children: [Child], limit: Int) {
-  require are_indexed(children) and spans(entries_below(children), 0, limit)
+  require are_indexed(children) and start_within(entries_below(children), 0, limit)
   claim every j in 0..children.size {
     every i in 0..j { children[i].start < children[j].start }
   }
@@ -243,7 +243,7 @@ spec fn is_update(
   after: Previous,
 ) -> Bool {
   start <= end
-    and spans(now, start, end)
+    and start_within(now, start, end)
     and (if start == end {
       after == before
     } else {
@@ -323,7 +323,9 @@ proof fn passing_over(
   spec end = start_at(was, to, limit)
 
   require 0 <= from <= to <= was.size and now.size == was.size and was.size > 0
-  require are_indexed(was) and spans(all, 0, limit) and every i in from..to { now[i] == was[i] }
+  require are_indexed(was)
+    and start_within(all, 0, limit)
+    and every i in from..to { now[i] == was[i] }
   require from == to or every change in changes { change.end <= middle or end <= change.start }
   require is_update(entries_below(now[..from]), all, changes, was[0].start, middle, before, after)
 
@@ -355,7 +357,7 @@ proof fn passing_over(
 
 spec fn Window.starts_at(self, block: Int) -> Bool {
   @entries.size > 0
-    and spans(@entries, 0, @limit)
+    and start_within(@entries, 0, @limit)
     and @entries[0].start <= block < entry_end(@entries, 0, @limit)
 }
 
