@@ -22,6 +22,7 @@ import ./internals/file_map { BlockExtent }
 import ./internals/file_table {
   FileTable, dividing_references, includes_both, same_files, totals_with,
 }
+import ./internals/limits { largest_file }
 import ./internals/parts { Offset }
 import ./internals/plan { Plan, are_redirected, moving_references }
 import ./internals/run_tree { KnownNodes }
@@ -91,7 +92,7 @@ pub fn Volume.new(
   block_size: Positive = 4096,
   copy_blocks: Positive = 32,
 ) -> Volume fails Refusal {
-  claim fails == (block_count * block_size > 1 << 48)
+  claim fails == (block_count * block_size > promised_volume_size)
   claim if succeeds {
     result.block_size() == block_size and result.free_blocks() == block_count
   }
@@ -332,7 +333,7 @@ pub fn Volume.write(edit self, id: FileId, offset: Size, bytes: [u8]) fails Refu
 
   claim if not (old @files).has(id) {
     fails :no_such_file
-  } else if offset + bytes.size > 1 << 56 {
+  } else if offset + bytes.size > promised_file_size {
     fails :file_too_large
   } else {
     succeeds or fails :full
@@ -340,7 +341,7 @@ pub fn Volume.write(edit self, id: FileId, offset: Size, bytes: [u8]) fails Refu
 
   proof is_stored(@files, @storage, id)
   edit file = @files.get(id) else fail :no_such_file
-  if offset + bytes.size > Size.largest() { fail :file_too_large }
+  if offset + bytes.size > largest_file { fail :file_too_large }
 
   file.write(edit @storage, offset, bytes) catch NoSpace(_) { fail :full }
   proof changing_one(old @files, old @storage, @files, @storage, id)

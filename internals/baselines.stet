@@ -19,8 +19,9 @@
 // - A file renews it at each fourth clone in a row, if by then the file has changed since or the
 //   footprint has been forgotten. See `History.note_clone` again.
 
-import ./file_map { BlockExtent, FileMap, Scattered, are_shifts, block_limit, is_among, shifted }
+import ./file_map { BlockExtent, FileMap, Scattered, are_shifts, is_among, shifted }
 import ./footprint { Footprint }
+import ./limits { block_limit }
 import ./references { all_blocks, references }
 import ./run_tree { RunTree }
 import ./runs { coverage, minus, plus, total_at }

@@ -6,7 +6,7 @@ data Position { offset: Size, file_size: Size }
 
 fn range_refusal(from: Position, to: Position, length: Size, block_size: Positive) -> Refusal? {
   spec is_aligned = from.offset % block_size == 0 and to.offset % block_size == 0
-  spec fits = from.offset + length <= from.file_size and to.offset + length <= 1 << 56
+  spec fits = from.offset + length <= from.file_size and to.offset + length <= promised_file_size
   spec ends_both = from.offset + length == from.file_size and to.offset + length >= to.file_size
 
   claim (result is none) == (is_aligned and fits and (length % block_size == 0 or ends_both))
@@ -20,7 +20,7 @@ fn range_refusal(from: Position, to: Position, length: Size, block_size: Positiv
 
   if from.offset % block_size != 0 or to.offset % block_size != 0 { return :unaligned }
   if length > from.file_size - from.offset { return :past_end }
-  if length > Size.largest() - to.offset { return :file_too_large }
+  if length > largest_file - to.offset { return :file_too_large }
   if length % block_size == 0 { return none }
 
   has_bytes_after = from.file_size - from.offset > length or to.file_size - to.offset > length

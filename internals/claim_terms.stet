@@ -2,6 +2,11 @@
 
 part of clones
 
+// The limits that README.md gives, in bytes. They're apart from those in limits.stet, so that a
+// slip in the code's limits breaks a claim.
+const promised_file_size = 1 << 56
+const promised_volume_size = 1 << 48
+
 // One of a file's bytes, as `read` returns it.
 spec fn Volume.byte(self, id: FileId, offset: Int) -> u8 { byte_of(@files, @storage, id, offset) }
 

@@ -9,7 +9,8 @@ part proofs/count_tree
 import ./bit_tree { BitTree }
 import ./bits { bits_through, ends, last_bit }
 import ./footprint { Footprint, block_bound, totals_before, totals_within }
-import ./leaf { Leaf, Sign, either_negative, leaf_blocks, signed }
+import ./leaf { Leaf, Sign, either_negative, last_leaf, leaf_blocks, signed }
+import ./limits { block_limit }
 import ./runs { Run, total_at }
 import ./spans { Span, Spanned }
 
@@ -272,7 +273,7 @@ fn CountTree.add_between(edit self, first: Size, last: Size, amount: Int) -> Int
 
 // Gets a leaf ready to have runs, if it has none.
 inline fn CountTree.occupy(edit self, index: Size) {
-  proved require @shows_tally() and index <= 1 << 50
+  proved require @shows_tally() and index <= last_leaf
   claim @has_occupied(old self, index)
 
   if @starts_in(index) == 0 { @occupy_empty(index) }
@@ -281,7 +282,7 @@ inline fn CountTree.occupy(edit self, index: Size) {
 fn CountTree.occupy_empty(edit self, index: Size) {
   claim index < @leaves.size
 
-  proved require @shows_tally() and @starts_in(index) == 0 and index <= 1 << 50
+  proved require @shows_tally() and @starts_in(index) == 0 and index <= last_leaf
   claim @has_occupied(old self, index)
 
   count = @count_at(index * leaf_blocks)

@@ -7,6 +7,7 @@
 part proofs/device
 
 import ./frames { Frame, Frames, Within, reaches_frame, zero_page }
+import ./limits { largest_device }
 import ./transfer { Move, Transfer, page_size }
 
 // A page's frame, and how many of its bytes are there. The rest are zeros, so a page of length 0
@@ -39,9 +40,6 @@ fn Page.length(self) -> Size { @bits & length_mask }
 fn Page.used_frame(self) -> Frame? {
   if @length() > 0 { @frame() } else { none }
 }
-
-// Its frames are in one list, which can't be any longer.
-pub const largest_device = 1 << 48
 
 pub type Device { pages: List<Page>, frames: Frames }
   claim are_users_of(@pages, @frames) and @size() <= largest_device

@@ -1,16 +1,12 @@
 // Says where on the volume each of a file's blocks is.
 
 import ./baselines { History }
+import ./limits { block_limit, location_limit }
 import ./run_tree { KnownNodes, RunTree, Segment, Window }
 import ./spans { Span, Spanned }
 
-// No file has this many blocks, or more.
-pub const block_limit = 1 << 56
-
 // The number of one of the volume's blocks.
 pub type Location = Int where 0 <= it < location_limit
-
-pub const location_limit = 1 << 48
 
 // A range of a file's blocks. They're stored in a row from the volume's block `location`, or else
 // they're a hole, which reads as zeros.

@@ -2,7 +2,8 @@
 // the tree in one pass with no searching.
 
 import ./bits { bit, ends, masks, rank, ranks, ranks_with }
-import ./leaf { leaf_blocks }
+import ./leaf { last_leaf, leaf_blocks }
+import ./limits { block_limit }
 import ./runs { Run, total_at }
 import ./spans { are_ordered }
 
@@ -21,13 +22,13 @@ pub type Footprint {
   }
 
 // No leaf has a block this high.
-pub const block_bound = 1 << 57
+pub const block_bound = 2 * block_limit
 
 pub spec fn is_laid_out(sections: [Section], counts: [Int]) -> Bool {
   counts.size > 0
     and counts[0] == 0
     and (every section in sections {
-      section.first + section.starts.count_ones() < counts.size and section.index <= 1 << 50
+      section.first + section.starts.count_ones() < counts.size and section.index <= last_leaf
     })
     and (every i in 0..sections.size { sections[i].first == last_slot(sections[..i]) })
     and counts.size == last_slot(sections) + 1

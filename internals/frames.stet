@@ -3,7 +3,7 @@
 
 part compacting, frame_bytes, frame_transfers, proofs/frames
 
-import ./shelves { Shelves, ShortNumber, no_frames_overlap, are_distinct, longest_short, room_step }
+import ./shelves { Shelves, ShortNumber, are_distinct, longest_short, no_frames_overlap, room_step }
 import ./transfer { Move, PageNumber, Transfer, fit, page_size, reaches_offset, reaches_page }
 import ./user_counts { UserCounts }
 

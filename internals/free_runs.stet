@@ -1,9 +1,10 @@
 // An index of a volume's runs of free blocks, by their lengths.
 
 import sorted { SortedMap }
+import ./limits { location_limit }
 
 // A volume can't have more blocks than this.
-pub type BlockCount = Int where 1 <= it <= 1 << 48
+pub type BlockCount = Int where 1 <= it <= location_limit
 
 pub type FreeRuns {
   // The keys are each run's length and start.
@@ -11,7 +12,7 @@ pub type FreeRuns {
   pub readonly blocks: Size,
   pub readonly is_free: ProofOnly<List<Bool>>,
 }
-  claim @runs.is_valid() and @is_free.size <= 1 << 48
+  claim @runs.is_valid() and @is_free.size <= location_limit
   claim every length: Int, start: Int {
     @runs.has((length, start)) == is_run(@is_free, start, start + length)
   }

@@ -4,9 +4,13 @@
 // either before or after.
 
 import ./bits { bit, bits_through, ends, masks, rank, ranks, ranks_with }
+import ./limits { block_limit }
 import ./runs { plus, too_many_references }
 
 pub const leaf_blocks = 64
+
+// The index of the leaf with the highest block that a span can end at.
+pub const last_leaf = block_limit / leaf_blocks
 
 // A block's position in its leaf.
 pub type Place = Int where 0 <= it < leaf_blocks

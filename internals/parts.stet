@@ -1,11 +1,11 @@
 // Says where on the device each of a file's bytes is.
 
-import ./device { largest_device }
-import ./file_map { BlockExtent, Extents, FileMap, block_limit }
+import ./file_map { BlockExtent, Extents, FileMap }
+import ./limits { block_limit, largest_device, largest_file }
 import ./storage { Positive, block_of }
 
 // A position in a file. The largest file's last block may reach past its size.
-pub type Offset = Int where 0 <= it <= 1 << 57
+pub type Offset = Int where 0 <= it <= 2 * largest_file
 
 pub type Address = Int where 0 <= it <= largest_device
 
@@ -60,7 +60,7 @@ pub inline fn part_in(
   end: Offset,
 ) -> Part {
   proved require extent.start * block_size <= start < min(end, extent.end * block_size)
-  proved require extent.end * block_size <= 1 << 58
+  proved require extent.end * block_size <= 4 * largest_file
     and fits_device(extent.at(extent.end - 1), block_size)
   claim result.start == start and result.end == min(end, extent.end * block_size)
   claim (result.address is none) == (extent.location is none)

@@ -5,8 +5,9 @@ part proofs/plan
 import ./batch { adjust_each }
 import ./contents { Keepers }
 import ./file { are_final, redirected_references, stays }
-import ./file_map { BlockExtent, FileMap, Location, block_limit, location_limit }
+import ./file_map { BlockExtent, FileMap, Location }
 import ./file_table { FileId, FileTable, dividing_references }
+import ./limits { block_limit, location_limit }
 import ./run_tree { KnownNodes, RunTree, Segment }
 import ./runs { Run, summed }
 import ./space { free_blocks_have_no_references }

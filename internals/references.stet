@@ -1,7 +1,8 @@
 // The references that a file's map makes to the volume's blocks: how to list them, and for proofs,
 // how many there are.
 
-import ./file_map { BlockExtent, FileMap, are_in_order, block_limit, is_among }
+import ./file_map { BlockExtent, FileMap, are_in_order, is_among }
+import ./limits { block_limit }
 import ./runs { times_covered }
 import ./spans { Span, are_ordered, covers }
 

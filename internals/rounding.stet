@@ -57,9 +57,9 @@ fn File.spans_to_replace(
 }
 
 inline fn blocks_in_largest(block_size: Positive) -> Size {
-  claim 1 << 56 <= result * block_size < (1 << 56) + block_size
+  claim largest_file <= result * block_size < largest_file + block_size
 
-  Size.largest().ceil_div(block_size)
+  largest_file.ceil_div(block_size)
 }
 
 // Says if one of the file's blocks is shared, or is a hole that's to be filled.

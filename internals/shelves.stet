@@ -5,6 +5,7 @@
 // next of its size. If it's removed instead, the last on its shelf takes its place. That leaves no
 // gaps, and a page that the shelf no longer needs can go to a frame of any size.
 
+import ./limits { longest_list }
 import ./transfer { PageNumber, page_size }
 
 // A short frame for more than this would save next to nothing.
@@ -14,7 +15,7 @@ pub const longest_short = page_size - page_size / 8
 pub const room_step = 16
 
 // Names a short frame, by its place in a list.
-pub type ShortNumber = Int where 0 <= it < 1 << 48
+pub type ShortNumber = Int where 0 <= it < longest_list
 
 type ShelfNumber = Int where 0 <= it <= longest_short / room_step
 

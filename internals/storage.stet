@@ -1,7 +1,8 @@
 // What all of a volume's files have in common.
 
-import ./device { Device, largest_device }
+import ./device { Device }
 import ./footprint { Footprint }
+import ./limits { largest_device }
 import ./runs { Run, total_at }
 import ./space { Space }
 import ./spans { Span }

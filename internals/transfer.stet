@@ -4,6 +4,8 @@
 // for memory. Taking a row from each page in turn is a quarter faster to read, and twice as fast to
 // write.
 
+import ./limits { longest_list }
+
 pub const page_size = 4096
 
 const row_size = 256
@@ -14,7 +16,7 @@ const most_pages = 16
 // The position of a page in the device's memory, and where it starts in the caller's bytes.
 pub data Move { page: PageNumber, offset: Size }
 
-pub type PageNumber = Int where 0 <= it < 1 << 48
+pub type PageNumber = Int where 0 <= it < longest_list
 
 pub type Transfer { moves: [Move; most_pages], size: Size } where size <= most_pages
 

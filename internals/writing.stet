@@ -6,7 +6,7 @@ pub fn File.write(edit self, edit storage: Storage, offset: Size, bytes: [u8]) f
   spec end = offset + bytes.size
   spec blocks = (end - 1) / (old storage).block_size + 1 - offset / (old storage).block_size
 
-  proved require @is_stored_in(storage) and end <= 1 << 56
+  proved require @is_stored_in(storage) and end <= largest_file
   claim if fails {
     identical(self, old self)
       and identical(storage, old storage)
@@ -52,7 +52,9 @@ pub spec fn File.keeps_in_place(self, was: File, before: Storage) -> Bool {
 inline fn File.overwrite(self, edit storage: Storage, offset: Size, bytes: [u8]) {
   spec end = offset + bytes.size
 
-  proved require @is_stored_in(storage) and @is_private(storage, offset, end) and end <= 1 << 56
+  proved require @is_stored_in(storage)
+    and @is_private(storage, offset, end)
+    and end <= largest_file
   claim storage.has_space_of(old storage) and @spares_others(storage, self, old storage)
   claim every at: Offset {
     @byte(storage, at)

@@ -78,7 +78,7 @@ proof fn starts_at_change(tree: CountTree, block: Size) {
 }
 
 proof fn same_until_start(tree: CountTree, from: Size, to: Int) {
-  require tree.shows_tally() and to <= (1 << 56) + 1
+  require tree.shows_tally() and to <= block_limit + 1
   require every block in from + 1..to { not tree.is_start(block) }
   decreases max(to, 0)
   claim every block in from..to { tree.at(block) == tree.at(from) }
