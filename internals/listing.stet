@@ -1,4 +1,4 @@
-// Finds the parts of a file that are in shared blocks.
+// Lists the parts of a file that are in shared blocks, and its extents with their counts.
 
 part of file
 
@@ -90,5 +90,24 @@ inline fn add_shared(
     }
 
     from = to
+  }
+}
+
+// Visits the extents before block `end`, cut wherever the count of their blocks changes, along with
+// that count. A hole's is 0.
+pub inline fn File.each_counted(self, space: Space, end: Size, visit: fn(BlockExtent, Int)) {
+  for extent in @map.extents(0, end) {
+    var from = extent.start
+    while from < extent.end {
+      run = counted_run(space, extent, from)
+      location: Location? = if extent.location is some(first) {
+        first + from - extent.start
+      } else {
+        none
+      }
+
+      visit(BlockExtent { start: from, end: run.end, location }, run.count)
+      from = run.end
+    }
   }
 }

@@ -31,12 +31,6 @@ pub spec fn address_of(map: FileMap, block_size: Positive, offset: Int) -> Int {
   address_in(if 0 <= block < block_limit { map.at(block) } else { -1 }, offset, block_size)
 }
 
-// The bytes of one block all have different addresses.
-pub proof fn addresses_differ(location: Int, a: Offset, b: Offset, block_size: Positive) {
-  require location >= 0 and block_of(a, block_size) == block_of(b, block_size)
-  claim a == b or address_in(location, a, block_size) != address_in(location, b, block_size)
-}
-
 // Moving a byte by whole blocks leaves it at the same place in its block.
 pub proof fn moving_by_blocks(location: Int, offset: Int, blocks: Int, block_size: Positive) {
   spec moved = offset + blocks * block_size

@@ -53,14 +53,6 @@ pub proof fn bytes_of_blocks(block_size: Int, start: Int, end: Int) {
   }
 }
 
-pub proof fn used_is_on_device(storage: Storage, address: Int) {
-  require storage.is_used(address)
-  claim 0 <= address < storage.device.size()
-
-  unfold block_of(address, storage.block_size)
-  prove address < (address / storage.block_size + 1) * storage.block_size
-}
-
 pub spec fn Storage.is_like(self, other: Storage) -> Bool {
   @block_size == other.block_size
     and @copy_blocks == other.copy_blocks
