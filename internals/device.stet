@@ -12,30 +12,35 @@ import ./transfer { Move, Transfer, page_size }
 
 // A page's frame, and how many of its bytes are there. The rest are zeros, so a page of length 0
 // has no frame. They share one word, to keep the table of pages small enough for the cache. The
-// length is in its lowest bits, then a bit that says if the frame is short, and then its number.
-type Page { bits: Int } where 0 <= bits < 1 << 62
+// length is in its lowest bits, and the frame's number is above that. A short frame's number has
+// its bits flipped, so that telling the two kinds apart only takes a look at the word's sign.
+type Page { bits: Int } where -(1 << 61) <= bits < 1 << 61
   claim @bits & length_mask <= page_size
 
 const length_bits = 13
 const length_mask = (1 << length_bits) - 1
-const short_bit = 1 << length_bits
-const number_shift = length_bits + 1
 const blank = Page { bits: 0 }
 
 fn Page.new(frame: Frame, length: Within) -> Page {
   claim result.frame() == frame and result.length() == length
 
   match frame {
-    :full(page) => Page { bits: (page << number_shift) + length }
-    :short(index) => Page { bits: (index << number_shift) + short_bit + length }
+    :full(page) => Page { bits: (page << length_bits) + length }
+    :short(index) => Page { bits: (~index << length_bits) + length }
   }
 }
 
 fn Page.frame(self) -> Frame {
-  if @bits & short_bit == 0 { :full(@bits >> number_shift) } else { :short(@bits >> number_shift) }
+  if @bits >= 0 { :full(@bits >> length_bits) } else { :short(~(@bits >> length_bits)) }
 }
 
 fn Page.length(self) -> Size { @bits & length_mask }
+
+fn Page.with_length(self, length: Within) -> Page {
+  claim result.frame() == @frame() and result.length() == length
+
+  Page { bits: (@bits >> length_bits << length_bits) + length }
+}
 
 fn Page.used_frame(self) -> Frame? {
   if @length() > 0 { @frame() } else { none }
@@ -335,9 +340,9 @@ fn Device.share_page(edit self, source: Size, index: Size, length: Within) {
   }
 
   (original, replaced) = (@pages[source], @pages[index])
+  page = original.with_length(min(original.length(), length))
   if original.length() > 0 { @frames.share(original.frame()) }
   if replaced.length() > 0 { @frames.release(replaced.frame()) }
-  page = Page.new(original.frame(), min(original.length(), length))
   proof replacing_page(@pages, old @frames, @frames, index, page)
   @pages[index] = page
 }
@@ -358,7 +363,7 @@ fn Device.copy_part(edit self, source: Size, target: Size, edit bytes: [u8]) {
 }
 
 // Sets the bytes from `start` to `end` to zero.
-pub fn Device.clear(edit self, start: Size, end: Size) {
+pub inline fn Device.clear(edit self, start: Size, end: Size) {
   require end <= @pages.size * page_size
   claim @differs_only_in(old self, start, end)
     and every address in start..end { @byte(address) == 0 }
@@ -399,7 +404,7 @@ inline fn Device.shorten(edit self, index: Size, length: Within) {
   page = @pages[index]
   if length >= page.length() { return }
 
-  shorter = Page.new(page.frame(), length)
+  shorter = page.with_length(length)
   if length == 0 { @frames.release(page.frame()) }
 
   proof replacing_page(@pages, old @frames, @frames, index, shorter)

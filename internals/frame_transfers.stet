@@ -90,7 +90,7 @@ inline fn Frames.add_whole(edit self, bytes: [u8]) -> PageNumber {
 
   @pool.extend(bytes)
   page = @users.add_page()
-  @users.add_user(page)
+  @users.add_first_user(page)
   page
 }
 

@@ -146,11 +146,11 @@ fn Frames.allocate_for(edit self, size: Within) -> Frame {
 }
 
 // Returns the page of a full frame with one user.
-fn Frames.allocate_full(edit self) -> PageNumber {
+inline fn Frames.allocate_full(edit self) -> PageNumber {
   claim @users_of(:full(result)) == 1 and @has_moved_user(old self, none, Frame.full(result))
 
   page = @take_page()
-  @users.add_user(page)
+  @users.add_first_user(page)
   page
 }
 
