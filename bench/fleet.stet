@@ -1,5 +1,4 @@
-// Times measuring and sharing again on 1,000 clones of a 1 GiB image, with one write to each. The
-// image is first in one run, and then written in a random order.
+// Times measuring and sharing again on 1,000 clones of a 1 GiB image, with one write to each.
 
 import random
 import ../clones { FileId, Volume }
@@ -10,19 +9,32 @@ const block = 4096
 const blocks = 262_144
 const clone_count = 1000
 
-fn fleet(is_scattered: Bool) {
+table Image  | title: Str {
+  in_order   | "An image in one run"
+  half_zeros | "An image in one run, with every other block zeros"
+  scattered  | "A scattered image"
+}
+
+fn fleet(kind: Image) {
   var volume = Volume.new(1 << 20), rng = random.new(1)
-  order = if is_scattered {
+  order = if kind is :scattered {
     shuffled_blocks(blocks, edit rng)
   } else {
     List.filled_by(blocks, at => at)
   }
 
   image = volume.create()
-  for at in order { volume.write(image, at * block, rng.bytes(block)) }
+  for at in order {
+    is_zeros = kind is :half_zeros and at % 2 == 1
+    volume.write(
+      image,
+      at * block,
+      if is_zeros { List.filled(block, u8(0)) } else { rng.bytes(block) },
+    )
+  }
 
   var machines = List<FileId>()
-  Console.print(if is_scattered { "A scattered image" } else { "An image in one run" })
+  Console.print(kind.title)
   timed(
     "clone and write",
     clone_count,
@@ -39,5 +51,5 @@ fn fleet(is_scattered: Bool) {
 }
 
 fn main() {
-  for is_scattered in [false, true] { fleet(is_scattered) }
+  for kind in Image.all { fleet(kind) }
 }
