@@ -23,8 +23,8 @@
     bytes or for the runs that a file used to have. Measuring reads no bytes. Sharing again and its
     preview take time for the listed files' runs before and after, and for their different blocks,
     however alike those are. None of this covers giving up the memory of blocks that a call frees.
-11. The files that `clone` makes pay once for the memory of the runs that they have in common. That's
-    so whatever was cloned or deleted before, and after they're shared again. A range that
+11. The files that `clone` makes pay once for the memory of the runs that they have in common.
+    That's so whatever was cloned or deleted before, and after they're shared again. A range that
     `clone_range` makes takes memory for its own runs.
 12. A volume uses the memory of freed blocks again before it takes more, whatever the sizes of the
     files.
@@ -32,8 +32,9 @@
 ## Other rules
 - Deleting small files moves no bytes. A later write may close up all the gaps that they left, and
   take the time for that.
-- If the volume has room for a write but not for its rounding, the write goes ahead with no rounding.
-  A unit is rounded whenever its shared blocks fit, even if it's larger than the free space.
+- If the volume has room for a write but not for its rounding, the write goes ahead with no
+  rounding. A unit is rounded whenever its shared blocks fit, even if it's larger than the free
+  space.
 - A write needs a free block for each hole or shared block that it covers, as they were before the
   write. It can't use a block that it frees itself.
 - Clearing makes its holes first. The blocks that it covers in part, at most two, are then one

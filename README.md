@@ -1,10 +1,16 @@
 # clones
-Instant file clones on a simulated volume. Cloning a file or an aligned range shares its blocks, and
-the copies are only separated where someone writes. An ordered tree counts the owners of each run of
-blocks, so you can list what's still shared. When space runs short, you can measure what deleting
-some files would free, have them share their equal blocks again, or clear a range of one.
+This package makes instant copies of files, on a simulated volume that lives in memory. A copy is
+called a clone. It shares the original's blocks, and the two are only separated where someone
+writes. That suits snapshots of a database, or many machines that start from one disk image.
 
-Add the package with `stet add DIR my/clones`, where DIR is this folder.
+You can clone a whole file or a range of one, and list what's still shared. When space runs short,
+you can measure what deleting some files would free, have them share their equal blocks again, or
+clear a range of one.
+
+## Getting started
+In your Stet project, run `stet add DIR my/clones`, where DIR is this folder. Save this example as
+src/main.stet, and run it with `stet run src/main.stet`. The comments show what it prints. A
+program's first build against the package can take a few minutes.
 
 ```stet
 import my/clones { Volume }
@@ -33,8 +39,21 @@ fn main() {
 }
 ```
 
-demo/main.stet draws what two clones of a disk image share as they change, and wins some space
-back. Build it with `stet build demo/main.stet -o tmp/demo`, and run `tmp/demo`.
+For a longer example, demo/main.stet draws what two clones of a disk image share as they change, and
+wins some space back. In this folder, build it with `stet build demo/main.stet -o tmp/demo`, and run
+`tmp/demo`.
+
+## Words
+- A **block** is the smallest piece of a volume that files can share. It's 4,096 bytes unless you
+  choose another size.
+- A block's **owners** are the places in files that point to it, and its **count** is how many there
+  are. One file can own a block twice. A block is **shared** if it has more than one owner, and
+  **free** if it has none.
+- A **run** is some blocks in a row on the volume that all have the same count.
+- An **extent** is a part of a file that's stored in blocks in a row on the volume. A file's runs
+  are the runs that its extents cover, and a file is **scattered** if it has many extents.
+- A **hole** is a part of a file that has no blocks. It reads as zeros, and takes no space.
+- A **fleet** is many clones of one file, which is called their **image**.
 
 ## Calls
 Offsets and lengths are in bytes. A call that can't be done fails with a `Refusal`, and changes
@@ -53,7 +72,7 @@ nothing. But it panics if an offset or a length is outside 0 to 2^56, or if an a
 | `clear_range(file, offset, length)` | Sets a range to zeros, and gives up the blocks that it covers whole. It stops at the end of the file, and never changes the size. |
 | `shared_runs()` | Lists the volume's shared runs of blocks, each with its number of owners. |
 | `shared_ranges(file)` | Lists the bytes of a file that are still shared. |
-| `extents(file)` | Lists where each part of a file is stored, and its number of owners. |
+| `extents(file)` | Lists a file's extents, with where each is stored and its number of owners. One is split wherever that number changes. |
 | `measure(files)` | Counts the different `blocks` that a list of files points to, and the `exclusive_blocks` that no other file does. Deleting them all would free exactly those. |
 | `share_again(files)` | Makes the files share their equal blocks, and returns how many blocks that freed. |
 | `preview_share_again(files)` | Returns the number that `share_again` would now, and changes nothing. |
@@ -61,15 +80,17 @@ nothing. But it panics if an offset or a length is outside 0 to 2^56, or if an a
 
 - **Alignment.** `clone_range` takes offsets that are multiples of the block size. The length has to
   be one too, unless the range ends where the source does, and at or past the end of the target.
-- **Rounding.** A file is divided into units of `copy_blocks` blocks. A write to a shared block gives
-  the file its own copy of every shared block in that unit. Holes stay holes, and a block with a
-  single owner is overwritten where it is. A write to a shared block goes through all of its unit's
-  runs, even if there's no room to copy them, so huge units are slow on a nearly full volume.
+- **Rounding.** A file is divided into units of `copy_blocks` blocks. A write to a shared block
+  gives the file its own copy of every shared block in that unit. Holes stay holes, and a block with
+  a single owner is overwritten where it is. A write to a shared block goes through all of its
+  unit's runs, even if there's no room to copy them, so huge units are slow on a nearly full volume.
 - **Clearing.** The range needn't be aligned. Each block that it covers whole becomes a hole, and is
   freed if nothing else points to it. That includes a partial last block, if it covers all of the
   file's bytes there. A hole stays a hole. A block that it covers in part keeps its other bytes, and
   stays a block even if it's then all zeros. If that block is shared, it's copied and rounded as for
   a write, so an unaligned clear of a clone can take more blocks than it frees.
+- **Clearing to win space back.** If that's your only reason to clear, join neighboring ranges
+  first, and clear whole blocks. Smaller pieces free nothing, and on a clone they take blocks.
 - **Lists of files.** A file that's listed twice counts at its first place only, and an empty list
   gives zeros. If any isn't on the volume, the call fails with `:no_such_file`.
 - **Sharing again.** Blocks are equal when all their bytes are, wherever they are in the listed
@@ -107,33 +128,28 @@ cloned or deleted before, and after they're shared again.
 
 The volume also keeps two things for all of its files. Both can outlive those files, so each has a
 limit, by the blocks that were in use when it last grew.
-- **Sorted references** for the scattered files that were last cloned several times in a row, which
-  take about 20 bytes a run, or 40 once the file is gone. It keeps four files' worth, or more
-  as long as they have no more runs in all than there are blocks in use.
-- **The runs that sharing again made,** so that clones which a later call lists can share them too.
-  They cost next to nothing while a file has them. It forgets them once there are eight for each
-  block in use, and a later call then pays for them once more.
+- **Sorted references** make it quicker to clone the scattered files that were last cloned several
+  times in a row. They take about 20 bytes a run, or 40 once the file is gone. The volume keeps four
+  files' worth, or more as long as they have no more runs in all than there are blocks in use.
+- **The runs that sharing again made** are kept so that clones which a later call lists can share
+  them too. They cost next to nothing while a file has them. The volume forgets them once there are
+  eight for each block in use, and a later call then pays for them once more.
 
 ## Speed
 A clone takes time for each of its file's extents and each run that they cover, and none for each
 byte. The counts are exact after every call.
 
 `measure` takes time for the same things, and reads no bytes. `share_again` and its preview also go
-through each different block that the files point to, once however many of them share it. They find
-it among the others by its SipHash, and then compare the bytes.
+through each different block that the files point to, once however many of them share it.
+`share_again` takes time for the runs that the files end up with, too.
 
 `clear_range` takes time for the extents and runs in its range, and none for the range's length,
 apart from giving up the memory of freed blocks. The blocks at its two ends cost what a write would.
 
-- **Counts** are in a radix tree, where a block's run is found by counting bits.
-- **A file** that has only ever been one extent has no tree. Any other has a B+ tree, whose nodes its
-  clones share. If it's cloned again and again, the volume also keeps its references sorted, to
-  count them in one pass. That lasts until it's cut or cleared to its end, many of its blocks change,
-  sharing again moves it, or newer files' take their place.
-- **The simulated device** lets a copied page of 4 KiB share memory. So the blocks that a write copies
-  for rounding count as used on the volume, but take almost no time or memory until they're written.
-  That doesn't help if the old and new blocks sit differently in their pages, as they mostly do when
-  the block size is 1,000.
+The blocks that a write copies for rounding count as used on the volume, but take almost no time or
+memory until they're written. That's because copies share their memory in pages of 4 KiB. It doesn't
+help if the old and new blocks sit differently in their pages, as they mostly do when the block size
+is 1,000.
 
 These times are on one core of a shared machine, where they vary by a third. The three jobs are in
 bench/load.stet, and the rest is in bench/main.stet.
@@ -160,10 +176,13 @@ clones of a 1 GiB image, with one write to each, and are in bench/fleet.stet.
 | Preview sharing them again | 0.7 s | 17 s |
 | Share them again | 0.7 s | 37 to 59 s |
 
+Sharing a fleet again also takes time for the runs that it ends up with. If every other block of the
+image in one run is zeros, those blocks become holes, and the 0.7 s for sharing becomes about 16 s.
+
 ## What's proved, and what's tested
 These are proved for every volume and every call that returns or is refused. It's only tested that a
-call doesn't panic instead, on one of the checks at the end of this page. The claims are in
-clones.stet.
+call doesn't panic instead, on one of the checks at the end of this section. The claims are on the
+calls in clones.stet, and `stet prove --thorough` proves them.
 
 - **Files act as full copies.** `write`, `resize`, `clone` and `clone_range` give their file exactly
   the size and bytes that the table of calls says, and a read returns those bytes. No call changes
@@ -201,7 +220,7 @@ clones.stet.
 - **No call loops forever,** and no index, slice or sum goes out of range, unless a count passes
   2^63.
 
-These are only tested:
+The rest is only tested, by `stet test --thorough --scripts`:
 - Which neighbors a write or a clear copies for rounding. It's proved that none has a single owner.
 - That a write, a cut or a clear succeeds whenever the blocks that it needs are free, and which free
   blocks it's given.
@@ -211,7 +230,7 @@ These are only tested:
 - Which `Refusal` `clone_range` gives for a bad range.
 - That `resize` leaves a block with a single owner where it is.
 - What `extents` lists, and what `used_blocks` returns.
-- That a file's tree stays balanced and merges its extents.
+- That the tree of a file's extents stays balanced and merges them.
 - That the device holds no memory for a page whose blocks are all free.
 - That clones pay once for the runs that they have in common, and that freed blocks' memory is used
   again. test/memory.stet checks the peak memory of some fixed cases, and slow/full_size.stet runs
@@ -237,3 +256,17 @@ panics rather than share a free block, let a count go below zero, allocate when 
 write to a hole, go on without a listed file, count a file by another's sorted references, or join
 tree nodes of different heights. It also panics if a count passes 2^63 or there are over 2^40 files,
 though memory would run out first.
+
+## How it works
+You don't need this part to use the package. AGENTS.md says where the code and its tests are.
+
+- **The counts** are in a radix tree, where a block's run is found by counting bits.
+- **A file** that has only ever been one extent has no tree. Any other has a B+ tree of its extents,
+  whose nodes its clones share.
+- **Sorted references** let a file that's cloned again and again be counted in one pass. They last
+  until it's cut or cleared to its end, many of its blocks change, sharing again moves it, or newer
+  files' take their place. The code calls them a baseline's footprint, and internals/baselines.stet
+  says exactly when a file has one.
+- **Sharing again** finds each block among the others by its SipHash, and then compares the bytes.
+- **The simulated device** keeps its bytes in pages of 4 KiB, and a copied page shares the
+  original's memory until one of them is written.
