@@ -443,8 +443,6 @@ pub fn Volume.shared_runs(self) -> List<SharedRun> {
         block_count: run.end - run.start,
         owners: run.count,
       })
-
-      prove runs[runs.size - 1].end() == run.end
     }
 
     from = run.end

@@ -132,13 +132,7 @@ pub inline fn History.note_changes(edit self, extents: [BlockExtent]) {
     @has_changed(block) == ((old self).has_changed(block) or is_among(extents, block))
   }
 
-  for done, extent in extents {
-    invariant @baseline is none or every block in 0..block_limit {
-      @has_changed(block) == ((old self).has_changed(block) or is_among(extents[..done], block))
-    }
-
-    @note_change(extent.start, extent.end)
-  }
+  for extent in extents { @note_change(extent.start, extent.end) }
 }
 
 pub inline fn History.forget(edit self) { self = History.new() }

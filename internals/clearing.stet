@@ -36,6 +36,7 @@ pub fn File.clear(edit self, edit storage: Storage, start: Size, end: Size) fail
     (old self).is_inside_shared(old storage, start)
       or (old self).is_inside_shared(old storage, reach)
   } by {
+    // Every block between the two ends has just become a hole.
     only_ends_are_partial(start, reach, block_size)
   }
 

@@ -19,7 +19,6 @@ fn Frames.remove_spares(edit self) {
 
   for size in 0..longest_short + 1 by room_step {
     while @short.next_spare(size) is some(index) {
-      invariant @has_moved_user(old self, none, none)
       decreases @short.spare_count
 
       @remove_spare(index)

@@ -166,7 +166,6 @@ pub inline fn Device.read_zeros(
   }
 
   buffer[start..end].fill(0)
-  proof reads_around(self, transfer, old buffer, buffer, start)
 }
 
 pub inline fn Device.finish_read(self, edit transfer: Transfer, edit buffer: [u8]) {
@@ -407,6 +406,5 @@ inline fn Device.shorten(edit self, index: Size, length: Within) {
   shorter = page.with_length(length)
   if length == 0 { @frames.release(page.frame()) }
 
-  proof replacing_page(@pages, old @frames, @frames, index, shorter)
   @pages[index] = shorter
 }

@@ -69,7 +69,6 @@ inline fn add_shared(
   shift = first - blocks.start
   var from = blocks.start
   while from < blocks.end {
-    invariant are_within(spans, 0, from + shift) and are_separated(spans)
     invariant every block: Int {
       covers(spans, block)
         == (covers(old spans, block)

@@ -86,8 +86,10 @@ pub proof fn redirected_bytes(now: File, was: File, destinations: FileMap, stora
     if 0 <= block < block_limit and was.map.at(block) >= 0 {
       are_references(was.map, block, block)
 
-      // The byte is at the same place in its old block and its new one.
+      // The byte is at this place in its old block.
       byte_of_contents(storage, was.map.at(block), offset)
+
+      // It's at the same place in its new one.
       byte_of_contents(storage, now.map.at(block), offset)
     }
   }

@@ -120,7 +120,6 @@ fn File.add_spans(
 
     var from = extent.start
     while from < extent.end {
-      invariant are_within(spans, if (old spans).is_empty() { start } else { 0 }, from)
       invariant if shared is some(span) {
         start <= span.start < span.end <= from and @owners(storage, span.start) > 1
       }

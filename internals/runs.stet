@@ -51,23 +51,13 @@ pub proof fn totals_of_positive(runs: [Run], block: Int) {
   if runs.size > 0 { totals_of_positive(runs[..runs.size - 1], block) }
 }
 
-proof fn covered_at_least_once<T: Spanned>(items: [T], block: Int) {
-  claim times_covered(items, block) >= 0
-  claim (times_covered(items, block) > 0) == covers(items, block)
-
-  if items.size > 0 { covered_at_least_once(items[..items.size - 1], block) }
-}
-
 // Returns the blocks that some items cover, in order, each with the number of items that do.
 pub fn coverage<T: Spanned>(items: [T]) -> List<Run> {
   claim are_ordered(result) and every run in result { run.count > 0 }
   claim every block: Int { total_at(result, block) == times_covered(items, block) }
 
   runs = runs_between(sorted_edges(items, _ => 1))
-  prove every run in runs { run.count > 0 } by {
-    totals_of_ordered(runs, run.start)
-    covered_at_least_once(items, run.start)
-  }
+  prove every run in runs { run.count > 0 } by { totals_of_ordered(runs, run.start) }
 
   runs
 }
@@ -76,13 +66,7 @@ pub fn coverage<T: Spanned>(items: [T]) -> List<Run> {
 pub fn union(spans: [Span]) -> List<Span> {
   claim are_ordered(result) and every block: Int { covers(result, block) == covers(spans, block) }
 
-  runs = coverage(spans)
-  prove every block: Int { covers(runs, block) == covers(spans, block) } by {
-    totals_of_positive(runs, block)
-    covered_at_least_once(spans, block)
-  }
-
-  runs.map(run => run.span())
+  coverage(spans).map(run => run.span())
 }
 
 // Sums some runs into ones that are in order and don't overlap.
@@ -93,14 +77,7 @@ pub fn summed(runs: [Run]) -> List<Run> {
   claim every block: Int { covers(result, block) == (total_at(runs, block) > 0) }
 
   sums = runs_between(sorted_edges(runs, run => run.count))
-  prove every run in sums { run.count > 0 } by {
-    totals_of_ordered(sums, run.start)
-    totals_of_positive(runs, run.start)
-  }
-
-  prove every block: Int { covers(sums, block) == (total_at(sums, block) > 0) } by {
-    totals_of_positive(sums, block)
-  }
+  prove every run in sums { run.count > 0 } by { totals_of_ordered(sums, run.start) }
 
   sums
 }
@@ -125,32 +102,28 @@ fn runs_between(edges: [Edge]) -> List<Run> {
   claim are_ordered(result) and every run in result { run.count != 0 }
   claim every block: Int { total_at(result, block) == level_at(edges, block) }
 
-  var net = List<Run>(), start: Size = 0, value = 0
+  var runs = List<Run>(), start: Size = 0, level = 0
   for at, edge in edges {
-    invariant are_ordered(net) and every run in net { run.count != 0 and run.end <= start }
-    invariant value == edges[..at].sum(passed => passed.step)
+    // The level is the sum of the steps so far.
+    invariant level == edges[..at].sum(passed => passed.step)
     invariant start == if at == 0 { 0 } else { edges[at - 1].block }
     invariant every block: Int {
-      total_at(net, block) == if block < start { level_at(edges, block) } else { 0 }
+      total_at(runs, block) == if block < start { level_at(edges, block) } else { 0 }
     }
 
-    prove every block in start..edge.block { level_at(edges, block) == value } by {
+    prove every block in start..edge.block { level_at(edges, block) == level } by {
       level_between(edges, at, block)
     }
 
-    if edge.block > start and value != 0 {
-      add_run(edit net, Run { start, end: edge.block, count: value })
+    if edge.block > start and level != 0 {
+      add_run(edit runs, Run { start, end: edge.block, count: level })
     }
 
     start = edge.block
-    value = plus(value, edge.step)
+    level = plus(level, edge.step)
   }
 
-  prove every block: Int {
-    if block >= start { level_at(edges, block) == 0 }
-  }
-
-  net
+  runs
 }
 
 proof fn level_between(edges: [Edge], at: Int, block: Int) {

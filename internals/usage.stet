@@ -1,7 +1,7 @@
 // Finds the blocks that a list of files points to, and those of them that no other file does.
 
 import ./file_table { FileId, FileTable, dividing_references }
-import ./runs { Run, plus, summed, times_covered, total_at, totals_of_positive }
+import ./runs { Run, plus, summed, times_covered, total_at }
 import ./space { Space }
 import ./spans { Span, Spanned, are_ordered, counting_blocks, covers, total_blocks }
 import ./storage { Storage }
@@ -37,7 +37,6 @@ pub fn Holdings.of(files: FileTable, listed: [FileId], storage: Storage) -> Hold
       and files.references_from(listed, block) <= storage.count(block)
   } by {
     dividing_references(files, listed, block)
-    totals_of_positive(ranges, block)
   }
 
   Holdings { ranges, references, exclusive }

@@ -122,13 +122,6 @@ proof fn value_of_entry(entries: [Entry], at: Int, block: Int, before: Int) {
   }
 }
 
-proof fn value_of_join(left: [Entry], right: [Entry], block: Int, before: Int) {
-  claim value_in(left + right, block, before)
-    == value_in(right, block, value_in(left, block, before))
-
-  if right.size > 0 { value_of_join(left, right[..right.size - 1], block, before) }
-}
-
 // What comes before some entries only matters to the blocks before them.
 proof fn value_before(entries: [Entry], block: Int, before: Int, other: Int) {
   claim if every entry in entries { block < entry.start } {
@@ -173,8 +166,6 @@ proof fn below_range(children: [Child], from: Int, to: Int, limit: Int) {
 
   left = entries_below(children[..from])
   right = entries_below(children[to..])
-  prove children == children[..from] + children[from..to] + children[to..]
-  prove entries_below(children) == left + part + right
   first_below(children[from..to])
   middle_of(left, part, right, limit)
 }
@@ -187,14 +178,6 @@ proof fn middle_of(left: [Entry], part: [Entry], right: [Entry], limit: Int) {
   claim fills(part, part[0].start, end) and end <= limit
   claim every block in part[0].start..end {
     value_in(part, block, 0) == value_in(left + part + right, block, 0)
-  }
-
-  all = left + part + right
-  prove every block in part[0].start..end {
-    value_in(part, block, 0) == value_in(all, block, 0)
-  } by {
-    value_of_join(left + part, right, block, 0)
-    value_before(right, block, value_in(left + part, block, 0), 0)
   }
 }
 
